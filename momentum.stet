@@ -1,0 +1,3 @@
+// Scrolling with momentum, for a toolkit that's written in C.
+
+must not panic
