@@ -1,3 +1,5 @@
 // Scrolling with momentum, for a toolkit that's written in C.
 
+import ./src/content
+
 must not panic

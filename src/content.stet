@@ -1,0 +1,90 @@
+// The items of a scroll area, laid end to end along one axis. All lengths are in pixels.
+
+// This is far beyond any real content, and keeps sums of positions well inside an Int.
+export const max_length = 1 << 40
+
+pub type Length = Int where 0 <= it <= max_length
+
+// Which part of an item a fling lines up with the same part of the viewport. A `free` item has no
+// snap point.
+pub type Snap = free | start | center | end
+
+// A row or a column of an area's content. Its size is in pixels, and includes any gap after it.
+pub data Item { size: Int, snap: Snap = :free }
+
+// Why an edit was refused.
+pub type BadEdit = no_such_item | negative_size | too_long
+
+// What an edit did: the span `start..old_end` became `start..new_end`.
+pub data Change { start: Length, old_end: Length, new_end: Length }
+  where start <= old_end and start <= new_end
+
+// Storing ends in place of sizes makes an item's position one lookup, and appending cheap.
+type Row { end: Length, snap: Snap }
+
+pub type Content { rows: List<Row> }
+  claim every later in 0..@rows.size {
+    every earlier in 0..later { @rows[earlier].end <= @rows[later].end }
+  }
+
+pub fn Content.new() -> Content { Content { rows: [] } }
+
+pub fn Content.count(self) -> Size { @rows.size }
+
+pub fn Content.length(self) -> Length { @start_of(@rows.size) }
+
+// Returns where an item starts. The index after the last item's gives the content's length.
+pub fn Content.start_of(self, index: Int) -> Length {
+  require 0 <= index <= @count()
+
+  if index == 0 { 0 } else { @rows[index - 1].end }
+}
+
+// Replaces the items `from..to` with `items`.
+pub fn Content.splice(edit self, from: Int, to: Int, items: [Item]) -> Change fails BadEdit {
+  spec before = old self
+
+  claim if fails { identical(self, before) }
+  claim succeeds == before.can_splice(from, to, items)
+  claim if succeeds {
+    result.start == before.start_of(from)
+      and result.old_end == before.start_of(to)
+      and @count() == before.count() + items.size - (to - from)
+      and @length() == before.length() + result.new_end - result.old_end
+      and (every index in 0..=from { @start_of(index) == before.start_of(index) })
+      and every index in to..=before.count() {
+        @start_of(index + items.size - (to - from))
+          == before.start_of(index) + result.new_end - result.old_end
+      }
+  }
+
+  if not 0 <= from <= to <= @rows.size { fail :no_such_item }
+  start = @start_of(from)
+  old_end = @start_of(to)
+  added = lay_out(items, start)
+  new_end = added.last()?.end else start
+  growth = new_end - old_end
+  if @length() + growth > max_length { fail :too_long }
+
+  for index in to..@rows.size { @rows[index].end += growth }
+  @rows.replace_range(from, to, added)
+  Change { start, old_end, new_end }
+}
+
+pub spec fn Content.can_splice(self, from: Int, to: Int, items: [Item]) -> Bool {
+  0 <= from <= to <= @count()
+    and (every item in items { item.size >= 0 })
+    and @length() - (@start_of(to) - @start_of(from)) + items.sum(item => item.size) <= max_length
+}
+
+fn lay_out(items: [Item], start: Length) -> List<Row> fails BadEdit {
+  var rows = List<Row>(), end: Length = start
+  for item in items {
+    if item.size < 0 { fail :negative_size }
+    if item.size > max_length - end { fail :too_long }
+    end += item.size
+    rows.push(Row { end, snap: item.snap })
+  }
+
+  rows
+}
