@@ -1,5 +1,5 @@
 // Scrolling with momentum, for a toolkit that's written in C.
 
-import ./src/content
+import ./src/track
 
 must not panic

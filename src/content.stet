@@ -40,6 +40,12 @@ pub fn Content.start_of(self, index: Int) -> Length {
   if index == 0 { 0 } else { @rows[index - 1].end }
 }
 
+pub fn Content.snap_of(self, index: Int) -> Snap {
+  require 0 <= index < @count()
+
+  @rows[index].snap
+}
+
 // Replaces the items `from..to` with `items`.
 pub fn Content.splice(edit self, from: Int, to: Int, items: [Item]) -> Change fails BadEdit {
   spec before = old self
