@@ -1,5 +1,140 @@
-// Scrolling with momentum, for a toolkit that's written in C.
+// Scrolling with momentum, for a toolkit that's written in C. The toolkit describes its scroll
+// areas to a Scroller, and paints each one at the offset that it's given. Lengths are in device
+// pixels.
 
-import ./src/track
+import ./src/content { Item }
+import ./src/lane { AreaId, Lane }
+import ./src/layout { Viewport }
+import ./src/problem { Problem }
+import ./src/track { Track }
 
+// A panic would end the toolkit's process.
 must not panic
+
+pub type Axis = horizontal | vertical
+pub type Axes = horizontal | vertical | both
+
+fn Axes.has(self, axis: Axis) -> Bool {
+  match self {
+    :horizontal => axis == :horizontal
+    :vertical => axis == :vertical
+    :both => true
+  }
+}
+
+// How far an area is scrolled. Paint its content at (-x, -y). While it's stretched, an offset is
+// below zero or past the end of the content.
+pub data AreaOffset { area: AreaId, x: Int, y: Int }
+
+// The scroll areas of one window.
+pub type Scroller {
+  // Each area's path is its own id, and then those of the areas around it, from the inside out.
+  paths: Map<AreaId, List<AreaId>> = Map(),
+  horizontal: Lane = Lane {},
+  vertical: Lane = Lane {},
+}
+
+export fn Scroller.new() -> Scroller { Scroller {} }
+
+// Adds an empty area that scrolls along `axes`, inside `parent` if there is one.
+export fn Scroller.add_area(edit self, area: AreaId, parent: AreaId?, axes: Axes) fails Problem {
+  claim if fails { identical(self, old self) }
+
+  if @paths.has(area) { fail :area_exists }
+  var path: List<AreaId> = [area]
+  if parent is some(outer) { path.extend(@paths.get(outer) else fail :no_such_area) }
+
+  @paths[area] = path
+  if axes.has(:horizontal) { @horizontal.tracks[area] = Track.new() }
+  if axes.has(:vertical) { @vertical.tracks[area] = Track.new() }
+}
+
+// Removes an area, and all the areas inside it.
+export fn Scroller.remove_area(edit self, area: AreaId) fails Problem {
+  claim if fails { identical(self, old self) }
+
+  if not @paths.has(area) { fail :no_such_area }
+  @paths.retain((_, path) => not path.has(area))
+  @horizontal.tracks.retain((id, _) => @paths.has(id))
+  @vertical.tracks.retain((id, _) => @paths.has(id))
+}
+
+// Sets how much of an area's content can be seen at once.
+export fn Scroller.set_viewport(edit self, area: AreaId, axis: Axis, size: Int) fails Problem {
+  claim if fails { identical(self, old self) }
+
+  edit track = @track(area, axis) else fail @why_no_track(area)
+  if size < 0 { fail :negative_size }
+  track.set_viewport(Viewport.of(size) else fail :too_long)
+}
+
+// Inserts items before the one at `index`, or at the end if `index` is the number of items.
+export fn Scroller.insert_items(edit self, area: AreaId, axis: Axis, index: Int, items: [Item])
+    fails Problem {
+  claim if fails { identical(self, old self) }
+
+  // The first item that shows stays on exactly the same pixel.
+  claim if succeeds {
+    (old self).track(area, axis) is some(before)
+      and @track(area, axis) is some(after)
+      and every item in 0..before.count() {
+        if before.is_reading(item) {
+          after.pixel_of(if index <= item { item + items.size } else { item })
+            == before.pixel_of(item)
+        }
+      }
+  }
+
+  edit track = @track(area, axis) else fail @why_no_track(area)
+  track.splice(index, index, items)
+}
+
+// Removes `count` items, starting with the one at `index`.
+export fn Scroller.remove_items(edit self, area: AreaId, axis: Axis, index: Int, count: Int)
+    fails Problem {
+  claim if fails { identical(self, old self) }
+
+  edit track = @track(area, axis) else fail @why_no_track(area)
+  track.splice(index, index.checked_add(count) else fail :no_such_item, [])
+}
+
+// Gives the item at `index` a new size or a new way to snap.
+export fn Scroller.set_item(edit self, area: AreaId, axis: Axis, index: Int, item: Item)
+    fails Problem {
+  claim if fails { identical(self, old self) }
+
+  edit track = @track(area, axis) else fail @why_no_track(area)
+  if not 0 <= index < track.count() { fail :no_such_item }
+  track.splice(index, index + 1, [item])
+}
+
+// Moves an area at once, as a scroll bar does, to `offset` or the nearest edge.
+export fn Scroller.jump_to(edit self, area: AreaId, axis: Axis, offset: Int) fails Problem {
+  claim if fails { identical(self, old self) }
+
+  edit track = @track(area, axis) else fail @why_no_track(area)
+  track.jump_to(offset)
+}
+
+// Returns an area's offset now, for layout that happens between frames.
+export fn Scroller.offset(self, area: AreaId) -> AreaOffset fails Problem {
+  if not @paths.has(area) { fail :no_such_area }
+  @offset_of(area)
+}
+
+fn Scroller.offset_of(self, area: AreaId) -> AreaOffset {
+  AreaOffset { area, x: @horizontal.offset(area), y: @vertical.offset(area) }
+}
+
+fn Scroller.lane(self, axis: Axis) -> edit Lane {
+  match axis {
+    :horizontal => @horizontal
+    :vertical => @vertical
+  }
+}
+
+fn Scroller.track(self, area: AreaId, axis: Axis) -> edit Track? { @lane(axis).tracks.get(area) }
+
+fn Scroller.why_no_track(self, area: AreaId) -> Problem {
+  if @paths.has(area) { :wrong_axis } else { :no_such_area }
+}

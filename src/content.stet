@@ -1,5 +1,7 @@
 // The items of a scroll area, laid end to end along one axis. All lengths are in pixels.
 
+import ./problem { Problem }
+
 // This is far beyond any real content, and keeps sums of positions well inside an Int.
 export const max_length = 1 << 40
 
@@ -11,9 +13,6 @@ pub type Snap = free | start | center | end
 
 // A row or a column of an area's content. Its size is in pixels, and includes any gap after it.
 pub data Item { size: Int, snap: Snap = :free }
-
-// Why an edit was refused.
-pub type BadEdit = no_such_item | negative_size | too_long
 
 // What an edit did: the span `start..old_end` became `start..new_end`.
 pub data Change { start: Length, old_end: Length, new_end: Length }
@@ -47,7 +46,7 @@ pub fn Content.snap_of(self, index: Int) -> Snap {
 }
 
 // Replaces the items `from..to` with `items`.
-pub fn Content.splice(edit self, from: Int, to: Int, items: [Item]) -> Change fails BadEdit {
+pub fn Content.splice(edit self, from: Int, to: Int, items: [Item]) -> Change fails Problem {
   spec before = old self
 
   claim if fails { identical(self, before) }
@@ -83,7 +82,7 @@ pub spec fn Content.can_splice(self, from: Int, to: Int, items: [Item]) -> Bool 
     and @length() - (@start_of(to) - @start_of(from)) + items.sum(item => item.size) <= max_length
 }
 
-fn lay_out(items: [Item], start: Length) -> List<Row> fails BadEdit {
+fn lay_out(items: [Item], start: Length) -> List<Row> fails Problem {
   var rows = List<Row>(), end: Length = start
   for item in items {
     if item.size < 0 { fail :negative_size }

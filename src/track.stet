@@ -1,7 +1,8 @@
 // One area's scrolling along one axis.
 
-import ./content { BadEdit, Content, Item }
+import ./content { Content, Item }
 import ./layout { Layout, Offset, Viewport }
+import ./problem { Problem }
 
 pub type Track { pub readonly layout: Layout, pub readonly offset: Offset = 0 }
   claim @offset == @layout.nearest_in_reach(@offset)
@@ -35,7 +36,7 @@ pub fn Track.set_viewport(edit self, viewport: Viewport) {
 pub fn Track.jump_to(edit self, offset: Int) { @offset = @layout.nearest_in_bounds(offset) }
 
 // Replaces the items `from..to` with `items`, and holds the reader's place.
-pub fn Track.splice(edit self, from: Int, to: Int, items: [Item]) fails BadEdit {
+pub fn Track.splice(edit self, from: Int, to: Int, items: [Item]) fails Problem {
   spec before = old self
 
   claim if fails { identical(self, before) }

@@ -1,0 +1,14 @@
+// Why a call was refused. A refused call changes nothing.
+pub type Problem =
+  // No area has this id.
+  | no_such_area
+  // An area already has this id.
+  | area_exists
+  // The area doesn't scroll along this axis.
+  | wrong_axis
+  // An index or a count goes outside the area's items.
+  | no_such_item
+  // A size is below zero.
+  | negative_size
+  // The content would be longer than max_length, or the viewport than max_viewport.
+  | too_long
