@@ -39,3 +39,76 @@ pub fn Layout.offset_after(self, change: Change, offset: Offset) -> Offset {
     @nearest_in_bounds(change.new_end)
   }
 }
+
+// Returns the offset that lines an item up with the viewport, or as near to that as the bounds
+// allow.
+fn Layout.snap_point(self, index: Int) -> Length? {
+  require 0 <= index < @content.count()
+
+  start = @content.start_of(index)
+  end = @content.start_of(index + 1)
+  match @content.snap_of(index) {
+    :free => none
+    :start => @nearest_in_bounds(start)
+    :center => @nearest_in_bounds((start + end - @viewport) / 2)
+    :end => @nearest_in_bounds(end - @viewport)
+  }
+}
+
+// Says whether an item is lined up, going by where it is on the screen. An item that's too near an
+// edge to get there counts once the area is at that edge.
+spec fn Layout.is_lined_up(self, index: Int, offset: Int) -> Bool {
+  before = @content.start_of(index) - offset
+  after = offset + @viewport - @content.start_of(index + 1)
+  error = match @content.snap_of(index) {
+    :free => return false
+    :start => before
+    :center => (before - after).floor_div(2)
+    :end => -after
+  }
+
+  error == 0 or (error < 0 and offset == 0) or (error > 0 and offset == @max_offset())
+}
+
+// Says whether a fling may end here: within bounds, and on a snap point if there are any.
+pub spec fn Layout.is_resting_point(self, offset: Int) -> Bool {
+  0 <= offset <= max(@content.length() - @viewport, 0)
+    and ((every index in 0..@content.count() { @content.snap_of(index) == :free })
+      or any index in 0..@content.count() { @is_lined_up(index, offset) })
+}
+
+// Returns the snap point in `low..=high` that's nearest to `goal`. A tie goes to the earlier item.
+pub fn Layout.nearest_snap_point(self, goal: Length, low: Int, high: Int) -> Length? {
+  claim if result is some(point) { low <= point <= high and @is_resting_point(point) }
+  claim if result is some(point) {
+    any index in 0..@content.count() { @snap_point(index) == point }
+  }
+
+  claim every index in 0..@content.count() {
+    if @snap_point(index) is some(other) and low <= other <= high {
+      result is some(point) and (point - goal).abs() <= (other - goal).abs()
+    }
+  }
+
+  var nearest: Length? = none
+  for index in 0..@content.count() {
+    point = @snap_point(index) else continue
+    if not low <= point <= high { continue }
+    if nearest is some(best) and (best - goal).abs() <= (point - goal).abs() { continue }
+    nearest = point
+  }
+
+  nearest
+}
+
+pub fn Layout.nearest_resting_point(self, offset: Int) -> Length {
+  claim @is_resting_point(result)
+  claim (result == offset) == @is_resting_point(offset)
+
+  goal = @nearest_in_bounds(offset)
+  prove every index in 0..@content.count() {
+    if @is_lined_up(index, goal) { @snap_point(index) == goal }
+  }
+
+  @nearest_snap_point(goal, 0, max_length) else goal
+}
