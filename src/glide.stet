@@ -1,0 +1,125 @@
+// How an area moves by itself. Each position is worked out from the time alone, so the frame rate
+// has no effect on where a fling goes.
+
+// Times are in microseconds. This one is 146,000 years.
+export const max_time = 1 << 62
+
+pub const longest_throw = 3_000_000
+pub const spring_time = 400_000
+
+// This spans any content, with its stretch at both ends.
+const max_distance = 1 << 41
+
+pub type Time = Int where 0 <= it <= max_time
+pub type Span = Int where 0 <= it <= longest_throw
+pub type Distance = Int where -max_distance <= it <= max_distance
+type Kick = Int where -3 * max_distance <= it <= 3 * max_distance
+
+// Motion that no area has used yet. Left alone, it slows to a stop along a cubic curve, so it
+// starts at three times its mean speed. What's left of a throw at any time is another throw.
+pub data Throw { start: Time, duration: Span, distance: Distance }
+
+pub fn Throw.none_at(start: Time) -> Throw { Throw { start, duration: 0, distance: 0 } }
+
+// A cubic curve that covers `distance` and ends at rest. Its kick is how far it would go in its
+// duration if it kept its first speed.
+pub type Glide {
+  pub readonly start: Time,
+  pub readonly duration: Span,
+  // The latest time that has been shown.
+  pub readonly now: Time,
+  distance: Distance,
+  kick: Kick,
+}
+  claim @start <= @now <= @end()
+
+// Follows a throw, but stops after `distance`, which goes the same way.
+pub fn Glide.along(throw: Throw, distance: Distance) -> Glide {
+  Throw { start, duration, distance: natural } = throw
+  if distance.abs() > natural.abs() {
+    return Glide {
+      start,
+      now: start,
+      duration: max(duration, spring_time),
+      distance,
+      kick: 3 * natural,
+    }
+  }
+
+  // Braking harder keeps the first speed, so there's no jolt when the finger lifts.
+  braking_time = if natural == 0 { 0 } else { duration * distance.abs() / natural.abs() }
+  Glide { start, now: start, duration: braking_time, distance, kick: 3 * distance }
+}
+
+// Sets off at a throw's speed, and is pulled back to stop at `distance`. It swings out by no more
+// than a quarter of `viewport`.
+pub fn Glide.spring(throw: Throw, distance: Distance, viewport: Distance) -> Glide {
+  require viewport >= 0
+
+  // A curve's swing is 4/27 of its kick.
+  limit = viewport * 27 / 16
+  kick = (3 * throw.distance * spring_time / max(throw.duration, 1)).clamp(-limit, limit)
+  Glide { start: throw.start, now: throw.start, duration: spring_time, distance, kick }
+}
+
+pub fn Glide.end(self) -> Int { @start + @duration }
+
+// Says whether it slows as a throw does when it's left alone.
+pub spec fn Glide.is_free(self) -> Bool { @kick == 3 * @distance }
+
+// Says whether it carries a finger's speed, and isn't just returning from a standstill.
+pub fn Glide.is_thrown(self) -> Bool { @kick != 0 }
+
+// Moves on to `time`. A glide never goes back, or past its end.
+pub fn Glide.at(self, time: Time) -> Glide { Glide { ..self, now: time.clamp(@now, @end()) } }
+
+// Returns how far there is still to go.
+pub fn Glide.remaining(self) -> Int {
+  claim if @now == @end() { result == 0 }
+  claim result.abs() <= if @is_free() { max_distance } else { 6 * max_distance }
+
+  if @now == @end() { return 0 }
+  done = @now - @start
+  left = @duration - done
+
+  // With u for the part of the time that's done, this is (1 - u)² ((1 - u) distance + u lag).
+  // Rounding `line` to pixels first would let the content step back by one.
+  lag = 3 * @distance - @kick
+  line = i128(@distance) * left + i128(lag) * done
+  scaled = fraction_of(line, left * left, @duration * @duration)
+
+  spec bound = if @is_free() { max_distance } else { 6 * max_distance }
+  prove -bound * @duration <= line <= bound * @duration
+  prove -bound * @duration <= scaled <= bound * @duration
+
+  Int(scaled / @duration)
+}
+
+fn fraction_of(amount: i128, part: Int, whole: Int) -> i128 {
+  require -(1 << 70) < amount < 1 << 70, 0 <= part <= whole, 0 < whole < 1 << 50
+  claim min(amount, 0) <= result <= max(amount, 0)
+
+  amount * part / whole
+}
+
+// The curve spends its last moments within a pixel of its end, and those need no frames.
+pub fn Glide.has_arrived(self) -> Bool { @remaining() == 0 and 2 * (@now - @start) >= @duration }
+
+// Returns the rest of the glide's time, as a throw that has `distance` to cover.
+pub fn Glide.rest(self, distance: Distance) -> Throw {
+  Throw { start: @now, duration: @end() - @now, distance }
+}
+
+// Returns the glide as it was when `has_passed` first held, which it has to by `time`.
+pub fn Glide.first_where(self, time: Time, has_passed: pure fn(Glide) -> Bool) -> Glide {
+  claim result.start == @start and result.duration == @duration and result.now <= @at(time).now
+  claim result.is_free() == @is_free()
+
+  var low = @now, high = @at(time).now
+  while low < high {
+    middle = low + (high - low) / 2
+    if has_passed(@at(middle)) { high = middle } else { low = middle + 1 }
+  }
+
+  @at(high)
+}
