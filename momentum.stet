@@ -3,7 +3,6 @@
 // pixels.
 
 import ./src/content { Item }
-import ./src/glide
 import ./src/lane { AreaId, Lane }
 import ./src/layout { Viewport }
 import ./src/problem { Problem }

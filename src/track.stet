@@ -1,11 +1,18 @@
 // One area's scrolling along one axis.
 
 import ./content { Content, Item }
+import ./glide { Throw, Time, spring_time }
 import ./layout { Layout, Offset, Viewport }
+import ./motion { Flight, Motion, is_beyond, sprung, thrown }
 import ./problem { Problem }
 
-pub type Track { pub readonly layout: Layout, pub readonly offset: Offset = 0 }
+pub type Track {
+  pub readonly layout: Layout,
+  pub readonly offset: Offset = 0,
+  pub readonly motion: Motion = :still,
+}
   claim @offset == @layout.nearest_in_reach(@offset)
+  claim @motion.is_sound(@layout, @offset)
 
 pub fn Track.new() -> Track {
   Track { layout: Layout { content: Content.new(), viewport: 0 } }
@@ -31,9 +38,13 @@ pub spec fn Track.is_reading(self, index: Int) -> Bool {
 pub fn Track.set_viewport(edit self, viewport: Viewport) {
   @layout.viewport = viewport
   @offset = @layout.nearest_in_reach(@offset)
+  @motion = :displaced
 }
 
-pub fn Track.jump_to(edit self, offset: Int) { @offset = @layout.nearest_in_bounds(offset) }
+pub fn Track.jump_to(edit self, offset: Int) {
+  @offset = @layout.nearest_in_bounds(offset)
+  @motion = :still
+}
 
 // Replaces the items `from..to` with `items`, and holds the reader's place.
 pub fn Track.splice(edit self, from: Int, to: Int, items: [Item]) fails Problem {
@@ -55,4 +66,91 @@ pub fn Track.splice(edit self, from: Int, to: Int, items: [Item]) fails Problem 
 
   change = @layout.content.splice(from, to, items)
   @offset = @layout.offset_after(change, @offset)
+  @motion = :displaced
+}
+
+// Says whether the track has come to a proper rest, or is on its way to one.
+pub spec fn Track.is_on_course(self) -> Bool {
+  @motion.is_moving() or (@motion is :still and @layout.is_resting_point(@offset))
+}
+
+// Says whether a frame at `now` has nothing more to do for the track.
+pub spec fn Track.is_current(self, now: Time) -> Bool {
+  match @motion {
+    :displaced => false
+    :coasting(flight) | :settling(flight) => now < flight.glide.end()
+    else => true
+  }
+}
+
+pub fn Track.fling(edit self, throw: Throw) {
+  claim @is_on_course() and @motion.ends_by(throw.start + throw.duration + spring_time)
+  claim @offset == old @offset and identical(@layout, old @layout)
+
+  @motion = thrown(@layout, @offset, throw)
+}
+
+// Spends a throw that has nowhere to go on stretching the track, which then springs back.
+pub fn Track.bounce(edit self, throw: Throw) {
+  claim @is_on_course() and @motion.ends_by(throw.start + spring_time)
+  claim @motion is :still | :settling(_)
+  claim @offset == old @offset and identical(@layout, old @layout)
+
+  @motion = sprung(@layout, @offset, throw)
+}
+
+// Moves the track on to `now`. If it runs out of room, it stops at that moment, and returns the
+// motion that it couldn't use.
+pub fn Track.advance(edit self, now: Time) -> Throw? {
+  spec before = old self
+
+  claim identical(@layout, before.layout)
+  claim if before.motion.is_moving() { @is_on_course() } else { identical(self, before) }
+  claim if result is none { @is_current(now) } else { before.motion is :coasting(_) }
+  claim every limit: Int {
+    if before.motion.ends_by(limit) {
+      @motion.ends_by(limit)
+        and if result is some(unused) { unused.start + unused.duration + spring_time <= limit }
+    }
+  }
+
+  if @motion is :displaced { @motion = sprung(@layout, @offset, Throw.none_at(now)) }
+  match @motion {
+    :coasting(flight) => return @coast(flight, now)
+    :settling(flight) => @settle(flight, now)
+    :still | :displaced => {}
+  }
+
+  none
+}
+
+fn Track.settle(edit self, flight: Flight, now: Time) {
+  proved require @layout.is_resting_point(flight.stop)
+
+  glide = flight.glide.at(now)
+  @offset = @layout.nearest_in_reach(flight.stop - glide.remaining())
+  @motion = if glide.has_arrived() { :still } else { :settling(Flight { ..flight, glide }) }
+}
+
+fn Track.coast(edit self, flight: Flight, now: Time) -> Throw? {
+  proved require @layout.is_resting_point(flight.stop) and flight.glide.is_free()
+
+  direction = flight.glide.remaining()
+  landing = @offset + direction
+  glide = flight.glide.at(now)
+  if glide.now < glide.end() and is_beyond(flight.stop, landing - glide.remaining(), direction) {
+    @offset = @layout.nearest_in_reach(landing - glide.remaining())
+    @motion = :coasting(Flight { ..flight, glide })
+    return none
+  }
+
+  // The next area takes over from the very moment of arrival, which is usually between two frames.
+  stop = flight.stop
+  arrival = flight.glide.first_where(now, then => {
+    not is_beyond(stop, landing - then.remaining(), direction)
+  })
+
+  if is_beyond(stop, @offset, direction) { @offset = stop }
+  @motion = sprung(@layout, @offset, Throw.none_at(arrival.now))
+  arrival.rest(arrival.remaining())
 }

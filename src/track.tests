@@ -57,3 +57,68 @@ test "when all that's visible goes, what follows it is shown" {
   track.splice(0, 13, [])
   expect track.offset == 0
 }
+
+fn throw_of(distance: Int, duration: Int = 1_000_000) -> Throw {
+  Throw { start: 0, duration, distance }
+}
+
+// Returns the offset at each frame, until the track stops.
+fn Track.play(edit self, from_ms: Int = 0) -> List<Int> {
+  var offsets = List<Int>(), now = from_ms * 1000
+  while @motion.is_moving() {
+    now += 16_000
+    if @advance(now) is some(unused) { @bounce(unused) }
+    offsets.push(@offset)
+  }
+
+  offsets
+}
+
+fn rest_after(offset: Int, items: [Item], throw: Throw) -> Int {
+  var track = track_at(offset, items)
+  track.fling(throw)
+  _ = track.play()
+  track.offset
+}
+
+test "a free fling coasts for its whole distance" {
+  var track = track_at(100)
+  track.fling(throw_of(333))
+  offsets = track.play()
+  expect offsets.is_sorted() and offsets.first() == 116 and offsets.last() == 433
+}
+
+test "a fling rests on the snap point that's nearest to where it would have" {
+  items = rows(10, 100, :start)
+  expect rest_after(100, items, throw_of(333)) == 400
+  expect rest_after(100, items, throw_of(360)) == 500
+  expect rest_after(500, items, throw_of(-333)) == 200
+}
+
+test "a short flick turns a page, and a slow release goes back" {
+  pages = rows(5, 300, :start)
+  expect rest_after(310, pages, throw_of(60, 600_000)) == 600
+  expect rest_after(290, pages, throw_of(-60, 600_000)) == 0
+  expect rest_after(310, pages, throw_of(20, 400_000)) == 300
+  expect rest_after(460, pages, throw_of(0, 0)) == 600
+}
+
+test "a flick doesn't leap to a snap point that's far away" {
+  expect rest_after(10, rows(3, 5000, :start), throw_of(60, 600_000)) == 0
+}
+
+test "a fling that runs out of room gives back the rest, from the moment that it arrived" {
+  var track = track_at(0, rows(1, 300 + 875))
+  track.fling(throw_of(1000))
+  expect track.advance(400_000) is none
+  expect track.advance(each(500_000, 9_000_000))
+    == Throw { start: 498_671, duration: 501_329, distance: 125 }
+  expect track.offset == 875 and track.motion is :still
+}
+
+test "a fling bounces off the last snap point, though there's content after it" {
+  var track = track_at(0, rows(3, 100, :start) + rows(10))
+  track.fling(throw_of(1000))
+  offsets = track.play()
+  expect offsets.max() is some(peak) and 200 < peak <= 275 and offsets.last() == 200
+}

@@ -1,0 +1,99 @@
+// Decides where a track goes when it's thrown or let go.
+
+import ./content { Length }
+import ./glide { Glide, Throw, spring_time }
+import ./layout { Layout, Offset }
+
+// A throw that lasts this long began at 300 points a second or more, so it was meant.
+const flick_duration = 550_000
+
+// A glide, and the offset at which the track will rest.
+pub data Flight { glide: Glide, stop: Length }
+
+pub type Motion =
+  | still
+  // An edit has left the track where it can't stay. Edits have no time, so it waits for a frame.
+  | displaced
+  // The glide would go past its stop, and what's left of it there will be passed on.
+  | coasting(Flight)
+  // The glide ends at its stop.
+  | settling(Flight)
+
+pub fn Motion.is_moving(self) -> Bool { self is :displaced | :coasting(_) | :settling(_) }
+
+// Says whether the motion leaves the track somewhere that it may rest.
+pub spec fn Motion.is_sound(self, layout: Layout, offset: Int) -> Bool {
+  match self {
+    :still => layout.is_in_bounds(offset)
+    :displaced => true
+    :coasting(flight) => layout.is_resting_point(flight.stop) and flight.glide.is_free()
+    :settling(flight) => layout.is_resting_point(flight.stop)
+  }
+}
+
+// Says whether the motion is over by `limit`, along with any that it passes on.
+pub spec fn Motion.ends_by(self, limit: Int) -> Bool {
+  match self {
+    :still => true
+    :displaced => false
+    :coasting(flight) => flight.glide.end() + spring_time <= limit
+    :settling(flight) => flight.glide.end() <= limit
+  }
+}
+
+// Returns a track's motion once it has been thrown.
+pub fn thrown(layout: Layout, offset: Offset, throw: Throw) -> Motion {
+  claim result.is_sound(layout, offset)
+  claim if result is :still { layout.is_resting_point(offset) }
+  claim result.ends_by(throw.start + throw.duration + spring_time)
+
+  if throw.distance == 0 { return sprung(layout, offset, throw) }
+  landing = offset + throw.distance
+  last_stop = layout.nearest_resting_point(if throw.distance > 0 { layout.max_offset() } else { 0 })
+  if is_beyond(landing, last_stop, throw.distance) {
+    return :coasting(Flight { glide: Glide.along(throw, throw.distance), stop: last_stop })
+  }
+
+  stop = choose_stop(layout, offset, throw)
+  if not is_beyond(stop, offset, throw.distance) { return spring_to(stop, layout, offset, throw) }
+  :settling(Flight { glide: Glide.along(throw, stop - offset), stop })
+}
+
+// Returns the motion of a track that bounces off the nearest resting point.
+pub fn sprung(layout: Layout, offset: Offset, throw: Throw) -> Motion {
+  claim result.is_sound(layout, offset) and result is :still | :settling(_)
+  claim if result is :still { layout.is_resting_point(offset) }
+  claim result.ends_by(throw.start + spring_time)
+
+  spring_to(layout.nearest_resting_point(offset), layout, offset, throw)
+}
+
+fn spring_to(stop: Length, layout: Layout, offset: Offset, throw: Throw) -> Motion {
+  glide = Glide.spring(throw, stop - offset, layout.viewport)
+  if stop == offset and not glide.is_thrown() { :still } else { :settling(Flight { glide, stop }) }
+}
+
+// A fling stops as near as it can to where it would have. But a flick always reaches a snap point
+// ahead, unless that's more than a viewport too far, so that a short one turns a page.
+fn choose_stop(layout: Layout, offset: Offset, throw: Throw) -> Length {
+  claim layout.is_resting_point(result)
+
+  landing = offset + throw.distance
+  nearest = layout.nearest_resting_point(landing)
+  if throw.duration < flick_duration or is_beyond(nearest, offset, throw.distance) {
+    return nearest
+  }
+
+  (low, high) = if throw.distance > 0 {
+    (offset + 1, landing + layout.viewport)
+  } else {
+    (landing - layout.viewport, offset - 1)
+  }
+
+  layout.nearest_snap_point(layout.nearest_in_bounds(landing), low, high) else nearest
+}
+
+// Says whether `position` is past `mark`, for something that's going the way of `direction`'s sign.
+pub fn is_beyond(position: Int, mark: Int, direction: Int) -> Bool {
+  (direction > 0 and position > mark) or (direction < 0 and position < mark)
+}
