@@ -85,6 +85,17 @@ export fn Scroller.insert_items(edit self, area: AreaId, axis: Axis, index: Int,
       }
   }
 
+  // It doesn't drift off afterward either, if the area was at rest and its viewport was full.
+  claim if succeeds {
+    (old self).track(area, axis) is some(before)
+      and @track(area, axis) is some(after)
+      and if before.motion is :still and before.layout.content.length() >= before.layout.viewport {
+        every item in index..before.count() {
+          if before.is_reading(item) { after.motion is :still }
+        }
+      }
+  }
+
   edit track = @track(area, axis) else fail @why_no_track(area)
   track.splice(index, index, items)
 }

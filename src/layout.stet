@@ -21,23 +21,32 @@ pub fn Layout.nearest_in_reach(self, offset: Int) -> Offset {
   offset.clamp(-@viewport, @max_offset() + @viewport)
 }
 
-// Returns the offset that holds the reader's place. The layout has already been changed.
+// Says whether a change that has been made is wholly before the first item that shows at `offset`.
+fn Layout.is_above_view(self, change: Change, offset: Offset) -> Bool {
+  change.old_end <= max(offset, 0) and change.new_end < @content.length()
+}
+
+// Says whether a change that has been made moved anything that shows at `offset`.
+pub fn Layout.is_in_view(self, change: Change, offset: Offset) -> Bool {
+  change.new_end != change.old_end
+    and change.start < offset + @viewport
+    and not @is_above_view(change, offset)
+}
+
+// Returns the offset that holds the reader's place, after a change has been made.
 pub fn Layout.offset_after(self, change: Change, offset: Offset) -> Offset {
+  shifted = @nearest_in_reach(offset + change.new_end - change.old_end)
+  if @is_above_view(change, offset) { return shifted }
+
+  // The first visible item still starts where it did, or there never was one.
   top = max(offset, 0)
-  is_followed_in_view = change.old_end < offset + @viewport and change.new_end < @content.length()
-  if change.old_end <= top and change.new_end < @content.length() {
-    // The change is above the first visible item.
-    @nearest_in_reach(offset + change.new_end - change.old_end)
-  } else if top < change.new_end or change.old_end <= top {
-    // The first visible item still starts where it did.
-    @nearest_in_reach(offset)
-  } else if is_followed_in_view {
-    // That item has left the view, so the next one holds the place.
-    @nearest_in_reach(offset + change.new_end - change.old_end)
-  } else {
-    // Nothing that was in view is left, so show what comes next.
-    @nearest_in_bounds(change.new_end)
-  }
+  if top < change.new_end or change.old_end <= top { return @nearest_in_reach(offset) }
+
+  // That item has left the view, so the next visible one holds the place.
+  if change.old_end < offset + @viewport and change.new_end < @content.length() { return shifted }
+
+  // Nothing that was in view is left, so show what comes next.
+  @nearest_in_bounds(change.new_end)
 }
 
 // Returns the offset that lines an item up with the viewport, or as near to that as the bounds

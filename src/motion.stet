@@ -97,3 +97,36 @@ fn choose_stop(layout: Layout, offset: Offset, throw: Throw) -> Length {
 pub fn is_beyond(position: Int, mark: Int, direction: Int) -> Bool {
   (direction > 0 and position > mark) or (direction < 0 and position < mark)
 }
+
+// What an edit did to a track's view.
+pub data Upset { old_offset: Offset, offset: Offset, is_in_view: Bool }
+
+// An area at rest goes to a snap point only if its view has changed, so that nothing moves for an
+// edit that the reader can't see.
+fn Upset.needs_settling(self, layout: Layout) -> Bool {
+  not layout.is_in_bounds(@offset)
+    or (@is_in_view and layout.nearest_resting_point(@offset) != @offset)
+}
+
+// Returns the motion that carries on after an edit. A flight keeps its curve where it can, so the
+// edit doesn't show in later frames either.
+pub fn Motion.after_edit(self, layout: Layout, upset: Upset) -> Motion {
+  proved require if self is :coasting(flight) { flight.glide.is_free() }
+  claim result.is_sound(layout, upset.offset)
+  claim if @is_moving() { result.is_moving() or layout.is_resting_point(upset.offset) }
+
+  match self {
+    :still => if upset.needs_settling(layout) { :displaced } else { :still }
+    :displaced => :displaced
+    :coasting(Flight { glide, .. }) => {
+      fresh = thrown(layout, upset.offset, glide.rest(glide.remaining()))
+      if fresh is :coasting(flight) { :coasting(Flight { ..flight, glide }) } else { fresh }
+    }
+    :settling(Flight { glide, stop }) => {
+      distance = stop - upset.old_offset
+      nearest = layout.nearest_resting_point(upset.offset + distance)
+      if nearest == upset.offset + distance { return :settling(Flight { glide, stop: nearest }) }
+      thrown(layout, upset.offset, glide.rest(distance))
+    }
+  }
+}

@@ -3,7 +3,7 @@
 import ./content { Content, Item }
 import ./glide { Throw, Time, spring_time }
 import ./layout { Layout, Offset, Viewport }
-import ./motion { Flight, Motion, is_beyond, sprung, thrown }
+import ./motion { Flight, Motion, Upset, is_beyond, sprung, thrown }
 import ./problem { Problem }
 
 pub type Track {
@@ -36,9 +36,12 @@ pub spec fn Track.is_reading(self, index: Int) -> Bool {
 }
 
 pub fn Track.set_viewport(edit self, viewport: Viewport) {
+  claim if (old @motion).is_moving() { @is_on_course() }
+
+  if viewport == @layout.viewport { return }
   @layout.viewport = viewport
-  @offset = @layout.nearest_in_reach(@offset)
-  @motion = :displaced
+  upset = Upset { old_offset: @offset, offset: @layout.nearest_in_reach(@offset), is_in_view: true }
+  (@offset, @motion) = (upset.offset, @motion.after_edit(@layout, upset))
 }
 
 pub fn Track.jump_to(edit self, offset: Int) {
@@ -64,9 +67,17 @@ pub fn Track.splice(edit self, from: Int, to: Int, items: [Item]) fails Problem 
     }
   }
 
+  // No edit stops a fling from coming to a proper rest.
+  claim if before.motion.is_moving() { @is_on_course() }
+
   change = @layout.content.splice(from, to, items)
-  @offset = @layout.offset_after(change, @offset)
-  @motion = :displaced
+  upset = Upset {
+    old_offset: @offset,
+    offset: @layout.offset_after(change, @offset),
+    is_in_view: @layout.is_in_view(change, @offset),
+  }
+
+  (@offset, @motion) = (upset.offset, @motion.after_edit(@layout, upset))
 }
 
 // Says whether the track has come to a proper rest, or is on its way to one.

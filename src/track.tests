@@ -122,3 +122,50 @@ test "a fling bounces off the last snap point, though there's content after it" 
   offsets = track.play()
   expect offsets.max() is some(peak) and 200 < peak <= 275 and offsets.last() == 200
 }
+
+test "an insertion above doesn't show in any later frame of a fling" {
+  var plain = track_at(200, rows(10, 100, each(:free, :start, :center)))
+  plain.fling(throw_of(each(333, 2000)))
+  _ = plain.advance(100_000)
+  var edited = copy plain
+  edited.splice(0, 0, rows(2, 37))
+  expect edited.play(100).map(offset => offset - 74) == plain.play(100)
+}
+
+test "a fling toward the end carries on into content that arrives in time" {
+  var track = track_at(600)
+  track.fling(throw_of(1000))
+  _ = track.advance(16_000)
+  track.splice(10, 10, rows(20))
+  expect track.play(16).last() == 1600
+}
+
+test "a fling whose snap point is taken away finds another" {
+  var track = track_at(0, rows(10, 100, :start))
+  track.fling(throw_of(500))
+  _ = track.advance(16_000)
+  track.splice(3, 6, rows(1, 260, :start))
+  expect track.play(16).last() == 560
+}
+
+test "a short list holds the place, and then eases back into bounds" {
+  var track = track_at(0, rows(2))
+  track.splice(0, 0, rows(1, 50))
+  expect track.pixel_of(1) == 0
+  offsets = track.play(60_000)
+  expect offsets[0] == 50
+    and offsets.size > 20
+    and offsets.reversed().is_sorted()
+    and track.offset == 0
+}
+
+test "only a change in view sends a resting track to a snap point" {
+  var track = track_at(0, rows(10, 100, :center))
+  track.splice(0, 0, rows(1, 30))
+  track.splice(11, 11, rows(1))
+  track.splice(2, 3, rows(1, 100, :center))
+  track.set_viewport(300)
+  expect track.motion is :still and track.offset == 30
+  track.set_viewport(280)
+  expect track.play().last() == 40
+}
