@@ -3,7 +3,8 @@
 // pixels.
 
 import ./src/content { Item }
-import ./src/lane { AreaId, Lane }
+import ./src/glide { Time, max_time }
+import ./src/lane { AreaId, Lane, Paths }
 import ./src/layout { Viewport }
 import ./src/problem { Problem }
 import ./src/track { Track }
@@ -26,13 +27,12 @@ fn Axes.has(self, axis: Axis) -> Bool {
 // below zero or past the end of the content.
 pub data AreaOffset { area: AreaId, x: Int, y: Int }
 
+// What to paint. It has every area's offset, in the order that they were added.
+pub data Frame { offsets: List<AreaOffset>, needs_another: Bool }
+
 // The scroll areas of one window.
-pub type Scroller {
-  // Each area's path is its own id, and then those of the areas around it, from the inside out.
-  paths: Map<AreaId, List<AreaId>> = Map(),
-  horizontal: Lane = Lane {},
-  vertical: Lane = Lane {},
-}
+pub type Scroller { paths: Paths = Map(), horizontal: Lane = Lane {}, vertical: Lane = Lane {} }
+  claim @horizontal.is_within(@paths) and @vertical.is_within(@paths)
 
 export fn Scroller.new() -> Scroller { Scroller {} }
 
@@ -125,6 +125,44 @@ export fn Scroller.jump_to(edit self, area: AreaId, axis: Axis, offset: Int) fai
 
   edit track = @track(area, axis) else fail @why_no_track(area)
   track.jump_to(offset)
+}
+
+// Moves everything on to `time`, in microseconds. Ask for a frame after any call that changes the
+// Scroller, and keep asking while `needs_another` is true. Free `offsets` when you've painted.
+export fn Scroller.frame(edit self, time: Int) -> Frame fails Problem {
+  spec before = old self
+
+  claim if fails { identical(self, before) }
+  claim succeeds == (0 <= time <= max_time)
+
+  // Whatever this frame stops is within bounds, and on a snap point if there are any.
+  claim if succeeds {
+    every axis: Axis { @lane(axis).is_frame_after(before.lane(axis), time) }
+  }
+
+  // It asks for another frame exactly when something is moving.
+  claim if succeeds {
+    result.needs_another == (@horizontal.is_moving() or @vertical.is_moving())
+  }
+
+  // Frames never put off the time by which all motion ends, and after that they aren't needed.
+  claim every limit: Int {
+    if succeeds and before.ends_by(limit) {
+      @ends_by(limit) and (time < limit or not result.needs_another)
+    }
+  }
+
+  now = Time.of(time) else fail :bad_time
+  @horizontal.advance(@paths, now)
+  @vertical.advance(@paths, now)
+  Frame {
+    offsets: @paths.map((area, _) => @offset_of(area)),
+    needs_another: @horizontal.is_moving() or @vertical.is_moving(),
+  }
+}
+
+spec fn Scroller.ends_by(self, limit: Int) -> Bool {
+  @horizontal.ends_by(limit) and @vertical.ends_by(limit)
 }
 
 // Returns an area's offset now, for layout that happens between frames.

@@ -60,3 +60,16 @@ test "bad areas and edits are refused" {
   ) fails :no_such_item
   expect scroller.set_item(list, :vertical, each(-1, 10), Item { size: 1 }) fails :no_such_item
 }
+
+test "frames run until an area that an edit left out of bounds is back" {
+  var scroller = nested()
+  expect not scroller.frame(0).needs_another
+  scroller.jump_to(list, :vertical, 700)
+  scroller.remove_items(list, :vertical, 9, 1)
+  expect scroller.frame(9_000_000).needs_another and scroller.offset(list).y == 700
+  frame = scroller.frame(9_400_000)
+  expect not frame.needs_another
+  expect frame.offsets.map(offset => (offset.area, offset.y))
+    == [(page, 0), (list, 600), (carousel, 0)]
+  expect scroller.frame(each(-1, Int.max_value())) fails :bad_time
+}

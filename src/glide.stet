@@ -21,6 +21,9 @@ pub data Throw { start: Time, duration: Span, distance: Distance }
 
 pub fn Throw.none_at(start: Time) -> Throw { Throw { start, duration: 0, distance: 0 } }
 
+// Says whether it's over by `limit`, even if it ends with a bounce.
+pub spec fn Throw.ends_by(self, limit: Int) -> Bool { @start + @duration + spring_time <= limit }
+
 // A cubic curve that covers `distance` and ends at rest. Its kick is how far it would go in its
 // duration if it kept its first speed.
 pub type Glide {

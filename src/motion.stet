@@ -21,6 +21,15 @@ pub type Motion =
 
 pub fn Motion.is_moving(self) -> Bool { self is :displaced | :coasting(_) | :settling(_) }
 
+// Says whether a fling of its own is driving the track, so that it can't take one from a child.
+pub fn Motion.is_busy(self) -> Bool {
+  match self {
+    :still | :displaced => false
+    :coasting(_) => true
+    :settling(flight) => flight.glide.is_thrown()
+  }
+}
+
 // Says whether the motion leaves the track somewhere that it may rest.
 pub spec fn Motion.is_sound(self, layout: Layout, offset: Int) -> Bool {
   match self {

@@ -12,3 +12,5 @@ pub type Problem =
   | negative_size
   // The content would be longer than max_length, or the viewport than max_viewport.
   | too_long
+  // A time is below zero, or above max_time.
+  | bad_time

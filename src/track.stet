@@ -20,6 +20,8 @@ pub fn Track.new() -> Track {
 
 pub fn Track.count(self) -> Size { @layout.content.count() }
 
+pub fn Track.can_scroll(self) -> Bool { @layout.max_offset() > 0 }
+
 // Returns the pixel of the viewport at which an item starts.
 pub fn Track.pixel_of(self, index: Int) -> Int {
   require 0 <= index <= @count()
@@ -82,6 +84,7 @@ pub fn Track.splice(edit self, from: Int, to: Int, items: [Item]) fails Problem 
 
 // Says whether the track has come to a proper rest, or is on its way to one.
 pub spec fn Track.is_on_course(self) -> Bool {
+  opaque
   @motion.is_moving() or (@motion is :still and @layout.is_resting_point(@offset))
 }
 
@@ -94,6 +97,12 @@ pub spec fn Track.is_current(self, now: Time) -> Bool {
   }
 }
 
+// Says whether a frame at `now` could have made this track from `earlier`. If it has changed, it's
+// either still moving, or has come to a proper rest.
+pub spec fn Track.is_frame_after(self, earlier: Track, now: Time) -> Bool {
+  @is_current(now) and (identical(self, earlier) or @is_on_course())
+}
+
 pub fn Track.fling(edit self, throw: Throw) {
   claim @is_on_course() and @motion.ends_by(throw.start + throw.duration + spring_time)
   claim @offset == old @offset and identical(@layout, old @layout)
@@ -101,35 +110,33 @@ pub fn Track.fling(edit self, throw: Throw) {
   @motion = thrown(@layout, @offset, throw)
 }
 
-// Spends a throw that has nowhere to go on stretching the track, which then springs back.
-pub fn Track.bounce(edit self, throw: Throw) {
-  claim @is_on_course() and @motion.ends_by(throw.start + spring_time)
-  claim @motion is :still | :settling(_)
-  claim @offset == old @offset and identical(@layout, old @layout)
+// Spends a throw that has nowhere to go on a stretch and a spring back, and moves on to `now`.
+pub fn Track.bounce(edit self, throw: Throw, now: Time) {
+  claim @is_on_course() and @is_current(now) and @motion.ends_by(throw.start + spring_time)
+  claim identical(@layout, old @layout)
 
   @motion = sprung(@layout, @offset, throw)
+  if @motion is :settling(flight) { @settle(flight, now) }
 }
 
-// Moves the track on to `now`. If it runs out of room, it stops at that moment, and returns the
-// motion that it couldn't use.
+// Moves the track on to `now`. If it runs out of room, it returns the motion that it couldn't use.
 pub fn Track.advance(edit self, now: Time) -> Throw? {
   spec before = old self
 
   claim identical(@layout, before.layout)
   claim if before.motion.is_moving() { @is_on_course() } else { identical(self, before) }
-  claim if result is none { @is_current(now) } else { before.motion is :coasting(_) }
+  claim @is_current(now) and (result is none or before.motion is :coasting(_))
   claim every limit: Int {
     if before.motion.ends_by(limit) {
-      @motion.ends_by(limit)
-        and if result is some(unused) { unused.start + unused.duration + spring_time <= limit }
+      @motion.ends_by(limit) and if result is some(unused) { unused.ends_by(limit) }
     }
   }
 
-  if @motion is :displaced { @motion = sprung(@layout, @offset, Throw.none_at(now)) }
   match @motion {
     :coasting(flight) => return @coast(flight, now)
     :settling(flight) => @settle(flight, now)
-    :still | :displaced => {}
+    :displaced => @bounce(Throw.none_at(now), now)
+    :still => {}
   }
 
   none
@@ -162,6 +169,6 @@ fn Track.coast(edit self, flight: Flight, now: Time) -> Throw? {
   })
 
   if is_beyond(stop, @offset, direction) { @offset = stop }
-  @motion = sprung(@layout, @offset, Throw.none_at(arrival.now))
+  @bounce(Throw.none_at(arrival.now), now)
   arrival.rest(arrival.remaining())
 }

@@ -67,7 +67,7 @@ fn Track.play(edit self, from_ms: Int = 0) -> List<Int> {
   var offsets = List<Int>(), now = from_ms * 1000
   while @motion.is_moving() {
     now += 16_000
-    if @advance(now) is some(unused) { @bounce(unused) }
+    if @advance(now) is some(unused) { @bounce(unused, now) }
     offsets.push(@offset)
   }
 

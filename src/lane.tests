@@ -1,0 +1,80 @@
+import ./content { Item, Snap }
+
+const inner: AreaId = 1
+const middle: AreaId = 2
+const outer: AreaId = 3
+
+const paths: Paths =
+  Map.of_pairs([(outer, [outer]), (middle, [middle, outer]), (inner, [inner, middle, outer])])
+
+// Makes three nested tracks, each with room to scroll by the given number of 100-pixel items.
+fn nested(rooms: [Size; 3], outer_snap: Snap = :free) -> Lane {
+  var lane = Lane {}
+  for index, area in paths[inner] {
+    var track = Track.new()
+    track.set_viewport(300)
+    snap: Snap = if area == outer { outer_snap } else { :free }
+    track.splice(0, 0, List.filled(rooms[index] + 3, Item { size: 100, snap }))
+    lane.tracks[area] = track
+  }
+
+  lane
+}
+
+fn Lane.offsets(self) -> List<Int> { paths[inner].map(area => @offset(area)) }
+
+fn Lane.fling(edit self, area: AreaId, distance: Int) {
+  @tracks[area].fling(Throw { start: 0, duration: 1_000_000, distance })
+}
+
+// Returns the offsets at each frame, until the lane stops.
+fn Lane.play(edit self, step: Int = 16_000) -> List<List<Int>> {
+  var frames = List<List<Int>>()
+  while @is_moving() {
+    @advance(paths, (frames.size + 1) * step)
+    frames.push(@offsets())
+  }
+
+  frames
+}
+
+test "a fling's unused distance goes to each parent in turn, at any frame rate" {
+  var lane = nested([2, 3, 20])
+  lane.fling(inner, 1000)
+  expect lane.play(each(1000, 16_000, 5_000_000)).last() == [200, 300, 500]
+}
+
+test "a fling keeps its speed as it passes to a parent" {
+  var split = nested([2, 3, 20]), whole = nested([20, 0, 0])
+  split.fling(inner, 1000)
+  whole.fling(inner, 1000)
+  parts = split.play()
+
+  // Each of the two handovers rounds what's left to a whole pixel.
+  for index, frame in whole.play().first_items(50) {
+    expect (parts[index].sum() - frame[0]).abs() <= 2
+  }
+}
+
+test "only the outermost area that can scroll bounces" {
+  var lane = nested([2, 1, 0])
+  lane.fling(inner, 1000)
+  frames = lane.play()
+  expect frames.all(frame => frame[0] <= 200 and frame[2] == 0)
+    and frames.any(frame => frame[1] > 150)
+  expect frames.last() == [200, 100, 0]
+}
+
+test "a parent snaps after taking over, and an area with no room is passed by" {
+  var lane = nested([2, 0, 20], :start)
+  lane.fling(inner, 1030)
+  expect lane.play().last() == [200, 0, 800]
+}
+
+test "a child doesn't take over a parent that has a fling of its own" {
+  var lane = nested([2, 20, 20])
+  lane.fling(inner, -500)
+  lane.fling(middle, 1000)
+  frames = lane.play()
+  expect frames.any(frame => frame[0] < 0) and frames.last() == [0, 1000, 0]
+}
