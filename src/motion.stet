@@ -3,6 +3,7 @@
 import ./content { Length }
 import ./glide { Glide, Throw, spring_time }
 import ./layout { Layout, Offset }
+import ./stretch { Position, position_at }
 
 // A throw that lasts this long began at 300 points a second or more, so it was meant.
 const flick_duration = 550_000
@@ -10,8 +11,12 @@ const flick_duration = 550_000
 // A glide, and the offset at which the track will rest.
 pub data Flight { glide: Glide, stop: Length }
 
+// A track under a finger. Unless it's been disturbed, it was at rest, and letting go leaves it so.
+pub data Hold { position: Position, is_disturbed: Bool }
+
 pub type Motion =
   | still
+  | held(Hold)
   // An edit has left the track where it can't stay. Edits have no time, so it waits for a frame.
   | displaced
   // The glide would go past its stop, and what's left of it there will be passed on.
@@ -21,11 +26,11 @@ pub type Motion =
 
 pub fn Motion.is_moving(self) -> Bool { self is :displaced | :coasting(_) | :settling(_) }
 
-// Says whether a fling of its own is driving the track, so that it can't take one from a child.
+// Says whether a finger or a fling has the track, so that it can't take a fling from a child.
 pub fn Motion.is_busy(self) -> Bool {
   match self {
     :still | :displaced => false
-    :coasting(_) => true
+    :held(_) | :coasting(_) => true
     :settling(flight) => flight.glide.is_thrown()
   }
 }
@@ -34,6 +39,7 @@ pub fn Motion.is_busy(self) -> Bool {
 pub spec fn Motion.is_sound(self, layout: Layout, offset: Int) -> Bool {
   match self {
     :still => layout.is_in_bounds(offset)
+    :held(hold) => hold.is_disturbed or layout.is_in_bounds(offset)
     :displaced => true
     :coasting(flight) => layout.is_resting_point(flight.stop) and flight.glide.is_free()
     :settling(flight) => layout.is_resting_point(flight.stop)
@@ -43,7 +49,7 @@ pub spec fn Motion.is_sound(self, layout: Layout, offset: Int) -> Bool {
 // Says whether the motion is over by `limit`, along with any that it passes on.
 pub spec fn Motion.ends_by(self, limit: Int) -> Bool {
   match self {
-    :still => true
+    :still | :held(_) => true
     :displaced => false
     :coasting(flight) => flight.glide.end() + spring_time <= limit
     :settling(flight) => flight.glide.end() <= limit
@@ -52,7 +58,7 @@ pub spec fn Motion.ends_by(self, limit: Int) -> Bool {
 
 // Returns a track's motion once it has been thrown.
 pub fn thrown(layout: Layout, offset: Offset, throw: Throw) -> Motion {
-  claim result.is_sound(layout, offset)
+  claim result.is_sound(layout, offset) and result is not :held(_)
   claim if result is :still { layout.is_resting_point(offset) }
   claim result.ends_by(throw.start + throw.duration + spring_time)
 
@@ -121,11 +127,17 @@ fn Upset.needs_settling(self, layout: Layout) -> Bool {
 // edit doesn't show in later frames either.
 pub fn Motion.after_edit(self, layout: Layout, upset: Upset) -> Motion {
   proved require if self is :coasting(flight) { flight.glide.is_free() }
+  proved require upset.offset == layout.nearest_in_reach(upset.offset)
   claim result.is_sound(layout, upset.offset)
+  claim (result is :held(_)) == (self is :held(_))
   claim if @is_moving() { result.is_moving() or layout.is_resting_point(upset.offset) }
 
   match self {
     :still => if upset.needs_settling(layout) { :displaced } else { :still }
+    :held(hold) => :held(Hold {
+      position: position_at(layout, upset.offset),
+      is_disturbed: hold.is_disturbed or upset.needs_settling(layout),
+    })
     :displaced => :displaced
     :coasting(Flight { glide, .. }) => {
       fresh = thrown(layout, upset.offset, glide.rest(glide.remaining()))

@@ -1,10 +1,11 @@
 // One area's scrolling along one axis.
 
 import ./content { Content, Item }
-import ./glide { Throw, Time, spring_time }
+import ./glide { Distance, Throw, Time, spring_time }
 import ./layout { Layout, Offset, Viewport }
-import ./motion { Flight, Motion, Upset, is_beyond, sprung, thrown }
+import ./motion { Flight, Hold, Motion, Upset, is_beyond, sprung, thrown }
 import ./problem { Problem }
+import ./stretch { max_position, offset_at, position_at }
 
 pub type Track {
   pub readonly layout: Layout,
@@ -48,7 +49,7 @@ pub fn Track.set_viewport(edit self, viewport: Viewport) {
 
 pub fn Track.jump_to(edit self, offset: Int) {
   @offset = @layout.nearest_in_bounds(offset)
-  @motion = :still
+  @motion = if @motion is :held(hold) { :held(Hold { ..hold, position: @offset }) } else { :still }
 }
 
 // Replaces the items `from..to` with `items`, and holds the reader's place.
@@ -136,7 +137,7 @@ pub fn Track.advance(edit self, now: Time) -> Throw? {
     :coasting(flight) => return @coast(flight, now)
     :settling(flight) => @settle(flight, now)
     :displaced => @bounce(Throw.none_at(now), now)
-    :still => {}
+    :still | :held(_) => {}
   }
 
   none
@@ -171,4 +172,56 @@ fn Track.coast(edit self, flight: Flight, now: Time) -> Throw? {
   if is_beyond(stop, @offset, direction) { @offset = stop }
   @bounce(Throw.none_at(arrival.now), now)
   arrival.rest(arrival.remaining())
+}
+
+// Stops the track under a finger, exactly where it was last shown.
+pub fn Track.hold(edit self) { @motion = :held(@as_held()) }
+
+fn Track.as_held(self) -> Hold {
+  if @motion is :held(hold) { return hold }
+  Hold { position: position_at(@layout, @offset), is_disturbed: @motion.is_moving() }
+}
+
+// Returns where the finger has put the content, before any resistance at an edge.
+pub fn Track.position(self) -> Int { @as_held().position }
+
+// How far a drag may take a track.
+pub type Room = back_to_edge | within_bounds | past_edge
+
+// Moves the track by as much of `amount` as there's room for, and returns the rest.
+pub fn Track.drag(edit self, amount: Distance, room: Room) -> Distance {
+  claim @position() + result == (old self).position() + amount
+  claim min(amount, 0) <= result <= max(amount, 0)
+
+  from = @position()
+  edge = @layout.nearest_in_bounds(from)
+  (low, high) = match room {
+    :back_to_edge => (edge, edge)
+    :within_bounds => (0, @layout.max_offset())
+    :past_edge => (-max_position, max_position)
+  }
+
+  position = (from + amount).clamp(min(low, from), max(high, from))
+  if position != from {
+    (@offset, @motion) =
+      (offset_at(@layout, position), :held(Hold { position, is_disturbed: true }))
+  }
+
+  amount - (position - from)
+}
+
+// Lets go of the track, if it's held. It springs to the nearest resting point.
+pub fn Track.let_go(edit self, time: Time) {
+  claim @is_let_go_from(old self, time)
+
+  :held(hold) = @motion else return
+  @motion = if hold.is_disturbed { sprung(@layout, @offset, Throw.none_at(time)) } else { :still }
+}
+
+// Letting go moves nothing by itself, and only sets off a track that had been disturbed.
+pub spec fn Track.is_let_go_from(self, earlier: Track, time: Time) -> Bool {
+  :held(hold) = earlier.motion else return identical(self, earlier)
+  @offset == earlier.offset
+    and @motion.ends_by(time + spring_time)
+    and if hold.is_disturbed { @is_on_course() } else { @motion is :still }
 }

@@ -169,3 +169,41 @@ test "only a change in view sends a resting track to a snap point" {
   track.set_viewport(280)
   expect track.play().last() == 40
 }
+
+test "a drag stops at an edge unless it may stretch, and a stretch retraces exactly" {
+  var track = track_at(50)
+  expect track.drag(-80, :within_bounds) == -30 and track.offset == 0
+  expect track.drag(-301, :past_edge) == 0 and track.offset == -100
+  expect track.drag(-5, each(:back_to_edge, :within_bounds)) == -5
+  expect track.drag(311, :back_to_edge) == 10 and track.offset == 0
+}
+
+test "a stretch springs back when it's let go, and can be caught on the way" {
+  var track = track_at(700)
+  _ = track.drag(301, :past_edge)
+  track.let_go(0)
+  _ = track.advance(200_000)
+  track.hold()
+  expect track.offset == 750 and track.advance(900_000) is none and track.offset == 750
+  expect track.drag(1, :past_edge) == 0 and track.offset == 750
+  track.let_go(1_000_000)
+  expect track.play(1000).last() == 700
+}
+
+test "content that's inserted during a pull holds the place, and takes up the stretch" {
+  var track = track_at(0)
+  _ = track.drag(-301, :past_edge)
+  track.splice(0, 0, rows(2))
+  expect track.pixel_of(2) == 100
+  expect track.drag(-10, :within_bounds) == 0 and track.pixel_of(2) == 110
+}
+
+test "a touch that doesn't move a track doesn't snap it" {
+  var track = track_at(130, rows(10, 100, :start))
+  track.hold()
+  track.let_go(0)
+  expect track.motion is :still
+  _ = track.drag(1, :within_bounds)
+  track.let_go(0)
+  expect track.play().last() == 100
+}
