@@ -1,8 +1,8 @@
 // All the scrolling along one axis. The two axes share no state, so code that's given one lane
 // can't move an area along the other.
 
-import ./glide { Throw, Time }
-import ./track { Track }
+import ./glide { Distance, Throw, Time }
+import ./track { Room, Track }
 
 // The toolkit chooses each area's id. A widget's address will do.
 pub type AreaId = u64
@@ -105,4 +105,72 @@ fn Lane.pass_on(edit self, spill: Spill, path: [AreaId], now: Time) {
   }
 
   @tracks[last].bounce(unused, now)
+}
+
+pub fn Lane.can_scroll(self, area: AreaId) -> Bool { @tracks.get(area)?.can_scroll() else false }
+
+// Returns the place in `path` of the area that should own a drag the way of `direction`'s sign.
+// That's the innermost with room to go that way, or else the innermost that scrolls at all.
+pub fn Lane.find_owner(self, path: [AreaId], direction: Int) -> Size? {
+  claim if result is some(at) { at < path.size and @can_scroll(path[at]) }
+  claim (result is none) == path.all(area => not @can_scroll(area))
+
+  path.find_where(area => @tracks.get(area)?.has_room(direction) else false)
+    else path.find_where(area => @can_scroll(area))
+}
+
+pub fn Lane.hold(edit self, path: [AreaId]) {
+  for area in path {
+    if edit @tracks.get(area) is some(track) { track.hold() }
+  }
+}
+
+spec fn Lane.total_position(self) -> Int { @tracks.values().sum(track => track.position()) }
+
+// Shares out a finger's movement. It undoes any stretch, then scrolls each area from the inside
+// out, and then stretches the outermost. Returns what's left, which is nothing if any area can
+// scroll.
+pub fn Lane.drag(edit self, path: [AreaId], amount: Distance) -> ignorable Distance {
+  // No motion is lost or used twice.
+  claim @total_position() + result == (old self).total_position() + amount
+
+  unstretched = @drag_each(path, amount, :back_to_edge)
+  left = @drag_each(path, unstretched, :within_bounds)
+  outermost = path.find_last_where(area => @can_scroll(area)) else return left
+  @drag_each(path[outermost..outermost + 1], left, :past_edge)
+}
+
+fn Lane.drag_each(edit self, path: [AreaId], amount: Distance, room: Room) -> Distance {
+  claim @total_position() + result == (old self).total_position() + amount
+
+  var left = amount
+  for area in path {
+    invariant @total_position() + left == (old self).total_position() + amount
+
+    if edit @tracks.get(area) is some(track) { left = track.drag(left, room) }
+  }
+
+  left
+}
+
+pub spec fn Lane.is_let_go_from(self, before: Lane, time: Time) -> Bool {
+  (every area, _ in before.tracks { @tracks.has(area) }) and every area, track in @tracks {
+    before.tracks.get(area) is some(earlier) and track.is_let_go_from(earlier, time)
+  }
+}
+
+pub fn Lane.let_go(edit self, time: Time) {
+  claim @is_let_go_from(old self, time)
+
+  for _, edit track in @tracks { track.let_go(time) }
+}
+
+// Lets go of every track, and gives the throw to the innermost area of `path` that can scroll.
+pub fn Lane.release(edit self, path: [AreaId], throw: Throw) {
+  claim if throw.distance == 0 { @is_let_go_from(old self, throw.start) }
+
+  @let_go(throw.start)
+  if throw.distance == 0 { return }
+  at = path.find_where(area => @can_scroll(area)) else return
+  @tracks[path[at]].fling(throw)
 }

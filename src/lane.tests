@@ -78,3 +78,37 @@ test "a child doesn't take over a parent that has a fling of its own" {
   frames = lane.play()
   expect frames.any(frame => frame[0] < 0) and frames.last() == [0, 1000, 0]
 }
+
+test "a drag fills each area from the inside out, and then stretches the outermost that scrolls" {
+  var lane = nested([2, 3, 0])
+  expect lane.drag(paths[inner], 250) == 0 and lane.offsets() == [200, 50, 0]
+  expect lane.drag(paths[inner], 250 + 301) == 0 and lane.offsets() == [200, 400, 0]
+  expect lane.drag(paths[inner], -301 - 20) == 0 and lane.offsets() == [180, 300, 0]
+}
+
+test "areas whose content fits don't stretch" {
+  var lane = nested([0, 0, 0])
+  expect lane.drag(paths[inner], 50) == 50 and lane.offsets() == [0, 0, 0]
+  expect lane.find_owner(paths[inner], 1) is none
+}
+
+test "the innermost area with room owns a drag, or else the innermost that scrolls" {
+  var lane = nested([0, 3, 3])
+  expect lane.find_owner(paths[inner], each(1, -1)) == 1
+  lane.tracks[outer].jump_to(10)
+  expect lane.find_owner(paths[inner], -1) == 2
+}
+
+test "a flick inside an area that's at its end goes to the parent" {
+  var lane = nested([2, 0, 20], :start)
+  lane.drag(paths[inner], 210)
+  lane.release(paths[inner], Throw { start: 0, duration: 600_000, distance: 30 })
+  expect lane.play().last() == [200, 0, 100]
+}
+
+test "a child's fling doesn't move a parent that's under a finger" {
+  var lane = nested([2, 20, 20])
+  lane.fling(inner, 1000)
+  lane.hold(paths[middle])
+  expect lane.play().last() == [200, 0, 0]
+}

@@ -23,6 +23,12 @@ pub fn Track.count(self) -> Size { @layout.content.count() }
 
 pub fn Track.can_scroll(self) -> Bool { @layout.max_offset() > 0 }
 
+// Says whether it can go the way of `direction`'s sign without stretching.
+pub fn Track.has_room(self, direction: Int) -> Bool {
+  @can_scroll()
+    and is_beyond(if direction > 0 { @layout.max_offset() } else { 0 }, @offset, direction)
+}
+
 // Returns the pixel of the viewport at which an item starts.
 pub fn Track.pixel_of(self, index: Int) -> Int {
   require 0 <= index <= @count()
