@@ -4,7 +4,7 @@
 
 import ./src/content { Item }
 import ./src/glide { Time, max_time }
-import ./src/lane { AreaId, Lane, Paths }
+import ./src/lane { AreaId, Axis, Lane, Paths }
 import ./src/layout { Viewport }
 import ./src/problem { Problem }
 import ./src/track { Track }
@@ -12,7 +12,6 @@ import ./src/track { Track }
 // A panic would end the toolkit's process.
 must not panic
 
-pub type Axis = horizontal | vertical
 pub type Axes = horizontal | vertical | both
 
 fn Axes.has(self, axis: Axis) -> Bool {

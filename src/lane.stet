@@ -4,6 +4,8 @@
 import ./glide { Distance, Throw, Time }
 import ./track { Room, Track }
 
+pub type Axis = horizontal | vertical
+
 // The toolkit chooses each area's id. A widget's address will do.
 pub type AreaId = u64
 
