@@ -3,11 +3,13 @@
 // pixels.
 
 import ./src/content { Item }
+import ./src/gesture { Gesture, Lock, Touch, allows }
 import ./src/glide { Time, max_time }
 import ./src/lane { AreaId, Axis, Lane, Paths }
 import ./src/layout { Viewport }
 import ./src/problem { Problem }
 import ./src/track { Track }
+import ./src/trail { Point, Scale }
 
 // A panic would end the toolkit's process.
 must not panic
@@ -30,10 +32,24 @@ pub data AreaOffset { area: AreaId, x: Int, y: Int }
 pub data Frame { offsets: List<AreaOffset>, needs_another: Bool }
 
 // The scroll areas of one window.
-pub type Scroller { paths: Paths = Map(), horizontal: Lane = Lane {}, vertical: Lane = Lane {} }
+pub type Scroller {
+  paths: Paths = Map(),
+  horizontal: Lane = Lane {},
+  vertical: Lane = Lane {},
+  gesture: Gesture? = none,
+  scale: Scale = 100,
+}
   claim @horizontal.is_within(@paths) and @vertical.is_within(@paths)
 
 export fn Scroller.new() -> Scroller { Scroller {} }
+
+// Sets the screen's scale in percent, so that scrolling feels the same on any screen. It starts as
+// 100, which suits about 96 pixels an inch.
+export fn Scroller.set_scale(edit self, percent: Int) fails Problem {
+  claim if fails { identical(self, old self) }
+
+  @scale = Scale.of(percent) else fail :bad_scale
+}
 
 // Adds an empty area that scrolls along `axes`, inside `parent` if there is one.
 export fn Scroller.add_area(edit self, area: AreaId, parent: AreaId?, axes: Axes) fails Problem {
@@ -56,6 +72,7 @@ export fn Scroller.remove_area(edit self, area: AreaId) fails Problem {
   @paths.retain((_, path) => not path.has(area))
   @horizontal.tracks.retain((id, _) => @paths.has(id))
   @vertical.tracks.retain((id, _) => @paths.has(id))
+  if edit @gesture is some(gesture) { gesture.keep_areas(@paths) }
 }
 
 // Sets how much of an area's content can be seen at once.
@@ -125,6 +142,95 @@ export fn Scroller.jump_to(edit self, area: AreaId, axis: Axis, offset: Int) fai
   edit track = @track(area, axis) else fail @why_no_track(area)
   track.jump_to(offset)
 }
+
+// A finger has landed on `area`, which is the innermost one under it. That stops the area and those
+// around it. If other fingers are down, this one takes over their gesture, wherever it has landed.
+export fn Scroller.touch_down(
+  edit self,
+  finger: Int,
+  area: AreaId,
+  time: Int,
+  point: Point,
+) -> Touch fails Problem {
+  claim if fails { identical(self, old self) }
+
+  now = Time.of(time) else fail :bad_time
+  path = @paths.get(area) else fail :no_such_area
+  if edit @gesture is some(gesture) {
+    gesture.add_finger(finger, now, point)
+    return gesture.describe(@horizontal, @vertical)
+  }
+
+  is_catch = @horizontal.is_moving_in(path) or @vertical.is_moving_in(path)
+  gesture = Gesture.new(path, finger, now, point, may_be_tap: not is_catch)
+  @gesture = gesture
+  @horizontal.hold(path)
+  @vertical.hold(path)
+  gesture.describe(@horizontal, @vertical)
+}
+
+// A finger has moved.
+export fn Scroller.touch_move(edit self, finger: Int, time: Int, point: Point) -> Touch
+    fails Problem {
+  spec before = old self
+
+  claim if fails { identical(self, before) }
+
+  // A lock never changes, and nothing at all changes along an axis that it leaves out.
+  claim if succeeds {
+    result.lock == @lock() and (before.lock() == :undecided or @lock() == before.lock())
+  }
+
+  claim if @lock() is :undecided | :vertical { identical(@horizontal, before.horizontal) }
+  claim if @lock() is :undecided | :horizontal { identical(@vertical, before.vertical) }
+
+  now = Time.of(time) else fail :bad_time
+  edit gesture = @gesture else fail :no_such_finger
+  step = gesture.move_finger(finger, now, point)
+  shift = gesture.steer(step, @scale, @horizontal, @vertical)
+  if allows(gesture.lock, :horizontal) { @horizontal.drag(gesture.path, shift.x) }
+  if allows(gesture.lock, :vertical) { @vertical.drag(gesture.path, shift.y) }
+  gesture.describe(@horizontal, @vertical)
+}
+
+// A finger has lifted from where it last was. If it's the last one, the gesture ends with a fling.
+export fn Scroller.touch_up(edit self, finger: Int, time: Int) -> Touch fails Problem {
+  claim if fails { identical(self, old self) }
+
+  now = Time.of(time) else fail :bad_time
+  edit gesture = @gesture else fail :no_such_finger
+  lifted = gesture.lift_finger(finger, now)
+  touch = gesture.describe(@horizontal, @vertical)
+  velocity = lifted else return touch
+
+  (across, down) = velocity.throws(now, @scale)
+  if allows(gesture.lock, :horizontal) {
+    @horizontal.release(gesture.path, across)
+  } else {
+    @horizontal.let_go(now)
+  }
+
+  if allows(gesture.lock, :vertical) {
+    @vertical.release(gesture.path, down)
+  } else {
+    @vertical.let_go(now)
+  }
+
+  @gesture = none
+  touch
+}
+
+// Ends any gesture without a fling, as when the window loses the touch.
+export fn Scroller.touch_cancel(edit self, time: Int) fails Problem {
+  claim if fails { identical(self, old self) }
+
+  now = Time.of(time) else fail :bad_time
+  @horizontal.let_go(now)
+  @vertical.let_go(now)
+  @gesture = none
+}
+
+spec fn Scroller.lock(self) -> Lock { @gesture?.lock else :undecided }
 
 // Moves everything on to `time`, in microseconds. Ask for a frame after any call that changes the
 // Scroller, and keep asking while `needs_another` is true. Free `offsets` when you've painted.

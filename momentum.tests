@@ -73,3 +73,141 @@ test "frames run until an area that an edit left out of bounds is back" {
     == [(page, 0), (list, 600), (carousel, 0)]
   expect scroller.frame(each(-1, Int.max_value())) fails :bad_time
 }
+
+// A hand and a clock to drive a Scroller with. Each move takes 10 ms.
+type Hand { scroller: Scroller = nested(), time: Int = 0, point: Point = Point { x: 0, y: 0 } }
+
+fn Hand.press(edit self, area: AreaId) -> ignorable Touch {
+  @scroller.touch_down(1, area, @time, @point)
+}
+
+fn Hand.slide(edit self, x: Int, y: Int, steps: Int = 1) -> ignorable Touch {
+  @time += 10_000
+  @point = Point { x: i32(@point.x + x), y: i32(@point.y + y) }
+  touch = @scroller.touch_move(1, @time, @point)
+  if steps > 1 { @slide(x, y, steps - 1) } else { touch }
+}
+
+fn Hand.lift(edit self) -> ignorable Touch { @scroller.touch_up(1, @time) }
+
+fn Hand.wait(edit self, ms: Int = 3400) {
+  @time += ms * 1000
+  _ = @scroller.frame(@time)
+}
+
+// Returns the offsets of the page, the list and the carousel.
+fn Hand.view(self) -> (Int, Int, Int) {
+  (@scroller.offset_of(page).y, @scroller.offset_of(list).y, @scroller.offset_of(carousel).x)
+}
+
+test "a touch that stays within the slop is a tap" {
+  var hand = Hand {}
+  hand.press(carousel)
+  hand.slide(-4, -4, 2)
+  expect hand.lift() == Touch { lock: :undecided, owner: none, may_be_tap: true }
+  hand.wait()
+  expect hand.view() == (0, 0, 0)
+}
+
+test "a vertical drag on the carousel scrolls the list, however far it then strays" {
+  var hand = Hand {}
+  hand.press(carousel)
+  expect hand.slide(-2, -10) == Touch { lock: :vertical, owner: list, may_be_tap: false }
+  hand.slide(-50, -10, 9)
+  expect hand.view() == (0, 92, 0)
+  hand.lift()
+  hand.wait()
+  expect hand.view() == (0, 92 + 333, 0)
+}
+
+test "a sideways fling snaps the carousel, and leaves the list alone" {
+  var hand = Hand {}
+  hand.press(carousel)
+  expect hand.slide(-10, -4, 10).owner == carousel
+  hand.lift()
+  hand.wait()
+  expect hand.view() == (0, 0, 400)
+}
+
+test "the page keeps a gesture that began where the list had no room" {
+  var hand = Hand {}
+  hand.scroller.jump_to(page, :vertical, 100)
+  hand.press(list)
+  expect hand.slide(0, 58).owner == page
+  hand.slide(0, -30)
+  expect hand.view() == (80, 0, 0)
+}
+
+test "a carousel that's caught stays put through a vertical gesture, and then snaps" {
+  var hand = Hand {}
+  hand.press(carousel)
+  hand.slide(-10, 0, 10)
+  hand.lift()
+  hand.wait(100)
+  expect not hand.press(carousel).may_be_tap
+  hand.slide(0, -58)
+  hand.wait()
+  expect hand.view() == (0, 50, 182)
+  hand.lift()
+  hand.wait()
+  expect hand.view() == (0, 50, 200)
+}
+
+test "a diagonal fling moves both ways in an area that can" {
+  var hand = Hand {}
+  hand.scroller.add_filled(9, none, :both)
+  hand.press(9)
+  expect hand.slide(-6, -8, 10).lock == :both
+  hand.lift()
+  hand.wait()
+  expect hand.scroller.offset(9) == AreaOffset { area: 9, x: 52 + 200, y: 72 + 267 }
+}
+
+test "the newest finger leads, and the first takes over again without a jump" {
+  var hand = Hand {}
+  hand.press(list)
+  hand.slide(0, -28)
+  _ = hand.scroller.touch_down(2, page, hand.time, Point { x: 500, y: 500 })
+  hand.slide(0, -100)
+  _ = hand.scroller.touch_move(2, hand.time, Point { x: 500, y: 495 })
+  _ = hand.scroller.touch_up(2, hand.time)
+  hand.slide(0, -1)
+  expect hand.view() == (0, 26, 0)
+}
+
+test "a canceled gesture doesn't fling" {
+  var hand = Hand {}
+  hand.press(list)
+  hand.slide(0, -10, 10)
+  hand.scroller.touch_cancel(hand.time)
+  hand.wait()
+  expect hand.view() == (0, 92, 0)
+  expect hand.lift() fails :no_such_finger
+}
+
+test "the page carries on when the list under the finger is removed" {
+  var hand = Hand {}
+  hand.press(list)
+  hand.slide(0, -28)
+  hand.scroller.remove_area(list)
+  hand.scroller.add_filled(list, page, :vertical)
+  expect hand.slide(0, -5).owner == page and hand.view() == (5, 0, 0)
+}
+
+test "the slop grows with the screen's scale" {
+  var hand = Hand {}
+  hand.scroller.set_scale(200)
+  hand.press(list)
+  expect hand.slide(0, -16).lock == :undecided and hand.slide(0, -1).lock == :vertical
+  expect hand.scroller.set_scale(each(0, 10_001)) fails :bad_scale
+}
+
+test "bad touches are refused" {
+  var hand = Hand {}
+  expect hand.slide(1, 1) fails :no_such_finger
+  expect hand.press(9) fails :no_such_area
+  hand.press(list)
+  expect hand.press(list) fails :finger_is_down
+  expect hand.scroller.touch_up(2, 0) fails :no_such_finger
+  expect hand.scroller.touch_up(1, -1) fails :bad_time
+}

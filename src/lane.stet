@@ -121,6 +121,10 @@ pub fn Lane.find_owner(self, path: [AreaId], direction: Int) -> Size? {
     else path.find_where(area => @can_scroll(area))
 }
 
+pub fn Lane.is_moving_in(self, path: [AreaId]) -> Bool {
+  path.any(area => @tracks.get(area)?.motion.is_moving() else false)
+}
+
 pub fn Lane.hold(edit self, path: [AreaId]) {
   for area in path {
     if edit @tracks.get(area) is some(track) { track.hold() }

@@ -14,3 +14,9 @@ pub type Problem =
   | too_long
   // A time is below zero, or above max_time.
   | bad_time
+  // A scale is below 1 or above 10,000.
+  | bad_scale
+  // No finger with this id is down.
+  | no_such_finger
+  // A finger with this id is already down.
+  | finger_is_down
