@@ -40,6 +40,8 @@ pub type Scroller {
   scale: Scale = 100,
 }
   claim @horizontal.is_within(@paths) and @vertical.is_within(@paths)
+  // Nothing is left stuck under a finger that has gone.
+  claim if @gesture is none { @horizontal.is_untouched() and @vertical.is_untouched() }
 
 export fn Scroller.new() -> Scroller { Scroller {} }
 
@@ -154,6 +156,11 @@ export fn Scroller.touch_down(
 ) -> Touch fails Problem {
   claim if fails { identical(self, old self) }
 
+  // A first finger holds the areas under it along both axes, so no frame can move them.
+  claim if succeeds and old @gesture is none {
+    @paths.get(area) is some(path) and @horizontal.is_holding(path) and @vertical.is_holding(path)
+  }
+
   now = Time.of(time) else fail :bad_time
   path = @paths.get(area) else fail :no_such_area
   if edit @gesture is some(gesture) {
@@ -195,7 +202,23 @@ export fn Scroller.touch_move(edit self, finger: Int, time: Int, point: Point) -
 
 // A finger has lifted from where it last was. If it's the last one, the gesture ends with a fling.
 export fn Scroller.touch_up(edit self, finger: Int, time: Int) -> Touch fails Problem {
-  claim if fails { identical(self, old self) }
+  spec before = old self
+
+  claim if fails { identical(self, before) }
+
+  // When the gesture ends, all that it disturbed is bound for a resting point, within
+  // longest_fling. Along an axis that the lock leaves out, it throws nothing.
+  claim if succeeds {
+    every axis: Axis {
+      if @gesture is not none {
+        identical(@lane(axis), before.lane(axis))
+      } else if allows(before.lock(), axis) {
+        @lane(axis).is_released_from(before.lane(axis), time)
+      } else {
+        @lane(axis).is_let_go_from(before.lane(axis), time)
+      }
+    }
+  }
 
   now = Time.of(time) else fail :bad_time
   edit gesture = @gesture else fail :no_such_finger
@@ -223,6 +246,9 @@ export fn Scroller.touch_up(edit self, finger: Int, time: Int) -> Touch fails Pr
 // Ends any gesture without a fling, as when the window loses the touch.
 export fn Scroller.touch_cancel(edit self, time: Int) fails Problem {
   claim if fails { identical(self, old self) }
+  claim if succeeds {
+    every axis: Axis { @lane(axis).is_let_go_from((old self).lane(axis), time) }
+  }
 
   now = Time.of(time) else fail :bad_time
   @horizontal.let_go(now)
@@ -248,6 +274,27 @@ export fn Scroller.frame(edit self, time: Int) -> Frame fails Problem {
   // It asks for another frame exactly when something is moving.
   claim if succeeds {
     result.needs_another == (@horizontal.is_moving() or @vertical.is_moving())
+  }
+
+  // So when the frames stop and no finger is down, no area is left stretched.
+  claim if succeeds and not result.needs_another and @gesture is none {
+    @horizontal.is_at_rest() and @vertical.is_at_rest()
+  }
+
+  // The offsets that it returns are the ones that those claims are about.
+  claim if succeeds {
+    result.offsets.size == @paths.size and every shown in result.offsets {
+      (if @track(shown.area, :horizontal) is some(track) {
+        shown.x == track.offset
+      } else {
+        shown.x == 0
+      })
+        and if @track(shown.area, :vertical) is some(track) {
+          shown.y == track.offset
+        } else {
+          shown.y == 0
+        }
+    }
   }
 
   // Frames never put off the time by which all motion ends, and after that they aren't needed.

@@ -7,6 +7,9 @@ export const max_time = 1 << 62
 pub const longest_throw = 3_000_000
 pub const spring_time = 400_000
 
+// A fling is at rest within this many microseconds, with its bounce.
+export const longest_fling = 3_400_000
+
 // This spans any content, with its stretch at both ends.
 const max_distance = 1 << 41
 

@@ -23,6 +23,16 @@ pub spec fn Lane.is_within(self, paths: Paths) -> Bool {
   every area, _ in @tracks { paths.has(area) }
 }
 
+pub spec fn Lane.is_untouched(self) -> Bool {
+  every _, track in @tracks { track.motion is not :held(_) }
+}
+
+pub spec fn Lane.is_at_rest(self) -> Bool {
+  every _, track in @tracks {
+    track.motion is :still and track.layout.is_in_bounds(track.offset)
+  }
+}
+
 pub spec fn Lane.ends_by(self, limit: Int) -> Bool {
   every _, track in @tracks { track.motion.ends_by(limit) }
 }
@@ -61,7 +71,7 @@ pub fn Lane.advance(edit self, paths: Paths, now: Time) {
       }
     }
 
-    invariant every spill in spills { before.tracks.has(spill.source) }
+    invariant every spill in spills { before.is_loose(spill.source) }
 
     if track.advance(now) is some(unused) { spills.push(Spill { source: area, unused }) }
   }
@@ -76,6 +86,10 @@ pub fn Lane.advance(edit self, paths: Paths, now: Time) {
   }
 }
 
+spec fn Lane.is_loose(self, area: AreaId) -> Bool {
+  @tracks.get(area) is some(track) and track.motion is not :held(_)
+}
+
 // What an area couldn't use of a fling.
 type Spill { source: AreaId, unused: Throw }
 
@@ -83,7 +97,7 @@ type Spill { source: AreaId, unused: Throw }
 fn Lane.pass_on(edit self, spill: Spill, path: [AreaId], now: Time) {
   spec before = old self
 
-  proved require @tracks.has(spill.source), @is_frame_after(self, now)
+  proved require @is_loose(spill.source), @is_frame_after(self, now)
   claim @is_frame_after(before, now)
   claim every limit: Int {
     if before.ends_by(limit) and spill.unused.ends_by(limit) { @ends_by(limit) }
@@ -91,7 +105,7 @@ fn Lane.pass_on(edit self, spill: Spill, path: [AreaId], now: Time) {
 
   var unused = spill.unused, last = spill.source
   for area in path {
-    invariant @is_frame_after(before, now) and @tracks.has(last)
+    invariant @is_frame_after(before, now) and @is_loose(last)
     invariant every limit: Int {
       if before.ends_by(limit) and spill.unused.ends_by(limit) {
         @ends_by(limit) and unused.ends_by(limit)
@@ -125,7 +139,15 @@ pub fn Lane.is_moving_in(self, path: [AreaId]) -> Bool {
   path.any(area => @tracks.get(area)?.motion.is_moving() else false)
 }
 
+pub spec fn Lane.is_holding(self, path: [AreaId]) -> Bool {
+  every area in path {
+    if @tracks.get(area) is some(track) { track.motion is :held(_) }
+  }
+}
+
 pub fn Lane.hold(edit self, path: [AreaId]) {
+  claim @is_holding(path)
+
   for area in path {
     if edit @tracks.get(area) is some(track) { track.hold() }
   }
@@ -171,8 +193,15 @@ pub fn Lane.let_go(edit self, time: Time) {
   for _, edit track in @tracks { track.let_go(time) }
 }
 
+pub spec fn Lane.is_released_from(self, before: Lane, time: Time) -> Bool {
+  (every area, _ in before.tracks { @tracks.has(area) }) and every area, track in @tracks {
+    before.tracks.get(area) is some(earlier) and track.is_released_from(earlier, time)
+  }
+}
+
 // Lets go of every track, and gives the throw to the innermost area of `path` that can scroll.
 pub fn Lane.release(edit self, path: [AreaId], throw: Throw) {
+  claim @is_released_from(old self, throw.start)
   claim if throw.distance == 0 { @is_let_go_from(old self, throw.start) }
 
   @let_go(throw.start)

@@ -1,7 +1,7 @@
 // One area's scrolling along one axis.
 
 import ./content { Content, Item }
-import ./glide { Distance, Throw, Time, spring_time }
+import ./glide { Distance, Throw, Time, longest_fling, spring_time }
 import ./layout { Layout, Offset, Viewport }
 import ./motion { Flight, Hold, Motion, Upset, is_beyond, sprung, thrown }
 import ./problem { Problem }
@@ -92,6 +92,9 @@ pub fn Track.splice(edit self, from: Int, to: Int, items: [Item]) fails Problem 
 // Says whether the track has come to a proper rest, or is on its way to one.
 pub spec fn Track.is_on_course(self) -> Bool {
   opaque
+
+  claim if result { @motion is not :held(_) }
+
   @motion.is_moving() or (@motion is :still and @layout.is_resting_point(@offset))
 }
 
@@ -104,10 +107,11 @@ pub spec fn Track.is_current(self, now: Time) -> Bool {
   }
 }
 
-// Says whether a frame at `now` could have made this track from `earlier`. If it has changed, it's
-// either still moving, or has come to a proper rest.
+// Says whether a frame at `now` could have made this track from `earlier`. If it has changed, it
+// wasn't under a finger, and it's either still moving or has come to a proper rest.
 pub spec fn Track.is_frame_after(self, earlier: Track, now: Time) -> Bool {
-  @is_current(now) and (identical(self, earlier) or @is_on_course())
+  @is_current(now)
+    and (identical(self, earlier) or (earlier.motion is not :held(_) and @is_on_course()))
 }
 
 pub fn Track.fling(edit self, throw: Throw) {
@@ -230,4 +234,9 @@ pub spec fn Track.is_let_go_from(self, earlier: Track, time: Time) -> Bool {
   @offset == earlier.offset
     and @motion.ends_by(time + spring_time)
     and if hold.is_disturbed { @is_on_course() } else { @motion is :still }
+}
+
+// Says whether the track was let go at `time`, or else thrown so that it will rest in good time.
+pub spec fn Track.is_released_from(self, earlier: Track, time: Time) -> Bool {
+  @is_let_go_from(earlier, time) or (@is_on_course() and @motion.ends_by(time + longest_fling))
 }
