@@ -12,7 +12,7 @@ pub type AreaId = u64
 // Each area's path is its own id, and then those of the areas around it, from the inside out.
 pub type Paths = Map<AreaId, List<AreaId>>
 
-// It has a track for each area that scrolls along its axis.
+// It has a track for each area that scrolls along its axis, with parents before their children.
 pub data Lane { tracks: Map<AreaId, Track> = Map() }
 
 pub fn Lane.offset(self, area: AreaId) -> Int { @tracks.get(area)?.offset else 0 }
@@ -43,6 +43,14 @@ pub spec fn Lane.is_frame_after(self, before: Lane, now: Time) -> Bool {
   }
 }
 
+// The same, for a frame that hasn't reached every track yet.
+spec fn Lane.is_partway_after(self, before: Lane, now: Time) -> Bool {
+  (every area, _ in before.tracks { @tracks.has(area) }) and every area, track in @tracks {
+    before.tracks.get(area) is some(earlier)
+      and (identical(track, earlier) or track.is_frame_after(earlier, now))
+  }
+}
+
 // Moves every track on to `now`.
 pub fn Lane.advance(edit self, paths: Paths, now: Time) {
   proved require @is_within(paths)
@@ -53,36 +61,20 @@ pub fn Lane.advance(edit self, paths: Paths, now: Time) {
     if before.ends_by(limit) { @ends_by(limit) }
   }
 
-  var spills = List<Spill>()
-  for area, edit track in @tracks {
-    invariant every other, _ in before.tracks { @tracks.has(other) }
-    invariant every other, later in @tracks {
-      before.tracks.get(other) is some(earlier)
-        and if _rest.has(other) {
-          identical(later, earlier)
-        } else {
-          later.is_frame_after(earlier, now)
-        }
+  // Children go first, so that a parent that's springing back takes over a fling from wherever it
+  // was at that moment.
+  areas = @tracks.keys()
+  for at, area in reverse areas {
+    invariant @is_partway_after(before, now)
+    invariant every done in areas[at..] {
+      @tracks.get(done) is some(track) and track.is_current(now)
     }
 
-    invariant every limit: Int {
-      if before.ends_by(limit) {
-        @ends_by(limit) and every spill in spills { spill.unused.ends_by(limit) }
-      }
-    }
-
-    invariant every spill in spills { before.is_loose(spill.source) }
-
-    if track.advance(now) is some(unused) { spills.push(Spill { source: area, unused }) }
-  }
-
-  for spill in spills {
-    invariant @is_frame_after(before, now)
     invariant every limit: Int {
       if before.ends_by(limit) { @ends_by(limit) }
     }
 
-    @pass_on(spill, paths[spill.source], now)
+    if @tracks[area].advance(now) is some(unused) { @pass_on(area, paths[area], unused, now) }
   }
 }
 
@@ -90,31 +82,32 @@ spec fn Lane.is_loose(self, area: AreaId) -> Bool {
   @tracks.get(area) is some(track) and track.motion is not :held(_)
 }
 
-// What an area couldn't use of a fling.
-type Spill { source: AreaId, unused: Throw }
-
-// Gives a spill to the areas around its source, each in turn. The last one to have it bounces.
-fn Lane.pass_on(edit self, spill: Spill, path: [AreaId], now: Time) {
+// Gives what `source` couldn't use of a fling to the areas around it, each in turn. The last one to
+// have it bounces.
+fn Lane.pass_on(edit self, source: AreaId, path: [AreaId], spill: Throw, now: Time) {
   spec before = old self
 
-  proved require @is_loose(spill.source), @is_frame_after(self, now)
-  claim @is_frame_after(before, now)
+  proved require @is_loose(source)
+  claim @is_partway_after(before, now)
   claim every limit: Int {
-    if before.ends_by(limit) and spill.unused.ends_by(limit) { @ends_by(limit) }
+    if before.ends_by(limit) and spill.ends_by(limit) { @ends_by(limit) }
   }
 
-  var unused = spill.unused, last = spill.source
+  var unused = spill, last = source
   for area in path {
-    invariant @is_frame_after(before, now) and @is_loose(last)
+    invariant @is_partway_after(before, now) and @is_loose(last)
     invariant every limit: Int {
-      if before.ends_by(limit) and spill.unused.ends_by(limit) {
+      if before.ends_by(limit) and spill.ends_by(limit) {
         @ends_by(limit) and unused.ends_by(limit)
       }
     }
 
     edit track = @tracks.get(area) else continue
-    if area == spill.source or not track.can_scroll() { continue }
+    if area == source or not track.can_scroll() { continue }
     if track.motion.is_busy() { break }
+
+    // It isn't coasting, so it has nothing of its own to pass on.
+    _ = track.advance(unused.start)
     track.fling(unused)
     unused = track.advance(now) else return
     last = area

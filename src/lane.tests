@@ -10,7 +10,7 @@ const paths: Paths =
 // Makes three nested tracks, each with room to scroll by the given number of 100-pixel items.
 fn nested(rooms: [Size; 3], outer_snap: Snap = :free) -> Lane {
   var lane = Lane {}
-  for index, area in paths[inner] {
+  for index, area in reverse paths[inner] {
     var track = Track.new()
     track.set_viewport(300)
     snap: Snap = if area == outer { outer_snap } else { :free }
@@ -29,6 +29,8 @@ fn Lane.fling(edit self, area: AreaId, distance: Int) {
 
 // Returns the offsets at each frame, until the lane stops.
 fn Lane.play(edit self, step: Int = 16_000) -> List<List<Int>> {
+  require step >= 1000, @tracks.all((area, _) => paths.has(area))
+
   var frames = List<List<Int>>()
   while @is_moving() {
     @advance(paths, (frames.size + 1) * step)
@@ -111,4 +113,12 @@ test "a child's fling doesn't move a parent that's under a finger" {
   lane.fling(inner, 1000)
   lane.hold(paths[middle])
   expect lane.play().last() == [200, 0, 0]
+}
+
+test "a parent that's springing back takes over a fling alike at any frame rate" {
+  var lane = nested([2, 20, 0])
+  lane.tracks[inner].jump_to(200)
+  _ = lane.tracks[middle].drag(-301, :past_edge)
+  lane.release(paths[inner], Throw { start: 0, duration: 1_000_000, distance: 500 })
+  expect lane.play(each(1000, 16_000, 5_000_000)).last() == [200, 400, 0]
 }

@@ -1,0 +1,254 @@
+// Plays random sessions through the exports alone, and checks the rules against plain lists.
+
+import random
+import ../momentum { Scroller }
+import ../src/content { Item, Snap }
+import ../src/gesture { Lock }
+import ../src/glide { longest_fling }
+import ../src/lane { AreaId, Axis }
+import ../src/trail { Point }
+
+// What the toolkit knows of one area along one axis.
+data Strip {
+  area: AreaId,
+  axis: Axis,
+  viewport: Int = 0,
+  items: List<Item> = [],
+  // Whether a drag or a frame has moved it, with no jump since, or an edit after it stopped.
+  owes_snap: Bool = false,
+}
+
+fn Strip.start_of(self, index: Int) -> Int { @items[..index].sum(item => item.size) }
+
+fn Strip.limit(self) -> Int { max(@start_of(@items.size) - @viewport, 0) }
+
+fn Strip.snap_points(self) -> List<Int> {
+  var points = List<Int>()
+  for index, item in @items {
+    spare = item.size - @viewport
+    inset = match item.snap {
+      :free => continue
+      :start => 0
+      :center => spare.floor_div(2)
+      :end => spare
+    }
+
+    points.push((@start_of(index) + inset).clamp(0, @limit()))
+  }
+
+  points
+}
+
+fn Strip.first_visible(self, offset: Int) -> Int? {
+  for index in 0..@items.size {
+    top = max(@start_of(index), offset)
+    if top < min(@start_of(index + 1), offset + @viewport) { return index }
+  }
+
+  none
+}
+
+type Session {
+  rng: random.Rng,
+  scroller: Scroller = Scroller.new(),
+  strips: List<Strip> = [],
+  time: Int = 0,
+  point: Point = Point { x: 0, y: 0 },
+  // It's none when no finger is down.
+  lock: Lock? = none,
+}
+
+const area_count = 4
+
+fn Session.new(seed: u64) -> Session {
+  var session = Session { rng: random.new(seed) }
+  for area in 0..area_count {
+    parent = if area == 0 { none } else { some(u64(session.rng.below(area))) }
+    session.scroller.add_area(u64(area), parent, :both)
+    for axis in Axis.all {
+      session.strips.push(Strip { area: u64(area), axis })
+      at = session.strips.size - 1
+      session.set_viewport(at)
+      for _ in 0..session.rng.below(5) { session.insert(at) }
+    }
+  }
+
+  session
+}
+
+fn Session.offset(self, at: Int) -> Int {
+  offset = @scroller.offset(@strips[at].area)
+  if @strips[at].axis == :horizontal { offset.x } else { offset.y }
+}
+
+fn Session.offsets(self) -> List<Int> { List.filled_by(@strips.size, at => @offset(at)) }
+
+// Half of the strips never snap.
+fn Session.any_item(edit self, at: Int) -> Item {
+  snap = if at % 4 < 2 { Snap.free } else { Snap.all[@rng.below(4)] }
+  Item { size: [0, 1, 37, 100, 100, 451][@rng.below(6)], snap }
+}
+
+fn Session.set_viewport(edit self, at: Int) {
+  @strips[at].viewport = [0, 150, 301, 301][@rng.below(4)]
+  @scroller.set_viewport(@strips[at].area, @strips[at].axis, @strips[at].viewport)
+}
+
+fn Session.insert(edit self, at: Int) {
+  before = copy @strips[at]
+  offset = @offset(at)
+  index = @rng.below(before.items.size + 1)
+  items = List.filled_by(@rng.below(6), _ => @any_item(at))
+  @scroller.insert_items(before.area, before.axis, index, items)
+  @strips[at].items.replace_range(index, index, items)
+
+  visible = before.first_visible(offset) else return
+  moved_to = if index <= visible { visible + items.size } else { visible }
+  expect @strips[at].start_of(moved_to) - @offset(at) == before.start_of(visible) - offset
+}
+
+fn Session.edit_something(edit self) {
+  at = @rng.below(@strips.size)
+  Strip { area, axis, items, .. } = copy @strips[at]
+  others = @offsets()
+  match @rng.below(6) {
+    0 => @set_viewport(at)
+    1 => @scroller.jump_to(area, axis, @rng.below(2000))
+    2 if items.size > 0 => {
+      index = @rng.below(items.size)
+      count = @rng.below(items.size - index) + 1
+      @scroller.remove_items(area, axis, index, count)
+      @strips[at].items.remove_range(index, index + count)
+    }
+    3 if items.size > 0 => {
+      index = @rng.below(items.size)
+      @strips[at].items[index] = @any_item(at)
+      @scroller.set_item(area, axis, index, @strips[at].items[index])
+    }
+    else => @insert(at)
+  }
+
+  // If it's still on its way, the next frame that moves it sets this again.
+  @strips[at].owes_snap = false
+  for other, offset in @offsets() { expect other == at or offset == others[other] }
+}
+
+fn Session.note_moves(edit self, before: [Int]) {
+  for at, offset in @offsets() {
+    if offset != before[at] { @strips[at].owes_snap = true }
+  }
+}
+
+fn Session.swipe(edit self) {
+  if @lock is none {
+    before = @offsets()
+    @lock = @scroller.touch_down(1, u64(@rng.below(area_count)), @time, @point).lock
+    expect @offsets() == before
+  }
+
+  reach = [3, 20, 90][@rng.below(3)]
+  (x, y) = (@rng.below(2 * reach + 1) - reach, @rng.below(2 * reach + 1) - reach)
+  for _ in 0..@rng.below(8) {
+    before = @offsets()
+    @time += 8000
+    @point = Point { x: i32(@point.x + x), y: i32(@point.y + y) }
+    lock = @scroller.touch_move(1, @time, @point).lock
+    expect @lock == :undecided or @lock == lock
+    @lock = lock
+    for at, offset in @offsets() {
+      // Content only ever goes the finger's way, along the lock, and no further than the finger.
+      (wanted, other) = if @strips[at].axis == :horizontal {
+        (-x, Lock.vertical)
+      } else {
+        (-y, Lock.horizontal)
+      }
+
+      allowed = if lock == other or lock == :undecided { 0 } else { wanted }
+      expect min(allowed, 0) <= offset - before[at] <= max(allowed, 0)
+    }
+
+    @note_moves(before)
+  }
+}
+
+fn Session.lift(edit self) {
+  if @lock is none { return }
+  before = @offsets()
+  if @rng.below(8) == 0 { @scroller.touch_cancel(@time) } else { _ = @scroller.touch_up(1, @time) }
+  @lock = none
+  expect @offsets() == before
+}
+
+// Returns whether another frame is needed.
+fn Session.frame(edit self, step: Int) -> Bool {
+  before = @offsets()
+  @time += step
+  needs_another = @scroller.frame(@time).needs_another
+  @note_moves(before)
+  needs_another
+}
+
+fn Session.come_to_rest(edit self) {
+  @lift()
+  deadline = @time + longest_fling
+  while @frame(50_000) { expect @time < deadline }
+
+  resting = @offsets()
+  expect not @frame(1_000_000) and @offsets() == resting
+  for at, strip in @strips {
+    points = strip.snap_points()
+    expect 0 <= resting[at] <= strip.limit()
+    expect points.is_empty() or not strip.owes_snap or points.has(resting[at])
+  }
+}
+
+test "the rules hold through touches, frames and edits in any order" (seed: u64) {
+  var session = Session.new(seed)
+  for _ in 0..60 {
+    match session.rng.below(10) {
+      0..=2 => session.swipe()
+      3 | 4 => session.lift()
+      5 | 6 => session.edit_something()
+      7 | 8 => {
+        _ = session.frame([0, 16_000, 200_000][session.rng.below(3)])
+      }
+      else => session.come_to_rest()
+    }
+  }
+
+  session.come_to_rest()
+}
+
+test "a locked gesture moves nothing the other way, up to its last frame" (seed: u64) {
+  var session = Session.new(seed)
+  for _ in 0..8 {
+    session.edit_something()
+    session.come_to_rest()
+    before = session.offsets()
+    for _ in 0..3 {
+      session.swipe()
+      _ = session.frame(8000)
+    }
+
+    lock = session.lock
+    session.come_to_rest()
+    for at, offset in session.offsets() {
+      is_locked_out = lock
+        == if session.strips[at].axis == :horizontal { :vertical } else { :horizontal }
+      if is_locked_out or lock == :undecided { expect offset == before[at] }
+    }
+  }
+}
+
+test "where a fling rests doesn't depend on the frame rate" (seed: u64) {
+  var smooth = Session.new(seed)
+  for _ in 0..8 {
+    smooth.come_to_rest()
+    smooth.swipe()
+    smooth.lift()
+    var choppy = copy smooth
+    while smooth.frame(16_000) {}
+    while choppy.frame(700_000) {}
+    expect smooth.offsets() == choppy.offsets()
+  }
+}
