@@ -1,6 +1,7 @@
 // Tests the library as a toolkit sees it, through its header.
 #include <stdio.h>
 #include <stdlib.h>
+#include <time.h>
 #include "momentum.h"
 
 #define EXPECT(condition) \
@@ -55,6 +56,101 @@ static void bad_edits_are_refused(momentum_Scroller *scroller) {
   REFUSED(momentum_Scroller_remove_items(scroller, LIST, Y, INT64_MIN, INT64_MIN), no_such_item);
 }
 
+static int64_t now;  // In microseconds.
+
+// Moves a finger by (x, y) every 10 ms, ten times, and lifts it.
+static momentum_Touch flick(momentum_Scroller *scroller, uint64_t area, int32_t x, int32_t y) {
+  momentum_Point point = {.x = 0, .y = 0};
+  OK(momentum_Scroller_touch_down(scroller, 7, area, now, &point));
+  for (int i = 0; i < 10; i++) {
+    point = (momentum_Point){.x = point.x + x, .y = point.y + y};
+    OK(momentum_Scroller_touch_move(scroller, 7, now += 10000, &point));
+  }
+
+  momentum_TouchOrProblem lifted = momentum_Scroller_touch_up(scroller, 7, now);
+  OK(lifted);
+  return lifted.ok;
+}
+
+// Returns whether another frame is needed.
+static bool next_frame(momentum_Scroller *scroller) {
+  momentum_FrameOrProblem frame = momentum_Scroller_frame(scroller, now += 16000);
+  OK(frame);
+  momentum_AreaOffset list = frame.ok.offsets.data[1];
+  EXPECT(list.area == LIST && list.y == offset_of(scroller, LIST).y);
+  bool needs_another = frame.ok.needs_another;
+  momentum_drop_Frame(&frame.ok);
+  return needs_another;
+}
+
+// Returns how many frames it took.
+static int come_to_rest(momentum_Scroller *scroller) {
+  int64_t deadline = now + momentum_longest_fling;
+  int frames = 1;
+  for (; next_frame(scroller); frames++) EXPECT(now < deadline);
+  return frames;
+}
+
+static void a_sideways_fling_snaps(momentum_Scroller *scroller) {
+  momentum_Touch touch = flick(scroller, CAROUSEL, -10, -4);
+  EXPECT(touch.lock == momentum_Lock_horizontal && touch.owner.value == CAROUSEL && !touch.may_be_tap);
+  come_to_rest(scroller);
+  EXPECT(offset_of(scroller, CAROUSEL).x == 400 && offset_of(scroller, LIST).y == 0);
+}
+
+static void the_page_gets_what_the_list_cannot_use(momentum_Scroller *scroller) {
+  EXPECT(flick(scroller, CAROUSEL, -4, -20).owner.value == LIST);
+  come_to_rest(scroller);
+  EXPECT(offset_of(scroller, LIST).y == 700 && offset_of(scroller, PAGE).y == 192 + 943 - 700);
+  EXPECT(offset_of(scroller, CAROUSEL).x == 0);
+}
+
+static void the_wildest_touches_do_no_harm(momentum_Scroller *scroller) {
+  momentum_Point low = {INT32_MIN, INT32_MIN}, high = {INT32_MAX, INT32_MAX};
+  OK(momentum_Scroller_set_scale(scroller, 10000));
+  OK(momentum_Scroller_set_viewport(scroller, PAGE, Y, momentum_max_viewport));
+  momentum_Item huge = {.size = momentum_max_length - 900, .snap = momentum_Snap_end};
+  OK(momentum_Scroller_set_item(scroller, PAGE, Y, 9, &huge));
+
+  REFUSED(momentum_Scroller_touch_down(scroller, 0, LIST, INT64_MAX, &low), bad_time);
+  OK(momentum_Scroller_touch_down(scroller, INT64_MIN, LIST, momentum_max_time - 5000, &high));
+  REFUSED(momentum_Scroller_touch_move(scroller, 0, 0, &low), no_such_finger);
+  REFUSED(momentum_Scroller_touch_move(scroller, INT64_MIN, -1, &low), bad_time);
+  OK(momentum_Scroller_touch_move(scroller, INT64_MIN, momentum_max_time, &low));
+  REFUSED(momentum_Scroller_touch_cancel(scroller, -1), bad_time);
+  OK(momentum_Scroller_touch_up(scroller, INT64_MIN, now));
+  come_to_rest(scroller);
+  EXPECT(offset_of(scroller, PAGE).y == momentum_max_length - momentum_max_viewport);
+}
+
+static double lap_ms(void) {
+  static clock_t last;
+  clock_t before = last;
+  last = clock();
+  return (double)(last - before) * 1000 / CLOCKS_PER_SEC;
+}
+
+// It prints its times, but doesn't judge them, since machines differ.
+static void a_million_rows_and_a_thousand_areas(momentum_Scroller *scroller) {
+  enum { ROWS = 1000000, FEED = 100 };
+  momentum_Item row = {.size = 100, .snap = momentum_Snap_start};
+  momentum_ItemSlice one_row = {&row, 1};
+  add_filled(scroller, FEED, PAGE, Y, 10, momentum_Snap_start);
+  for (int i = 1; i <= 1000; i++) add_filled(scroller, FEED + i, FEED, X, 10, momentum_Snap_center);
+
+  lap_ms();
+  for (int i = 10; i < ROWS; i++) OK(momentum_Scroller_insert_items(scroller, FEED, Y, i, one_row));
+  printf("appending a million rows, one by one: %.1f ms\n", lap_ms());
+  OK(momentum_Scroller_jump_to(scroller, FEED, Y, 50000000));
+  flick(scroller, FEED + 1, 0, -10);
+  printf("a flick: %.3f ms\n", lap_ms());
+  for (int i = 0; i < 100; i++) OK(momentum_Scroller_insert_items(scroller, FEED, Y, 0, one_row));
+  printf("inserting at the top during the fling: %.3f ms\n", lap_ms() / 100);
+  int frames = come_to_rest(scroller);
+  printf("a frame: %.3f ms\n", lap_ms() / frames);
+  EXPECT(offset_of(scroller, FEED).y == 50000000 + 400 + 100 * 100);
+}
+
 // Runs a test on a page that holds a list, which holds a carousel.
 static void run(void (*test)(momentum_Scroller *)) {
   momentum_Scroller scroller;
@@ -69,5 +165,9 @@ static void run(void (*test)(momentum_Scroller *)) {
 int main(void) {
   run(insertion_holds_the_place);
   run(bad_edits_are_refused);
+  run(a_sideways_fling_snaps);
+  run(the_page_gets_what_the_list_cannot_use);
+  run(the_wildest_touches_do_no_harm);
+  run(a_million_rows_and_a_thousand_areas);
   puts("The C tests passed.");
 }
