@@ -3,5 +3,10 @@
 set -eu
 
 stet build --lib c momentum.stet -o dist/c
-cc -O2 -Wall -Wextra -Werror -Idist/c hosts/c/tests.c dist/c/libmomentum.a -lm -o dist/tests
+for caller in tests demo; do
+  cc -O2 -Wall -Wextra -Werror -Idist/c "hosts/c/$caller.c" dist/c/libmomentum.a -lm -o "dist/$caller"
+done
+
 dist/tests
+dist/demo > dist/demo.txt
+grep -q "With three new rows above it, it's at pixel 0\.$" dist/demo.txt
