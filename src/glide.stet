@@ -43,12 +43,16 @@ pub type Glide {
 pub fn Glide.along(throw: Throw, distance: Distance) -> Glide {
   Throw { start, duration, distance: natural } = throw
   if distance.abs() > natural.abs() {
+    // The more of the way that it has to be pulled, the brisker that is, or a page would crawl
+    // over.
+    pulling_time = max(duration * natural.abs() / distance.abs(), spring_time)
+    reach = min(natural.abs() * pulling_time / max(duration, 1), distance.abs())
     return Glide {
       start,
       now: start,
-      duration: max(duration, spring_time),
+      duration: pulling_time,
       distance,
-      kick: 3 * natural,
+      kick: 3 * reach * distance.sign(),
     }
   }
 

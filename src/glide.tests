@@ -10,8 +10,10 @@ test "a free glide slows to a stop" {
 }
 
 test "a glide to a nearer or a farther point sets off at the throw's speed" {
-  glide = Glide.along(throw, each(400, 1500))
-  expect glide.after_ms(10) == 30 and glide.at(max_time).has_arrived()
+  // By 10 ms, the farther one has sped up by a fraction of a pixel, which rounds toward its end.
+  (distance, first_step) = each((400, 30), (1500, 31))
+  glide = Glide.along(throw, distance)
+  expect glide.after_ms(10) == first_step and glide.at(max_time).has_arrived()
 }
 
 test "a glide along a throw never turns back or overshoots" (
@@ -46,4 +48,9 @@ test "the rest of a glide goes the same way as a new throw" {
 test "the longest glide doesn't overflow" {
   far = Throw { start: max_time - longest_throw, duration: longest_throw, distance: -max_distance }
   expect Glide.along(far, -max_distance).after_ms(1500) == -max_distance / 8 * 7
+}
+
+test "a light flick turns a page briskly" {
+  flick = Throw { start: 0, duration: 700_000, distance: 110 }
+  expect Glide.along(flick, 300).duration == spring_time
 }
