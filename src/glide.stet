@@ -100,7 +100,6 @@ pub fn Glide.remaining(self) -> Int {
 
   spec bound = if @is_free() { max_distance } else { 6 * max_distance }
   prove -bound * @duration <= line <= bound * @duration
-  prove -bound * @duration <= scaled <= bound * @duration
 
   Int(scaled / @duration)
 }

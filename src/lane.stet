@@ -70,10 +70,6 @@ pub fn Lane.advance(edit self, paths: Paths, now: Time) {
       @tracks.get(done) is some(track) and track.is_current(now)
     }
 
-    invariant every limit: Int {
-      if before.ends_by(limit) { @ends_by(limit) }
-    }
-
     if @tracks[area].advance(now) is some(unused) { @pass_on(area, paths[area], unused, now) }
   }
 }

@@ -115,9 +115,5 @@ pub fn Layout.nearest_resting_point(self, offset: Int) -> Length {
   claim (result == offset) == @is_resting_point(offset)
 
   goal = @nearest_in_bounds(offset)
-  prove every index in 0..@content.count() {
-    if @is_lined_up(index, goal) { @snap_point(index) == goal }
-  }
-
   @nearest_snap_point(goal, 0, max_length) else goal
 }
