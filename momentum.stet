@@ -90,6 +90,9 @@ export fn Scroller.set_viewport(edit self, area: AreaId, axis: Axis, size: Int) 
 export fn Scroller.insert_items(edit self, area: AreaId, axis: Axis, index: Int, items: [Item])
     fails Problem {
   claim if fails { identical(self, old self) }
+  claim succeeds
+    == ((old self).track(area, axis) is some(before)
+      and before.layout.content.can_splice(index, index, items))
 
   // The first item that shows stays on exactly the same pixel.
   claim if succeeds {
@@ -137,7 +140,8 @@ export fn Scroller.set_item(edit self, area: AreaId, axis: Axis, index: Int, ite
   track.splice(index, index + 1, [item])
 }
 
-// Moves an area at once, as a scroll bar does, to `offset` or the nearest edge.
+// Moves an area at once, as a scroll bar does, to `offset` or the nearest edge. It ends any fling
+// there, and doesn't snap.
 export fn Scroller.jump_to(edit self, area: AreaId, axis: Axis, offset: Int) fails Problem {
   claim if fails { identical(self, old self) }
 
@@ -258,8 +262,9 @@ export fn Scroller.touch_cancel(edit self, time: Int) fails Problem {
 
 spec fn Scroller.lock(self) -> Lock { @gesture?.lock else :undecided }
 
-// Moves everything on to `time`, in microseconds. Ask for a frame after any call that changes the
-// Scroller, and keep asking while `needs_another` is true. Free `offsets` when you've painted.
+// Moves everything on to `time`, in microseconds on the same clock as the touches. Ask for a frame
+// after any call that changes the Scroller, and keep asking while `needs_another` is true. Drop the
+// Frame when you've painted it.
 export fn Scroller.frame(edit self, time: Int) -> Frame fails Problem {
   spec before = old self
 
@@ -284,16 +289,7 @@ export fn Scroller.frame(edit self, time: Int) -> Frame fails Problem {
   // The offsets that it returns are the ones that those claims are about.
   claim if succeeds {
     result.offsets.size == @paths.size and every shown in result.offsets {
-      (if @track(shown.area, :horizontal) is some(track) {
-        shown.x == track.offset
-      } else {
-        shown.x == 0
-      })
-        and if @track(shown.area, :vertical) is some(track) {
-          shown.y == track.offset
-        } else {
-          shown.y == 0
-        }
+      @horizontal.shows(shown.area, shown.x) and @vertical.shows(shown.area, shown.y)
     }
   }
 

@@ -17,6 +17,10 @@ pub data Lane { tracks: Map<AreaId, Track> = Map() }
 
 pub fn Lane.offset(self, area: AreaId) -> Int { @tracks.get(area)?.offset else 0 }
 
+pub spec fn Lane.shows(self, area: AreaId, offset: Int) -> Bool {
+  if @tracks.get(area) is some(track) { offset == track.offset } else { offset == 0 }
+}
+
 pub fn Lane.is_moving(self) -> Bool { @tracks.any((_, track) => track.motion.is_moving()) }
 
 pub spec fn Lane.is_within(self, paths: Paths) -> Bool {
@@ -145,8 +149,7 @@ pub fn Lane.hold(edit self, path: [AreaId]) {
 spec fn Lane.total_position(self) -> Int { @tracks.values().sum(track => track.position()) }
 
 // Shares out a finger's movement. It undoes any stretch, then scrolls each area from the inside
-// out, and then stretches the outermost. Returns what's left, which is nothing if any area can
-// scroll.
+// out, and then stretches the outermost. Returns what none of them could use.
 pub fn Lane.drag(edit self, path: [AreaId], amount: Distance) -> ignorable Distance {
   // No motion is lost or used twice.
   claim @total_position() + result == (old self).total_position() + amount

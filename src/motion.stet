@@ -26,6 +26,8 @@ pub type Motion =
 
 pub fn Motion.is_moving(self) -> Bool { self is :displaced | :coasting(_) | :settling(_) }
 
+pub spec fn Motion.is_disturbed(self) -> Bool { self is :held(hold) and hold.is_disturbed }
+
 // Says whether a finger or a fling has the track, so that it can't take a fling from a child.
 pub fn Motion.is_busy(self) -> Bool {
   match self {
@@ -129,7 +131,7 @@ pub fn Motion.after_edit(self, layout: Layout, upset: Upset) -> Motion {
   proved require if self is :coasting(flight) { flight.glide.is_free() }
   proved require upset.offset == layout.nearest_in_reach(upset.offset)
   claim result.is_sound(layout, upset.offset)
-  claim (result is :held(_)) == (self is :held(_))
+  claim (result is :held(_)) == (self is :held(_)) and if @is_disturbed() { result.is_disturbed() }
   claim if @is_moving() { result.is_moving() or layout.is_resting_point(upset.offset) }
 
   match self {

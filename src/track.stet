@@ -185,7 +185,12 @@ fn Track.coast(edit self, flight: Flight, now: Time) -> Throw? {
 }
 
 // Stops the track under a finger, exactly where it was last shown.
-pub fn Track.hold(edit self) { @motion = :held(@as_held()) }
+pub fn Track.hold(edit self) {
+  claim @offset == old @offset
+  claim @motion.is_disturbed() == ((old @motion).is_moving() or (old @motion).is_disturbed())
+
+  @motion = :held(@as_held())
+}
 
 fn Track.as_held(self) -> Hold {
   if @motion is :held(hold) { return hold }
@@ -202,6 +207,7 @@ pub type Room = back_to_edge | within_bounds | past_edge
 pub fn Track.drag(edit self, amount: Distance, room: Room) -> Distance {
   claim @position() + result == (old self).position() + amount
   claim min(amount, 0) <= result <= max(amount, 0)
+  claim identical(self, old self) or @motion.is_disturbed()
 
   from = @position()
   edge = @layout.nearest_in_bounds(from)
