@@ -13,3 +13,23 @@
 4. **Frames stop.** Every fling ends, and when the library says that no frame is needed, nothing is moving.
 5. **The content follows my finger.** Motion that a list can't use goes to the list around it, and none is lost or used twice.
 6. **A bad call does no harm.** It's refused, it changes nothing, and it doesn't crash the toolkit.
+
+## Other rules
+Distances and speeds here are in points, which are pixels at a scale of 100%.
+
+- A gesture locks once it has gone more than 8 points, and those 8 don't scroll. It locks to the axis that it has gone furthest along.
+- A gesture that's nearer a diagonal than 2 to 1 goes both ways if the innermost scrolling area can. If only its lesser axis has anything to scroll, it takes that one.
+- The owner is the innermost area with room to go the gesture's first way, or else the innermost that scrolls along that axis. Areas inside the owner don't move.
+- An area whose content fits its viewport doesn't scroll or stretch.
+- A drag first undoes any stretch, then scrolls from the owner outward, and then stretches the outermost area that scrolls. A stretch never exceeds the viewport.
+- Release speed comes from the last 70 ms of movement. There's no fling below 50 points a second, or after a pause of over 50 ms. The top speed is 8,000.
+- A fling passes to the parent at the last place where the area can rest, and the outermost area bounces. If a finger or another fling has the parent, the child bounces.
+- A fling picks the snap point that's nearest to where it would have stopped. From about 300 points a second it picks one ahead, unless that's over a viewport beyond where it would have stopped.
+- A snap point that would be out of bounds is at the edge.
+- A touch stops the area under it and those around it. If any was moving, the touch isn't a tap.
+- A window has one gesture at a time. The newest finger leads it, and only the last to lift can fling.
+- An earlier time than the last one for that finger or fling counts as the same time.
+- If the first visible item is resized, its start stays put. If it's removed or shrinks out of view, the next visible item stays put. If none is left, what followed them is shown.
+- An area at rest snaps again when its viewport or something in view changes size, but not for a change out of view, a tap or `jump_to`.
+- `jump_to` ends a fling where it says, even between snap points.
+- If an area is removed during a gesture, the areas around it carry on.
