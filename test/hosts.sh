@@ -2,11 +2,11 @@
 # Builds the library for C, and runs its C callers. It runs in the package's folder.
 set -eu
 
-stet build --lib c momentum.stet -o dist/c
+stet build --lib c momentum.stet -o tmp/hosts/c
 for caller in tests demo; do
-  cc -O2 -Wall -Wextra -Werror -Idist/c "hosts/c/$caller.c" dist/c/libmomentum.a -lm -o "dist/$caller"
+  cc -O2 -Wall -Wextra -Werror -Itmp/hosts/c "hosts/c/$caller.c" tmp/hosts/c/libmomentum.a -lm -o "tmp/hosts/$caller"
 done
 
-dist/tests
-dist/demo > dist/demo.txt
-grep -q "With three new rows above it, it's at pixel 0\.$" dist/demo.txt
+tmp/hosts/tests
+tmp/hosts/demo > tmp/hosts/demo.txt
+grep -q "With three new rows above it, it's at pixel 0\.$" tmp/hosts/demo.txt
