@@ -42,6 +42,20 @@ pub type Scroller {
   claim @horizontal.is_within(@paths) and @vertical.is_within(@paths)
   // Nothing is left stuck under a finger that has gone.
   claim if @gesture is none { @horizontal.is_untouched() and @vertical.is_untouched() }
+  // Once a gesture is locked, no call changes the lock until the gesture ends.
+  claim every pub method {
+    (old self).lock() == :undecided or @gesture is none or @lock() == (old self).lock()
+  }
+  // No other call adds or forgets a finger, so a gesture can't start afresh under the same ones.
+  claim every pub method except [touch_down, touch_up, touch_cancel] {
+    every finger: Int { @is_down(finger) == (old self).is_down(finger) }
+  }
+
+spec fn Scroller.lock(self) -> Lock { @gesture?.lock else :undecided }
+
+spec fn Scroller.is_down(self, finger: Int) -> Bool {
+  @gesture is some(gesture) and gesture.has_finger(finger)
+}
 
 export fn Scroller.new() -> Scroller { Scroller {} }
 
@@ -160,6 +174,12 @@ export fn Scroller.touch_down(
 ) -> Touch fails Problem {
   claim if fails { identical(self, old self) }
 
+  claim if succeeds {
+    every other: Int {
+      @is_down(other) == (other == finger or (old self).is_down(other))
+    }
+  }
+
   // A first finger holds the areas under it along both axes, so no frame can move them.
   claim if succeeds and old @gesture is none {
     @paths.get(area) is some(path) and @horizontal.is_holding(path) and @vertical.is_holding(path)
@@ -210,6 +230,13 @@ export fn Scroller.touch_up(edit self, finger: Int, time: Int) -> Touch fails Pr
 
   claim if fails { identical(self, before) }
 
+  // The gesture goes on for as long as any other finger is down.
+  claim if succeeds {
+    every other: Int {
+      @is_down(other) == (other != finger and before.is_down(other))
+    }
+  }
+
   // When the gesture ends, all that it disturbed is bound for a resting point, within
   // longest_fling. Along an axis that the lock leaves out, it throws nothing.
   claim if succeeds {
@@ -259,8 +286,6 @@ export fn Scroller.touch_cancel(edit self, time: Int) fails Problem {
   @vertical.let_go(now)
   @gesture = none
 }
-
-spec fn Scroller.lock(self) -> Lock { @gesture?.lock else :undecided }
 
 // Moves everything on to `time`, in microseconds on the same clock as the touches. Ask for a frame
 // after any call that changes the Scroller, and keep asking while `needs_another` is true. Drop the

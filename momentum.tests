@@ -175,6 +175,27 @@ test "the newest finger leads, and the first takes over again without a jump" {
   expect hand.view() == (0, 26, 0)
 }
 
+test "a second finger can't turn a vertical gesture sideways" {
+  var hand = Hand {}
+  hand.press(carousel)
+  hand.slide(0, -28)
+  expect hand.scroller.touch_down(2, carousel, hand.time, hand.point).lock == :vertical
+  expect hand.scroller.touch_move(2, hand.time, Point { x: -90, y: -29 }).lock == :vertical
+  expect hand.scroller.touch_up(2, hand.time).lock == :vertical
+  expect hand.slide(-90, -1).lock == :vertical and hand.view() == (0, 22, 0)
+}
+
+test "removing an area doesn't unlock a gesture" {
+  var hand = Hand {}
+  hand.scroller.add_filled(8, none, :both)
+  hand.scroller.add_filled(9, 8, :both)
+  hand.press(9)
+  hand.slide(0, -28)
+  hand.scroller.remove_area(each(9, carousel))
+  expect hand.slide(-90, -1).lock == :vertical
+  expect hand.scroller.frame(hand.time).offsets.all(offset => offset.x == 0)
+}
+
 test "a canceled gesture doesn't fling" {
   var hand = Hand {}
   hand.press(list)

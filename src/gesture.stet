@@ -66,12 +66,19 @@ pub type Gesture {
   travel_x: Wander = 0,
   travel_y: Wander = 0,
 }
+  claim every later in 0..@fingers.size {
+    every earlier in 0..later { @fingers[earlier].id != @fingers[later].id }
+  }
 
 // How far an undecided gesture has gone, which is within the slop at the largest scale.
 type Wander = Int where -100 * slop_points <= it <= 100 * slop_points
 
 pub fn Gesture.new(path: [AreaId], id: Int, time: Time, point: Point, may_be_tap: Bool) -> Gesture {
   Gesture { path, may_be_tap, fingers: [Finger { id, trail: Trail.new(time, point) }] }
+}
+
+pub spec fn Gesture.has_finger(self, id: Int) -> Bool {
+  any finger in @fingers { finger.id == id }
 }
 
 pub fn Gesture.add_finger(edit self, id: Int, time: Time, point: Point) fails Problem {
