@@ -108,6 +108,9 @@ export fn Scroller.insert_items(edit self, area: AreaId, axis: Axis, index: Int,
     == ((old self).track(area, axis) is some(before)
       and before.layout.content.can_splice(index, index, items))
 
+  // The new items take up their sizes, and all the others keep their sizes and their ways to snap.
+  claim if succeeds { @is_spliced(old self, area, axis, index, index, items) }
+
   // The first item that shows stays on exactly the same pixel.
   claim if succeeds {
     (old self).track(area, axis) is some(before)
@@ -139,6 +142,10 @@ export fn Scroller.insert_items(edit self, area: AreaId, axis: Axis, index: Int,
 export fn Scroller.remove_items(edit self, area: AreaId, axis: Axis, index: Int, count: Int)
     fails Problem {
   claim if fails { identical(self, old self) }
+  claim succeeds
+    == ((old self).track(area, axis) is some(before)
+      and 0 <= index <= index + count <= before.count())
+  claim if succeeds { @is_spliced(old self, area, axis, index, index + count, []) }
 
   edit track = @track(area, axis) else fail @why_no_track(area)
   track.splice(index, index.checked_add(count) else fail :no_such_item, [])
@@ -148,10 +155,38 @@ export fn Scroller.remove_items(edit self, area: AreaId, axis: Axis, index: Int,
 export fn Scroller.set_item(edit self, area: AreaId, axis: Axis, index: Int, item: Item)
     fails Problem {
   claim if fails { identical(self, old self) }
+  claim succeeds
+    == ((old self).track(area, axis) is some(before)
+      and before.layout.content.can_splice(index, index + 1, [item]))
+  claim if succeeds { @is_spliced(old self, area, axis, index, index + 1, [item]) }
+
+  // If it's the item that's being read, its start stays put unless it has shrunk out of view.
+  claim if succeeds {
+    (old self).track(area, axis) is some(before)
+      and @track(area, axis) is some(after)
+      and if before.is_reading(index) and before.pixel_of(index) + item.size > 0 and item.size > 0 {
+        after.pixel_of(index) == before.pixel_of(index)
+      }
+  }
 
   edit track = @track(area, axis) else fail @why_no_track(area)
   if not 0 <= index < track.count() { fail :no_such_item }
   track.splice(index, index + 1, [item])
+}
+
+// Says whether one track has `items` in place of `from..to`, with the reader's place held.
+spec fn Scroller.is_spliced(
+  self,
+  before: Scroller,
+  area: AreaId,
+  axis: Axis,
+  from: Int,
+  to: Int,
+  items: [Item],
+) -> Bool {
+  before.track(area, axis) is some(earlier)
+    and @track(area, axis) is some(track)
+    and track.is_spliced(earlier, from, to, items)
 }
 
 // Moves an area at once, as a scroll bar does, to `offset` or the nearest edge. It ends any fling
@@ -313,9 +348,8 @@ export fn Scroller.frame(edit self, time: Int) -> Frame fails Problem {
 
   // The offsets that it returns are the ones that those claims are about.
   claim if succeeds {
-    result.offsets.size == @paths.size and every shown in result.offsets {
-      @horizontal.shows(shown.area, shown.x) and @vertical.shows(shown.area, shown.y)
-    }
+    result.offsets.size == @paths.size
+      and every at, shown in result.offsets { shown.area == @paths.keys()[at] and @shows(shown) }
   }
 
   // Frames never put off the time by which all motion ends, and after that they aren't needed.
@@ -340,8 +374,15 @@ spec fn Scroller.ends_by(self, limit: Int) -> Bool {
 
 // Returns an area's offset now, for layout that happens between frames.
 export fn Scroller.offset(self, area: AreaId) -> AreaOffset fails Problem {
+  claim succeeds == @paths.has(area)
+  claim if succeeds { result.area == area and @shows(result) }
+
   if not @paths.has(area) { fail :no_such_area }
   @offset_of(area)
+}
+
+spec fn Scroller.shows(self, shown: AreaOffset) -> Bool {
+  @horizontal.shows(shown.area, shown.x) and @vertical.shows(shown.area, shown.y)
 }
 
 fn Scroller.offset_of(self, area: AreaId) -> AreaOffset {

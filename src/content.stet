@@ -45,12 +45,37 @@ pub fn Content.snap_of(self, index: Int) -> Snap {
   @rows[index].snap
 }
 
+// Says whether the item at `index` takes up `item`'s size, and snaps as it does.
+spec fn Content.has_item(self, index: Int, item: Item) -> Bool {
+  0 <= index < @count()
+    and @start_of(index + 1) - @start_of(index) == item.size
+    and @snap_of(index) == item.snap
+}
+
+// Says whether the item at `index` has the size and the way to snap of `before`'s at `old_index`.
+spec fn Content.has_kept(self, index: Int, before: Content, old_index: Int) -> Bool {
+  0 <= old_index < before.count() and @has_item(index, Item {
+    size: before.start_of(old_index + 1) - before.start_of(old_index),
+    snap: before.snap_of(old_index),
+  })
+}
+
+// Says whether this is `before`, with `items` in place of its items `from..to`.
+pub spec fn Content.is_spliced(self, before: Content, from: Int, to: Int, items: [Item]) -> Bool {
+  growth = items.size - (to - from)
+  @count() == before.count() + growth
+    and (every index in 0..from { @has_kept(index, before, index) })
+    and (every index, item in items { @has_item(from + index, item) })
+    and every index in to..before.count() { @has_kept(index + growth, before, index) }
+}
+
 // Replaces the items `from..to` with `items`.
 pub fn Content.splice(edit self, from: Int, to: Int, items: [Item]) -> Change fails Problem {
   spec before = old self
 
   claim if fails { identical(self, before) }
   claim succeeds == before.can_splice(from, to, items)
+  claim if succeeds { @is_spliced(before, from, to, items) }
   claim if succeeds {
     result.start == before.start_of(from)
       and result.old_end == before.start_of(to)
@@ -83,6 +108,13 @@ pub spec fn Content.can_splice(self, from: Int, to: Int, items: [Item]) -> Bool 
 }
 
 fn lay_out(items: [Item], start: Length) -> List<Row> fails Problem {
+  claim if succeeds {
+    result.size == items.size and every index, row in result {
+      row.snap == items[index].snap
+        and row.end == items[index].size + if index == 0 { start } else { result[index - 1].end }
+    }
+  }
+
   var rows = List<Row>(), end: Length = start
   for item in items {
     if item.size < 0 { fail :negative_size }

@@ -64,17 +64,7 @@ pub fn Track.splice(edit self, from: Int, to: Int, items: [Item]) fails Problem 
 
   claim if fails { identical(self, before) }
   claim succeeds == before.layout.content.can_splice(from, to, items)
-
-  // The item that's being read stays on its pixel, whatever changes above or below it.
-  claim if succeeds {
-    every index in 0..before.count() {
-      if before.is_reading(index) {
-        (if to <= index {
-          @pixel_of(index + items.size - (to - from)) == before.pixel_of(index)
-        }) and if index < from { @pixel_of(index) == before.pixel_of(index) }
-      }
-    }
-  }
+  claim if succeeds { @is_spliced(before, from, to, items) }
 
   // No edit stops a fling from coming to a proper rest.
   claim if before.motion.is_moving() { @is_on_course() }
@@ -87,6 +77,21 @@ pub fn Track.splice(edit self, from: Int, to: Int, items: [Item]) fails Problem 
   }
 
   (@offset, @motion) = (upset.offset, @motion.after_edit(@layout, upset))
+}
+
+// Says whether this is `before`, with `items` in place of its items `from..to`, and with the item
+// that was being read still on its pixel if the change was above or below it.
+pub spec fn Track.is_spliced(self, before: Track, from: Int, to: Int, items: [Item]) -> Bool {
+  0 <= from <= to <= before.count()
+    and @layout.content.is_spliced(before.layout.content, from, to, items)
+    and @layout.viewport == before.layout.viewport
+    and every index in 0..before.count() {
+      if before.is_reading(index) {
+        (if to <= index {
+          @pixel_of(index + items.size - (to - from)) == before.pixel_of(index)
+        }) and if index < from { @pixel_of(index) == before.pixel_of(index) }
+      }
+    }
 }
 
 // Says whether the track has come to a proper rest, or is on its way to one.
