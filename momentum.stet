@@ -6,7 +6,7 @@ import ./src/content { Item }
 import ./src/gesture { Gesture, Lock, Touch, allows }
 import ./src/glide { Time, max_time }
 import ./src/lane { AreaId, Axis, Lane, Paths }
-import ./src/layout { Viewport }
+import ./src/layout { Viewport, max_viewport }
 import ./src/problem { Problem }
 import ./src/track { Track }
 import ./src/trail { Point, Scale }
@@ -50,6 +50,29 @@ pub type Scroller {
   claim every pub method except [touch_down, touch_up, touch_cancel] {
     every finger: Int { @is_down(finger) == (old self).is_down(finger) }
   }
+  claim every pub method except [set_scale] { @scale == old @scale }
+  // Touches and frames never change the areas or what's in them.
+  claim every pub method except [
+    add_area,
+    remove_area,
+    set_viewport,
+    insert_items,
+    remove_items,
+    set_item,
+  ] {
+    identical(@paths, old @paths)
+      and @horizontal.has_layouts_of(old @horizontal)
+      and @vertical.has_layouts_of(old @vertical)
+  }
+
+// Says whether nothing has changed since `before`, apart from one area's track along one axis.
+spec fn Scroller.differs_only_in(self, before: Scroller, area: AreaId, axis: Axis) -> Bool {
+  identical(@paths, before.paths) and identical(@gesture, before.gesture) and every other: AreaId {
+    every way: Axis {
+      (other == area and way == axis) or identical(@track(other, way), before.track(other, way))
+    }
+  }
+}
 
 spec fn Scroller.lock(self) -> Lock { @gesture?.lock else :undecided }
 
@@ -63,13 +86,29 @@ export fn Scroller.new() -> Scroller { Scroller {} }
 // 100, which suits about 96 pixels an inch.
 export fn Scroller.set_scale(edit self, percent: Int) fails Problem {
   claim if fails { identical(self, old self) }
+  claim succeeds == (1 <= percent <= 10_000)
+  claim if succeeds {
+    @scale == percent and identical(self, Scroller { ..old self, scale: @scale })
+  }
 
   @scale = Scale.of(percent) else fail :bad_scale
 }
 
 // Adds an empty area that scrolls along `axes`, inside `parent` if there is one.
 export fn Scroller.add_area(edit self, area: AreaId, parent: AreaId?, axes: Axes) fails Problem {
-  claim if fails { identical(self, old self) }
+  spec before = old self
+
+  claim if fails { identical(self, before) }
+  claim succeeds
+    == (not before.paths.has(area) and if parent is some(outer) { before.paths.has(outer) })
+  claim if succeeds {
+    @paths.get(area) is some(path)
+      and path == [area] + (if parent is some(outer) { before.paths[outer] } else { [] })
+      and (@horizontal.tracks.has(area) == (axes != :vertical))
+      and (@vertical.tracks.has(area) == (axes != :horizontal))
+  }
+
+  claim every other: AreaId { other == area or @has_same_area(before, other) }
 
   if @paths.has(area) { fail :area_exists }
   var path: List<AreaId> = [area]
@@ -82,7 +121,15 @@ export fn Scroller.add_area(edit self, area: AreaId, parent: AreaId?, axes: Axes
 
 // Removes an area, and all the areas inside it.
 export fn Scroller.remove_area(edit self, area: AreaId) fails Problem {
-  claim if fails { identical(self, old self) }
+  spec before = old self
+
+  claim if fails { identical(self, before) }
+  claim succeeds == before.paths.has(area)
+  claim if succeeds {
+    every other, path in before.paths {
+      if path.has(area) { not @paths.has(other) } else { @has_same_area(before, other) }
+    }
+  }
 
   if not @paths.has(area) { fail :no_such_area }
   @paths.retain((_, path) => not path.has(area))
@@ -91,9 +138,25 @@ export fn Scroller.remove_area(edit self, area: AreaId) fails Problem {
   if edit @gesture is some(gesture) { gesture.keep_areas(@paths) }
 }
 
+spec fn Scroller.has_same_area(self, before: Scroller, area: AreaId) -> Bool {
+  @paths.get(area) == before.paths.get(area)
+    and every axis: Axis { identical(@track(area, axis), before.track(area, axis)) }
+}
+
 // Sets how much of an area's content can be seen at once.
 export fn Scroller.set_viewport(edit self, area: AreaId, axis: Axis, size: Int) fails Problem {
   claim if fails { identical(self, old self) }
+  claim @differs_only_in(old self, area, axis)
+  claim succeeds == ((old self).track(area, axis) is not none and 0 <= size <= max_viewport)
+
+  // The content stays on its pixels, unless that would take it more than a viewport out of bounds.
+  claim if succeeds {
+    (old self).track(area, axis) is some(before)
+      and @track(area, axis) is some(after)
+      and after.layout.viewport == size
+      and identical(after.layout.content, before.layout.content)
+      and after.offset == after.layout.nearest_in_reach(before.offset)
+  }
 
   edit track = @track(area, axis) else fail @why_no_track(area)
   if size < 0 { fail :negative_size }
@@ -104,6 +167,7 @@ export fn Scroller.set_viewport(edit self, area: AreaId, axis: Axis, size: Int) 
 export fn Scroller.insert_items(edit self, area: AreaId, axis: Axis, index: Int, items: [Item])
     fails Problem {
   claim if fails { identical(self, old self) }
+  claim @differs_only_in(old self, area, axis)
   claim succeeds
     == ((old self).track(area, axis) is some(before)
       and before.layout.content.can_splice(index, index, items))
@@ -142,6 +206,7 @@ export fn Scroller.insert_items(edit self, area: AreaId, axis: Axis, index: Int,
 export fn Scroller.remove_items(edit self, area: AreaId, axis: Axis, index: Int, count: Int)
     fails Problem {
   claim if fails { identical(self, old self) }
+  claim @differs_only_in(old self, area, axis)
   claim succeeds
     == ((old self).track(area, axis) is some(before)
       and 0 <= index <= index + count <= before.count())
@@ -155,6 +220,7 @@ export fn Scroller.remove_items(edit self, area: AreaId, axis: Axis, index: Int,
 export fn Scroller.set_item(edit self, area: AreaId, axis: Axis, index: Int, item: Item)
     fails Problem {
   claim if fails { identical(self, old self) }
+  claim @differs_only_in(old self, area, axis)
   claim succeeds
     == ((old self).track(area, axis) is some(before)
       and before.layout.content.can_splice(index, index + 1, [item]))
@@ -193,6 +259,11 @@ spec fn Scroller.is_spliced(
 // there, and doesn't snap.
 export fn Scroller.jump_to(edit self, area: AreaId, axis: Axis, offset: Int) fails Problem {
   claim if fails { identical(self, old self) }
+  claim @differs_only_in(old self, area, axis)
+  claim succeeds == ((old self).track(area, axis) is not none)
+  claim if @track(area, axis) is some(after) {
+    after.offset == offset.clamp(0, after.layout.max_offset()) and not after.motion.is_moving()
+  }
 
   edit track = @track(area, axis) else fail @why_no_track(area)
   track.jump_to(offset)
@@ -208,6 +279,7 @@ export fn Scroller.touch_down(
   point: Point,
 ) -> Touch fails Problem {
   claim if fails { identical(self, old self) }
+  claim succeeds == (0 <= time <= max_time and @paths.has(area) and not (old self).is_down(finger))
 
   claim if succeeds {
     every other: Int {
@@ -241,6 +313,7 @@ export fn Scroller.touch_move(edit self, finger: Int, time: Int, point: Point) -
   spec before = old self
 
   claim if fails { identical(self, before) }
+  claim succeeds == (0 <= time <= max_time and before.is_down(finger))
 
   // A lock never changes, and nothing at all changes along an axis that it leaves out.
   claim if succeeds {
@@ -264,6 +337,7 @@ export fn Scroller.touch_up(edit self, finger: Int, time: Int) -> Touch fails Pr
   spec before = old self
 
   claim if fails { identical(self, before) }
+  claim succeeds == (0 <= time <= max_time and before.is_down(finger))
 
   // The gesture goes on for as long as any other finger is down.
   claim if succeeds {
@@ -312,6 +386,8 @@ export fn Scroller.touch_up(edit self, finger: Int, time: Int) -> Touch fails Pr
 // Ends any gesture without a fling, as when the window loses the touch.
 export fn Scroller.touch_cancel(edit self, time: Int) fails Problem {
   claim if fails { identical(self, old self) }
+  claim succeeds == (0 <= time <= max_time)
+  claim if succeeds { @gesture is none }
   claim if succeeds {
     every axis: Axis { @lane(axis).is_let_go_from((old self).lane(axis), time) }
   }

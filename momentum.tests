@@ -50,6 +50,9 @@ test "bad areas and edits are refused" {
   expect scroller.remove_area(9) fails :no_such_area
   expect scroller.set_viewport(9, :vertical, 1) fails :no_such_area
   expect scroller.set_viewport(list, :horizontal, 1) fails :wrong_axis
+  expect scroller.insert_items(list, :horizontal, 0, []) fails :wrong_axis
+  expect scroller.remove_items(9, :vertical, 0, 0) fails :no_such_area
+  expect scroller.set_item(list, :horizontal, 0, Item { size: 1 }) fails :wrong_axis
   expect scroller.set_viewport(list, :vertical, -1) fails :negative_size
   expect scroller.set_viewport(list, :vertical, Int.max_value()) fails :too_long
   expect scroller.remove_items(
@@ -229,6 +232,10 @@ test "bad touches are refused" {
   expect hand.press(9) fails :no_such_area
   hand.press(list)
   expect hand.press(list) fails :finger_is_down
+  expect hand.scroller.touch_down(2, list, -1, hand.point) fails :bad_time
+  expect hand.scroller.touch_move(2, 0, hand.point) fails :no_such_finger
+  expect hand.scroller.touch_move(1, max_time + 1, hand.point) fails :bad_time
+  expect hand.scroller.touch_cancel(-1) fails :bad_time
   expect hand.scroller.touch_up(2, 0) fails :no_such_finger
   expect hand.scroller.touch_up(1, -1) fails :bad_time
 }

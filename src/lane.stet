@@ -27,6 +27,13 @@ pub spec fn Lane.is_within(self, paths: Paths) -> Bool {
   every area, _ in @tracks { paths.has(area) }
 }
 
+// Says whether it has the same tracks as `before`, with the same content and viewports.
+pub spec fn Lane.has_layouts_of(self, before: Lane) -> Bool {
+  (every area, _ in before.tracks { @tracks.has(area) }) and every area, track in @tracks {
+    before.tracks.get(area) is some(earlier) and identical(track.layout, earlier.layout)
+  }
+}
+
 pub spec fn Lane.is_untouched(self) -> Bool {
   every _, track in @tracks { track.motion is not :held(_) }
 }
