@@ -50,6 +50,17 @@ pub type Scroller {
   claim every pub method except [touch_down, touch_up, touch_cancel] {
     every finger: Int { @is_down(finger) == (old self).is_down(finger) }
   }
+  // An area that's moving or has been dragged only ever stops within bounds, and on a snap point if
+  // there are any, whatever calls come first.
+  claim every pub method except [jump_to] {
+    @horizontal.keeps_course_from(old @horizontal) and @vertical.keeps_course_from(old @vertical)
+  }
+  // What a gesture holds stays held until it ends, so no frame can move it.
+  claim every pub method {
+    if @gesture is not none {
+      @horizontal.keeps_holds_of(old @horizontal) and @vertical.keeps_holds_of(old @vertical)
+    }
+  }
   claim every pub method except [set_scale] { @scale == old @scale }
   // Touches and frames never change the areas or what's in them.
   claim every pub method except [
@@ -292,6 +303,17 @@ export fn Scroller.touch_down(
     @paths.get(area) is some(path) and @horizontal.is_holding(path) and @vertical.is_holding(path)
   }
 
+  // It moves nothing, and stops nothing else. A later finger doesn't stop anything.
+  claim if succeeds {
+    every axis: Axis {
+      if old @gesture is none {
+        @lane(axis).is_caught_from((old self).lane(axis), @paths[area])
+      } else {
+        identical(@lane(axis), (old self).lane(axis))
+      }
+    }
+  }
+
   now = Time.of(time) else fail :bad_time
   path = @paths.get(area) else fail :no_such_area
   if edit @gesture is some(gesture) {
@@ -314,6 +336,7 @@ export fn Scroller.touch_move(edit self, finger: Int, time: Int, point: Point) -
 
   claim if fails { identical(self, before) }
   claim succeeds == (0 <= time <= max_time and before.is_down(finger))
+  claim terminates
 
   // A lock never changes, and nothing at all changes along an axis that it leaves out.
   claim if succeeds {
@@ -406,10 +429,16 @@ export fn Scroller.frame(edit self, time: Int) -> Frame fails Problem {
 
   claim if fails { identical(self, before) }
   claim succeeds == (0 <= time <= max_time)
+  claim terminates
 
   // Whatever this frame stops is within bounds, and on a snap point if there are any.
   claim if succeeds {
     every axis: Axis { @lane(axis).is_frame_after(before.lane(axis), time) }
+  }
+
+  // Motion along one axis never sets anything off along the other.
+  claim every axis: Axis {
+    before.lane(axis).is_moving() or @lane(axis).has_tracks_of(before.lane(axis))
   }
 
   // It asks for another frame exactly when something is moving.

@@ -34,6 +34,24 @@ pub spec fn Lane.has_layouts_of(self, before: Lane) -> Bool {
   }
 }
 
+pub spec fn Lane.has_tracks_of(self, before: Lane) -> Bool {
+  every area: AreaId { identical(@tracks.get(area), before.tracks.get(area)) }
+}
+
+pub spec fn Lane.keeps_course_from(self, before: Lane) -> Bool {
+  every area, track in @tracks {
+    if before.tracks.get(area) is some(earlier) { track.keeps_course_from(earlier) }
+  }
+}
+
+pub spec fn Lane.keeps_holds_of(self, before: Lane) -> Bool {
+  every area, track in @tracks {
+    if before.tracks.get(area) is some(earlier) and earlier.motion is :held(_) {
+      track.motion is :held(_)
+    }
+  }
+}
+
 pub spec fn Lane.is_untouched(self) -> Bool {
   every _, track in @tracks { track.motion is not :held(_) }
 }
@@ -68,6 +86,7 @@ pub fn Lane.advance(edit self, paths: Paths, now: Time) {
   spec before = old self
 
   claim @is_frame_after(before, now)
+  claim before.is_moving() or @has_tracks_of(before)
   claim every limit: Int {
     if before.ends_by(limit) { @ends_by(limit) }
   }
@@ -145,19 +164,39 @@ pub spec fn Lane.is_holding(self, path: [AreaId]) -> Bool {
   }
 }
 
-pub fn Lane.hold(edit self, path: [AreaId]) {
-  claim @is_holding(path)
+// Says whether a finger has stopped the tracks of `path`, and left all the others alone.
+pub spec fn Lane.is_caught_from(self, before: Lane, path: [AreaId]) -> Bool {
+  every area, track in @tracks {
+    before.tracks.get(area) is some(earlier)
+      and if path.has(area) { track.is_caught_from(earlier) } else { identical(track, earlier) }
+  }
+}
 
-  for area in path {
+pub fn Lane.hold(edit self, path: [AreaId]) {
+  claim @is_holding(path) and @is_caught_from(old self, path)
+
+  for at, area in path {
+    invariant @is_caught_from(old self, path[..at])
+
     if edit @tracks.get(area) is some(track) { track.hold() }
   }
 }
 
 spec fn Lane.total_position(self) -> Int { @tracks.values().sum(track => track.position()) }
 
+// Says whether the only tracks that have changed are in `path`, and will settle when they're let
+// go.
+pub spec fn Lane.is_dragged_from(self, before: Lane, path: [AreaId]) -> Bool {
+  @has_layouts_of(before) and every area, track in @tracks {
+    identical(track, before.tracks[area]) or (path.has(area) and track.motion.is_disturbed())
+  }
+}
+
 // Shares out a finger's movement. It undoes any stretch, then scrolls each area from the inside
 // out, and then stretches the outermost. Returns what none of them could use.
 pub fn Lane.drag(edit self, path: [AreaId], amount: Distance) -> ignorable Distance {
+  claim @is_dragged_from(old self, path)
+
   // No motion is lost or used twice.
   claim @total_position() + result == (old self).total_position() + amount
 
@@ -168,10 +207,12 @@ pub fn Lane.drag(edit self, path: [AreaId], amount: Distance) -> ignorable Dista
 }
 
 fn Lane.drag_each(edit self, path: [AreaId], amount: Distance, room: Room) -> Distance {
+  claim @is_dragged_from(old self, path)
   claim @total_position() + result == (old self).total_position() + amount
 
   var left = amount
   for area in path {
+    invariant @is_dragged_from(old self, path)
     invariant @total_position() + left == (old self).total_position() + amount
 
     if edit @tracks.get(area) is some(track) { left = track.drag(left, room) }

@@ -103,6 +103,14 @@ pub spec fn Track.is_on_course(self) -> Bool {
   @motion.is_moving() or (@motion is :still and @layout.is_resting_point(@offset))
 }
 
+// Says whether the track is moving, or will settle once the finger that has it lifts.
+spec fn Track.owes_rest(self) -> Bool { @motion.is_moving() or @motion.is_disturbed() }
+
+// Says whether the track still owes any rest that `earlier` did, or else has come to a proper one.
+pub spec fn Track.keeps_course_from(self, earlier: Track) -> Bool {
+  if earlier.owes_rest() { @owes_rest() or @is_on_course() }
+}
+
 // Says whether a frame at `now` has nothing more to do for the track.
 pub spec fn Track.is_current(self, now: Time) -> Bool {
   match @motion {
@@ -191,10 +199,16 @@ fn Track.coast(edit self, flight: Flight, now: Time) -> Throw? {
 
 // Stops the track under a finger, exactly where it was last shown.
 pub fn Track.hold(edit self) {
-  claim @offset == old @offset
-  claim @motion.is_disturbed() == ((old @motion).is_moving() or (old @motion).is_disturbed())
+  claim @is_caught_from(old self)
 
   @motion = :held(@as_held())
+}
+
+pub spec fn Track.is_caught_from(self, earlier: Track) -> Bool {
+  @motion is :held(hold)
+    and hold.is_disturbed == earlier.owes_rest()
+    and @offset == earlier.offset
+    and identical(@layout, earlier.layout)
 }
 
 fn Track.as_held(self) -> Hold {
