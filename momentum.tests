@@ -239,3 +239,17 @@ test "bad touches are refused" {
   expect hand.scroller.touch_up(2, 0) fails :no_such_finger
   expect hand.scroller.touch_up(1, -1) fails :bad_time
 }
+
+test "a slow pull stretches as far when the content is edited after every move" {
+  var plain = Hand {}
+  plain.press(page)
+  plain.slide(0, 108)
+  var edited = copy plain
+  for _ in 0..201 {
+    plain.slide(0, 1)
+    edited.slide(0, 1)
+    edited.scroller.insert_items(page, :vertical, 10, [Item { size: 5 }])
+  }
+
+  expect plain.view() == (-100, 0, 0) and edited.view() == (-100, 0, 0)
+}

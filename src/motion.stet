@@ -3,7 +3,7 @@
 import ./content { Length }
 import ./glide { Glide, Throw, spring_time }
 import ./layout { Layout, Offset }
-import ./stretch { Position, position_at }
+import ./stretch { Position, offset_at, position_near }
 
 // A throw that lasts this long began at 300 points a second or more, so it was meant.
 const flick_duration = 550_000
@@ -37,11 +37,13 @@ pub fn Motion.is_busy(self) -> Bool {
   }
 }
 
-// Says whether the motion leaves the track somewhere that it may rest.
+// Says whether the motion leaves the track somewhere that it may rest, and whether a held track
+// shows where the finger has put it.
 pub spec fn Motion.is_sound(self, layout: Layout, offset: Int) -> Bool {
   match self {
     :still => layout.is_in_bounds(offset)
-    :held(hold) => hold.is_disturbed or layout.is_in_bounds(offset)
+    :held(hold) => offset == offset_at(layout, hold.position)
+      and (hold.is_disturbed or layout.is_in_bounds(offset))
     :displaced => true
     :coasting(flight) => layout.is_resting_point(flight.stop) and flight.glide.is_free()
     :settling(flight) => layout.is_resting_point(flight.stop)
@@ -137,7 +139,11 @@ pub fn Motion.after_edit(self, layout: Layout, upset: Upset) -> Motion {
   match self {
     :still => if upset.needs_settling(layout) { :displaced } else { :still }
     :held(hold) => :held(Hold {
-      position: position_at(layout, upset.offset),
+      position: position_near(
+        layout,
+        upset.offset,
+        hold.position + upset.offset - upset.old_offset,
+      ),
       is_disturbed: hold.is_disturbed or upset.needs_settling(layout),
     })
     :displaced => :displaced

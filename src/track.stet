@@ -5,7 +5,7 @@ import ./glide { Distance, Throw, Time, longest_fling, spring_time }
 import ./layout { Layout, Offset, Viewport }
 import ./motion { Flight, Hold, Motion, Upset, is_beyond, sprung, thrown }
 import ./problem { Problem }
-import ./stretch { max_position, offset_at, position_at }
+import ./stretch { max_position, max_pull, offset_at, position_at }
 
 pub type Track {
   pub readonly layout: Layout,
@@ -28,6 +28,8 @@ pub fn Track.has_room(self, direction: Int) -> Bool {
   @can_scroll()
     and is_beyond(if direction > 0 { @layout.max_offset() } else { 0 }, @offset, direction)
 }
+
+spec fn Track.stretch(self) -> Int { @offset - @layout.nearest_in_bounds(@offset) }
 
 // Returns the pixel of the viewport at which an item starts.
 pub fn Track.pixel_of(self, index: Int) -> Int {
@@ -68,6 +70,13 @@ pub fn Track.splice(edit self, from: Int, to: Int, items: [Item]) fails Problem 
 
   // No edit stops a fling from coming to a proper rest.
   claim if before.motion.is_moving() { @is_on_course() }
+
+  // An edit that leaves the stretch as it was loses none of the finger's pull.
+  claim if before.motion is :held(hold) and hold.position.abs() <= max_pull {
+    if before.stretch() != 0 and @stretch() == before.stretch() {
+      @position() - @offset == hold.position - before.offset
+    }
+  }
 
   change = @layout.content.splice(from, to, items)
   upset = Upset {
@@ -167,7 +176,7 @@ pub fn Track.advance(edit self, now: Time) -> Throw? {
 }
 
 fn Track.settle(edit self, flight: Flight, now: Time) {
-  proved require @layout.is_resting_point(flight.stop)
+  proved require @motion == :settling(flight)
 
   glide = flight.glide.at(now)
   @offset = @layout.nearest_in_reach(flight.stop - glide.remaining())
@@ -175,7 +184,7 @@ fn Track.settle(edit self, flight: Flight, now: Time) {
 }
 
 fn Track.coast(edit self, flight: Flight, now: Time) -> Throw? {
-  proved require @layout.is_resting_point(flight.stop) and flight.glide.is_free()
+  proved require @motion == :coasting(flight)
 
   direction = flight.glide.remaining()
   landing = @offset + direction
