@@ -2,6 +2,8 @@
 // can't move an area along the other.
 
 import ./glide { Distance, Throw, Time }
+import ./motion { is_beyond }
+import ./stretch { max_pull }
 import ./track { Room, Track }
 
 pub type Axis = horizontal | vertical
@@ -184,21 +186,72 @@ pub fn Lane.hold(edit self, path: [AreaId]) {
 
 spec fn Lane.total_position(self) -> Int { @tracks.values().sum(track => track.position()) }
 
-// Says whether the only tracks that have changed are in `path`, and will settle when they're let
-// go.
-pub spec fn Lane.is_dragged_from(self, before: Lane, path: [AreaId]) -> Bool {
+// Says whether the only tracks that have changed are in `path`, and were dragged within `room`.
+pub spec fn Lane.is_dragged_from(
+  self,
+  before: Lane,
+  path: [AreaId],
+  direction: Int,
+  room: Room,
+) -> Bool {
   @has_layouts_of(before) and every area, track in @tracks {
-    identical(track, before.tracks[area]) or (path.has(area) and track.motion.is_disturbed())
+    earlier = before.tracks[area]
+    if path.has(area) {
+      track.is_dragged_from(earlier, direction, room)
+    } else {
+      identical(track, earlier)
+    }
+  }
+}
+
+spec fn Lane.can_take(self, area: AreaId, direction: Int, room: Room) -> Bool {
+  @tracks.get(area) is some(track) and track.can_take(direction, room)
+}
+
+// Says whether the areas of `path` have taken all of `amount` between them. They needn't if none of
+// them scrolls, or if one has been pulled by over 2^50 pixels.
+pub spec fn Lane.has_used_all(self, before: Lane, path: [AreaId], amount: Int) -> Bool {
+  @total_position() == before.total_position() + amount
+    or (every area in path { not @can_scroll(area) })
+    or any area in path {
+      @tracks.get(area) is some(track) and track.pull().abs() >= max_pull
+    }
+}
+
+// Says whether the areas of `path` got a drag in their proper order.
+pub spec fn Lane.is_shared_in_order(self, before: Lane, path: [AreaId], direction: Int) -> Bool {
+  @has_layouts_of(before) and every area, track in @tracks {
+    earlier = before.tracks[area]
+    has_scrolled = track.scrolled() != earlier.scrolled()
+    has_stretched = track.pull() != earlier.pull() and is_beyond(track.pull(), 0, direction)
+
+    // An area scrolls only once every stretch is undone, and those inside it are at their ends.
+    (if has_scrolled {
+      every at, other in path {
+        not @can_take(other, direction, :back_to_edge)
+          and (path[..at + 1].has(area) or not @can_take(other, direction, :within_bounds))
+      }
+    })
+      // It stretches only once they're all at their ends, and if it's the outermost that scrolls.
+      and if has_stretched {
+        (every other in path { not @can_take(other, direction, :within_bounds) })
+          and path.find_last_where(other => @can_scroll(other)) is some(at)
+          and path[at] == area
+      }
   }
 }
 
 // Shares out a finger's movement. It undoes any stretch, then scrolls each area from the inside
 // out, and then stretches the outermost. Returns what none of them could use.
 pub fn Lane.drag(edit self, path: [AreaId], amount: Distance) -> ignorable Distance {
-  claim @is_dragged_from(old self, path)
+  spec before = old self
 
   // No motion is lost or used twice.
-  claim @total_position() + result == (old self).total_position() + amount
+  claim @total_position() + result == before.total_position() + amount
+  claim @has_used_all(before, path, amount)
+
+  claim @is_dragged_from(before, path, amount, :past_edge)
+  claim @is_shared_in_order(before, path, amount)
 
   unstretched = @drag_each(path, amount, :back_to_edge)
   left = @drag_each(path, unstretched, :within_bounds)
@@ -206,14 +259,39 @@ pub fn Lane.drag(edit self, path: [AreaId], amount: Distance) -> ignorable Dista
   @drag_each(path[outermost..outermost + 1], left, :past_edge)
 }
 
+// Says whether each track that has changed comes after none in `path` that could have taken more.
+spec fn Lane.is_filled_in_turn(
+  self,
+  before: Lane,
+  path: [AreaId],
+  direction: Int,
+  room: Room,
+) -> Bool {
+  every at, inner in path {
+    if @can_take(inner, direction, room) {
+      every area, track in @tracks {
+        path[..at + 1].has(area) or identical(before.tracks.get(area), some(track))
+      }
+    }
+  }
+}
+
 fn Lane.drag_each(edit self, path: [AreaId], amount: Distance, room: Room) -> Distance {
-  claim @is_dragged_from(old self, path)
-  claim @total_position() + result == (old self).total_position() + amount
+  spec before = old self
+
+  claim @total_position() + result == before.total_position() + amount
+  claim min(amount, 0) <= result <= max(amount, 0)
+  claim @is_dragged_from(before, path, amount, room)
+  claim @is_filled_in_turn(before, path, amount, room)
+  claim result == 0 or every area in path { not @can_take(area, amount, room) }
 
   var left = amount
-  for area in path {
-    invariant @is_dragged_from(old self, path)
-    invariant @total_position() + left == (old self).total_position() + amount
+  for at, area in path {
+    invariant @total_position() + left == before.total_position() + amount
+    invariant min(amount, 0) <= left <= max(amount, 0)
+    invariant @is_dragged_from(before, path[..at], amount, room)
+    invariant @is_filled_in_turn(before, path[..at], amount, room)
+    invariant left == 0 or every done in path[..at] { not @can_take(done, amount, room) }
 
     if edit @tracks.get(area) is some(track) { left = track.drag(left, room) }
   }

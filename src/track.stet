@@ -228,6 +228,32 @@ fn Track.as_held(self) -> Hold {
 // Returns where the finger has put the content, before any resistance at an edge.
 pub fn Track.position(self) -> Int { @as_held().position }
 
+// A position has two parts: how far the track is scrolled, and how far it's pulled past an edge.
+pub spec fn Track.scrolled(self) -> Int { @layout.nearest_in_bounds(@position()) }
+
+pub spec fn Track.pull(self) -> Int { @position() - @scrolled() }
+
+// Says whether a drag the way of `direction`'s sign could take it any further.
+pub spec fn Track.can_take(self, direction: Int, room: Room) -> Bool {
+  limit = match room {
+    :back_to_edge => @scrolled()
+    :within_bounds => if direction > 0 { @layout.max_offset() } else { 0 }
+    :past_edge => if direction > 0 { max_position } else { -max_position }
+  }
+
+  is_beyond(limit, @position(), direction)
+}
+
+// Says whether it has gone only the way of `direction`'s sign, and no further than `room` allows.
+pub spec fn Track.is_dragged_from(self, earlier: Track, direction: Int, room: Room) -> Bool {
+  identical(self, earlier)
+    or (@motion.is_disturbed()
+      and identical(@layout, earlier.layout)
+      and is_beyond(@position(), earlier.position(), direction)
+      and (room == :past_edge or not is_beyond(@pull(), 0, direction))
+      and (room != :back_to_edge or @scrolled() == earlier.scrolled()))
+}
+
 // How far a drag may take a track.
 pub type Room = back_to_edge | within_bounds | past_edge
 
@@ -235,7 +261,8 @@ pub type Room = back_to_edge | within_bounds | past_edge
 pub fn Track.drag(edit self, amount: Distance, room: Room) -> Distance {
   claim @position() + result == (old self).position() + amount
   claim min(amount, 0) <= result <= max(amount, 0)
-  claim identical(self, old self) or @motion.is_disturbed()
+  claim @is_dragged_from(old self, amount, room)
+  claim result == 0 or not @can_take(amount, room)
 
   from = @position()
   edge = @layout.nearest_in_bounds(from)
