@@ -50,6 +50,9 @@ pub type Scroller {
   claim every pub method except [touch_down, touch_up, touch_cancel] {
     every finger: Int { @is_down(finger) == (old self).is_down(finger) }
   }
+  claim every pub method except [touch_down, touch_move, touch_up, touch_cancel, remove_area] {
+    identical(@gesture, old @gesture)
+  }
   // An area that's moving or has been dragged only ever stops within bounds, and on a snap point if
   // there are any, whatever calls come first.
   claim every pub method except [jump_to] {
@@ -140,6 +143,11 @@ export fn Scroller.remove_area(edit self, area: AreaId) fails Problem {
     every other, path in before.paths {
       if path.has(area) { not @paths.has(other) } else { @has_same_area(before, other) }
     }
+  }
+
+  // A gesture carries on with the areas that are left.
+  claim if succeeds and before.gesture is some(earlier) {
+    @gesture is some(gesture) and gesture.path == earlier.path.filter(other => @paths.has(other))
   }
 
   if not @paths.has(area) { fail :no_such_area }
@@ -298,6 +306,13 @@ export fn Scroller.touch_down(
     }
   }
 
+  claim if succeeds {
+    @gesture is some(gesture)
+      and gesture.is_led_by(finger)
+      and gesture.is_at(finger, point)
+      and gesture.path == ((old @gesture)?.path else @paths[area])
+  }
+
   // A first finger holds the areas under it along both axes, so no frame can move them.
   claim if succeeds and old @gesture is none {
     @paths.get(area) is some(path) and @horizontal.is_holding(path) and @vertical.is_holding(path)
@@ -345,6 +360,39 @@ export fn Scroller.touch_move(edit self, finger: Int, time: Int, point: Point) -
 
   claim if @lock() is :undecided | :vertical { identical(@horizontal, before.horizontal) }
   claim if @lock() is :undecided | :horizontal { identical(@vertical, before.vertical) }
+
+  // Along the lock, the owner and the areas around it share just what the leading finger has moved.
+  claim if succeeds {
+    before.gesture is some(earlier)
+      and @gesture is some(gesture)
+      and gesture.is_at(finger, point)
+      and every axis: Axis {
+        if allows(gesture.lock, axis) {
+          amount = earlier.scroll_for(finger, point, axis, @scale)
+          @lane(axis).has_shared(before.lane(axis), gesture.path, amount)
+        }
+      }
+  }
+
+  // It locks as soon as there's something to scroll. That drops the areas inside the owner, and
+  // leaves one that scrolls that way if there was any.
+  claim if succeeds {
+    before.gesture is some(earlier)
+      and @gesture is some(gesture)
+      and if earlier.lock != :undecided
+          or every axis: Axis { earlier.scroll_for(finger, point, axis, @scale) == 0 } {
+            gesture.lock == earlier.lock and gesture.path == earlier.path
+          } else {
+            gesture.lock != :undecided
+              and gesture.path == earlier.path.last_items(gesture.path.size)
+              and every axis: Axis {
+                if allows(gesture.lock, axis)
+                    and earlier.path.any(area => before.lane(axis).can_scroll(area)) {
+                  gesture.path.first() is some(owner) and before.lane(axis).can_scroll(owner)
+                }
+              }
+          }
+  }
 
   now = Time.of(time) else fail :bad_time
   edit gesture = @gesture else fail :no_such_finger

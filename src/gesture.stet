@@ -81,6 +81,30 @@ pub spec fn Gesture.has_finger(self, id: Int) -> Bool {
   any finger in @fingers { finger.id == id }
 }
 
+// Says whether the finger is the newest one that's down.
+pub spec fn Gesture.is_led_by(self, id: Int) -> Bool { @fingers.last()?.id == id }
+
+pub spec fn Gesture.is_at(self, id: Int, point: Point) -> Bool {
+  any finger in @fingers { finger.id == id and finger.trail.point() == point }
+}
+
+// Returns how far the gesture has gone along an axis without scrolling, once a finger is at
+// `point`.
+pub spec fn Gesture.travel_to(self, id: Int, point: Point, axis: Axis) -> Int {
+  wander = if @lock != :undecided { 0 } else if axis == :horizontal { @travel_x } else { @travel_y }
+  leader = @fingers.last() else return wander
+  if leader.id != id { return wander }
+  from = leader.trail.point()
+  wander + if axis == :horizontal { Int(from.x) - point.x } else { Int(from.y) - point.y }
+}
+
+// Returns how far a finger's move to `point` should scroll. The first 8 points don't count.
+pub spec fn Gesture.scroll_for(self, id: Int, point: Point, axis: Axis, scale: Scale) -> Int {
+  travel = @travel_to(id, point, axis)
+  if @lock != :undecided { return travel }
+  travel.sign() * max(travel.abs() - 8 * scale / 100, 0)
+}
+
 pub fn Gesture.add_finger(edit self, id: Int, time: Time, point: Point) fails Problem {
   claim if fails { identical(self, old self) }
 

@@ -187,7 +187,7 @@ pub fn Lane.hold(edit self, path: [AreaId]) {
 spec fn Lane.total_position(self) -> Int { @tracks.values().sum(track => track.position()) }
 
 // Says whether the only tracks that have changed are in `path`, and were dragged within `room`.
-pub spec fn Lane.is_dragged_from(
+spec fn Lane.is_dragged_from(
   self,
   before: Lane,
   path: [AreaId],
@@ -208,9 +208,16 @@ spec fn Lane.can_take(self, area: AreaId, direction: Int, room: Room) -> Bool {
   @tracks.get(area) is some(track) and track.can_take(direction, room)
 }
 
+// Says whether `amount` of a finger's movement has been shared among the areas of `path`.
+pub spec fn Lane.has_shared(self, before: Lane, path: [AreaId], amount: Int) -> Bool {
+  @has_used_all(before, path, amount)
+    and @is_dragged_from(before, path, amount, :past_edge)
+    and @is_shared_in_order(before, path, amount)
+}
+
 // Says whether the areas of `path` have taken all of `amount` between them. They needn't if none of
 // them scrolls, or if one has been pulled by over 2^50 pixels.
-pub spec fn Lane.has_used_all(self, before: Lane, path: [AreaId], amount: Int) -> Bool {
+spec fn Lane.has_used_all(self, before: Lane, path: [AreaId], amount: Int) -> Bool {
   @total_position() == before.total_position() + amount
     or (every area in path { not @can_scroll(area) })
     or any area in path {
@@ -219,7 +226,7 @@ pub spec fn Lane.has_used_all(self, before: Lane, path: [AreaId], amount: Int) -
 }
 
 // Says whether the areas of `path` got a drag in their proper order.
-pub spec fn Lane.is_shared_in_order(self, before: Lane, path: [AreaId], direction: Int) -> Bool {
+spec fn Lane.is_shared_in_order(self, before: Lane, path: [AreaId], direction: Int) -> Bool {
   @has_layouts_of(before) and every area, track in @tracks {
     earlier = before.tracks[area]
     has_scrolled = track.scrolled() != earlier.scrolled()
