@@ -42,6 +42,7 @@ pub type Scroller {
   claim @horizontal.is_within(@paths) and @vertical.is_within(@paths)
   // Nothing is left stuck under a finger that has gone.
   claim if @gesture is none { @horizontal.is_untouched() and @vertical.is_untouched() }
+  claim if @gesture is some(gesture) { gesture.has_any_finger() }
   // Once a gesture is locked, no call changes the lock until the gesture ends.
   claim every pub method {
     (old self).lock() == :undecided or @gesture is none or @lock() == (old self).lock()
@@ -427,6 +428,16 @@ export fn Scroller.touch_up(edit self, finger: Int, time: Int) -> Touch fails Pr
         @lane(axis).is_released_from(before.lane(axis), time)
       } else {
         @lane(axis).is_let_go_from(before.lane(axis), time)
+      }
+    }
+  }
+
+  // Along the lock, the owner gets the throw that the last finger's speed is worth on this screen.
+  claim if succeeds and @gesture is none {
+    before.gesture is some(gesture) and every axis: Axis {
+      if allows(gesture.lock, axis) {
+        throw = gesture.throw_along(axis, time, @scale)
+        @lane(axis).has_thrown(before.lane(axis), gesture.path, throw)
       }
     }
   }

@@ -226,6 +226,24 @@ test "the slop grows with the screen's scale" {
   expect hand.scroller.set_scale(each(0, 10_001)) fails :bad_scale
 }
 
+test "a fling on a dense screen is the same in points, and as long" {
+  var plain = Hand {}, dense = Hand {}
+  dense.scroller.set_scale(200)
+  plain.press(list)
+  dense.press(list)
+  plain.slide(0, -5, 10)
+  dense.slide(0, -10, 10)
+  plain.lift()
+  dense.lift()
+  for _ in 0..8 {
+    plain.wait(100)
+    dense.wait(100)
+    expect (dense.view().1 - 2 * plain.view().1).abs() <= 1
+  }
+
+  expect plain.view() == (0, 42 + 118, 0) and dense.view() == (0, 84 + 236, 0)
+}
+
 test "bad touches are refused" {
   var hand = Hand {}
   expect hand.slide(1, 1) fails :no_such_finger

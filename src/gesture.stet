@@ -1,6 +1,6 @@
 // Follows the fingers, and decides which way their gesture goes and which area owns it.
 
-import ./glide { Distance, Time }
+import ./glide { Distance, Throw, Time }
 import ./lane { AreaId, Axis, Lane, Paths }
 import ./problem { Problem }
 import ./trail { Point, Scale, Trail, Velocity }
@@ -76,6 +76,8 @@ type Wander = Int where -100 * slop_points <= it <= 100 * slop_points
 pub fn Gesture.new(path: [AreaId], id: Int, time: Time, point: Point, may_be_tap: Bool) -> Gesture {
   Gesture { path, may_be_tap, fingers: [Finger { id, trail: Trail.new(time, point) }] }
 }
+
+pub spec fn Gesture.has_any_finger(self) -> Bool { not @fingers.is_empty() }
 
 pub spec fn Gesture.has_finger(self, id: Int) -> Bool {
   any finger in @fingers { finger.id == id }
@@ -155,6 +157,21 @@ pub fn Gesture.steer(
   @may_be_tap = false
   @path.remove_range(0, decision.owner else @path.size)
   beyond
+}
+
+// Returns what the leading finger would throw along an axis of the lock, if it lifted at `time`.
+pub spec fn Gesture.throw_along(self, axis: Axis, time: Time, scale: Scale) -> Throw {
+  leader = @fingers.last() else return Throw.none_at(time)
+  Velocity { x, y } = leader.trail.velocity(time)
+  match @lock {
+    :undecided => Throw.none_at(time)
+    :horizontal => Velocity { x }.throws(time, scale).0
+    :vertical => Velocity { y }.throws(time, scale).1
+    :both => {
+      (across, down) = Velocity { x, y }.throws(time, scale)
+      if axis == :horizontal { across } else { down }
+    }
+  }
 }
 
 // Forgets a finger. If it was the last, this returns its velocity along the axes of the lock.

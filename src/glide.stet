@@ -77,6 +77,13 @@ pub fn Glide.end(self) -> Int { @start + @duration }
 // Says whether it slows as a throw does when it's left alone.
 pub spec fn Glide.is_free(self) -> Bool { @kick == 3 * @distance }
 
+// Says whether it's the start of `throw`, with nothing added or taken away.
+pub spec fn Glide.is_whole(self, throw: Throw) -> Bool {
+  @is_free()
+    and @now == @start
+    and throw == Throw { start: @start, duration: @duration, distance: @distance }
+}
+
 // Says whether it carries a finger's speed, and isn't just returning from a standstill.
 pub fn Glide.is_thrown(self) -> Bool { @kick != 0 }
 

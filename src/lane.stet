@@ -324,9 +324,22 @@ pub spec fn Lane.is_released_from(self, before: Lane, time: Time) -> Bool {
   }
 }
 
+// Says whether the innermost area of `path` that scrolls has the throw, and the others are let go.
+pub spec fn Lane.has_thrown(self, before: Lane, path: [AreaId], throw: Throw) -> Bool {
+  every area, track in @tracks {
+    before.tracks.get(area) is some(earlier)
+      and if throw.distance != 0 and path.first_where(inner => before.can_scroll(inner)) == area {
+        track.offset == earlier.offset and track.motion.carries(track.layout, track.offset, throw)
+      } else {
+        track.is_let_go_from(earlier, throw.start)
+      }
+  }
+}
+
 // Lets go of every track, and gives the throw to the innermost area of `path` that can scroll.
 pub fn Lane.release(edit self, path: [AreaId], throw: Throw) {
   claim @is_released_from(old self, throw.start)
+  claim @has_thrown(old self, path, throw)
   claim if throw.distance == 0 { @is_let_go_from(old self, throw.start) }
 
   @let_go(throw.start)

@@ -113,6 +113,9 @@ pub fn Layout.nearest_snap_point(self, goal: Length, low: Int, high: Int) -> Len
 pub fn Layout.nearest_resting_point(self, offset: Int) -> Length {
   claim @is_resting_point(result)
   claim (result == offset) == @is_resting_point(offset)
+  claim every other: Length {
+    if @is_resting_point(other) { (result - offset).abs() <= (other - offset).abs() }
+  }
 
   goal = @nearest_in_bounds(offset)
   @nearest_snap_point(goal, 0, max_length) else goal

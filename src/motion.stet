@@ -60,11 +60,42 @@ pub spec fn Motion.ends_by(self, limit: Int) -> Bool {
   }
 }
 
+// Says whether the motion takes a track from `offset` as near as it can get to where `throw` would
+// land.
+pub spec fn Motion.carries(self, layout: Layout, offset: Int, throw: Throw) -> Bool {
+  landing = offset + throw.distance
+  match self {
+    :still => is_best_stop(offset, layout, offset, throw)
+    :held(_) | :displaced => false
+    :settling(Flight { glide, stop }) =>
+      glide.now == throw.start and is_best_stop(stop, layout, offset, throw)
+    // It has all of the throw to pass on, and it does so at the last place where it could rest.
+    :coasting(Flight { glide, stop }) => glide.is_whole(throw)
+      and is_beyond(landing, stop, throw.distance)
+      and every other: Length {
+        if layout.is_resting_point(other) { not is_beyond(other, stop, throw.distance) }
+      }
+  }
+}
+
+// No other resting point is nearer to where the throw would land, unless taking it would keep a
+// flick from going ahead.
+spec fn is_best_stop(stop: Int, layout: Layout, offset: Int, throw: Throw) -> Bool {
+  landing = offset + throw.distance
+  is_flicked_ahead = throw.duration >= flick_duration and is_beyond(stop, offset, throw.distance)
+  every other: Length {
+    if layout.is_resting_point(other) and (other - landing).abs() < (stop - landing).abs() {
+      is_flicked_ahead and not is_beyond(other, offset, throw.distance)
+    }
+  }
+}
+
 // Returns a track's motion once it has been thrown.
 pub fn thrown(layout: Layout, offset: Offset, throw: Throw) -> Motion {
   claim result.is_sound(layout, offset) and result is not :held(_)
   claim if result is :still { layout.is_resting_point(offset) }
   claim result.ends_by(throw.start + throw.duration + spring_time)
+  claim result.carries(layout, offset, throw)
 
   if throw.distance == 0 { return sprung(layout, offset, throw) }
   landing = offset + throw.distance
@@ -95,7 +126,8 @@ fn spring_to(stop: Length, layout: Layout, offset: Offset, throw: Throw) -> Moti
 // A fling stops as near as it can to where it would have. But a flick always reaches a snap point
 // ahead, unless that's more than a viewport too far, so that a short one turns a page.
 fn choose_stop(layout: Layout, offset: Offset, throw: Throw) -> Length {
-  claim layout.is_resting_point(result)
+  proved require throw.distance != 0
+  claim layout.is_resting_point(result) and is_best_stop(result, layout, offset, throw)
 
   landing = offset + throw.distance
   nearest = layout.nearest_resting_point(landing)

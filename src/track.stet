@@ -139,6 +139,7 @@ pub spec fn Track.is_frame_after(self, earlier: Track, now: Time) -> Bool {
 pub fn Track.fling(edit self, throw: Throw) {
   claim @is_on_course() and @motion.ends_by(throw.start + throw.duration + spring_time)
   claim @offset == old @offset and identical(@layout, old @layout)
+  claim @motion.carries(@layout, @offset, throw)
 
   @motion = thrown(@layout, @offset, throw)
 }
@@ -158,6 +159,10 @@ pub fn Track.advance(edit self, now: Time) -> Throw? {
 
   claim identical(@layout, before.layout)
   claim if before.motion.is_moving() { @is_on_course() } else { identical(self, before) }
+  claim if before.motion is :settling(flight) {
+    flight.stop == if @motion is :settling(later) { later.stop } else { @offset }
+  }
+
   claim @is_current(now) and (result is none or before.motion is :coasting(_))
   claim every limit: Int {
     if before.motion.ends_by(limit) {
