@@ -1,7 +1,7 @@
 // Plays random sessions through the exports alone, and checks the rules against plain lists.
 
 import random
-import ../momentum { Scroller }
+import ../momentum { Axes, Scroller }
 import ../src/content { Item, Snap }
 import ../src/gesture { Lock }
 import ../src/glide { longest_fling }
@@ -12,6 +12,7 @@ import ../src/trail { Point }
 data Strip {
   area: AreaId,
   axis: Axis,
+  may_snap: Bool,
   viewport: Int = 0,
   items: List<Item> = [],
   // Whether a drag or a frame has moved it, with no jump since, or an edit after it stopped.
@@ -48,9 +49,13 @@ fn Strip.first_visible(self, offset: Int) -> Int? {
   none
 }
 
+data Area { id: AreaId, parent: AreaId? }
+
 type Session {
   rng: random.Rng,
   scroller: Scroller = Scroller.new(),
+  // The areas that exist, in the order that they were added.
+  areas: List<Area> = [],
   strips: List<Strip> = [],
   time: Int = 0,
   point: Point = Point { x: 0, y: 0 },
@@ -58,22 +63,66 @@ type Session {
   lock: Lock? = none,
 }
 
-const area_count = 4
+// There are so few ids that one is soon used again after its area is removed.
+const id_count = 6
 
 fn Session.new(seed: u64) -> Session {
   var session = Session { rng: random.new(seed) }
-  for area in 0..area_count {
-    parent = if area == 0 { none } else { some(u64(session.rng.below(area))) }
-    session.scroller.add_area(u64(area), parent, :both)
-    for axis in Axis.all {
-      session.strips.push(Strip { area: u64(area), axis })
-      at = session.strips.size - 1
-      session.set_viewport(at)
-      for _ in 0..session.rng.below(5) { session.insert(at) }
-    }
+  for _ in 0..4 { session.add_area() }
+  session
+}
+
+fn Session.has_area(self, id: AreaId) -> Bool { @areas.any(area => area.id == id) }
+
+fn Session.any_area(edit self) -> AreaId { @areas[@rng.below(@areas.size)].id }
+
+// Returns an area and those around it, from the inside out.
+fn Session.path_of(self, id: AreaId) -> List<AreaId> {
+  area = @areas.first_where(area => area.id == id) else panic("the area exists")
+  if area.parent is some(parent) { [id] + @path_of(parent) } else { [id] }
+}
+
+fn Session.add_area(edit self) {
+  unused = List.filled_by(id_count, id => u64(id)).filter(id => not @has_area(id))
+  id = @rng.choice(unused) else return
+  parent = if @areas.is_empty() or @rng.below(8) == 0 { none } else { some(@any_area()) }
+  axes = [Axes.horizontal, :vertical, :both, :both][@rng.below(4)]
+  others = @offsets()
+  @scroller.add_area(id, parent, axes)
+  @areas.push(Area { id, parent })
+  may_snap = @rng.below(2) == 0
+  for axis in Axis.all {
+    if axes != :both and axes.name != axis.name { continue }
+    @strips.push(Strip { area: id, axis, may_snap })
+    @set_viewport(@strips.size - 1)
+    for _ in 0..@rng.below(5) { @insert(@strips.size - 1) }
   }
 
-  session
+  expect @offsets()[..others.size] == others
+}
+
+fn Session.remove_area(edit self) {
+  id = @any_area()
+  gone = @areas.map(area => area.id).filter(other => @path_of(other).has(id))
+  var kept = List<Int>()
+  for at, strip in @strips {
+    if not gone.has(strip.area) { kept.push(@offset(at)) }
+  }
+
+  @scroller.remove_area(id)
+  @areas.retain(area => not gone.has(area.id))
+  @strips.retain(strip => not gone.has(strip.area))
+  expect @offsets() == kept
+  for other in gone { expect @scroller.offset(other) fails :no_such_area }
+  while @areas.size < 2 { @add_area() }
+}
+
+fn Session.change_areas(edit self) {
+  if @rng.below(3) == 0 { @remove_area() } else { @add_area() }
+}
+
+fn Session.find_strip(self, area: AreaId, axis: Axis) -> Int? {
+  @strips.find_where(strip => strip.area == area and strip.axis == axis)
 }
 
 fn Session.offset(self, at: Int) -> Int {
@@ -83,9 +132,8 @@ fn Session.offset(self, at: Int) -> Int {
 
 fn Session.offsets(self) -> List<Int> { List.filled_by(@strips.size, at => @offset(at)) }
 
-// Half of the strips never snap.
 fn Session.any_item(edit self, at: Int) -> Item {
-  snap = if at % 4 < 2 { Snap.free } else { Snap.all[@rng.below(4)] }
+  snap = if @strips[at].may_snap { Snap.all[@rng.below(4)] } else { Snap.free }
   Item { size: [0, 1, 37, 100, 100, 451][@rng.below(6)], snap }
 }
 
@@ -142,7 +190,7 @@ fn Session.note_moves(edit self, before: [Int]) {
 fn Session.swipe(edit self) {
   if @lock is none {
     before = @offsets()
-    @lock = @scroller.touch_down(1, u64(@rng.below(area_count)), @time, @point).lock
+    @lock = @scroller.touch_down(1, @any_area(), @time, @point).lock
     expect @offsets() == before
   }
 
@@ -183,9 +231,15 @@ fn Session.lift(edit self) {
 fn Session.frame(edit self, step: Int) -> Bool {
   before = @offsets()
   @time += step
-  needs_another = @scroller.frame(@time).needs_another
+  frame = @scroller.frame(@time)
   @note_moves(before)
-  needs_another
+  expect frame.offsets == @areas.map(area => @scroller.offset(area.id))
+  for shown in frame.offsets {
+    expect shown.x == 0 or @find_strip(shown.area, :horizontal) is not none
+    expect shown.y == 0 or @find_strip(shown.area, :vertical) is not none
+  }
+
+  frame.needs_another
 }
 
 fn Session.come_to_rest(edit self) {
@@ -205,13 +259,14 @@ fn Session.come_to_rest(edit self) {
 test "the rules hold through touches, frames and edits in any order" (seed: u64) {
   var session = Session.new(seed)
   for _ in 0..60 {
-    match session.rng.below(10) {
+    match session.rng.below(11) {
       0..=2 => session.swipe()
       3 | 4 => session.lift()
       5 | 6 => session.edit_something()
       7 | 8 => {
         _ = session.frame([0, 16_000, 200_000][session.rng.below(3)])
       }
+      9 => session.change_areas()
       else => session.come_to_rest()
     }
   }
