@@ -375,6 +375,13 @@ export fn Scroller.touch_move(edit self, finger: Int, time: Int, point: Point) -
       }
   }
 
+  // So no area ever goes against the finger, or further than it.
+  claim if before.gesture is some(earlier) {
+    every axis: Axis {
+      @lane(axis).has_followed(before.lane(axis), earlier.step_to(finger, point, axis))
+    }
+  }
+
   // It locks as soon as there's something to scroll. That drops the areas inside the owner, and
   // leaves one that scrolls that way if there was any.
   claim if succeeds {

@@ -226,6 +226,16 @@ test "the slop grows with the screen's scale" {
   expect hand.scroller.set_scale(each(0, 10_001)) fails :bad_scale
 }
 
+test "the content doesn't jump when the slop shrinks under a finger" {
+  var hand = Hand {}
+  hand.scroller.set_scale(300)
+  hand.press(list)
+  hand.slide(0, -24)
+  hand.scroller.set_scale(100)
+  expect hand.slide(0, 1).lock == :undecided and hand.view() == (0, 0, 0)
+  expect hand.slide(0, -3).lock == :vertical and hand.view() == (0, 2, 0)
+}
+
 test "a fling on a dense screen is the same in points, and as long" {
   var plain = Hand {}, dense = Hand {}
   dense.scroller.set_scale(200)

@@ -90,21 +90,22 @@ pub spec fn Gesture.is_at(self, id: Int, point: Point) -> Bool {
   any finger in @fingers { finger.id == id and finger.trail.point() == point }
 }
 
-// Returns how far the gesture has gone along an axis without scrolling, once a finger is at
-// `point`.
-pub spec fn Gesture.travel_to(self, id: Int, point: Point, axis: Axis) -> Int {
-  wander = if @lock != :undecided { 0 } else if axis == :horizontal { @travel_x } else { @travel_y }
-  leader = @fingers.last() else return wander
-  if leader.id != id { return wander }
+// Returns a finger's move to `point` as a change of offset. Only the leading finger's counts.
+pub spec fn Gesture.step_to(self, id: Int, point: Point, axis: Axis) -> Int {
+  leader = @fingers.last() else return 0
+  if leader.id != id { return 0 }
   from = leader.trail.point()
-  wander + if axis == :horizontal { Int(from.x) - point.x } else { Int(from.y) - point.y }
+  if axis == :horizontal { Int(from.x) - point.x } else { Int(from.y) - point.y }
 }
 
-// Returns how far a finger's move to `point` should scroll. The first 8 points don't count.
+// Returns how much of that should scroll. A gesture's first 8 points don't.
 pub spec fn Gesture.scroll_for(self, id: Int, point: Point, axis: Axis, scale: Scale) -> Int {
-  travel = @travel_to(id, point, axis)
-  if @lock != :undecided { return travel }
-  travel.sign() * max(travel.abs() - 8 * scale / 100, 0)
+  step = @step_to(id, point, axis)
+  if @lock != :undecided { return step }
+  limit = 8 * scale / 100
+  wander = if axis == :horizontal { @travel_x } else { @travel_y }
+  travel = wander.clamp(-limit, limit) + step
+  travel.sign() * max(travel.abs() - limit, 0)
 }
 
 pub fn Gesture.add_finger(edit self, id: Int, time: Time, point: Point) fails Problem {
@@ -145,8 +146,14 @@ pub fn Gesture.steer(
   }
 
   if @lock != :undecided { return Shift { x: step.x, y: step.y } }
-  travel = Shift { x: @travel_x + step.x, y: @travel_y + step.y }
+
+  // The slop may have shrunk with the scale, and what's now outside it mustn't scroll all at once.
   limit = slop(scale)
+  travel = Shift {
+    x: @travel_x.clamp(-limit, limit) + step.x,
+    y: @travel_y.clamp(-limit, limit) + step.y,
+  }
+
   @travel_x = travel.x.clamp(-limit, limit)
   @travel_y = travel.y.clamp(-limit, limit)
   beyond = Shift { x: travel.x - @travel_x, y: travel.y - @travel_y }

@@ -215,6 +215,14 @@ pub spec fn Lane.has_shared(self, before: Lane, path: [AreaId], amount: Int) -> 
     and @is_shared_in_order(before, path, amount)
 }
 
+// Says whether each track has gone only the way of `step`, and no further.
+pub spec fn Lane.has_followed(self, before: Lane, step: Int) -> Bool {
+  every area, track in @tracks {
+    before.tracks.get(area) is some(earlier)
+      and min(step, 0) <= track.position() - earlier.position() <= max(step, 0)
+  }
+}
+
 // Says whether the areas of `path` have taken all of `amount` between them. They needn't if none of
 // them scrolls, or if one has been pulled by over 2^50 pixels.
 spec fn Lane.has_used_all(self, before: Lane, path: [AreaId], amount: Int) -> Bool {
@@ -255,7 +263,7 @@ pub fn Lane.drag(edit self, path: [AreaId], amount: Distance) -> ignorable Dista
 
   // No motion is lost or used twice.
   claim @total_position() + result == before.total_position() + amount
-  claim @has_used_all(before, path, amount)
+  claim @has_used_all(before, path, amount) and @has_followed(before, amount)
 
   claim @is_dragged_from(before, path, amount, :past_edge)
   claim @is_shared_in_order(before, path, amount)
@@ -287,7 +295,7 @@ fn Lane.drag_each(edit self, path: [AreaId], amount: Distance, room: Room) -> Di
   spec before = old self
 
   claim @total_position() + result == before.total_position() + amount
-  claim min(amount, 0) <= result <= max(amount, 0)
+  claim min(amount, 0) <= result <= max(amount, 0) and @has_followed(before, amount - result)
   claim @is_dragged_from(before, path, amount, room)
   claim @is_filled_in_turn(before, path, amount, room)
   claim result == 0 or every area in path { not @can_take(area, amount, room) }
@@ -295,7 +303,7 @@ fn Lane.drag_each(edit self, path: [AreaId], amount: Distance, room: Room) -> Di
   var left = amount
   for at, area in path {
     invariant @total_position() + left == before.total_position() + amount
-    invariant min(amount, 0) <= left <= max(amount, 0)
+    invariant min(amount, 0) <= left <= max(amount, 0) and @has_followed(before, amount - left)
     invariant @is_dragged_from(before, path[..at], amount, room)
     invariant @is_filled_in_turn(before, path[..at], amount, room)
     invariant left == 0 or every done in path[..at] { not @can_take(done, amount, room) }

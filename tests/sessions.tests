@@ -3,51 +3,11 @@
 import random
 import ../momentum { Axes, Scroller }
 import ../src/content { Item, Snap }
-import ../src/gesture { Lock }
+import ../src/gesture { Lock, Touch }
 import ../src/glide { longest_fling }
 import ../src/lane { AreaId, Axis }
 import ../src/trail { Point }
-
-// What the toolkit knows of one area along one axis.
-data Strip {
-  area: AreaId,
-  axis: Axis,
-  may_snap: Bool,
-  viewport: Int = 0,
-  items: List<Item> = [],
-  // Whether a drag or a frame has moved it, with no jump since, or an edit after it stopped.
-  owes_snap: Bool = false,
-}
-
-fn Strip.start_of(self, index: Int) -> Int { @items[..index].sum(item => item.size) }
-
-fn Strip.limit(self) -> Int { max(@start_of(@items.size) - @viewport, 0) }
-
-fn Strip.snap_points(self) -> List<Int> {
-  var points = List<Int>()
-  for index, item in @items {
-    spare = item.size - @viewport
-    inset = match item.snap {
-      :free => continue
-      :start => 0
-      :center => spare.floor_div(2)
-      :end => spare
-    }
-
-    points.push((@start_of(index) + inset).clamp(0, @limit()))
-  }
-
-  points
-}
-
-fn Strip.first_visible(self, offset: Int) -> Int? {
-  for index in 0..@items.size {
-    top = max(@start_of(index), offset)
-    if top < min(@start_of(index + 1), offset + @viewport) { return index }
-  }
-
-  none
-}
+import ./plain { Finger, Grip, Strip, find_strip }
 
 data Area { id: AreaId, parent: AreaId? }
 
@@ -58,9 +18,9 @@ type Session {
   areas: List<Area> = [],
   strips: List<Strip> = [],
   time: Int = 0,
-  point: Point = Point { x: 0, y: 0 },
+  scale: Int = 100,
   // It's none when no finger is down.
-  lock: Lock? = none,
+  grip: Grip? = none,
 }
 
 // There are so few ids that one is soon used again after its area is removed.
@@ -68,6 +28,7 @@ const id_count = 6
 
 fn Session.new(seed: u64) -> Session {
   var session = Session { rng: random.new(seed) }
+  session.set_scale()
   for _ in 0..4 { session.add_area() }
   session
 }
@@ -112,6 +73,7 @@ fn Session.remove_area(edit self) {
   @scroller.remove_area(id)
   @areas.retain(area => not gone.has(area.id))
   @strips.retain(strip => not gone.has(strip.area))
+  if edit @grip is some(grip) { grip.path.retain(area => not gone.has(area)) }
   expect @offsets() == kept
   for other in gone { expect @scroller.offset(other) fails :no_such_area }
   while @areas.size < 2 { @add_area() }
@@ -121,8 +83,9 @@ fn Session.change_areas(edit self) {
   if @rng.below(3) == 0 { @remove_area() } else { @add_area() }
 }
 
-fn Session.find_strip(self, area: AreaId, axis: Axis) -> Int? {
-  @strips.find_where(strip => strip.area == area and strip.axis == axis)
+fn Session.set_scale(edit self) {
+  @scale = [50, 100, 175, 300][@rng.below(4)]
+  @scroller.set_scale(@scale)
 }
 
 fn Session.offset(self, at: Int) -> Int {
@@ -187,43 +150,85 @@ fn Session.note_moves(edit self, before: [Int]) {
   }
 }
 
-fn Session.swipe(edit self) {
-  if @lock is none {
-    before = @offsets()
-    @lock = @scroller.touch_down(1, @any_area(), @time, @point).lock
-    expect @offsets() == before
-  }
-
-  reach = [3, 20, 90][@rng.below(3)]
-  (x, y) = (@rng.below(2 * reach + 1) - reach, @rng.below(2 * reach + 1) - reach)
-  for _ in 0..@rng.below(8) {
-    before = @offsets()
-    @time += 8000
-    @point = Point { x: i32(@point.x + x), y: i32(@point.y + y) }
-    lock = @scroller.touch_move(1, @time, @point).lock
-    expect @lock == :undecided or @lock == lock
-    @lock = lock
-    for at, offset in @offsets() {
-      // Content only ever goes the finger's way, along the lock, and no further than the finger.
-      (wanted, other) = if @strips[at].axis == :horizontal {
-        (-x, Lock.vertical)
-      } else {
-        (-y, Lock.horizontal)
-      }
-
-      allowed = if lock == other or lock == :undecided { 0 } else { wanted }
-      expect min(allowed, 0) <= offset - before[at] <= max(allowed, 0)
-    }
-
-    @note_moves(before)
-  }
+fn Session.expect_touch(self, touch: Touch) {
+  grip = @grip else panic("a finger is down")
+  expect touch == Touch { lock: grip.lock, owner: grip.owner(@strips), may_be_tap: grip.may_be_tap }
 }
 
-fn Session.lift(edit self) {
-  if @lock is none { return }
+// Puts down another finger, anywhere, unless three are down already.
+fn Session.press(edit self) {
+  fingers = @grip?.fingers else []
+  id = @rng.choice([1, 2, 3].filter(id => not fingers.any(finger => finger.id == id))) else return
+  finger = Finger { id, point: Point { x: i32(@rng.below(999)), y: i32(@rng.below(999)) } }
+  area = @any_area()
   before = @offsets()
-  if @rng.below(8) == 0 { @scroller.touch_cancel(@time) } else { _ = @scroller.touch_up(1, @time) }
-  @lock = none
+  touch = @scroller.touch_down(id, area, @time, finger.point)
+  if edit @grip is some(grip) {
+    grip.fingers.push(finger)
+    grip.may_be_tap = false
+  } else {
+    // Whether it caught anything moving can't be seen from outside.
+    @grip = Grip { fingers: [finger], path: @path_of(area), may_be_tap: touch.may_be_tap }
+  }
+
+  @expect_touch(touch)
+  expect @offsets() == before
+}
+
+// Moves one of the fingers, by its place among them.
+fn Session.slide(edit self, which: Int, x: Int, y: Int) {
+  before = @offsets()
+  for at, edit strip in @strips { strip.position = before[at] }
+  edit grip = @grip else panic("a finger is down")
+  Finger { id, point: from } = grip.fingers[which]
+  point = Point { x: i32(from.x + x), y: i32(from.y + y) }
+  grip.fingers[which].point = point
+  step = if which == grip.fingers.size - 1 { (-x, -y) } else { (0, 0) }
+  _ = grip.steer(step, @scale, @strips)
+
+  @time += 10_000
+  @expect_touch(@scroller.touch_move(id, @time, point))
+  for at, offset in @offsets() {
+    // Content only ever goes the finger's way, along the lock, and no further than the finger.
+    axis = @strips[at].axis
+    wanted = if axis == :horizontal { step.0 } else { step.1 }
+    allowed = if @grip?.goes_along(axis) == true { wanted } else { 0 }
+    expect min(allowed, 0) <= offset - before[at] <= max(allowed, 0)
+  }
+
+  @note_moves(before)
+}
+
+fn Session.finger_count(self) -> Int { @grip?.fingers.size else 0 }
+
+fn Session.swipe(edit self) {
+  if @grip is none { @press() }
+  which = max(@finger_count() - 1 - [0, 0, 1, 2][@rng.below(4)], 0)
+  reach = [3, 20, 90][@rng.below(3)]
+  (x, y) = (@rng.below(2 * reach + 1) - reach, @rng.below(2 * reach + 1) - reach)
+  for _ in 0..@rng.below(8) { @slide(which, x, y) }
+}
+
+// Lifts any one finger.
+fn Session.lift(edit self) {
+  if @grip is none { return }
+  before = @offsets()
+  which = @rng.below(@finger_count())
+  edit grip = @grip else return
+  finger = grip.fingers.remove(which)
+  @expect_touch(@scroller.touch_up(finger.id, @time))
+  if @finger_count() == 0 { @grip = none }
+  expect @offsets() == before
+}
+
+fn Session.end_gesture(edit self) {
+  before = @offsets()
+  if @rng.below(8) == 0 {
+    @scroller.touch_cancel(@time)
+    @grip = none
+  }
+
+  while @grip is not none { @lift() }
   expect @offsets() == before
 }
 
@@ -235,15 +240,15 @@ fn Session.frame(edit self, step: Int) -> Bool {
   @note_moves(before)
   expect frame.offsets == @areas.map(area => @scroller.offset(area.id))
   for shown in frame.offsets {
-    expect shown.x == 0 or @find_strip(shown.area, :horizontal) is not none
-    expect shown.y == 0 or @find_strip(shown.area, :vertical) is not none
+    expect shown.x == 0 or find_strip(@strips, shown.area, :horizontal) is not none
+    expect shown.y == 0 or find_strip(@strips, shown.area, :vertical) is not none
   }
 
   frame.needs_another
 }
 
 fn Session.come_to_rest(edit self) {
-  @lift()
+  @end_gesture()
   deadline = @time + longest_fling
   while @frame(50_000) { expect @time < deadline }
 
@@ -258,15 +263,18 @@ fn Session.come_to_rest(edit self) {
 
 test "the rules hold through touches, frames and edits in any order" (seed: u64) {
   var session = Session.new(seed)
-  for _ in 0..60 {
-    match session.rng.below(11) {
-      0..=2 => session.swipe()
-      3 | 4 => session.lift()
-      5 | 6 => session.edit_something()
-      7 | 8 => {
+  for _ in 0..90 {
+    match session.rng.below(16) {
+      0..=3 => session.swipe()
+      4 => session.press()
+      5 | 6 => session.lift()
+      7 => session.end_gesture()
+      8..=10 => session.edit_something()
+      11 | 12 => {
         _ = session.frame([0, 16_000, 200_000][session.rng.below(3)])
       }
-      9 => session.change_areas()
+      13 => session.change_areas()
+      14 if session.rng.below(3) == 0 => session.set_scale()
       else => session.come_to_rest()
     }
   }
@@ -282,10 +290,11 @@ test "a locked gesture moves nothing the other way, up to its last frame" (seed:
     before = session.offsets()
     for _ in 0..3 {
       session.swipe()
+      if session.rng.below(3) == 0 { session.press() }
       _ = session.frame(8000)
     }
 
-    lock = session.lock
+    lock = session.grip?.lock
     session.come_to_rest()
     for at, offset in session.offsets() {
       is_locked_out = lock
@@ -300,7 +309,7 @@ test "where a fling rests doesn't depend on the frame rate" (seed: u64) {
   for _ in 0..8 {
     smooth.come_to_rest()
     smooth.swipe()
-    smooth.lift()
+    smooth.end_gesture()
     var choppy = copy smooth
     while smooth.frame(16_000) {}
     while choppy.frame(700_000) {}

@@ -1,0 +1,122 @@
+// The rules of NOTES.md, written slowly and plainly for the random sessions to check against. They
+// share only types with the library.
+
+import ../src/content { Item }
+import ../src/gesture { Lock }
+import ../src/lane { AreaId, Axis }
+import ../src/trail { Point }
+
+// What the toolkit knows of one area along one axis.
+pub data Strip {
+  area: AreaId,
+  axis: Axis,
+  may_snap: Bool,
+  viewport: Int = 0,
+  items: List<Item> = [],
+  // Where the finger has put the content, before any resistance at an edge.
+  position: Int = 0,
+  // Whether a drag or a frame has moved it, with no jump since, or an edit after it stopped.
+  owes_snap: Bool = false,
+}
+
+pub fn Strip.start_of(self, index: Int) -> Int { @items[..index].sum(item => item.size) }
+
+pub fn Strip.limit(self) -> Int { max(@start_of(@items.size) - @viewport, 0) }
+
+pub fn Strip.snap_points(self) -> List<Int> {
+  var points = List<Int>()
+  for index, item in @items {
+    spare = item.size - @viewport
+    inset = match item.snap {
+      :free => continue
+      :start => 0
+      :center => spare.floor_div(2)
+      :end => spare
+    }
+
+    points.push((@start_of(index) + inset).clamp(0, @limit()))
+  }
+
+  points
+}
+
+pub fn Strip.first_visible(self, offset: Int) -> Int? {
+  for index in 0..@items.size {
+    top = max(@start_of(index), offset)
+    if top < min(@start_of(index + 1), offset + @viewport) { return index }
+  }
+
+  none
+}
+
+fn Strip.has_room(self, direction: Int) -> Bool {
+  @limit() > 0 and if direction > 0 { @position < @limit() } else { @position > 0 }
+}
+
+pub fn find_strip(strips: [Strip], area: AreaId, axis: Axis) -> Int? {
+  strips.find_where(strip => strip.area == area and strip.axis == axis)
+}
+
+fn scrolls(strips: [Strip], area: AreaId, axis: Axis) -> Bool {
+  find_strip(strips, area, axis) is some(at) and strips[at].limit() > 0
+}
+
+pub data Finger { id: Int, point: Point }
+
+// A gesture. Its last finger leads, and its path starts at the owner once it's locked.
+pub data Grip {
+  fingers: List<Finger>,
+  path: List<AreaId>,
+  may_be_tap: Bool,
+  lock: Lock = :undecided,
+  travel: (Int, Int) = (0, 0),
+}
+
+pub fn Grip.goes_along(self, axis: Axis) -> Bool { @lock == :both or @lock.name == axis.name }
+
+pub fn Grip.owner(self, strips: [Strip]) -> AreaId? {
+  @path.first_where(area => Axis.all.any(axis => @goes_along(axis) and scrolls(strips, area, axis)))
+}
+
+// Takes the leading finger's movement as a change of offset, and returns how much of it scrolls.
+pub fn Grip.steer(edit self, step: (Int, Int), scale: Int, strips: [Strip]) -> (Int, Int) {
+  if @lock != :undecided { return step }
+  slop = 8 * scale / 100
+  (x, y) = (@travel.0.clamp(-slop, slop) + step.0, @travel.1.clamp(-slop, slop) + step.1)
+  @travel = (x, y)
+  if max(x.abs(), y.abs()) <= slop { return (0, 0) }
+
+  @may_be_tap = false
+  @lock = @choose_lock(strips)
+  owner = match @lock {
+    :horizontal => @choose_owner(:horizontal, x, strips)
+    :vertical => @choose_owner(:vertical, y, strips)
+    else => @owner(strips)
+  }
+
+  while not @path.is_empty() and @path.first() != owner { @path.remove(0) }
+  (x.sign() * max(x.abs() - slop, 0), y.sign() * max(y.abs() - slop, 0))
+}
+
+fn Grip.choose_lock(self, strips: [Strip]) -> Lock {
+  (x, y) = (@travel.0.abs(), @travel.1.abs())
+  furthest: Lock = if x > y { :horizontal } else { :vertical }
+  if x >= 2 * y or y >= 2 * x { return furthest }
+
+  across = @path.find_where(area => scrolls(strips, area, :horizontal))
+  down = @path.find_where(area => scrolls(strips, area, :vertical))
+  match (across, down) {
+    (some(a), some(b)) if a == b => :both
+    (some(_), none) => :horizontal
+    (none, some(_)) => :vertical
+    else => furthest
+  }
+}
+
+fn Grip.choose_owner(self, axis: Axis, direction: Int, strips: [Strip]) -> AreaId? {
+  for area in @path {
+    if find_strip(strips, area, axis) is some(at) and strips[at].has_room(direction) { return area }
+  }
+
+  @owner(strips)
+}
