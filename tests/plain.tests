@@ -49,6 +49,21 @@ pub fn Strip.first_visible(self, offset: Int) -> Int? {
   none
 }
 
+// Returns the offset that its position gives, once the edge has resisted.
+pub fn Strip.shown(self) -> Int {
+  edge = @position.clamp(0, @limit())
+  pull = @position - edge
+  edge + (@viewport + 1) * pull / (pull.abs() + 2 * (@viewport + 1))
+}
+
+// Gives it the least pull that shows `offset`.
+pub fn Strip.catch_at(edit self, offset: Int) {
+  edge = offset.clamp(0, @limit())
+  stretch = (offset - edge).abs()
+  pull = (2 * (@viewport + 1) * stretch).ceil_div(@viewport + 1 - stretch)
+  @position = edge + (offset - edge).sign() * pull
+}
+
 fn Strip.has_room(self, direction: Int) -> Bool {
   @limit() > 0 and if direction > 0 { @position < @limit() } else { @position > 0 }
 }
@@ -66,6 +81,8 @@ pub data Finger { id: Int, point: Point }
 // A gesture. Its last finger leads, and its path starts at the owner once it's locked.
 pub data Grip {
   fingers: List<Finger>,
+  // The area that was first touched, and those around it.
+  held: List<AreaId>,
   path: List<AreaId>,
   may_be_tap: Bool,
   lock: Lock = :undecided,
@@ -76,6 +93,27 @@ pub fn Grip.goes_along(self, axis: Axis) -> Bool { @lock == :both or @lock.name 
 
 pub fn Grip.owner(self, strips: [Strip]) -> AreaId? {
   @path.first_where(area => Axis.all.any(axis => @goes_along(axis) and scrolls(strips, area, axis)))
+}
+
+// Returns the places in `strips` of those that the gesture may move along an axis, innermost first.
+pub fn Grip.chain(self, axis: Axis, strips: [Strip]) -> List<Int> {
+  if not @goes_along(axis) { return [] }
+  @path.filter_map(area => find_strip(strips, area, axis).map(at => Int(at)))
+}
+
+// Hands out a drag a pixel at a time.
+pub fn share(edit strips: List<Strip>, chain: [Int], amount: Int) {
+  way = amount.sign()
+  for _ in 0..amount.abs() {
+    stretched = chain.first_where(at => {
+      if way > 0 { strips[at].position < 0 } else { strips[at].position > strips[at].limit() }
+    })
+
+    with_room = chain.first_where(at => strips[at].has_room(way))
+    outermost = chain.last_where(at => strips[at].limit() > 0)
+    taker = stretched else with_room else outermost else return
+    strips[taker].position += way
+  }
 }
 
 // Takes the leading finger's movement as a change of offset, and returns how much of it scrolls.

@@ -7,7 +7,7 @@ import ../src/gesture { Lock, Touch }
 import ../src/glide { longest_fling }
 import ../src/lane { AreaId, Axis }
 import ../src/trail { Point }
-import ./plain { Finger, Grip, Strip, find_strip }
+import ./plain { Finger, Grip, Strip, find_strip, share }
 
 data Area { id: AreaId, parent: AreaId? }
 
@@ -73,7 +73,11 @@ fn Session.remove_area(edit self) {
   @scroller.remove_area(id)
   @areas.retain(area => not gone.has(area.id))
   @strips.retain(strip => not gone.has(strip.area))
-  if edit @grip is some(grip) { grip.path.retain(area => not gone.has(area)) }
+  if edit @grip is some(grip) {
+    grip.held.retain(area => not gone.has(area))
+    grip.path.retain(area => not gone.has(area))
+  }
+
   expect @offsets() == kept
   for other in gone { expect @scroller.offset(other) fails :no_such_area }
   while @areas.size < 2 { @add_area() }
@@ -124,7 +128,10 @@ fn Session.edit_something(edit self) {
   others = @offsets()
   match @rng.below(6) {
     0 => @set_viewport(at)
-    1 => @scroller.jump_to(area, axis, @rng.below(2000))
+    1 => {
+      @scroller.jump_to(area, axis, @rng.below(2000))
+      @strips[at].position = others[at]  // A jump leaves no pull.
+    }
     2 if items.size > 0 => {
       index = @rng.below(items.size)
       count = @rng.below(items.size - index) + 1
@@ -139,6 +146,10 @@ fn Session.edit_something(edit self) {
     else => @insert(at)
   }
 
+  // A finger keeps its pull if that still gives the right stretch.
+  @strips[at].position += @offset(at) - others[at]
+  if @strips[at].shown() != @offset(at) { @strips[at].catch_at(@offset(at)) }
+
   // If it's still on its way, the next frame that moves it sets this again.
   @strips[at].owes_snap = false
   for other, offset in @offsets() { expect other == at or offset == others[other] }
@@ -148,6 +159,10 @@ fn Session.note_moves(edit self, before: [Int]) {
   for at, offset in @offsets() {
     if offset != before[at] { @strips[at].owes_snap = true }
   }
+}
+
+fn Session.is_held(self, at: Int) -> Bool {
+  @grip is some(grip) and grip.held.has(@strips[at].area)
 }
 
 fn Session.expect_touch(self, touch: Touch) {
@@ -168,7 +183,9 @@ fn Session.press(edit self) {
     grip.may_be_tap = false
   } else {
     // Whether it caught anything moving can't be seen from outside.
-    @grip = Grip { fingers: [finger], path: @path_of(area), may_be_tap: touch.may_be_tap }
+    path = @path_of(area)
+    @grip = Grip { fingers: [finger], held: path, path, may_be_tap: touch.may_be_tap }
+    for at, edit strip in @strips { strip.catch_at(before[at]) }
   }
 
   @expect_touch(touch)
@@ -178,13 +195,14 @@ fn Session.press(edit self) {
 // Moves one of the fingers, by its place among them.
 fn Session.slide(edit self, which: Int, x: Int, y: Int) {
   before = @offsets()
-  for at, edit strip in @strips { strip.position = before[at] }
   edit grip = @grip else panic("a finger is down")
   Finger { id, point: from } = grip.fingers[which]
   point = Point { x: i32(from.x + x), y: i32(from.y + y) }
   grip.fingers[which].point = point
   step = if which == grip.fingers.size - 1 { (-x, -y) } else { (0, 0) }
-  _ = grip.steer(step, @scale, @strips)
+  (across, down) = grip.steer(step, @scale, @strips)
+  share(edit @strips, grip.chain(:horizontal, @strips), across)
+  share(edit @strips, grip.chain(:vertical, @strips), down)
 
   @time += 10_000
   @expect_touch(@scroller.touch_move(id, @time, point))
@@ -194,6 +212,7 @@ fn Session.slide(edit self, which: Int, x: Int, y: Int) {
     wanted = if axis == :horizontal { step.0 } else { step.1 }
     allowed = if @grip?.goes_along(axis) == true { wanted } else { 0 }
     expect min(allowed, 0) <= offset - before[at] <= max(allowed, 0)
+    expect offset == if @is_held(at) { @strips[at].shown() } else { before[at] }
   }
 
   @note_moves(before)
@@ -238,6 +257,7 @@ fn Session.frame(edit self, step: Int) -> Bool {
   @time += step
   frame = @scroller.frame(@time)
   @note_moves(before)
+  for at, offset in @offsets() { expect offset == before[at] or not @is_held(at) }
   expect frame.offsets == @areas.map(area => @scroller.offset(area.id))
   for shown in frame.offsets {
     expect shown.x == 0 or find_strip(@strips, shown.area, :horizontal) is not none
