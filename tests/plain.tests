@@ -158,3 +158,15 @@ fn Grip.choose_owner(self, axis: Axis, direction: Int, strips: [Strip]) -> AreaI
 
   @owner(strips)
 }
+
+// Returns how far a fling goes along each axis, for a speed in pixels a second. At 1,000 points a
+// second it lasts a second, and its mean speed is a third of its first.
+pub fn fling_distances(x: Int, y: Int, scale: Int) -> (Int, Int) {
+  speed = F64(x * x + y * y).sqrt() * 100.0 / F64(scale)
+  if speed < 50.0 { return (0, 0) }
+  first_speed = min(speed, 8000.0)
+  points = first_speed / 3.0 * (first_speed / 1000.0).sqrt()
+  (to_pixels(points * F64(x) / speed), to_pixels(points * F64(y) / speed))
+}
+
+fn to_pixels(distance: F64) -> Int { distance.round().to_int() else panic("a fling is short") }

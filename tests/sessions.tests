@@ -7,12 +7,13 @@ import ../src/gesture { Lock, Touch }
 import ../src/glide { longest_fling }
 import ../src/lane { AreaId, Axis }
 import ../src/trail { Point }
-import ./plain { Finger, Grip, Strip, find_strip, share }
+import ./plain { Finger, Grip, Strip, find_strip, fling_distances, share }
 
 data Area { id: AreaId, parent: AreaId? }
 
 type Session {
   rng: random.Rng,
+  may_snap: Bool,
   scroller: Scroller = Scroller.new(),
   // The areas that exist, in the order that they were added.
   areas: List<Area> = [],
@@ -26,8 +27,8 @@ type Session {
 // There are so few ids that one is soon used again after its area is removed.
 const id_count = 6
 
-fn Session.new(seed: u64) -> Session {
-  var session = Session { rng: random.new(seed) }
+fn Session.new(seed: u64, may_snap: Bool = true) -> Session {
+  var session = Session { rng: random.new(seed), may_snap }
   session.set_scale()
   for _ in 0..4 { session.add_area() }
   session
@@ -51,7 +52,7 @@ fn Session.add_area(edit self) {
   others = @offsets()
   @scroller.add_area(id, parent, axes)
   @areas.push(Area { id, parent })
-  may_snap = @rng.below(2) == 0
+  may_snap = @may_snap and @rng.below(2) == 0
   for axis in Axis.all {
     if axes != :both and axes.name != axis.name { continue }
     @strips.push(Strip { area: id, axis, may_snap })
@@ -334,5 +335,35 @@ test "where a fling rests doesn't depend on the frame rate" (seed: u64) {
     while smooth.frame(16_000) {}
     while choppy.frame(700_000) {}
     expect smooth.offsets() == choppy.offsets()
+  }
+}
+
+test "with nothing to snap to, a fling ends where a drag of its distance would" (seed: u64) {
+  var session = Session.new(seed, may_snap: false)
+  for _ in 0..8 {
+    session.edit_something()
+    session.set_scale()
+    session.come_to_rest()
+    session.press()
+    expect session.grip?.may_be_tap == true
+
+    // Each move takes 10 ms.
+    reach = [3, 20, 120][session.rng.below(3)]
+    (x, y) = (session.rng.below(2 * reach + 1) - reach, session.rng.below(2 * reach + 1) - reach)
+    for _ in 0..2 + session.rng.below(9) { session.slide(0, x, y) }
+
+    grip = copy session.grip else panic("a finger is down")
+    (across, down) = fling_distances(
+      if grip.goes_along(:horizontal) { -100 * x } else { 0 },
+      if grip.goes_along(:vertical) { -100 * y } else { 0 },
+      session.scale,
+    )
+
+    var expected = copy session.strips
+    share(edit expected, grip.chain(:horizontal, expected), across)
+    share(edit expected, grip.chain(:vertical, expected), down)
+    session.lift()
+    session.come_to_rest()
+    expect session.offsets() == expected.map(strip => strip.position.clamp(0, strip.limit()))
   }
 }
