@@ -59,6 +59,11 @@ pub type Scroller {
   claim every pub method except [jump_to] {
     @horizontal.keeps_course_from(old @horizontal) and @vertical.keeps_course_from(old @vertical)
   }
+  // An edit puts off the end of a fling by at most one spring.
+  claim every pub method except [touch_up, frame] {
+    @horizontal.is_barely_later_than(old @horizontal)
+      and @vertical.is_barely_later_than(old @vertical)
+  }
   // What a gesture holds stays held until it ends, so no frame can move it.
   claim every pub method {
     if @gesture is not none {
@@ -523,9 +528,10 @@ export fn Scroller.frame(edit self, time: Int) -> Frame fails Problem {
       and every at, shown in result.offsets { shown.area == @paths.keys()[at] and @shows(shown) }
   }
 
-  // Frames never put off the time by which all motion ends, and after that they aren't needed.
+  // Frames never put off the time by which all motion ends, and after that they aren't needed. An
+  // area that an edit has displaced is back within one spring of this frame.
   claim every limit: Int {
-    if succeeds and before.ends_by(limit) {
+    if succeeds and before.is_due_by(limit, time) {
       @ends_by(limit) and (time < limit or not result.needs_another)
     }
   }
@@ -541,6 +547,10 @@ export fn Scroller.frame(edit self, time: Int) -> Frame fails Problem {
 
 spec fn Scroller.ends_by(self, limit: Int) -> Bool {
   @horizontal.ends_by(limit) and @vertical.ends_by(limit)
+}
+
+spec fn Scroller.is_due_by(self, limit: Int, now: Int) -> Bool {
+  @horizontal.is_due_by(limit, now) and @vertical.is_due_by(limit, now)
 }
 
 // Returns an area's offset now, for layout that happens between frames.

@@ -68,6 +68,18 @@ pub spec fn Lane.ends_by(self, limit: Int) -> Bool {
   every _, track in @tracks { track.motion.ends_by(limit) }
 }
 
+pub spec fn Lane.is_due_by(self, limit: Int, now: Int) -> Bool {
+  every _, track in @tracks { track.motion.is_due_by(limit, now) }
+}
+
+pub spec fn Lane.is_barely_later_than(self, before: Lane) -> Bool {
+  every area, track in @tracks {
+    if before.tracks.get(area) is some(earlier) {
+      track.motion.is_barely_later_than(earlier.motion)
+    }
+  }
+}
+
 pub spec fn Lane.is_frame_after(self, before: Lane, now: Time) -> Bool {
   (every area, _ in before.tracks { @tracks.has(area) }) and every area, track in @tracks {
     before.tracks.get(area) is some(earlier) and track.is_frame_after(earlier, now)
@@ -90,7 +102,7 @@ pub fn Lane.advance(edit self, paths: Paths, now: Time) {
   claim @is_frame_after(before, now)
   claim before.is_moving() or @has_tracks_of(before)
   claim every limit: Int {
-    if before.ends_by(limit) { @ends_by(limit) }
+    if before.is_due_by(limit, now) { @ends_by(limit) }
   }
 
   // Children go first, so that a parent that's springing back takes over a fling from wherever it
@@ -98,6 +110,10 @@ pub fn Lane.advance(edit self, paths: Paths, now: Time) {
   areas = @tracks.keys()
   for at, area in reverse areas {
     invariant @is_partway_after(before, now)
+    invariant every limit: Int {
+      if before.is_due_by(limit, now) { @is_due_by(limit, now) }
+    }
+
     invariant every done in areas[at..] {
       @tracks.get(done) is some(track) and track.is_current(now)
     }
@@ -118,15 +134,15 @@ fn Lane.pass_on(edit self, source: AreaId, path: [AreaId], spill: Throw, now: Ti
   proved require @is_loose(source)
   claim @is_partway_after(before, now)
   claim every limit: Int {
-    if before.ends_by(limit) and spill.ends_by(limit) { @ends_by(limit) }
+    if before.is_due_by(limit, now) and spill.ends_by(limit) { @is_due_by(limit, now) }
   }
 
   var unused = spill, last = source
   for area in path {
     invariant @is_partway_after(before, now) and @is_loose(last)
     invariant every limit: Int {
-      if before.ends_by(limit) and spill.ends_by(limit) {
-        @ends_by(limit) and unused.ends_by(limit)
+      if before.is_due_by(limit, now) and spill.ends_by(limit) {
+        @is_due_by(limit, now) and unused.ends_by(limit)
       }
     }
 

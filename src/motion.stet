@@ -60,6 +60,19 @@ pub spec fn Motion.ends_by(self, limit: Int) -> Bool {
   }
 }
 
+// The same, given a frame at `now`, which sets off a track that an edit has displaced.
+pub spec fn Motion.is_due_by(self, limit: Int, now: Int) -> Bool {
+  if self is :displaced { now + spring_time <= limit } else { @ends_by(limit) }
+}
+
+// Says whether the motion ends at most one spring later than a fling that `earlier` had.
+pub spec fn Motion.is_barely_later_than(self, earlier: Motion) -> Bool {
+  match earlier {
+    :coasting(flight) | :settling(flight) => @ends_by(flight.glide.end() + spring_time)
+    else => true
+  }
+}
+
 // Says whether the motion takes a track from `offset` as near as it can get to where `throw` would
 // land.
 pub spec fn Motion.carries(self, layout: Layout, offset: Int, throw: Throw) -> Bool {
@@ -166,6 +179,7 @@ pub fn Motion.after_edit(self, layout: Layout, upset: Upset) -> Motion {
   proved require upset.offset == layout.nearest_in_reach(upset.offset)
   claim result.is_sound(layout, upset.offset)
   claim (result is :held(_)) == (self is :held(_)) and if @is_disturbed() { result.is_disturbed() }
+  claim result.is_barely_later_than(self)
   claim if @is_moving() { result.is_moving() or layout.is_resting_point(upset.offset) }
 
   match self {

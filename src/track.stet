@@ -165,7 +165,7 @@ pub fn Track.advance(edit self, now: Time) -> Throw? {
 
   claim @is_current(now) and (result is none or before.motion is :coasting(_))
   claim every limit: Int {
-    if before.motion.ends_by(limit) {
+    if before.motion.is_due_by(limit, now) {
       @motion.ends_by(limit) and if result is some(unused) { unused.ends_by(limit) }
     }
   }
