@@ -212,13 +212,14 @@ export fn Scroller.insert_items(edit self, area: AreaId, axis: Axis, index: Int,
       }
   }
 
-  // It doesn't drift off afterward either, if the area was at rest and its viewport was full.
+  // It doesn't drift off afterward either, if the area was at rest and its viewport was full. That
+  // includes an area under a finger that hasn't moved it.
   claim if succeeds {
     (old self).track(area, axis) is some(before)
       and @track(area, axis) is some(after)
-      and if before.motion is :still and before.layout.content.length() >= before.layout.viewport {
+      and if not before.owes_rest() and before.layout.content.length() >= before.layout.viewport {
         every item in index..before.count() {
-          if before.is_reading(item) { after.motion is :still }
+          if before.is_reading(item) { not after.owes_rest() }
         }
       }
   }
@@ -319,6 +320,11 @@ export fn Scroller.touch_down(
       and gesture.path == ((old @gesture)?.path else @paths[area])
   }
 
+  // Only a lone finger that stops nothing can be a tap.
+  claim if succeeds {
+    result.may_be_tap == (old @gesture is none and not (old self).is_moving_under(area))
+  }
+
   // A first finger holds the areas under it along both axes, so no frame can move them.
   claim if succeeds and old @gesture is none {
     @paths.get(area) is some(path) and @horizontal.is_holding(path) and @vertical.is_holding(path)
@@ -348,6 +354,13 @@ export fn Scroller.touch_down(
   @horizontal.hold(path)
   @vertical.hold(path)
   gesture.describe(@horizontal, @vertical)
+}
+
+spec fn Scroller.is_moving_under(self, area: AreaId) -> Bool {
+  @paths.get(area) is some(path) and any outer in path {
+    (@track(outer, :horizontal) is some(across) and across.motion.is_moving())
+      or (@track(outer, :vertical) is some(down) and down.motion.is_moving())
+  }
 }
 
 // A finger has moved.

@@ -254,6 +254,37 @@ test "a fling on a dense screen is the same in points, and as long" {
   expect plain.view() == (0, 42 + 118, 0) and dense.view() == (0, 84 + 236, 0)
 }
 
+test "a touch is a tap unless it stops something, along either axis" {
+  var hand = Hand {}
+  hand.press(list)
+  hand.slide(0, -10, 10)
+  hand.lift()
+  (area, may_be_tap) = each((carousel, false), (page, true))
+  expect hand.press(area).may_be_tap == may_be_tap
+}
+
+test "a flick's speed counts from where its finger landed, whether it's the first or not" {
+  var hand = Hand { time: 5_000_000 }
+  has_other = each(false, true)
+  if has_other { _ = hand.scroller.touch_down(2, list, 0, hand.point) }
+  hand.press(list)
+  if has_other { _ = hand.scroller.touch_up(2, hand.time) }
+  hand.slide(0, -10)
+  hand.lift()
+  hand.wait()
+  expect hand.view() == (0, 2 + 333, 0)
+}
+
+// Otherwise one move with a wild time would keep the frames going until then.
+test "a fling starts at the time of its lift, even if a move had a later one" {
+  var hand = Hand { time: 9_000_000_000 }
+  hand.press(list)
+  hand.slide(0, -10, 10)
+  hand.time = 0
+  hand.lift()
+  expect not hand.scroller.frame(1_000_000).needs_another and hand.view() == (0, 92 + 333, 0)
+}
+
 test "bad touches are refused" {
   var hand = Hand {}
   expect hand.slide(1, 1) fails :no_such_finger

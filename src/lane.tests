@@ -122,3 +122,18 @@ test "a parent that's springing back takes over a fling alike at any frame rate"
   lane.release(paths[inner], Throw { start: 0, duration: 1_000_000, distance: 500 })
   expect lane.play(each(1000, 16_000, 5_000_000)).last() == [200, 400, 0]
 }
+
+test "a child doesn't take over a parent whose own fling is bound for an edge" {
+  var lane = nested([2, 5, 20])
+  lane.fling(inner, -500)
+  lane.fling(middle, 1000)
+  expect lane.play().last() == [0, 500, 500]
+}
+
+test "a parent that an edit has just displaced takes over a fling" {
+  var lane = nested([2, 20, 0])
+  lane.tracks[middle].jump_to(2000)
+  lane.tracks[middle].splice(22, 23, [])
+  lane.fling(inner, -500)
+  expect lane.play().last() == [0, 1500, 0]
+}

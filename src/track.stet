@@ -113,7 +113,7 @@ pub spec fn Track.is_on_course(self) -> Bool {
 }
 
 // Says whether the track is moving, or will settle once the finger that has it lifts.
-spec fn Track.owes_rest(self) -> Bool { @motion.is_moving() or @motion.is_disturbed() }
+pub spec fn Track.owes_rest(self) -> Bool { @motion.is_moving() or @motion.is_disturbed() }
 
 // Says whether the track still owes any rest that `earlier` did, or else has come to a proper one.
 pub spec fn Track.keeps_course_from(self, earlier: Track) -> Bool {

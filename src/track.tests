@@ -104,6 +104,11 @@ test "a short flick turns a page, and a slow release goes back" {
 }
 
 test "a flick doesn't leap to a snap point that's far away" {
+  pages = rows(3, 500, :start)
+  expect rest_after(10, pages, throw_of(190, 600_000)) == 500
+  expect rest_after(10, pages, throw_of(189, 600_000)) == 0
+  expect rest_after(490, pages, throw_of(-190, 600_000)) == 0
+  expect rest_after(490, pages, throw_of(-189, 600_000)) == 500
   expect rest_after(10, rows(3, 5000, :start), throw_of(60, 600_000)) == 0
 }
 
@@ -206,4 +211,34 @@ test "a touch that doesn't move a track doesn't snap it" {
   _ = track.drag(1, :within_bounds)
   track.let_go(0)
   expect track.play().last() == 100
+}
+
+test "a track that was dragged still snaps after a jump under the finger" {
+  var track = track_at(100, rows(10, 100, :start))
+  _ = track.drag(1, :within_bounds)
+  track.jump_to(330)
+  track.let_go(0)
+  expect track.play().last() == 300
+}
+
+test "only a change in view makes a track snap when a resting finger lifts" {
+  var track = track_at(130, rows(10, 100, :start))
+  track.hold()
+  (index, rest) = each((0, 140), (2, 100), (9, 130))
+  track.splice(index, index + 1, rows(1, 110, :start))
+  track.let_go(0)
+  _ = track.play()
+  expect track.offset == rest
+}
+
+test "a change that starts at the viewport's far edge is out of view" {
+  var track = track_at(100, rows(4, 100) + rows(6, 100, :start))
+  track.splice(4, 4, rows(1))
+  expect track.motion is :still
+}
+
+test "when exactly the visible items go, what follows them is shown" {
+  var track = track_at(100, rows(20))
+  track.splice(1, 4, [])
+  expect track.pixel_of(1) == 0
 }
