@@ -42,6 +42,7 @@ pub type Scroller {
   claim @horizontal.is_within(@paths) and @vertical.is_within(@paths)
   // Nothing is left stuck under a finger that has gone.
   claim if @gesture is none { @horizontal.is_untouched() and @vertical.is_untouched() }
+  // A gesture ends with its last finger.
   claim if @gesture is some(gesture) { gesture.has_any_finger() }
   // Once a gesture is locked, no call changes the lock until the gesture ends.
   claim every pub method {
@@ -51,6 +52,7 @@ pub type Scroller {
   claim every pub method except [touch_down, touch_up, touch_cancel] {
     every finger: Int { @is_down(finger) == (old self).is_down(finger) }
   }
+  // Edits and frames leave the gesture alone.
   claim every pub method except [touch_down, touch_move, touch_up, touch_cancel, remove_area] {
     identical(@gesture, old @gesture)
   }
@@ -70,6 +72,7 @@ pub type Scroller {
       @horizontal.keeps_holds_of(old @horizontal) and @vertical.keeps_holds_of(old @vertical)
     }
   }
+  // The screen's scale stays as it was set.
   claim every pub method except [set_scale] { @scale == old @scale }
   // Touches and frames never change the areas or what's in them.
   claim every pub method except [

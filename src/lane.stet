@@ -160,7 +160,11 @@ fn Lane.pass_on(edit self, source: AreaId, path: [AreaId], spill: Throw, now: Ti
   @tracks[last].bounce(unused, now)
 }
 
-pub fn Lane.can_scroll(self, area: AreaId) -> Bool { @tracks.get(area)?.can_scroll() else false }
+pub fn Lane.can_scroll(self, area: AreaId) -> Bool {
+  claim result == (@tracks.get(area) is some(track) and track.can_scroll())
+
+  @tracks.get(area)?.can_scroll() else false
+}
 
 // Returns the place in `path` of the area that should own a drag the way of `direction`'s sign.
 // That's the innermost with room to go that way, or else the innermost that scrolls at all.

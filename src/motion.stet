@@ -91,12 +91,12 @@ pub spec fn Motion.carries(self, layout: Layout, offset: Int, throw: Throw) -> B
   }
 }
 
-// No other resting point is nearer to where the throw would land, unless taking it would keep a
-// flick from going ahead.
+// It's a resting point, and no other is nearer to where the throw would land, unless taking that
+// would keep a flick from going ahead.
 spec fn is_best_stop(stop: Int, layout: Layout, offset: Int, throw: Throw) -> Bool {
   landing = offset + throw.distance
   is_flicked_ahead = throw.duration >= flick_duration and is_beyond(stop, offset, throw.distance)
-  every other: Length {
+  layout.is_resting_point(stop) and every other: Length {
     if layout.is_resting_point(other) and (other - landing).abs() < (stop - landing).abs() {
       is_flicked_ahead and not is_beyond(other, offset, throw.distance)
     }
@@ -140,7 +140,7 @@ fn spring_to(stop: Length, layout: Layout, offset: Offset, throw: Throw) -> Moti
 // ahead, unless that's more than a viewport too far, so that a short one turns a page.
 fn choose_stop(layout: Layout, offset: Offset, throw: Throw) -> Length {
   proved require throw.distance != 0
-  claim layout.is_resting_point(result) and is_best_stop(result, layout, offset, throw)
+  claim is_best_stop(result, layout, offset, throw)
 
   landing = offset + throw.distance
   nearest = layout.nearest_resting_point(landing)

@@ -21,7 +21,11 @@ pub fn Track.new() -> Track {
 
 pub fn Track.count(self) -> Size { @layout.content.count() }
 
-pub fn Track.can_scroll(self) -> Bool { @layout.max_offset() > 0 }
+pub fn Track.can_scroll(self) -> Bool {
+  claim result == (@layout.content.length() > @layout.viewport)
+
+  @layout.max_offset() > 0
+}
 
 // Says whether it can go the way of `direction`'s sign without stretching.
 pub fn Track.has_room(self, direction: Int) -> Bool {
