@@ -5,6 +5,7 @@
 2. **What if holding that item leaves the area out of bounds,** as in a list that's shorter than its viewport? The edit leaves the item on its pixel, and the next frames ease the area back into bounds. The other choice was to leave a gap at the end, with the new content hidden.
 3. **Are an area's two ends snap points?** Not unless an item snaps there, since the spec says "on a snap point if there are any". So a fling can't rest on a header that doesn't snap, or in the middle of an item that's taller than the viewport. An item of size 0 adds a snap point anywhere.
 4. **What if a finger stops a sideways fling, and then scrolls down?** The sideways area stays put until the finger lifts. It then settles on a snap point, since its own fling still has to.
+5. **What if a lift has an earlier time than the finger's last move?** The fling starts at the lift's time, so its first frame skips ahead by the difference. Starting at the move's time would let one wild timestamp keep the frames going until then.
 
 ## Rules that must always hold
 1. **I keep my place.** Content that's inserted above the item I'm reading leaves that item on exactly the same pixel.
@@ -17,19 +18,20 @@
 ## Other rules
 Distances and speeds here are in points, which are pixels at a scale of 100%.
 
-- A gesture locks once it has gone more than 8 points, and those 8 don't scroll. It locks to the axis that it has gone furthest along.
+- A gesture locks once it has gone more than 8 points, and those 8 don't scroll. It locks to the axis that it has gone furthest along. If the scale shrinks before then, what's already beyond the new 8 doesn't scroll either.
 - A gesture that's nearer a diagonal than 2 to 1 goes both ways if the innermost scrolling area can. If only its lesser axis has anything to scroll, it takes that one.
 - The owner is the innermost area with room to go the gesture's first way, or else the innermost that scrolls along that axis. Areas inside the owner don't move.
 - An area whose content fits its viewport doesn't scroll or stretch.
 - A drag first undoes any stretch, then scrolls from the owner outward, and then stretches the outermost area that scrolls. A stretch never exceeds the viewport.
+- An edit that leaves a stretch as it was doesn't change how it follows the finger.
 - Release speed comes from the last 70 ms of movement. There's no fling below 50 points a second, or after a pause of over 50 ms. The top speed is 8,000.
 - A fling passes to the parent at the last place where the area can rest, and the outermost area bounces. If a finger or another fling has the parent, the child bounces.
 - A fling picks the snap point that's nearest to where it would have stopped. From about 300 points a second it picks one ahead, unless that's over a viewport beyond where it would have stopped.
 - A snap point that would be out of bounds is at the edge.
-- A touch stops the area under it and those around it. If any was moving, the touch isn't a tap.
+- A first finger stops the area under it and those around it. If any was moving, the touch isn't a tap. A later finger stops nothing more, and is never a tap.
 - A window has one gesture at a time. The newest finger leads it, and only the last to lift can fling.
-- An earlier time than the last one for that finger or fling counts as the same time.
+- A move or a frame with an earlier time than the last one for that finger or fling counts as at the same time. A fling starts at the time that its lift gives.
 - If the first visible item is resized, its start stays put. If it's removed or shrinks out of view, the next visible item stays put. If none is left, what followed them is shown.
 - An area at rest snaps again when its viewport or something in view changes size, but not for a change out of view, a tap or `jump_to`.
-- `jump_to` ends a fling where it says, even between snap points.
+- `jump_to` ends a fling where it says, even between snap points. An area that a finger has dragged or caught still snaps when the finger lifts.
 - If an area is removed during a gesture, the areas around it carry on.

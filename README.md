@@ -33,18 +33,25 @@ A frame takes about 0.01 ms for 1,000 areas, however many items they have. Choos
 
 ## What's proved
 
-- **The reader's place.** An insertion leaves the first visible item on exactly the same pixel, even during a drag or a fling. If the area was at rest and its content filled the viewport, an insertion above that item leaves it at rest.
-- **Direction.** A gesture's lock never changes as the finger moves. Moving the finger changes nothing along the other axis, and no frame moves an area that a finger holds. Lifting throws nothing along that axis, and sets off only an area that the touch caught moving, or that an edit displaced meanwhile.
-- **Rest.** A flung area stops within bounds, and on a snap point if it has any, even if its content changes on the way. Only a new touch or `jump_to` can stop it elsewhere. When no finger is down and no frame is needed, every area is still and within bounds.
-- **Frames stop.** What a release sets moving ends within 3.4 seconds, with all that it passes to parents, unless a later touch or edit steps in. A frame asks for another exactly when something is moving.
-- **Sharing a drag.** What the areas use of a drag and what's left over add up to the drag.
-- **Bad calls.** A refused call changes nothing, and no call panics. The process does still abort if memory runs out, or if C passes a number that isn't one of an enum's constants.
+These are claims on the calls that C makes, in momentum.stet. Each says where its proof stops.
+
+- **The reader's place.** An insertion leaves the first visible item on exactly the same pixel, even during a drag or a fling. So does removing or changing other items, or resizing that one unless it shrinks out of view. If the area was at rest and its content filled the viewport, an insertion above that item leaves it at rest, even under a finger. Where the view goes when the item itself is removed or leaves the view is only tested, and so is that an insertion doesn't show in a fling's later frames.
+- **Edits and offsets.** New items take up the sizes that were given, and all the others keep their sizes and their ways to snap. An edit changes no other area, and touches and frames change no content. `offset` and `frame` return the offsets that these claims are about.
+- **Direction.** Once a gesture is locked, no call changes the lock until the last finger lifts or it's canceled. Moving a finger changes nothing along the other axis. The areas under the first finger stay held until then, and no frame moves a held area. Lifting throws nothing along the other axis, and sets off only an area that the touch caught moving, or that an edit displaced meanwhile. If nothing is moving along an axis, a frame changes nothing along it. Which lock and which owner a gesture gets is only tested.
+- **Sharing a drag.** Once a gesture is locked, the owner and the areas around it take exactly what the leading finger moves, unless none of them scrolls or one is pulled by 2^50 pixels. No area goes against the finger or further than it. Any stretch is undone first, then they scroll from the inside out, and only then does the outermost that scrolls stretch. How much of a pull past an edge shows is only tested. So are adding up the first 8 points, and which finger leads after another lifts.
+- **A release.** The owner gets the throw that the last finger's speed is worth at the screen's scale. It heads for the resting point that's nearest to where it would land, or for a flick maybe the nearest one ahead, or else coasts on to its last resting point. Working out the speed and the throw's length is only tested. So is following the fling through its frames, to that very point or on to the parent.
+- **Rest.** An area that was flung or dragged stops within bounds, and on a snap point if it has any, whatever touches and edits come first. Only `jump_to` can stop it elsewhere. When no finger is down and no frame is needed, every area is still and within bounds.
+- **Frames stop.** What a release sets moving ends within 3.4 seconds, with all that it passes to parents, unless a later touch or edit steps in. An edit puts that off by at most 0.4 seconds, and an area that it displaces is back within 0.4 seconds of the next frame, unless it takes over a fling. A frame asks for another exactly when something is moving.
+- **Bad calls.** A call is refused exactly when its id, size, index, scale or time is bad. A refused call changes nothing, no call panics, and `touch_move` and `frame` always return. Which `Problem` a refusal gives is only tested. The process does still abort if memory runs out, or if C passes a number that isn't one of an enum's constants.
+
+No rule is left to a check at run time.
 
 ## What's only tested
 
-- How it feels: release speed, the curves, the stretch, and which snap point a fling picks.
-- Which area owns a gesture, the order in which areas get its motion, and that a fling's unused distance reaches the parent.
-- That items' positions match the sizes that were given, that removing or resizing holds the place, and that an insertion above doesn't show in a fling's later frames.
-- That a fling rests in the same place at any frame rate, when it's the only one.
+Besides what's named above:
 
-tests/sessions.tests also plays random touches, frames and edits, and checks the rules against plain lists. NOTES.md has the open questions about the spec, and the smaller rules.
+- How it feels: the curves, the bounce, and when a flick turns a page.
+- That a fling rests in the same place at any frame rate, when it's the only one.
+- The C interface itself, by hosts/c/tests.c.
+
+tests/sessions.tests plays random touches, frames and edits, with up to three fingers, several scales, and areas that come and go. It checks each lock, owner and dragged pixel against the plain rules in tests/plain.tests, and where a fling ends when nothing snaps. NOTES.md has the open questions about the spec, and the smaller rules.
