@@ -312,3 +312,39 @@ test "a slow pull stretches as far when the content is edited after every move" 
 
   expect plain.view() == (-100, 0, 0) and edited.view() == (-100, 0, 0)
 }
+
+test "editing a list while it eases back doesn't scroll the page" {
+  var hand = Hand {}
+  hand.scroller.remove_items(list, :vertical, 2, 8)
+  hand.scroller.remove_items(list, :vertical, 0, 1)
+  hand.wait(16)
+  hand.scroller.insert_items(list, :vertical, 0, [Item { size: 100 }])
+  hand.scroller.insert_items(list, :vertical, 0, [Item { size: 50 }])
+  hand.wait()
+  expect hand.view() == (0, 0, 0)
+}
+
+test "emptying a list while it snaps from a standstill doesn't scroll the page" {
+  var hand = Hand {}
+  hand.scroller.add_filled(9, page, :vertical, :start)
+  hand.press(9)
+  hand.slide(0, -68)
+  hand.wait(100)
+  hand.lift()
+  hand.scroller.remove_items(9, :vertical, 0, 10)
+  hand.wait()
+  expect hand.view() == (0, 0, 0)
+}
+
+test "a parent that's edited while it eases back still takes over a fling" {
+  var hand = Hand {}
+  hand.scroller.jump_to(page, :vertical, 700)
+  hand.scroller.jump_to(list, :vertical, 150)
+  hand.press(list)
+  hand.slide(0, 20, 5)
+  hand.scroller.set_viewport(page, :vertical, 310)
+  hand.lift()
+  hand.scroller.set_viewport(page, :vertical, 320)
+  hand.wait()
+  expect hand.view() == (0, 0, 0)
+}
