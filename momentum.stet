@@ -66,6 +66,11 @@ pub type Scroller {
     @horizontal.is_barely_later_than(old @horizontal)
       and @vertical.is_barely_later_than(old @vertical)
   }
+  // Only a release starts a fling. No edit makes one out of an area that's just easing back.
+  claim every pub method except [touch_up, frame] {
+    @horizontal.is_no_livelier_than(old @horizontal)
+      and @vertical.is_no_livelier_than(old @vertical)
+  }
   // What a gesture holds stays held until it ends, so no frame can move it.
   claim every pub method {
     if @gesture is not none {
@@ -526,6 +531,11 @@ export fn Scroller.frame(edit self, time: Int) -> Frame fails Problem {
   // Motion along one axis never sets anything off along the other.
   claim every axis: Axis {
     before.lane(axis).is_moving() or @lane(axis).has_tracks_of(before.lane(axis))
+  }
+
+  // Without a fling, no area sets off another.
+  claim every axis: Axis {
+    before.lane(axis).has_throw() or @lane(axis).is_unprompted_since(before.lane(axis))
   }
 
   // It asks for another frame exactly when something is moving.

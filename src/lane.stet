@@ -80,6 +80,24 @@ pub spec fn Lane.is_barely_later_than(self, before: Lane) -> Bool {
   }
 }
 
+pub spec fn Lane.is_no_livelier_than(self, before: Lane) -> Bool {
+  every area, track in @tracks {
+    track.motion.is_no_livelier_than(before.tracks.get(area)?.motion else :still)
+  }
+}
+
+pub spec fn Lane.has_throw(self) -> Bool {
+  any _, track in @tracks { track.motion.drive() == :throw }
+}
+
+// Says whether each track has only carried on with its own motion, and taken none from another.
+pub spec fn Lane.is_unprompted_since(self, before: Lane) -> Bool {
+  @is_no_livelier_than(before) and every area, track in @tracks {
+    before.tracks.get(area) is some(earlier)
+      and (earlier.motion.is_moving() or identical(track, earlier))
+  }
+}
+
 pub spec fn Lane.is_frame_after(self, before: Lane, now: Time) -> Bool {
   (every area, _ in before.tracks { @tracks.has(area) }) and every area, track in @tracks {
     before.tracks.get(area) is some(earlier) and track.is_frame_after(earlier, now)
@@ -101,6 +119,7 @@ pub fn Lane.advance(edit self, paths: Paths, now: Time) {
 
   claim @is_frame_after(before, now)
   claim before.is_moving() or @has_tracks_of(before)
+  claim before.has_throw() or @is_unprompted_since(before)
   claim every limit: Int {
     if before.is_due_by(limit, now) { @ends_by(limit) }
   }
@@ -110,6 +129,7 @@ pub fn Lane.advance(edit self, paths: Paths, now: Time) {
   areas = @tracks.keys()
   for at, area in reverse areas {
     invariant @is_partway_after(before, now)
+    invariant before.has_throw() or @is_unprompted_since(before)
     invariant every limit: Int {
       if before.is_due_by(limit, now) { @is_due_by(limit, now) }
     }

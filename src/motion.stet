@@ -8,8 +8,17 @@ import ./stretch { Position, offset_at, position_near }
 // A throw that lasts this long began at 300 points a second or more, so it was meant.
 const flick_duration = 550_000
 
+// How much of a fling is left in a motion, from least to most.
+pub type Drive =
+  // There's none. The track is at most easing back to where it can rest.
+  | idle
+  // The fling has run out of room, and the track is swinging back.
+  | bounce
+  // The track is still going the way that it was thrown.
+  | throw
+
 // A glide, and the offset at which the track will rest.
-pub data Flight { glide: Glide, stop: Length }
+pub data Flight { glide: Glide, stop: Length, drive: Drive = :throw }
 
 // A track under a finger. Unless it's been disturbed, it was at rest, and letting go leaves it so.
 pub data Hold { position: Position, is_disturbed: Bool }
@@ -27,6 +36,18 @@ pub type Motion =
 pub fn Motion.is_moving(self) -> Bool { self is :displaced | :coasting(_) | :settling(_) }
 
 pub spec fn Motion.is_disturbed(self) -> Bool { self is :held(hold) and hold.is_disturbed }
+
+pub fn Motion.drive(self) -> Drive {
+  match self {
+    :still | :held(_) | :displaced => :idle
+    :coasting(_) => :throw
+    :settling(flight) => flight.drive
+  }
+}
+
+pub spec fn Motion.is_no_livelier_than(self, earlier: Motion) -> Bool {
+  Int(@drive()) <= Int(earlier.drive())
+}
 
 // Says whether a finger or a fling has the track, so that it can't take a fling from a child.
 pub fn Motion.is_busy(self) -> Bool {
@@ -80,10 +101,10 @@ pub spec fn Motion.carries(self, layout: Layout, offset: Int, throw: Throw) -> B
   match self {
     :still => is_best_stop(offset, layout, offset, throw)
     :held(_) | :displaced => false
-    :settling(Flight { glide, stop }) =>
+    :settling(Flight { glide, stop, .. }) =>
       glide.now == throw.start and is_best_stop(stop, layout, offset, throw)
     // It has all of the throw to pass on, and it does so at the last place where it could rest.
-    :coasting(Flight { glide, stop }) => glide.is_whole(throw)
+    :coasting(Flight { glide, stop, .. }) => glide.is_whole(throw)
       and is_beyond(landing, stop, throw.distance)
       and every other: Length {
         if layout.is_resting_point(other) { not is_beyond(other, stop, throw.distance) }
@@ -127,13 +148,15 @@ pub fn sprung(layout: Layout, offset: Offset, throw: Throw) -> Motion {
   claim result.is_sound(layout, offset) and result is :still | :settling(_)
   claim if result is :still { layout.is_resting_point(offset) }
   claim result.ends_by(throw.start + spring_time)
+  claim result.drive() != :throw and if throw.distance == 0 { result.drive() == :idle }
 
   spring_to(layout.nearest_resting_point(offset), layout, offset, throw)
 }
 
 fn spring_to(stop: Length, layout: Layout, offset: Offset, throw: Throw) -> Motion {
   glide = Glide.spring(throw, stop - offset, layout.viewport)
-  if stop == offset and not glide.is_thrown() { :still } else { :settling(Flight { glide, stop }) }
+  if stop == offset and not glide.is_thrown() { return :still }
+  :settling(Flight { glide, stop, drive: if glide.is_thrown() { :bounce } else { :idle } })
 }
 
 // A fling stops as near as it can to where it would have. But a flick always reaches a snap point
@@ -179,7 +202,7 @@ pub fn Motion.after_edit(self, layout: Layout, upset: Upset) -> Motion {
   proved require upset.offset == layout.nearest_in_reach(upset.offset)
   claim result.is_sound(layout, upset.offset)
   claim (result is :held(_)) == (self is :held(_)) and if @is_disturbed() { result.is_disturbed() }
-  claim result.is_barely_later_than(self)
+  claim result.is_barely_later_than(self) and result.is_no_livelier_than(self)
   claim if @is_moving() { result.is_moving() or layout.is_resting_point(upset.offset) }
 
   match self {
@@ -197,10 +220,13 @@ pub fn Motion.after_edit(self, layout: Layout, upset: Upset) -> Motion {
       fresh = thrown(layout, upset.offset, glide.rest(glide.remaining()))
       if fresh is :coasting(flight) { :coasting(Flight { ..flight, glide }) } else { fresh }
     }
-    :settling(Flight { glide, stop }) => {
+    :settling(Flight { glide, stop, drive }) => {
       distance = stop - upset.old_offset
       nearest = layout.nearest_resting_point(upset.offset + distance)
-      if nearest == upset.offset + distance { return :settling(Flight { glide, stop: nearest }) }
+      if nearest == upset.offset + distance {
+        return :settling(Flight { glide, stop: nearest, drive })
+      }
+
       thrown(layout, upset.offset, glide.rest(distance))
     }
   }

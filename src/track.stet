@@ -163,6 +163,7 @@ pub fn Track.advance(edit self, now: Time) -> Throw? {
 
   claim identical(@layout, before.layout)
   claim if before.motion.is_moving() { @is_on_course() } else { identical(self, before) }
+  claim @motion.is_no_livelier_than(before.motion)
   claim if before.motion is :settling(flight) {
     flight.stop == if @motion is :settling(later) { later.stop } else { @offset }
   }
@@ -298,11 +299,13 @@ pub fn Track.let_go(edit self, time: Time) {
   @motion = if hold.is_disturbed { sprung(@layout, @offset, Throw.none_at(time)) } else { :still }
 }
 
-// Letting go moves nothing by itself, and only sets off a track that had been disturbed.
+// Letting go moves nothing by itself, and starts no fling. It only sets off a track that had been
+// disturbed.
 pub spec fn Track.is_let_go_from(self, earlier: Track, time: Time) -> Bool {
   :held(hold) = earlier.motion else return identical(self, earlier)
   @offset == earlier.offset
     and @motion.ends_by(time + spring_time)
+    and @motion.drive() == :idle
     and if hold.is_disturbed { @is_on_course() } else { @motion is :still }
 }
 
