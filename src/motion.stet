@@ -50,13 +50,7 @@ pub spec fn Motion.is_no_livelier_than(self, earlier: Motion) -> Bool {
 }
 
 // Says whether a finger or a fling has the track, so that it can't take a fling from a child.
-pub fn Motion.is_busy(self) -> Bool {
-  match self {
-    :still | :displaced => false
-    :held(_) | :coasting(_) => true
-    :settling(flight) => flight.glide.is_thrown()
-  }
-}
+pub fn Motion.is_busy(self) -> Bool { self is :held(_) or @drive() != :idle }
 
 // Says whether the motion leaves the track somewhere that it may rest, and whether a held track
 // shows where the finger has put it.
@@ -138,7 +132,11 @@ pub fn thrown(layout: Layout, offset: Offset, throw: Throw) -> Motion {
     return :coasting(Flight { glide: Glide.along(throw, throw.distance), stop: last_stop })
   }
 
-  stop = choose_stop(layout, offset, throw)
+  head_for(choose_stop(layout, offset, throw), layout, offset, throw)
+}
+
+// Follows a throw to a stop that's ahead, or springs back to one that isn't.
+fn head_for(stop: Length, layout: Layout, offset: Offset, throw: Throw) -> Motion {
   if not is_beyond(stop, offset, throw.distance) { return spring_to(stop, layout, offset, throw) }
   :settling(Flight { glide: Glide.along(throw, stop - offset), stop })
 }
@@ -227,7 +225,12 @@ pub fn Motion.after_edit(self, layout: Layout, upset: Upset) -> Motion {
         return :settling(Flight { glide, stop: nearest, drive })
       }
 
-      thrown(layout, upset.offset, glide.rest(distance))
+      rest = glide.rest(distance)
+      if drive == :throw { return thrown(layout, upset.offset, rest) }
+
+      // The way back to a resting point isn't a finger's motion, so none of it may go to a parent.
+      fresh = head_for(nearest, layout, upset.offset, rest)
+      if fresh is :settling(flight) { :settling(Flight { ..flight, drive }) } else { fresh }
     }
   }
 }
