@@ -348,3 +348,17 @@ test "a parent that's edited while it eases back still takes over a fling" {
   hand.wait()
   expect hand.view() == (0, 0, 0)
 }
+
+test "a flick down a grid of pages doesn't turn one sideways for a slight drift" {
+  var hand = Hand {}
+  hand.scroller.add_filled(9, none, :both, :start)
+  hand.scroller.jump_to(9, :horizontal, 300)
+  hand.press(9)
+  expect hand.slide(-9, -9).lock == :both
+  hand.slide(0, -10, 8)
+  hand.slide(each(-2, 2), -10)
+  hand.slide(0, -10, 3)
+  hand.lift()
+  hand.wait()
+  expect hand.scroller.offset(9) == AreaOffset { area: 9, x: 300, y: 500 }
+}
