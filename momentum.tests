@@ -362,3 +362,45 @@ test "a flick down a grid of pages doesn't turn one sideways for a slight drift"
   hand.wait()
   expect hand.scroller.offset(9) == AreaOffset { area: 9, x: 300, y: 500 }
 }
+
+// In points for each move of 10 ms, so 3 is 300 points a second. Half of those drawn are slow.
+type Pace { points: u8, is_slow: Bool, is_backward: Bool }
+
+fn Pace.speed(self) -> Int {
+  Int(@points) % if @is_slow { 6 } else { 50 }
+}
+
+fn Pace.way(self) -> Int {
+  if @is_backward { -1 } else { 1 }
+}
+
+test "a flick turns a page along just those axes where it's fast enough" (
+  across: Pace,
+  down: Pace,
+  zoom: u8,
+  is_passed_on: Bool,
+) {
+  // The pages are so large that no throw gets halfway to the next.
+  size = 100_000
+  pixels = 1 + Int(zoom) % 3
+  var hand = Hand {}
+  hand.scroller.set_scale(100 * pixels)
+  hand.scroller.add_area(8, none, :both)
+  hand.scroller.add_filled(9, 8, :both)
+  for (axis, pace) in [(Axis.horizontal, across), (Axis.vertical, down)] {
+    hand.scroller.set_viewport(8, axis, size)
+    hand.scroller.insert_items(8, axis, 0, List.filled(3, Item { size, snap: :start }))
+    hand.scroller.jump_to(8, axis, size)
+    hand.scroller.jump_to(9, axis, 700 * pace.way())
+  }
+
+  hand.press(if is_passed_on { 9 } else { 8 })
+  expect hand.slide(-30 * across.way(), -30 * down.way()).lock == :both
+  hand.slide(-pixels * across.speed() * across.way(), -pixels * down.speed() * down.way(), 10)
+  hand.lift()
+  hand.wait()
+  AreaOffset { x, y, .. } = hand.scroller.offset(8)
+  for (offset, pace) in [(x, across), (y, down)] {
+    expect offset == size + if pace.speed() > 3 { size * pace.way() } else { 0 }
+  }
+}
