@@ -27,7 +27,7 @@ Distances and speeds here are in points, which are pixels at a scale of 100%.
 - Release speed comes from the last 70 ms of movement. There's no fling below 50 points a second, or after a pause of over 50 ms. The top speed is 8,000.
 - A fling passes to the parent at the last place where the area can rest, and the outermost area bounces. If a finger or another fling has the parent, the child bounces.
 - An area that's only easing or bouncing back passes nothing to its parent, however it's edited meanwhile.
-- A fling picks the snap point that's nearest to where it would have stopped. From about 300 points a second it picks one ahead, unless that's over a viewport beyond where it would have stopped.
+- A fling picks the snap point that's nearest to where it would have stopped. From about 300 points a second along that axis, it picks one ahead, unless that's over a viewport beyond where it would have stopped.
 - A snap point that would be out of bounds is at the edge.
 - A first finger stops the area under it and those around it. If any was moving, the touch isn't a tap. A later finger stops nothing more, and is never a tap.
 - A window has one gesture at a time. The newest finger leads it, and only the last to lift can fling.

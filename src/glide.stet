@@ -7,6 +7,9 @@ export const max_time = 1 << 62
 pub const longest_throw = 3_000_000
 pub const spring_time = 400_000
 
+// A throw along one axis that lasts this long is going at 300 points a second or more.
+pub const straight_flick_duration = 550_000
+
 // A fling is at rest within this many microseconds, with its bounce.
 export const longest_fling = 3_400_000
 
@@ -20,7 +23,16 @@ type Kick = Int where -3 * max_distance <= it <= 3 * max_distance
 
 // Motion that no area has used yet. Left alone, it slows to a stop along a cubic curve, so it
 // starts at three times its mean speed. What's left of a throw at any time is another throw.
-pub data Throw { start: Time, duration: Span, distance: Distance }
+pub data Throw {
+  start: Time,
+  duration: Span,
+  distance: Distance,
+  // With this long left, it's going at 300 points a second along its own axis.
+  flick_duration: Span = straight_flick_duration,
+}
+
+// Says whether it's fast enough that the finger meant to go this way.
+pub fn Throw.is_flick(self) -> Bool { @duration >= @flick_duration }
 
 pub fn Throw.none_at(start: Time) -> Throw { Throw { start, duration: 0, distance: 0 } }
 
@@ -36,12 +48,13 @@ pub type Glide {
   pub readonly now: Time,
   distance: Distance,
   kick: Kick,
+  flick_duration: Span,
 }
   claim @start <= @now <= @end()
 
 // Follows a throw, but stops after `distance`, which goes the same way.
 pub fn Glide.along(throw: Throw, distance: Distance) -> Glide {
-  Throw { start, duration, distance: natural } = throw
+  Throw { start, duration, distance: natural, flick_duration } = throw
   if distance.abs() > natural.abs() {
     // The more of the way that it has to be pulled, the brisker that is, or a page would crawl
     // over.
@@ -53,12 +66,13 @@ pub fn Glide.along(throw: Throw, distance: Distance) -> Glide {
       duration: pulling_time,
       distance,
       kick: 3 * reach * distance.sign(),
+      flick_duration,
     }
   }
 
   // Braking harder keeps the first speed, so there's no jolt when the finger lifts.
   braking_time = if natural == 0 { 0 } else { duration * distance.abs() / natural.abs() }
-  Glide { start, now: start, duration: braking_time, distance, kick: 3 * distance }
+  Glide { start, now: start, duration: braking_time, distance, kick: 3 * distance, flick_duration }
 }
 
 // Sets off at a throw's speed, and is pulled back to stop at `distance`. It swings out by no more
@@ -69,7 +83,8 @@ pub fn Glide.spring(throw: Throw, distance: Distance, viewport: Distance) -> Gli
   // A curve's swing is 4/27 of its kick.
   limit = viewport * 27 / 16
   kick = (3 * throw.distance * spring_time / max(throw.duration, 1)).clamp(-limit, limit)
-  Glide { start: throw.start, now: throw.start, duration: spring_time, distance, kick }
+  Throw { start, flick_duration, .. } = throw
+  Glide { start, now: start, duration: spring_time, distance, kick, flick_duration }
 }
 
 pub fn Glide.end(self) -> Int { @start + @duration }
@@ -79,9 +94,7 @@ pub spec fn Glide.is_free(self) -> Bool { @kick == 3 * @distance }
 
 // Says whether it's the start of `throw`, with nothing added or taken away.
 pub spec fn Glide.is_whole(self, throw: Throw) -> Bool {
-  @is_free()
-    and @now == @start
-    and throw == Throw { start: @start, duration: @duration, distance: @distance }
+  @is_free() and @now == @start and throw == @rest(@distance)
 }
 
 // Says whether it carries a finger's speed, and isn't just returning from a standstill.
@@ -123,7 +136,7 @@ pub fn Glide.has_arrived(self) -> Bool { @remaining() == 0 and 2 * (@now - @star
 
 // Returns the rest of the glide's time, as a throw that has `distance` to cover.
 pub fn Glide.rest(self, distance: Distance) -> Throw {
-  Throw { start: @now, duration: @end() - @now, distance }
+  Throw { start: @now, duration: @end() - @now, distance, flick_duration: @flick_duration }
 }
 
 // Returns the glide as it was when `has_passed` first held, which it has to by `time`.

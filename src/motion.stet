@@ -5,9 +5,6 @@ import ./glide { Glide, Throw, spring_time }
 import ./layout { Layout, Offset }
 import ./stretch { Position, offset_at, position_near }
 
-// A throw that lasts this long began at 300 points a second or more, so it was meant.
-const flick_duration = 550_000
-
 // How much of a fling is left in a motion, from least to most.
 pub type Drive =
   // There's none. The track is at most easing back to where it can rest.
@@ -110,7 +107,7 @@ pub spec fn Motion.carries(self, layout: Layout, offset: Int, throw: Throw) -> B
 // would keep a flick from going ahead.
 spec fn is_best_stop(stop: Int, layout: Layout, offset: Int, throw: Throw) -> Bool {
   landing = offset + throw.distance
-  is_flicked_ahead = throw.duration >= flick_duration and is_beyond(stop, offset, throw.distance)
+  is_flicked_ahead = throw.is_flick() and is_beyond(stop, offset, throw.distance)
   layout.is_resting_point(stop) and every other: Length {
     if layout.is_resting_point(other) and (other - landing).abs() < (stop - landing).abs() {
       is_flicked_ahead and not is_beyond(other, offset, throw.distance)
@@ -165,9 +162,7 @@ fn choose_stop(layout: Layout, offset: Offset, throw: Throw) -> Length {
 
   landing = offset + throw.distance
   nearest = layout.nearest_resting_point(landing)
-  if throw.duration < flick_duration or is_beyond(nearest, offset, throw.distance) {
-    return nearest
-  }
+  if not throw.is_flick() or is_beyond(nearest, offset, throw.distance) { return nearest }
 
   (low, high) = if throw.distance > 0 {
     (offset + 1, landing + layout.viewport)

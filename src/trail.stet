@@ -1,6 +1,6 @@
 // Estimates how fast a finger was moving when it lifted.
 
-import ./glide { Span, Throw, Time, longest_throw }
+import ./glide { Span, Throw, Time, longest_throw, straight_flick_duration }
 
 // A place in the window, in pixels. It mustn't be relative to content that scrolls.
 pub data Point { x: i32, y: i32 }
@@ -79,7 +79,8 @@ pub fn Trail.velocity(self, now: Time) -> Velocity {
 pub fn Velocity.throws(self, start: Time, scale: Scale) -> (Throw, Throw) {
   claim result.0.start == start and result.1.start == start
 
-  speed = (@x * @x + @y * @y).sqrt() * 100.0 / F64(scale)
+  pixel_speed = (@x * @x + @y * @y).sqrt()
+  speed = pixel_speed * 100.0 / F64(scale)
   if speed < min_speed { return (Throw.none_at(start), Throw.none_at(start)) }
 
   // A throw at 1,000 points a second lasts one second, and one four times as fast lasts two.
@@ -88,9 +89,25 @@ pub fn Velocity.throws(self, start: Time, scale: Scale) -> (Throw, Throw) {
   duration: Span = (seconds * 1_000_000.0).round().to_int_clamped(0, longest_throw)
   reach = -seconds / 3.0 * capped / speed
   (
-    Throw { start, duration, distance: to_pixels(@x * reach) },
-    Throw { start, duration, distance: to_pixels(@y * reach) },
+    Throw {
+      start,
+      duration,
+      distance: to_pixels(@x * reach),
+      flick_duration: flick_duration_for(@x / pixel_speed),
+    },
+    Throw {
+      start,
+      duration,
+      distance: to_pixels(@y * reach),
+      flick_duration: flick_duration_for(@y / pixel_speed),
+    },
   )
+}
+
+// A throw's speed goes with the square of the time that's left. So along an axis that has a quarter
+// of the speed, it has to last twice as long to be a flick.
+fn flick_duration_for(share: F64) -> Span {
+  (F64(straight_flick_duration) / share.abs().sqrt()).round().to_int_clamped(0, longest_throw)
 }
 
 // The fastest throw at the largest scale goes about 750,000 pixels.
