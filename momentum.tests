@@ -404,3 +404,14 @@ test "a flick turns a page along just those axes where it's fast enough" (
     expect offset == size + if pace.speed() > 3 { size * pace.way() } else { 0 }
   }
 }
+
+test "a finger that has stopped doesn't fling, though it slips by a pixel as it lifts" {
+  var hand = Hand {}
+  hand.press(list)
+  hand.slide(0, -40, 5)
+  hand.wait(45)
+  hand.slide(0, -1)
+  hand.lift()
+  hand.wait()
+  expect hand.view() == (0, 193, 0)
+}
