@@ -51,3 +51,22 @@ test "a diagonal throw keeps its direction, even above the top speed" {
   (x, y) = Velocity { x: 30_000.0, y: -40_000.0 }.throws(0, 100)
   expect (x.distance, y.distance) == (-4525, 6034) and x.duration == y.duration
 }
+
+test "what a finger did before a pause has no effect on its speed" (
+  moves: List<(u8, i8)>,
+  cut: u8,
+  wait: u8,
+) {
+  resumed = Int(cut) % max(moves.size, 1)
+  var whole = Trail.new(0, Point { x: 0, y: 0 }), tail = copy whole, time = 0, y = 0
+  for index, (gap, step) in moves {
+    time += if index == resumed { 50_001 + 100 * Int(wait) } else { 100 * Int(gap) }
+    y += if step == 0 { 1 } else { step }
+    point = Point { x: 0, y: i32(y) }
+    whole.add(time, point)
+    if index == resumed { tail = Trail.new(time, point) } else { tail.add(time, point) }
+    if index >= resumed { expect whole.velocity(time) == tail.velocity(time) }
+  }
+}
+
+test "a gap of just 50 ms isn't a pause" { expect trail_of([(50, 50)]).speed_at(50) == 1000 }
