@@ -24,7 +24,7 @@ Distances and speeds here are in points, which are pixels at a scale of 100%.
 - An area whose content fits its viewport doesn't scroll or stretch.
 - A drag first undoes any stretch, then scrolls from the owner outward, and then stretches the outermost area that scrolls. A stretch never exceeds the viewport.
 - An edit that leaves a stretch as it was doesn't change how it follows the finger.
-- Release speed comes from the last 70 ms of movement. There's no fling below 50 points a second, or after a pause of over 50 ms. The top speed is 8,000.
+- Release speed comes from the last 70 ms of movement, and nothing before a pause of over 50 ms counts. There's no fling below 50 points a second. The top speed is 8,000.
 - A fling passes to the parent at the last place where the area can rest, and the outermost area bounces. If a finger or another fling has the parent, the child bounces.
 - An area that's only easing or bouncing back passes nothing to its parent, however it's edited meanwhile.
 - A fling picks the snap point that's nearest to where it would have stopped. From about 300 points a second along that axis, it picks one ahead, unless that's over a viewport beyond where it would have stopped.

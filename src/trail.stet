@@ -33,11 +33,18 @@ pub fn Trail.new(time: Time, point: Point) -> Trail {
 
 pub fn Trail.point(self) -> Point { @latest.point }
 
+fn Trail.has_paused(self, now: Time) -> Bool { now - @latest.time > pause }
+
 // A lift usually repeats the last point a little later. That would look like braking, so only
-// movement is recorded.
+// movement is recorded. After a pause, the trail starts afresh.
 pub fn Trail.add(edit self, time: Time, point: Point) {
   if point == @latest.point { return }
-  if time > @latest.time { @earlier.push_back(@latest) }
+  if @has_paused(time) {
+    @earlier.clear()
+  } else if time > @latest.time {
+    @earlier.push_back(@latest)
+  }
+
   @latest = Sample { time: max(time, @latest.time), point }
   while @earlier.first() is some(oldest) and @latest.time - oldest.time > window {
     @earlier.pop_front()
@@ -50,7 +57,7 @@ pub data Velocity { x: F64 = 0.0, y: F64 = 0.0 }
 // Returns the slope of the least-squares line through the recent samples, which evens out jitter.
 pub fn Trail.velocity(self, now: Time) -> Velocity {
   oldest = @earlier.first() else return Velocity {}
-  if now - @latest.time > pause or @latest.time - oldest.time < shortest_span { return Velocity {} }
+  if @has_paused(now) or @latest.time - oldest.time < shortest_span { return Velocity {} }
 
   // Everything is measured from the latest sample, which therefore adds nothing to the sums.
   var sum_t = 0.0, sum_tt = 0.0, sum_x = 0.0, sum_tx = 0.0, sum_y = 0.0, sum_ty = 0.0
