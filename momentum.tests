@@ -415,3 +415,21 @@ test "a finger that has stopped doesn't fling, though it slips by a pixel as it 
   hand.wait()
   expect hand.view() == (0, 193, 0)
 }
+
+test "a list that shrinks to fit during a fling doesn't bounce" {
+  var hand = Hand {}
+  hand.scroller.add_filled(9, none, :vertical)
+  hand.press(9)
+  hand.slide(0, each(-20, 20), 2)
+  hand.lift()
+  hand.wait(16)
+  hand.scroller.remove_items(9, :vertical, 2, 8)
+  var last = hand.scroller.offset(9).y
+  for _ in 0..30 {
+    hand.wait(16)
+    expect hand.scroller.offset(9).y.abs() <= last.abs()
+    last = hand.scroller.offset(9).y
+  }
+
+  expect last == 0
+}
