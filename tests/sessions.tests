@@ -259,6 +259,12 @@ fn Session.frame(edit self, step: Int) -> Bool {
   frame = @scroller.frame(@time)
   @note_moves(before)
   for at, offset in @offsets() { expect offset == before[at] or not @is_held(at) }
+
+  // An area whose content fits only ever eases back to its start.
+  for at, offset in @offsets() {
+    expect @strips[at].limit() > 0 or min(before[at], 0) <= offset <= max(before[at], 0)
+  }
+
   expect frame.offsets == @areas.map(area => @scroller.offset(area.id))
   for shown in frame.offsets {
     expect shown.x == 0 or find_strip(@strips, shown.area, :horizontal) is not none
@@ -365,5 +371,24 @@ test "with nothing to snap to, a fling ends where a drag of its distance would" 
     session.lift()
     session.come_to_rest()
     expect session.offsets() == expected.map(strip => strip.position.clamp(0, strip.limit()))
+  }
+}
+
+test "the rules hold when viewports grow to fit their content during a fling" (seed: u64) {
+  var session = Session.new(seed)
+  for _ in 0..4 {
+    session.swipe()
+    session.end_gesture()
+    for _ in 0..session.rng.below(6) { _ = session.frame(30_000) }
+
+    var grown = copy session
+    for edit strip in grown.strips {
+      if session.rng.below(3) == 0 { continue }
+      strip.viewport = strip.start_of(strip.items.size)
+      strip.owes_snap = false
+      grown.scroller.set_viewport(strip.area, strip.axis, strip.viewport)
+    }
+
+    grown.come_to_rest()
   }
 }
