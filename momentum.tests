@@ -320,6 +320,7 @@ test "editing a list while it eases back doesn't scroll the page" {
   hand.wait(16)
   hand.scroller.insert_items(list, :vertical, 0, [Item { size: 100 }])
   hand.scroller.insert_items(list, :vertical, 0, [Item { size: 50 }])
+  hand.wait(16)
   hand.wait()
   expect hand.view() == (0, 0, 0)
 }

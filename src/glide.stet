@@ -76,12 +76,12 @@ pub fn Glide.along(throw: Throw, distance: Distance) -> Glide {
 }
 
 // Sets off at a throw's speed, and is pulled back to stop at `distance`. It swings out by no more
-// than a quarter of `viewport`.
-pub fn Glide.spring(throw: Throw, distance: Distance, viewport: Distance) -> Glide {
-  require viewport >= 0
+// than a quarter of `room`.
+pub fn Glide.spring(throw: Throw, distance: Distance, room: Distance) -> Glide {
+  require room >= 0
 
   // A curve's swing is 4/27 of its kick.
-  limit = viewport * 27 / 16
+  limit = room * 27 / 16
   kick = (3 * throw.distance * spring_time / max(throw.duration, 1)).clamp(-limit, limit)
   Throw { start, flick_duration, .. } = throw
   Glide { start, now: start, duration: spring_time, distance, kick, flick_duration }
@@ -99,6 +99,9 @@ pub spec fn Glide.is_whole(self, throw: Throw) -> Bool {
 
 // Says whether it carries a finger's speed, and isn't just returning from a standstill.
 pub fn Glide.is_thrown(self) -> Bool { @kick != 0 }
+
+// Says whether it goes straight to its end, with no swing away from it or past it.
+pub fn Glide.is_direct(self) -> Bool { min(3 * @distance, 0) <= @kick <= max(3 * @distance, 0) }
 
 // Moves on to `time`. A glide never goes back, or past its end.
 pub fn Glide.at(self, time: Time) -> Glide { Glide { ..self, now: time.clamp(@now, @end()) } }

@@ -12,6 +12,9 @@ pub data Layout { content: Content, viewport: Viewport }
 
 pub fn Layout.max_offset(self) -> Length { max(@content.length() - @viewport, 0) }
 
+// An area whose content fits its viewport doesn't scroll or bounce.
+pub fn Layout.can_scroll(self) -> Bool { @max_offset() > 0 }
+
 pub fn Layout.is_in_bounds(self, offset: Int) -> Bool { 0 <= offset <= @max_offset() }
 
 pub fn Layout.nearest_in_bounds(self, offset: Int) -> Length { offset.clamp(0, @max_offset()) }

@@ -149,7 +149,8 @@ pub fn sprung(layout: Layout, offset: Offset, throw: Throw) -> Motion {
 }
 
 fn spring_to(stop: Length, layout: Layout, offset: Offset, throw: Throw) -> Motion {
-  glide = Glide.spring(throw, stop - offset, layout.viewport)
+  room = if layout.can_scroll() { layout.viewport } else { 0 }
+  glide = Glide.spring(throw, stop - offset, room)
   if stop == offset and not glide.is_thrown() { return :still }
   :settling(Flight { glide, stop, drive: if glide.is_thrown() { :bounce } else { :idle } })
 }
@@ -216,7 +217,8 @@ pub fn Motion.after_edit(self, layout: Layout, upset: Upset) -> Motion {
     :settling(Flight { glide, stop, drive }) => {
       distance = stop - upset.old_offset
       nearest = layout.nearest_resting_point(upset.offset + distance)
-      if nearest == upset.offset + distance {
+      may_keep_curve = layout.can_scroll() or glide.is_direct()
+      if nearest == upset.offset + distance and may_keep_curve {
         return :settling(Flight { glide, stop: nearest, drive })
       }
 

@@ -24,7 +24,7 @@ pub fn Track.count(self) -> Size { @layout.content.count() }
 pub fn Track.can_scroll(self) -> Bool {
   claim result == (@layout.content.length() > @layout.viewport)
 
-  @layout.max_offset() > 0
+  @layout.can_scroll()
 }
 
 // Says whether it can go the way of `direction`'s sign without stretching.
