@@ -151,6 +151,24 @@ static void a_million_rows_and_a_thousand_areas(momentum_Scroller *scroller) {
   EXPECT(offset_of(scroller, FEED).y == 50000000 + 400 + 100 * 100);
 }
 
+// A narrower window rewraps every row. The limit is some hundred times what that should take.
+static void a_million_rows_are_resized_in_turn(momentum_Scroller *scroller) {
+  enum { ROWS = 1000000, FEED = 100 };
+  momentum_Item taller = {.size = 120, .snap = momentum_Snap_free};
+  add_filled(scroller, FEED, PAGE, Y, ROWS, momentum_Snap_free);
+  OK(momentum_Scroller_jump_to(scroller, FEED, Y, ROWS / 2 * 100 + 7));
+
+  lap_ms();
+  clock_t deadline = clock() + 10 * CLOCKS_PER_SEC;
+  for (int i = 0; i < ROWS; i++) {
+    OK(momentum_Scroller_set_item(scroller, FEED, Y, i, &taller));
+    if (i % 1000 == 0) EXPECT(clock() < deadline);
+  }
+
+  printf("resizing a million rows, one by one: %.1f ms\n", lap_ms());
+  EXPECT(offset_of(scroller, FEED).y == ROWS / 2 * 120 + 7);
+}
+
 // Runs a test on a page that holds a list, which holds a carousel.
 static void run(void (*test)(momentum_Scroller *)) {
   momentum_Scroller scroller;
@@ -169,5 +187,6 @@ int main(void) {
   run(the_page_gets_what_the_list_cannot_use);
   run(the_wildest_touches_do_no_harm);
   run(a_million_rows_and_a_thousand_areas);
+  run(a_million_rows_are_resized_in_turn);
   puts("The C tests passed.");
 }
