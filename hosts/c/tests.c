@@ -151,22 +151,29 @@ static void a_million_rows_and_a_thousand_areas(momentum_Scroller *scroller) {
   EXPECT(offset_of(scroller, FEED).y == 50000000 + 400 + 100 * 100);
 }
 
-// A narrower window rewraps every row. The limit is some hundred times what that should take.
+// A narrower window rewraps every row, and a toolkit may go through them either way, from anywhere.
+// The limit is some hundred times what a pass should take.
 static void a_million_rows_are_resized_in_turn(momentum_Scroller *scroller) {
-  enum { ROWS = 1000000, FEED = 100 };
-  momentum_Item taller = {.size = 120, .snap = momentum_Snap_free};
+  enum { ROWS = 1000000, FEED = 100, PASSES = 8 };
   add_filled(scroller, FEED, PAGE, Y, ROWS, momentum_Snap_free);
   OK(momentum_Scroller_jump_to(scroller, FEED, Y, ROWS / 2 * 100 + 7));
 
   lap_ms();
-  clock_t deadline = clock() + 10 * CLOCKS_PER_SEC;
-  for (int i = 0; i < ROWS; i++) {
-    OK(momentum_Scroller_set_item(scroller, FEED, Y, i, &taller));
-    if (i % 1000 == 0) EXPECT(clock() < deadline);
+  for (int pass = 0; pass < PASSES; pass++) {
+    int step = pass % 2 ? ROWS - 1 : 1, row = pass / 2 * (ROWS / 4);
+    momentum_Item item = {.size = 120 - 20 * (pass % 3), .snap = momentum_Snap_free};
+    if (pass == PASSES / 2) OK(momentum_Scroller_touch_down(scroller, 0, FEED, now, &(momentum_Point){0}));
+
+    clock_t deadline = clock() + 10 * CLOCKS_PER_SEC;
+    for (int done = 0; done < ROWS; done++, row = (row + step) % ROWS) {
+      OK(momentum_Scroller_set_item(scroller, FEED, Y, row, &item));
+      if (done % 1000 == 0) EXPECT(clock() < deadline);
+    }
+
+    EXPECT(offset_of(scroller, FEED).y == ROWS / 2 * item.size + 7);
   }
 
-  printf("resizing a million rows, one by one: %.1f ms\n", lap_ms());
-  EXPECT(offset_of(scroller, FEED).y == ROWS / 2 * 120 + 7);
+  printf("resizing a million rows, one by one: %.1f ms\n", lap_ms() / PASSES);
 }
 
 // Runs a test on a page that holds a list, which holds a carousel.
