@@ -18,25 +18,51 @@ pub data Item { size: Int, snap: Snap = :free }
 pub data Change { start: Length, old_end: Length, new_end: Length }
   where start <= old_end and start <= new_end
 
-// Storing ends in place of sizes makes an item's position one lookup, and appending cheap.
-type Row { end: Length, snap: Snap }
+// Storing where an item ends, in place of its size, makes its position one lookup.
+type Row { mark: Length, snap: Snap }
 
-pub type Content { rows: List<Row> }
+// The rows before `split` are measured from the content's start, and the rest back from its end.
+// An edit at the split changes no other row, so a pass that resizes each in turn takes linear time.
+pub type Content { rows: List<Row>, split: Size, total: Length }
+  claim @split <= @rows.size and every row in @rows { row.mark <= @total }
+  claim @total == if @rows.is_empty() { 0 } else { @end_of(@rows.size - 1) }
   claim every later in 0..@rows.size {
-    every earlier in 0..later { @rows[earlier].end <= @rows[later].end }
+    every earlier in 0..later { @end_of(earlier) <= @end_of(later) }
   }
 
-pub fn Content.new() -> Content { Content { rows: [] } }
+pub fn Content.new() -> Content { Content { rows: [], split: 0, total: 0 } }
 
 pub fn Content.count(self) -> Size { @rows.size }
 
-pub fn Content.length(self) -> Length { @start_of(@rows.size) }
+pub fn Content.length(self) -> Length { @total }
 
 // Returns where an item starts. The index after the last item's gives the content's length.
 pub fn Content.start_of(self, index: Int) -> Length {
   require 0 <= index <= @count()
 
-  if index == 0 { 0 } else { @rows[index - 1].end }
+  if index == 0 { 0 } else { @end_of(index - 1) }
+}
+
+fn Content.end_of(self, index: Int) -> Int {
+  require 0 <= index < @rows.size
+
+  if index < @split { @rows[index].mark } else { @total - @rows[index].mark }
+}
+
+fn Content.move_split(edit self, split: Size) {
+  require split <= @rows.size
+  spec before = old self
+
+  claim @split == split and @total == before.total and @rows.size == before.rows.size
+  claim every index in 0..@rows.size {
+    @end_of(index) == before.end_of(index) and @rows[index].snap == before.rows[index].snap
+  }
+
+  for index in min(@split, split)..max(@split, split) {
+    @rows[index].mark = @total - @rows[index].mark
+  }
+
+  @split = split
 }
 
 pub fn Content.snap_of(self, index: Int) -> Snap {
@@ -92,11 +118,13 @@ pub fn Content.splice(edit self, from: Int, to: Int, items: [Item]) -> Change fa
   start = @start_of(from)
   old_end = @start_of(to)
   added = lay_out(items, start)
-  new_end = added.last()?.end else start
+  new_end = added.last()?.mark else start
   growth = new_end - old_end
   if @length() + growth > max_length { fail :too_long }
 
-  for index in to..@rows.size { @rows[index].end += growth }
+  @move_split(to)
+  @split = from + added.size
+  @total += growth
   @rows.replace_range(from, to, added)
   Change { start, old_end, new_end }
 }
@@ -111,7 +139,7 @@ fn lay_out(items: [Item], start: Length) -> List<Row> fails Problem {
   claim if succeeds {
     result.size == items.size and every index, row in result {
       row.snap == items[index].snap
-        and row.end == items[index].size + if index == 0 { start } else { result[index - 1].end }
+        and row.mark == items[index].size + if index == 0 { start } else { result[index - 1].mark }
     }
   }
 
@@ -120,7 +148,7 @@ fn lay_out(items: [Item], start: Length) -> List<Row> fails Problem {
     if item.size < 0 { fail :negative_size }
     if item.size > max_length - end { fail :too_long }
     end += item.size
-    rows.push(Row { end, snap: item.snap })
+    rows.push(Row { mark: end, snap: item.snap })
   }
 
   rows
