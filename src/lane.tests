@@ -137,3 +137,10 @@ test "a parent that an edit has just displaced takes over a fling" {
   lane.fling(inner, -500)
   expect lane.play().last() == [0, 1500, 0]
 }
+
+test "a parent whose own fling is over takes a child's, though no frame came between" {
+  var lane = nested([9, 20, 0])
+  lane.fling(inner, 1000)
+  lane.tracks[middle].fling(Throw { start: 0, duration: 300_000, distance: 10 })
+  expect lane.play(each(16_000, 700_000)).last() == [900, 110, 0]
+}
