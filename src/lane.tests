@@ -144,3 +144,20 @@ test "a parent whose own fling is over takes a child's, though no frame came bet
   lane.tracks[middle].fling(Throw { start: 0, duration: 300_000, distance: 10 })
   expect lane.play(each(16_000, 700_000)).last() == [900, 110, 0]
 }
+
+test "two flings rest alike at any frame rate, if the parent's stays within bounds" (
+  distance: u8,
+  centiseconds: u8,
+  room: u8,
+) {
+  var smooth = nested([Int(room) % 10, 40, 0])
+  smooth.fling(inner, 1000)
+  smooth.tracks[middle].fling(Throw {
+    start: 0,
+    duration: 10_000 * (10 + Int(centiseconds) % 100),
+    distance,
+  })
+
+  var choppy = copy smooth
+  expect smooth.play(1000).last() == choppy.play(each(16_000, 250_000, 5_000_000)).last()
+}
