@@ -168,7 +168,7 @@ fn Lane.pass_on(edit self, source: AreaId, path: [AreaId], spill: Throw, now: Ti
 
     edit track = @tracks.get(area) else continue
     if area == source or not track.can_scroll() { continue }
-    if track.motion.is_busy() { break }
+    if track.motion.is_busy_at(unused.start) { break }
 
     // It isn't coasting, so it has nothing of its own to pass on.
     _ = track.advance(unused.start)

@@ -1,7 +1,7 @@
 // Decides where a track goes when it's thrown or let go.
 
 import ./content { Length }
-import ./glide { Glide, Throw, spring_time }
+import ./glide { Glide, Throw, Time, spring_time }
 import ./layout { Layout, Offset }
 import ./stretch { Position, offset_at, position_near }
 
@@ -46,8 +46,12 @@ pub spec fn Motion.is_no_livelier_than(self, earlier: Motion) -> Bool {
   Int(@drive()) <= Int(earlier.drive())
 }
 
-// Says whether a finger or a fling has the track, so that it can't take a fling from a child.
-pub fn Motion.is_busy(self) -> Bool { self is :held(_) or @drive() != :idle }
+// Says whether a finger or a fling has the track at `time`, so that it can't take a fling from a
+// child. Its own fling may have ended since the last frame.
+pub fn Motion.is_busy_at(self, time: Time) -> Bool {
+  if self is :settling(flight) and flight.glide.at(time).has_arrived() { return false }
+  self is :held(_) or @drive() != :idle
+}
 
 // Says whether the motion leaves the track somewhere that it may rest, and whether a held track
 // shows where the finger has put it.
