@@ -3,9 +3,13 @@
 ## Open questions about the spec
 1. **Which item is "the visible item" when several are?** We take the first one that shows at all. Content that's inserted between two visible items pushes the later one along.
 2. **What if holding that item leaves the area out of bounds,** as in a list that's shorter than its viewport? The edit leaves the item on its pixel, and the next frames ease the area back into bounds. The other choice was to leave a gap at the end, with the new content hidden.
-3. **Are an area's two ends snap points?** Not unless an item snaps there, since the spec says "on a snap point if there are any". So a fling can't rest on a header that doesn't snap, or in the middle of an item that's taller than the viewport. An item of size 0 adds a snap point anywhere.
+3. **Are an area's two ends snap points?** Not unless an item snaps there, since the spec says "on a snap point if there are any". So a fling can't rest on a header that doesn't snap, or in the middle of an item that's taller than the viewport. An item of size 0 adds a snap point anywhere. Without one, a list with such a header opens scrolled past it, and the middle of a tall item can only be read with a finger down.
 4. **What if a finger stops a sideways fling, and then scrolls down?** The sideways area stays put until the finger lifts. It then settles on a snap point, since its own fling still has to.
 5. **What if a lift has an earlier time than the finger's last move?** The fling starts at the lift's time, so its first frame skips ahead by the difference. Starting at the move's time would let one wild timestamp keep the frames going until then.
+6. **Should a list that shrinks under a finger follow that finger back?** What's left out of bounds counts as a stretch, and a stretch of nearly a viewport stands for a very long pull. With 290 of 300 pixels blank, a drag of 500 pixels moves it by one, until the finger lifts and it springs back. The other choice is to undo a stretch that an edit made at the finger's own speed.
+7. **Should a finger fling if it never led?** The last to lift flings at its own speed, so a pinch can drag one way and then fling the other. The other choice is to count only what it did while it led.
+8. **Should there be a call that resizes many items at once?** Each edit of a moving area scans its items, so resizing 100,000 rows one by one during a fling takes about 40 seconds. At rest or under a finger, it takes 0.01.
+9. **Should a number that isn't one of an enum's constants be refused?** It aborts the process, which is an exception to rule 6 below. Refusing it would take plain integers in the header in place of enums.
 
 ## Rules that must always hold
 1. **I keep my place.** Content that's inserted above the item I'm reading leaves that item on exactly the same pixel.

@@ -29,7 +29,7 @@ Make one `momentum_Scroller` for each window, and use it from one thread at a ti
 - A touch's result says which area owns the gesture, and whether it may still be a tap.
 - A call with a bad id, size, index or time returns a `momentum_Problem`. Content can be 2^40 pixels long, and a viewport 2^24.
 
-A frame takes about 0.01 ms for 1,000 areas, however many items they have. Choosing where to rest scans an area's items, at a release, at an edge or after an edit. With a million snapping rows, a release takes about 7 ms, and an insertion during a fling 3 ms, so insert in batches.
+A frame takes about 0.01 ms for 1,000 areas, however many items they have. Choosing where to rest scans an area's items, at a release, at an edge or after an edit. With a million snapping rows, a release takes about 7 ms, and an insertion during a fling 3 ms, so insert in batches. Resizing a million rows in turn takes about 0.1 s, but wait until the area is still, since each edit of a moving area makes that scan.
 
 ## What's proved
 
@@ -39,7 +39,8 @@ These are claims on the calls that C makes, in momentum.stet. Each says where it
 - **Edits and offsets.** New items take up the sizes that were given, and all the others keep their sizes and their ways to snap. An edit changes no other area, and touches and frames change no content. `offset` and `frame` return the offsets that these claims are about.
 - **Direction.** Once a gesture is locked, no call changes the lock until the last finger lifts or it's canceled. Moving a finger changes nothing along the other axis. The areas under the first finger stay held until then, and no frame moves a held area. Lifting throws nothing along the other axis, and sets off only an area that the touch caught moving, or that an edit displaced meanwhile. If nothing is moving along an axis, a frame changes nothing along it. Which lock and which owner a gesture gets is only tested.
 - **Sharing a drag.** Once a gesture is locked, the owner and the areas around it take exactly what the leading finger moves, unless none of them scrolls or one is pulled by 2^50 pixels. No area goes against the finger or further than it. Any stretch is undone first, then they scroll from the inside out, and only then does the outermost that scrolls stretch. How much of a pull past an edge shows is only tested. So are adding up the first 8 points, and which finger leads after another lifts.
-- **A release.** The owner gets the throw that the last finger's speed is worth at the screen's scale. It heads for the resting point that's nearest to where it would land, or for a flick maybe the nearest one ahead, or else coasts on to its last resting point. Working out the speed and the throw's length is only tested. So is following the fling through its frames, to that very point or on to the parent.
+- **A release.** The owner gets the throw that the last finger's speed is worth at the screen's scale. It heads for the resting point that's nearest to where it would land, or for a flick maybe the nearest one ahead, or else coasts on to its last resting point. Working out the speed, the throw's length and whether it's a flick is only tested. So is following the fling through its frames, to that very point or on to the parent.
+- **No fling from nowhere.** Only a release starts a fling, and no edit turns an area that's easing or bouncing back into one. Unless a fling is under way along an axis, no area sets another off along it.
 - **Rest.** An area that was flung or dragged stops within bounds, and on a snap point if it has any, whatever touches and edits come first. Only `jump_to` can stop it elsewhere. When no finger is down and no frame is needed, every area is still and within bounds.
 - **Frames stop.** What a release sets moving ends within 3.4 seconds, with all that it passes to parents, unless a later touch or edit steps in. An edit puts that off by at most 0.4 seconds, and an area that it displaces is back within 0.4 seconds of the next frame, unless it takes over a fling. A frame asks for another exactly when something is moving.
 - **Bad calls.** A call is refused exactly when its id, size, index, scale or time is bad. A refused call changes nothing, no call panics, and `touch_move` and `frame` always return. Which `Problem` a refusal gives is only tested. The process does still abort if memory runs out, or if C passes a number that isn't one of an enum's constants.
@@ -51,7 +52,8 @@ No rule is left to a check at run time.
 Besides what's named above:
 
 - How it feels: the curves, the bounce, and when a flick turns a page.
-- That a fling rests in the same place at any frame rate, when it's the only one.
+- That a fling rests in the same place at any frame rate. It may not if it reaches a parent whose own fling is bound for an edge.
+- That an area whose content fits doesn't bounce.
 - The C interface itself, by hosts/c/tests.c.
 
 tests/sessions.tests plays random touches, frames and edits, with up to three fingers, several scales, and areas that come and go. It checks each lock, owner and dragged pixel against the plain rules in tests/plain.tests, and where a fling ends when nothing snaps. NOTES.md has the open questions about the spec, and the smaller rules.
