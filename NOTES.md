@@ -1,15 +1,9 @@
 # Notes
 
 ## Open questions about the spec
-1. **Which item is "the visible item" when several are?** We take the first one that shows at all. Content that's inserted between two visible items pushes the later one along.
-2. **What if holding that item leaves the area out of bounds,** as in a list that's shorter than its viewport? The edit leaves the item on its pixel, and the next frames ease the area back into bounds. The other choice was to leave a gap at the end, with the new content hidden.
 3. **Are an area's two ends snap points?** Not unless an item snaps there, since the spec says "on a snap point if there are any". So a fling can't rest on a header that doesn't snap, or in the middle of an item that's taller than the viewport. An item of size 0 adds a snap point anywhere. Without one, a list with such a header opens scrolled past it, and the middle of a tall item can only be read with a finger down.
-4. **What if a finger stops a sideways fling, and then scrolls down?** The sideways area stays put until the finger lifts. It then settles on a snap point, since its own fling still has to.
-5. **What if a lift has an earlier time than the finger's last move?** The fling starts at the lift's time, so its first frame skips ahead by the difference. Starting at the move's time would let one wild timestamp keep the frames going until then.
 6. **Should a list that shrinks under a finger follow that finger back?** What's left out of bounds counts as a stretch, and a stretch of nearly a viewport stands for a very long pull. With 290 of 300 pixels blank, a drag of 500 pixels moves it by one, until the finger lifts and it springs back. The other choice is to undo a stretch that an edit made at the finger's own speed.
-7. **Should a finger fling if it never led?** The last to lift flings at its own speed, so a pinch can drag one way and then fling the other. The other choice is to count only what it did while it led.
 8. **Should there be a call that resizes many items at once?** Each edit of a moving area scans its items, so resizing 100,000 rows one by one during a fling takes about 40 seconds. At rest or under a finger, it takes 0.01.
-9. **Should a number that isn't one of an enum's constants be refused?** It aborts the process, which is an exception to rule 6 below. Refusing it would take plain integers in the header in place of enums.
 
 ## Rules that must always hold
 1. **I keep my place.** Content that's inserted above the item I'm reading leaves that item on exactly the same pixel.
@@ -17,7 +11,7 @@
 3. **A fling ends somewhere sensible:** within bounds, and on a snap point if there are any.
 4. **Frames stop.** Every fling ends, and when the library says that no frame is needed, nothing is moving.
 5. **The content follows my finger.** Motion that a list can't use goes to the list around it, and none is lost or used twice.
-6. **A bad call does no harm.** It's refused, it changes nothing, and it doesn't crash the toolkit.
+6. **A bad call does no harm.** It's refused, it changes nothing, and it doesn't crash the toolkit. But passing one of an enum's constants is the caller's duty, as passing a good pointer is, and any other number aborts the process.
 
 ## Other rules
 Distances and speeds here are in points, which are pixels at a scale of 100%.
@@ -34,8 +28,11 @@ Distances and speeds here are in points, which are pixels at a scale of 100%.
 - A fling picks the snap point that's nearest to where it would have stopped. From about 300 points a second along that axis, it picks one ahead, unless that's over a viewport beyond where it would have stopped.
 - A snap point that would be out of bounds is at the edge.
 - A first finger stops the area under it and those around it. If any was moving, the touch isn't a tap. A later finger stops nothing more, and is never a tap.
-- A window has one gesture at a time. The newest finger leads it, and only the last to lift can fling.
-- A move or a frame with an earlier time than the last one for that finger or fling counts as at the same time. A fling starts at the time that its lift gives.
+- A window has one gesture at a time. The newest finger leads it, and only the last to lift can fling. It does so at its own speed even if it never led, since two fingers that swipe together must fling whichever lifts last.
+- If a finger stops a sideways fling and then scrolls down, the sideways area stays put until the finger lifts, and then settles on a snap point.
+- A move or a frame with an earlier time than the last one for that finger or fling counts as at the same time. A fling starts at the time that its lift gives, so if that's before the finger's last move, its first frame skips ahead.
+- The item being read is the first one that shows at all. Content that's inserted between two visible items pushes the later one along.
+- If holding that item leaves the area out of bounds, the edit still leaves it on its pixel, and the next frames ease the area back.
 - If the first visible item is resized, its start stays put. If it's removed or shrinks out of view, the next visible item stays put. If none is left, what followed them is shown.
 - An area at rest snaps again when its viewport or something in view changes size, but not for a change out of view, a tap or `jump_to`.
 - `jump_to` ends a fling where it says, even between snap points. An area that a finger has dragged or caught still snaps when the finger lifts.

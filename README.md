@@ -27,6 +27,7 @@ Make one `momentum_Scroller` for each window, and use it from one thread at a ti
 - Along each axis, an area's content is a list of items, each with a size and a way to snap. Fill a new area in one call or by appending, since an insertion at the top holds the place.
 - Ask for a frame after any call that changes something, and keep asking while `needs_another` is true. Paint each area's content at (-x, -y).
 - A touch's result says which area owns the gesture, and whether it may still be a tap.
+- If you recognize a pinch, call `touch_cancel`. Otherwise the last finger to lift flings.
 - A call with a bad id, size, index or time returns a `momentum_Problem`. Content can be 2^40 pixels long, and a viewport 2^24.
 
 A frame takes about 0.01 ms for 1,000 areas, however many items they have. Choosing where to rest scans an area's items, at a release, at an edge or after an edit. With a million snapping rows, a release takes about 7 ms, and an insertion during a fling 3 ms, so insert in batches. Resizing a million rows in turn takes about 0.1 s, but wait until the area is still, since each edit of a moving area makes that scan.
