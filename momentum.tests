@@ -434,3 +434,105 @@ test "a list that shrinks to fit during a fling doesn't bounce" {
 
   expect last == 0
 }
+
+fn rows(count: Size, size: Int, snap: Snap = :free) -> List<Item> {
+  List.filled(count, Item { size, snap })
+}
+
+// Makes a window with just a list, or with the list inside a long page.
+fn Hand.over(items: [Item], viewport: Int = 600, is_in_page: Bool = false) -> Hand {
+  var scroller = Scroller.new()
+  if is_in_page {
+    scroller.add_filled(page, none, :vertical)
+    scroller.insert_items(page, :vertical, 10, rows(100, 100))
+  }
+
+  scroller.add_area(list, if is_in_page { page } else { none }, :vertical)
+  scroller.set_viewport(list, :vertical, viewport)
+  scroller.insert_items(list, :vertical, 0, items)
+  Hand { scroller }
+}
+
+fn Hand.offset(self) -> Int { @scroller.offset_of(list).y }
+
+// Puts a finger on the list, and drags it to an offset that's within bounds.
+fn Hand.drag_to(edit self, offset: Int) {
+  distance = offset - @offset()
+  @press(list)
+  @slide(0, -9)
+  @slide(0, 1 - distance)
+  expect @offset() == offset
+}
+
+// Returns where the list rests if it's released at `offset`, at a speed in pixels a second.
+fn Hand.rest_from(self, offset: Int, speed: Int = 0) -> Int {
+  var hand = copy self
+  hand.drag_to(offset - 2 * speed / 100)
+  hand.wait(100)
+  hand.slide(0, -speed / 100, 2)
+  hand.lift()
+  hand.wait()
+  hand.offset()
+}
+
+fn Hand.fling_at_top_speed(edit self, way: Int) {
+  @press(list)
+  @slide(0, -80 * way)
+  @lift()
+}
+
+fn rows_with_header_and_footer() -> List<Item> {
+  rows(1, 120) + rows(20, 100, :start) + rows(1, 900)
+}
+
+test "a list that snaps opens on its free header, and can rest on that or its footer" {
+  var hand = Hand.over(rows_with_header_and_footer())
+  expect not hand.scroller.frame(0).needs_another and hand.offset() == 0
+  expect [50, 60, 70, 2200].map(offset => hand.rest_from(offset)) == [0, 0, 120, 2200]
+  for (way, rest) in [(1, 2420), (-1, 0)] {
+    hand.fling_at_top_speed(way)
+    hand.wait()
+    expect hand.offset() == rest
+  }
+}
+
+test "a list can rest anywhere within a tall item that snaps" {
+  var hand = Hand.over(rows(5, 2000, each(:start, :center, :end)))
+  expect not hand.scroller.frame(0).needs_another and hand.offset() == 0
+  expect [500, 1600, 1700, 1800].map(offset => hand.rest_from(offset)) == [500, 1400, 1400, 2000]
+}
+
+test "a list scrolls freely within a long section, and snaps between sections" {
+  section = rows(1, 40, :start) + rows(30, 50)
+  items = section + section + section
+  hand = Hand.over(items)
+  free = Hand.over(items.map(item => Item { size: item.size }))
+  expect hand.rest_from(100, speed: 1000) == 433 and free.rest_from(100, speed: 1000) == 433
+  expect hand.rest_from(1200) == 940 and hand.rest_from(1300) == 1540
+  expect hand.rest_from(970, speed: 400) == 1540
+}
+
+test "a pager rests only on whole pages" {
+  var hand = Hand { scroller: Scroller.new() }
+  hand.scroller.add_area(carousel, none, :horizontal)
+  hand.scroller.set_viewport(carousel, :horizontal, 400)
+  hand.scroller.insert_items(carousel, :horizontal, 0, rows(10, 400, :start))
+  (offset, rest) = each((150, 0), (250, 400))
+  hand.press(carousel)
+  hand.slide(-8 - offset, 0)
+  hand.wait(100)
+  hand.lift()
+  hand.wait()
+  expect hand.view() == (0, 0, rest)
+}
+
+test "a fling passes to the page only once the list has shown its footer" {
+  var hand = Hand.over(rows_with_header_and_footer(), is_in_page: true)
+  hand.fling_at_top_speed(1)
+  for _ in 0..220 {
+    hand.wait(16)
+    expect hand.view().0 == 0 or hand.offset() == 2420
+  }
+
+  expect hand.view() == (72 + 7542 - 2420, 2420, 0)
+}
