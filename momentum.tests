@@ -536,3 +536,30 @@ test "a fling passes to the page only once the list has shown its footer" {
 
   expect hand.view() == (72 + 7542 - 2420, 2420, 0)
 }
+
+test "all that snaps, and all of a list that snaps at starts, can be read at rest" (
+  drawn: List<(u8, Snap)>,
+  height: u8,
+  has_only_starts: Bool,
+) {
+  viewport = 1 + Int(height) % 12
+  items = drawn.first_items(8).map(((size, snap)) => Item {
+    size: size % 20,
+    snap: if has_only_starts and snap != :free { :start } else { snap },
+  })
+
+  hand = Hand.over(items, viewport)
+  limit = items.sum(item => item.size) - viewport
+  if limit <= 0 { return }
+
+  rests = List.filled_by(limit + 1, offset => hand.rest_from(offset))
+  var start = 0
+  for item in items {
+    for pixel in start..start + item.size {
+      is_shown = rests.any(rest => rest <= pixel < rest + viewport)
+      expect is_shown or (item.snap == :free and not has_only_starts)
+    }
+
+    start += item.size
+  }
+}

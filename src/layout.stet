@@ -123,3 +123,25 @@ pub fn Layout.nearest_resting_point(self, offset: Int) -> Length {
   goal = @nearest_in_bounds(offset)
   @nearest_snap_point(goal, 0, max_length) else goal
 }
+
+spec fn Layout.shows_at_rest(self, pixel: Int, offset: Int) -> Bool {
+  @is_resting_point(offset) and offset <= pixel < offset + @viewport
+}
+
+// All of an item that snaps can be read with the finger lifted.
+pub proof fn snapping_item_can_be_read(layout: Layout, index: Int, pixel: Int) {
+  require layout.viewport > 0
+  require 0 <= index < layout.content.count(), layout.content.snap_of(index) != :free
+  require layout.content.start_of(index) <= pixel < layout.content.start_of(index + 1)
+  claim any offset: Int { layout.shows_at_rest(pixel, offset) }
+}
+
+// So can all of a list whose items only snap at their starts.
+pub proof fn whole_list_can_be_read(layout: Layout, pixel: Int) {
+  require layout.viewport > 0, 0 <= pixel < layout.content.length()
+  require every index in 0..layout.content.count() {
+    layout.content.snap_of(index) is :free | :start
+  }
+
+  claim any offset: Int { layout.shows_at_rest(pixel, offset) }
+}
