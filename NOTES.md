@@ -1,7 +1,6 @@
 # Notes
 
 ## Open questions about the spec
-3. **Are an area's two ends snap points?** Not unless an item snaps there, since the spec says "on a snap point if there are any". So a fling can't rest on a header that doesn't snap, or in the middle of an item that's taller than the viewport. An item of size 0 adds a snap point anywhere. Without one, a list with such a header opens scrolled past it, and the middle of a tall item can only be read with a finger down.
 6. **Should a list that shrinks under a finger follow that finger back?** What's left out of bounds counts as a stretch, and a stretch of nearly a viewport stands for a very long pull. With 290 of 300 pixels blank, a drag of 500 pixels moves it by one, until the finger lifts and it springs back. The other choice is to undo a stretch that an edit made at the finger's own speed.
 8. **Should there be a call that resizes many items at once?** Each edit of a moving area scans its items, so resizing 100,000 rows one by one during a fling takes about 40 seconds. At rest or under a finger, it takes 0.01.
 
@@ -12,6 +11,7 @@
 4. **Frames stop.** Every fling ends, and when the library says that no frame is needed, nothing is moving.
 5. **The content follows my finger.** Motion that a list can't use goes to the list around it, and none is lost or used twice.
 6. **A bad call does no harm.** It's refused, it changes nothing, and it doesn't crash the toolkit. But passing one of an enum's constants is the caller's duty, as passing a good pointer is, and any other number aborts the process.
+7. **I can read all of it with my finger lifted.** Every pixel of an item that snaps, and of any list whose snapping items all snap at their starts, shows at some place where the area can rest, given a viewport above 0.
 
 ## Other rules
 Distances and speeds here are in points, which are pixels at a scale of 100%.
@@ -23,10 +23,10 @@ Distances and speeds here are in points, which are pixels at a scale of 100%.
 - A drag first undoes any stretch, then scrolls from the owner outward, and then stretches the outermost area that scrolls. A stretch never exceeds the viewport.
 - An edit that leaves a stretch as it was doesn't change how it follows the finger.
 - Release speed comes from the last 70 ms of movement, and nothing before a pause of over 50 ms counts. There's no fling below 50 points a second. The top speed is 8,000.
-- A fling passes to the parent at the last place where the area can rest, and the outermost area bounces. If a finger or another fling has the parent, the child bounces.
+- A fling passes to the parent at the area's end, and the outermost area bounces. If a finger or another fling has the parent, the child bounces.
 - An area that's only easing or bouncing back passes nothing to its parent, however it's edited meanwhile.
 - A fling picks the snap point that's nearest to where it would have stopped. From about 300 points a second along that axis, it picks one ahead, unless that's over a viewport beyond where it would have stopped.
-- A snap point that would be out of bounds is at the edge.
+- Of two snap points that are equally near, the smaller offset wins.
 - A first finger stops the area under it and those around it. If any was moving, the touch isn't a tap. A later finger stops nothing more, and is never a tap.
 - A window has one gesture at a time. The newest finger leads it, and only the last to lift can fling. It does so at its own speed even if it never led, since two fingers that swipe together must fling whichever lifts last.
 - If a finger stops a sideways fling and then scrolls down, the sideways area stays put until the finger lifts, and then settles on a snap point.

@@ -30,6 +30,11 @@ Make one `momentum_Scroller` for each window, and use it from one thread at a ti
 - If you recognize a pinch, call `touch_cancel`. Otherwise the last finger to lift flings.
 - A call with a bad id, size, index or time returns a `momentum_Problem`. Content can be 2^40 pixels long, and a viewport 2^24.
 
+Along an axis where any item snaps, an area rests only on snap points: wherever such an item lines up with the viewport, the area's two ends, and every offset at which one section fills the viewport. A section is an item that snaps, of any size, with the free items that follow it. The free items before the first that snaps are a section too. That has two limits:
+
+- Free items in a short section that snaps at a center or an end may still be passed over.
+- A pager with gaps between its pages should count one gap in its viewport, to rest only on whole pages.
+
 A frame takes about 0.01 ms for 1,000 areas, however many items they have. Choosing where to rest scans an area's items, at a release, at an edge or after an edit. With a million snapping rows, a release takes about 7 ms, and an insertion during a fling 3 ms, so insert in batches. Resizing a million rows in turn takes about 0.1 s, but wait until the area is still, since each edit of a moving area makes that scan.
 
 ## What's proved

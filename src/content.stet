@@ -7,8 +7,9 @@ export const max_length = 1 << 40
 
 pub type Length = Int where 0 <= it <= max_length
 
-// Which part of an item a fling lines up with the same part of the viewport. A `free` item has no
-// snap point.
+// Which part of an item a fling lines up with the same part of the viewport. An item that snaps
+// starts a section, which takes in the `free` items after it. An area can also rest at its two
+// ends, and wherever one section fills the viewport.
 pub type Snap = free | start | center | end
 
 // A row or a column of an area's content. Its size is in pixels, and includes any gap after it.

@@ -67,61 +67,102 @@ fn Layout.snap_point(self, index: Int) -> Length? {
   }
 }
 
-// Says whether an item is lined up, going by where it is on the screen. An item that's too near an
-// edge to get there counts once the area is at that edge.
+// Says whether an item is lined up, going by where it is on the screen.
 spec fn Layout.is_lined_up(self, index: Int, offset: Int) -> Bool {
   before = @content.start_of(index) - offset
   after = offset + @viewport - @content.start_of(index + 1)
-  error = match @content.snap_of(index) {
-    :free => return false
-    :start => before
-    :center => (before - after).floor_div(2)
-    :end => -after
+  match @content.snap_of(index) {
+    :free => false
+    :start => before == 0
+    :center => 0 <= before - after <= 1
+    :end => after == 0
   }
-
-  error == 0 or (error < 0 and offset == 0) or (error > 0 and offset == @max_offset())
 }
 
-// Says whether a fling may end here: within bounds, and on a snap point if there are any.
+// Says whether one section fills the viewport. Each item that snaps starts a new section.
+spec fn Layout.is_in_one_section(self, offset: Int) -> Bool {
+  every index in 0..@content.count() {
+    @content.snap_of(index) == :free or not offset < @content.start_of(index) < offset + @viewport
+  }
+}
+
+// Says whether a fling may end here: within bounds, and on a snap point if there are any. If
+// nothing snaps, the content is all one section.
 pub spec fn Layout.is_resting_point(self, offset: Int) -> Bool {
-  0 <= offset <= max(@content.length() - @viewport, 0)
-    and ((every index in 0..@content.count() { @content.snap_of(index) == :free })
+  last = max(@content.length() - @viewport, 0)
+  0 <= offset <= last
+    and (offset == 0
+      or offset == last
+      or @is_in_one_section(offset)
       or any index in 0..@content.count() { @is_lined_up(index, offset) })
 }
 
-// Returns the snap point in `low..=high` that's nearest to `goal`. A tie goes to the earlier item.
-pub fn Layout.nearest_snap_point(self, goal: Length, low: Int, high: Int) -> Length? {
-  claim if result is some(point) { low <= point <= high and @is_resting_point(point) }
-  claim if result is some(point) {
-    any index in 0..@content.count() { @snap_point(index) == point }
+// The resting points on either side of a goal, with no other between them.
+pub data Neighbors { goal: Length, before: Length, after: Length } where before <= goal <= after
+
+// A tie goes to the smaller offset.
+pub fn Neighbors.nearest(self) -> Length {
+  if @goal - @before <= @after - @goal { @before } else { @after }
+}
+
+// Takes account of the resting points `first..=last`, if there are any.
+fn Neighbors.narrow(edit self, first: Length, last: Int) {
+  if first > last { return }
+  point = @goal.clamp(first, last)
+  if @before < point <= @goal { @before = point }
+  if @goal <= point < @after { @after = point }
+}
+
+spec fn Neighbors.excludes(self, offset: Int) -> Bool { not @before < offset < @after }
+
+// Returns the resting points around `offset`, or around the nearest edge if it's out of bounds.
+pub fn Layout.neighbors_of(self, offset: Int) -> Neighbors {
+  claim result.goal == @nearest_in_bounds(offset)
+  claim @is_resting_point(result.before) and @is_resting_point(result.after)
+  claim every other: Length {
+    if @is_resting_point(other) { result.excludes(other) }
   }
 
-  claim every index in 0..@content.count() {
-    if @snap_point(index) is some(other) and low <= other <= high {
-      result is some(point) and (point - goal).abs() <= (other - goal).abs()
-    }
-  }
-
-  var nearest: Length? = none
+  var found = Neighbors { goal: @nearest_in_bounds(offset), before: 0, after: @max_offset() }
+  var section_start: Length = 0
   for index in 0..@content.count() {
+    invariant @is_resting_point(found.before) and @is_resting_point(found.after)
+    invariant section_start <= @content.start_of(index)
+    invariant every done in 0..index {
+      if @snap_point(done) is some(other) {
+        found.excludes(other) and @content.start_of(done) <= section_start
+      }
+    }
+
+    invariant every other in 0..section_start {
+      if @is_in_one_section(other) { found.excludes(other) }
+    }
+
     point = @snap_point(index) else continue
-    if not low <= point <= high { continue }
-    if nearest is some(best) and (best - goal).abs() <= (point - goal).abs() { continue }
-    nearest = point
+    start = @content.start_of(index)
+    found.narrow(point, point)
+    found.narrow(section_start, start - @viewport)
+    section_start = start
   }
 
-  nearest
+  found.narrow(section_start, @content.length() - @viewport)
+  found
 }
 
 pub fn Layout.nearest_resting_point(self, offset: Int) -> Length {
   claim @is_resting_point(result)
   claim (result == offset) == @is_resting_point(offset)
   claim every other: Length {
-    if @is_resting_point(other) { (result - offset).abs() <= (other - offset).abs() }
+    if @is_resting_point(other) { not is_nearer(other, result, offset) }
   }
 
-  goal = @nearest_in_bounds(offset)
-  @nearest_snap_point(goal, 0, max_length) else goal
+  @neighbors_of(offset).nearest()
+}
+
+// Says whether `point` is nearer to `goal` than `rival` is, or as near and smaller.
+pub spec fn is_nearer(point: Int, rival: Int, goal: Int) -> Bool {
+  lead = (rival - goal).abs() - (point - goal).abs()
+  lead > 0 or (lead == 0 and point < rival)
 }
 
 spec fn Layout.shows_at_rest(self, pixel: Int, offset: Int) -> Bool {
@@ -134,6 +175,14 @@ pub proof fn snapping_item_can_be_read(layout: Layout, index: Int, pixel: Int) {
   require 0 <= index < layout.content.count(), layout.content.snap_of(index) != :free
   require layout.content.start_of(index) <= pixel < layout.content.start_of(index + 1)
   claim any offset: Int { layout.shows_at_rest(pixel, offset) }
+
+  // A tall item shows the pixel as it fills the viewport, and a short one when it's lined up.
+  last = layout.content.start_of(index + 1) - layout.viewport
+  if last >= layout.content.start_of(index) {
+    prove layout.shows_at_rest(pixel, min(pixel, last))
+  } else {
+    prove layout.snap_point(index) is some(point) and layout.shows_at_rest(pixel, point)
+  }
 }
 
 // So can all of a list whose items only snap at their starts.
@@ -144,4 +193,10 @@ pub proof fn whole_list_can_be_read(layout: Layout, pixel: Int) {
   }
 
   claim any offset: Int { layout.shows_at_rest(pixel, offset) }
+
+  // Either the area can rest with the pixel last in view, or a section starts in that view.
+  first = max(pixel + 1 - layout.viewport, 0)
+  prove layout.shows_at_rest(pixel, first) or any index in 0..layout.content.count() {
+    layout.shows_at_rest(pixel, min(layout.content.start_of(index), layout.max_offset()))
+  }
 }

@@ -8,7 +8,7 @@ fn snapping_at(index: Int, snap: Snap) -> Layout {
   Layout { content, viewport: 200 }
 }
 
-fn only_point(index: Int, snap: Snap) -> Int { snapping_at(index, snap).nearest_resting_point(7) }
+fn only_point(index: Int, snap: Snap) -> Length? { snapping_at(index, snap).snap_point(index) }
 
 test only_point {
   2, :start  => 200
@@ -16,7 +16,7 @@ test only_point {
   2, :end    => 100
   0, :center => 0
   4, :start  => 300
-  2, :free   => 7
+  2, :free   => none
 }
 
 test "without snap points, any offset within bounds will do" {
@@ -25,9 +25,15 @@ test "without snap points, any offset within bounds will do" {
 }
 
 test "the nearest snap point wins, even when the items give them out of order" {
-  var layout = snapping_at(2, :start)
+  var layout = Layout { content: Content.new(), viewport: 200 }
+  _ = layout.content.splice(0, 0, List.filled(5, Item { size: 100, snap: :start }))
   _ = layout.content.splice(3, 3, [Item { size: 10, snap: :end }])
-  expect [0, 154, 155, 999].map(at => layout.nearest_resting_point(at)) == [110, 110, 200, 200]
-  expect layout.nearest_snap_point(0, 111, 300) == 200
-  expect layout.nearest_snap_point(0, 111, 199) is none
+  expect [106, 155, 156, 254].map(at => layout.nearest_resting_point(at)) == [110, 110, 200, 200]
+  expect layout.neighbors_of(111) == Neighbors { goal: 111, before: 110, after: 200 }
+}
+
+test "an empty item that snaps starts a section" {
+  var layout = snapping_at(0, :free)
+  _ = layout.content.splice(3, 3, [Item { size: 0, snap: :center }])
+  expect [77, 150, 151, 251].map(at => layout.nearest_resting_point(at)) == [77, 100, 200, 300]
 }

@@ -2,7 +2,7 @@
 
 import ./content { Length }
 import ./glide { Glide, Throw, Time, spring_time }
-import ./layout { Layout, Offset }
+import ./layout { Layout, Offset, is_nearer }
 import ./stretch { Position, offset_at, position_near }
 
 // How much of a fling is left in a motion, from least to most.
@@ -113,7 +113,7 @@ spec fn is_best_stop(stop: Int, layout: Layout, offset: Int, throw: Throw) -> Bo
   landing = offset + throw.distance
   is_flicked_ahead = throw.is_flick() and is_beyond(stop, offset, throw.distance)
   layout.is_resting_point(stop) and every other: Length {
-    if layout.is_resting_point(other) and (other - landing).abs() < (stop - landing).abs() {
+    if layout.is_resting_point(other) and is_nearer(other, stop, landing) {
       is_flicked_ahead and not is_beyond(other, offset, throw.distance)
     }
   }
@@ -128,9 +128,9 @@ pub fn thrown(layout: Layout, offset: Offset, throw: Throw) -> Motion {
 
   if throw.distance == 0 { return sprung(layout, offset, throw) }
   landing = offset + throw.distance
-  last_stop = layout.nearest_resting_point(if throw.distance > 0 { layout.max_offset() } else { 0 })
-  if is_beyond(landing, last_stop, throw.distance) {
-    return :coasting(Flight { glide: Glide.along(throw, throw.distance), stop: last_stop })
+  edge = if throw.distance > 0 { layout.max_offset() } else { 0 }
+  if is_beyond(landing, edge, throw.distance) {
+    return :coasting(Flight { glide: Glide.along(throw, throw.distance), stop: edge })
   }
 
   head_for(choose_stop(layout, offset, throw), layout, offset, throw)
@@ -166,16 +166,12 @@ fn choose_stop(layout: Layout, offset: Offset, throw: Throw) -> Length {
   claim is_best_stop(result, layout, offset, throw)
 
   landing = offset + throw.distance
-  nearest = layout.nearest_resting_point(landing)
+  neighbors = layout.neighbors_of(landing)
+  nearest = neighbors.nearest()
   if not throw.is_flick() or is_beyond(nearest, offset, throw.distance) { return nearest }
 
-  (low, high) = if throw.distance > 0 {
-    (offset + 1, landing + layout.viewport)
-  } else {
-    (landing - layout.viewport, offset - 1)
-  }
-
-  layout.nearest_snap_point(layout.nearest_in_bounds(landing), low, high) else nearest
+  ahead = if throw.distance > 0 { neighbors.after } else { neighbors.before }
+  if (ahead - landing).abs() <= layout.viewport { ahead } else { nearest }
 }
 
 // Says whether `position` is past `mark`, for something that's going the way of `direction`'s sign.

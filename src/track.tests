@@ -104,12 +104,13 @@ test "a short flick turns a page, and a slow release goes back" {
 }
 
 test "a flick doesn't leap to a snap point that's far away" {
-  pages = rows(3, 500, :start)
+  // The only snap points are 0 and 500.
+  pages = rows(1, 299, :start) + rows(1, 1, :end) + rows(1, 200) + rows(1, 300, :start)
   expect rest_after(10, pages, throw_of(190, 600_000)) == 500
   expect rest_after(10, pages, throw_of(189, 600_000)) == 0
   expect rest_after(490, pages, throw_of(-190, 600_000)) == 0
   expect rest_after(490, pages, throw_of(-189, 600_000)) == 500
-  expect rest_after(10, rows(3, 5000, :start), throw_of(60, 600_000)) == 0
+  expect rest_after(10, rows(3, 5000, :start), throw_of(60, 600_000)) == 70
 }
 
 test "a fling that runs out of room gives back the rest, from the moment that it arrived" {
@@ -121,11 +122,11 @@ test "a fling that runs out of room gives back the rest, from the moment that it
   expect track.offset == 875 and track.motion is :still
 }
 
-test "a fling bounces off the last snap point, though there's content after it" {
+test "a fling bounces off the content's end, and not off the last item that snaps" {
   var track = track_at(0, rows(3, 100, :start) + rows(10))
-  track.fling(throw_of(1000))
+  track.fling(throw_of(1800))
   offsets = track.play()
-  expect offsets.max() is some(peak) and 200 < peak <= 275 and offsets.last() == 200
+  expect offsets.max() is some(peak) and 1000 < peak <= 1075 and offsets.last() == 1000
 }
 
 test "an insertion above doesn't show in any later frame of a fling" {
@@ -232,8 +233,8 @@ test "only a change in view makes a track snap when a resting finger lifts" {
 }
 
 test "a change that starts at the viewport's far edge is out of view" {
-  var track = track_at(100, rows(4, 100) + rows(6, 100, :start))
-  track.splice(4, 4, rows(1))
+  var track = track_at(100, rows(2, 200, :start) + rows(6, 100, :start))
+  track.splice(2, 2, rows(1))
   expect track.motion is :still
 }
 

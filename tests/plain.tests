@@ -23,8 +23,9 @@ pub fn Strip.start_of(self, index: Int) -> Int { @items[..index].sum(item => ite
 
 pub fn Strip.limit(self) -> Int { max(@start_of(@items.size) - @viewport, 0) }
 
-pub fn Strip.snap_points(self) -> List<Int> {
-  var points = List<Int>()
+// Returns where the area can rest, as the first and last offsets of each run.
+fn Strip.resting_places(self) -> List<(Int, Int)> {
+  var places: List<(Int, Int)> = [(0, 0), (@limit(), @limit())]
   for index, item in @items {
     spare = item.size - @viewport
     inset = match item.snap {
@@ -34,10 +35,32 @@ pub fn Strip.snap_points(self) -> List<Int> {
       :end => spare
     }
 
-    points.push((@start_of(index) + inset).clamp(0, @limit()))
+    point = (@start_of(index) + inset).clamp(0, @limit())
+    places.push((point, point))
   }
 
-  points
+  var start = 0
+  for size in @section_sizes() {
+    if size >= @viewport { places.push((start, start + size - @viewport)) }
+    start += size
+  }
+
+  places
+}
+
+fn Strip.section_sizes(self) -> List<Int> {
+  var sizes: List<Int> = [0]
+  for item in @items {
+    if item.snap != :free { sizes.push(0) }
+    sizes[sizes.size - 1] += item.size
+  }
+
+  sizes
+}
+
+pub fn Strip.nearest_rest(self, offset: Int) -> Int {
+  points = @resting_places().map(((first, last)) => offset.clamp(first, last))
+  points.min_by(point => ((point - offset).abs(), point)) else panic("an area has ends")
 }
 
 pub fn Strip.first_visible(self, offset: Int) -> Int? {

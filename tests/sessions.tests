@@ -282,9 +282,8 @@ fn Session.come_to_rest(edit self) {
   resting = @offsets()
   expect not @frame(1_000_000) and @offsets() == resting
   for at, strip in @strips {
-    points = strip.snap_points()
     expect 0 <= resting[at] <= strip.limit()
-    expect points.is_empty() or not strip.owes_snap or points.has(resting[at])
+    expect not strip.owes_snap or strip.nearest_rest(resting[at]) == resting[at]
   }
 }
 
@@ -390,5 +389,21 @@ test "the rules hold when viewports grow to fit their content during a fling" (s
     }
 
     grown.come_to_rest()
+  }
+}
+
+test "an area that's let go without a fling rests on the nearest snap point" (seed: u64) {
+  var session = Session.new(seed)
+  for _ in 0..8 {
+    session.edit_something()
+    session.come_to_rest()
+    before = session.offsets()
+    session.swipe()
+    dragged = session.offsets()
+    _ = session.frame(100_000)
+    session.come_to_rest()
+    for at, strip in session.strips {
+      if dragged[at] != before[at] { expect session.offset(at) == strip.nearest_rest(dragged[at]) }
+    }
   }
 }

@@ -120,6 +120,12 @@ static void the_wildest_touches_do_no_harm(momentum_Scroller *scroller) {
   REFUSED(momentum_Scroller_touch_cancel(scroller, -1), bad_time);
   OK(momentum_Scroller_touch_up(scroller, INT64_MIN, now));
   come_to_rest(scroller);
+  // It rests within the huge item: the drag, less the slop and the list's share, and then the fling.
+  EXPECT(offset_of(scroller, PAGE).y == (int64_t)UINT32_MAX - 800 - 700 + 754247);
+
+  OK(momentum_Scroller_jump_to(scroller, PAGE, Y, momentum_max_length - momentum_max_viewport - 200000));
+  flick(scroller, PAGE, 0, -10000);
+  come_to_rest(scroller);
   EXPECT(offset_of(scroller, PAGE).y == momentum_max_length - momentum_max_viewport);
 }
 
