@@ -563,3 +563,25 @@ test "all that snaps, and all of a list that snaps at starts, can be read at res
     start += item.size
   }
 }
+
+test "a list that shrinks under a finger follows it back, pixel for pixel" {
+  var hand = Hand.over(rows(100, 50), viewport: 300)
+  hand.drag_to(990)
+  hand.scroller.remove_items(list, :vertical, 20, 80)
+  expect hand.offset() == 990
+  for (step, offset) in [(100, 890), (190, 700), (210, 490)] {
+    hand.slide(0, step)
+    expect hand.offset() == offset
+  }
+}
+
+test "a list that shrinks to fit under a finger that hasn't moved yet follows it back too" {
+  var hand = Hand.over(rows(100, 50), viewport: 300, is_in_page: each(false, true))
+  hand.scroller.jump_to(list, :vertical, 200)
+  hand.press(list)
+  hand.scroller.remove_items(list, :vertical, 5, 95)
+  hand.slide(each(0, 100), 8 + 120)
+  expect hand.view() == (0, 80, 0)
+  hand.slide(0, 120)
+  expect hand.offset() == 0
+}
