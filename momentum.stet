@@ -71,6 +71,12 @@ pub type Scroller {
     @horizontal.is_no_livelier_than(old @horizontal)
       and @vertical.is_no_livelier_than(old @vertical)
   }
+  // A stretch that grows with no move of the finger hides no pull, so dragging back undoes it pixel
+  // for pixel.
+  claim every pub method except [touch_move] {
+    @horizontal.hides_no_pull_since(old @horizontal)
+      and @vertical.hides_no_pull_since(old @vertical)
+  }
   // What a gesture holds stays held until it ends, so no frame can move it.
   claim every pub method {
     if @gesture is not none {

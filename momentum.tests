@@ -585,3 +585,37 @@ test "a list that shrinks to fit under a finger that hasn't moved yet follows it
   hand.slide(0, 120)
   expect hand.offset() == 0
 }
+
+type Shrink = remove_rows | resize_row | grow_viewport
+
+test "whatever edit stretches a held list further, a drag undoes all of it at the finger's speed" (
+  shrink: Shrink,
+  is_at_top: Bool,
+  pull: u8,
+  steps: List<u8>,
+) {
+  var hand = Hand.over(rows(20, 50), viewport: 300)
+  (edge, row, outward) = if is_at_top { (0, 0, -1) } else { (700, 19, 1) }
+  hand.drag_to(edge)
+  hand.slide(0, -outward * pull)
+  match shrink {
+    :grow_viewport if not is_at_top => hand.scroller.set_viewport(list, :vertical, 350)
+    :resize_row => hand.scroller.set_item(list, :vertical, row, Item { size: 0 })
+    else => hand.scroller.remove_items(list, :vertical, row, 1)
+  }
+
+  for step in [1] + steps.first_items(6).map(step => Int(step) % 100) {
+    before = hand.offset()
+    hand.slide(0, outward * step)
+    expect hand.offset() == before - outward * step
+    if 0 < hand.offset() < 650 { continue }
+
+    // From anywhere on the way, going out again resists, and that much retraces as any stretch
+    // does.
+    var turned = copy hand
+    turned.slide(0, -outward * 40)
+    expect 0 < outward * (turned.offset() - hand.offset()) <= 20
+    turned.slide(0, outward * 50)
+    expect turned.offset() == hand.offset() - outward * 10
+  }
+}

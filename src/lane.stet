@@ -54,6 +54,12 @@ pub spec fn Lane.keeps_holds_of(self, before: Lane) -> Bool {
   }
 }
 
+pub spec fn Lane.hides_no_pull_since(self, before: Lane) -> Bool {
+  every area, track in @tracks {
+    if before.tracks.get(area) is some(earlier) { track.hides_no_pull_since(earlier) }
+  }
+}
+
 pub spec fn Lane.is_untouched(self) -> Bool {
   every _, track in @tracks { track.motion is not :held(_) }
 }

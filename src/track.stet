@@ -243,6 +243,13 @@ pub spec fn Track.scrolled(self) -> Int { @layout.nearest_in_bounds(@position())
 
 pub spec fn Track.pull(self) -> Int { @position() - @scrolled() }
 
+// Says whether a held track that's further out of bounds than it was shows all of its pull.
+pub spec fn Track.hides_no_pull_since(self, earlier: Track) -> Bool {
+  if @motion is :held(hold) and @stretch().abs() > earlier.stretch().abs() {
+    hold.position == @offset
+  }
+}
+
 // Says whether a drag the way of `direction`'s sign could take it any further.
 pub spec fn Track.can_take(self, direction: Int, room: Room) -> Bool {
   limit = match room {
@@ -273,6 +280,9 @@ pub fn Track.drag(edit self, amount: Distance, room: Room) -> Distance {
   claim min(amount, 0) <= result <= max(amount, 0)
   claim @is_dragged_from(old self, amount, room)
   claim result == 0 or not @can_take(amount, room)
+
+  // A stretch that hides no pull is undone pixel for pixel.
+  claim if (old self).position() == old @offset and room != :past_edge { @position() == @offset }
 
   from = @position()
   edge = @layout.nearest_in_bounds(from)
