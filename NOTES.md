@@ -1,7 +1,6 @@
 # Notes
 
 ## Open questions about the spec
-6. **Should a list that shrinks under a finger follow that finger back?** What's left out of bounds counts as a stretch, and a stretch of nearly a viewport stands for a very long pull. With 290 of 300 pixels blank, a drag of 500 pixels moves it by one, until the finger lifts and it springs back. The other choice is to undo a stretch that an edit made at the finger's own speed.
 8. **Should there be a call that resizes many items at once?** Each edit of a moving area scans its items, so resizing 100,000 rows one by one during a fling takes about 40 seconds. At rest or under a finger, it takes 0.01.
 
 ## Rules that must always hold
@@ -21,6 +20,9 @@ Distances and speeds here are in points, which are pixels at a scale of 100%.
 - The owner is the innermost area with room to go the gesture's first way, or else the innermost that scrolls along that axis. Areas inside the owner don't move.
 - An area whose content fits its viewport doesn't scroll or stretch.
 - A drag first undoes any stretch, then scrolls from the owner outward, and then stretches the outermost area that scrolls. A stretch never exceeds the viewport.
+- When an edit leaves a held area further out of bounds than it was, dragging back undoes all the stretch that then shows, pixel for pixel. Dragging out resists from wherever it has got to, and that part retraces as any finger's stretch does.
+- An area that shrinks to fit under a finger can still be dragged back, and until then it counts as scrolling when the gesture locks.
+- A stretch that's already there when a finger lands resists both ways, even if an edit made it.
 - An edit that leaves a stretch as it was doesn't change how it follows the finger.
 - Release speed comes from the last 70 ms of movement, and nothing before a pause of over 50 ms counts. There's no fling below 50 points a second. The top speed is 8,000.
 - A fling passes to the parent at the area's end, and the outermost area bounces. If a finger or another fling has the parent, the child bounces.

@@ -415,7 +415,7 @@ export fn Scroller.touch_move(edit self, finger: Int, time: Int, point: Point) -
   }
 
   // It locks as soon as there's something to scroll. That drops the areas inside the owner, and
-  // leaves one that scrolls that way if there was any.
+  // leaves one that can be dragged that way if there was any.
   claim if succeeds {
     before.gesture is some(earlier)
       and @gesture is some(gesture)
@@ -427,8 +427,8 @@ export fn Scroller.touch_move(edit self, finger: Int, time: Int, point: Point) -
               and gesture.path == earlier.path.last_items(gesture.path.size)
               and every axis: Axis {
                 if allows(gesture.lock, axis)
-                    and earlier.path.any(area => before.lane(axis).can_scroll(area)) {
-                  gesture.path.first() is some(owner) and before.lane(axis).can_scroll(owner)
+                    and earlier.path.any(area => before.lane(axis).can_drag(area)) {
+                  gesture.path.first() is some(owner) and before.lane(axis).can_drag(owner)
                 }
               }
           }

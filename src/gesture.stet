@@ -43,9 +43,9 @@ fn decide(path: [AreaId], travel: Shift, horizontal: Lane, vertical: Lane) -> De
   (major, minor) = if x > y { (across, down) } else { (down, across) }
   if max(x, y) >= 2 * min(x, y) { return major }
 
-  at = path.find_where(area => horizontal.can_scroll(area) or vertical.can_scroll(area))
+  at = path.find_where(area => horizontal.can_drag(area) or vertical.can_drag(area))
     else return major
-  if horizontal.can_scroll(path[at]) and vertical.can_scroll(path[at]) {
+  if horizontal.can_drag(path[at]) and vertical.can_drag(path[at]) {
     return Decision { lock: :both, owner: at }
   }
 

@@ -192,14 +192,16 @@ pub fn Lane.can_scroll(self, area: AreaId) -> Bool {
   @tracks.get(area)?.can_scroll() else false
 }
 
+pub fn Lane.can_drag(self, area: AreaId) -> Bool { @tracks.get(area)?.can_drag() else false }
+
 // Returns the place in `path` of the area that should own a drag the way of `direction`'s sign.
-// That's the innermost with room to go that way, or else the innermost that scrolls at all.
+// That's the innermost with room to go that way, or else the innermost that can be dragged at all.
 pub fn Lane.find_owner(self, path: [AreaId], direction: Int) -> Size? {
-  claim if result is some(at) { at < path.size and @can_scroll(path[at]) }
-  claim (result is none) == path.all(area => not @can_scroll(area))
+  claim if result is some(at) { at < path.size and @can_drag(path[at]) }
+  claim (result is none) == path.all(area => not @can_drag(area))
 
   path.find_where(area => @tracks.get(area)?.has_room(direction) else false)
-    else path.find_where(area => @can_scroll(area))
+    else path.find_where(area => @can_drag(area))
 }
 
 pub fn Lane.is_moving_in(self, path: [AreaId]) -> Bool {

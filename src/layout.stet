@@ -19,6 +19,9 @@ pub fn Layout.is_in_bounds(self, offset: Int) -> Bool { 0 <= offset <= @max_offs
 
 pub fn Layout.nearest_in_bounds(self, offset: Int) -> Length { offset.clamp(0, @max_offset()) }
 
+// Returns how far out of bounds an offset is. That's below zero before the content's start.
+pub fn Layout.stretch_at(self, offset: Int) -> Int { offset - @nearest_in_bounds(offset) }
+
 // An area can be stretched past either edge, but by no more than its viewport.
 pub fn Layout.nearest_in_reach(self, offset: Int) -> Offset {
   offset.clamp(-@viewport, @max_offset() + @viewport)

@@ -2,7 +2,7 @@
 
 import ./content { Length }
 import ./glide { Glide, Throw, Time, spring_time }
-import ./layout { Layout, Offset, is_nearer }
+import ./layout { Layout, Offset, Viewport, is_nearer }
 import ./stretch { Position, offset_at, position_near }
 
 // How much of a fling is left in a motion, from least to most.
@@ -18,7 +18,12 @@ pub type Drive =
 pub data Flight { glide: Glide, stop: Length, drive: Drive = :throw }
 
 // A track under a finger. Unless it's been disturbed, it was at rest, and letting go leaves it so.
-pub data Hold { position: Position, is_disturbed: Bool }
+pub data Hold {
+  position: Position,
+  // How much of the stretch an edit left, which a drag undoes at the finger's own speed.
+  slack: Viewport = 0,
+  is_disturbed: Bool,
+}
 
 pub type Motion =
   | still
@@ -58,7 +63,8 @@ pub fn Motion.is_busy_at(self, time: Time) -> Bool {
 pub spec fn Motion.is_sound(self, layout: Layout, offset: Int) -> Bool {
   match self {
     :still => layout.is_in_bounds(offset)
-    :held(hold) => offset == offset_at(layout, hold.position)
+    :held(hold) => hold.slack <= min(layout.viewport, layout.stretch_at(hold.position).abs())
+      and offset == offset_at(layout, hold.position, hold.slack)
       and (hold.is_disturbed or layout.is_in_bounds(offset))
     :displaced => true
     :coasting(flight) => layout.is_resting_point(flight.stop) and flight.glide.is_free()
@@ -180,13 +186,27 @@ pub fn is_beyond(position: Int, mark: Int, direction: Int) -> Bool {
 }
 
 // What an edit did to a track's view.
-pub data Upset { old_offset: Offset, offset: Offset, is_in_view: Bool }
+pub data Upset { old_offset: Offset, old_stretch: Int, offset: Offset, is_in_view: Bool }
 
 // An area at rest goes to a snap point only if its view has changed, so that nothing moves for an
 // edit that the reader can't see.
 fn Upset.needs_settling(self, layout: Layout) -> Bool {
   not layout.is_in_bounds(@offset)
     or (@is_in_view and layout.nearest_resting_point(@offset) != @offset)
+}
+
+// If an edit adds to the stretch, or cuts into its slack, all that then shows is slack.
+fn Hold.after_edit(self, layout: Layout, upset: Upset) -> Hold {
+  proved require upset.offset == layout.nearest_in_reach(upset.offset)
+
+  is_disturbed = @is_disturbed or upset.needs_settling(layout)
+  stretch = layout.stretch_at(upset.offset)
+  if is_beyond(stretch, upset.old_stretch, stretch) or stretch.abs() < @slack {
+    return Hold { position: upset.offset, slack: stretch.abs(), is_disturbed }
+  }
+
+  wanted = @position + upset.offset - upset.old_offset
+  Hold { ..self, position: position_near(layout, upset.offset, @slack, wanted), is_disturbed }
 }
 
 // Returns the motion that carries on after an edit. A flight keeps its curve where it can, so the
@@ -201,14 +221,7 @@ pub fn Motion.after_edit(self, layout: Layout, upset: Upset) -> Motion {
 
   match self {
     :still => if upset.needs_settling(layout) { :displaced } else { :still }
-    :held(hold) => :held(Hold {
-      position: position_near(
-        layout,
-        upset.offset,
-        hold.position + upset.offset - upset.old_offset,
-      ),
-      is_disturbed: hold.is_disturbed or upset.needs_settling(layout),
-    })
+    :held(hold) => :held(hold.after_edit(layout, upset))
     :displaced => :displaced
     :coasting(Flight { glide, .. }) => {
       fresh = thrown(layout, upset.offset, glide.rest(glide.remaining()))

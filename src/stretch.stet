@@ -1,5 +1,5 @@
 // The resistance past an area's edge. A *position* is where the content would be if there were
-// none.
+// none. *Slack* is the first part of a stretch, if an edit made it, and meets no resistance.
 
 import ./content { max_length }
 import ./layout { Layout, Offset, Viewport }
@@ -31,35 +31,50 @@ fn pull_for(stretch: Int, viewport: Viewport) -> Int {
   (2 * limit * stretch).ceil_div(limit - stretch)
 }
 
-pub fn offset_at(layout: Layout, position: Position) -> Offset {
+// Returns how much less pull a stretch takes, if it has slack.
+fn pull_saved_by(slack: Viewport, viewport: Viewport) -> Int {
+  require slack <= viewport
+  claim result >= 0
+
+  pull_for(slack, viewport) - slack
+}
+
+pub fn offset_at(layout: Layout, position: Position, slack: Viewport) -> Offset {
+  proved require slack <= layout.viewport and slack <= layout.stretch_at(position).abs()
   claim result == layout.nearest_in_reach(result)
-  claim if layout.is_in_bounds(position) { result == position }
+  claim layout.stretch_at(result).abs() >= slack
+  claim (result == position) == (layout.stretch_at(position).abs() == slack)
 
   edge = layout.nearest_in_bounds(position)
-  stretch = stretch_for((position - edge).abs(), layout.viewport)
+  pull = (position - edge).abs() + pull_saved_by(slack, layout.viewport)
+  stretch = stretch_for(pull, layout.viewport)
   if position < edge { edge - stretch } else { edge + stretch }
 }
 
-pub fn position_at(layout: Layout, offset: Offset) -> Position {
+pub fn position_at(layout: Layout, offset: Offset, slack: Viewport) -> Position {
   proved require offset == layout.nearest_in_reach(offset)
+  proved require slack <= layout.stretch_at(offset).abs()
   claim if layout.is_in_bounds(offset) { result == offset }
-  claim offset_at(layout, result) == offset
+  claim slack <= layout.stretch_at(result).abs() and offset_at(layout, result, slack) == offset
 
   edge = layout.nearest_in_bounds(offset)
-  pull = pull_for((offset - edge).abs(), layout.viewport)
+  pull = pull_for((offset - edge).abs(), layout.viewport) - pull_saved_by(slack, layout.viewport)
   if offset < edge { edge - pull } else { edge + pull }
 }
 
 // Several pulls give each stretch. This returns `wanted` if it's one of those that give `offset`.
 // Always taking the least would throw away the moves of a slow finger, which each add under a
 // pixel.
-pub fn position_near(layout: Layout, offset: Offset, wanted: Int) -> Position {
+pub fn position_near(layout: Layout, offset: Offset, slack: Viewport, wanted: Int) -> Position {
   proved require offset == layout.nearest_in_reach(offset)
-  claim offset_at(layout, result) == offset
+  proved require slack <= layout.stretch_at(offset).abs()
+  claim slack <= layout.stretch_at(result).abs() and offset_at(layout, result, slack) == offset
 
-  if Position.of(wanted) is some(position) and offset_at(layout, position) == offset {
+  if Position.of(wanted) is some(position)
+      and slack <= layout.stretch_at(position).abs()
+      and offset_at(layout, position, slack) == offset {
     return position
   }
 
-  position_at(layout, offset)
+  position_at(layout, offset, slack)
 }

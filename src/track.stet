@@ -27,13 +27,16 @@ pub fn Track.can_scroll(self) -> Bool {
   @layout.can_scroll()
 }
 
+// A track that has shrunk to fit under a finger doesn't scroll, but can still be dragged back.
+pub fn Track.can_drag(self) -> Bool { @can_scroll() or (@motion is :held(hold) and hold.slack > 0) }
+
 // Says whether it can go the way of `direction`'s sign without stretching.
 pub fn Track.has_room(self, direction: Int) -> Bool {
-  @can_scroll()
+  @can_drag()
     and is_beyond(if direction > 0 { @layout.max_offset() } else { 0 }, @offset, direction)
 }
 
-spec fn Track.stretch(self) -> Int { @offset - @layout.nearest_in_bounds(@offset) }
+fn Track.stretch(self) -> Int { @layout.stretch_at(@offset) }
 
 // Returns the pixel of the viewport at which an item starts.
 pub fn Track.pixel_of(self, index: Int) -> Int {
@@ -54,14 +57,25 @@ pub fn Track.set_viewport(edit self, viewport: Viewport) {
   claim if (old @motion).is_moving() { @is_on_course() }
 
   if viewport == @layout.viewport { return }
+  old_stretch = @stretch()
   @layout.viewport = viewport
-  upset = Upset { old_offset: @offset, offset: @layout.nearest_in_reach(@offset), is_in_view: true }
+  upset = Upset {
+    old_offset: @offset,
+    old_stretch,
+    offset: @layout.nearest_in_reach(@offset),
+    is_in_view: true,
+  }
+
   (@offset, @motion) = (upset.offset, @motion.after_edit(@layout, upset))
 }
 
 pub fn Track.jump_to(edit self, offset: Int) {
   @offset = @layout.nearest_in_bounds(offset)
-  @motion = if @motion is :held(hold) { :held(Hold { ..hold, position: @offset }) } else { :still }
+  @motion = if @motion is :held(hold) {
+    :held(Hold { ..hold, position: @offset, slack: 0 })
+  } else {
+    :still
+  }
 }
 
 // Replaces the items `from..to` with `items`, and holds the reader's place.
@@ -82,9 +96,11 @@ pub fn Track.splice(edit self, from: Int, to: Int, items: [Item]) fails Problem 
     }
   }
 
+  old_stretch = @stretch()
   change = @layout.content.splice(from, to, items)
   upset = Upset {
     old_offset: @offset,
+    old_stretch,
     offset: @layout.offset_after(change, @offset),
     is_in_view: @layout.is_in_view(change, @offset),
   }
@@ -232,7 +248,7 @@ pub spec fn Track.is_caught_from(self, earlier: Track) -> Bool {
 
 fn Track.as_held(self) -> Hold {
   if @motion is :held(hold) { return hold }
-  Hold { position: position_at(@layout, @offset), is_disturbed: @motion.is_moving() }
+  Hold { position: position_at(@layout, @offset, slack: 0), is_disturbed: @motion.is_moving() }
 }
 
 // Returns where the finger has put the content, before any resistance at an edge.
@@ -294,8 +310,11 @@ pub fn Track.drag(edit self, amount: Distance, room: Room) -> Distance {
 
   position = (from + amount).clamp(min(low, from), max(high, from))
   if position != from {
+    // Slack that has been undone is gone, so going out again resists.
+    pull_left = if from > edge { position - edge } else { edge - position }
+    slack = pull_left.clamp(0, @as_held().slack)
     (@offset, @motion) =
-      (offset_at(@layout, position), :held(Hold { position, is_disturbed: true }))
+      (offset_at(@layout, position, slack), :held(Hold { position, slack, is_disturbed: true }))
   }
 
   amount - (position - from)

@@ -15,6 +15,8 @@ pub data Strip {
   items: List<Item> = [],
   // Where the finger has put the content, before any resistance at an edge.
   position: Int = 0,
+  // How much of the stretch an edit left, and a drag hasn't yet undone.
+  slack: Int = 0,
   // Whether a drag or a frame has moved it, with no jump since, or an edit after it stopped.
   owes_snap: Bool = false,
 }
@@ -82,13 +84,43 @@ pub fn Strip.shown(self) -> Int {
 // Gives it the least pull that shows `offset`.
 pub fn Strip.catch_at(edit self, offset: Int) {
   edge = offset.clamp(0, @limit())
-  stretch = (offset - edge).abs()
-  pull = (2 * (@viewport + 1) * stretch).ceil_div(@viewport + 1 - stretch)
-  @position = edge + (offset - edge).sign() * pull
+  @position = edge + (offset - edge).sign() * @least_pull((offset - edge).abs())
 }
 
+// Takes an edit that has moved it from `old_offset` to `offset`.
+pub fn Strip.follow_edit(edit self, old_offset: Int, old_stretch: Int, offset: Int) {
+  // A finger keeps its pull if that still gives the right stretch.
+  @position += offset - old_offset
+  if @shown() != offset { @catch_at(offset) }
+
+  stretch = @past_edge(offset)
+  is_further_out = stretch > max(old_stretch, 0) or stretch < min(old_stretch, 0)
+  if is_further_out or stretch.abs() < @slack {
+    @catch_at(offset)
+    @slack = stretch.abs()
+  }
+}
+
+fn Strip.least_pull(self, stretch: Int) -> Int {
+  (2 * (@viewport + 1) * stretch).ceil_div(@viewport + 1 - stretch)
+}
+
+pub fn Strip.past_edge(self, offset: Int) -> Int { offset - offset.clamp(0, @limit()) }
+
+// Takes one pixel of a drag. Going back through slack shows the whole pixel.
+fn Strip.nudge(edit self, way: Int) {
+  if @slack > 0 and @past_edge(@position) == -way * @least_pull(@slack) {
+    @catch_at(@shown() + way)
+    @slack -= 1
+  } else {
+    @position += way
+  }
+}
+
+fn Strip.can_drag(self) -> Bool { @limit() > 0 or @slack > 0 }
+
 fn Strip.has_room(self, direction: Int) -> Bool {
-  @limit() > 0 and if direction > 0 { @position < @limit() } else { @position > 0 }
+  @can_drag() and if direction > 0 { @position < @limit() } else { @position > 0 }
 }
 
 pub fn find_strip(strips: [Strip], area: AreaId, axis: Axis) -> Int? {
@@ -97,6 +129,10 @@ pub fn find_strip(strips: [Strip], area: AreaId, axis: Axis) -> Int? {
 
 fn scrolls(strips: [Strip], area: AreaId, axis: Axis) -> Bool {
   find_strip(strips, area, axis) is some(at) and strips[at].limit() > 0
+}
+
+fn drags(strips: [Strip], area: AreaId, axis: Axis) -> Bool {
+  find_strip(strips, area, axis) is some(at) and strips[at].can_drag()
 }
 
 pub data Finger { id: Int, point: Point }
@@ -135,7 +171,7 @@ pub fn share(edit strips: List<Strip>, chain: [Int], amount: Int) {
     with_room = chain.first_where(at => strips[at].has_room(way))
     outermost = chain.last_where(at => strips[at].limit() > 0)
     taker = stretched else with_room else outermost else return
-    strips[taker].position += way
+    strips[taker].nudge(way)
   }
 }
 
@@ -152,7 +188,7 @@ pub fn Grip.steer(edit self, step: (Int, Int), scale: Int, strips: [Strip]) -> (
   owner = match @lock {
     :horizontal => @choose_owner(:horizontal, x, strips)
     :vertical => @choose_owner(:vertical, y, strips)
-    else => @owner(strips)
+    else => @innermost_to_drag(strips)
   }
 
   while not @path.is_empty() and @path.first() != owner { @path.remove(0) }
@@ -164,8 +200,8 @@ fn Grip.choose_lock(self, strips: [Strip]) -> Lock {
   furthest: Lock = if x > y { :horizontal } else { :vertical }
   if x >= 2 * y or y >= 2 * x { return furthest }
 
-  across = @path.find_where(area => scrolls(strips, area, :horizontal))
-  down = @path.find_where(area => scrolls(strips, area, :vertical))
+  across = @path.find_where(area => drags(strips, area, :horizontal))
+  down = @path.find_where(area => drags(strips, area, :vertical))
   match (across, down) {
     (some(a), some(b)) if a == b => :both
     (some(_), none) => :horizontal
@@ -179,7 +215,11 @@ fn Grip.choose_owner(self, axis: Axis, direction: Int, strips: [Strip]) -> AreaI
     if find_strip(strips, area, axis) is some(at) and strips[at].has_room(direction) { return area }
   }
 
-  @owner(strips)
+  @innermost_to_drag(strips)
+}
+
+fn Grip.innermost_to_drag(self, strips: [Strip]) -> AreaId? {
+  @path.first_where(area => Axis.all.any(axis => @goes_along(axis) and drags(strips, area, axis)))
 }
 
 // Returns how far a fling goes along each axis, for a speed in pixels a second. At 1,000 points a

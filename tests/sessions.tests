@@ -127,6 +127,7 @@ fn Session.edit_something(edit self) {
   at = @rng.below(@strips.size)
   Strip { area, axis, items, .. } = copy @strips[at]
   others = @offsets()
+  old_stretch = @strips[at].past_edge(others[at])
   match @rng.below(6) {
     0 => @set_viewport(at)
     1 => {
@@ -147,9 +148,7 @@ fn Session.edit_something(edit self) {
     else => @insert(at)
   }
 
-  // A finger keeps its pull if that still gives the right stretch.
-  @strips[at].position += @offset(at) - others[at]
-  if @strips[at].shown() != @offset(at) { @strips[at].catch_at(@offset(at)) }
+  @strips[at].follow_edit(others[at], old_stretch, @offset(at))
 
   // If it's still on its way, the next frame that moves it sets this again.
   @strips[at].owes_snap = false
@@ -186,7 +185,10 @@ fn Session.press(edit self) {
     // Whether it caught anything moving can't be seen from outside.
     path = @path_of(area)
     @grip = Grip { fingers: [finger], held: path, path, may_be_tap: touch.may_be_tap }
-    for at, edit strip in @strips { strip.catch_at(before[at]) }
+    for at, edit strip in @strips {
+      strip.catch_at(before[at])
+      strip.slack = 0
+    }
   }
 
   @expect_touch(touch)
