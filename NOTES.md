@@ -1,7 +1,7 @@
 # Notes
 
 ## Open questions about the spec
-8. **Should there be a call that resizes many items at once?** Each edit of a moving area scans its items, so resizing 100,000 rows one by one during a fling takes about 40 seconds. At rest or under a finger, it takes 0.01.
+None.
 
 ## Rules that must always hold
 1. **I keep my place.** Content that's inserted above the item I'm reading leaves that item on exactly the same pixel.
@@ -11,6 +11,7 @@
 5. **The content follows my finger.** Motion that a list can't use goes to the list around it, and none is lost or used twice.
 6. **A bad call does no harm.** It's refused, it changes nothing, and it doesn't crash the toolkit. But passing one of an enum's constants is the caller's duty, as passing a good pointer is, and any other number aborts the process.
 7. **I can read all of it with my finger lifted.** Every pixel of an item that snaps, and of any list whose snapping items all snap at their starts, shows at some place where the area can rest, given a viewport above 0.
+8. **Resizing many items at once keeps my place.** The one I'm reading stays on exactly the same pixel, unless it shrinks out of view.
 
 ## Other rules
 Distances and speeds here are in points, which are pixels at a scale of 100%.
@@ -36,6 +37,8 @@ Distances and speeds here are in points, which are pixels at a scale of 100%.
 - The item being read is the first one that shows at all. Content that's inserted between two visible items pushes the later one along.
 - If holding that item leaves the area out of bounds, the edit still leaves it on its pixel, and the next frames ease the area back.
 - If the first visible item is resized, its start stays put. If it's removed or shrinks out of view, the next visible item stays put. If none is left, what followed them is shown.
+- `set_items` leaves the content and the offset as `set_item` would, called on each from first to last, and a drag or a fling carries on. Rule 8 wins in the one case where they differ: the area is stretched at its start, and several empty items before the one being read grow.
+- `set_items` is one edit. Only the length that the content ends up with can be too long, and an empty list at any index from 0 to the count changes nothing.
 - An area at rest snaps again when its viewport or something in view changes size, but not for a change out of view, a tap or `jump_to`.
 - `jump_to` ends a fling where it says, even between snap points. An area that a finger has dragged or caught still snaps when the finger lifts.
 - If an area is removed during a gesture, the areas around it carry on.
