@@ -15,8 +15,12 @@ pub type Snap = free | start | center | end
 // A row or a column of an area's content. Its size is in pixels, and includes any gap after it.
 pub data Item { size: Int, snap: Snap = :free }
 
-// What an edit did: the span `start..old_end` became `start..new_end`.
-pub data Change { start: Length, old_end: Length, new_end: Length }
+// Partway through resizing many items, the content may be longer than it can end up.
+pub type InterimLength = Int where 0 <= it <= 2 * max_length
+
+// What an edit did: the span `start..old_end` became `start..new_end`, and the content's length
+// became `length`.
+pub data Change { start: Length, old_end: InterimLength, new_end: Length, length: InterimLength }
   where start <= old_end and start <= new_end
 
 // Storing where an item ends, in place of its size, makes its position one lookup.
@@ -106,6 +110,7 @@ pub fn Content.splice(edit self, from: Int, to: Int, items: [Item]) -> Change fa
   claim if succeeds {
     result.start == before.start_of(from)
       and result.old_end == before.start_of(to)
+      and result.length == @length()
       and @count() == before.count() + items.size - (to - from)
       and @length() == before.length() + result.new_end - result.old_end
       and (every index in 0..=from { @start_of(index) == before.start_of(index) })
@@ -127,7 +132,7 @@ pub fn Content.splice(edit self, from: Int, to: Int, items: [Item]) -> Change fa
   @split = from + added.size
   @total += growth
   @rows.replace_range(from, to, added)
-  Change { start, old_end, new_end }
+  Change { start, old_end, new_end, length: @total }
 }
 
 pub spec fn Content.can_splice(self, from: Int, to: Int, items: [Item]) -> Bool {

@@ -6,8 +6,10 @@ fn starts(content: Content) -> List<Int> {
 
 test "items lie end to end, and a splice says which span it changed" {
   var content = Content.new()
-  expect content.splice(0, 0, sized([10, 20, 30])) == Change { start: 0, old_end: 0, new_end: 60 }
-  expect content.splice(1, 2, sized([5, 0, 7])) == Change { start: 10, old_end: 30, new_end: 22 }
+  expect content.splice(0, 0, sized([10, 20, 30]))
+    == Change { start: 0, old_end: 0, new_end: 60, length: 60 }
+  expect content.splice(1, 2, sized([5, 0, 7]))
+    == Change { start: 10, old_end: 30, new_end: 22, length: 52 }
   expect starts(content) == [0, 10, 15, 15, 22, 52]
 }
 

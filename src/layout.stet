@@ -1,6 +1,6 @@
 // Content seen through a viewport. An offset is how far into the content the viewport starts.
 
-import ./content { Change, Content, Length, max_length }
+import ./content { Content, Length, max_length }
 
 // This is far beyond any real screen, and keeps products of sizes inside an Int.
 export const max_viewport = 1 << 24
@@ -25,34 +25,6 @@ pub fn Layout.stretch_at(self, offset: Int) -> Int { offset - @nearest_in_bounds
 // An area can be stretched past either edge, but by no more than its viewport.
 pub fn Layout.nearest_in_reach(self, offset: Int) -> Offset {
   offset.clamp(-@viewport, @max_offset() + @viewport)
-}
-
-// Says whether a change that has been made is wholly before the first item that shows at `offset`.
-fn Layout.is_above_view(self, change: Change, offset: Offset) -> Bool {
-  change.old_end <= max(offset, 0) and change.new_end < @content.length()
-}
-
-// Says whether a change that has been made moved anything that shows at `offset`.
-pub fn Layout.is_in_view(self, change: Change, offset: Offset) -> Bool {
-  change.new_end != change.old_end
-    and change.start < offset + @viewport
-    and not @is_above_view(change, offset)
-}
-
-// Returns the offset that holds the reader's place, after a change has been made.
-pub fn Layout.offset_after(self, change: Change, offset: Offset) -> Offset {
-  shifted = @nearest_in_reach(offset + change.new_end - change.old_end)
-  if @is_above_view(change, offset) { return shifted }
-
-  // The first visible item still starts where it did, or there never was one.
-  top = max(offset, 0)
-  if top < change.new_end or change.old_end <= top { return @nearest_in_reach(offset) }
-
-  // That item has left the view, so the next visible one holds the place.
-  if change.old_end < offset + @viewport and change.new_end < @content.length() { return shifted }
-
-  // Nothing that was in view is left, so show what comes next.
-  @nearest_in_bounds(change.new_end)
 }
 
 // Returns the offset that lines an item up with the viewport, or as near to that as the bounds

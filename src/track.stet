@@ -4,6 +4,7 @@ import ./content { Content, Item }
 import ./glide { Distance, Throw, Time, longest_fling, spring_time }
 import ./layout { Layout, Offset, Viewport }
 import ./motion { Flight, Hold, Motion, Upset, is_beyond, sprung, thrown }
+import ./place { Place }
 import ./problem { Problem }
 import ./stretch { max_position, max_pull, offset_at, position_at }
 
@@ -97,12 +98,13 @@ pub fn Track.splice(edit self, from: Int, to: Int, items: [Item]) fails Problem 
   }
 
   old_stretch = @stretch()
-  change = @layout.content.splice(from, to, items)
+  var place = Place { offset: @offset, viewport: @layout.viewport }
+  place.follow(@layout.content.splice(from, to, items))
   upset = Upset {
     old_offset: @offset,
     old_stretch,
-    offset: @layout.offset_after(change, @offset),
-    is_in_view: @layout.is_in_view(change, @offset),
+    offset: place.offset,
+    is_in_view: place.has_seen_change,
   }
 
   (@offset, @motion) = (upset.offset, @motion.after_edit(@layout, upset))
