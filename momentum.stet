@@ -93,6 +93,7 @@ pub type Scroller {
     insert_items,
     remove_items,
     set_item,
+    set_items,
   ] {
     identical(@paths, old @paths)
       and @horizontal.has_layouts_of(old @horizontal)
@@ -278,6 +279,27 @@ export fn Scroller.set_item(edit self, area: AreaId, axis: Axis, index: Int, ite
   edit track = @track(area, axis) else fail @why_no_track(area)
   if not 0 <= index < track.count() { fail :no_such_item }
   track.splice(index, index + 1, [item])
+}
+
+// Gives as many items as there are in `items`, from the one at `index` on, their new sizes and ways
+// to snap, as set_item on each in turn would. Unlike that, it's quick even during a fling.
+export fn Scroller.set_items(edit self, area: AreaId, axis: Axis, index: Int, items: [Item])
+    fails Problem {
+  claim if fails or items.is_empty() { identical(self, old self) }
+  claim @differs_only_in(old self, area, axis)
+  claim succeeds
+    == ((old self).track(area, axis) is some(before)
+      and before.layout.content.can_splice(index, index + items.size, items))
+
+  // The item that's being read stays on exactly the same pixel, unless it has shrunk out of view.
+  claim if succeeds {
+    (old self).track(area, axis) is some(before)
+      and @track(area, axis) is some(after)
+      and after.is_resized(before, index, items)
+  }
+
+  edit track = @track(area, axis) else fail @why_no_track(area)
+  track.resize(index, items)
 }
 
 // Says whether one track has `items` in place of `from..to`, with the reader's place held.

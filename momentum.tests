@@ -1,4 +1,4 @@
-import ./src/content { Snap }
+import ./src/content { Snap, max_length }
 
 const page: AreaId = 1
 const list: AreaId = 2
@@ -586,7 +586,7 @@ test "a list that shrinks to fit under a finger that hasn't moved yet follows it
   expect hand.offset() == 0
 }
 
-type Shrink = remove_rows | resize_row | grow_viewport
+type Shrink = remove_rows | resize_row | resize_rows | grow_viewport
 
 test "whatever edit stretches a held list further, a drag undoes all of it at the finger's speed" (
   shrink: Shrink,
@@ -601,6 +601,7 @@ test "whatever edit stretches a held list further, a drag undoes all of it at th
   match shrink {
     :grow_viewport if not is_at_top => hand.scroller.set_viewport(list, :vertical, 350)
     :resize_row => hand.scroller.set_item(list, :vertical, row, Item { size: 0 })
+    :resize_rows => hand.scroller.set_items(list, :vertical, row, rows(1, 0))
     else => hand.scroller.remove_items(list, :vertical, row, 1)
   }
 
@@ -618,4 +619,54 @@ test "whatever edit stretches a held list further, a drag undoes all of it at th
     turned.slide(0, outward * 50)
     expect turned.offset() == hand.offset() - outward * 10
   }
+}
+
+test "resizing many rows holds the one being read, or the next if that shrinks out of view" {
+  var hand = Hand.over(rows(100, 50))
+  hand.scroller.jump_to(list, :vertical, 1020)
+  (size, offset) = each((60, 1220), (10, 180))
+  hand.scroller.set_items(list, :vertical, 0, rows(100, size))
+  expect hand.offset() == offset and not hand.scroller.frame(0).needs_another
+}
+
+test "a bad batch of sizes is refused whole, and an empty one changes nothing" {
+  var scroller = Hand.over(rows(100, 50)).scroller
+  scroller.jump_to(list, :vertical, 1020)
+  before = copy scroller
+  two = rows(2, 60)
+  expect scroller.set_items(9, :vertical, 0, []) fails :no_such_area
+  expect scroller.set_items(list, :horizontal, 0, []) fails :wrong_axis
+  for index in [-1, 99, Int.max_value(), Int.min_value()] {
+    expect scroller.set_items(list, :vertical, index, two) fails :no_such_item
+  }
+
+  expect scroller.set_items(list, :vertical, each(-1, 101), []) fails :no_such_item
+  expect scroller.set_items(list, :vertical, 0, rows(1, 60) + rows(1, -1)) fails :negative_size
+  for size in [max_length / 2, Int.max_value()] {
+    expect scroller.set_items(list, :vertical, 0, rows(2, size)) fails :too_long
+  }
+
+  for index in 0..=100 { scroller.set_items(list, :vertical, index, []) }
+  expect scroller == before
+}
+
+test "only the length that a batch ends up with can be too long" {
+  huge = max_length - 1000
+  var hand = Hand.over(rows(1, 0) + rows(1, huge) + rows(10, 100))
+  hand.scroller.jump_to(list, :vertical, huge - 30)
+  hand.scroller.set_items(list, :vertical, 0, rows(1, huge) + rows(1, 0))
+  expect hand.offset() == huge - 30
+}
+
+test "a drag and a fling carry on through a batch of sizes" {
+  var hand = Hand.over(rows(100, 50))
+  hand.drag_to(1020)
+  hand.scroller.set_items(list, :vertical, 0, rows(100, 60))
+  hand.wait(100)
+  hand.slide(0, -10, 2)
+  expect hand.offset() == 1240
+  hand.lift()
+  hand.scroller.set_items(list, :vertical, 0, rows(100, 70))
+  hand.wait()
+  expect hand.offset() == 1440 + 333
 }

@@ -54,6 +54,29 @@ fn Content.end_of(self, index: Int) -> Int {
   if index < @split { @rows[index].mark } else { @total - @rows[index].mark }
 }
 
+pub fn Content.size_of(self, index: Int) -> Int {
+  require 0 <= index < @count()
+
+  @start_of(index + 1) - @start_of(index)
+}
+
+// Returns the index of the item that covers a pixel of the content.
+pub fn Content.find_item(self, pixel: Length) -> Size? {
+  claim (result is none) == (pixel >= @length())
+  claim if result is some(index) {
+    index < @count() and @start_of(index) <= pixel < @start_of(index + 1)
+  }
+
+  if pixel >= @length() { return none }
+  var low = 0, high = Int(@count())
+  while high - low > 1 {
+    middle = low + (high - low) / 2
+    if @start_of(middle) <= pixel { low = middle } else { high = middle }
+  }
+
+  low
+}
+
 fn Content.move_split(edit self, split: Size) {
   require split <= @rows.size
   spec before = old self
@@ -133,6 +156,30 @@ pub fn Content.splice(edit self, from: Int, to: Int, items: [Item]) -> Change fa
   @total += growth
   @rows.replace_range(from, to, added)
   Change { start, old_end, new_end, length: @total }
+}
+
+// Replaces as many items as there are in `items`, from `from` on. Returns the changes that it would
+// have made by replacing one at a time.
+pub fn Content.resize(edit self, from: Int, items: [Item]) -> List<Change> fails Problem {
+  spec before = old self
+
+  claim if fails { identical(self, before) }
+  claim succeeds == before.can_splice(from, from + items.size, items)
+  claim if succeeds { @is_spliced(before, from, from + items.size, items) }
+  claim if succeeds {
+    result.size == items.size and if result.last() is some(last) { last.length == @length() }
+  }
+
+  if not 0 <= from <= @count() - items.size { fail :no_such_item }
+
+  // How much content there was from each item's start on.
+  tails = List.filled_by(items.size + 1, at => @length() - @start_of(from + at))
+  _ = @splice(from, from + items.size, items)
+  List.filled_by(items.size, at => {
+    (start, new_end) = (@start_of(from + at), @start_of(from + at + 1))
+    old_size = tails[at] - tails[at + 1]
+    Change { start, old_end: start + old_size, new_end, length: new_end + tails[at + 1] }
+  })
 }
 
 pub spec fn Content.can_splice(self, from: Int, to: Int, items: [Item]) -> Bool {

@@ -54,6 +54,14 @@ pub spec fn Track.is_reading(self, index: Int) -> Bool {
     and @pixel_of(index) < @layout.viewport
 }
 
+// Returns the first item that shows, and the pixel at which it starts.
+fn Track.reading(self) -> (Size, Int)? {
+  claim every index in 0..@count() { @is_reading(index) == (result?.0 == index) }
+
+  index = try @layout.content.find_item(max(@offset, 0))
+  if @pixel_of(index) < @layout.viewport { (index, @pixel_of(index)) } else { none }
+}
+
 pub fn Track.set_viewport(edit self, viewport: Viewport) {
   claim if (old @motion).is_moving() { @is_on_course() }
 
@@ -121,6 +129,57 @@ pub spec fn Track.is_spliced(self, before: Track, from: Int, to: Int, items: [It
         (if to <= index {
           @pixel_of(index + items.size - (to - from)) == before.pixel_of(index)
         }) and if index < from { @pixel_of(index) == before.pixel_of(index) }
+      }
+    }
+}
+
+// Gives the items from `from` on new sizes and ways to snap. It holds the reader's place as a
+// splice of each in turn would, but works out the motion that carries on only once.
+pub fn Track.resize(edit self, from: Int, items: [Item]) fails Problem {
+  spec before = old self
+
+  claim if fails or items.is_empty() { identical(self, before) }
+  claim succeeds == before.layout.content.can_splice(from, from + items.size, items)
+  claim if succeeds { @is_resized(before, from, items) }
+  claim if before.motion.is_moving() { @is_on_course() }
+
+  if items.is_empty() and 0 <= from <= @count() { return }
+  old_stretch = @stretch()
+  reading = @reading()
+  var place = Place { offset: @offset, viewport: @layout.viewport }
+  changes = @layout.content.resize(from, items)
+  for at, change in changes {
+    invariant place.viewport == @layout.viewport and place.offset >= -place.viewport
+    invariant at == 0 or place.offset <= max(changes[at - 1].length, place.viewport)
+
+    place.follow(change)
+  }
+
+  // In a stretch at the start, an empty item that grew would take the place from the one being
+  // read.
+  if reading is some((index, pixel)) and @layout.content.size_of(index) > max(-pixel, 0) {
+    place.offset = @layout.content.start_of(index) - pixel
+  }
+
+  upset = Upset {
+    old_offset: @offset,
+    old_stretch,
+    offset: place.offset,
+    is_in_view: place.has_seen_change,
+  }
+
+  (@offset, @motion) = (upset.offset, @motion.after_edit(@layout, upset))
+}
+
+// Says whether this is `before`, with `items` in place of as many from `from` on, and with the item
+// that was being read still on its pixel unless it has shrunk out of view.
+pub spec fn Track.is_resized(self, before: Track, from: Int, items: [Item]) -> Bool {
+  @layout.content.is_spliced(before.layout.content, from, from + items.size, items)
+    and @layout.viewport == before.layout.viewport
+    and every index in 0..before.count() {
+      size = @layout.content.size_of(index)
+      if before.is_reading(index) and size > 0 and before.pixel_of(index) + size > 0 {
+        @pixel_of(index) == before.pixel_of(index)
       }
     }
 }

@@ -243,3 +243,45 @@ test "when exactly the visible items go, what follows them is shown" {
   track.splice(1, 4, [])
   expect track.pixel_of(1) == 0
 }
+
+fn small_items(drawn: [(u8, Snap)]) -> List<Item> {
+  drawn.map(((size, snap)) => Item { size: [0, 0, 1, 37, 100, 451][size % 6], snap })
+}
+
+test "resizing many items leaves what resizing each in turn would, unless that loses the place" (
+  pairs: List<((u8, Snap), (u8, Snap))>,
+  skipped: (u8, u8),
+  position: u16,
+) {
+  var batch = track_at(0, small_items(pairs.map(pair => pair.0)))
+  _ = batch.drag(Int(position) % (batch.layout.max_offset() + 800) - 400, :past_edge)
+  from = min(Int(skipped.0) % 3, pairs.size)
+  to = max(pairs.size - skipped.1 % 3, from)
+  items = small_items(pairs[from..to].map(pair => pair.1))
+
+  before = copy batch
+  var in_turn = copy batch
+  batch.resize(from, items)
+  for at, item in items { in_turn.splice(from + at, from + at + 1, [item]) }
+  expect batch.layout == in_turn.layout
+  if batch.offset == in_turn.offset { return }
+
+  (index, pixel) = before.reading() else panic("only keeping the place can make them differ")
+  expect before.offset < 0 and index >= 2 and batch.layout.content.size_of(index) > 0
+  expect batch.pixel_of(index) == pixel
+}
+
+test "empty items that grow during a pull at the start leave the one being read on its pixel" {
+  var track = track_at(0, rows(2, 0) + rows(10))
+  _ = track.drag(-301, :past_edge)
+  track.resize(0, rows(2, 30))
+  expect track.pixel_of(2) == 100
+}
+
+test "a batch sends a resting track to a snap point only if something in view changes size" {
+  var track = track_at(230, rows(10, 100, :start))
+  track.resize(1, rows(1, 110, :start) + rows(4, 100, :start) + rows(1, 120, :start))
+  expect track.motion is :still and track.offset == 240
+  track.resize(3, rows(1, 90, :start) + rows(1, 110, :start))
+  expect track.play().last() == 210
+}

@@ -123,12 +123,27 @@ fn Session.insert(edit self, at: Int) {
   expect @strips[at].start_of(moved_to) - @offset(at) == before.start_of(visible) - offset
 }
 
+fn Session.resize(edit self, at: Int) {
+  before = copy @strips[at]
+  offset = @offset(at)
+  index = @rng.below(before.items.size + 1)
+  items = List.filled_by(@rng.below(before.items.size - index + 1), _ => @any_item(at))
+  @scroller.set_items(before.area, before.axis, index, items)
+  @strips[at].items.replace_range(index, index + items.size, items)
+
+  visible = before.first_visible(offset) else return
+  pixel = before.start_of(visible) - offset
+  if @strips[at].items[visible].size > max(-pixel, 0) {
+    expect @strips[at].start_of(visible) - @offset(at) == pixel
+  }
+}
+
 fn Session.edit_something(edit self) {
   at = @rng.below(@strips.size)
   Strip { area, axis, items, .. } = copy @strips[at]
   others = @offsets()
   old_stretch = @strips[at].past_edge(others[at])
-  match @rng.below(6) {
+  match @rng.below(7) {
     0 => @set_viewport(at)
     1 => {
       @scroller.jump_to(area, axis, @rng.below(2000))
@@ -145,6 +160,7 @@ fn Session.edit_something(edit self) {
       @strips[at].items[index] = @any_item(at)
       @scroller.set_item(area, axis, index, @strips[at].items[index])
     }
+    4 => @resize(at)
     else => @insert(at)
   }
 

@@ -182,6 +182,40 @@ static void a_million_rows_are_resized_in_turn(momentum_Scroller *scroller) {
   printf("resizing a million rows, one by one: %.1f ms\n", lap_ms() / PASSES);
 }
 
+static void set_all(momentum_Scroller *scroller, uint64_t area, size_t count, int64_t size) {
+  momentum_Item *items = calloc(count, sizeof *items);
+  EXPECT(items);
+  for (size_t i = 0; i < count; i++) items[i] = (momentum_Item){.size = size, .snap = momentum_Snap_start};
+  OK(momentum_Scroller_set_items(scroller, area, Y, 0, (momentum_ItemSlice){items, count}));
+  free(items);
+}
+
+static void a_million_rows_are_resized_at_once_during_a_fling(momentum_Scroller *scroller) {
+  enum { ROWS = 1000000, FEED = 100 };
+  add_filled(scroller, FEED, 0, Y, ROWS, momentum_Snap_start);
+  OK(momentum_Scroller_set_viewport(scroller, FEED, Y, 600));
+  set_all(scroller, FEED, ROWS, 50);
+  OK(momentum_Scroller_jump_to(scroller, FEED, Y, 25000000));
+  flick(scroller, FEED, 0, -30);
+  for (int i = 0; i < 10; i++) EXPECT(next_frame(scroller));
+
+  int64_t before = offset_of(scroller, FEED).y;
+  lap_ms();
+  set_all(scroller, FEED, ROWS, 60);
+  double taken = lap_ms();
+  printf("resizing a million rows at once, during a fling: %.1f ms\n", taken);
+  EXPECT(taken < 1000);
+
+  int64_t after = offset_of(scroller, FEED).y, last = after;
+  EXPECT(after == before / 50 * 60 + before % 50);
+  for (bool is_moving = true; is_moving; last = offset_of(scroller, FEED).y) {
+    is_moving = next_frame(scroller);
+    EXPECT(offset_of(scroller, FEED).y >= last);
+  }
+
+  EXPECT(last > after + 1000 && last % 60 == 0);
+}
+
 // Runs a test on a page that holds a list, which holds a carousel.
 static void run(void (*test)(momentum_Scroller *)) {
   momentum_Scroller scroller;
@@ -201,5 +235,6 @@ int main(void) {
   run(the_wildest_touches_do_no_harm);
   run(a_million_rows_and_a_thousand_areas);
   run(a_million_rows_are_resized_in_turn);
+  run(a_million_rows_are_resized_at_once_during_a_fling);
   puts("The C tests passed.");
 }
