@@ -4,6 +4,7 @@ import ./content { Length }
 import ./glide { Glide, Throw, Time, spring_time }
 import ./layout { Layout, Offset, Viewport, is_nearer }
 import ./stretch { Position, offset_at, position_near }
+import ./upset { Upset }
 
 // How much of a fling is left in a motion, from least to most.
 pub type Drive =
@@ -183,16 +184,6 @@ fn choose_stop(layout: Layout, offset: Offset, throw: Throw) -> Length {
 // Says whether `position` is past `mark`, for something that's going the way of `direction`'s sign.
 pub fn is_beyond(position: Int, mark: Int, direction: Int) -> Bool {
   (direction > 0 and position > mark) or (direction < 0 and position < mark)
-}
-
-// What an edit did to a track's view.
-pub data Upset { old_offset: Offset, old_stretch: Int, offset: Offset, is_in_view: Bool }
-
-// An area at rest goes to a snap point only if its view has changed, so that nothing moves for an
-// edit that the reader can't see.
-fn Upset.needs_settling(self, layout: Layout) -> Bool {
-  not layout.is_in_bounds(@offset)
-    or (@is_in_view and layout.nearest_resting_point(@offset) != @offset)
 }
 
 // If an edit adds to the stretch, or cuts into its slack, all that then shows is slack.

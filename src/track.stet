@@ -3,10 +3,10 @@
 import ./content { Content, Item }
 import ./glide { Distance, Throw, Time, longest_fling, spring_time }
 import ./layout { Layout, Offset, Viewport }
-import ./motion { Flight, Hold, Motion, Upset, is_beyond, sprung, thrown }
-import ./place { Place }
+import ./motion { Flight, Hold, Motion, is_beyond, sprung, thrown }
 import ./problem { Problem }
 import ./stretch { max_position, max_pull, offset_at, position_at }
+import ./upset { Upset }
 
 pub type Track {
   pub readonly layout: Layout,
@@ -62,19 +62,18 @@ fn Track.reading(self) -> (Size, Int)? {
   if @pixel_of(index) < @layout.viewport { (index, @pixel_of(index)) } else { none }
 }
 
+fn Track.start_edit(self) -> Upset {
+  Upset { old_offset: @offset, old_stretch: @stretch(), offset: @offset }
+}
+
 pub fn Track.set_viewport(edit self, viewport: Viewport) {
   claim if (old @motion).is_moving() { @is_on_course() }
 
   if viewport == @layout.viewport { return }
-  old_stretch = @stretch()
+  var upset = @start_edit()
   @layout.viewport = viewport
-  upset = Upset {
-    old_offset: @offset,
-    old_stretch,
-    offset: @layout.nearest_in_reach(@offset),
-    is_in_view: true,
-  }
-
+  upset.offset = @layout.nearest_in_reach(@offset)
+  upset.is_in_view = true
   (@offset, @motion) = (upset.offset, @motion.after_edit(@layout, upset))
 }
 
@@ -105,16 +104,9 @@ pub fn Track.splice(edit self, from: Int, to: Int, items: [Item]) fails Problem 
     }
   }
 
-  old_stretch = @stretch()
-  var place = Place { offset: @offset, viewport: @layout.viewport }
-  place.follow(@layout.content.splice(from, to, items))
-  upset = Upset {
-    old_offset: @offset,
-    old_stretch,
-    offset: place.offset,
-    is_in_view: place.has_seen_change,
-  }
-
+  var upset = @start_edit()
+  change = @layout.content.splice(from, to, items)
+  upset.follow(change, @layout.viewport)
   (@offset, @motion) = (upset.offset, @motion.after_edit(@layout, upset))
 }
 
@@ -144,28 +136,20 @@ pub fn Track.resize(edit self, from: Int, items: [Item]) fails Problem {
   claim if before.motion.is_moving() { @is_on_course() }
 
   if items.is_empty() and 0 <= from <= @count() { return }
-  old_stretch = @stretch()
+  var upset = @start_edit()
   reading = @reading()
-  var place = Place { offset: @offset, viewport: @layout.viewport }
   changes = @layout.content.resize(from, items)
   for at, change in changes {
-    invariant place.viewport == @layout.viewport and place.offset >= -place.viewport
-    invariant at == 0 or place.offset <= max(changes[at - 1].length, place.viewport)
+    invariant upset.offset >= -@layout.viewport
+    invariant at == 0 or upset.offset <= max(changes[at - 1].length, @layout.viewport)
 
-    place.follow(change)
+    upset.follow(change, @layout.viewport)
   }
 
   // In a stretch at the start, an empty item that grew would take the place from the one being
   // read.
   if reading is some((index, pixel)) and @layout.content.size_of(index) > max(-pixel, 0) {
-    place.offset = @layout.content.start_of(index) - pixel
-  }
-
-  upset = Upset {
-    old_offset: @offset,
-    old_stretch,
-    offset: place.offset,
-    is_in_view: place.has_seen_change,
+    upset.offset = @layout.content.start_of(index) - pixel
   }
 
   (@offset, @motion) = (upset.offset, @motion.after_edit(@layout, upset))

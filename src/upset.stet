@@ -1,0 +1,57 @@
+// Holds the reader's place through changes to the content. It goes by the changes alone, so it can
+// follow many that were made at once.
+
+import ./content { Change, max_length }
+import ./layout { Layout, Offset, Viewport, max_viewport }
+
+pub type InterimOffset = Int where -max_viewport <= it <= 2 * max_length
+
+// What an edit did to a track's view.
+pub data Upset {
+  old_offset: Offset,
+  old_stretch: Int,
+  offset: InterimOffset,
+  // Whether it moved anything that showed.
+  is_in_view: Bool = false,
+}
+
+// Adds one change to the edit.
+pub fn Upset.follow(edit self, change: Change, viewport: Viewport) {
+  if @shows(change, viewport) { @is_in_view = true }
+  @offset = @offset_after(change, viewport)
+}
+
+// Says whether a change is wholly before the first item that shows.
+fn Upset.is_above_view(self, change: Change) -> Bool {
+  change.old_end <= max(@offset, 0) and change.new_end < change.length
+}
+
+fn Upset.shows(self, change: Change, viewport: Viewport) -> Bool {
+  change.new_end != change.old_end
+    and change.start < @offset + viewport
+    and not @is_above_view(change)
+}
+
+fn Upset.offset_after(self, change: Change, viewport: Viewport) -> InterimOffset {
+  max_offset = max(change.length - viewport, 0)
+  reach = max_offset + viewport
+  shifted = (@offset + change.new_end - change.old_end).clamp(-viewport, reach)
+  if @is_above_view(change) { return shifted }
+
+  // The first visible item still starts where it did, or there never was one.
+  top = max(@offset, 0)
+  if top < change.new_end or change.old_end <= top { return min(@offset, reach) }
+
+  // That item has left the view, so the next visible one holds the place.
+  if change.old_end < @offset + viewport and change.new_end < change.length { return shifted }
+
+  // Nothing that was in view is left, so show what comes next.
+  min(change.new_end, max_offset)
+}
+
+// An area at rest goes to a snap point only if its view has changed, so that nothing moves for an
+// edit that the reader can't see.
+pub fn Upset.needs_settling(self, layout: Layout) -> Bool {
+  not layout.is_in_bounds(@offset)
+    or (@is_in_view and layout.nearest_resting_point(@offset) != @offset)
+}
