@@ -323,12 +323,16 @@ pub spec fn Track.can_take(self, direction: Int, room: Room) -> Bool {
 }
 
 // Says whether it has gone only the way of `direction`'s sign, and no further than `room` allows.
+// A stretch that hides no pull has to be undone pixel for pixel.
 pub spec fn Track.is_dragged_from(self, earlier: Track, direction: Int, room: Room) -> Bool {
   identical(self, earlier)
     or (@motion.is_disturbed()
       and identical(@layout, earlier.layout)
       and is_beyond(@position(), earlier.position(), direction)
       and (room == :past_edge or not is_beyond(@pull(), 0, direction))
+      and (earlier.position() != earlier.offset
+        or is_beyond(@pull(), 0, direction)
+        or @position() == @offset)
       and (room != :back_to_edge or @scrolled() == earlier.scrolled()))
 }
 
@@ -341,9 +345,6 @@ pub fn Track.drag(edit self, amount: Distance, room: Room) -> Distance {
   claim min(amount, 0) <= result <= max(amount, 0)
   claim @is_dragged_from(old self, amount, room)
   claim result == 0 or not @can_take(amount, room)
-
-  // A stretch that hides no pull is undone pixel for pixel.
-  claim if (old self).position() == old @offset and room != :past_edge { @position() == @offset }
 
   from = @position()
   edge = @layout.nearest_in_bounds(from)
