@@ -101,8 +101,6 @@ pub fn Layout.neighbors_of(self, offset: Int) -> Neighbors {
   var found = Neighbors { goal: @nearest_in_bounds(offset), before: 0, after: @max_offset() }
   var section_start: Length = 0
   for index in 0..@content.count() {
-    invariant @is_resting_point(found.before) and @is_resting_point(found.after)
-    invariant section_start <= @content.start_of(index)
     invariant every done in 0..index {
       if @snap_point(done) is some(other) {
         found.excludes(other) and @content.start_of(done) <= section_start

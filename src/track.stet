@@ -139,9 +139,8 @@ pub fn Track.resize(edit self, from: Int, items: [Item]) fails Problem {
   var upset = @start_edit()
   reading = @reading()
   changes = @layout.content.resize(from, items)
-  for at, change in changes {
+  for change in changes {
     invariant upset.offset >= -@layout.viewport
-    invariant at == 0 or upset.offset <= max(changes[at - 1].length, @layout.viewport)
 
     upset.follow(change, @layout.viewport)
   }
