@@ -115,6 +115,9 @@ pub fn Layout.neighbors_of(self, offset: Int) -> Neighbors {
     start = @content.start_of(index)
     found.narrow(point, point)
     found.narrow(section_start, start - @viewport)
+
+    // No item snaps more than a viewport before its start, so the rest are all too far on.
+    if start - @viewport >= found.after { return found }
     section_start = start
   }
 
