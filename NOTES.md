@@ -1,7 +1,7 @@
 # Notes
 
 ## Open questions about the spec
-None.
+- Should the wheel recover from one turn with a wild time? A time before the last turn's counts as the same time, so after a turn that's stamped an hour ahead, no glide in that window moves for an hour, and frames are asked for until then. It's built as the ticket says. Starting each glide at its own turn's time would mend that, but a turn that arrives out of order would then skip ahead.
 
 ## Rules that must always hold
 1. **I keep my place.** Content that's inserted above the item I'm reading leaves that item on exactly the same pixel.
@@ -12,6 +12,9 @@ None.
 6. **A bad call does no harm.** It's refused, it changes nothing, and it doesn't crash the toolkit. But passing one of an enum's constants is the caller's duty, as passing a good pointer is, and any other number aborts the process.
 7. **I can read all of it with my finger lifted.** Every pixel of an item that snaps, and of any list whose snapping items all snap at their starts, shows at some place where the area can rest, given a viewport above 0.
 8. **Resizing many items at once keeps my place.** The one I'm reading stays on exactly the same pixel, unless it shrinks out of view.
+9. **The wheel loses nothing.** Where nothing snaps, the areas that are offered my turns take exactly what I turn until they reach their ends, however fast I turn and at any frame rate.
+10. **The wheel never stretches or bounces an area.** What it moves rests within bounds, and on a snap point if there are any.
+11. **I can read all of it with the wheel.** Wheeling through a list by at most a viewport at a time, resting after each turn, skips no pixel that shows at any snap point.
 
 ## Other rules
 Distances and speeds here are in points, which are pixels at a scale of 100%.
@@ -22,11 +25,11 @@ Distances and speeds here are in points, which are pixels at a scale of 100%.
 - An area whose content fits its viewport doesn't scroll or stretch.
 - A drag first undoes any stretch, then scrolls from the owner outward, and then stretches the outermost area that scrolls. A stretch never exceeds the viewport.
 - When an edit leaves a held area further out of bounds than it was, dragging back undoes all the stretch that then shows, pixel for pixel. Dragging out resists from wherever it has got to, and that part retraces as any finger's stretch does.
-- An area that shrinks to fit under a finger can still be dragged back, and until then it counts as scrolling when the gesture locks.
-- A stretch that's already there when a finger lands resists both ways, even if an edit made it.
+- An area that shrinks to fit under a finger, or is caught easing back after that, can still be dragged back, and until then it counts as scrolling when the gesture locks.
+- Any stretch that a finger lands on is undone in the same way, whatever made it. That includes another finger that's still down.
 - An edit that leaves a stretch as it was doesn't change how it follows the finger.
 - Release speed comes from the last 70 ms of movement, and nothing before a pause of over 50 ms counts. There's no fling below 50 points a second. The top speed is 8,000.
-- A fling passes to the parent at the area's end, and the outermost area bounces. If a finger or another fling has the parent, the child bounces.
+- A fling passes to the parent at the area's end, and the outermost area bounces. If a finger, the wheel or another fling has the parent, the child bounces.
 - An area that's only easing or bouncing back passes nothing to its parent, however it's edited meanwhile.
 - A fling picks the snap point that's nearest to where it would have stopped. From about 300 points a second along that axis, it picks one ahead, unless that's over a viewport beyond where it would have stopped.
 - Of two snap points that are equally near, the smaller offset wins.
@@ -40,5 +43,18 @@ Distances and speeds here are in points, which are pixels at a scale of 100%.
 - `set_items` leaves the content and the offset as `set_item` would, called on each from first to last, and a drag or a fling carries on. Rule 8 wins in the one case where they differ: the area is stretched at its start, and several empty items before the one being read grow.
 - `set_items` is one edit. Only the length that the content ends up with can be too long, and an empty list at any index from 0 to the count changes nothing.
 - An area at rest snaps again when its viewport or something in view changes size, but not for a change out of view, a tap or `jump_to`.
-- `jump_to` ends a fling where it says, even between snap points. An area that a finger has dragged or caught still snaps when the finger lifts.
+- `jump_to` ends a fling or a glide where it says, even between snap points. An area that a finger has dragged or caught still snaps when the finger lifts.
 - If an area is removed during a gesture, the areas around it carry on.
+
+### The wheel
+- An area's goal is where the wheel is still taking it, or else the offset that it last showed, brought within bounds. A turn moves the goal by pixels, at any scale, and only frames move the offset.
+- An area glides to its goal, keeps moving while the turns keep coming, and rests within 0.2 seconds of its last turn, unless a touch or an edit steps in. Each frame shows it between the last frame and the goal.
+- A turn is offered to the areas from the inside out, passing over those that don't scroll along its axis. Only what goes beyond an area's end is left for the next, and what none can use is dropped. It returns the innermost area that took any.
+- The goal goes to the furthest snap point ahead that's within the distance. If there's none, it goes to the next one ahead, unless an inner area took part of this turn.
+- An area takes a turn only if its goal moves, and it then drops its fling, bounce or easing. Other areas carry on, even a pager that was offered too little to turn a page.
+- The wheel's owner is the outermost area whose goal the last turn moved. The next turn starts at the owner, if it's along the same axis, at most 500 ms later, and over the owner or an area inside it. If no area takes such a turn, the owner stays and the 500 ms start again.
+- Any other turn starts afresh, and leaves no owner if no area takes it. Removing the owner also ends its run, but a touch or a jump doesn't.
+- A time before the last turn's counts as the same time, for the glide as well as the run.
+- A turn of 0, or one while any finger is down, changes nothing and returns none. It doesn't count as the last turn. It's still refused for an unknown area or a bad time.
+- A landing finger stops a glide as it stops a fling.
+- After an edit, a glide aims for the distance that it had left, and rests as near to there as the bounds and snap points allow. If it can't go just that far, its 0.2 seconds start again. It passes nothing on.
