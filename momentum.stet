@@ -366,13 +366,14 @@ export fn Scroller.touch_down(
     @paths.get(area) is some(path) and @horizontal.is_holding(path) and @vertical.is_holding(path)
   }
 
-  // It moves nothing, and stops nothing else. A later finger doesn't stop anything.
+  // It moves nothing, and stops nothing else. A later finger doesn't stop anything. Either way, any
+  // stretch that's now held will be undone pixel for pixel.
   claim if succeeds {
     every axis: Axis {
       if old @gesture is none {
         @lane(axis).is_caught_from((old self).lane(axis), @paths[area])
       } else {
-        identical(@lane(axis), (old self).lane(axis))
+        @lane(axis).is_held_again_from((old self).lane(axis))
       }
     }
   }
@@ -381,6 +382,8 @@ export fn Scroller.touch_down(
   path = @paths.get(area) else fail :no_such_area
   if edit @gesture is some(gesture) {
     gesture.add_finger(finger, now, point)
+    @horizontal.hold_again()
+    @vertical.hold_again()
     return gesture.describe(@horizontal, @vertical)
   }
 

@@ -621,6 +621,57 @@ test "whatever edit stretches a held list further, a drag undoes all of it at th
   }
 }
 
+test "a list that's caught easing back from an edit follows the finger, pixel for pixel" {
+  var hand = Hand.over(rows(100, 50), viewport: 300)
+  hand.scroller.jump_to(list, :vertical, 990)
+  hand.scroller.remove_items(list, :vertical, 20, 80)
+  for _ in 0..3 { hand.wait(16) }
+  caught = hand.offset()
+  expect 700 < caught < 990
+  hand.press(list)
+  hand.slide(0, 208)
+  expect hand.offset() == caught - 200
+}
+
+test "so does one that has shrunk to fit" {
+  var hand = Hand.over(rows(100, 50), viewport: 300, is_in_page: each(false, true))
+  hand.scroller.jump_to(list, :vertical, 200)
+  hand.scroller.remove_items(list, :vertical, 5, 95)
+  for _ in 0..3 { hand.wait(16) }
+  caught = hand.offset()
+  hand.press(list)
+  hand.slide(0, 8 + 120)
+  expect hand.view() == (0, caught - 120, 0)
+}
+
+type Stretcher = bounce | lifted_finger | other_finger
+
+test "whatever made the stretch that a finger lands on, only dragging further out resists" {
+  var hand = Hand.over(rows(20, 50), viewport: 300)
+  (edge, outward) = each((0, -1), (700, 1))
+  hand.scroller.jump_to(list, :vertical, edge)
+  stretcher = each(Stretcher.all)
+  if stretcher == :bounce {
+    hand.scroller.jump_to(list, :vertical, edge - 100 * outward)
+    hand.fling_at_top_speed(outward)
+  } else {
+    _ = hand.scroller.touch_down(2, list, 0, hand.point)
+    _ = hand.scroller.touch_move(2, 0, Point { x: 0, y: i32(-900 * outward) })
+    if stretcher == :lifted_finger { hand.scroller.touch_cancel(0) }
+  }
+
+  hand.wait(100)
+  caught = hand.offset()
+  expect outward * (caught - edge) > 50
+  hand.press(list)
+  slop = if stretcher == :other_finger { 0 } else { 8 }
+  var pulled = copy hand
+  hand.slide(0, outward * (slop + 40))
+  expect hand.offset() == caught - outward * 40
+  pulled.slide(0, -outward * (slop + 40))
+  expect 0 < outward * (pulled.offset() - caught) < 20
+}
+
 test "resizing many rows holds the one being read, or the next if that shrinks out of view" {
   var hand = Hand.over(rows(100, 50))
   hand.scroller.jump_to(list, :vertical, 1020)

@@ -232,6 +232,27 @@ pub fn Lane.hold(edit self, path: [AreaId]) {
   }
 }
 
+// Says whether the tracks that were held have been caught afresh, and all the others left alone.
+pub spec fn Lane.is_held_again_from(self, before: Lane) -> Bool {
+  every area, track in @tracks {
+    before.tracks.get(area) is some(earlier)
+      and if earlier.motion is :held(_) {
+        track.is_caught_from(earlier)
+      } else {
+        identical(track, earlier)
+      }
+  }
+}
+
+// Hands the held tracks to a later finger, which lands on any stretch that they have.
+pub fn Lane.hold_again(edit self) {
+  claim @is_held_again_from(old self)
+
+  for _, edit track in @tracks {
+    if track.motion is :held(_) { track.hold() }
+  }
+}
+
 spec fn Lane.total_position(self) -> Int { @tracks.values().sum(track => track.position()) }
 
 // Says whether the only tracks that have changed are in `path`, and were dragged within `room`.

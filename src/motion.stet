@@ -21,7 +21,7 @@ pub data Flight { glide: Glide, stop: Length, drive: Drive = :throw }
 // A track under a finger. Unless it's been disturbed, it was at rest, and letting go leaves it so.
 pub data Hold {
   position: Position,
-  // How much of the stretch an edit left, which a drag undoes at the finger's own speed.
+  // How much of the stretch a finger landed on or an edit left, which is undone pixel for pixel.
   slack: Viewport = 0,
   is_disturbed: Bool,
 }
@@ -38,7 +38,7 @@ pub type Motion =
 
 pub fn Motion.is_moving(self) -> Bool { self is :displaced | :coasting(_) | :settling(_) }
 
-pub spec fn Motion.is_disturbed(self) -> Bool { self is :held(hold) and hold.is_disturbed }
+pub fn Motion.is_disturbed(self) -> Bool { self is :held(hold) and hold.is_disturbed }
 
 pub fn Motion.drive(self) -> Drive {
   match self {

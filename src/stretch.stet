@@ -1,5 +1,6 @@
 // The resistance past an area's edge. A *position* is where the content would be if there were
-// none. *Slack* is the first part of a stretch, if an edit made it, and meets no resistance.
+// none. *Slack* is the first part of a stretch, if an edit made it or a finger landed on it, and
+// meets no resistance.
 
 import ./content { max_length }
 import ./layout { Layout, Offset, Viewport }
@@ -51,7 +52,7 @@ pub fn offset_at(layout: Layout, position: Position, slack: Viewport) -> Offset 
   if position < edge { edge - stretch } else { edge + stretch }
 }
 
-pub fn position_at(layout: Layout, offset: Offset, slack: Viewport) -> Position {
+fn position_at(layout: Layout, offset: Offset, slack: Viewport) -> Position {
   proved require offset == layout.nearest_in_reach(offset)
   proved require slack <= layout.stretch_at(offset).abs()
   claim if layout.is_in_bounds(offset) { result == offset }

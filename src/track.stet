@@ -5,7 +5,7 @@ import ./glide { Distance, Throw, Time, longest_fling, spring_time }
 import ./layout { Layout, Offset, Viewport }
 import ./motion { Flight, Hold, Motion, is_beyond, sprung, thrown }
 import ./problem { Problem }
-import ./stretch { max_position, max_pull, offset_at, position_at }
+import ./stretch { max_position, max_pull, offset_at }
 import ./upset { Upset }
 
 pub type Track {
@@ -28,7 +28,7 @@ pub fn Track.can_scroll(self) -> Bool {
   @layout.can_scroll()
 }
 
-// A track that has shrunk to fit under a finger doesn't scroll, but can still be dragged back.
+// A track that has shrunk to fit doesn't scroll, but a finger that has it can still drag it back.
 pub fn Track.can_drag(self) -> Bool { @can_scroll() or (@motion is :held(hold) and hold.slack > 0) }
 
 // Says whether it can go the way of `direction`'s sign without stretching.
@@ -177,7 +177,7 @@ pub spec fn Track.is_on_course(self) -> Bool {
 }
 
 // Says whether the track is moving, or will settle once the finger that has it lifts.
-pub spec fn Track.owes_rest(self) -> Bool { @motion.is_moving() or @motion.is_disturbed() }
+pub fn Track.owes_rest(self) -> Bool { @motion.is_moving() or @motion.is_disturbed() }
 
 // Says whether the track still owes any rest that `earlier` did, or else has come to a proper one.
 pub spec fn Track.keeps_course_from(self, earlier: Track) -> Bool {
@@ -280,19 +280,24 @@ fn Track.coast(edit self, flight: Flight, now: Time) -> Throw? {
 pub fn Track.hold(edit self) {
   claim @is_caught_from(old self)
 
-  @motion = :held(@as_held())
+  @motion = :held(@fresh_hold())
 }
 
+// A track that's caught hides no pull, so a drag undoes any stretch pixel for pixel.
 pub spec fn Track.is_caught_from(self, earlier: Track) -> Bool {
   @motion is :held(hold)
     and hold.is_disturbed == earlier.owes_rest()
+    and hold.position == @offset
     and @offset == earlier.offset
     and identical(@layout, earlier.layout)
 }
 
+fn Track.fresh_hold(self) -> Hold {
+  Hold { position: @offset, slack: @stretch().abs(), is_disturbed: @owes_rest() }
+}
+
 fn Track.as_held(self) -> Hold {
-  if @motion is :held(hold) { return hold }
-  Hold { position: position_at(@layout, @offset, slack: 0), is_disturbed: @motion.is_moving() }
+  if @motion is :held(hold) { hold } else { @fresh_hold() }
 }
 
 // Returns where the finger has put the content, before any resistance at an edge.

@@ -15,7 +15,7 @@ pub data Strip {
   items: List<Item> = [],
   // Where the finger has put the content, before any resistance at an edge.
   position: Int = 0,
-  // How much of the stretch an edit left, and a drag hasn't yet undone.
+  // How much of the stretch a finger landed on or an edit left, and a drag hasn't yet undone.
   slack: Int = 0,
   // Whether a drag or a frame has moved it, with no jump since, or an edit after it stopped.
   owes_snap: Bool = false,

@@ -201,10 +201,11 @@ fn Session.press(edit self) {
     // Whether it caught anything moving can't be seen from outside.
     path = @path_of(area)
     @grip = Grip { fingers: [finger], held: path, path, may_be_tap: touch.may_be_tap }
-    for at, edit strip in @strips {
-      strip.catch_at(before[at])
-      strip.slack = 0
-    }
+  }
+
+  for at, edit strip in @strips {
+    strip.catch_at(before[at])
+    strip.slack = strip.past_edge(before[at]).abs()
   }
 
   @expect_touch(touch)
