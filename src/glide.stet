@@ -6,6 +6,7 @@ export const max_time = 1 << 62
 
 pub const longest_throw = 3_000_000
 pub const spring_time = 400_000
+pub const wheel_time = 200_000
 
 // A throw along one axis that lasts this long is going at 300 points a second or more.
 pub const straight_flick_duration = 550_000
@@ -85,6 +86,18 @@ pub fn Glide.spring(throw: Throw, distance: Distance, room: Distance) -> Glide {
   kick = (3 * throw.distance * spring_time / max(throw.duration, 1)).clamp(-limit, limit)
   Throw { start, flick_duration, .. } = throw
   Glide { start, now: start, duration: spring_time, distance, kick, flick_duration }
+}
+
+// Covers what the wheel has asked for. It sets off at full speed, so the next turn never stalls it.
+pub fn Glide.wheeled(start: Time, distance: Distance) -> Glide {
+  Glide {
+    start,
+    now: start,
+    duration: wheel_time,
+    distance,
+    kick: 3 * distance,
+    flick_duration: straight_flick_duration,
+  }
 }
 
 pub fn Glide.end(self) -> Int { @start + @duration }

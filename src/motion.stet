@@ -1,4 +1,4 @@
-// Decides where a track goes when it's thrown or let go.
+// Decides where a track goes when it's thrown, let go or wheeled.
 
 import ./content { Length }
 import ./glide { Glide, Throw, Time, spring_time }
@@ -35,14 +35,18 @@ pub type Motion =
   | coasting(Flight)
   // The glide ends at its stop.
   | settling(Flight)
+  // The glide goes straight to its stop, which is the wheel's goal. It's no fling.
+  | wheeling(Flight)
 
-pub fn Motion.is_moving(self) -> Bool { self is :displaced | :coasting(_) | :settling(_) }
+pub fn Motion.is_moving(self) -> Bool {
+  self is :displaced | :coasting(_) | :settling(_) | :wheeling(_)
+}
 
 pub fn Motion.is_disturbed(self) -> Bool { self is :held(hold) and hold.is_disturbed }
 
 pub fn Motion.drive(self) -> Drive {
   match self {
-    :still | :held(_) | :displaced => :idle
+    :still | :held(_) | :displaced | :wheeling(_) => :idle
     :coasting(_) => :throw
     :settling(flight) => flight.drive
   }
@@ -52,11 +56,14 @@ pub spec fn Motion.is_no_livelier_than(self, earlier: Motion) -> Bool {
   Int(@drive()) <= Int(earlier.drive())
 }
 
-// Says whether a finger or a fling has the track at `time`, so that it can't take a fling from a
-// child. Its own fling may have ended since the last frame.
+// Says whether a finger, the wheel or a fling has the track at `time`, so that it can't take a
+// fling from a child. Its own glide may have ended since the last frame.
 pub fn Motion.is_busy_at(self, time: Time) -> Bool {
-  if self is :settling(flight) and flight.glide.at(time).has_arrived() { return false }
-  self is :held(_) or @drive() != :idle
+  if self is :settling(flight) | :wheeling(flight) and flight.glide.at(time).has_arrived() {
+    return false
+  }
+
+  self is :held(_) | :wheeling(_) or @drive() != :idle
 }
 
 // Says whether the motion leaves the track somewhere that it may rest, and whether a held track
@@ -70,7 +77,17 @@ pub spec fn Motion.is_sound(self, layout: Layout, offset: Int) -> Bool {
     :displaced => true
     :coasting(flight) => layout.is_resting_point(flight.stop) and flight.glide.is_free()
     :settling(flight) => layout.is_resting_point(flight.stop)
+    :wheeling(flight) => layout.is_resting_point(flight.stop) and flight.is_direct_from(offset)
   }
+}
+
+// Says whether all that's left of the flight lies between `offset` and its stop.
+spec fn Flight.is_direct_from(self, offset: Int) -> Bool {
+  @glide.is_free() and is_between(@stop - @glide.remaining(), offset, @stop)
+}
+
+pub spec fn is_between(position: Int, from: Int, to: Int) -> Bool {
+  min(from, to) <= position <= max(from, to)
 }
 
 // Says whether the motion is over by `limit`, along with any that it passes on.
@@ -79,7 +96,7 @@ pub spec fn Motion.ends_by(self, limit: Int) -> Bool {
     :still | :held(_) => true
     :displaced => false
     :coasting(flight) => flight.glide.end() + spring_time <= limit
-    :settling(flight) => flight.glide.end() <= limit
+    :settling(flight) | :wheeling(flight) => flight.glide.end() <= limit
   }
 }
 
@@ -88,10 +105,11 @@ pub spec fn Motion.is_due_by(self, limit: Int, now: Int) -> Bool {
   if self is :displaced { now + spring_time <= limit } else { @ends_by(limit) }
 }
 
-// Says whether the motion ends at most one spring later than a fling that `earlier` had.
+// Says whether the motion ends at most one spring later than a glide that `earlier` had.
 pub spec fn Motion.is_barely_later_than(self, earlier: Motion) -> Bool {
   match earlier {
-    :coasting(flight) | :settling(flight) => @ends_by(flight.glide.end() + spring_time)
+    :coasting(flight) | :settling(flight) | :wheeling(flight) =>
+      @ends_by(flight.glide.end() + spring_time)
     else => true
   }
 }
@@ -102,7 +120,7 @@ pub spec fn Motion.carries(self, layout: Layout, offset: Int, throw: Throw) -> B
   landing = offset + throw.distance
   match self {
     :still => is_best_stop(offset, layout, offset, throw)
-    :held(_) | :displaced => false
+    :held(_) | :displaced | :wheeling(_) => false
     :settling(Flight { glide, stop, .. }) =>
       glide.now == throw.start and is_best_stop(stop, layout, offset, throw)
     // It has all of the throw to pass on, and it does so at the last place where it could rest.
@@ -186,6 +204,22 @@ pub fn is_beyond(position: Int, mark: Int, direction: Int) -> Bool {
   (direction > 0 and position > mark) or (direction < 0 and position < mark)
 }
 
+// Returns the motion that takes a track from `offset`, where it was last shown, to the wheel's
+// goal.
+pub fn Motion.wheeled_to(self, goal: Length, offset: Offset, time: Time) -> Motion {
+  if goal == offset { return :still }
+
+  // A glide carries on from where it has got to since the last frame, or else turns that come
+  // between frames would hold it back. But none of that may show if the wheel has turned back.
+  reached = if self is :wheeling(Flight { glide, stop, .. }) {
+    (stop - glide.at(time).remaining()).clamp(min(offset, goal), max(offset, goal))
+  } else {
+    offset
+  }
+
+  :wheeling(Flight { glide: Glide.wheeled(time, goal - reached), stop: goal, drive: :idle })
+}
+
 // If an edit adds to the stretch, or cuts into its slack, all that then shows is slack.
 fn Hold.after_edit(self, layout: Layout, upset: Upset) -> Hold {
   proved require upset.offset == layout.nearest_in_reach(upset.offset)
@@ -232,6 +266,12 @@ pub fn Motion.after_edit(self, layout: Layout, upset: Upset) -> Motion {
       // The way back to a resting point isn't a finger's motion, so none of it may go to a parent.
       fresh = head_for(nearest, layout, upset.offset, rest)
       if fresh is :settling(flight) { :settling(Flight { ..flight, drive }) } else { fresh }
+    }
+    :wheeling(flight) => {
+      wanted = upset.offset + flight.stop - upset.old_offset
+      goal = layout.nearest_resting_point(wanted)
+      if goal == wanted { return :wheeling(Flight { ..flight, stop: goal }) }
+      Motion.still.wheeled_to(goal, upset.offset, flight.glide.now)
     }
   }
 }

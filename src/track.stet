@@ -1,8 +1,8 @@
 // One area's scrolling along one axis.
 
-import ./content { Content, Item }
+import ./content { Content, Item, Length }
 import ./glide { Distance, Throw, Time, longest_fling, spring_time }
-import ./layout { Layout, Offset, Viewport }
+import ./layout { Layout, Neighbors, Offset, Viewport }
 import ./motion { Flight, Hold, Motion, is_beyond, sprung, thrown }
 import ./problem { Problem }
 import ./stretch { max_position, max_pull, offset_at }
@@ -188,7 +188,7 @@ pub spec fn Track.keeps_course_from(self, earlier: Track) -> Bool {
 pub spec fn Track.is_current(self, now: Time) -> Bool {
   match @motion {
     :displaced => false
-    :coasting(flight) | :settling(flight) => now < flight.glide.end()
+    :coasting(flight) | :settling(flight) | :wheeling(flight) => now < flight.glide.end()
     else => true
   }
 }
@@ -238,6 +238,7 @@ pub fn Track.advance(edit self, now: Time) -> Throw? {
   match @motion {
     :coasting(flight) => return @coast(flight, now)
     :settling(flight) => @settle(flight, now)
+    :wheeling(flight) => @roll(flight, now)
     :displaced => @bounce(Throw.none_at(now), now)
     :still | :held(_) => {}
   }
@@ -251,6 +252,14 @@ fn Track.settle(edit self, flight: Flight, now: Time) {
   glide = flight.glide.at(now)
   @offset = @layout.nearest_in_reach(flight.stop - glide.remaining())
   @motion = if glide.has_arrived() { :still } else { :settling(Flight { ..flight, glide }) }
+}
+
+fn Track.roll(edit self, flight: Flight, now: Time) {
+  proved require @motion == :wheeling(flight)
+
+  glide = flight.glide.at(now)
+  @offset = flight.stop - glide.remaining()
+  @motion = if glide.has_arrived() { :still } else { :wheeling(Flight { ..flight, glide }) }
 }
 
 fn Track.coast(edit self, flight: Flight, now: Time) -> Throw? {
@@ -391,4 +400,28 @@ pub spec fn Track.is_let_go_from(self, earlier: Track, time: Time) -> Bool {
 // Says whether the track was let go at `time`, or else thrown so that it will rest in good time.
 pub spec fn Track.is_released_from(self, earlier: Track, time: Time) -> Bool {
   @is_let_go_from(earlier, time) or (@is_on_course() and @motion.ends_by(time + longest_fling))
+}
+
+// Returns where the wheel is still taking the track, or else where it was last shown, within
+// bounds.
+pub fn Track.goal(self) -> Length {
+  if @motion is :wheeling(flight) { flight.stop } else { @layout.nearest_in_bounds(@offset) }
+}
+
+// Moves the goal for a turn of the wheel, and returns what goes beyond the track's end. If there's
+// no resting point within `distance`, it goes to the next one only if it `may_leap`.
+pub fn Track.turn(edit self, distance: Int, time: Time, may_leap: Bool) -> Int {
+  from = @goal()
+  share = distance.clamp(-from, @layout.max_offset() - from)
+  if share == 0 { return distance }
+
+  Neighbors { before, after, .. } = @layout.neighbors_of(from + share)
+  (within, next) = if share > 0 { (before, after) } else { (after, before) }
+  if is_beyond(within, from, share) {
+    @motion = @motion.wheeled_to(within, @offset, time)
+  } else if may_leap {
+    @motion = @motion.wheeled_to(next, @offset, time)
+  }
+
+  distance - share
 }

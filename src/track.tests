@@ -285,3 +285,72 @@ test "a batch sends a resting track to a snap point only if something in view ch
   track.resize(3, rows(1, 90, :start) + rows(1, 110, :start))
   expect track.play().last() == 210
 }
+
+// Turns the wheel, and returns what the track couldn't use.
+fn Track.turn_at(edit self, ms: Int, distance: Int) -> ignorable Int {
+  @turn(distance, ms * 1000, may_leap: true)
+}
+
+test "a turn glides straight to its goal, and gives back what goes beyond the end" {
+  var track = track_at(500)
+  expect track.turn_at(0, 320) == 120 and track.offset == 500 and track.goal() == 700
+  offsets = track.play()
+  expect offsets.is_sorted() and offsets.size <= 13 and offsets[0] == 545 and offsets.last() == 700
+}
+
+test "a turn that can't reach a snap point leaves the track alone, unless it may leap" {
+  var track = track_at(100, rows(10, 100, :start))
+  track.fling(throw_of(333))
+  before = copy track
+  expect track.turn(99, 0, may_leap: false) == 0 and track == before
+  expect track.turn(99, 0, may_leap: true) == 0 and track.goal() == 200
+  expect track.turn(-199, 0, may_leap: false) == 0 and track.motion is :still
+}
+
+test "turning back between frames shows nothing beyond the new goal" {
+  var track = track_at(300)
+  track.turn_at(0, 300)
+  (distance, goal) = each((-290, 310), (-400, 200))
+  track.turn_at(100, distance)
+  offsets = track.play(100)
+  expect offsets.all(offset => min(300, goal) <= offset <= max(300, goal))
+    and offsets.last() == goal
+}
+
+test "a turn takes a stretched track back without a bounce, and one outward leaves it easing" {
+  var track = track_at(700)
+  _ = track.drag(301, :past_edge)
+  track.let_go(0)
+  before = copy track
+  expect track.turn_at(0, 120) == 120 and track == before
+  track.turn_at(0, -120)
+  offsets = track.play()
+  expect offsets[0] < 800 and offsets.reversed().is_sorted() and offsets.last() == 580
+}
+
+test "an insertion above doesn't show in any later frame of a glide" {
+  var plain = track_at(200, rows(10, 100, each(:free, :start, :center)))
+  plain.turn_at(0, 300)
+  _ = plain.advance(50_000)
+  var edited = copy plain
+  edited.splice(0, 0, rows(2, 37))
+  expect edited.play(50).map(offset => offset - 74) == plain.play(50)
+}
+
+test "a glide whose snap point is taken away finds the nearest" {
+  var track = track_at(0, rows(10, 100, :start))
+  track.turn_at(0, 500)
+  _ = track.advance(16_000)
+  track.splice(3, 6, rows(1, 260, :start))
+  offsets = track.play(16)
+  expect offsets.is_sorted() and offsets.last() == 560
+}
+
+test "a glide that an edit leaves out of bounds comes back smoothly, however late that is" {
+  var track = track_at(0)
+  track.turn_at(0, 600)
+  _ = track.advance(150_000)
+  track.splice(7, 10, [])
+  offsets = track.play(150)
+  expect offsets.size > 8 and offsets.reversed().is_sorted() and offsets.last() == 400
+}
