@@ -52,7 +52,7 @@ pub type Scroller {
   claim every pub method except [touch_down, touch_up, touch_cancel] {
     every finger: Int { @is_down(finger) == (old self).is_down(finger) }
   }
-  // Edits and frames leave the gesture alone.
+  // Edits, turns and frames leave the gesture alone.
   claim every pub method except [touch_down, touch_move, touch_up, touch_cancel, remove_area] {
     identical(@gesture, old @gesture)
   }
@@ -61,8 +61,8 @@ pub type Scroller {
   claim every pub method except [jump_to] {
     @horizontal.keeps_course_from(old @horizontal) and @vertical.keeps_course_from(old @vertical)
   }
-  // An edit puts off the end of a fling by at most one spring.
-  claim every pub method except [touch_up, frame] {
+  // An edit puts off the end of a fling or a glide by at most one spring.
+  claim every pub method except [touch_up, turn_wheel, frame] {
     @horizontal.is_barely_later_than(old @horizontal)
       and @vertical.is_barely_later_than(old @vertical)
   }
@@ -85,7 +85,7 @@ pub type Scroller {
   }
   // The screen's scale stays as it was set.
   claim every pub method except [set_scale] { @scale == old @scale }
-  // Touches and frames never change the areas or what's in them.
+  // Touches, turns and frames never change the areas or what's in them.
   claim every pub method except [
     add_area,
     remove_area,
@@ -318,7 +318,7 @@ spec fn Scroller.is_spliced(
 }
 
 // Moves an area at once, as a scroll bar does, to `offset` or the nearest edge. It ends any fling
-// there, and doesn't snap.
+// or glide there, and doesn't snap.
 export fn Scroller.jump_to(edit self, area: AreaId, axis: Axis, offset: Int) fails Problem {
   claim if fails { identical(self, old self) }
   claim @differs_only_in(old self, area, axis)
@@ -542,6 +542,28 @@ export fn Scroller.touch_cancel(edit self, time: Int) fails Problem {
   @horizontal.let_go(now)
   @vertical.let_go(now)
   @gesture = none
+}
+
+// The wheel has turned over `area`, which is the innermost one under the pointer. `distance` is in
+// pixels, and is positive toward the end. Returns the innermost area that took any of it, which
+// the next frames glide along. While a finger is down, a turn changes nothing.
+export fn Scroller.turn_wheel(
+  edit self,
+  area: AreaId,
+  axis: Axis,
+  time: Int,
+  distance: Int,
+) -> AreaId? fails Problem {
+  claim if fails { identical(self, old self) }
+  claim succeeds == (0 <= time <= max_time and @paths.has(area))
+  claim if distance == 0 or old @gesture is not none {
+    identical(self, old self) and if succeeds { result is none }
+  }
+
+  now = Time.of(time) else fail :bad_time
+  path = @paths.get(area) else fail :no_such_area
+  if distance == 0 or @gesture is not none { return none }
+  @lane(axis).turn(path, distance, now)?.innermost
 }
 
 // Moves everything on to `time`, in microseconds on the same clock as the touches. Ask for a frame

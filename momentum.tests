@@ -721,3 +721,282 @@ test "a drag and a fling carry on through a batch of sizes" {
   hand.wait()
   expect hand.offset() == 1440 + 333
 }
+
+// Turns the wheel, `ms` after whatever the hand last did, and with no frame in between.
+fn Hand.turn(
+  edit self,
+  distance: Int,
+  ms: Int = 0,
+  over: AreaId = list,
+  axis: Axis = :vertical,
+) -> ignorable AreaId? {
+  @time += ms * 1000
+  @scroller.turn_wheel(over, axis, @time, distance)
+}
+
+// Returns the list's offset at each frame, until no other is needed.
+fn Hand.play(edit self) -> ignorable List<Int> {
+  var offsets = List<Int>()
+  loop {
+    @time += 10_000
+    frame = @scroller.frame(@time)
+    offsets.push(@offset())
+    if not frame.needs_another { return offsets }
+  }
+}
+
+fn Hand.rest_after_turn(edit self, distance: Int) -> Int {
+  @turn(distance)
+  @wait(200)
+  expect not @scroller.frame(@time).needs_another
+  @offset()
+}
+
+fn long_list(offset: Int = 0) -> Hand {
+  var hand = Hand.over(rows(100, 50))
+  hand.scroller.jump_to(list, :vertical, offset)
+  hand
+}
+
+fn Scroller.add_list(edit self, area: AreaId, parent: AreaId?, items: [Item], viewport: Int) {
+  @add_area(area, parent, :vertical)
+  @set_viewport(area, :vertical, viewport)
+  @insert_items(area, :vertical, 0, items)
+}
+
+// Makes a list inside a page. By default, the list has 200 pixels to scroll, and the page 4400.
+fn list_in_page(
+  outer: [Item] = rows(100, 50),
+  inner: [Item] = rows(10, 50),
+  viewport: Int = 300,
+) -> Hand {
+  var scroller = Scroller.new()
+  scroller.add_list(page, none, outer, 600)
+  scroller.add_list(list, page, inner, viewport)
+  Hand { scroller }
+}
+
+test "a turn of the wheel glides, and rests within 0.2 seconds" {
+  var hand = long_list()
+  expect hand.turn(120) == list and hand.offset() == 0
+  expect hand.scroller.frame(50_000).needs_another and 0 < hand.offset() < 120
+  expect not hand.scroller.frame(200_000).needs_another and hand.offset() == 120
+}
+
+test "quick turns add up, with or without frames between them" {
+  var hand = long_list()
+  frame_after = each(none, some(0), some(8000))
+  for _ in 0..10 {
+    hand.turn(120, ms: 16)
+    if frame_after is some(delay) { _ = hand.scroller.frame(hand.time + delay) }
+  }
+
+  expect not hand.scroller.frame(hand.time + 200_000).needs_another and hand.offset() == 1200
+}
+
+test "a list keeps moving while the wheel keeps turning" {
+  var hand = long_list()
+  distance = each(1, 120)
+  for turn in 0..10 {
+    before = hand.offset()
+    hand.turn(distance, ms: 16)
+    hand.wait(0)
+    expect if turn == 0 { hand.offset() == 0 } else { hand.offset() > before }
+  }
+}
+
+test "turning back as far rests where it began" {
+  var hand = long_list(1000)
+  has_frames = each(false, true)
+  for distance in [120, 120, 120, -120, -120, -120] {
+    hand.turn(distance, ms: 10)
+    if has_frames { hand.wait(0) }
+  }
+
+  expect hand.play().last() == 1000
+}
+
+test "the largest turns stop at the ends, and one with nowhere to go needs no frame" {
+  var hand = long_list()
+  expect hand.turn(-120) is none and not hand.scroller.frame(0).needs_another
+  hand.turn(Int.max_value())
+  down = hand.play()
+  expect down.is_sorted() and down.last() == 4400
+  hand.turn(Int.min_value())
+  up = hand.play()
+  expect up.reversed().is_sorted() and up.last() == 0
+}
+
+test "the largest turn fills every area, however long they are" {
+  var scroller = Scroller.new()
+  for area in 0..5 {
+    scroller.add_list(
+      u64(area),
+      if area == 0 { none } else { u64(area - 1) },
+      rows(1, max_length),
+      0,
+    )
+  }
+
+  expect scroller.turn_wheel(4, :vertical, 0, Int.max_value()) == 4
+  expect scroller.frame(200_000).offsets.all(offset => offset.y == max_length)
+}
+
+test "a turn goes to the furthest snap point within its distance, or else to the next" {
+  var hand = Hand.over(rows(100, 70, :start))
+  (from, distance, rest) =
+    each((0, 10, 70), (0, 120, 70), (0, 600, 560), (100, 10, 140), (100, -10, 70))
+  hand.scroller.jump_to(list, :vertical, from)
+  expect hand.rest_after_turn(distance) == rest
+}
+
+test "each quick notch turns a page" {
+  var hand = Hand { scroller: Scroller.new() }
+  hand.scroller.add_area(carousel, none, :horizontal)
+  hand.scroller.set_viewport(carousel, :horizontal, 400)
+  hand.scroller.insert_items(carousel, :horizontal, 0, rows(10, 400, :start))
+  for _ in 0..3 { hand.turn(120, ms: 10, over: carousel, axis: :horizontal) }
+  hand.wait(200)
+  expect hand.view() == (0, 0, 1200)
+}
+
+test "the wheel stops at the end of a tall item, and scrolls freely within one" {
+  var hand = Hand.over(rows(5, 2000, :start))
+  hand.scroller.jump_to(list, :vertical, 1350)
+  for rest in [1400, 2000, 2120] {
+    expect hand.rest_after_turn(120) == rest
+    hand.wait(800)
+  }
+}
+
+test "the page gets what goes beyond the list's end" {
+  var hand = list_in_page()
+  for taker in [list, list, page] { expect hand.turn(120, ms: 100) == taker }
+  hand.wait(200)
+  expect hand.view() == (160, 200, 0)
+}
+
+test "a turn passes over areas that don't scroll along its axis" {
+  var hand = list_in_page()
+  hand.scroller.add_filled(carousel, page, :horizontal)
+  expect hand.turn(120, axis: :horizontal) is none
+  expect hand.turn(120, over: carousel) == page
+  hand.wait(200)
+  expect hand.view() == (120, 0, 0)
+}
+
+test "a list's end can be read before its page turns" {
+  var hand = list_in_page(outer: rows(5, 600, :start))
+  hand.scroller.jump_to(list, :vertical, 150)
+  expect hand.turn(120) == list
+  hand.wait(300)
+  expect hand.view() == (0, 200, 0)
+  expect hand.turn(120) == page
+  hand.wait(200)
+  expect hand.view() == (600, 200, 0)
+}
+
+test "a glide keeps my place through an insertion, and goes on for what it had left" {
+  var hand = list_in_page(inner: rows(100, 50), viewport: 600)
+  hand.scroller.jump_to(list, :vertical, 1000)
+  hand.turn(600)
+  hand.wait(50)
+  before = hand.offset()
+  hand.scroller.insert_items(list, :vertical, 0, rows(3, 50))
+  expect hand.offset() == before + 150
+  hand.play()
+  expect hand.view() == (0, 1750, 0)
+}
+
+test "a glide that an edit cuts short passes nothing on" {
+  var hand = list_in_page(inner: rows(100, 50), viewport: 600)
+  hand.scroller.jump_to(list, :vertical, 1000)
+  hand.turn(600)
+  hand.scroller.remove_items(list, :vertical, 36, 64)
+  expect hand.play().is_sorted() and hand.view() == (0, 1200, 0)
+}
+
+test "a turn drops a fling, and counts from where it was last shown" {
+  var hand = long_list()
+  hand.fling_at_top_speed(1)
+  hand.wait(160)
+  shown = hand.offset()
+  expect 1000 < shown < 2000
+  hand.time += 15_000
+  expect hand.rest_after_turn(-120) == shown - 120
+}
+
+test "an area that takes none of a turn carries on with its fling" {
+  var plain = list_in_page(outer: rows(20, 600, :start))
+  plain.scroller.jump_to(list, :vertical, 150)
+  plain.press(page)
+  plain.slide(0, -40, 2)
+  plain.lift()
+  var turned = copy plain
+  expect turned.turn(each(20, 120)) == list
+  for _ in 0..20 {
+    plain.wait(100)
+    turned.wait(100)
+    expect turned.view().0 == plain.view().0
+  }
+
+  expect turned.view().0 > 600
+}
+
+test "a fling bounces off a parent that's gliding, but not one that has arrived" {
+  var hand = list_in_page(inner: rows(100, 50))
+  (from, has_bounced) = each((4500, true), (0, false))
+  hand.scroller.jump_to(list, :vertical, from)
+  hand.fling_at_top_speed(1)
+  hand.turn(120, over: page)
+  var choppy = copy hand
+  expect hand.play().any(offset => offset > 4700) == has_bounced
+  expect hand.view() == (if has_bounced { 120 } else { 120 + 72 + 7542 - 4700 }, 4700, 0)
+  choppy.wait()
+  expect choppy.view() == hand.view()
+}
+
+test "a finger stops a glide where it was last shown, and the wheel does nothing under it" {
+  var hand = long_list()
+  hand.scroller.add_filled(9, none, :vertical)
+  hand.turn(120)
+  hand.wait(50)
+  shown = hand.offset()
+  hand.time += 10_000
+  expect not hand.press(list).may_be_tap
+  before = copy hand.scroller
+  expect hand.turn(120, over: each(list, 9)) is none and hand.scroller == before
+  hand.lift()
+  expect hand.play() == [shown]
+}
+
+test "a list that's caught in a glide snaps when the finger lifts" {
+  var hand = Hand.over(rows(100, 70, :start))
+  hand.turn(600)
+  hand.wait(50)
+  hand.press(list)
+  expect hand.offset() == 324
+  hand.lift()
+  expect hand.play().last() == 350
+}
+
+test "a jump stops a glide, and the next turn counts from there" {
+  var hand = long_list()
+  hand.turn(120)
+  hand.scroller.jump_to(list, :vertical, 2000)
+  expect hand.play() == [2000] and hand.rest_after_turn(120) == 2120
+}
+
+test "a bad turn is refused, and neither that nor a turn of 0 changes anything" {
+  var hand = long_list()
+  hand.turn(120)
+  if each(false, true) { hand.press(list) }
+  before = copy hand.scroller
+  distance = each(0, 120)
+  expect hand.turn(distance, over: 9) fails :no_such_area
+  for time in [-1, max_time + 1] {
+    expect hand.scroller.turn_wheel(list, :vertical, time, distance) fails :bad_time
+  }
+
+  expect hand.turn(0, ms: 100) is none and hand.scroller == before
+}

@@ -424,3 +424,23 @@ pub fn Lane.release(edit self, path: [AreaId], throw: Throw) {
   at = path.find_where(area => @can_scroll(area)) else return
   @tracks[path[at]].fling(throw)
 }
+
+// The innermost and the outermost of the areas whose goals a turn of the wheel moved.
+pub data Takers { innermost: AreaId, outermost: AreaId }
+
+// Offers a turn of the wheel to the areas of `path`, from the inside out.
+pub fn Lane.turn(edit self, path: [AreaId], distance: Int, time: Time) -> Takers? {
+  var left = distance, takers: Takers? = none
+  for area in path {
+    edit track = @tracks.get(area) else continue
+    goal = track.goal()
+
+    // What's left over from a list's last turn mustn't turn the page before its end has been read.
+    left = track.turn(left, time, may_leap: takers is none)
+    if track.goal() != goal {
+      takers = Takers { innermost: takers?.innermost else area, outermost: area }
+    }
+  }
+
+  takers
+}
