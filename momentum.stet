@@ -10,6 +10,7 @@ import ./src/layout { Viewport, max_viewport }
 import ./src/problem { Problem }
 import ./src/track { Track }
 import ./src/trail { Point, Scale }
+import ./src/wheel { Wheel }
 
 // A panic would end the toolkit's process.
 must not panic
@@ -37,6 +38,7 @@ pub type Scroller {
   horizontal: Lane = Lane {},
   vertical: Lane = Lane {},
   gesture: Gesture? = none,
+  wheel: Wheel = Wheel.new(),
   scale: Scale = 100,
 }
   claim @horizontal.is_within(@paths) and @vertical.is_within(@paths)
@@ -176,6 +178,7 @@ export fn Scroller.remove_area(edit self, area: AreaId) fails Problem {
   @horizontal.tracks.retain((id, _) => @paths.has(id))
   @vertical.tracks.retain((id, _) => @paths.has(id))
   if edit @gesture is some(gesture) { gesture.keep_areas(@paths) }
+  @wheel.keep_areas(@paths)
 }
 
 spec fn Scroller.has_same_area(self, before: Scroller, area: AreaId) -> Bool {
@@ -563,7 +566,7 @@ export fn Scroller.turn_wheel(
   now = Time.of(time) else fail :bad_time
   path = @paths.get(area) else fail :no_such_area
   if distance == 0 or @gesture is not none { return none }
-  @lane(axis).turn(path, distance, now)?.innermost
+  @wheel.turn(edit @lane(axis), path, axis, now, distance)
 }
 
 // Moves everything on to `time`, in microseconds on the same clock as the touches. Ask for a frame

@@ -869,11 +869,64 @@ test "the wheel stops at the end of a tall item, and scrolls freely within one" 
   }
 }
 
-test "the page gets what goes beyond the list's end" {
+test "the page gets what goes beyond the list's end, and keeps the wheel for 500 ms" {
   var hand = list_in_page()
   for taker in [list, list, page] { expect hand.turn(120, ms: 100) == taker }
   hand.wait(200)
   expect hand.view() == (160, 200, 0)
+  (pause, view) = each((500, (40, 200, 0)), (501, (160, 80, 0)))
+  hand.turn(-120, ms: pause - 200)
+  hand.wait(200)
+  expect hand.view() == view
+}
+
+test "a list that slides under the pointer doesn't steal the wheel" {
+  var hand = list_in_page()
+  hand.turn(120, over: page)
+  expect hand.turn(120, ms: 100) == page
+  hand.wait(200)
+  expect hand.view() == (240, 0, 0)
+}
+
+test "a turn that's outside the owner starts afresh" {
+  var hand = list_in_page()
+  hand.scroller.add_list(9, page, rows(10, 50), 300)
+  hand.turn(120)
+  expect hand.turn(120, ms: 100, over: 9) == 9
+  hand.wait(200)
+  expect hand.view() == (0, 120, 0) and hand.scroller.offset(9).y == 120
+}
+
+test "a run goes on through turns that no area takes" {
+  var hand = list_in_page()
+  hand.turn(9000, over: page)
+  for _ in 0..3 { expect hand.turn(120, ms: 400) is none }
+  expect hand.turn(120, ms: 501) == list
+}
+
+test "a turn along the other axis ends a run, even if no area takes it" {
+  var hand = list_in_page()
+  hand.turn(120, over: page)
+  expect hand.turn(120, ms: 10, axis: :horizontal) is none
+  expect hand.turn(120, ms: 10) == list
+}
+
+test "a time before the last turn's counts as the same time" {
+  var plain = list_in_page()
+  plain.turn(120, ms: 9000, over: page)
+  var early = copy plain
+  plain.turn(120)
+  expect early.scroller.turn_wheel(list, :vertical, 0, 120) == page
+  expect early.scroller == plain.scroller and early.turn(120, ms: 500) == page
+}
+
+test "a new area doesn't inherit the wheel from a removed one with its id" {
+  var hand = list_in_page()
+  hand.turn(120, over: page)
+  hand.scroller.remove_area(page)
+  hand.scroller.add_list(page, none, rows(100, 50), 600)
+  hand.scroller.add_list(list, page, rows(10, 50), 300)
+  expect hand.turn(120) == list
 }
 
 test "a turn passes over areas that don't scroll along its axis" {

@@ -1,0 +1,47 @@
+// Keeps a run of the wheel's turns with one area, so that a list that slides under the pointer
+// doesn't steal them.
+
+import ./glide { Time }
+import ./lane { AreaId, Axis, Lane, Paths }
+
+// A longer pause between two turns, in microseconds, ends a run.
+const longest_pause = 500_000
+
+// What's remembered of the last turn.
+pub type Wheel {
+  pub readonly time: Time = 0,
+  pub readonly axis: Axis = :vertical,
+  // The outermost area whose goal it moved, or else the owner of the run that it carried on.
+  pub readonly owner: AreaId? = none,
+}
+
+pub fn Wheel.new() -> Wheel { Wheel {} }
+
+// Returns the owner's place in `path`, if a turn there carries on its run.
+fn Wheel.find_owner(self, path: [AreaId], axis: Axis, time: Time) -> Size? {
+  if axis != @axis or time - @time > longest_pause { return none }
+  path.find(try @owner)
+}
+
+// Gives a turn over the first area of `path` to `lane`, which is the one along `axis`. Returns the
+// innermost area that took any of it.
+pub fn Wheel.turn(
+  edit self,
+  edit lane: Lane,
+  path: [AreaId],
+  axis: Axis,
+  time: Time,
+  distance: Int,
+) -> AreaId? {
+  now = max(time, @time)
+  start = @find_owner(path, axis, now)
+  takers = lane.turn(path[(start else 0)..], distance, now)
+  if takers is not none or start is none { @owner = takers?.outermost }
+  (@time, @axis) = (now, axis)
+  takers?.innermost
+}
+
+// Forgets an owner that no longer exists, since a new area may get its id.
+pub fn Wheel.keep_areas(edit self, paths: Paths) {
+  if @owner is some(owner) and not paths.has(owner) { @owner = none }
+}
