@@ -805,6 +805,12 @@ test "a list keeps moving while the wheel keeps turning" {
   }
 }
 
+test "a glide is over as soon as it shows its goal, so the next touch is a tap" {
+  var hand = long_list()
+  hand.turn(1)
+  expect hand.play() == [1] and hand.press(list).may_be_tap
+}
+
 test "turning back as far rests where it began" {
   var hand = long_list(1000)
   has_frames = each(false, true)

@@ -59,11 +59,12 @@ pub spec fn Motion.is_no_livelier_than(self, earlier: Motion) -> Bool {
 // Says whether a finger, the wheel or a fling has the track at `time`, so that it can't take a
 // fling from a child. Its own glide may have ended since the last frame.
 pub fn Motion.is_busy_at(self, time: Time) -> Bool {
-  if self is :settling(flight) | :wheeling(flight) and flight.glide.at(time).has_arrived() {
-    return false
+  if self is :wheeling(Flight { glide, .. }) {
+    return time < glide.start or glide.at(time).remaining() != 0
   }
 
-  self is :held(_) | :wheeling(_) or @drive() != :idle
+  if self is :settling(flight) and flight.glide.at(time).has_arrived() { return false }
+  self is :held(_) or @drive() != :idle
 }
 
 // Says whether the motion leaves the track somewhere that it may rest, and whether a held track

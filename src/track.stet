@@ -259,7 +259,7 @@ fn Track.roll(edit self, flight: Flight, now: Time) {
 
   glide = flight.glide.at(now)
   @offset = flight.stop - glide.remaining()
-  @motion = if glide.has_arrived() { :still } else { :wheeling(Flight { ..flight, glide }) }
+  @motion = if @offset == flight.stop { :still } else { :wheeling(Flight { ..flight, glide }) }
 }
 
 fn Track.coast(edit self, flight: Flight, now: Time) -> Throw? {
