@@ -415,12 +415,13 @@ pub fn Track.turn(edit self, distance: Int, time: Time, may_leap: Bool) -> Int {
   share = distance.clamp(-from, @layout.max_offset() - from)
   if share == 0 { return distance }
 
-  Neighbors { before, after, .. } = @layout.neighbors_of(from + share)
-  (within, next) = if share > 0 { (before, after) } else { (after, before) }
+  Neighbors { goal: wanted, before, after } = @layout.neighbors_of(from + share)
+  (near, far) = if share > 0 { (before, after) } else { (after, before) }
+  within = if far == wanted { far } else { near }
   if is_beyond(within, from, share) {
     @motion = @motion.wheeled_to(within, @offset, time)
   } else if may_leap {
-    @motion = @motion.wheeled_to(next, @offset, time)
+    @motion = @motion.wheeled_to(far, @offset, time)
   }
 
   distance - share

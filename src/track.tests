@@ -307,6 +307,13 @@ test "a turn that can't reach a snap point leaves the track alone, unless it may
   expect track.turn(-199, 0, may_leap: false) == 0 and track.motion is :still
 }
 
+test "a long turn reaches an end where no item lines up" {
+  var track = track_at(400, rows(1, 150) + rows(10, 100, :center) + rows(1, 150))
+  (distance, goal) = each((9000, 1000), (-9000, 0))
+  track.turn_at(0, distance)
+  expect track.goal() == goal
+}
+
 test "turning back between frames shows nothing beyond the new goal" {
   var track = track_at(300)
   track.turn_at(0, 300)
