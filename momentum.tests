@@ -1059,3 +1059,29 @@ test "a bad turn is refused, and neither that nor a turn of 0 changes anything" 
 
   expect hand.turn(0, ms: 100) is none and hand.scroller == before
 }
+
+test "wheeling by at most a viewport at a time shows every pixel that any snap point does" (
+  drawn: List<(u8, Snap)>,
+  height: u8,
+  step: u8,
+  is_backward: Bool,
+) {
+  viewport = 1 + Int(height) % 12
+  items = drawn.first_items(8).map(((size, snap)) => Item { size: size % 20, snap })
+  var hand = Hand.over(items, viewport)
+  limit = items.sum(item => item.size) - viewport
+  if limit <= 0 { return }
+
+  snap_points = List.filled_by(limit + 1, offset => hand.rest_from(offset))
+  distance = (1 + Int(step) % viewport) * if is_backward { -1 } else { 1 }
+  if is_backward { hand.scroller.jump_to(list, :vertical, limit) }
+  var rests: List<Int> = [hand.offset()]
+  for _ in 0..limit { rests.push(hand.rest_after_turn(distance)) }
+
+  expect rests.all(rest => snap_points.has(rest))
+  for point in snap_points {
+    for pixel in point..point + viewport {
+      expect rests.any(rest => rest <= pixel < rest + viewport)
+    }
+  }
+}

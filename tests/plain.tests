@@ -19,6 +19,9 @@ pub data Strip {
   slack: Int = 0,
   // Whether a drag or a frame has moved it, with no jump since, or an edit after it stopped.
   owes_snap: Bool = false,
+  // Where the wheel is still taking it, and the time by which it has to be there.
+  goal: Int? = none,
+  deadline: Int = 0,
 }
 
 pub fn Strip.start_of(self, index: Int) -> Int { @items[..index].sum(item => item.size) }
@@ -89,6 +92,8 @@ pub fn Strip.catch_at(edit self, offset: Int) {
 
 // Takes an edit that has moved it from `old_offset` to `offset`.
 pub fn Strip.follow_edit(edit self, old_offset: Int, old_stretch: Int, offset: Int) {
+  if @goal is some(goal) { @aim(@nearest_rest(offset + goal - old_offset), offset) }
+
   // A finger keeps its pull if that still gives the right stretch.
   @position += offset - old_offset
   if @shown() != offset { @catch_at(offset) }
@@ -121,6 +126,57 @@ fn Strip.can_drag(self) -> Bool { @limit() > 0 or @slack > 0 }
 
 fn Strip.has_room(self, direction: Int) -> Bool {
   @can_drag() and if direction > 0 { @position < @limit() } else { @position > 0 }
+}
+
+pub fn Strip.aim(edit self, goal: Int, offset: Int) {
+  @goal = if goal == offset { none } else { goal }
+}
+
+// Returns the furthest snap point ahead of `from` that's within the distance.
+fn Strip.furthest_within(self, from: Int, distance: Int) -> Int? {
+  points = @resting_places().map(((first, last)) => (from + distance).clamp(first, last))
+  ahead = points.filter(point => 0 < (point - from) * distance.sign() <= distance.abs())
+  ahead.max_by(point => (point - from).abs())
+}
+
+fn Strip.next_ahead(self, from: Int, way: Int) -> Int? {
+  points = @resting_places().map(((first, last)) => (from + way).clamp(first, last))
+  points.filter(point => (point - from) * way > 0).min_by(point => (point - from).abs())
+}
+
+// The wheel's last turn.
+pub data Run { time: Int = 0, axis: Axis = :vertical, owner: AreaId? = none }
+
+// Takes a turn over the first area of `path`, and returns the areas whose goals it moves.
+pub fn Run.turn(
+  edit self,
+  edit strips: List<Strip>,
+  offsets: [Int],
+  path: [AreaId],
+  axis: Axis,
+  time: Int,
+  distance: Int,
+) -> List<AreaId> {
+  now = max(time, @time)
+  goes_on = axis == @axis and now - @time <= 500_000 and path.any(area => area == @owner)
+  var offered = copy path, left = distance, moved = List<AreaId>()
+  while goes_on and offered.first() != @owner { offered.remove(0) }
+  for area in offered {
+    at = find_strip(strips, area, axis) else continue
+    edit strip = strips[at]
+    from = strip.goal else offsets[at].clamp(0, strip.limit())
+    next = if moved.is_empty() { strip.next_ahead(from, left.sign()) } else { none }
+    if (strip.furthest_within(from, left) else next) is some(goal) {
+      strip.aim(goal, offsets[at])
+      strip.deadline = now + 200_000
+      moved.push(area)
+    }
+
+    left = strip.past_edge(from + left)
+  }
+
+  self = Run { time: now, axis, owner: moved.last() else if goes_on { @owner } else { none } }
+  moved
 }
 
 pub fn find_strip(strips: [Strip], area: AreaId, axis: Axis) -> Int? {

@@ -7,7 +7,7 @@ import ../src/gesture { Lock, Touch }
 import ../src/glide { longest_fling }
 import ../src/lane { AreaId, Axis }
 import ../src/trail { Point }
-import ./plain { Finger, Grip, Strip, find_strip, fling_distances, share }
+import ./plain { Finger, Grip, Run, Strip, find_strip, fling_distances, share }
 
 data Area { id: AreaId, parent: AreaId? }
 
@@ -22,6 +22,7 @@ type Session {
   scale: Int = 100,
   // It's none when no finger is down.
   grip: Grip? = none,
+  run: Run = Run {},
 }
 
 // There are so few ids that one is soon used again after its area is removed.
@@ -74,6 +75,7 @@ fn Session.remove_area(edit self) {
   @scroller.remove_area(id)
   @areas.retain(area => not gone.has(area.id))
   @strips.retain(strip => not gone.has(strip.area))
+  if gone.any(area => area == @run.owner) { @run.owner = none }
   if edit @grip is some(grip) {
     grip.held.retain(area => not gone.has(area))
     grip.path.retain(area => not gone.has(area))
@@ -148,6 +150,7 @@ fn Session.edit_something(edit self) {
     1 => {
       @scroller.jump_to(area, axis, @rng.below(2000))
       @strips[at].position = others[at]  // A jump leaves no pull.
+      @strips[at].goal = none
     }
     2 if items.size > 0 => {
       index = @rng.below(items.size)
@@ -165,6 +168,7 @@ fn Session.edit_something(edit self) {
   }
 
   @strips[at].follow_edit(others[at], old_stretch, @offset(at))
+  @strips[at].deadline = @time + 200_000
 
   // If it's still on its way, the next frame that moves it sets this again.
   @strips[at].owes_snap = false
@@ -206,6 +210,7 @@ fn Session.press(edit self) {
   for at, edit strip in @strips {
     strip.catch_at(before[at])
     strip.slack = strip.past_edge(before[at]).abs()
+    if @grip?.held.has(strip.area) == true { strip.goal = none }
   }
 
   @expect_touch(touch)
@@ -271,6 +276,39 @@ fn Session.end_gesture(edit self) {
   expect @offsets() == before
 }
 
+fn Session.any_distance(edit self) -> Int {
+  [0, 1, 10, 120, 120, 120, 700, 9000][@rng.below(8)] * [1, 1, -1][@rng.below(3)]
+}
+
+// Turns the wheel, and checks it against the plain rules. Those can't tell when a fling takes over
+// an area whose glide has just ended, so there mustn't be one.
+fn Session.turn(edit self) {
+  before = @offsets()
+  @time += [0, 0, 1000, 16_000, 250_000, 500_000, 500_001][@rng.below(7)]
+  time = max(@time - [0, 0, 0, 30_000][@rng.below(4)], 0)
+  axis = if @rng.below(5) == 0 { Axis.all[@rng.below(2)] } else { @run.axis }
+  (area, distance) = (@any_area(), @any_distance())
+  moved = if distance == 0 or @grip is not none {
+    List<AreaId>()
+  } else {
+    @run.turn(edit @strips, before, @path_of(area), axis, time, distance)
+  }
+
+  expect @scroller.turn_wheel(area, axis, time, distance) == moved.first()
+  expect @offsets() == before
+}
+
+// Turns the wheel, whatever else is going on.
+fn Session.spin(edit self) {
+  before = @offsets()
+  (area, axis) = (@any_area(), Axis.all[@rng.below(2)])
+  if @scroller.turn_wheel(area, axis, @time, @any_distance()) is some(taker) {
+    expect @grip is none and @path_of(area).has(taker)
+  }
+
+  expect @offsets() == before
+}
+
 // Returns whether another frame is needed.
 fn Session.frame(edit self, step: Int) -> Bool {
   before = @offsets()
@@ -282,6 +320,14 @@ fn Session.frame(edit self, step: Int) -> Bool {
   // An area whose content fits only ever eases back to its start.
   for at, offset in @offsets() {
     expect @strips[at].limit() > 0 or min(before[at], 0) <= offset <= max(before[at], 0)
+  }
+
+  // A glide goes straight to its goal, and gets there in time.
+  for at, offset in @offsets() {
+    goal = @strips[at].goal else continue
+    expect min(before[at], goal) <= offset <= max(before[at], goal)
+    expect offset == goal or (frame.needs_another and @time < @strips[at].deadline)
+    @strips[at].aim(goal, offset)
   }
 
   expect frame.offsets == @areas.map(area => @scroller.offset(area.id))
@@ -306,10 +352,10 @@ fn Session.come_to_rest(edit self) {
   }
 }
 
-test "the rules hold through touches, frames and edits in any order" (seed: u64) {
+test "the rules hold through touches, turns, frames and edits in any order" (seed: u64) {
   var session = Session.new(seed)
-  for _ in 0..90 {
-    match session.rng.below(16) {
+  for _ in 0..100 {
+    match session.rng.below(18) {
       0..=3 => session.swipe()
       4 => session.press()
       5 | 6 => session.lift()
@@ -320,11 +366,52 @@ test "the rules hold through touches, frames and edits in any order" (seed: u64)
       }
       13 => session.change_areas()
       14 if session.rng.below(3) == 0 => session.set_scale()
+      16 | 17 => session.spin()
       else => session.come_to_rest()
     }
   }
 
   session.come_to_rest()
+}
+
+test "each turn moves the goals that the plain rules do, and the frames take them there" (
+  seed: u64,
+  may_snap: Bool,
+) {
+  var session = Session.new(seed, may_snap)
+  for _ in 0..90 {
+    match session.rng.below(16) {
+      0..=7 => session.turn()
+      8..=11 => {
+        _ = session.frame([0, 16_000, 16_000, 200_000][session.rng.below(4)])
+      }
+      12 | 13 => session.edit_something()
+      14 => session.change_areas()
+      else => {
+        session.swipe()
+        session.turn()
+        session.scroller.touch_cancel(session.time)
+        session.grip = none
+      }
+    }
+  }
+
+  session.come_to_rest()
+}
+
+test "where the wheel leaves things doesn't depend on the frame rate" (seed: u64, may_snap: Bool) {
+  var smooth = Session.new(seed, may_snap)
+  smooth.come_to_rest()
+  var choppy = copy smooth
+  for _ in 0..30 {
+    smooth.turn()
+    choppy.turn()
+    _ = smooth.frame(8000)
+    choppy.time += 8000
+  }
+
+  expect not smooth.frame(200_000) and not choppy.frame(200_000)
+  expect smooth.offsets() == choppy.offsets()
 }
 
 test "a locked gesture moves nothing the other way, up to its last frame" (seed: u64) {
