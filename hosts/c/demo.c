@@ -1,12 +1,12 @@
-// A toolkit in miniature. It has a page that holds a feed, which holds a carousel. A scripted finger
-// stands in for the touch screen, and a line of text for each sixth frame stands in for painting.
+// A toolkit in miniature. It has a page that holds a feed, which holds a carousel. A script stands in
+// for the touch screen and the mouse, and a line of text for each sixth frame stands in for painting.
 #include <inttypes.h>
 #include <stdio.h>
 #include <stdlib.h>
 #include "momentum.h"
 
 enum { PAGE = 1, FEED, CAROUSEL };
-enum { FRAME_TIME = 16667, FINGER = 0 };
+enum { FRAME_TIME = 16667, FINGER = 0, NOTCH = 120 };
 
 // Every result has `ok` as its first kind.
 #define CHECK(call) ((call).kind == 0 ? (void)0 : (fprintf(stderr, "refused: %s\n", #call), exit(1)))
@@ -60,9 +60,13 @@ static bool paint(void) {
   return was_moving = is_moving;
 }
 
+static void print_heading(const char *title) {
+  printf("\n%s\n%-9s%-27s%-27s%s\n", title, "", "page", "feed", "carousel");
+}
+
 // Moves a finger by (x, y) in each of several frames, lifts it, and paints until all is still.
 static void swipe(const char *title, int x, int y, int frames) {
-  printf("\n%s\n%-9s%-27s%-27s%s\n", title, "", "page", "feed", "carousel");
+  print_heading(title);
   momentum_Point point = {.x = 150, .y = 300};
   CHECK(momentum_Scroller_touch_down(&scroller, FINGER, CAROUSEL, now, &point));
   while (frames--) {
@@ -76,6 +80,17 @@ static void swipe(const char *title, int x, int y, int frames) {
   while (paint()) {}
 }
 
+// Turns the wheel over the carousel, by a notch every fourth frame, and paints until all is still.
+static void spin(const char *title, momentum_Axis axis, int notches) {
+  print_heading(title);
+  for (int done = 0; done < abs(notches); done++) {
+    CHECK(momentum_Scroller_turn_wheel(&scroller, CAROUSEL, axis, now, notches < 0 ? -NOTCH : NOTCH));
+    for (int frame = 0; frame < 4; frame++) paint();
+  }
+
+  while (paint()) {}
+}
+
 static int64_t feed_offset(void) {
   momentum_AreaOffsetOrProblem offset = momentum_Scroller_offset(&scroller, FEED);
   CHECK(offset);
@@ -86,6 +101,11 @@ int main(void) {
   build_window();
   swipe("A pull at the top stretches the page.", 0, 10, 18);
   swipe("A short, crooked flick turns the carousel, and nothing else.", -8, -3, 6);
+  spin("One sideways notch of the wheel turns it again.", momentum_Axis_horizontal, 1);
+  spin("Seven notches glide through the feed, and on into the page.", momentum_Axis_vertical, 7);
+  spin("Turning straight back stays with the page, which stops at its top.", momentum_Axis_vertical, -3);
+  now += 1000000;
+  spin("After a pause, the feed has the wheel again.", momentum_Axis_vertical, -5);
   swipe("A hard fling runs through the feed and the page, and bounces.", -5, -45, 6);
 
   printf("\nThe feed's seventh row is at pixel %" PRId64 ".\n", 6 * 100 - feed_offset());

@@ -105,6 +105,25 @@ static void the_page_gets_what_the_list_cannot_use(momentum_Scroller *scroller) 
   EXPECT(offset_of(scroller, CAROUSEL).x == 0);
 }
 
+// Returns the area that took the turn, or 0 for none.
+static uint64_t turn(momentum_Scroller *scroller, uint64_t area, momentum_Axis axis, int64_t distance) {
+  momentum_U64OrNoneOrProblem taker = momentum_Scroller_turn_wheel(scroller, area, axis, now, distance);
+  OK(taker);
+  return taker.ok.is_some ? taker.ok.value : 0;
+}
+
+static void the_wheel_fills_the_list_and_then_the_page(momentum_Scroller *scroller) {
+  REFUSED(momentum_Scroller_turn_wheel(scroller, 99, Y, now, 120), no_such_area);
+  REFUSED(momentum_Scroller_turn_wheel(scroller, LIST, Y, -1, 120), bad_time);
+  EXPECT(turn(scroller, CAROUSEL, Y, INT64_MIN) == 0 && turn(scroller, LIST, X, 120) == 0);
+  EXPECT(turn(scroller, CAROUSEL, Y, 820) == LIST);
+  EXPECT(come_to_rest(scroller) <= 13);
+  EXPECT(offset_of(scroller, LIST).y == 700 && offset_of(scroller, PAGE).y == 120);
+  EXPECT(turn(scroller, CAROUSEL, Y, INT64_MAX) == PAGE);
+  come_to_rest(scroller);
+  EXPECT(offset_of(scroller, PAGE).y == 700 && offset_of(scroller, CAROUSEL).x == 0);
+}
+
 static void the_wildest_touches_do_no_harm(momentum_Scroller *scroller) {
   momentum_Point low = {INT32_MIN, INT32_MIN}, high = {INT32_MAX, INT32_MAX};
   OK(momentum_Scroller_set_scale(scroller, 10000));
@@ -155,6 +174,12 @@ static void a_million_rows_and_a_thousand_areas(momentum_Scroller *scroller) {
   int frames = come_to_rest(scroller);
   printf("a frame: %.3f ms\n", lap_ms() / frames);
   EXPECT(offset_of(scroller, FEED).y == 50000000 + 400 + 100 * 100);
+
+  lap_ms();
+  for (int i = 0; i < 100; i++) EXPECT(turn(scroller, FEED + 1, Y, 120) == FEED);
+  printf("a turn of the wheel: %.3f ms\n", lap_ms() / 100);
+  come_to_rest(scroller);
+  EXPECT(offset_of(scroller, FEED).y == 50000000 + 400 + 200 * 100);
 }
 
 // A narrower window rewraps every row, and a toolkit may go through them either way, from anywhere.
@@ -232,6 +257,7 @@ int main(void) {
   run(bad_edits_are_refused);
   run(a_sideways_fling_snaps);
   run(the_page_gets_what_the_list_cannot_use);
+  run(the_wheel_fills_the_list_and_then_the_page);
   run(the_wildest_touches_do_no_harm);
   run(a_million_rows_and_a_thousand_areas);
   run(a_million_rows_are_resized_in_turn);
