@@ -90,6 +90,8 @@ pub fn Glide.spring(throw: Throw, distance: Distance, room: Distance) -> Glide {
 
 // Covers what the wheel has asked for. It sets off at full speed, so the next turn never stalls it.
 pub fn Glide.wheeled(start: Time, distance: Distance) -> Glide {
+  claim result.remaining() == distance
+
   Glide {
     start,
     now: start,
@@ -138,6 +140,46 @@ pub fn Glide.remaining(self) -> Int {
   prove -bound * @duration <= line <= bound * @duration
 
   Int(scaled / @duration)
+}
+
+// A free glide never turns back, or goes past its end.
+pub proof fn free_glide_closes_in(glide: Glide, time: Time) {
+  require glide.is_free()
+  claim min(glide.remaining(), 0) <= glide.at(time).remaining() <= max(glide.remaining(), 0)
+
+  later = glide.at(time)
+  if later.now < later.end() {
+    (left, less) = (glide.end() - glide.now, later.end() - later.now)
+    prove glide.remaining() == cubic(glide.distance, left, glide.duration)
+    prove later.remaining() == cubic(glide.distance, less, glide.duration)
+    cubic_shrinks(glide.distance, left, less, glide.duration)
+  }
+}
+
+// Returns how much of a free glide's distance remains when it has `left` to run.
+spec fn cubic(distance: Int, left: Int, duration: Int) -> Int {
+  require duration > 0
+
+  distance * left * (left * left) / (duration * duration) / duration
+}
+
+proof fn cubic_shrinks(distance: Int, left: Int, less: Int, duration: Int) {
+  require 0 <= less <= left, duration > 0
+
+  spec (before, after) = (cubic(distance, left, duration), cubic(distance, less, duration))
+
+  claim min(before, 0) <= after <= max(before, 0)
+
+  (large, small) = (distance * left * (left * left), distance * less * (less * less))
+  prove 0 <= less * (less * less) <= left * (left * left)
+  prove min(large, 0) <= small <= max(large, 0)
+  quotient_shrinks(large, small, duration * duration)
+  quotient_shrinks(large / (duration * duration), small / (duration * duration), duration)
+}
+
+proof fn quotient_shrinks(large: Int, small: Int, divisor: Int) {
+  require min(large, 0) <= small <= max(large, 0), divisor > 0
+  claim min(large / divisor, 0) <= small / divisor <= max(large / divisor, 0)
 }
 
 fn fraction_of(amount: i128, part: Int, whole: Int) -> i128 {

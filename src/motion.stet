@@ -1,7 +1,7 @@
 // Decides where a track goes when it's thrown, let go or wheeled.
 
 import ./content { Length }
-import ./glide { Glide, Throw, Time, spring_time }
+import ./glide { Glide, Throw, Time, spring_time, wheel_time }
 import ./layout { Layout, Offset, Viewport, is_nearer }
 import ./stretch { Position, offset_at, position_near }
 import ./upset { Upset }
@@ -83,7 +83,7 @@ pub spec fn Motion.is_sound(self, layout: Layout, offset: Int) -> Bool {
 }
 
 // Says whether all that's left of the flight lies between `offset` and its stop.
-spec fn Flight.is_direct_from(self, offset: Int) -> Bool {
+pub spec fn Flight.is_direct_from(self, offset: Int) -> Bool {
   @glide.is_free() and is_between(@stop - @glide.remaining(), offset, @stop)
 }
 
@@ -208,6 +208,14 @@ pub fn is_beyond(position: Int, mark: Int, direction: Int) -> Bool {
 // Returns the motion that takes a track from `offset`, where it was last shown, to the wheel's
 // goal.
 pub fn Motion.wheeled_to(self, goal: Length, offset: Offset, time: Time) -> Motion {
+  claim if result is :wheeling(flight) {
+    flight.stop == goal and flight.is_direct_from(offset)
+  } else {
+    result is :still and goal == offset
+  }
+
+  claim result.ends_by(time + wheel_time)
+
   if goal == offset { return :still }
 
   // A glide carries on from where it has got to since the last frame, or else turns that come
@@ -239,6 +247,7 @@ fn Hold.after_edit(self, layout: Layout, upset: Upset) -> Hold {
 // edit doesn't show in later frames either.
 pub fn Motion.after_edit(self, layout: Layout, upset: Upset) -> Motion {
   proved require if self is :coasting(flight) { flight.glide.is_free() }
+  proved require if self is :wheeling(flight) { flight.is_direct_from(upset.old_offset) }
   proved require upset.offset == layout.nearest_in_reach(upset.offset)
   claim result.is_sound(layout, upset.offset)
   claim (result is :held(_)) == (self is :held(_)) and if @is_disturbed() { result.is_disturbed() }

@@ -1,9 +1,11 @@
 // One area's scrolling along one axis.
 
 import ./content { Content, Item, Length }
-import ./glide { Distance, Throw, Time, longest_fling, spring_time }
+import ./glide {
+  Distance, Throw, Time, free_glide_closes_in, longest_fling, spring_time, wheel_time,
+}
 import ./layout { Layout, Neighbors, Offset, Viewport }
-import ./motion { Flight, Hold, Motion, is_beyond, sprung, thrown }
+import ./motion { Flight, Hold, Motion, is_between, is_beyond, sprung, thrown }
 import ./problem { Problem }
 import ./stretch { max_position, max_pull, offset_at }
 import ./upset { Upset }
@@ -257,6 +259,7 @@ fn Track.settle(edit self, flight: Flight, now: Time) {
 fn Track.roll(edit self, flight: Flight, now: Time) {
   proved require @motion == :wheeling(flight)
 
+  proof free_glide_closes_in(flight.glide, now)
   glide = flight.glide.at(now)
   @offset = flight.stop - glide.remaining()
   @motion = if @offset == flight.stop { :still } else { :wheeling(Flight { ..flight, glide }) }
