@@ -563,6 +563,18 @@ export fn Scroller.turn_wheel(
     identical(self, old self) and if succeeds { result is none }
   }
 
+  // The areas that it's offered to share it from the inside out. Each that takes any is bound for a
+  // resting point, within wheel_time, and nothing else changes.
+  claim if succeeds and distance != 0 and @gesture is none {
+    offered = (old @wheel).offered(@paths[area], axis, time)
+    @wheel.time == max(time, (old @wheel).time)
+      and @lane(axis).has_shared_turn((old self).lane(axis), offered, distance, @wheel.time, result)
+  }
+
+  claim every other: Axis {
+    other == axis or identical(@lane(other), (old self).lane(other))
+  }
+
   now = Time.of(time) else fail :bad_time
   path = @paths.get(area) else fail :no_such_area
   if distance == 0 or @gesture is not none { return none }

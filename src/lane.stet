@@ -2,7 +2,7 @@
 // can't move an area along the other.
 
 import ./glide { Distance, Throw, Time }
-import ./motion { is_beyond }
+import ./motion { is_between, is_beyond }
 import ./stretch { max_pull }
 import ./track { Room, Track }
 
@@ -428,10 +428,96 @@ pub fn Lane.release(edit self, path: [AreaId], throw: Throw) {
 // The innermost and the outermost of the areas whose goals a turn of the wheel moved.
 pub data Takers { innermost: AreaId, outermost: AreaId }
 
+spec fn Lane.total_goal(self) -> Int { @tracks.values().sum(track => track.goal()) }
+
+spec fn Lane.can_turn(self, area: AreaId, direction: Int) -> Bool {
+  @tracks.get(area) is some(track) and track.can_turn(direction)
+}
+
+spec fn Lane.is_free(self, path: [AreaId]) -> Bool {
+  every area in path {
+    if @tracks.get(area) is some(track) { track.layout.is_free() }
+  }
+}
+
+// Says whether the only tracks that have changed are in `path`, and were turned by up to
+// `distance`.
+spec fn Lane.is_turned_from(self, before: Lane, path: [AreaId], distance: Int, time: Int) -> Bool {
+  @has_layouts_of(before) and every area, track in @tracks {
+    earlier = before.tracks[area]
+    if path.has(area) {
+      track.is_turned_from(earlier, distance, time)
+    } else {
+      identical(track, earlier)
+    }
+  }
+}
+
+// Says whether each track that has changed comes after none in `path` that could have gone further.
+spec fn Lane.is_turned_in_order(self, before: Lane, path: [AreaId], direction: Int) -> Bool {
+  every at, inner in path {
+    if @can_turn(inner, direction) {
+      every area, track in @tracks {
+        path[..at + 1].has(area) or identical(before.tracks.get(area), some(track))
+      }
+    }
+  }
+}
+
+// Says whether `taker` is the innermost area of `path` that had room, and has used the turn.
+spec fn Lane.is_first_taker(
+  self,
+  before: Lane,
+  path: [AreaId],
+  distance: Int,
+  taker: AreaId?,
+) -> Bool {
+  taker == path.first_where(area => before.can_turn(area, distance))
+    and if taker is some(area) {
+      @tracks.get(area) is some(track)
+        and before.tracks.get(area) is some(earlier)
+        and track.goal() != earlier.goal()
+        and track.has_used(earlier, distance)
+    } else {
+      @has_tracks_of(before)
+    }
+}
+
+// Says whether a turn has been shared among the areas of `path`. Where nothing snaps, they take
+// exactly its distance between them, or else as much as brings them all to their ends.
+pub spec fn Lane.has_shared_turn(
+  self,
+  before: Lane,
+  path: [AreaId],
+  distance: Int,
+  time: Int,
+  taker: AreaId?,
+) -> Bool {
+  taken = @total_goal() - before.total_goal()
+  @is_turned_from(before, path, distance, time)
+    and @is_turned_in_order(before, path, distance)
+    and @is_first_taker(before, path, distance, taker)
+    and if before.is_free(path) {
+      is_between(taken, 0, distance)
+        and (taken == distance or every area in path { not @can_turn(area, distance) })
+    }
+}
+
 // Offers a turn of the wheel to the areas of `path`, from the inside out.
 pub fn Lane.turn(edit self, path: [AreaId], distance: Int, time: Time) -> Takers? {
+  spec before = old self
+
+  claim @has_shared_turn(before, path, distance, time, result?.innermost)
+
   var left = distance, takers: Takers? = none
-  for area in path {
+  for at, area in path {
+    invariant is_between(left, 0, distance) and (takers is not none or left == distance)
+    invariant @is_turned_from(before, path[..at], distance, time)
+    invariant @is_turned_in_order(before, path[..at], distance)
+    invariant @is_first_taker(before, path[..at], distance, takers?.innermost)
+    invariant left == 0 or every done in path[..at] { not @can_turn(done, distance) }
+    invariant if before.is_free(path) { @total_goal() + left == before.total_goal() + distance }
+
     edit track = @tracks.get(area) else continue
     goal = track.goal()
 

@@ -72,6 +72,10 @@ pub spec fn Layout.is_resting_point(self, offset: Int) -> Bool {
       or any index in 0..@content.count() { @is_lined_up(index, offset) })
 }
 
+pub spec fn Layout.is_free(self) -> Bool {
+  every index in 0..@content.count() { @content.snap_of(index) == :free }
+}
+
 // The resting points on either side of a goal, with no other between them.
 pub data Neighbors { goal: Length, before: Length, after: Length } where before <= goal <= after
 
@@ -141,7 +145,7 @@ pub spec fn is_nearer(point: Int, rival: Int, goal: Int) -> Bool {
   lead > 0 or (lead == 0 and point < rival)
 }
 
-spec fn Layout.shows_at_rest(self, pixel: Int, offset: Int) -> Bool {
+pub spec fn Layout.shows_at_rest(self, pixel: Int, offset: Int) -> Bool {
   @is_resting_point(offset) and offset <= pixel < offset + @viewport
 }
 

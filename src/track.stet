@@ -411,9 +411,64 @@ pub fn Track.goal(self) -> Length {
   if @motion is :wheeling(flight) { flight.stop } else { @layout.nearest_in_bounds(@offset) }
 }
 
+// Says whether its goal is short of the end that `direction`'s sign points to.
+pub spec fn Track.can_turn(self, direction: Int) -> Bool {
+  is_beyond(if direction > 0 { @layout.max_offset() } else { 0 }, @goal(), direction)
+}
+
+// Says whether the wheel has the track, or else it's at rest. Either way, it can't bounce.
+spec fn Track.is_gliding_or_still(self) -> Bool { @motion is :wheeling(_) | :still }
+
+// Says whether a turn has left the track alone, or else sent it to a resting point ahead. That's
+// within `distance`, or else it's the very next.
+pub spec fn Track.is_turned_from(self, earlier: Track, distance: Int, time: Int) -> Bool {
+  identical(self, earlier)
+    or (identical(@layout, earlier.layout)
+      and @offset == earlier.offset
+      and @is_gliding_or_still()
+      and @motion.ends_by(time + wheel_time)
+      and @layout.is_resting_point(@goal())
+      and is_beyond(@goal(), earlier.goal(), distance)
+      and (is_between(@goal(), earlier.goal(), earlier.goal() + distance)
+        or @is_next_after(earlier)))
+}
+
+// Says whether there's no resting point between `earlier`'s goal and this one.
+spec fn Track.is_next_after(self, earlier: Track) -> Bool {
+  every point: Length {
+    if @layout.is_resting_point(point) {
+      not min(earlier.goal(), @goal()) < point < max(earlier.goal(), @goal())
+    }
+  }
+}
+
+// Says whether its goal has got at least as far as every resting point that was within `distance`.
+pub spec fn Track.has_used(self, earlier: Track, distance: Int) -> Bool {
+  every point: Length {
+    if @layout.is_resting_point(point)
+        and is_between(point, earlier.goal(), earlier.goal() + distance) {
+      is_between(point, earlier.goal(), @goal())
+    }
+  }
+}
+
 // Moves the goal for a turn of the wheel, and returns what goes beyond the track's end. If there's
 // no resting point within `distance`, it goes to the next one only if it `may_leap`.
 pub fn Track.turn(edit self, distance: Int, time: Time, may_leap: Bool) -> Int {
+  spec earlier = old self
+  spec target = earlier.goal() + distance
+
+  claim result == target - target.clamp(0, @layout.max_offset())
+  claim @is_turned_from(earlier, distance, time) and @has_used(earlier, distance)
+  claim if may_leap {
+    (@goal() != earlier.goal()) == earlier.can_turn(distance)
+  } else {
+    is_between(@goal(), earlier.goal(), target)
+  }
+
+  claim result == 0 or not @can_turn(distance)
+  claim if @layout.is_free() { @goal() + result == target }
+
   from = @goal()
   share = distance.clamp(-from, @layout.max_offset() - from)
   if share == 0 { return distance }
@@ -428,4 +483,15 @@ pub fn Track.turn(edit self, distance: Int, time: Time, may_leap: Bool) -> Int {
   }
 
   distance - share
+}
+
+// A turn of at most a viewport skips no pixel that shows at any resting point.
+pub proof fn turn_skips_nothing(before: Track, after: Track, distance: Int, time: Int, pixel: Int) {
+  spec layout = before.layout
+  spec (first, last) = (min(before.goal(), after.goal()), max(before.goal(), after.goal()))
+
+  require after.is_turned_from(before, distance, time), distance.abs() <= layout.viewport
+  require first + layout.viewport <= pixel < last
+
+  claim every offset: Length { not layout.shows_at_rest(pixel, offset) }
 }

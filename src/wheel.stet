@@ -17,6 +17,16 @@ pub type Wheel {
 
 pub fn Wheel.new() -> Wheel { Wheel {} }
 
+// Returns the areas of `path` that a turn is offered to.
+pub spec fn Wheel.offered(self, path: [AreaId], axis: Axis, time: Int) -> [AreaId] {
+  is_same_run = axis == @axis and time <= @time + 500_000
+  if is_same_run and @owner is some(owner) and path.find(owner) is some(at) {
+    path[at..]
+  } else {
+    path
+  }
+}
+
 // Returns the owner's place in `path`, if a turn there carries on its run.
 fn Wheel.find_owner(self, path: [AreaId], axis: Axis, time: Time) -> Size? {
   if axis != @axis or time - @time > longest_pause { return none }
@@ -33,6 +43,15 @@ pub fn Wheel.turn(
   time: Time,
   distance: Int,
 ) -> AreaId? {
+  claim @time == max(time, old @time)
+  claim lane.has_shared_turn(
+    old lane,
+    (old self).offered(path, axis, time),
+    distance,
+    @time,
+    result,
+  )
+
   now = max(time, @time)
   start = @find_owner(path, axis, now)
   takers = lane.turn(path[(start else 0)..], distance, now)
