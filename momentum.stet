@@ -85,6 +85,12 @@ pub type Scroller {
       @horizontal.keeps_holds_of(old @horizontal) and @vertical.keeps_holds_of(old @vertical)
     }
   }
+  // After an edit, a glide rests as near as it can to the distance that it had left.
+  claim every pub method except [jump_to, touch_down, touch_move, touch_up, turn_wheel, frame] {
+    @horizontal.keeps_glides_of(old @horizontal) and @vertical.keeps_glides_of(old @vertical)
+  }
+  // Only a turn, or removing its owner, ends or extends a run of the wheel.
+  claim every pub method except [turn_wheel, remove_area] { identical(@wheel, old @wheel) }
   // The screen's scale stays as it was set.
   claim every pub method except [set_scale] { @scale == old @scale }
   // Touches, turns and frames never change the areas or what's in them.
@@ -601,7 +607,7 @@ export fn Scroller.frame(edit self, time: Int) -> Frame fails Problem {
     before.lane(axis).is_moving() or @lane(axis).has_tracks_of(before.lane(axis))
   }
 
-  // Without a fling, no area sets off another.
+  // Without a fling, no area sets off another, and each glide goes straight toward its goal.
   claim every axis: Axis {
     before.lane(axis).has_throw() or @lane(axis).is_unprompted_since(before.lane(axis))
   }

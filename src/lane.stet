@@ -54,6 +54,12 @@ pub spec fn Lane.keeps_holds_of(self, before: Lane) -> Bool {
   }
 }
 
+pub spec fn Lane.keeps_glides_of(self, before: Lane) -> Bool {
+  every area, track in @tracks {
+    if before.tracks.get(area) is some(earlier) { track.keeps_glide_of(earlier) }
+  }
+}
+
 pub spec fn Lane.hides_no_pull_since(self, before: Lane) -> Bool {
   every area, track in @tracks {
     if before.tracks.get(area) is some(earlier) { track.hides_no_pull_since(earlier) }
@@ -101,6 +107,7 @@ pub spec fn Lane.is_unprompted_since(self, before: Lane) -> Bool {
   @is_no_livelier_than(before) and every area, track in @tracks {
     before.tracks.get(area) is some(earlier)
       and (earlier.motion.is_moving() or identical(track, earlier))
+      and track.has_glided_from(earlier)
   }
 }
 

@@ -225,7 +225,7 @@ pub fn Track.advance(edit self, now: Time) -> Throw? {
 
   claim identical(@layout, before.layout)
   claim if before.motion.is_moving() { @is_on_course() } else { identical(self, before) }
-  claim @motion.is_no_livelier_than(before.motion)
+  claim @motion.is_no_livelier_than(before.motion) and @has_glided_from(before)
   claim if before.motion is :settling(flight) {
     flight.stop == if @motion is :settling(later) { later.stop } else { @offset }
   }
@@ -449,6 +449,24 @@ pub spec fn Track.has_used(self, earlier: Track, distance: Int) -> Bool {
         and is_between(point, earlier.goal(), earlier.goal() + distance) {
       is_between(point, earlier.goal(), @goal())
     }
+  }
+}
+
+// Says whether any glide that `earlier` had has kept its goal, and gone only toward it.
+pub spec fn Track.has_glided_from(self, earlier: Track) -> Bool {
+  if earlier.motion is :wheeling(_) {
+    @is_gliding_or_still()
+      and @goal() == earlier.goal()
+      and is_between(@offset, earlier.offset, @goal())
+  }
+}
+
+// Says whether any glide that `earlier` had is bound for the resting point that's nearest to the
+// distance that it had left.
+pub spec fn Track.keeps_glide_of(self, earlier: Track) -> Bool {
+  if earlier.motion is :wheeling(_) {
+    @is_gliding_or_still()
+      and @goal() == @layout.nearest_resting_point(@offset + earlier.goal() - earlier.offset)
   }
 }
 
