@@ -170,16 +170,7 @@ proof fn cubic_shrinks(distance: Int, left: Int, less: Int, duration: Int) {
 
   claim min(before, 0) <= after <= max(before, 0)
 
-  (large, small) = (distance * left * (left * left), distance * less * (less * less))
   prove 0 <= less * (less * less) <= left * (left * left)
-  prove min(large, 0) <= small <= max(large, 0)
-  quotient_shrinks(large, small, duration * duration)
-  quotient_shrinks(large / (duration * duration), small / (duration * duration), duration)
-}
-
-proof fn quotient_shrinks(large: Int, small: Int, divisor: Int) {
-  require min(large, 0) <= small <= max(large, 0), divisor > 0
-  claim min(large / divisor, 0) <= small / divisor <= max(large / divisor, 0)
 }
 
 fn fraction_of(amount: i128, part: Int, whole: Int) -> i128 {
