@@ -570,7 +570,7 @@ export fn Scroller.turn_wheel(
   }
 
   // The areas that it's offered to share it from the inside out. Each that takes any is bound for a
-  // resting point, within wheel_time, and nothing else changes.
+  // resting point, within 0.2 seconds, and nothing else changes.
   claim if succeeds and distance != 0 and @gesture is none {
     offered = (old @wheel).offered(@paths[area], axis, time)
     @wheel.time == max(time, (old @wheel).time)

@@ -42,7 +42,7 @@ pub fn Motion.is_moving(self) -> Bool {
   self is :displaced | :coasting(_) | :settling(_) | :wheeling(_)
 }
 
-pub fn Motion.is_disturbed(self) -> Bool { self is :held(hold) and hold.is_disturbed }
+pub spec fn Motion.is_disturbed(self) -> Bool { self is :held(hold) and hold.is_disturbed }
 
 pub fn Motion.drive(self) -> Drive {
   match self {

@@ -1,9 +1,7 @@
 // One area's scrolling along one axis.
 
 import ./content { Content, Item, Length }
-import ./glide {
-  Distance, Throw, Time, free_glide_closes_in, longest_fling, spring_time, wheel_time,
-}
+import ./glide { Distance, Throw, Time, free_glide_closes_in, longest_fling, spring_time }
 import ./layout { Layout, Neighbors, Offset, Viewport }
 import ./motion { Flight, Hold, Motion, is_between, is_beyond, sprung, thrown }
 import ./problem { Problem }
@@ -179,7 +177,7 @@ pub spec fn Track.is_on_course(self) -> Bool {
 }
 
 // Says whether the track is moving, or will settle once the finger that has it lifts.
-pub fn Track.owes_rest(self) -> Bool { @motion.is_moving() or @motion.is_disturbed() }
+pub spec fn Track.owes_rest(self) -> Bool { @motion.is_moving() or @motion.is_disturbed() }
 
 // Says whether the track still owes any rest that `earlier` did, or else has come to a proper one.
 pub spec fn Track.keeps_course_from(self, earlier: Track) -> Bool {
@@ -305,7 +303,8 @@ pub spec fn Track.is_caught_from(self, earlier: Track) -> Bool {
 }
 
 fn Track.fresh_hold(self) -> Hold {
-  Hold { position: @offset, slack: @stretch().abs(), is_disturbed: @owes_rest() }
+  is_disturbed = if @motion is :held(hold) { hold.is_disturbed } else { @motion.is_moving() }
+  Hold { position: @offset, slack: @stretch().abs(), is_disturbed }
 }
 
 fn Track.as_held(self) -> Hold {
@@ -426,7 +425,7 @@ pub spec fn Track.is_turned_from(self, earlier: Track, distance: Int, time: Int)
     or (identical(@layout, earlier.layout)
       and @offset == earlier.offset
       and @is_gliding_or_still()
-      and @motion.ends_by(time + wheel_time)
+      and @motion.ends_by(time + 200_000)
       and @layout.is_resting_point(@goal())
       and is_beyond(@goal(), earlier.goal(), distance)
       and (is_between(@goal(), earlier.goal(), earlier.goal() + distance)
