@@ -26,7 +26,7 @@ Distances and speeds here are in points, which are pixels at a scale of 100%.
 - A drag first undoes any stretch, then scrolls from the owner outward, and then stretches the outermost area that scrolls. A stretch never exceeds the viewport.
 - When an edit leaves a held area further out of bounds than it was, dragging back undoes all the stretch that then shows, pixel for pixel. Dragging out resists from wherever it has got to, and that part retraces as any finger's stretch does.
 - An area that shrinks to fit under a finger, or is caught easing back after that, can still be dragged back, and until then it counts as scrolling when the gesture locks.
-- Any stretch that a finger lands on is undone in the same way, whatever made it. That includes another finger that's still down.
+- Any stretch that a finger lands on is undone pixel for pixel too, whatever made it, even another finger that's still down. Dragging further out resists.
 - An edit that leaves a stretch as it was doesn't change how it follows the finger.
 - Release speed comes from the last 70 ms of movement, and nothing before a pause of over 50 ms counts. There's no fling below 50 points a second. The top speed is 8,000.
 - A fling passes to the parent at the area's end, and the outermost area bounces. If a finger, the wheel or another fling has the parent, the child bounces.
