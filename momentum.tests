@@ -672,6 +672,18 @@ test "whatever made the stretch that a finger lands on, only dragging further ou
   expect 0 < outward * (pulled.offset() - caught) < 20
 }
 
+test "a caught stretch is still undone pixel for pixel after the viewport changes" {
+  var hand = Hand.over(rows(20, 50), viewport: 150)
+  _ = hand.scroller.touch_down(2, list, 0, hand.point)
+  _ = hand.scroller.touch_move(2, 0, Point { x: 0, y: 38 })
+  hand.press(list)
+  hand.scroller.set_viewport(list, :vertical, 301)
+  for offset in -13..=0 {
+    expect hand.offset() == offset
+    hand.slide(0, -1)
+  }
+}
+
 test "resizing many rows holds the one being read, or the next if that shrinks out of view" {
   var hand = Hand.over(rows(100, 50))
   hand.scroller.jump_to(list, :vertical, 1020)

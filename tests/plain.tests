@@ -90,6 +90,14 @@ pub fn Strip.catch_at(edit self, offset: Int) {
   @position = edge + (offset - edge).sign() * @least_pull((offset - edge).abs())
 }
 
+// The pull that stands for its slack depends on the viewport, and isn't the finger's to keep.
+pub fn Strip.set_viewport(edit self, viewport: Int) {
+  way = @past_edge(@position).sign()
+  @position -= way * @least_pull(@slack)
+  @viewport = viewport
+  @position += way * @least_pull(min(@slack, viewport))
+}
+
 // Takes an edit that has moved it from `old_offset` to `offset`.
 pub fn Strip.follow_edit(edit self, old_offset: Int, old_stretch: Int, offset: Int) {
   if @goal is some(goal) { @aim(@nearest_rest(offset + goal - old_offset), offset) }

@@ -108,7 +108,7 @@ fn Session.any_item(edit self, at: Int) -> Item {
 }
 
 fn Session.set_viewport(edit self, at: Int) {
-  @strips[at].viewport = [0, 150, 301, 301][@rng.below(4)]
+  @strips[at].set_viewport([0, 150, 301, 301][@rng.below(4)])
   @scroller.set_viewport(@strips[at].area, @strips[at].axis, @strips[at].viewport)
 }
 
