@@ -1,7 +1,7 @@
 # Notes
 
 ## Open questions about the spec
-- Should the wheel recover from one turn with a wild time? A time before the last turn's counts as the same time, so after a turn that's stamped an hour ahead, no glide in that window moves for an hour, and frames are asked for until then. It's built as the ticket says. Starting each glide at its own turn's time would mend that, but a turn that arrives out of order would then skip ahead.
+- Should a fling that's still in an inner area count toward where a marked area around it would rest? Only an area's own motion counts now, so the fling counts from when it's passed on. If a row arrives before then, a fling that would just have reached the old end falls short of the new one. Counting it would mean playing every fling ahead at each edit, and the answer can depend on the frame rate.
 
 ## Rules that must always hold
 1. **I keep my place.** Content that's inserted above the item I'm reading leaves that item on exactly the same pixel.
@@ -15,6 +15,9 @@
 9. **The wheel loses nothing.** Where nothing snaps, the areas that are offered my turns take exactly what I turn until they reach their ends, however fast I turn and at any frame rate.
 10. **The wheel never stretches or bounces an area.** What it moves rests within bounds, and on a snap point if there are any.
 11. **I can read all of it with the wheel.** Wheeling through a list by at most a viewport at a time, resting after each turn, skips no pixel that shows at any snap point.
+12. **A chat stays at its end.** A marked area that's at its end, and that I leave alone, rests at its end whatever changes.
+13. **I can scroll back.** If I've scrolled back, even by a pixel, the mark makes no difference. An unmarked area never starts to follow.
+14. **Following never goes past the end,** and never moves another area.
 
 ## Other rules
 Distances and speeds here are in points, which are pixels at a scale of 100%.
@@ -54,7 +57,17 @@ Distances and speeds here are in points, which are pixels at a scale of 100%.
 - An area takes a turn only if its goal moves, and it then drops its fling, bounce or easing. Other areas carry on, even a pager that was offered too little to turn a page.
 - The wheel's owner is the outermost area whose goal the last turn moved. The next turn starts at the owner, if it's along the same axis, at most 500 ms later, and over the owner or an area inside it. If no area takes such a turn, the owner stays and the 500 ms start again.
 - Any other turn starts afresh, and leaves no owner if no area takes it. Removing the owner also ends its run, but a touch or a jump doesn't.
-- A time before the last turn's counts as the same time, for the glide as well as the run.
+- A time up to 500 ms before the last turn's counts as the same time, for the glide as well as the run.
+- A turn that's earlier than that starts afresh, and glides from its own time. So does every glide in the window that was waiting for a later time, even if its area takes none of this turn.
 - A turn of 0, or one while any finger is down, changes nothing and returns none. It doesn't count as the last turn. It's still refused for an unknown area or a bad time.
 - A landing finger stops a glide as it stops a fling.
-- After an edit, a glide aims for the distance that it had left, and rests as near to there as the bounds and snap points allow. If it can't go just that far, its 0.2 seconds start again. It passes nothing on.
+- After an edit, unless it's following its end, a glide aims for the distance that it had left, and rests as near to there as the bounds and snap points allow. If it can't go just that far, its 0.2 seconds start again. It passes nothing on.
+
+### Following the end
+- Areas start unmarked. Marking one, or taking the mark off, changes nothing but how it takes later edits, so an area that's already on its way finishes the trip.
+- An area is at its end if, left alone, it would rest there. That includes one whose content fits, and one that's flung, gliding or easing there. Under a finger, it's where it would rest if the finger lifted without a fling, so a pager that would snap back to its last page counts.
+- An edit to a marked area that's at its end holds the reader's place as usual, and the frames then take it to the new end. That takes 0.2 seconds from the next frame if it was at rest, and otherwise from the last frame, so it keeps up with a stream.
+- A fling or a glide that's bound for the end goes on to the new one in the time that it had left, and a finger or the wheel stops it as usual. If it has under 0.1 seconds left, following takes over. A fling that can reach the new end by itself is unchanged, and passes on what's left.
+- Under a finger, an area waits, and follows when the finger lifts. A touch that lands while it's following isn't a tap, but only pauses it.
+- Following stops when the area is dragged, flung or wheeled back, or jumped anywhere short of its end. A turn back counts from the offset that it last showed, and an inner area's fling is taken and doesn't bounce.
+- Going forward doesn't stop it. A forward turn goes to the areas around it, as it would at the end.
