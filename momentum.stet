@@ -573,7 +573,7 @@ export fn Scroller.turn_wheel(
   // resting point, within 0.2 seconds, and nothing else changes.
   claim if succeeds and distance != 0 and @gesture is none {
     offered = (old @wheel).offered(@paths[area], axis, time)
-    @wheel.time == max(time, (old @wheel).time)
+    @wheel.time == (if 0 <= (old @wheel).time - time <= 500_000 { (old @wheel).time } else { time })
       and @lane(axis).has_shared_turn((old self).lane(axis), offered, distance, @wheel.time, result)
   }
 
@@ -584,6 +584,14 @@ export fn Scroller.turn_wheel(
   now = Time.of(time) else fail :bad_time
   path = @paths.get(area) else fail :no_such_area
   if distance == 0 or @gesture is not none { return none }
+
+  // A glide that a wild time began would keep the frames going until then, and this turn may not
+  // reach its area.
+  if @wheel.is_set_back_by(now) {
+    @horizontal.bring_forward(now)
+    @vertical.bring_forward(now)
+  }
+
   @wheel.turn(edit @lane(axis), path, axis, now, distance)
 }
 

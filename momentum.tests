@@ -929,13 +929,49 @@ test "a turn along the other axis ends a run, even if no area takes it" {
   expect hand.turn(120, ms: 10) == list
 }
 
-test "a time before the last turn's counts as the same time" {
+test "a time up to 500 ms before the last turn's counts as the same time" {
   var plain = list_in_page()
   plain.turn(120, ms: 9000, over: page)
   var early = copy plain
   plain.turn(120)
-  expect early.scroller.turn_wheel(list, :vertical, 0, 120) == page
+  expect early.scroller.turn_wheel(list, :vertical, each(8_500_000, 8_999_999), 120) == page
   expect early.scroller == plain.scroller and early.turn(120, ms: 500) == page
+}
+
+test "a turn that's any earlier starts afresh, and the next run counts from it" {
+  var hand = list_in_page()
+  hand.turn(120, ms: 9000, over: page)
+  hand.time = each(0, 8_499_999)
+  expect hand.turn(120) == list
+  expect hand.turn(120, over: page) == page and hand.turn(120, ms: 501) == list
+}
+
+const hour_ms = 3_600_000
+
+test "the wheel recovers from a turn that's stamped an hour ahead" {
+  var hand = long_list()
+  hand.turn(120, ms: hour_ms)
+  hand.time = 0
+  hand.turn(120, ms: 1000)
+  expect not hand.scroller.frame(1_200_000).needs_another and hand.offset() == 240
+}
+
+test "a turn that's just 500 ms early glides from the last turn's time" {
+  var hand = long_list()
+  hand.turn(120, ms: 1000)
+  hand.turn(120, ms: -500)
+  expect hand.scroller.frame(1_000_000).needs_another and hand.offset() == 0
+  expect not hand.scroller.frame(1_200_000).needs_another and hand.offset() == 240
+}
+
+test "a glide with a wild time recovers too, though its area takes none of the next turn" {
+  var hand = Hand {}
+  hand.turn(700, ms: hour_ms)
+  hand.turn(100, over: carousel, axis: :horizontal)
+  hand.time = 0
+  expect hand.turn(120, ms: 1000) == page
+  expect hand.scroller.frame(1_000_000).needs_another and hand.view() == (0, 0, 0)
+  expect not hand.scroller.frame(1_200_000).needs_another and hand.view() == (120, 700, 100)
 }
 
 test "a new area doesn't inherit the wheel from a removed one with its id" {

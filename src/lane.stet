@@ -537,3 +537,8 @@ pub fn Lane.turn(edit self, path: [AreaId], distance: Int, time: Time) -> Takers
 
   takers
 }
+
+// Sets off at `time` each glide that was waiting for a later one.
+pub fn Lane.bring_forward(edit self, time: Time) {
+  for _, edit track in @tracks { track.bring_forward(time) }
+}

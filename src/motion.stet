@@ -229,6 +229,14 @@ pub fn Motion.wheeled_to(self, goal: Length, offset: Offset, time: Time) -> Moti
   :wheeling(Flight { glide: Glide.wheeled(time, goal - reached), stop: goal, drive: :idle })
 }
 
+// Returns the same motion, unless it's a glide that's waiting for a later time than `time`. That
+// sets off at `time` instead.
+pub fn Motion.brought_forward(self, offset: Offset, time: Time) -> Motion {
+  :wheeling(flight) = self else return self
+  if flight.glide.start <= time { return self }
+  :wheeling(Flight { ..flight, glide: Glide.wheeled(time, flight.stop - offset) })
+}
+
 // If an edit adds to the stretch, or cuts into its slack, all that then shows is slack.
 fn Hold.after_edit(self, layout: Layout, upset: Upset) -> Hold {
   proved require upset.offset == layout.nearest_in_reach(upset.offset)

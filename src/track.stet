@@ -502,6 +502,11 @@ pub fn Track.turn(edit self, distance: Int, time: Time, may_leap: Bool) -> Int {
   distance - share
 }
 
+// Sets off a glide at `time`, if it was waiting for a later one.
+pub fn Track.bring_forward(edit self, time: Time) {
+  @motion = @motion.brought_forward(@offset, time)
+}
+
 // A turn of at most a viewport skips no pixel that shows at any resting point.
 pub proof fn turn_skips_nothing(before: Track, after: Track, distance: Int, time: Int, pixel: Int) {
   spec layout = before.layout

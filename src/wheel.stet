@@ -7,6 +7,9 @@ import ./lane { AreaId, Axis, Lane, Paths }
 // A longer pause between two turns, in microseconds, ends a run.
 const longest_pause = 500_000
 
+// A turn may arrive this far out of order. If it's any earlier, one of the two times was wild.
+const longest_delay = 500_000
+
 // What's remembered of the last turn.
 pub type Wheel {
   pub readonly time: Time = 0,
@@ -17,9 +20,16 @@ pub type Wheel {
 
 pub fn Wheel.new() -> Wheel { Wheel {} }
 
+// Says whether a turn at `time` is too far before the last one to count as at the same time.
+pub fn Wheel.is_set_back_by(self, time: Time) -> Bool {
+  claim result == (@time - time > 500_000)
+
+  time < @time - longest_delay
+}
+
 // Returns the areas of `path` that a turn is offered to.
 pub spec fn Wheel.offered(self, path: [AreaId], axis: Axis, time: Int) -> [AreaId] {
-  is_same_run = axis == @axis and time <= @time + 500_000
+  is_same_run = axis == @axis and (time - @time).abs() <= 500_000
   if is_same_run and @owner is some(owner) and path.find(owner) is some(at) {
     path[at..]
   } else {
@@ -29,7 +39,7 @@ pub spec fn Wheel.offered(self, path: [AreaId], axis: Axis, time: Int) -> [AreaI
 
 // Returns the owner's place in `path`, if a turn there carries on its run.
 fn Wheel.find_owner(self, path: [AreaId], axis: Axis, time: Time) -> Size? {
-  if axis != @axis or time - @time > longest_pause { return none }
+  if axis != @axis or time - @time > longest_pause or @is_set_back_by(time) { return none }
   path.find(try @owner)
 }
 
@@ -43,7 +53,7 @@ pub fn Wheel.turn(
   time: Time,
   distance: Int,
 ) -> AreaId? {
-  claim @time == max(time, old @time)
+  claim @time == if 0 <= old @time - time <= 500_000 { old @time } else { time }
   claim lane.has_shared_turn(
     old lane,
     (old self).offered(path, axis, time),
@@ -52,8 +62,8 @@ pub fn Wheel.turn(
     result,
   )
 
-  now = max(time, @time)
-  start = @find_owner(path, axis, now)
+  now = if @is_set_back_by(time) { time } else { max(time, @time) }
+  start = @find_owner(path, axis, time)
   takers = lane.turn(path[(start else 0)..], distance, now)
   if takers is not none or start is none { @owner = takers?.outermost }
   (@time, @axis) = (now, axis)

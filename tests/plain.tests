@@ -165,7 +165,13 @@ pub fn Run.turn(
   time: Int,
   distance: Int,
 ) -> List<AreaId> {
-  now = max(time, @time)
+  is_wild = @time - time > 500_000
+  now = if is_wild { time } else { max(time, @time) }
+  if is_wild {
+    @owner = none
+    for edit strip in strips { strip.deadline = min(strip.deadline, now + 200_000) }
+  }
+
   goes_on = axis == @axis and now - @time <= 500_000 and path.any(area => area == @owner)
   var offered = copy path, left = distance, moved = List<AreaId>()
   while goes_on and offered.first() != @owner { offered.remove(0) }

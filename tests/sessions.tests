@@ -168,7 +168,7 @@ fn Session.edit_something(edit self) {
   }
 
   @strips[at].follow_edit(others[at], old_stretch, @offset(at))
-  @strips[at].deadline = @time + 200_000
+  @strips[at].deadline = max(@time, @run.time) + 200_000
 
   // If it's still on its way, the next frame that moves it sets this again.
   @strips[at].owes_snap = false
@@ -285,7 +285,8 @@ fn Session.any_distance(edit self) -> Int {
 fn Session.turn(edit self) {
   before = @offsets()
   @time += [0, 0, 1000, 16_000, 250_000, 500_000, 500_001][@rng.below(7)]
-  time = max(@time - [0, 0, 0, 30_000][@rng.below(4)], 0)
+  errors = [-30_000, -30_000, -30_000, -500_000, -500_001, 3_600_000_000]
+  time = max(@time + (errors.get(@rng.below(16)) else 0), 0)
   axis = if @rng.below(5) == 0 { Axis.all[@rng.below(2)] } else { @run.axis }
   (area, distance) = (@any_area(), @any_distance())
   moved = if distance == 0 or @grip is not none {
@@ -341,6 +342,7 @@ fn Session.frame(edit self, step: Int) -> Bool {
 
 fn Session.come_to_rest(edit self) {
   @end_gesture()
+  @time = max(@time, @run.time)
   deadline = @time + longest_fling
   while @frame(50_000) { expect @time < deadline }
 
@@ -410,7 +412,9 @@ test "where the wheel leaves things doesn't depend on the frame rate" (seed: u64
     choppy.time += 8000
   }
 
-  expect not smooth.frame(200_000) and not choppy.frame(200_000)
+  // The last turn may have been stamped ahead of the clock.
+  wait = max(smooth.run.time - smooth.time, 0) + 200_000
+  expect not smooth.frame(wait) and not choppy.frame(wait)
   expect smooth.offsets() == choppy.offsets()
 }
 
