@@ -102,31 +102,70 @@ pub fn Layout.neighbors_of(self, offset: Int) -> Neighbors {
     if @is_resting_point(other) { result.excludes(other) }
   }
 
-  var found = Neighbors { goal: @nearest_in_bounds(offset), before: 0, after: @max_offset() }
-  var section_start: Length = 0
-  for index in 0..@content.count() {
+  // There's a resting point in any two viewports, so the items before those don't matter.
+  goal = @nearest_in_bounds(offset)
+  reach = @viewport + 1
+  proof resting_point_is_near(self, max(goal - reach, 0))
+  @neighbors_from(@content.find_item(max(goal - 2 * reach, 0)) else 0, goal)
+}
+
+// The same, but it may miss resting points up to the start of the item `first`.
+fn Layout.neighbors_from(self, first: Size, goal: Length) -> Neighbors {
+  require first <= @content.count(), goal <= @max_offset()
+  claim result.goal == goal
+  claim @is_resting_point(result.before) and @is_resting_point(result.after)
+  claim every other: Length {
+    if other > @content.start_of(first) and @is_resting_point(other) { result.excludes(other) }
+  }
+
+  var found = Neighbors { goal, before: 0, after: @max_offset() }
+  var section_start = @content.start_of(first)
+  for index in first..@content.count() {
+    invariant @is_resting_point(found.before) and @is_resting_point(found.after)
     invariant every done in 0..index {
-      if @snap_point(done) is some(other) {
-        found.excludes(other) and @content.start_of(done) <= section_start
-      }
+      @content.snap_of(done) == :free or @content.start_of(done) <= section_start
     }
 
-    invariant every other in 0..section_start {
+    invariant every done in first..index {
+      if @snap_point(done) is some(other) { found.excludes(other) }
+    }
+
+    invariant every other in @content.start_of(first)..section_start {
       if @is_in_one_section(other) { found.excludes(other) }
     }
 
-    point = @snap_point(index) else continue
     start = @content.start_of(index)
-    found.narrow(point, point)
     found.narrow(section_start, start - @viewport)
 
     // No item snaps more than a viewport before its start, so the rest are all too far on.
     if start - @viewport >= found.after { return found }
+    point = @snap_point(index) else continue
+    found.narrow(point, point)
     section_start = start
   }
 
   found.narrow(section_start, @content.length() - @viewport)
   found
+}
+
+// Either one section fills the viewport, or an item that snaps starts in view.
+proof fn resting_point_is_near(layout: Layout, offset: Int) {
+  require layout.is_in_bounds(offset)
+  claim any point: Length {
+    layout.is_resting_point(point) and (point - offset).abs() <= layout.viewport
+  }
+
+  prove layout.is_resting_point(offset) or any index in 0..layout.content.count() {
+    start = layout.content.start_of(index)
+    offset < start < offset + layout.viewport
+      and if layout.content.size_of(index) >= layout.viewport {
+        layout.is_resting_point(start)
+      } else {
+        layout.snap_point(index) is some(point)
+          and layout.is_resting_point(point)
+          and (point - offset).abs() <= layout.viewport
+      }
+  }
 }
 
 pub fn Layout.nearest_resting_point(self, offset: Int) -> Length {

@@ -37,3 +37,15 @@ test "an empty item that snaps starts a section" {
   _ = layout.content.splice(3, 3, [Item { size: 0, snap: :center }])
   expect [77, 150, 151, 251].map(at => layout.nearest_resting_point(at)) == [77, 100, 200, 300]
 }
+
+test "the items near an offset give the same neighbors as all of them" (
+  drawn: List<(u8, Snap)>,
+  height: u8,
+) {
+  var layout = Layout { content: Content.new(), viewport: Int(height) % 12 }
+  items = drawn.first_items(20).map(((size, snap)) => Item { size: size % 20, snap })
+  _ = layout.content.splice(0, 0, items)
+  for offset in 0..=layout.max_offset() {
+    expect layout.neighbors_of(offset) == layout.neighbors_from(0, offset)
+  }
+}
