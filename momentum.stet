@@ -340,6 +340,27 @@ export fn Scroller.jump_to(edit self, area: AreaId, axis: Axis, offset: Int) fai
   track.jump_to(offset)
 }
 
+// Marks an area as following its end along one axis, as a chat or a log does, or takes the mark
+// off. While a marked area is at its end or on its way there, any change to its content or viewport
+// sends it on to the new end. The call itself moves nothing.
+export fn Scroller.set_follows_end(edit self, area: AreaId, axis: Axis, follows_end: Bool)
+    fails Problem {
+  claim if fails { identical(self, old self) }
+  claim @differs_only_in(old self, area, axis)
+  claim succeeds == ((old self).track(area, axis) is not none)
+  claim if succeeds {
+    (old self).track(area, axis) is some(before)
+      and @track(area, axis) is some(after)
+      and after.follows_end == follows_end
+      and identical(after.layout, before.layout)
+      and after.offset == before.offset
+      and after.motion == before.motion
+  }
+
+  edit track = @track(area, axis) else fail @why_no_track(area)
+  track.follows_end = follows_end
+}
+
 // A finger has landed on `area`, which is the innermost one under it. That stops the area and those
 // around it. If other fingers are down, this one takes over their gesture, wherever it has landed.
 export fn Scroller.touch_down(

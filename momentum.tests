@@ -1133,3 +1133,169 @@ test "wheeling by at most a viewport at a time shows every pixel that any snap p
     }
   }
 }
+
+// Makes a list of 100 rows of 50 that's marked, and at rest at its end, 4400.
+fn chat(is_in_page: Bool = false) -> Hand {
+  var hand = Hand.over(rows(100, 50), is_in_page: is_in_page)
+  hand.scroller.jump_to(list, :vertical, 4400)
+  hand.scroller.set_follows_end(list, :vertical, true)
+  hand
+}
+
+fn Hand.append(edit self, items: [Item], area: AreaId = list, axis: Axis = :vertical) {
+  track = @scroller.track(area, axis) else panic("the area has that axis")
+  @scroller.insert_items(area, axis, track.count(), items)
+}
+
+test "a chat at its end follows a new row, and never goes past it" {
+  var hand = chat()
+  hand.time = 9_000_000
+  hand.append(rows(1, 80))
+  expect hand.offset() == 4400
+  offsets = hand.play()
+  expect offsets[0] == 4400 and offsets.is_sorted() and offsets.last() == 4480
+  expect 10 < offsets.size <= 21
+}
+
+test "a chat whose mark was taken off stays where it is" {
+  var hand = chat()
+  hand.scroller.set_follows_end(list, :vertical, false)
+  hand.append(rows(1, 80))
+  expect hand.play() == [4400]
+}
+
+test "taking the mark off lets a chat finish its trip, but follow no further" {
+  var hand = chat()
+  hand.append(rows(1, 80))
+  for _ in 0..each(0, 3) { hand.wait(16) }
+  hand.scroller.set_follows_end(list, :vertical, false)
+  hand.append(rows(1, 80))
+  expect hand.play().last() == 4480
+}
+
+test "scrolling back by a pixel stops the following, and returning to the end resumes it" {
+  var hand = chat()
+  hand.scroller.jump_to(list, :vertical, 4399)
+  hand.append(rows(1, 80))
+  expect hand.play() == [4399]
+  hand.scroller.jump_to(list, :vertical, 4480)
+  hand.append(rows(1, 80))
+  expect hand.play().last() == 4560
+}
+
+test "a chat stays at its end as the keyboard opens and closes" {
+  var hand = chat()
+  for (viewport, rest) in [(300, 4700), (600, 4400)] {
+    hand.scroller.set_viewport(list, :vertical, viewport)
+    expect hand.play().last() == rest
+  }
+}
+
+test "a chat keeps up with a stream of lines, or a reply that keeps growing" {
+  var hand = chat()
+  is_one_reply = each(false, true)
+  for line in 1..=200 {
+    if is_one_reply {
+      hand.scroller.set_item(list, :vertical, 99, Item { size: 50 + 20 * line })
+    } else {
+      hand.append(rows(1, 20))
+    }
+
+    hand.wait(16)
+    expect 0 <= 4400 + 20 * line - hand.offset() <= 100
+  }
+
+  expect hand.play().last() == 8400
+}
+
+test "a chat rests at its end after every kind of edit, even before it has caught up" {
+  var hand = chat()
+  hand.append(rows(1, each(0, 900)))
+  for _ in 0..each(0, 3) { hand.wait(16) }
+  hand.scroller.remove_items(list, :vertical, 100, 1)
+  hand.scroller.insert_items(list, :vertical, each(0, 95), rows(2, 50))
+  hand.scroller.set_items(list, :vertical, 0, rows(102, 60, each(:free, :center)))
+  expect hand.play().last() == 102 * 60 - 600
+}
+
+test "older messages that load above don't show in any frame of a chat" {
+  var plain = chat()
+  plain.append(rows(1, each(0, 80)))
+  for _ in 0..each(0, 3) { plain.wait(16) }
+  var edited = copy plain
+  edited.scroller.insert_items(list, :vertical, 0, rows(2, 37))
+  expect edited.play().map(offset => offset - 74) == plain.play()
+}
+
+test "a chat that's empty or fits is at its end, and the page around it never moves" {
+  var hand = list_in_page(inner: [], viewport: 600)
+  hand.scroller.set_follows_end(list, :vertical, true)
+  hand.append(rows(5, 50))
+  expect hand.play() == [0]
+  hand.append(rows(10, 50))
+  for _ in 0..30 {
+    hand.wait(16)
+    expect hand.view().0 == 0
+  }
+
+  expect hand.play() == [150]
+}
+
+fn marked_pager() -> Hand {
+  var hand = Hand { scroller: Scroller.new() }
+  hand.scroller.add_area(carousel, none, :horizontal)
+  hand.scroller.set_viewport(carousel, :horizontal, 400)
+  hand.append(rows(10, 400, :start), carousel, :horizontal)
+  hand.scroller.jump_to(carousel, :horizontal, 3600)
+  hand.scroller.set_follows_end(carousel, :horizontal, true)
+  hand
+}
+
+test "a marked pager turns to a new last page" {
+  var hand = marked_pager()
+  hand.append(rows(1, 400, :start), carousel, :horizontal)
+  hand.play()
+  expect hand.view() == (0, 0, 4000)
+}
+
+test "a mark is for one axis" {
+  var hand = Hand {}
+  hand.scroller.add_filled(9, none, :both)
+  hand.scroller.set_follows_end(9, :vertical, true)
+  for axis in Axis.all {
+    hand.scroller.jump_to(9, axis, 700)
+    hand.append(rows(1, 80), 9, axis)
+  }
+
+  hand.play()
+  expect hand.scroller.offset(9) == AreaOffset { area: 9, x: 700, y: 780 }
+}
+
+test "a bad mark is refused, and a good one moves nothing" {
+  var hand = long_list(1000)
+  before = copy hand.scroller
+  expect hand.scroller.set_follows_end(9, :vertical, true) fails :no_such_area
+  expect hand.scroller.set_follows_end(list, :horizontal, true) fails :wrong_axis
+  expect hand.scroller == before
+  hand.scroller.set_follows_end(list, :vertical, true)
+  expect hand.play() == [1000]
+}
+
+test "a chat that the wheel is taking to its end follows, and one that it's taking back doesn't" {
+  var hand = chat()
+  (from, distance, rest) = each((4300, 120, 4480), (4400, -120, 4280))
+  hand.scroller.jump_to(list, :vertical, from)
+  hand.turn(distance)
+  hand.append(rows(1, 80))
+  expect hand.play().last() == rest
+}
+
+test "a turn back stops the following, and counts from what was last shown" {
+  var hand = chat()
+  hand.append(rows(1, 2000))
+  for _ in 0..each(0, 3) { hand.wait(16) }
+  shown = hand.offset()
+  hand.turn(-1)
+  hand.append(rows(1, 80))
+  expect hand.play().last() == shown - 1
+}

@@ -1,4 +1,4 @@
-// Decides where a track goes when it's thrown, let go or wheeled.
+// Decides where a track goes when it's thrown, let go, wheeled or edited.
 
 import ./content { Length }
 import ./glide { Glide, Throw, Time, spring_time, wheel_time }
@@ -37,16 +37,29 @@ pub type Motion =
   | settling(Flight)
   // The glide goes straight to its stop, which is the wheel's goal. It's no fling.
   | wheeling(Flight)
+  // An edit has moved the end to this offset, and the next frame will set the track off after it.
+  | behind(Length)
+  // The glide goes straight to its stop, which is the end unless the mark has since come off.
+  | following(Flight)
 
-pub fn Motion.is_moving(self) -> Bool {
-  self is :displaced | :coasting(_) | :settling(_) | :wheeling(_)
+pub fn Motion.is_moving(self) -> Bool { self is not :still | :held(_) }
+
+// Returns where a track that's at `offset` would rest if it were left alone.
+pub fn Motion.destination(self, layout: Layout, offset: Offset) -> Int {
+  match self {
+    :still => offset
+    :held(hold) => if hold.is_disturbed { layout.nearest_resting_point(offset) } else { offset }
+    :displaced => layout.nearest_resting_point(offset)
+    :behind(stop) => stop
+    :coasting(flight) | :settling(flight) | :wheeling(flight) | :following(flight) => flight.stop
+  }
 }
 
 pub spec fn Motion.is_disturbed(self) -> Bool { self is :held(hold) and hold.is_disturbed }
 
 pub fn Motion.drive(self) -> Drive {
   match self {
-    :still | :held(_) | :displaced | :wheeling(_) => :idle
+    :still | :held(_) | :displaced | :wheeling(_) | :behind(_) | :following(_) => :idle
     :coasting(_) => :throw
     :settling(flight) => flight.drive
   }
@@ -78,7 +91,9 @@ pub spec fn Motion.is_sound(self, layout: Layout, offset: Int) -> Bool {
     :displaced => true
     :coasting(flight) => layout.is_resting_point(flight.stop) and flight.glide.is_free()
     :settling(flight) => layout.is_resting_point(flight.stop)
-    :wheeling(flight) => layout.is_resting_point(flight.stop) and flight.is_direct_from(offset)
+    :wheeling(flight) | :following(flight) =>
+      layout.is_resting_point(flight.stop) and flight.is_direct_from(offset)
+    :behind(stop) => layout.is_resting_point(stop)
   }
 }
 
@@ -95,21 +110,22 @@ pub spec fn is_between(position: Int, from: Int, to: Int) -> Bool {
 pub spec fn Motion.ends_by(self, limit: Int) -> Bool {
   match self {
     :still | :held(_) => true
-    :displaced => false
+    :displaced | :behind(_) => false
     :coasting(flight) => flight.glide.end() + spring_time <= limit
-    :settling(flight) | :wheeling(flight) => flight.glide.end() <= limit
+    :settling(flight) | :wheeling(flight) | :following(flight) => flight.glide.end() <= limit
   }
 }
 
-// The same, given a frame at `now`, which sets off a track that an edit has displaced.
+// The same, given a frame at `now`, which sets off a track that an edit has displaced or left
+// behind.
 pub spec fn Motion.is_due_by(self, limit: Int, now: Int) -> Bool {
-  if self is :displaced { now + spring_time <= limit } else { @ends_by(limit) }
+  if self is :displaced | :behind(_) { now + spring_time <= limit } else { @ends_by(limit) }
 }
 
 // Says whether the motion ends at most one spring later than a glide that `earlier` had.
 pub spec fn Motion.is_barely_later_than(self, earlier: Motion) -> Bool {
   match earlier {
-    :coasting(flight) | :settling(flight) | :wheeling(flight) =>
+    :coasting(flight) | :settling(flight) | :wheeling(flight) | :following(flight) =>
       @ends_by(flight.glide.end() + spring_time)
     else => true
   }
@@ -121,7 +137,7 @@ pub spec fn Motion.carries(self, layout: Layout, offset: Int, throw: Throw) -> B
   landing = offset + throw.distance
   match self {
     :still => is_best_stop(offset, layout, offset, throw)
-    :held(_) | :displaced | :wheeling(_) => false
+    :held(_) | :displaced | :wheeling(_) | :behind(_) | :following(_) => false
     :settling(Flight { glide, stop, .. }) =>
       glide.now == throw.start and is_best_stop(stop, layout, offset, throw)
     // It has all of the throw to pass on, and it does so at the last place where it could rest.
@@ -237,6 +253,17 @@ pub fn Motion.brought_forward(self, offset: Offset, time: Time) -> Motion {
   :wheeling(Flight { ..flight, glide: Glide.wheeled(time, flight.stop - offset) })
 }
 
+// Returns the motion of a track that sets off at `time` to follow its end.
+pub fn chase(stop: Length, offset: Offset, time: Time) -> Motion {
+  if stop == offset { return :still }
+  :following(Flight { glide: Glide.wheeled(time, stop - offset), stop, drive: :idle })
+}
+
+// The same, for one that has to wait for a frame to learn the time.
+fn chase_later(stop: Length, offset: Offset) -> Motion {
+  if stop == offset { :still } else { :behind(stop) }
+}
+
 // If an edit adds to the stretch, or cuts into its slack, all that then shows is slack.
 fn Hold.after_edit(self, layout: Layout, upset: Upset) -> Hold {
   proved require upset.offset == layout.nearest_in_reach(upset.offset)
@@ -255,13 +282,17 @@ fn Hold.after_edit(self, layout: Layout, upset: Upset) -> Hold {
 // edit doesn't show in later frames either.
 pub fn Motion.after_edit(self, layout: Layout, upset: Upset) -> Motion {
   proved require if self is :coasting(flight) { flight.glide.is_free() }
-  proved require if self is :wheeling(flight) { flight.is_direct_from(upset.old_offset) }
+  proved require if self is :wheeling(flight) | :following(flight) {
+    flight.is_direct_from(upset.old_offset)
+  }
+
   proved require upset.offset == layout.nearest_in_reach(upset.offset)
   claim result.is_sound(layout, upset.offset)
   claim (result is :held(_)) == (self is :held(_)) and if @is_disturbed() { result.is_disturbed() }
   claim result.is_barely_later_than(self) and result.is_no_livelier_than(self)
   claim if @is_moving() { result.is_moving() or layout.is_resting_point(upset.offset) }
 
+  if upset.seeks_end and @sent_to_end(layout, upset) is some(motion) { return motion }
   match self {
     :still => if upset.needs_settling(layout) { :displaced } else { :still }
     :held(hold) => :held(hold.after_edit(layout, upset))
@@ -286,10 +317,32 @@ pub fn Motion.after_edit(self, layout: Layout, upset: Upset) -> Motion {
       if fresh is :settling(flight) { :settling(Flight { ..flight, drive }) } else { fresh }
     }
     :wheeling(flight) => {
-      wanted = upset.offset + flight.stop - upset.old_offset
+      wanted = upset.carry(flight.stop)
       goal = layout.nearest_resting_point(wanted)
       if goal == wanted { return :wheeling(Flight { ..flight, stop: goal }) }
       Motion.still.wheeled_to(goal, upset.offset, flight.glide.now)
+    }
+    :behind(stop) => chase_later(layout.nearest_resting_point(upset.carry(stop)), upset.offset)
+    :following(flight) => {
+      stop = layout.nearest_resting_point(upset.carry(flight.stop))
+      if stop == upset.carry(flight.stop) { return :following(Flight { ..flight, stop }) }
+      chase(stop, upset.offset, flight.glide.now)
+    }
+  }
+}
+
+// Returns the motion that takes a track to the end that an edit has left, or none if the one that
+// it has still does.
+fn Motion.sent_to_end(self, layout: Layout, upset: Upset) -> Motion? {
+  end = layout.max_offset()
+  match self {
+    :held(_) => none
+    :still | :displaced | :behind(_) => chase_later(end, upset.offset)
+    // Waiting for the next frame would stall a track whose content grows before each one.
+    :coasting(flight) => chase(end, upset.offset, flight.glide.now)
+    :settling(flight) | :wheeling(flight) | :following(flight) => {
+      if upset.carry(flight.stop) == end { return none }
+      chase(end, upset.offset, flight.glide.now)
     }
   }
 }

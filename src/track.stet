@@ -3,7 +3,7 @@
 import ./content { Content, Item, Length }
 import ./glide { Distance, Throw, Time, free_glide_closes_in, longest_fling, spring_time }
 import ./layout { Layout, Neighbors, Offset, Viewport }
-import ./motion { Flight, Hold, Motion, is_between, is_beyond, sprung, thrown }
+import ./motion { Flight, Hold, Motion, chase, is_between, is_beyond, sprung, thrown }
 import ./problem { Problem }
 import ./stretch { max_position, max_pull, offset_at }
 import ./upset { Upset }
@@ -12,6 +12,8 @@ pub type Track {
   pub readonly layout: Layout,
   pub readonly offset: Offset = 0,
   pub readonly motion: Motion = :still,
+  // The mark. If the track is at its end, an edit sends it on to the new one.
+  pub follows_end: Bool = false,
 }
   claim @offset == @layout.nearest_in_reach(@offset)
   claim @motion.is_sound(@layout, @offset)
@@ -62,8 +64,14 @@ fn Track.reading(self) -> (Size, Int)? {
   if @pixel_of(index) < @layout.viewport { (index, @pixel_of(index)) } else { none }
 }
 
+// Returns where it would rest if it were left alone.
+pub fn Track.destination(self) -> Int { @motion.destination(@layout, @offset) }
+
+pub fn Track.is_at_end(self) -> Bool { @destination() == @layout.max_offset() }
+
 fn Track.start_edit(self) -> Upset {
-  Upset { old_offset: @offset, old_stretch: @stretch(), offset: @offset }
+  seeks_end = @follows_end and @is_at_end()
+  Upset { old_offset: @offset, old_stretch: @stretch(), offset: @offset, seeks_end }
 }
 
 pub fn Track.set_viewport(edit self, viewport: Viewport) {
@@ -187,8 +195,9 @@ pub spec fn Track.keeps_course_from(self, earlier: Track) -> Bool {
 // Says whether a frame at `now` has nothing more to do for the track.
 pub spec fn Track.is_current(self, now: Time) -> Bool {
   match @motion {
-    :displaced => false
-    :coasting(flight) | :settling(flight) | :wheeling(flight) => now < flight.glide.end()
+    :displaced | :behind(_) => false
+    :coasting(flight) | :settling(flight) | :wheeling(flight) | :following(flight) =>
+      now < flight.glide.end()
     else => true
   }
 }
@@ -238,7 +247,8 @@ pub fn Track.advance(edit self, now: Time) -> Throw? {
   match @motion {
     :coasting(flight) => return @coast(flight, now)
     :settling(flight) => @settle(flight, now)
-    :wheeling(flight) => @roll(flight, now)
+    :wheeling(flight) | :following(flight) => @roll(flight, now)
+    :behind(stop) => @motion = chase(stop, @offset, now)
     :displaced => @bounce(Throw.none_at(now), now)
     :still | :held(_) => {}
   }
@@ -255,12 +265,16 @@ fn Track.settle(edit self, flight: Flight, now: Time) {
 }
 
 fn Track.roll(edit self, flight: Flight, now: Time) {
-  proved require @motion == :wheeling(flight)
+  proved require @motion == :wheeling(flight) or @motion == :following(flight)
 
   proof free_glide_closes_in(flight.glide, now)
-  glide = flight.glide.at(now)
-  @offset = flight.stop - glide.remaining()
-  @motion = if @offset == flight.stop { :still } else { :wheeling(Flight { ..flight, glide }) }
+  later = Flight { ..flight, glide: flight.glide.at(now) }
+  @offset = flight.stop - later.glide.remaining()
+  @motion = match @motion {
+    _ if @offset == flight.stop => :still
+    :wheeling(_) => :wheeling(later)
+    else => :following(later)
+  }
 }
 
 fn Track.coast(edit self, flight: Flight, now: Time) -> Throw? {

@@ -1,7 +1,7 @@
 // Holds the reader's place through changes to the content. It goes by the changes alone, so it can
 // follow many that were made at once.
 
-import ./content { Change, max_length }
+import ./content { Change, Length, max_length }
 import ./layout { Layout, Offset, Viewport, max_viewport }
 
 pub type InterimOffset = Int where -max_viewport <= it <= 2 * max_length
@@ -13,6 +13,8 @@ pub data Upset {
   offset: InterimOffset,
   // Whether it moved anything that showed.
   is_in_view: Bool = false,
+  // Whether the track is marked, and was at its end.
+  seeks_end: Bool,
 }
 
 // Adds one change to the edit.
@@ -48,6 +50,9 @@ fn Upset.offset_after(self, change: Change, viewport: Viewport) -> InterimOffset
   // Nothing that was in view is left, so show what comes next.
   min(change.new_end, max_offset)
 }
+
+// Returns the offset that's as far from the track now as `stop` was before the edit.
+pub fn Upset.carry(self, stop: Length) -> Int { @offset + stop - @old_offset }
 
 // An area at rest goes to a snap point only if its view has changed, so that nothing moves for an
 // edit that the reader can't see.
