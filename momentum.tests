@@ -1299,3 +1299,99 @@ test "a turn back stops the following, and counts from what was last shown" {
   hand.append(rows(1, 80))
   expect hand.play().last() == shown - 1
 }
+
+test "turns still add up when a row arrives between them" {
+  var hand = chat()
+  hand.scroller.jump_to(list, :vertical, 4300)
+  hand.turn(120)
+  hand.append(rows(1, 80))
+  for _ in 0..each(0, 3) { hand.wait(16) }
+  hand.turn(-120)
+  expect hand.play().last() == 4360
+}
+
+// Flings the list from `offset`, at a speed that's worth 333 pixels in a second.
+fn Hand.fling_from(edit self, offset: Int, way: Int = 1) {
+  @scroller.jump_to(list, :vertical, offset - 12 * way)
+  @press(list)
+  @slide(0, -10 * way, 2)
+  @lift()
+}
+
+test "a fling that's bound for the end goes on to the new one, and one that falls short doesn't" {
+  var hand = chat(is_in_page: true)
+  (from, rest) = each((4066, 4399), (4067, 6400), (4200, 6400))
+  hand.fling_from(from)
+  for _ in 0..each(0, 10) { hand.wait(16) }
+  hand.append(rows(1, 2000))
+  expect hand.play().is_sorted() and hand.view() == (0, rest, 0)
+}
+
+test "a fling that reaches the new end by itself is the same with the mark as without" {
+  var marked = chat(is_in_page: true)
+  marked.fling_from(4300)
+  var plain = copy marked
+  plain.scroller.set_follows_end(list, :vertical, false)
+  marked.append(rows(1, 80))
+  plain.append(rows(1, 80))
+  expect marked.play() == plain.play() and marked.view() == (153, 4480, 0)
+}
+
+test "what following added to a fling never goes to the page" {
+  var hand = chat(is_in_page: true)
+  hand.fling_from(4067)
+  hand.append(rows(1, 2000))
+  hand.wait(16)
+  hand.scroller.remove_items(list, :vertical, 100, 1)
+  expect hand.play().is_sorted() and hand.view() == (0, 4400, 0)
+}
+
+test "a finger still stops a fling toward the end, though a row has arrived" {
+  var hand = chat()
+  hand.fling_from(4200)
+  hand.append(rows(1, 2000))
+  hand.wait(100)
+  hand.press(list)
+  hand.lift()
+  caught = hand.offset()
+  expect hand.play() == [caught]
+}
+
+test "a fling or a glide that's nearly over doesn't jump to a far end" {
+  var hand = chat()
+  if each(false, true) {
+    hand.fling_from(4067)
+    hand.wait(850)
+  } else {
+    hand.scroller.jump_to(list, :vertical, 0)
+    hand.turn(4400)
+    hand.wait(180)
+  }
+
+  hand.append(rows(1, 2000))
+  offsets = hand.play()
+  expect offsets.size >= 10 and offsets.is_sorted() and offsets.last() == 6400
+}
+
+test "a chat that's bouncing off its end follows a new row" {
+  var hand = chat()
+  hand.fling_at_top_speed(1)
+  hand.wait(50)
+  expect hand.offset() > 4420
+  size = each(10, 2000)
+  hand.append(rows(1, size))
+  expect hand.play().last() == 4400 + size
+}
+
+test "a chat keeps up with a stream once a fling or the wheel has brought it there" {
+  var hand = chat()
+  hand.fling_from(4200)
+  if each(false, true) { hand.turn(600) }
+  for line in 1..=200 {
+    hand.append(rows(1, 20))
+    hand.wait(16)
+    expect 0 <= 4400 + 20 * line - hand.offset() <= 600
+  }
+
+  expect hand.play().last() == 8400
+}

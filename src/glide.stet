@@ -102,6 +102,13 @@ pub fn Glide.wheeled(start: Time, distance: Distance) -> Glide {
   }
 }
 
+// Returns a glide that covers `distance` in the time that this one has left.
+pub fn Glide.stretched(self, distance: Distance) -> Glide {
+  claim @now == @end() or result.remaining() == distance
+
+  Glide { ..self, start: @now, duration: @end() - @now, distance, kick: 3 * distance }
+}
+
 pub fn Glide.end(self) -> Int { @start + @duration }
 
 // Says whether it slows as a throw does when it's left alone.

@@ -6,6 +6,9 @@ import ./layout { Layout, Offset, Viewport, is_nearer }
 import ./stretch { Position, offset_at, position_near }
 import ./upset { Upset }
 
+// With fewer microseconds left than this, a fling or a glide would jump to a new end.
+const shortest_stretch = 100_000
+
 // How much of a fling is left in a motion, from least to most.
 pub type Drive =
   // There's none. The track is at most easing back to where it can rest.
@@ -338,11 +341,29 @@ fn Motion.sent_to_end(self, layout: Layout, upset: Upset) -> Motion? {
   match self {
     :held(_) => none
     :still | :displaced | :behind(_) => chase_later(end, upset.offset)
-    // Waiting for the next frame would stall a track whose content grows before each one.
-    :coasting(flight) => chase(end, upset.offset, flight.glide.now)
-    :settling(flight) | :wheeling(flight) | :following(flight) => {
-      if upset.carry(flight.stop) == end { return none }
-      chase(end, upset.offset, flight.glide.now)
+    :coasting(Flight { glide, .. }) => {
+      edge = if glide.remaining() > 0 { end } else { 0 }
+      runs_out = is_beyond(upset.offset + glide.remaining(), edge, glide.remaining())
+      if runs_out and edge == end { none } else { @redirected(glide, end, upset.offset) }
+    }
+    :settling(flight) | :wheeling(flight) | :following(flight) => if upset.carry(flight.stop)
+        == end {
+      none
+    } else {
+      @redirected(flight.glide, end, upset.offset)
     }
   }
+}
+
+// Takes a track that's on `glide` straight to a new end. A fling or the wheel keeps it for as long
+// as it would have, so that a finger still stops it, and turns still add up.
+fn Motion.redirected(self, glide: Glide, end: Length, offset: Offset) -> Motion {
+  if offset < end and glide.end() - glide.now >= shortest_stretch {
+    flight = Flight { glide: glide.stretched(end - offset), stop: end, drive: @drive() }
+    if self is :wheeling(_) { return :wheeling(flight) }
+    if @drive() == :throw { return :settling(flight) }
+  }
+
+  // Waiting for the next frame would stall a track whose content grows before each one.
+  chase(end, offset, glide.now)
 }
