@@ -1395,3 +1395,76 @@ test "a chat keeps up with a stream once a fling or the wheel has brought it the
 
   expect hand.play().last() == 8400
 }
+
+test "a chat waits under a finger, and follows when it lifts" {
+  var hand = chat()
+  hand.press(list)
+  pull = each(0, 100)
+  hand.slide(0, -pull)
+  held = hand.offset()
+  size = each(10, 2000)
+  hand.append(rows(1, size))
+  expect hand.play() == [held]
+  hand.wait(100)
+  if each(false, true) { hand.lift() } else { hand.scroller.touch_cancel(hand.time) }
+  expect hand.play().last() == 4400 + size
+}
+
+test "a tap or a sideways swipe only pauses the following" {
+  var hand = chat()
+  hand.scroller.add_filled(carousel, list, :horizontal)
+  hand.append(rows(1, 2000))
+  for _ in 0..each(0, 3) { hand.wait(16) }
+  held = hand.offset()
+  expect not hand.press(carousel).may_be_tap
+  hand.slide(each(0, -50), 0)
+  _ = hand.scroller.touch_down(2, list, hand.time, hand.point)
+  expect hand.play() == [held]
+  _ = hand.scroller.touch_up(2, hand.time)
+  hand.lift()
+  expect hand.play().last() == 6400
+}
+
+test "a drag back by a pixel stops the following, before or after the row comes" {
+  var hand = chat()
+  is_row_first = each(false, true)
+  hand.press(list)
+  if is_row_first { hand.append(rows(1, 80)) }
+  hand.slide(0, 9)
+  if not is_row_first { hand.append(rows(1, 80)) }
+  hand.wait(100)
+  hand.lift()
+  expect hand.play() == [4399]
+}
+
+test "a drag forward doesn't stop the following, and one back to the end resumes it" {
+  var hand = chat()
+  hand.press(list)
+  if each(false, true) { hand.slide(0, 58) } else { hand.append(rows(1, 2000)) }
+  hand.slide(0, -50)
+  hand.append(rows(1, 80))
+  hand.wait(100)
+  hand.lift()
+  expect hand.play().last() == hand.scroller.vertical.tracks[list].layout.max_offset()
+}
+
+test "a jump stops the following, even under a finger" {
+  var hand = chat()
+  hand.append(rows(1, 80))
+  if each(false, true) { hand.press(list) }
+  hand.scroller.jump_to(list, :vertical, 4479)
+  hand.scroller.touch_cancel(0)
+  expect hand.play() == [4479]
+}
+
+test "a held pager is at its end if it would snap back there" {
+  var hand = marked_pager()
+  (pull, rest) = each((199, 4000), (200, 3200))
+  hand.press(carousel)
+  hand.slide(8 + pull, 0)
+  hand.append(rows(1, 400, :start), carousel, :horizontal)
+  hand.wait(100)
+  hand.lift()
+  hand.play()
+  expect hand.view() == (0, 0, rest)
+}

@@ -27,6 +27,8 @@ pub data Hold {
   // How much of the stretch a finger landed on or an edit left, which is undone pixel for pixel.
   slack: Viewport = 0,
   is_disturbed: Bool,
+  // Whether it will go to its end when it's let go.
+  is_following: Bool = false,
 }
 
 pub type Motion =
@@ -51,10 +53,20 @@ pub fn Motion.is_moving(self) -> Bool { self is not :still | :held(_) }
 pub fn Motion.destination(self, layout: Layout, offset: Offset) -> Int {
   match self {
     :still => offset
+    :held(hold) if hold.is_following => layout.max_offset()
     :held(hold) => if hold.is_disturbed { layout.nearest_resting_point(offset) } else { offset }
     :displaced => layout.nearest_resting_point(offset)
     :behind(stop) => stop
     :coasting(flight) | :settling(flight) | :wheeling(flight) | :following(flight) => flight.stop
+  }
+}
+
+// Says whether the track is on its way to its end after an edit, or will be once a finger lifts.
+pub fn Motion.is_following(self, layout: Layout) -> Bool {
+  match self {
+    :held(hold) => hold.is_following
+    :behind(stop) | :following(Flight { stop, .. }) => stop == layout.max_offset()
+    :still | :displaced | :coasting(_) | :settling(_) | :wheeling(_) => false
   }
 }
 
@@ -90,7 +102,7 @@ pub spec fn Motion.is_sound(self, layout: Layout, offset: Int) -> Bool {
     :still => layout.is_in_bounds(offset)
     :held(hold) => hold.slack <= min(layout.viewport, layout.stretch_at(hold.position).abs())
       and offset == offset_at(layout, hold.position, hold.slack)
-      and (hold.is_disturbed or layout.is_in_bounds(offset))
+      and (hold.is_disturbed or (layout.is_in_bounds(offset) and not hold.is_following))
     :displaced => true
     :coasting(flight) => layout.is_resting_point(flight.stop) and flight.glide.is_free()
     :settling(flight) => layout.is_resting_point(flight.stop)
@@ -271,14 +283,16 @@ fn chase_later(stop: Length, offset: Offset) -> Motion {
 fn Hold.after_edit(self, layout: Layout, upset: Upset) -> Hold {
   proved require upset.offset == layout.nearest_in_reach(upset.offset)
 
-  is_disturbed = @is_disturbed or upset.needs_settling(layout)
+  is_following = upset.seeks_end and upset.offset < layout.max_offset()
+  is_disturbed = @is_disturbed or is_following or upset.needs_settling(layout)
   stretch = layout.stretch_at(upset.offset)
   if is_beyond(stretch, upset.old_stretch, stretch) or stretch.abs() < @slack {
-    return Hold { position: upset.offset, slack: stretch.abs(), is_disturbed }
+    return Hold { position: upset.offset, slack: stretch.abs(), is_disturbed, is_following }
   }
 
   wanted = @position + upset.offset - upset.old_offset
-  Hold { ..self, position: position_near(layout, upset.offset, @slack, wanted), is_disturbed }
+  position = position_near(layout, upset.offset, @slack, wanted)
+  Hold { ..self, position, is_disturbed, is_following }
 }
 
 // Returns the motion that carries on after an edit. A flight keeps its curve where it can, so the
@@ -334,8 +348,8 @@ pub fn Motion.after_edit(self, layout: Layout, upset: Upset) -> Motion {
   }
 }
 
-// Returns the motion that takes a track to the end that an edit has left, or none if the one that
-// it has still does.
+// Returns the motion that takes a track to the end that an edit has left. It's none if the track is
+// held, or will get there as it is.
 fn Motion.sent_to_end(self, layout: Layout, upset: Upset) -> Motion? {
   end = layout.max_offset()
   match self {

@@ -69,6 +69,8 @@ pub fn Track.destination(self) -> Int { @motion.destination(@layout, @offset) }
 
 pub fn Track.is_at_end(self) -> Bool { @destination() == @layout.max_offset() }
 
+pub fn Track.is_following(self) -> Bool { @motion.is_following(@layout) }
+
 fn Track.start_edit(self) -> Upset {
   seeks_end = @follows_end and @is_at_end()
   Upset { old_offset: @offset, old_stretch: @stretch(), offset: @offset, seeks_end }
@@ -88,7 +90,7 @@ pub fn Track.set_viewport(edit self, viewport: Viewport) {
 pub fn Track.jump_to(edit self, offset: Int) {
   @offset = @layout.nearest_in_bounds(offset)
   @motion = if @motion is :held(hold) {
-    :held(Hold { ..hold, position: @offset, slack: 0 })
+    :held(Hold { position: @offset, is_disturbed: hold.is_disturbed })
   } else {
     :still
   }
@@ -318,7 +320,7 @@ pub spec fn Track.is_caught_from(self, earlier: Track) -> Bool {
 
 fn Track.fresh_hold(self) -> Hold {
   is_disturbed = if @motion is :held(hold) { hold.is_disturbed } else { @motion.is_moving() }
-  Hold { position: @offset, slack: @stretch().abs(), is_disturbed }
+  Hold { position: @offset, slack: @stretch().abs(), is_disturbed, is_following: @is_following() }
 }
 
 fn Track.as_held(self) -> Hold {
@@ -388,19 +390,26 @@ pub fn Track.drag(edit self, amount: Distance, room: Room) -> Distance {
     // Slack that has been undone is gone, so going out again resists.
     pull_left = if from > edge { position - edge } else { edge - position }
     slack = pull_left.clamp(0, @as_held().slack)
-    (@offset, @motion) =
-      (offset_at(@layout, position, slack), :held(Hold { position, slack, is_disturbed: true }))
+    is_following = @is_following() and position > from
+    hold = Hold { position, slack, is_disturbed: true, is_following }
+    (@offset, @motion) = (offset_at(@layout, position, slack), :held(hold))
   }
 
   amount - (position - from)
 }
 
-// Lets go of the track, if it's held. It springs to the nearest resting point.
+// Lets go of the track, if it's held. It follows its end, or springs to the nearest resting point.
 pub fn Track.let_go(edit self, time: Time) {
   claim @is_let_go_from(old self, time)
 
   :held(hold) = @motion else return
-  @motion = if hold.is_disturbed { sprung(@layout, @offset, Throw.none_at(time)) } else { :still }
+  @motion = if hold.is_following {
+    chase(@layout.max_offset(), @offset, time)
+  } else if hold.is_disturbed {
+    sprung(@layout, @offset, Throw.none_at(time))
+  } else {
+    :still
+  }
 }
 
 // Letting go moves nothing by itself, and starts no fling. It only sets off a track that had been
