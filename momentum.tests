@@ -1468,3 +1468,36 @@ test "a held pager is at its end if it would snap back there" {
   hand.play()
   expect hand.view() == (0, 0, rest)
 }
+
+test "a forward turn doesn't stop the following, and goes to the page as it would at the end" {
+  var hand = chat(is_in_page: true)
+  hand.append(rows(1, 2000))
+  for _ in 0..each(0, 3, 30) { hand.wait(16) }
+  expect hand.turn(120) == page
+  expect hand.play().is_sorted() and hand.view() == (120, 6400, 0)
+}
+
+test "a fling forward doesn't stop the following, and one back does" {
+  var hand = chat(is_in_page: true)
+  (size, way, view) = each((2000, 1, (0, 6400, 0)), (80, 1, (265, 4480, 0)), (80, -1, (0, 4055, 0)))
+  hand.append(rows(1, size))
+  hand.press(list)
+  hand.slide(0, -10 * way, 2)
+  hand.lift()
+  hand.play()
+  expect hand.view() == view
+}
+
+test "an inner area's fling scrolls a chat back, and doesn't stop it short going forward" {
+  var hand = list_in_page()
+  hand.scroller.jump_to(page, :vertical, 4400)
+  hand.scroller.set_follows_end(page, :vertical, true)
+  (from, way, view) = each((200, 1, (6400, 200, 0)), (0, -1, (4067, 0, 0)))
+  hand.scroller.jump_to(list, :vertical, from - 12 * way)
+  hand.press(list)
+  hand.slide(0, -10 * way, 2)
+  hand.lift()
+  hand.append(rows(1, 2000), page)
+  if each(false, true) { hand.play() } else { hand.wait() }
+  expect hand.view() == view
+}

@@ -413,7 +413,7 @@ pub spec fn Lane.has_thrown(self, before: Lane, path: [AreaId], throw: Throw) ->
   every area, track in @tracks {
     before.tracks.get(area) is some(earlier)
       and if throw.distance != 0 and path.first_where(inner => before.can_scroll(inner)) == area {
-        track.offset == earlier.offset and track.motion.carries(track.layout, track.offset, throw)
+        track.offset == earlier.offset and track.has_taken(throw, earlier.is_following())
       } else {
         track.is_let_go_from(earlier, throw.start)
       }

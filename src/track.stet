@@ -214,9 +214,23 @@ pub spec fn Track.is_frame_after(self, earlier: Track, now: Time) -> Bool {
 pub fn Track.fling(edit self, throw: Throw) {
   claim @is_on_course() and @motion.ends_by(throw.start + throw.duration + spring_time)
   claim @offset == old @offset and identical(@layout, old @layout)
-  claim @motion.carries(@layout, @offset, throw)
+  claim @has_taken(throw, (old self).is_following())
 
-  @motion = thrown(@layout, @offset, throw)
+  @motion = if @is_following() and 0 <= throw.distance <= @layout.max_offset() - @offset {
+    chase(@layout.max_offset(), @offset, throw.start)
+  } else {
+    thrown(@layout, @offset, throw)
+  }
+}
+
+// Says whether it's carrying a throw. One that was following its end does so still, if the throw
+// would have left it on the way there.
+pub spec fn Track.has_taken(self, throw: Throw, was_following: Bool) -> Bool {
+  if was_following and 0 <= throw.distance and @offset + throw.distance <= @layout.max_offset() {
+    @is_at_end() and @motion.drive() == :idle
+  } else {
+    @motion.carries(@layout, @offset, throw)
+  }
 }
 
 // Spends a throw that has nowhere to go on a stretch and a spring back, and moves on to `now`.
@@ -433,9 +447,11 @@ pub fn Track.goal(self) -> Length {
   if @motion is :wheeling(flight) { flight.stop } else { @layout.nearest_in_bounds(@offset) }
 }
 
-// Says whether its goal is short of the end that `direction`'s sign points to.
+// Says whether its goal is short of the end that `direction`'s sign points to. One that's following
+// its end counts as being there.
 pub spec fn Track.can_turn(self, direction: Int) -> Bool {
   is_beyond(if direction > 0 { @layout.max_offset() } else { 0 }, @goal(), direction)
+    and not (direction > 0 and @is_following())
 }
 
 // Says whether the wheel has the track, or else it's at rest. Either way, it can't bounce.
@@ -498,8 +514,15 @@ pub fn Track.turn(edit self, distance: Int, time: Time, may_leap: Bool) -> Int {
   spec earlier = old self
   spec target = earlier.goal() + distance
 
-  claim result == target - target.clamp(0, @layout.max_offset())
-  claim @is_turned_from(earlier, distance, time) and @has_used(earlier, distance)
+  claim result
+    == if earlier.can_turn(distance) {
+      target - target.clamp(0, @layout.max_offset())
+    } else {
+      distance
+    }
+
+  claim @is_turned_from(earlier, distance, time)
+  claim if earlier.can_turn(distance) { @has_used(earlier, distance) }
   claim if may_leap {
     (@goal() != earlier.goal()) == earlier.can_turn(distance)
   } else {
@@ -508,6 +531,9 @@ pub fn Track.turn(edit self, distance: Int, time: Time, may_leap: Bool) -> Int {
 
   claim result == 0 or not @can_turn(distance)
   claim if @layout.is_free() { @goal() + result == target }
+
+  // A goal that's short of the end would stop the following, which only going back should do.
+  if distance > 0 and @is_following() { return distance }
 
   from = @goal()
   share = distance.clamp(-from, @layout.max_offset() - from)
