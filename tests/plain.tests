@@ -22,6 +22,7 @@ pub data Strip {
   // Where the wheel is still taking it, and the time by which it has to be there.
   goal: Int? = none,
   deadline: Int = 0,
+  follows_end: Bool = false,
 }
 
 pub fn Strip.start_of(self, index: Int) -> Int { @items[..index].sum(item => item.size) }

@@ -140,30 +140,38 @@ fn Session.resize(edit self, at: Int) {
   }
 }
 
+type Edit = set_viewport | jump | remove | set_item | resize | insert
+
+fn Session.any_edit(edit self) -> Edit { Edit.all.get(@rng.below(7)) else :insert }
+
 fn Session.edit_something(edit self) {
   at = @rng.below(@strips.size)
+  @make_edit(at, @any_edit())
+}
+
+fn Session.make_edit(edit self, at: Int, kind: Edit) {
   Strip { area, axis, items, .. } = copy @strips[at]
   others = @offsets()
   old_stretch = @strips[at].past_edge(others[at])
-  match @rng.below(7) {
-    0 => @set_viewport(at)
-    1 => {
+  match kind {
+    :set_viewport => @set_viewport(at)
+    :jump => {
       @scroller.jump_to(area, axis, @rng.below(2000))
       @strips[at].position = others[at]  // A jump leaves no pull.
       @strips[at].goal = none
     }
-    2 if items.size > 0 => {
+    :remove if items.size > 0 => {
       index = @rng.below(items.size)
       count = @rng.below(items.size - index) + 1
       @scroller.remove_items(area, axis, index, count)
       @strips[at].items.remove_range(index, index + count)
     }
-    3 if items.size > 0 => {
+    :set_item if items.size > 0 => {
       index = @rng.below(items.size)
       @strips[at].items[index] = @any_item(at)
       @scroller.set_item(area, axis, index, @strips[at].items[index])
     }
-    4 => @resize(at)
+    :resize => @resize(at)
     else => @insert(at)
   }
 
@@ -173,6 +181,46 @@ fn Session.edit_something(edit self) {
   // If it's still on its way, the next frame that moves it sets this again.
   @strips[at].owes_snap = false
   for other, offset in @offsets() { expect other == at or offset == others[other] }
+}
+
+fn Session.mark(edit self, at: Int, follows_end: Bool) {
+  before = @offsets()
+  @scroller.set_follows_end(@strips[at].area, @strips[at].axis, follows_end)
+  @strips[at].follows_end = follows_end
+  expect @offsets() == before
+}
+
+fn Session.mark_something(edit self) {
+  at = @rng.below(@strips.size)
+  @mark(at, @rng.below(4) > 0)
+}
+
+// Says whether an area rests at its end if it's left alone, even by the flings of those inside it.
+fn Session.would_rest_at_end(self, at: Int) -> Bool {
+  var later = copy self
+  later.scroller.touch_cancel(@time)
+  for area in @areas {
+    if area.parent == @strips[at].area { later.scroller.remove_area(area.id) }
+  }
+
+  _ = later.scroller.frame(@time)
+  expect not later.scroller.frame(@time + longest_fling).needs_another
+  later.offset(at) == @strips[at].limit()
+}
+
+// Makes an edit, and compares it with the same one on an area that isn't marked.
+fn Session.edit_with_twin(edit self) {
+  (at, kind) = (@rng.below(@strips.size), @any_edit())
+  is_marked = @strips[at].follows_end
+  must_follow = is_marked and kind != :jump and @would_rest_at_end(at)
+  var twin = copy self
+  twin.mark(at, false)
+  twin.make_edit(at, kind)
+  twin.mark(at, is_marked)
+
+  @make_edit(at, kind)
+  expect @offsets() == twin.offsets()
+  expect if must_follow { @would_rest_at_end(at) } else { @scroller == twin.scroller }
 }
 
 fn Session.note_moves(edit self, before: [Int]) {
@@ -357,18 +405,19 @@ fn Session.come_to_rest(edit self) {
 test "the rules hold through touches, turns, frames and edits in any order" (seed: u64) {
   var session = Session.new(seed)
   for _ in 0..100 {
-    match session.rng.below(18) {
+    match session.rng.below(20) {
       0..=3 => session.swipe()
       4 => session.press()
       5 | 6 => session.lift()
       7 => session.end_gesture()
-      8..=10 => session.edit_something()
+      8..=10 => session.edit_with_twin()
       11 | 12 => {
         _ = session.frame([0, 16_000, 200_000][session.rng.below(3)])
       }
       13 => session.change_areas()
       14 if session.rng.below(3) == 0 => session.set_scale()
       16 | 17 => session.spin()
+      18 | 19 => session.mark_something()
       else => session.come_to_rest()
     }
   }
@@ -516,4 +565,45 @@ test "an area that's let go without a fling rests on the nearest snap point" (se
       if dragged[at] != before[at] { expect session.offset(at) == strip.nearest_rest(dragged[at]) }
     }
   }
+}
+
+test "marked areas at their ends stay there, and the others don't notice, whatever changes" (
+  seed: u64,
+) {
+  var marked = Session.new(seed)
+  for at, strip in copy marked.strips {
+    offset = marked.rng.below(2) * strip.limit()
+    marked.scroller.jump_to(strip.area, strip.axis, offset)
+  }
+
+  marked.come_to_rest()
+  var plain = copy marked
+  is_chat = List.filled_by(marked.strips.size, at => marked.would_rest_at_end(at) and at % 3 > 0)
+  for at, follows_end in is_chat { marked.mark(at, follows_end) }
+  for _ in 0..40 {
+    (at, kind) = (marked.rng.below(marked.strips.size), marked.any_edit())
+    plain.rng = marked.rng
+    if kind != :jump {
+      marked.make_edit(at, kind)
+      plain.make_edit(at, kind)
+    }
+
+    if marked.rng.below(2) == 0 { continue }
+    before = marked.offsets()
+    step = [0, 16_000, 16_000, 200_000][marked.rng.below(4)]
+    _ = marked.frame(step)
+    _ = plain.frame(step)
+    for other, offset in marked.offsets() {
+      end = marked.strips[other].limit()
+      if is_chat[other] {
+        expect min(before[other], end) <= offset <= max(before[other], end)
+      } else {
+        expect offset == plain.offset(other)
+      }
+    }
+  }
+
+  _ = marked.frame(0)
+  _ = marked.frame(200_000)
+  for at, strip in marked.strips { expect not is_chat[at] or marked.offset(at) == strip.limit() }
 }
