@@ -10,3 +10,4 @@ done
 tmp/hosts/tests
 tmp/hosts/demo > tmp/hosts/demo.txt
 grep -q "With three new rows above it, it's at pixel 0\.$" tmp/hosts/demo.txt
+grep -q "Its last line ends at pixel 400 of 400\.$" tmp/hosts/demo.txt

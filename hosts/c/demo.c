@@ -97,6 +97,20 @@ static int64_t feed_offset(void) {
   return offset.ok.y;
 }
 
+// Makes the feed a chat, adds a line to its `count` items every third frame, and paints until all is still.
+static void chat(const char *title, int count, int lines) {
+  print_heading(title);
+  CHECK(momentum_Scroller_jump_to(&scroller, FEED, momentum_Axis_vertical, INT64_MAX));
+  CHECK(momentum_Scroller_set_follows_end(&scroller, FEED, momentum_Axis_vertical, true));
+  momentum_Item line = {.size = 20, .snap = momentum_Snap_free};
+  for (int done = 0; done < lines; done++) {
+    CHECK(momentum_Scroller_insert_items(&scroller, FEED, momentum_Axis_vertical, count + done, (momentum_ItemSlice){&line, 1}));
+    for (int frame = 0; frame < 3; frame++) paint();
+  }
+
+  while (paint()) {}
+}
+
 int main(void) {
   build_window();
   swipe("A pull at the top stretches the page.", 0, 10, 18);
@@ -111,5 +125,9 @@ int main(void) {
   printf("\nThe feed's seventh row is at pixel %" PRId64 ".\n", 6 * 100 - feed_offset());
   insert(FEED, momentum_Axis_vertical, 3, 77, momentum_Snap_free);
   printf("With three new rows above it, it's at pixel %" PRId64 ".\n", 3 * 77 + 6 * 100 - feed_offset());
+
+  CHECK(momentum_Scroller_remove_items(&scroller, FEED, momentum_Axis_vertical, 0, 8));
+  chat("Cut to five rows and marked as a chat, the feed keeps up with new lines.", 5, 15);
+  printf("\nIts last line ends at pixel %" PRId64 " of 400.\n", 5 * 100 + 15 * 20 - feed_offset());
   momentum_drop_Scroller(&scroller);
 }

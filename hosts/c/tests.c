@@ -124,6 +124,25 @@ static void the_wheel_fills_the_list_and_then_the_page(momentum_Scroller *scroll
   EXPECT(offset_of(scroller, PAGE).y == 700 && offset_of(scroller, CAROUSEL).x == 0);
 }
 
+static void a_marked_list_follows_its_end(momentum_Scroller *scroller) {
+  momentum_Item row = {.size = 80, .snap = momentum_Snap_free};
+  REFUSED(momentum_Scroller_set_follows_end(scroller, 99, Y, true), no_such_area);
+  REFUSED(momentum_Scroller_set_follows_end(scroller, LIST, X, true), wrong_axis);
+  OK(momentum_Scroller_jump_to(scroller, LIST, Y, INT64_MAX));
+  OK(momentum_Scroller_set_follows_end(scroller, LIST, Y, true));
+  OK(momentum_Scroller_insert_items(scroller, LIST, Y, 10, (momentum_ItemSlice){&row, 1}));
+  EXPECT(come_to_rest(scroller) <= 14);
+  EXPECT(offset_of(scroller, LIST).y == 780 && offset_of(scroller, PAGE).y == 0);
+
+  momentum_Item huge = {.size = momentum_max_length - 1000, .snap = momentum_Snap_start};
+  OK(momentum_Scroller_set_item(scroller, LIST, Y, 10, &huge));
+  EXPECT(come_to_rest(scroller) <= 14 && offset_of(scroller, LIST).y == momentum_max_length - 300);
+
+  OK(momentum_Scroller_set_follows_end(scroller, LIST, Y, false));
+  OK(momentum_Scroller_set_viewport(scroller, LIST, Y, 100));
+  EXPECT(come_to_rest(scroller) == 1 && offset_of(scroller, LIST).y == momentum_max_length - 300);
+}
+
 static void the_wildest_touches_do_no_harm(momentum_Scroller *scroller) {
   momentum_Point low = {INT32_MIN, INT32_MIN}, high = {INT32_MAX, INT32_MAX};
   OK(momentum_Scroller_set_scale(scroller, 10000));
@@ -241,6 +260,39 @@ static void a_million_rows_are_resized_at_once_during_a_fling(momentum_Scroller 
   EXPECT(last > after + 1000 && last % 60 == 0);
 }
 
+// Each edit asks where the log would rest. The limit is some hundred times what a pass should take.
+static void a_million_lines_are_logged(momentum_Scroller *scroller) {
+  enum { ROWS = 1000000, LOG = 100 };
+  momentum_Item row = {.size = 100, .snap = momentum_Snap_start};
+  add_filled(scroller, LOG, PAGE, Y, 3, momentum_Snap_start);
+  OK(momentum_Scroller_set_follows_end(scroller, LOG, Y, true));
+
+  lap_ms();
+  clock_t deadline = clock() + 10 * CLOCKS_PER_SEC;
+  for (int i = 3; i < ROWS; i++) {
+    OK(momentum_Scroller_insert_items(scroller, LOG, Y, i, (momentum_ItemSlice){&row, 1}));
+    if (i % 1000 == 0) EXPECT(next_frame(scroller) && clock() < deadline);
+  }
+
+  printf("following a million lines, one by one: %.1f ms\n", lap_ms());
+  come_to_rest(scroller);
+  EXPECT(offset_of(scroller, LOG).y == ROWS * 100 - 300);
+
+  // A finger drags it back a row, and keeps it there while as many more arrive.
+  OK(momentum_Scroller_touch_down(scroller, 0, LOG, now, &(momentum_Point){0}));
+  OK(momentum_Scroller_touch_move(scroller, 0, now, &(momentum_Point){.y = 108}));
+  deadline = clock() + 10 * CLOCKS_PER_SEC;
+  for (int i = ROWS; i < 2 * ROWS; i++) {
+    OK(momentum_Scroller_insert_items(scroller, LOG, Y, i, (momentum_ItemSlice){&row, 1}));
+    if (i % 1000 == 0) EXPECT(clock() < deadline);
+  }
+
+  printf("a million more under a finger: %.1f ms\n", lap_ms());
+  OK(momentum_Scroller_touch_cancel(scroller, now));
+  come_to_rest(scroller);
+  EXPECT(offset_of(scroller, LOG).y == ROWS * 100 - 400);
+}
+
 // Runs a test on a page that holds a list, which holds a carousel.
 static void run(void (*test)(momentum_Scroller *)) {
   momentum_Scroller scroller;
@@ -258,9 +310,11 @@ int main(void) {
   run(a_sideways_fling_snaps);
   run(the_page_gets_what_the_list_cannot_use);
   run(the_wheel_fills_the_list_and_then_the_page);
+  run(a_marked_list_follows_its_end);
   run(the_wildest_touches_do_no_harm);
   run(a_million_rows_and_a_thousand_areas);
   run(a_million_rows_are_resized_in_turn);
   run(a_million_rows_are_resized_at_once_during_a_fling);
+  run(a_million_lines_are_logged);
   puts("The C tests passed.");
 }
