@@ -85,9 +85,23 @@ pub type Scroller {
       @horizontal.keeps_holds_of(old @horizontal) and @vertical.keeps_holds_of(old @vertical)
     }
   }
-  // After an edit, a glide rests as near as it can to the distance that it had left.
+  // After an edit, a glide rests as near as it can to the distance that it had left, unless it's
+  // taking a marked area to its end.
   claim every pub method except [jump_to, touch_down, touch_move, touch_up, turn_wheel, frame] {
     @horizontal.keeps_glides_of(old @horizontal) and @vertical.keeps_glides_of(old @vertical)
+  }
+  // No edit takes a marked area from its end. `frame` has its own claim for that.
+  claim every pub method except [jump_to, touch_down, touch_move, touch_up, turn_wheel, frame] {
+    @horizontal.keeps_ends_of(old @horizontal) and @vertical.keeps_ends_of(old @vertical)
+  }
+  // Only a marked area that's at its end ever starts to follow.
+  claim every pub method {
+    @horizontal.follows_only_from_ends_of(old @horizontal)
+      and @vertical.follows_only_from_ends_of(old @vertical)
+  }
+  // Areas start unmarked, and only the toolkit changes that.
+  claim every pub method except [set_follows_end] {
+    @horizontal.has_marks_of(old @horizontal) and @vertical.has_marks_of(old @vertical)
   }
   // Only a turn, or removing its owner, ends or extends a run of the wheel.
   claim every pub method except [turn_wheel, remove_area] { identical(@wheel, old @wheel) }
@@ -584,6 +598,8 @@ export fn Scroller.turn_wheel(
   time: Int,
   distance: Int,
 ) -> AreaId? fails Problem {
+  spec lead = (old @wheel).time - time
+
   claim if fails { identical(self, old self) }
   claim succeeds == (0 <= time <= max_time and @paths.has(area))
   claim if distance == 0 or old @gesture is not none {
@@ -591,15 +607,28 @@ export fn Scroller.turn_wheel(
   }
 
   // The areas that it's offered to share it from the inside out. Each that takes any is bound for a
-  // resting point, within 0.2 seconds, and nothing else changes.
+  // resting point, within 0.2 seconds. Nothing else changes, unless it's over 500 ms before the
+  // last turn, and then each glide that was waiting for a later time sets off first.
   claim if succeeds and distance != 0 and @gesture is none {
     offered = (old @wheel).offered(@paths[area], axis, time)
-    @wheel.time == (if 0 <= (old @wheel).time - time <= 500_000 { (old @wheel).time } else { time })
-      and @lane(axis).has_shared_turn((old self).lane(axis), offered, distance, @wheel.time, result)
+    @wheel.time == (if 0 <= lead <= 500_000 { (old @wheel).time } else { time })
+      and if lead <= 500_000 {
+        @lane(axis).has_shared_turn((old self).lane(axis), offered, distance, @wheel.time, result)
+      } else {
+        any recovered: Lane {
+          recovered.is_brought_forward_from((old self).lane(axis), time)
+            and @lane(axis).has_shared_turn(recovered, offered, distance, time, result)
+        }
+      }
   }
 
   claim every other: Axis {
-    other == axis or identical(@lane(other), (old self).lane(other))
+    other == axis
+      or if succeeds and distance != 0 and @gesture is none and lead > 500_000 {
+        @lane(other).is_brought_forward_from((old self).lane(other), time)
+      } else {
+        identical(@lane(other), (old self).lane(other))
+      }
   }
 
   now = Time.of(time) else fail :bad_time
@@ -636,7 +665,8 @@ export fn Scroller.frame(edit self, time: Int) -> Frame fails Problem {
     before.lane(axis).is_moving() or @lane(axis).has_tracks_of(before.lane(axis))
   }
 
-  // Without a fling, no area sets off another, and each glide goes straight toward its goal.
+  // Without a fling, no area sets off another or changes where it's bound, and each that's gliding
+  // or following goes straight there.
   claim every axis: Axis {
     before.lane(axis).has_throw() or @lane(axis).is_unprompted_since(before.lane(axis))
   }

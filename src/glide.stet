@@ -104,9 +104,14 @@ pub fn Glide.wheeled(start: Time, distance: Distance) -> Glide {
 
 // Returns a glide that covers `distance` in the time that this one has left.
 pub fn Glide.stretched(self, distance: Distance) -> Glide {
-  claim @now == @end() or result.remaining() == distance
+  require @now < @end()
+  claim result.remaining() == distance
 
-  Glide { ..self, start: @now, duration: @end() - @now, distance, kick: 3 * distance }
+  duration = @end() - @now
+  glide = Glide { ..self, start: @now, duration, distance, kick: 3 * distance }
+  prove glide.remaining() == cubic(distance, duration, duration)
+  proof cubic_starts_whole(distance, duration)
+  glide
 }
 
 pub fn Glide.end(self) -> Int { @start + @duration }
@@ -168,6 +173,13 @@ spec fn cubic(distance: Int, left: Int, duration: Int) -> Int {
   require duration > 0
 
   distance * left * (left * left) / (duration * duration) / duration
+}
+
+proof fn cubic_starts_whole(distance: Int, duration: Int) {
+  require duration > 0
+  claim cubic(distance, duration, duration) == distance
+
+  prove distance * duration * (duration * duration) / (duration * duration) == distance * duration
 }
 
 proof fn cubic_shrinks(distance: Int, left: Int, less: Int, duration: Int) {

@@ -60,6 +60,27 @@ pub spec fn Lane.keeps_glides_of(self, before: Lane) -> Bool {
   }
 }
 
+pub spec fn Lane.keeps_ends_of(self, before: Lane) -> Bool {
+  every area, track in @tracks {
+    if before.tracks.get(area) is some(earlier) { track.keeps_end_of(earlier) }
+  }
+}
+
+pub spec fn Lane.follows_only_from_ends_of(self, before: Lane) -> Bool {
+  every area, track in @tracks {
+    if track.motion.is_set_to_follow() {
+      before.tracks.get(area) is some(earlier)
+        and (earlier.motion.is_set_to_follow() or earlier.is_marked_at_end())
+    }
+  }
+}
+
+pub spec fn Lane.has_marks_of(self, before: Lane) -> Bool {
+  every area, track in @tracks {
+    track.follows_end == (before.tracks.get(area)?.follows_end else false)
+  }
+}
+
 pub spec fn Lane.hides_no_pull_since(self, before: Lane) -> Bool {
   every area, track in @tracks {
     if before.tracks.get(area) is some(earlier) { track.hides_no_pull_since(earlier) }
@@ -108,6 +129,7 @@ pub spec fn Lane.is_unprompted_since(self, before: Lane) -> Bool {
     before.tracks.get(area) is some(earlier)
       and (earlier.motion.is_moving() or identical(track, earlier))
       and track.has_glided_from(earlier)
+      and track.destination() == earlier.destination()
   }
 }
 
@@ -538,7 +560,14 @@ pub fn Lane.turn(edit self, path: [AreaId], distance: Int, time: Time) -> Takers
   takers
 }
 
+pub spec fn Lane.is_brought_forward_from(self, before: Lane, time: Int) -> Bool {
+  @has_layouts_of(before)
+    and every area, track in @tracks { track.is_brought_forward_from(before.tracks[area], time) }
+}
+
 // Sets off at `time` each glide that was waiting for a later one.
 pub fn Lane.bring_forward(edit self, time: Time) {
+  claim @is_brought_forward_from(old self, time)
+
   for _, edit track in @tracks { track.bring_forward(time) }
 }

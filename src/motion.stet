@@ -70,6 +70,11 @@ pub fn Motion.is_following(self, layout: Layout) -> Bool {
   }
 }
 
+// Says whether the mark has set the track going, or will once a finger lifts.
+pub spec fn Motion.is_set_to_follow(self) -> Bool {
+  self is :behind(_) | :following(_) or (self is :held(hold) and hold.is_following)
+}
+
 pub spec fn Motion.is_disturbed(self) -> Bool { self is :held(hold) and hold.is_disturbed }
 
 pub fn Motion.drive(self) -> Drive {
@@ -308,6 +313,11 @@ pub fn Motion.after_edit(self, layout: Layout, upset: Upset) -> Motion {
   claim (result is :held(_)) == (self is :held(_)) and if @is_disturbed() { result.is_disturbed() }
   claim result.is_barely_later_than(self) and result.is_no_livelier_than(self)
   claim if @is_moving() { result.is_moving() or layout.is_resting_point(upset.offset) }
+  claim if upset.seeks_end {
+    result.destination(layout, upset.offset) == layout.max_offset()
+  }
+
+  claim if result.is_set_to_follow() { upset.seeks_end or @is_set_to_follow() }
 
   if upset.seeks_end and @sent_to_end(layout, upset) is some(motion) { return motion }
   match self {
@@ -351,6 +361,8 @@ pub fn Motion.after_edit(self, layout: Layout, upset: Upset) -> Motion {
 // Returns the motion that takes a track to the end that an edit has left. It's none if the track is
 // held, or will get there as it is.
 fn Motion.sent_to_end(self, layout: Layout, upset: Upset) -> Motion? {
+  proved require upset.offset == layout.nearest_in_reach(upset.offset)
+
   end = layout.max_offset()
   match self {
     :held(_) => none

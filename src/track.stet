@@ -69,6 +69,22 @@ pub fn Track.destination(self) -> Int { @motion.destination(@layout, @offset) }
 
 pub fn Track.is_at_end(self) -> Bool { @destination() == @layout.max_offset() }
 
+pub spec fn Track.is_marked_at_end(self) -> Bool {
+  @follows_end and @destination() == max(@layout.content.length() - @layout.viewport, 0)
+}
+
+// Says whether the track is at its end, if `earlier` was marked and at its own. If that was at
+// rest, this is too, or else the next frame will set it off.
+pub spec fn Track.keeps_end_of(self, earlier: Track) -> Bool {
+  if earlier.is_marked_at_end() {
+    @destination() == max(@layout.content.length() - @layout.viewport, 0) and match earlier.motion {
+      :still | :behind(_) => @motion is :still | :behind(_)
+      :following(_) => @motion is :still | :following(_)
+      else => true
+    }
+  }
+}
+
 pub fn Track.is_following(self) -> Bool { @motion.is_following(@layout) }
 
 fn Track.start_edit(self) -> Upset {
@@ -205,9 +221,11 @@ pub spec fn Track.is_current(self, now: Time) -> Bool {
 }
 
 // Says whether a frame at `now` could have made this track from `earlier`. If it has changed, it
-// wasn't under a finger, and it's either still moving or has come to a proper rest.
+// wasn't under a finger, and it's either still moving or has come to a proper rest. A frame never
+// sets a track to follow.
 pub spec fn Track.is_frame_after(self, earlier: Track, now: Time) -> Bool {
   @is_current(now)
+    and (earlier.motion.is_set_to_follow() or not @motion.is_set_to_follow())
     and (identical(self, earlier) or (earlier.motion is not :held(_) and @is_on_course()))
 }
 
@@ -215,6 +233,7 @@ pub fn Track.fling(edit self, throw: Throw) {
   claim @is_on_course() and @motion.ends_by(throw.start + throw.duration + spring_time)
   claim @offset == old @offset and identical(@layout, old @layout)
   claim @has_taken(throw, (old self).is_following())
+  claim (old self).is_following() or not @motion.is_set_to_follow()
 
   @motion = if @is_following() and 0 <= throw.distance <= @layout.max_offset() - @offset {
     chase(@layout.max_offset(), @offset, throw.start)
@@ -249,6 +268,7 @@ pub fn Track.advance(edit self, now: Time) -> Throw? {
   claim identical(@layout, before.layout)
   claim if before.motion.is_moving() { @is_on_course() } else { identical(self, before) }
   claim @motion.is_no_livelier_than(before.motion) and @has_glided_from(before)
+  claim before.motion is :coasting(_) or @destination() == before.destination()
   claim if before.motion is :settling(flight) {
     flight.stop == if @motion is :settling(later) { later.stop } else { @offset }
   }
@@ -323,10 +343,12 @@ pub fn Track.hold(edit self) {
   @motion = :held(@fresh_hold())
 }
 
-// A track that's caught hides no pull, so a drag undoes any stretch pixel for pixel.
+// A track that's caught hides no pull, so a drag undoes any stretch pixel for pixel. If it was
+// following its end, it only pauses.
 pub spec fn Track.is_caught_from(self, earlier: Track) -> Bool {
   @motion is :held(hold)
     and hold.is_disturbed == earlier.owes_rest()
+    and hold.is_following == earlier.is_following()
     and hold.position == @offset
     and @offset == earlier.offset
     and identical(@layout, earlier.layout)
@@ -368,12 +390,14 @@ pub spec fn Track.can_take(self, direction: Int, room: Room) -> Bool {
 }
 
 // Says whether it has gone only the way of `direction`'s sign, and no further than `room` allows.
-// A stretch that hides no pull has to be undone pixel for pixel.
+// A stretch that hides no pull has to be undone pixel for pixel. Only going back stops it
+// following.
 pub spec fn Track.is_dragged_from(self, earlier: Track, direction: Int, room: Room) -> Bool {
   identical(self, earlier)
     or (@motion.is_disturbed()
       and identical(@layout, earlier.layout)
       and is_beyond(@position(), earlier.position(), direction)
+      and @is_following() == (earlier.is_following() and direction > 0)
       and (room == :past_edge or not is_beyond(@pull(), 0, direction))
       and (earlier.position() != earlier.offset
         or is_beyond(@pull(), 0, direction)
@@ -433,6 +457,8 @@ pub spec fn Track.is_let_go_from(self, earlier: Track, time: Time) -> Bool {
   @offset == earlier.offset
     and @motion.ends_by(time + spring_time)
     and @motion.drive() == :idle
+    and @destination() == earlier.destination()
+    and @motion.is_set_to_follow() == (hold.is_following and @offset != @layout.max_offset())
     and if hold.is_disturbed { @is_on_course() } else { @motion is :still }
 }
 
@@ -490,19 +516,23 @@ pub spec fn Track.has_used(self, earlier: Track, distance: Int) -> Bool {
   }
 }
 
-// Says whether any glide that `earlier` had has kept its goal, and gone only toward it.
+// Says whether any glide that `earlier` had has kept its goal, and gone only toward it. So has one
+// that was following.
 pub spec fn Track.has_glided_from(self, earlier: Track) -> Bool {
-  if earlier.motion is :wheeling(_) {
-    @is_gliding_or_still()
+  match earlier.motion {
+    :wheeling(_) => @is_gliding_or_still()
       and @goal() == earlier.goal()
       and is_between(@offset, earlier.offset, @goal())
+    :behind(stop) | :following(Flight { stop, .. }) =>
+      @motion is :behind(_) | :following(_) | :still and is_between(@offset, earlier.offset, stop)
+    else => true
   }
 }
 
 // Says whether any glide that `earlier` had is bound for the resting point that's nearest to the
-// distance that it had left.
+// distance that it had left, unless it's taking a marked track to its end.
 pub spec fn Track.keeps_glide_of(self, earlier: Track) -> Bool {
-  if earlier.motion is :wheeling(_) {
+  if earlier.motion is :wheeling(_) and not earlier.is_marked_at_end() {
     @is_gliding_or_still()
       and @goal() == @layout.nearest_resting_point(@offset + earlier.goal() - earlier.offset)
   }
@@ -551,8 +581,23 @@ pub fn Track.turn(edit self, distance: Int, time: Time, may_leap: Bool) -> Int {
   distance - share
 }
 
+// Says whether a glide that was waiting for a later time will now rest within 0.2 seconds of
+// `time`, at the same goal. Any other track is left alone.
+pub spec fn Track.is_brought_forward_from(self, earlier: Track, time: Int) -> Bool {
+  if earlier.motion is :wheeling(flight) and flight.glide.start > time {
+    @motion is :wheeling(_)
+      and @motion.ends_by(time + 200_000)
+      and @goal() == earlier.goal()
+      and @offset == earlier.offset
+  } else {
+    identical(self, earlier)
+  }
+}
+
 // Sets off a glide at `time`, if it was waiting for a later one.
 pub fn Track.bring_forward(edit self, time: Time) {
+  claim @is_brought_forward_from(old self, time)
+
   @motion = @motion.brought_forward(@offset, time)
 }
 
