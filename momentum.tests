@@ -1501,3 +1501,14 @@ test "an inner area's fling scrolls a chat back, and doesn't stop it short going
   if each(false, true) { hand.play() } else { hand.wait() }
   expect hand.view() == view
 }
+
+test "a chat recovers from a wild turn, though following has taken over its glide" {
+  var hand = chat()
+  hand.scroller.jump_to(list, :vertical, 4390)
+  hand.turn(120, ms: hour_ms)
+  hand.scroller.remove_items(list, :vertical, 99, 1)
+  hand.append(rows(1, 80))
+  hand.time = 0
+  hand.turn(120, ms: 1000)
+  expect not hand.scroller.frame(1_200_000).needs_another and hand.offset() == 4430
+}

@@ -268,9 +268,14 @@ pub fn Motion.wheeled_to(self, goal: Length, offset: Offset, time: Time) -> Moti
 // Returns the same motion, unless it's a glide that's waiting for a later time than `time`. That
 // sets off at `time` instead.
 pub fn Motion.brought_forward(self, offset: Offset, time: Time) -> Motion {
-  :wheeling(flight) = self else return self
-  if flight.glide.start <= time { return self }
-  :wheeling(Flight { ..flight, glide: Glide.wheeled(time, flight.stop - offset) })
+  match self {
+    :wheeling(flight) if flight.glide.start > time =>
+      :wheeling(Flight { ..flight, glide: Glide.wheeled(time, flight.stop - offset) })
+    // It may have got its time from a glide that it took over.
+    :following(flight) if flight.glide.start > time =>
+      :following(Flight { ..flight, glide: Glide.wheeled(time, flight.stop - offset) })
+    else => self
+  }
 }
 
 // Returns the motion of a track that sets off at `time` to follow its end.

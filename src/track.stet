@@ -584,10 +584,11 @@ pub fn Track.turn(edit self, distance: Int, time: Time, may_leap: Bool) -> Int {
 // Says whether a glide that was waiting for a later time will now rest within 0.2 seconds of
 // `time`, at the same goal. Any other track is left alone.
 pub spec fn Track.is_brought_forward_from(self, earlier: Track, time: Int) -> Bool {
-  if earlier.motion is :wheeling(flight) and flight.glide.start > time {
-    @motion is :wheeling(_)
+  if earlier.motion is :wheeling(flight) | :following(flight) and flight.glide.start > time {
+    @motion is :wheeling(_) | :following(_)
+      and (@motion is :wheeling(_)) == (earlier.motion is :wheeling(_))
       and @motion.ends_by(time + 200_000)
-      and @goal() == earlier.goal()
+      and @destination() == flight.stop
       and @offset == earlier.offset
   } else {
     identical(self, earlier)
