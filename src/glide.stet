@@ -178,8 +178,6 @@ spec fn cubic(distance: Int, left: Int, duration: Int) -> Int {
 proof fn cubic_starts_whole(distance: Int, duration: Int) {
   require duration > 0
   claim cubic(distance, duration, duration) == distance
-
-  prove distance * duration * (duration * duration) / (duration * duration) == distance * duration
 }
 
 proof fn cubic_shrinks(distance: Int, left: Int, less: Int, duration: Int) {
