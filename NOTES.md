@@ -45,7 +45,7 @@ Distances and speeds here are in points, which are pixels at a scale of 100%.
 - If the first visible item is resized, its start stays put. If it's removed or shrinks out of view, the next visible item stays put. If none is left, what followed them is shown.
 - `set_items` leaves the content and the offset as `set_item` would, called on each from first to last, and a drag or a fling carries on. Rule 8 wins in the one case where they differ: the area is stretched at its start, and several empty items before the one being read grow.
 - `set_items` is one edit. Only the length that the content ends up with can be too long, and an empty list at any index from 0 to the count changes nothing.
-- An area at rest snaps again when its viewport or something in view changes size, but not for a change out of view, a tap or `jump_to`.
+- An area at rest, unless it's following its end, snaps again when its viewport or something in view changes size, but not for a change out of view, a tap or `jump_to`.
 - `jump_to` ends a fling or a glide where it says, even between snap points. An area that a finger has dragged or caught still snaps when the finger lifts.
 - If an area is removed during a gesture, the areas around it carry on.
 
@@ -64,10 +64,10 @@ Distances and speeds here are in points, which are pixels at a scale of 100%.
 - After an edit, unless it's following its end, a glide aims for the distance that it had left, and rests as near to there as the bounds and snap points allow. If it can't go just that far, its 0.2 seconds start again. It passes nothing on.
 
 ### Following the end
-- Areas start unmarked. Marking one, or taking the mark off, changes nothing but how it takes later edits, so an area that's already on its way finishes the trip.
+- Areas start unmarked. Marking one, or taking the mark off, changes nothing but how it takes later edits, so an area that's already on its way finishes the trip. One that's waiting under a finger does too, unless another edit comes first.
 - An area is at its end if, left alone, it would rest there. That includes one whose content fits, and one that's flung, gliding or easing there. Under a finger, it's where it would rest if the finger lifted without a fling, so a pager that would snap back to its last page counts.
 - An edit to a marked area that's at its end holds the reader's place as usual, and the frames then take it to the new end. That takes 0.2 seconds from the next frame if it was at rest, and otherwise from the last frame, so it keeps up with a stream.
-- A fling or a glide that's bound for the end goes on to the new one in the time that it had left, and a finger or the wheel stops it as usual. If it has under 0.1 seconds left, following takes over. A fling that can reach the new end by itself is unchanged, and passes on what's left.
+- A fling or a glide that's bound for the end goes on to the new one in the time that it had left, and a finger or the wheel stops it as usual. If it has under 0.1 seconds left, or is already past the new end, following takes over. A fling that can reach the new end by itself is unchanged, and passes on what's left.
 - Under a finger, an area waits, and follows when the finger lifts. A touch that lands while it's following isn't a tap, but only pauses it.
 - Following stops when the area is dragged, flung or wheeled back, or jumped anywhere short of its end. A turn back counts from the offset that it last showed, and an inner area's fling is taken and doesn't bounce.
-- Going forward doesn't stop it. A forward turn goes to the areas around it, as it would at the end.
+- Dragging, flinging or wheeling forward doesn't stop it. A forward turn goes to the areas around it, as it would at the end.
