@@ -106,7 +106,8 @@ pub fn Layout.neighbors_of(self, offset: Int) -> Neighbors {
   goal = @nearest_in_bounds(offset)
   reach = @viewport + 1
   proof resting_point_is_near(self, max(goal - reach, 0))
-  @neighbors_from(@content.find_item(max(goal - 2 * reach, 0)) else 0, goal)
+  first = if goal < 2 * reach { none } else { @content.find_item(goal - 2 * reach) }
+  @neighbors_from(first else 0, goal)
 }
 
 // The same, but it may miss resting points up to the start of the item `first`.

@@ -49,3 +49,10 @@ test "the items near an offset give the same neighbors as all of them" (
     expect layout.neighbors_of(offset) == layout.neighbors_from(0, offset)
   }
 }
+
+test "an empty item that snaps at the very start isn't passed over" {
+  var layout = Layout { content: Content.new(), viewport: 4 }
+  items = [Item { size: 0, snap: :end }, Item { size: 3 }, Item { size: 2, snap: :center }]
+  _ = layout.content.splice(0, 0, items)
+  expect layout.neighbors_of(0) == Neighbors { goal: 0, before: 0, after: 0 }
+}
