@@ -159,6 +159,7 @@ pub fn Track.resize(edit self, from: Int, items: [Item]) fails Problem {
   claim if fails or items.is_empty() { identical(self, before) }
   claim succeeds == before.layout.content.can_splice(from, from + items.size, items)
   claim if succeeds { @is_resized(before, from, items) }
+  claim @keeps_glide_of(before) and @keeps_end_of(before)
   claim if before.motion.is_moving() { @is_on_course() }
 
   if items.is_empty() and 0 <= from <= @count() { return }
@@ -183,6 +184,8 @@ pub fn Track.resize(edit self, from: Int, items: [Item]) fails Problem {
 // Says whether this is `before`, with `items` in place of as many from `from` on, and with the item
 // that was being read still on its pixel unless it has shrunk out of view.
 pub spec fn Track.is_resized(self, before: Track, from: Int, items: [Item]) -> Bool {
+  opaque
+
   @layout.content.is_spliced(before.layout.content, from, from + items.size, items)
     and @layout.viewport == before.layout.viewport
     and every index in 0..before.count() {
