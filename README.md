@@ -58,21 +58,37 @@ While the chat is at its end, or on its way there, the frames take it to each ne
 
 ## What's proved
 
-These are claims on the calls that C makes, in momentum.stet, two lemmas in src/layout.stet and one in src/track.stet. Each says where its proof stops.
+These are claims on the calls that C makes, in momentum.stet, two lemmas in src/layout.stet and one in src/track.stet. Each rule says where its proof stops, and two limits are shared:
 
-- **The reader's place.** An insertion leaves the first visible item on exactly the same pixel, even during a drag or a fling. So does removing or changing other items, or resizing that one, alone or with many others, unless it shrinks out of view. If the area was at rest and its content filled the viewport, an insertion above that item leaves it at rest, even under a finger. Where the view goes when the item itself is removed or leaves the view is only tested, and so is that an insertion doesn't show in a fling's later frames.
+- Time limits count from the times that you pass. A lift, a turn or a frame that's stamped far ahead can keep the frames going until then, and a turn that's up to 500 ms before the last one counts as at that one's time.
+- "Without a fling" means that no area in the window is being flung along that axis. While one is, those rules are only tested.
+
+A gesture's *owner* is the area that it scrolls first. A *glide* is the motion that the wheel starts, and its *goal* is where it will stop. An area is *bound for* the place where it would rest if it were left alone. *Snap points* are as above, so where nothing snaps, every offset within bounds is one.
+
+- **The reader's place.** An insertion leaves the first visible item on exactly the same pixel, even during a drag or a fling. So does removing or changing other items, or resizing that one, alone or with many others, unless it shrinks out of view. If the area was at rest and its content filled the viewport, an insertion above that item leaves it at rest, even under a finger. Otherwise, later frames may move it.
+  - Only tested: where the view goes when that item is removed or leaves the view, and that an insertion doesn't show in a fling's later frames.
 - **Edits and offsets.** New items take up the sizes that were given, and all the others keep their sizes and their ways to snap. An edit changes no other area, and touches, turns and frames change no content. `offset` and `frame` return the offsets that these claims are about.
-- **Direction.** Once a gesture is locked, no call changes the lock until the last finger lifts or it's canceled. Moving a finger changes nothing along the other axis. The areas under the first finger stay held until then, and no frame moves a held area. Lifting throws nothing along the other axis, and sets off only an area that the touch caught moving, or that an edit displaced or left behind its end meanwhile. If nothing is moving along an axis, a frame changes nothing along it. Which lock and which owner a gesture gets is only tested.
-- **Sharing a drag.** Once a gesture is locked, the owner and the areas around it take exactly what the leading finger moves, unless none of them scrolls or one is pulled by 2^50 pixels. No area goes against the finger or further than it. Any stretch is undone first, then they scroll from the inside out, and only then does the outermost that scrolls stretch. If a finger lands on a stretch, or an edit leaves a held area further out of bounds, dragging straight back undoes that stretch pixel for pixel. How much of a finger's own pull past an edge shows is only tested. So are the way back after pulling further, adding up the first 8 points, and which finger leads after another lifts.
-- **A release.** The owner gets the throw that the last finger's speed is worth at the screen's scale. It heads for the resting point that's nearest to where it would land (the smaller of two that tie), or for a flick maybe the nearest one ahead, or else coasts on to its end. One that's following its end goes there, if the throw would leave it on the way. Working out the speed, the throw's length and whether it's a flick is only tested. So is following the fling through its frames, to that very point or on to the parent.
-- **Sharing a turn.** A turn moves the goals of the areas that it's offered to, from the inside out, and changes no offset and no other goal. It changes no other area at all, unless it's over 500 ms before the last turn. Then it starts afresh, and every glide that was waiting for a later time rests within 0.2 seconds of this one. Where nothing snaps, the areas take exactly its distance between them, unless they all reach their ends, and one that's following counts as there. The innermost with room always moves, to the furthest resting point within the distance or else the next one ahead, and it's the one returned. A turn of 0, or one while a finger is down, changes nothing. Within a run, a turn is offered from the owner outward. Which area becomes the owner is only tested, and so is which resting point an outer area that snaps picks for what's left over.
-- **A glide.** Each goal that a turn sets is within bounds, and on a snap point if there are any. If nothing else is moving or steps in, the frames stop within 0.2 seconds of the last turn. Unless a fling is under way along its axis, a frame keeps a glide's goal, and shows it between the last frame and that goal, so it never stretches or bounces. After an edit, it's bound for the resting point that's nearest to the distance that it had left, unless it's taking a marked area to its end. That it keeps moving while the wheel turns is only tested, and so is that a child's fling bounces off it.
-- **Following the end.** A marked area that's bound for its end is bound for the new one after any edit, whether it's at rest, moving or under a finger. Unless a fling is under way along its axis, no frame changes where an area is bound, and one that's following goes straight there and moves no other. If it was at rest and nothing else is moving or steps in, it arrives within 0.4 seconds of the next frame. A touch only pauses the following, a drag forward keeps it, and a drag back stops it. Only a marked area that's bound for its end ever starts to follow. Areas start unmarked, and only `set_follows_end` changes a mark, which moves nothing. Following while a fling is under way is only tested, and so is that such a fling ends where it was bound. So are keeping up with a stream, that a forward turn doesn't stop the following, and that the mark makes no difference at all to an area that's short of its end.
-- **No fling from nowhere.** Only a release starts a fling, and no edit turns an area that's easing or bouncing back into one. Unless a fling is under way along an axis, no area sets another off along it.
+- **Direction.** Once a gesture is locked, no call changes the lock until the last finger lifts or it's canceled. The areas under the first finger stay held until then, and no frame moves a held area. Along the other axis, moving a finger changes nothing, and lifting it throws nothing. There, a lift sets off only an area that the touch caught moving, or that an edit has since displaced or left behind its end. If nothing is moving along an axis, a frame changes nothing along it.
+  - Only tested: which lock and which owner a gesture gets.
+- **Sharing a drag.** Once a gesture is locked, the owner and the areas around it take exactly what the leading finger moves, unless none of them scrolls or one is pulled by 2^50 pixels. No area goes against the finger or further than it. Any stretch is undone first, then they scroll from the inside out, and only then does the outermost that scrolls stretch. If a finger lands on a stretch, or an edit leaves a held area further out of bounds, dragging straight back undoes that stretch pixel for pixel.
+  - Only tested: how much of a finger's own pull past an edge shows, the way back after pulling further, adding up the first 8 points, and which finger leads after another lifts.
+- **A release.** The owner is thrown by the last finger's speed, at the screen's scale. If the throw would pass its end, it coasts there. Otherwise it heads for the snap point that's nearest to where it would land, or the smaller of two that tie. A flick may take the nearest one ahead instead. An area that's following its end still goes there, if a forward throw would fall short.
+  - Only tested: working out the speed, the throw's length and whether it's a flick, and that the frames then take the fling to that very point, or on to the parent.
+- **Sharing a turn.** A turn moves the goals of the areas that it's offered to, from the inside out, and changes no offset and no other goal. In a run of turns, it's offered only to the area that has the wheel and those around it. The innermost with room always moves, to the furthest snap point within the distance or else the next one ahead, and it's the one returned. Where nothing snaps, the areas take exactly its distance between them, unless they all reach their ends. One that's following counts as at its end. A turn of 0, or one while a finger is down, changes nothing.
+  - Only tested: which area gets the wheel for a run, and which snap point an outer area picks for what's left over.
+- **A turn that's stamped too early.** A turn that's over 500 ms before the last one starts afresh, and every glide that was waiting for a later time rests within 0.2 seconds of it. No other turn changes an area that it isn't offered to.
+- **A glide.** Each goal that a turn sets is within bounds, and on a snap point if there are any. If nothing else is moving or steps in, the frames stop within 0.2 seconds of the last turn. Without a fling, each frame keeps the goal, and shows the area between the last frame and that goal, so it never stretches or bounces. After an edit, a glide goes as near as the snap points allow to the distance that it had left, unless it's taking a marked area to its end.
+  - Only tested: that it keeps moving while the wheel turns, and that a child's fling bounces off it.
+- **Following the end.** A marked area that's bound for its end is bound for the new one after any edit, whether it's at rest, moving or under a finger. If it was at rest and nothing else is moving or steps in, it arrives within 0.4 seconds of the next frame. Without a fling, no frame changes where an area is bound, and one that's following goes straight there and moves no other.
+  - Only tested: keeping up with a stream, and that a fling that's bound for the end rests there. That following never moves another area isn't proved for such a fling.
+- **Who follows.** Areas start unmarked, and only `set_follows_end` changes a mark, which moves nothing. Only a marked area that's bound for its end starts to follow. A touch only pauses the following, a drag forward keeps it, and a drag that moves the area back stops it.
+  - Only tested: that an edit never takes any other area to its end in some other way, such as by lengthening its fling. So it's only tested that the mark makes no difference once you've scrolled back, and also that a forward turn doesn't stop the following.
+- **No fling from nowhere.** Only a release starts a fling, and no edit turns an area that's easing or bouncing back into one. Without a fling, no area sets another off.
 - **Rest.** An area that was flung, dragged or wheeled stops within bounds, and on a snap point if it has any, whatever touches, turns and edits come first. Only `jump_to` can stop it elsewhere. When no finger is down and no frame is needed, every area is still and within bounds.
-- **Nothing is hidden.** Given a viewport above 0, every pixel of an item that snaps shows at some place where the area can rest. So does every pixel of a list whose snapping items all snap at their starts. A turn of at most a viewport skips no pixel that shows at any such place.
-- **Frames stop.** What a release sets moving ends within 3.4 seconds, with all that it passes to parents, unless a later touch, turn or edit steps in. An edit puts that off by at most 0.4 seconds, and an area that it displaces is back within 0.4 seconds of the next frame, unless it takes over a fling. A frame asks for another exactly when something is moving.
-- **Bad calls.** A call is refused exactly when its id, size, index, scale or time is bad. A refused call changes nothing, no call panics, and `touch_move` and `frame` always return. Which `Problem` a refusal gives is only tested. The process does still abort if memory runs out, or if C passes a number that isn't one of an enum's constants.
+- **Nothing is hidden.** Given a viewport above 0, every pixel of an item that snaps shows at some place where the area can rest. So does every pixel of a list whose snapping items all snap at their starts. In other lists, some free items may never show at rest. A turn of at most a viewport skips no pixel that shows at any place where the area can rest.
+- **Frames stop.** What a release sets moving ends within 3.4 seconds, with all that it passes to parents, unless a later touch, turn or edit steps in. Each edit puts that off by at most 0.4 seconds. An area that an edit displaces is back within 0.4 seconds of the next frame, unless it takes over a fling. A frame asks for another exactly when something is moving.
+- **Bad calls.** A call is refused exactly when its id, size, index, scale or time is bad. A refused call changes nothing, no call panics, and `touch_move` and `frame` always return. The process does still abort if memory runs out, or if C passes a number that isn't one of an enum's constants.
+  - Only tested: which `Problem` a refusal gives.
 
 No rule is left to a check at run time.
 
