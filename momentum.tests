@@ -1512,3 +1512,43 @@ test "a chat recovers from a wild turn, though following has taken over its glid
   hand.turn(120, ms: 1000)
   expect not hand.scroller.frame(1_200_000).needs_another and hand.offset() == 4430
 }
+
+test "dismissing two cards in a row doesn't skip the third" {
+  var hand = Hand { scroller: Scroller.new() }
+  hand.scroller.add_area(carousel, none, :horizontal)
+  hand.scroller.set_viewport(carousel, :horizontal, 400)
+  hand.append(rows(10, 300, :start), carousel, :horizontal)
+  hand.scroller.remove_items(carousel, :horizontal, 0, 1)
+  for _ in 0..each(1, 10) { hand.wait(16) }
+  hand.scroller.remove_items(carousel, :horizontal, 0, 1)
+  for _ in 0..30 {
+    hand.wait(16)
+    expect hand.view().2 <= 0
+  }
+
+  expect hand.play() == [0] and hand.view() == (0, 0, 0)
+}
+
+test "a pull to refresh rests at the top, though all that it showed is taken away" {
+  var hand = long_list()
+  hand.press(list)
+  hand.slide(0, 400)
+  hand.wait(100)
+  hand.lift()
+  hand.wait(16)
+  if each(false, true) {
+    for viewport in [0, 600] { hand.scroller.set_viewport(list, :vertical, viewport) }
+  } else {
+    hand.scroller.remove_items(list, :vertical, 0, 20)
+  }
+
+  expect hand.play().last() == 0
+}
+
+test "a list whose end is trimmed twice rests at its end" {
+  var hand = long_list(4400)
+  hand.scroller.remove_items(list, :vertical, 92, 8)
+  hand.wait(16)
+  hand.scroller.remove_items(list, :vertical, 84, 8)
+  expect hand.play().last() == 3600
+}
