@@ -276,6 +276,13 @@ export fn Scroller.remove_items(edit self, area: AreaId, axis: Axis, index: Int,
       and 0 <= index <= index + count <= before.count())
   claim if succeeds { @is_spliced(old self, area, axis, index, index + count, []) }
 
+  // An area that's easing or bouncing back to an edge is still bound for that edge.
+  claim if succeeds {
+    (old self).track(area, axis) is some(before)
+      and @track(area, axis) is some(after)
+      and after.keeps_edge_of(before)
+  }
+
   edit track = @track(area, axis) else fail @why_no_track(area)
   track.splice(index, index.checked_add(count) else fail :no_such_item, [])
 }

@@ -85,6 +85,15 @@ pub spec fn Track.keeps_end_of(self, earlier: Track) -> Bool {
   }
 }
 
+// Says whether the track is bound for the same edge, if `earlier` was on its way back from a
+// stretch past one. The wheel, or a fling that has more to pass on, has its own rules.
+pub spec fn Track.keeps_edge_of(self, earlier: Track) -> Bool {
+  if earlier.motion is :displaced | :settling(_) | :behind(_) | :following(_) {
+    (if earlier.offset < 0 and earlier.destination() == 0 { @destination() == 0 })
+      and if earlier.offset > earlier.layout.max_offset() and earlier.is_at_end() { @is_at_end() }
+  }
+}
+
 pub fn Track.is_following(self) -> Bool { @motion.is_following(@layout) }
 
 fn Track.start_edit(self) -> Upset {
@@ -122,6 +131,9 @@ pub fn Track.splice(edit self, from: Int, to: Int, items: [Item]) fails Problem 
 
   // No edit stops a fling from coming to a proper rest.
   claim if before.motion.is_moving() { @is_on_course() }
+
+  // No removal keeps it from the edge that it's returning to.
+  claim if items.is_empty() { @keeps_edge_of(before) }
 
   // An edit that leaves the stretch as it was loses none of the finger's pull.
   claim if before.motion is :held(hold) and hold.position.abs() <= max_pull {

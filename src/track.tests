@@ -361,3 +361,92 @@ test "a glide that an edit leaves out of bounds comes back smoothly, however lat
   offsets = track.play(150)
   expect offsets.size > 8 and offsets.reversed().is_sorted() and offsets.last() == 400
 }
+
+type Return = let_go | bounce | toss_back | trim | trim_while_marked
+
+// Makes a track that's stretched past one edge, and on its way back.
+fn returning_track(items: [Item], cause: Return, outward: Int, pull: Int) -> Track {
+  var track = track_at(outward * 99_999, rows(1, pull) + items + rows(3) + rows(1, pull))
+  match cause {
+    :bounce => track.bounce(throw_of(outward * 3 * pull), 50_000)
+    :let_go | :toss_back => {
+      _ = track.drag(outward * 3 * pull, :past_edge)
+      track.let_go(0)
+      if cause == :toss_back { track.fling(throw_of(-outward * 3, 250_000)) }
+    }
+    :trim | :trim_while_marked => {
+      track.follows_end = cause == :trim_while_marked
+      index = if outward > 0 { track.count() - 1 } else { 0 }
+      track.splice(index, index + 1, [])
+      track.follows_end = false
+    }
+  }
+
+  track
+}
+
+type Loss = remove | shrink | shrink_many | hide_viewport
+
+// Takes content from near one edge, or hides it all for a moment.
+fn Track.lose(edit self, loss: Loss, outward: Int, skipped: Int, count: Int) {
+  near = min(skipped, @count())
+  far = min(near + if loss == :shrink { 1 } else { count }, @count())
+  (from, to) = if outward > 0 { (@count() - far, @count() - near) } else { (near, far) }
+  smaller = List.filled_by(to - from, at => Item {
+    size: @layout.content.size_of(from + at) / 4 * (count % 2),
+    snap: @layout.content.snap_of(from + at),
+  })
+
+  match loss {
+    :remove => @splice(from, to, [])
+    :shrink => @splice(from, to, smaller)
+    :shrink_many => @resize(from, smaller)
+    :hide_viewport => {
+      for viewport in [0, 300] { @set_viewport(viewport) }
+    }
+  }
+}
+
+test "a track that's returning to an edge rests there, whatever it loses on the way" (
+  drawn: List<(u8, Snap)>,
+  cause: Return,
+  is_at_top: Bool,
+  pull: u8,
+  losses: List<(Loss, u8, u8, u8)>,
+) {
+  outward = if is_at_top { -1 } else { 1 }
+  var track = returning_track(small_items(drawn), cause, outward, 20 + Int(pull)), ms = 50
+  for (loss, frames, skipped, count) in losses.first_items(4) {
+    for _ in 0..frames % 4 {
+      ms += 16
+      _ = track.advance(ms * 1000)
+    }
+
+    track.lose(loss, outward, skipped % 3, count % 9)
+  }
+
+  _ = track.play(ms)
+  expect track.offset == if is_at_top { 0 } else { track.layout.max_offset() }
+}
+
+test "a removal never sends a track that's snapping past the row that it was bound for" (
+  sizes: List<u8>,
+  position: u16,
+  first: u8,
+  count: u8,
+) {
+  items = sizes.map(size => Item { size: 20 + Int(size), snap: :start }) + rows(9, 100, :start)
+  var track = track_at(0, items)
+  _ = track.drag(1 + Int(position) % (track.layout.max_offset() - 100), :within_bounds)
+  track.let_go(0)
+  _ = track.advance(16_000)
+  row = track.layout.content.find_item(track.destination()) else panic("it's bound for a row")
+  from = max(row - first % 3, 0)
+  to = min(from + count % 9, track.count())
+  track.splice(from, to, [])
+
+  left_at = track.layout.nearest_resting_point(track.offset)
+  bound_for = track.layout.content.start_of(if row < to { from } else { row - (to - from) })
+  _ = track.play(16)
+  expect min(left_at, bound_for) <= track.offset <= max(left_at, bound_for)
+}
