@@ -18,6 +18,7 @@
 12. **A chat stays at its end.** A marked area that's at its end, and that I leave alone, rests at its end whatever changes.
 13. **I can scroll back.** If I've scrolled back, even by a pixel, the mark makes no difference. An unmarked area never starts to follow.
 14. **Following never goes past the end,** and never moves another area.
+15. **Nothing is skipped.** An area that's only easing or bouncing back never scrolls on past content because what it showed was removed.
 
 ## Other rules
 Distances and speeds here are in points, which are pixels at a scale of 100%.
@@ -43,6 +44,8 @@ Distances and speeds here are in points, which are pixels at a scale of 100%.
 - The item being read is the first one that shows at all. Content that's inserted between two visible items pushes the later one along.
 - If holding that item leaves the area out of bounds, the edit still leaves it on its pixel, and the next frames ease the area back.
 - If the first visible item is resized, its start stays put. If it's removed or shrinks out of view, the next visible item stays put. If none is left, what followed them is shown.
+- An area that's easing or bouncing back to an edge still rests at that edge if content is removed or shrinks, even all that it shows. One that's easing to a snap point goes no further than the content that it was bound for, or what followed that. A fling that's too weak to undo a stretch counts as easing back.
+- A change of viewport, even to 0, leaves such an area bound for the same content. So at the start it rests at 0, and at the end it rests there once the viewport is back.
 - `set_items` leaves the content and the offset as `set_item` would, called on each from first to last, and a drag or a fling carries on. Rule 8 wins in the one case where they differ: the area is stretched at its start, and several empty items before the one being read grow.
 - `set_items` is one edit. Only the length that the content ends up with can be too long, and an empty list at any index from 0 to the count changes nothing.
 - An area at rest, unless it's following its end, snaps again when its viewport or something in view changes size, but not for a change out of view, a tap or `jump_to`.

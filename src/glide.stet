@@ -22,6 +22,11 @@ pub type Span = Int where 0 <= it <= longest_throw
 pub type Distance = Int where -max_distance <= it <= max_distance
 type Kick = Int where -3 * max_distance <= it <= 3 * max_distance
 
+// Returns as much of `distance` as goes the way of `limit`, and no further.
+pub fn no_further(distance: Int, limit: Distance) -> Distance {
+  distance.clamp(min(limit, 0), max(limit, 0))
+}
+
 // Motion that no area has used yet. Left alone, it slows to a stop along a cubic curve, so it
 // starts at three times its mean speed. What's left of a throw at any time is another throw.
 pub data Throw {

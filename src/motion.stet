@@ -1,7 +1,7 @@
 // Decides where a track goes when it's thrown, let go, wheeled or edited.
 
 import ./content { Length }
-import ./glide { Glide, Throw, Time, spring_time, wheel_time }
+import ./glide { Distance, Glide, Throw, Time, spring_time, wheel_time }
 import ./layout { Layout, Offset, Viewport, is_nearer }
 import ./stretch { Position, offset_at, position_near }
 import ./upset { Upset }
@@ -58,6 +58,21 @@ pub fn Motion.destination(self, layout: Layout, offset: Offset) -> Int {
     :displaced => layout.nearest_resting_point(offset)
     :behind(stop) => stop
     :coasting(flight) | :settling(flight) | :wheeling(flight) | :following(flight) => flight.stop
+  }
+}
+
+// Returns how far a track has to go, if neither a fling nor the wheel is taking it there. A fling
+// that's too weak to undo a stretch doesn't count.
+pub fn Motion.way_back(self, layout: Layout, offset: Offset) -> Distance? {
+  match self {
+    :settling(Flight { stop, drive, .. }) => if drive != :throw
+        or stop == layout.nearest_in_bounds(offset) {
+      stop - offset
+    } else {
+      none
+    }
+    :behind(stop) | :following(Flight { stop, .. }) => stop - offset
+    :still | :held(_) | :displaced | :coasting(_) | :wheeling(_) => none
   }
 }
 
@@ -334,14 +349,13 @@ pub fn Motion.after_edit(self, layout: Layout, upset: Upset) -> Motion {
       if fresh is :coasting(flight) { :coasting(Flight { ..flight, glide }) } else { fresh }
     }
     :settling(Flight { glide, stop, drive }) => {
-      distance = stop - upset.old_offset
-      nearest = layout.nearest_resting_point(upset.offset + distance)
+      nearest = layout.nearest_resting_point(upset.aim(stop))
       may_keep_curve = layout.can_scroll() or glide.is_direct()
-      if nearest == upset.offset + distance and may_keep_curve {
+      if nearest == upset.carry(stop) and may_keep_curve {
         return :settling(Flight { glide, stop: nearest, drive })
       }
 
-      rest = glide.rest(distance)
+      rest = glide.rest(upset.aim(stop) - upset.offset)
       if drive == :throw { return thrown(layout, upset.offset, rest) }
 
       // The way back to a resting point isn't a finger's motion, so none of it may go to a parent.
@@ -354,9 +368,9 @@ pub fn Motion.after_edit(self, layout: Layout, upset: Upset) -> Motion {
       if goal == wanted { return :wheeling(Flight { ..flight, stop: goal }) }
       Motion.still.wheeled_to(goal, upset.offset, flight.glide.now)
     }
-    :behind(stop) => chase_later(layout.nearest_resting_point(upset.carry(stop)), upset.offset)
+    :behind(stop) => chase_later(layout.nearest_resting_point(upset.aim(stop)), upset.offset)
     :following(flight) => {
-      stop = layout.nearest_resting_point(upset.carry(flight.stop))
+      stop = layout.nearest_resting_point(upset.aim(flight.stop))
       if stop == upset.carry(flight.stop) { return :following(Flight { ..flight, stop }) }
       chase(stop, upset.offset, flight.glide.now)
     }

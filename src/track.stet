@@ -98,7 +98,8 @@ pub fn Track.is_following(self) -> Bool { @motion.is_following(@layout) }
 
 fn Track.start_edit(self) -> Upset {
   seeks_end = @follows_end and @is_at_end()
-  Upset { old_offset: @offset, old_stretch: @stretch(), offset: @offset, seeks_end }
+  way_back = @motion.way_back(@layout, @offset)
+  Upset { old_offset: @offset, old_stretch: @stretch(), offset: @offset, seeks_end, way_back }
 }
 
 pub fn Track.set_viewport(edit self, viewport: Viewport) {
@@ -107,8 +108,7 @@ pub fn Track.set_viewport(edit self, viewport: Viewport) {
   if viewport == @layout.viewport { return }
   var upset = @start_edit()
   @layout.viewport = viewport
-  upset.offset = @layout.nearest_in_reach(@offset)
-  upset.is_in_view = true
+  upset.fit(@layout)
   (@offset, @motion) = (upset.offset, @motion.after_edit(@layout, upset))
 }
 

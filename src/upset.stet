@@ -2,6 +2,7 @@
 // follow many that were made at once.
 
 import ./content { Change, Length, max_length }
+import ./glide { Distance, no_further }
 import ./layout { Layout, Offset, Viewport, max_viewport }
 
 pub type InterimOffset = Int where -max_viewport <= it <= 2 * max_length
@@ -15,12 +16,31 @@ pub data Upset {
   is_in_view: Bool = false,
   // Whether the track is marked, and was at its end.
   seeks_end: Bool,
+  // How far the track still has to go, if it's only easing back to where it can rest.
+  way_back: Distance?,
 }
 
 // Adds one change to the edit.
 pub fn Upset.follow(edit self, change: Change, viewport: Viewport) {
   if @shows(change, viewport) { @is_in_view = true }
-  @offset = @offset_after(change, viewport)
+  offset = @offset_after(change, viewport)
+
+  // Content that's gone needn't be eased past, so the way back leads to the same content as before.
+  if @way_back is some(way) and change.new_end < change.old_end and not @is_above_view(change) {
+    stop = @offset + way
+    moved = max(min(stop, change.new_end), stop + change.new_end - change.old_end)
+    @way_back = no_further(moved - offset, way)
+  }
+
+  @offset = offset
+}
+
+// Adds a change of viewport, which may cut a stretch short but moves no content.
+pub fn Upset.fit(edit self, layout: Layout) {
+  offset = layout.nearest_in_reach(@offset)
+  if @way_back is some(way) { @way_back = no_further(@offset + way - offset, way) }
+  @offset = offset
+  @is_in_view = true
 }
 
 // Says whether a change is wholly before the first item that shows.
@@ -53,6 +73,11 @@ fn Upset.offset_after(self, change: Change, viewport: Viewport) -> InterimOffset
 
 // Returns the offset that's as far from the track now as `stop` was before the edit.
 pub fn Upset.carry(self, stop: Length) -> Int { @offset + stop - @old_offset }
+
+// The same, but for a track that's easing back, it leaves out what the edit took from its way.
+pub fn Upset.aim(self, stop: Length) -> Int {
+  if @way_back is some(way) and not @seeks_end { @offset + way } else { @carry(stop) }
+}
 
 // An area at rest goes to a snap point only if its view has changed, so that nothing moves for an
 // edit that the reader can't see.
