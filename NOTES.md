@@ -37,7 +37,7 @@ Distances and speeds here are in points, which are pixels at a scale of 100%.
 - An area that's only easing or bouncing back passes nothing to its parent, however it's edited meanwhile.
 - A fling picks the snap point that's nearest to where it would have stopped. From about 300 points a second along that axis, it picks one ahead, unless that's over a viewport beyond where it would have stopped.
 - Of two snap points that are equally near, the smaller offset wins.
-- A first finger stops the area under it and those around it. If any was moving, the touch isn't a tap. A later finger stops nothing more, and is never a tap.
+- A first finger stops the area under it and those around it. If any was moving, other than by following alone, the touch isn't a tap. A later finger stops nothing more, and is never a tap.
 - A window has one gesture at a time. The newest finger leads it, and only the last to lift can fling. It does so at its own speed even if it never led, since two fingers that swipe together must fling whichever lifts last.
 - If a finger stops a sideways fling and then scrolls down, the sideways area stays put until the finger lifts, and then settles on a snap point.
 - A move or a frame with an earlier time than the last one for that finger or fling counts as at the same time. A fling starts at the time that its lift gives, so if that's before the finger's last move, its first frame skips ahead.
@@ -71,6 +71,6 @@ Distances and speeds here are in points, which are pixels at a scale of 100%.
 - An area is at its end if, left alone, it would rest there. That includes one whose content fits, and one that's flung, gliding or easing there. Under a finger, it's where it would rest if the finger lifted without a fling, so a pager that would snap back to its last page counts.
 - An edit to a marked area that's at its end holds the reader's place as usual, and the frames then take it to the new end. That takes 0.2 seconds from the next frame if it was at rest, and otherwise from the last frame, so it keeps up with a stream.
 - A fling or a glide that's bound for the end goes on to the new one in the time that it had left, and a finger or the wheel stops it as usual. If it has under 0.1 seconds left, or is already past the new end, following takes over. A fling that can reach the new end by itself is unchanged, and passes on what's left.
-- Under a finger, an area waits, and follows when the finger lifts. A touch that lands while it's following isn't a tap, but only pauses it.
+- Under a finger, an area waits, and follows when the finger lifts. A touch that lands while it's following only pauses it, and may be a tap.
 - Following stops when the area is dragged, flung or wheeled back, or jumped anywhere short of its end. A turn back counts from the offset that it last showed, and an inner area's fling is taken and doesn't bounce.
 - Dragging, flinging or wheeling forward doesn't stop it. A forward turn goes to the areas around it, as it would at the end.

@@ -28,7 +28,7 @@ Make one `momentum_Scroller` for each window, and use it from one thread at a ti
 - Lengths are whole device pixels, and points are in the window's coordinates. Times are microseconds, on one clock for touches, turns and frames.
 - Along each axis, an area's content is a list of items, each with a size and a way to snap. Fill a new area in one call or by appending, since an insertion at the top holds the place.
 - Ask for a frame after any call that changes something, and keep asking while `needs_another` is true. Paint each area's content at (-x, -y).
-- A touch's result says which area owns the gesture, and whether it may still be a tap.
+- A touch's result says which area owns the gesture, and whether it may still be a tap. One that stops any motion can't be, but one that only pauses a chat's following can.
 - Use `turn_wheel` for arrow and page keys too, with a line's or a viewport's distance. A distance is positive toward the end. The call returns the innermost area that took any of it, or none, and you may then use the event yourself.
 - Send whole notches, since any turn moves a snapping list by a snap point. If a wheel reports parts of a notch, add them up first.
 - If you recognize a pinch, call `touch_cancel`. Otherwise the last finger to lift flings.

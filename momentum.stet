@@ -407,9 +407,9 @@ export fn Scroller.touch_down(
       and gesture.path == ((old @gesture)?.path else @paths[area])
   }
 
-  // Only a lone finger that stops nothing can be a tap.
+  // Only a lone finger that stops nothing can be a tap. Pausing an area that's following is fine.
   claim if succeeds {
-    result.may_be_tap == (old @gesture is none and not (old self).is_moving_under(area))
+    result.may_be_tap == (old @gesture is none and not (old self).has_motion_to_stop(area))
   }
 
   // A first finger holds the areas under it along both axes, so no frame can move them.
@@ -438,7 +438,7 @@ export fn Scroller.touch_down(
     return gesture.describe(@horizontal, @vertical)
   }
 
-  is_catch = @horizontal.is_moving_in(path) or @vertical.is_moving_in(path)
+  is_catch = @horizontal.has_motion_to_stop(path) or @vertical.has_motion_to_stop(path)
   gesture = Gesture.new(path, finger, now, point, may_be_tap: not is_catch)
   @gesture = gesture
   @horizontal.hold(path)
@@ -446,10 +446,14 @@ export fn Scroller.touch_down(
   gesture.describe(@horizontal, @vertical)
 }
 
-spec fn Scroller.is_moving_under(self, area: AreaId) -> Bool {
+// Says whether an area, or one around it, is moving in any way other than just following its end.
+spec fn Scroller.has_motion_to_stop(self, area: AreaId) -> Bool {
   @paths.get(area) is some(path) and any outer in path {
-    (@track(outer, :horizontal) is some(across) and across.motion.is_moving())
-      or (@track(outer, :vertical) is some(down) and down.motion.is_moving())
+    any axis: Axis {
+      @track(outer, axis) is some(track)
+        and track.motion.is_moving()
+        and not (track.motion is :behind(_) | :following(_) and track.is_at_end())
+    }
   }
 }
 

@@ -1416,7 +1416,7 @@ test "a tap or a sideways swipe only pauses the following" {
   hand.append(rows(1, 2000))
   for _ in 0..each(0, 3) { hand.wait(16) }
   held = hand.offset()
-  expect not hand.press(carousel).may_be_tap
+  expect hand.press(carousel).may_be_tap
   hand.slide(each(0, -50), 0)
   _ = hand.scroller.touch_down(2, list, hand.time, hand.point)
   expect hand.play() == [held]
@@ -1551,4 +1551,69 @@ test "a list whose end is trimmed twice rests at its end" {
   hand.wait(16)
   hand.scroller.remove_items(list, :vertical, 84, 8)
   expect hand.play().last() == 3600
+}
+
+// Lands a finger, moves it up by `step` every 10 ms, and lifts it at once.
+fn Hand.flick(edit self, step: Int, times: Int, area: AreaId = list) {
+  @press(area)
+  @slide(0, -step, times)
+  @lift()
+}
+
+// Makes a list at `offset`, inside a page of 200 rows of 50.
+fn in_long_page(items: [Item], offset: Int, follows_end: Bool) -> Hand {
+  var hand = list_in_page(rows(200, 50), items, viewport: 600)
+  hand.scroller.jump_to(list, :vertical, offset)
+  hand.scroller.set_follows_end(list, :vertical, follows_end)
+  hand
+}
+
+test "a touch on a chat that's following may be a tap, and only pauses it" {
+  var hand = chat()
+  hand.append(rows(1, 200))
+  for _ in 0..each(0, 1, 3) { hand.wait(16) }
+  held = hand.offset()
+  expect hand.press(list).may_be_tap
+  hand.append(rows(1, 100))
+  hand.wait(16)
+  expect hand.offset() == held and hand.lift().may_be_tap
+  expect hand.play().last() == 4700
+}
+
+test "every touch during a stream may be a tap, even on an area inside the chat" {
+  var hand = chat()
+  hand.scroller.add_filled(carousel, list, :horizontal)
+  area = each(list, carousel)
+  for line in 0..200 {
+    hand.append(rows(1, 20))
+    for _ in 0..line % 7 { hand.wait(16) }
+    expect hand.press(area).may_be_tap and hand.lift().may_be_tap
+  }
+
+  expect hand.play().last() == 8400
+}
+
+test "a touch on a chat that's following isn't a tap if it stops the page" {
+  var hand = in_long_page(rows(100, 50), 4400, follows_end: true)
+  hand.flick(10, 5, page)
+  hand.append(rows(1, 200))
+  hand.wait(16)
+  expect not hand.press(list).may_be_tap
+}
+
+test "a touch that stops a chat's fling or glide isn't a tap, even once a row has sent it on" {
+  var hand = chat()
+  hand.scroller.jump_to(list, :vertical, each(1000, 4300))
+  if each(false, true) { hand.flick(10, 5) } else { hand.turn(120) }
+  hand.append(rows(each(0, 1), 2000))
+  hand.wait(16)
+  expect not hand.press(list).may_be_tap
+}
+
+test "a touch isn't a tap if it stops a chat that's no longer bound for its end" {
+  var hand = chat()
+  hand.append(rows(1, 200))
+  hand.scroller.set_follows_end(list, :vertical, false)
+  hand.append(rows(1, 200))
+  expect not hand.press(list).may_be_tap
 }

@@ -233,8 +233,8 @@ pub fn Lane.find_owner(self, path: [AreaId], direction: Int) -> Size? {
     else path.find_where(area => @can_drag(area))
 }
 
-pub fn Lane.is_moving_in(self, path: [AreaId]) -> Bool {
-  path.any(area => @tracks.get(area)?.motion.is_moving() else false)
+pub fn Lane.has_motion_to_stop(self, path: [AreaId]) -> Bool {
+  path.any(area => @tracks.get(area)?.has_motion_to_stop() else false)
 }
 
 pub spec fn Lane.is_holding(self, path: [AreaId]) -> Bool {

@@ -96,6 +96,9 @@ pub spec fn Track.keeps_edge_of(self, earlier: Track) -> Bool {
 
 pub fn Track.is_following(self) -> Bool { @motion.is_following(@layout) }
 
+// Says whether a landing finger would stop anything. Following only pauses.
+pub fn Track.has_motion_to_stop(self) -> Bool { @motion.is_moving() and not @is_following() }
+
 fn Track.start_edit(self) -> Upset {
   seeks_end = @follows_end and @is_at_end()
   way_back = @motion.way_back(@layout, @offset)
