@@ -1617,3 +1617,47 @@ test "a touch isn't a tap if it stops a chat that's no longer bound for its end"
   hand.append(rows(1, 200))
   expect not hand.press(list).may_be_tap
 }
+
+test "removing the page that a flick is bound for passes on just what's left of the flick" {
+  var hand = in_long_page(rows(2, 600, :start), 0, follows_end: false)
+  hand.flick(4, 5)
+  for _ in 0..each(1, 0, 2, 10) { hand.wait(16) }
+  used = hand.offset() - 12
+  hand.scroller.remove_items(list, :vertical, 1, 1)
+  hand.play()
+  expect hand.view() == (max(84 - used, 0), 0, 0)
+}
+
+test "what following added to a fling doesn't go to the page once the mark is off" {
+  var hand = in_long_page(rows(100, 50), 4000, follows_end: true)
+  hand.flick(12, 8)
+  hand.wait(16)
+  hand.append(rows(1, 5000))
+  hand.wait(16)
+  hand.scroller.set_follows_end(list, :vertical, false)
+  hand.wait(16)
+  size = each(0, 2000)
+  if size == 0 {
+    hand.scroller.remove_items(list, :vertical, 100, 1)
+  } else {
+    hand.scroller.set_item(list, :vertical, 100, Item { size })
+  }
+
+  hand.play()
+  expect hand.view() == (0, 4400 + size, 0)
+}
+
+test "what the finger threw still goes to the page, though following added to it for a moment" {
+  is_edited = each(false, true)
+  var hand = in_long_page(rows(100, 50), 4000, follows_end: is_edited)
+  hand.flick(12, 8)
+  if is_edited {
+    hand.append(rows(1, 500))
+    hand.wait(16)
+    hand.scroller.set_follows_end(list, :vertical, false)
+    hand.scroller.remove_items(list, :vertical, 100, 1)
+  }
+
+  hand.play()
+  expect hand.view() == (126, 4400, 0)
+}
