@@ -1661,3 +1661,55 @@ test "what the finger threw still goes to the page, though following added to it
   hand.play()
   expect hand.view() == (126, 4400, 0)
 }
+
+type Meddling = wait | mark | unmark | insert | remove | resize | set_viewport
+
+// Does one thing to the list, at a place that counts back from its end.
+fn Hand.meddle(edit self, meddling: Meddling, place: u8, item: Item) {
+  count = @scroller.vertical.tracks[list].count()
+  index = count - place % (count + 1)
+  match meddling {
+    :wait => @wait([0, 16, 16, 100][place % 4])
+    :mark | :unmark => @scroller.set_follows_end(list, :vertical, meddling == :mark)
+    :insert => @scroller.insert_items(list, :vertical, index, [item])
+    :remove => @scroller.remove_items(list, :vertical, index, min(count - index, 2))
+    :resize => @scroller.set_items(list, :vertical, index, List.filled(count - index, item))
+    :set_viewport => @scroller.set_viewport(list, :vertical, item.size)
+  }
+}
+
+fn drawn_item(size: u8, snap: Snap) -> Item { Item { size: [600, 50, 2000, 0][size % 4], snap } }
+
+test "a list and its page never get more between them than was thrown, whatever changes" (
+  drawn: List<(u8, Snap)>,
+  follows_end: Bool,
+  pace: Pace,
+  steps: List<(Meddling, u8, u8, Snap)>,
+) {
+  items = rows(2, 600, :start) + drawn.first_items(3).map(((size, snap)) => drawn_item(size, snap))
+  var hand = in_long_page(items, if pace.is_backward { 600 } else { 0 }, follows_end)
+  hand.scroller.jump_to(page, :vertical, 4500)
+  step = (2 + pace.speed()) * pace.way()
+
+  // The same flick on the page itself shows what it's worth.
+  var alone = copy hand
+  alone.flick(step, 5, page)
+  lifted_at = alone.view().0
+  alone.wait()
+  var unused = (alone.view().0 - lifted_at).abs()
+
+  hand.flick(step, 5)
+  for (meddling, place, size, snap) in steps.first_items(12) {
+    before = hand.offset()
+    hand.meddle(meddling, place, drawn_item(size, snap))
+    if meddling == :wait and hand.view().0 == 4500 {
+      unused -= max(pace.way() * (hand.offset() - before), 0)
+    }
+  }
+
+  // With nothing left to scroll, the list passes on all that it can.
+  hand.scroller.set_follows_end(list, :vertical, false)
+  hand.scroller.remove_items(list, :vertical, 0, hand.scroller.vertical.tracks[list].count())
+  hand.play()
+  expect 0 <= pace.way() * (hand.view().0 - 4500) <= max(unused, 0)
+}
