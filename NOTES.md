@@ -19,6 +19,7 @@
 13. **I can scroll back.** If I've scrolled back, even by a pixel, the mark makes no difference. An unmarked area never starts to follow.
 14. **Following never goes past the end,** and never moves another area.
 15. **Nothing is skipped.** An area that's only easing or bouncing back never scrolls on past content because what it showed was removed.
+16. **A fling never passes on more than my finger threw,** whatever is edited or marked meanwhile.
 
 ## Other rules
 Distances and speeds here are in points, which are pixels at a scale of 100%.
@@ -34,6 +35,7 @@ Distances and speeds here are in points, which are pixels at a scale of 100%.
 - An edit that leaves a stretch as it was doesn't change how it follows the finger.
 - Release speed comes from the last 70 ms of movement, and nothing before a pause of over 50 ms counts. There's no fling below 50 points a second. The top speed is 8,000.
 - A fling passes to the parent at the area's end, and the outermost area bounces. If a finger, the wheel or another fling has the parent, the child bounces.
+- Distance that snapping or following adds to a fling is never passed on. An area uses up the finger's own throw first, so if an edit then takes its room away, the parent gets at most what's left of that.
 - An area that's only easing or bouncing back passes nothing to its parent, however it's edited meanwhile.
 - A fling picks the snap point that's nearest to where it would have stopped. From about 300 points a second along that axis, it picks one ahead, unless that's over a viewport beyond where it would have stopped.
 - Of two snap points that are equally near, the smaller offset wins.

@@ -1,7 +1,7 @@
 // Decides where a track goes when it's thrown, let go, wheeled or edited.
 
 import ./content { Length }
-import ./glide { Distance, Glide, Throw, Time, spring_time, wheel_time }
+import ./glide { Distance, Glide, Throw, Time, no_further, spring_time, wheel_time }
 import ./layout { Layout, Offset, Viewport, is_nearer }
 import ./stretch { Position, offset_at, position_near }
 import ./upset { Upset }
@@ -19,7 +19,14 @@ pub type Drive =
   | throw
 
 // A glide, and the offset at which the track will rest.
-pub data Flight { glide: Glide, stop: Length, drive: Drive = :throw }
+pub data Flight {
+  glide: Glide,
+  stop: Length,
+  drive: Drive = :throw,
+  // What a settling fling has left of the finger's throw. Snapping or following may have put its
+  // stop beyond that.
+  unspent: Distance = 0,
+}
 
 // A track under a finger. Unless it's been disturbed, it was at rest, and letting go leaves it so.
 pub data Hold {
@@ -97,6 +104,15 @@ pub fn Motion.drive(self) -> Drive {
     :still | :held(_) | :displaced | :wheeling(_) | :behind(_) | :following(_) => :idle
     :coasting(_) => :throw
     :settling(flight) => flight.drive
+  }
+}
+
+// Returns how much is left of what the finger threw, which is the most that could be passed on.
+pub fn Motion.unspent(self) -> Int {
+  match self {
+    :coasting(flight) => flight.glide.remaining()
+    :settling(flight) if flight.drive == :throw => flight.unspent
+    else => 0
   }
 }
 
@@ -204,19 +220,40 @@ pub fn thrown(layout: Layout, offset: Offset, throw: Throw) -> Motion {
   claim result.carries(layout, offset, throw)
 
   if throw.distance == 0 { return sprung(layout, offset, throw) }
-  landing = offset + throw.distance
-  edge = if throw.distance > 0 { layout.max_offset() } else { 0 }
-  if is_beyond(landing, edge, throw.distance) {
+  if edge_passed(layout, offset, throw.distance) is some(edge) {
     return :coasting(Flight { glide: Glide.along(throw, throw.distance), stop: edge })
   }
 
-  head_for(choose_stop(layout, offset, throw), layout, offset, throw)
+  head_for(choose_stop(layout, offset, throw), layout, offset, throw, throw.distance)
+}
+
+// The same, for the `rest` of a fling that an edit has kept from its stop. Only what the finger
+// threw may run past an edge, since that's what a parent gets.
+fn rethrown(layout: Layout, offset: Offset, rest: Throw, unspent: Distance) -> Motion {
+  own = Throw { ..rest, distance: no_further(rest.distance, unspent) }
+  if rest.distance == 0 or edge_passed(layout, offset, own.distance) is not none {
+    return thrown(layout, offset, own)
+  }
+
+  head_for(choose_stop(layout, offset, rest), layout, offset, rest, unspent)
+}
+
+// Returns the edge at which a track would run out of room to go `distance`, if it would.
+fn edge_passed(layout: Layout, offset: Offset, distance: Distance) -> Length? {
+  edge = if distance > 0 { layout.max_offset() } else { 0 }
+  if is_beyond(offset + distance, edge, distance) { edge } else { none }
 }
 
 // Follows a throw to a stop that's ahead, or springs back to one that isn't.
-fn head_for(stop: Length, layout: Layout, offset: Offset, throw: Throw) -> Motion {
+fn head_for(
+  stop: Length,
+  layout: Layout,
+  offset: Offset,
+  throw: Throw,
+  unspent: Distance,
+) -> Motion {
   if not is_beyond(stop, offset, throw.distance) { return spring_to(stop, layout, offset, throw) }
-  :settling(Flight { glide: Glide.along(throw, stop - offset), stop })
+  :settling(Flight { glide: Glide.along(throw, stop - offset), stop, unspent })
 }
 
 // Returns the motion of a track that bounces off the nearest resting point.
@@ -348,18 +385,18 @@ pub fn Motion.after_edit(self, layout: Layout, upset: Upset) -> Motion {
       fresh = thrown(layout, upset.offset, glide.rest(glide.remaining()))
       if fresh is :coasting(flight) { :coasting(Flight { ..flight, glide }) } else { fresh }
     }
-    :settling(Flight { glide, stop, drive }) => {
+    :settling(Flight { glide, stop, drive, unspent }) => {
       nearest = layout.nearest_resting_point(upset.aim(stop))
       may_keep_curve = layout.can_scroll() or glide.is_direct()
       if nearest == upset.carry(stop) and may_keep_curve {
-        return :settling(Flight { glide, stop: nearest, drive })
+        return :settling(Flight { glide, stop: nearest, drive, unspent })
       }
 
       rest = glide.rest(upset.aim(stop) - upset.offset)
-      if drive == :throw { return thrown(layout, upset.offset, rest) }
+      if drive == :throw { return rethrown(layout, upset.offset, rest, unspent) }
 
       // The way back to a resting point isn't a finger's motion, so none of it may go to a parent.
-      fresh = head_for(nearest, layout, upset.offset, rest)
+      fresh = head_for(nearest, layout, upset.offset, rest, unspent: 0)
       if fresh is :settling(flight) { :settling(Flight { ..flight, drive }) } else { fresh }
     }
     :wheeling(flight) => {
@@ -380,6 +417,7 @@ pub fn Motion.after_edit(self, layout: Layout, upset: Upset) -> Motion {
 // Returns the motion that takes a track to the end that an edit has left. It's none if the track is
 // held, or will get there as it is.
 fn Motion.sent_to_end(self, layout: Layout, upset: Upset) -> Motion? {
+  proved require if self is :coasting(flight) { flight.glide.is_free() }
   proved require upset.offset == layout.nearest_in_reach(upset.offset)
 
   end = layout.max_offset()
@@ -387,9 +425,8 @@ fn Motion.sent_to_end(self, layout: Layout, upset: Upset) -> Motion? {
     :held(_) => none
     :still | :displaced | :behind(_) => chase_later(end, upset.offset)
     :coasting(Flight { glide, .. }) => {
-      edge = if glide.remaining() > 0 { end } else { 0 }
-      runs_out = is_beyond(upset.offset + glide.remaining(), edge, glide.remaining())
-      if runs_out and edge == end { none } else { @redirected(glide, end, upset.offset) }
+      runs_out = edge_passed(layout, upset.offset, glide.remaining()) == end
+      if runs_out { none } else { @redirected(glide, end, upset.offset) }
     }
     :settling(flight) | :wheeling(flight) | :following(flight) => if upset.carry(flight.stop)
         == end {
@@ -403,10 +440,12 @@ fn Motion.sent_to_end(self, layout: Layout, upset: Upset) -> Motion? {
 // Takes a track that's on `glide` straight to a new end. A fling or the wheel keeps it for as long
 // as it would have, so that a finger still stops it, and turns still add up.
 fn Motion.redirected(self, glide: Glide, end: Length, offset: Offset) -> Motion {
+  proved require if self is :coasting(flight) { flight.glide.is_free() }
+
   if offset < end and glide.end() - glide.now >= shortest_stretch {
     flight = Flight { glide: glide.stretched(end - offset), stop: end, drive: @drive() }
     if self is :wheeling(_) { return :wheeling(flight) }
-    if @drive() == :throw { return :settling(flight) }
+    if @drive() == :throw { return :settling(Flight { ..flight, unspent: @unspent() }) }
   }
 
   // Waiting for the next frame would stall a track whose content grows before each one.

@@ -1,7 +1,9 @@
 // One area's scrolling along one axis.
 
 import ./content { Content, Item, Length }
-import ./glide { Distance, Throw, Time, free_glide_closes_in, longest_fling, spring_time }
+import ./glide {
+  Distance, Throw, Time, free_glide_closes_in, longest_fling, no_further, spring_time,
+}
 import ./layout { Layout, Neighbors, Offset, Viewport }
 import ./motion { Flight, Hold, Motion, chase, is_between, is_beyond, sprung, thrown }
 import ./problem { Problem }
@@ -314,8 +316,14 @@ fn Track.settle(edit self, flight: Flight, now: Time) {
   proved require @motion == :settling(flight)
 
   glide = flight.glide.at(now)
-  @offset = @layout.nearest_in_reach(flight.stop - glide.remaining())
-  @motion = if glide.has_arrived() { :still } else { :settling(Flight { ..flight, glide }) }
+  offset = @layout.nearest_in_reach(flight.stop - glide.remaining())
+  unspent = no_further(flight.unspent - (offset - @offset), flight.unspent)
+  @offset = offset
+  @motion = if glide.has_arrived() {
+    :still
+  } else {
+    :settling(Flight { ..flight, glide, unspent })
+  }
 }
 
 fn Track.roll(edit self, flight: Flight, now: Time) {
