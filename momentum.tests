@@ -1713,3 +1713,36 @@ test "a list and its page never get more between them than was thrown, whatever 
   hand.play()
   expect 0 <= pace.way() * (hand.view().0 - 4500) <= max(unused, 0)
 }
+
+test "a chat that's following goes on doing so after a forward flick and then another touch" {
+  var hand = chat()
+  hand.append(rows(1, 200))
+  hand.wait(16)
+  hand.flick(10, 5)
+  hand.wait(16)
+  hand.append(rows(1, 500))
+  hand.wait(16)
+  if each(true, false) { hand.flick(4, 5) } else { hand.rest_finger() }
+  expect hand.play().last() == 5100
+  hand.append(rows(1, 50))
+  expect hand.play().last() == 5150
+}
+
+// Lands a finger on the list, and lifts it 100 ms later without having moved.
+fn Hand.rest_finger(edit self) {
+  @press(list)
+  @time += 100_000
+  @lift()
+}
+
+test "a finger still stops a chat that was only flung toward its end from further back" {
+  var hand = chat()
+  hand.scroller.jump_to(list, :vertical, 4000)
+  hand.flick(12, 8)
+  hand.wait(16)
+  hand.append(rows(1, 500))
+  hand.wait(16)
+  caught = hand.offset()
+  hand.rest_finger()
+  expect hand.play() == [caught] and caught < 4400
+}
