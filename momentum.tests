@@ -1746,3 +1746,49 @@ test "a finger still stops a chat that was only flung toward its end from furthe
   hand.rest_finger()
   expect hand.play() == [caught] and caught < 4400
 }
+
+type Urge = wait | append | insert_above | trim | press | drag | lift | flick | turn | inner_flick
+
+test "a chat that's following keeps to its end through all that doesn't take it back" (
+  snap: Snap,
+  first_row: u8,
+  does_page_fit: Bool,
+  steps: List<(Urge, u8)>,
+) {
+  var hand = in_long_page(rows(100, 50, snap), 4400, follows_end: true), is_down = false
+  hand.scroller.add_list(carousel, list, rows(10, 50), 300)
+  if does_page_fit { hand.scroller.set_viewport(page, :vertical, 10_000) }
+  hand.append(rows(1, first_row, snap))
+  for (urge, drawn) in steps.first_items(30) {
+    amount = [10, 4, 30, 1][drawn % 4]
+    count = hand.scroller.vertical.tracks[list].count()
+    if is_down and urge is :press | :lift | :flick | :inner_flick {
+      hand.lift()
+      is_down = false
+    }
+
+    match urge {
+      :wait => hand.wait(4 * amount)
+      :append => hand.append(rows(1, 50 * amount, snap))
+      :insert_above => hand.scroller.insert_items(list, :vertical, 0, rows(1, amount, snap))
+      :trim => hand.scroller.remove_items(list, :vertical, count - 1, 1)
+      :press => {
+        hand.press(list)
+        is_down = true
+      }
+      :drag => if is_down { hand.slide(0, -amount, 3) }
+      :lift => {}
+      :flick => hand.flick(amount, 5)
+      :turn => { hand.turn(12 * amount) }
+      :inner_flick => hand.flick(amount, 5, carousel)
+    }
+
+    // If it's still following, even a long row and a touch leave it bound for its end.
+    var alone = copy hand
+    alone.scroller.touch_cancel(alone.time)
+    alone.append(rows(1, 3000, snap))
+    alone.rest_finger()
+    alone.wait()
+    expect alone.offset() == alone.scroller.vertical.tracks[list].layout.max_offset()
+  }
+}
