@@ -20,6 +20,7 @@
 14. **Following never goes past the end,** and never moves another area.
 15. **Nothing is skipped.** An area that's only easing or bouncing back never scrolls on past content because what it showed was removed.
 16. **A fling never passes on more than my finger threw,** whatever is edited or marked meanwhile.
+17. **A chat that's following keeps to its end** until I scroll back, jump short of its end or take the mark off.
 
 ## Other rules
 Distances and speeds here are in points, which are pixels at a scale of 100%.
@@ -72,7 +73,7 @@ Distances and speeds here are in points, which are pixels at a scale of 100%.
 - Areas start unmarked. Marking one, or taking the mark off, changes nothing but how it takes later edits, so an area that's already on its way finishes the trip. One that's waiting under a finger does too, unless another edit comes first.
 - An area is at its end if, left alone, it would rest there. That includes one whose content fits, and one that's flung, gliding or easing there. Under a finger, it's where it would rest if the finger lifted without a fling, so a pager that would snap back to its last page counts.
 - An edit to a marked area that's at its end holds the reader's place as usual, and the frames then take it to the new end. That takes 0.2 seconds from the next frame if it was at rest, and otherwise from the last frame, so it keeps up with a stream.
-- A fling or a glide that's bound for the end goes on to the new one in the time that it had left, and a finger or the wheel stops it as usual. If it has under 0.1 seconds left, or is already past the new end, following takes over. A fling that can reach the new end by itself is unchanged, and passes on what's left.
+- A fling or a glide that's bound for the end goes on to the new one in the time that it had left, and if it came from further back, a finger or the wheel stops it as usual. If it has under 0.1 seconds left, or is already past the new end, following takes over. A fling that can reach the new end by itself is unchanged, and passes on what's left.
 - Under a finger, an area waits, and follows when the finger lifts. A touch that lands while it's following only pauses it, and may be a tap.
 - Following stops when the area is dragged, flung or wheeled back, or jumped anywhere short of its end. A turn back counts from the offset that it last showed, and an inner area's fling is taken and doesn't bounce.
-- Dragging, flinging or wheeling forward doesn't stop it. A forward turn goes to the areas around it, as it would at the end.
+- No number of touches or forward drags, flings or turns stops it. A marked area that's flung forward while it's following, or from its very end, is still following. A touch stops that fling, so it isn't a tap, but the area follows when the finger lifts. A forward turn goes to the areas around it, as it would at the end.

@@ -26,6 +26,8 @@ pub data Flight {
   // What a settling fling has left of the finger's throw. Snapping or following may have put its
   // stop beyond that.
   unspent: Distance = 0,
+  // Whether it's a fling that only hurries a track that was following its end anyway.
+  is_following: Bool = false,
 }
 
 // A track under a finger. Unless it's been disturbed, it was at rest, and letting go leaves it so.
@@ -88,13 +90,20 @@ pub fn Motion.is_following(self, layout: Layout) -> Bool {
   match self {
     :held(hold) => hold.is_following
     :behind(stop) | :following(Flight { stop, .. }) => stop == layout.max_offset()
-    :still | :displaced | :coasting(_) | :settling(_) | :wheeling(_) => false
+    :coasting(flight) | :settling(flight) =>
+      flight.is_following and flight.stop == layout.max_offset()
+    :still | :displaced | :wheeling(_) => false
   }
 }
 
 // Says whether the mark has set the track going, or will once a finger lifts.
 pub spec fn Motion.is_set_to_follow(self) -> Bool {
-  self is :behind(_) | :following(_) or (self is :held(hold) and hold.is_following)
+  match self {
+    :behind(_) | :following(_) => true
+    :held(hold) => hold.is_following
+    :coasting(flight) | :settling(flight) => flight.is_following
+    :still | :displaced | :wheeling(_) => false
+  }
 }
 
 pub spec fn Motion.is_disturbed(self) -> Bool { self is :held(hold) and hold.is_disturbed }
@@ -227,7 +236,14 @@ pub fn thrown(layout: Layout, offset: Offset, throw: Throw) -> Motion {
   head_for(choose_stop(layout, offset, throw), layout, offset, throw, throw.distance)
 }
 
-// The same, for the `rest` of a fling that an edit has kept from its stop. Only what the finger
+// The same, for a track that's following its end and is thrown forward. It goes on following.
+pub fn hurried(layout: Layout, offset: Offset, throw: Throw) -> Motion {
+  end = layout.max_offset()
+  if edge_passed(layout, offset, throw.distance) is none { return chase(end, offset, throw.start) }
+  :coasting(Flight { glide: Glide.along(throw, throw.distance), stop: end, is_following: true })
+}
+
+// Throws a track by the `rest` of a fling that an edit has kept from its stop. Only what the finger
 // threw may run past an edge, since that's what a parent gets.
 fn rethrown(layout: Layout, offset: Offset, rest: Throw, unspent: Distance) -> Motion {
   own = Throw { ..rest, distance: no_further(rest.distance, unspent) }
@@ -377,19 +393,24 @@ pub fn Motion.after_edit(self, layout: Layout, upset: Upset) -> Motion {
   claim if result.is_set_to_follow() { upset.seeks_end or @is_set_to_follow() }
 
   if upset.seeks_end and @sent_to_end(layout, upset) is some(motion) { return motion }
+  is_following = @drive() == :throw and upset.keeps_following()
   match self {
     :still => if upset.needs_settling(layout) { :displaced } else { :still }
     :held(hold) => :held(hold.after_edit(layout, upset))
     :displaced => :displaced
     :coasting(Flight { glide, .. }) => {
       fresh = thrown(layout, upset.offset, glide.rest(glide.remaining()))
-      if fresh is :coasting(flight) { :coasting(Flight { ..flight, glide }) } else { fresh }
+      if fresh is :coasting(flight) {
+        :coasting(Flight { ..flight, glide, is_following })
+      } else {
+        fresh
+      }
     }
-    :settling(Flight { glide, stop, drive, unspent }) => {
+    :settling(Flight { glide, stop, drive, unspent, .. }) => {
       nearest = layout.nearest_resting_point(upset.aim(stop))
       may_keep_curve = layout.can_scroll() or glide.is_direct()
       if nearest == upset.carry(stop) and may_keep_curve {
-        return :settling(Flight { glide, stop: nearest, drive, unspent })
+        return :settling(Flight { glide, stop: nearest, drive, unspent, is_following })
       }
 
       rest = glide.rest(upset.aim(stop) - upset.offset)
@@ -426,26 +447,31 @@ fn Motion.sent_to_end(self, layout: Layout, upset: Upset) -> Motion? {
     :still | :displaced | :behind(_) => chase_later(end, upset.offset)
     :coasting(Flight { glide, .. }) => {
       runs_out = edge_passed(layout, upset.offset, glide.remaining()) == end
-      if runs_out { none } else { @redirected(glide, end, upset.offset) }
+      if runs_out { none } else { @redirected(glide, layout, upset) }
     }
     :settling(flight) | :wheeling(flight) | :following(flight) => if upset.carry(flight.stop)
         == end {
       none
     } else {
-      @redirected(flight.glide, end, upset.offset)
+      @redirected(flight.glide, layout, upset)
     }
   }
 }
 
 // Takes a track that's on `glide` straight to a new end. A fling or the wheel keeps it for as long
-// as it would have, so that a finger still stops it, and turns still add up.
-fn Motion.redirected(self, glide: Glide, end: Length, offset: Offset) -> Motion {
+// as it would have, so that a finger still stops it, unless it was following already.
+fn Motion.redirected(self, glide: Glide, layout: Layout, upset: Upset) -> Motion {
   proved require if self is :coasting(flight) { flight.glide.is_free() }
+  proved require upset.offset == layout.nearest_in_reach(upset.offset)
 
+  (offset, end) = (upset.offset, layout.max_offset())
   if offset < end and glide.end() - glide.now >= shortest_stretch {
     flight = Flight { glide: glide.stretched(end - offset), stop: end, drive: @drive() }
     if self is :wheeling(_) { return :wheeling(flight) }
-    if @drive() == :throw { return :settling(Flight { ..flight, unspent: @unspent() }) }
+    if @drive() == :throw {
+      is_following = upset.keeps_following()
+      return :settling(Flight { ..flight, unspent: @unspent(), is_following })
+    }
   }
 
   // Waiting for the next frame would stall a track whose content grows before each one.

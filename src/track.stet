@@ -5,7 +5,7 @@ import ./glide {
   Distance, Throw, Time, free_glide_closes_in, longest_fling, no_further, spring_time,
 }
 import ./layout { Layout, Neighbors, Offset, Viewport }
-import ./motion { Flight, Hold, Motion, chase, is_between, is_beyond, sprung, thrown }
+import ./motion { Flight, Hold, Motion, chase, hurried, is_between, is_beyond, sprung, thrown }
 import ./problem { Problem }
 import ./stretch { max_position, max_pull, offset_at }
 import ./upset { Upset }
@@ -98,13 +98,23 @@ pub spec fn Track.keeps_edge_of(self, earlier: Track) -> Bool {
 
 pub fn Track.is_following(self) -> Bool { @motion.is_following(@layout) }
 
+// Says whether it has got to its end, or is following it. Being bound there isn't enough.
+fn Track.has_joined_end(self) -> Bool { @offset >= @layout.max_offset() or @is_following() }
+
 // Says whether a landing finger would stop anything. Following only pauses.
-pub fn Track.has_motion_to_stop(self) -> Bool { @motion.is_moving() and not @is_following() }
+pub fn Track.has_motion_to_stop(self) -> Bool {
+  @motion.is_moving() and not (@motion is :behind(_) | :following(_) and @is_following())
+}
 
 fn Track.start_edit(self) -> Upset {
-  seeks_end = @follows_end and @is_at_end()
-  way_back = @motion.way_back(@layout, @offset)
-  Upset { old_offset: @offset, old_stretch: @stretch(), offset: @offset, seeks_end, way_back }
+  Upset {
+    old_offset: @offset,
+    old_stretch: @stretch(),
+    offset: @offset,
+    seeks_end: @follows_end and @is_at_end(),
+    had_joined_end: @has_joined_end(),
+    way_back: @motion.way_back(@layout, @offset),
+  }
 }
 
 pub fn Track.set_viewport(edit self, viewport: Viewport) {
@@ -255,8 +265,8 @@ pub fn Track.fling(edit self, throw: Throw) {
   claim @has_taken(throw, (old self).is_following())
   claim (old self).is_following() or not @motion.is_set_to_follow()
 
-  @motion = if @is_following() and 0 <= throw.distance <= @layout.max_offset() - @offset {
-    chase(@layout.max_offset(), @offset, throw.start)
+  @motion = if @is_following() and throw.distance >= 0 {
+    hurried(@layout, @offset, throw)
   } else {
     thrown(@layout, @offset, throw)
   }

@@ -16,9 +16,14 @@ pub data Upset {
   is_in_view: Bool = false,
   // Whether the track is marked, and was at its end.
   seeks_end: Bool,
+  // Whether it had got there or was following, and wasn't just bound there from further back.
+  had_joined_end: Bool,
   // How far the track still has to go, if it's only easing back to where it can rest.
   way_back: Distance?,
 }
+
+// Says whether the track goes on following, even if a fling has it.
+pub fn Upset.keeps_following(self) -> Bool { @seeks_end and @had_joined_end }
 
 // Adds one change to the edit.
 pub fn Upset.follow(edit self, change: Change, viewport: Viewport) {
