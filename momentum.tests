@@ -1792,3 +1792,20 @@ test "a chat that's following keeps to its end through all that doesn't take it 
     expect alone.offset() == alone.scroller.vertical.tracks[list].layout.max_offset()
   }
 }
+
+test "a turn back counts from what was last shown, once a row has sent the glide on" {
+  var hand = chat()
+  hand.scroller.jump_to(list, :vertical, 4300)
+  hand.turn(120)
+  hand.wait(16)
+  var unedited = copy hand
+  hand.append(rows(1, 2000))
+  hand.wait(16)
+  expect hand.offset() == 4820
+  hand.turn(-120)
+  offsets = hand.play()
+  expect offsets.all(offset => offset <= 4820) and offsets.last() == 4700
+
+  unedited.turn(-120)
+  expect unedited.play().last() == 4280
+}
