@@ -1809,3 +1809,46 @@ test "a turn back counts from what was last shown, once a row has sent the glide
   unedited.turn(-120)
   expect unedited.play().last() == 4280
 }
+
+type Carrier = nothing | glide | fling | fling_while_following | bounce
+type Interlude = wait | append | insert_above | turn_forward | unmark
+
+test "once an edit has sent a chat on, a turn back counts from what it last showed" (
+  carrier: Carrier,
+  frames: u8,
+  row: u16,
+  steps: List<Interlude>,
+  distance: u8,
+) {
+  var hand = chat()
+  if carrier is :glide | :fling { hand.scroller.jump_to(list, :vertical, 4200) }
+  if carrier == :fling_while_following { hand.append(rows(1, 200)) }
+  if carrier == :glide { hand.turn(240) } else if carrier != :nothing { hand.flick(10, 5) }
+  for _ in 0..frames % 16 { hand.wait(16) }
+  hand.append(rows(1, 1 + Int(row)))
+  for step in steps.first_items(6) {
+    match step {
+      :wait => hand.wait(16)
+      :append => hand.append(rows(1, 500))
+      :insert_above => hand.scroller.insert_items(list, :vertical, 0, rows(1, 37))
+      :turn_forward => { hand.turn(120) }
+      :unmark => hand.scroller.set_follows_end(list, :vertical, false)
+    }
+  }
+
+  shown = hand.offset()
+  from = min(shown, hand.scroller.vertical.tracks[list].layout.max_offset())
+  hand.turn(-1 - Int(distance))
+  offsets = hand.play()
+  expect offsets.all(offset => offset <= shown) and offsets.last() == from - 1 - distance
+}
+
+test "quick turns still add up after an edit that leaves the end where it was" {
+  var hand = chat()
+  hand.scroller.jump_to(list, :vertical, 4000)
+  hand.turn(400)
+  hand.wait(16)
+  hand.scroller.insert_items(list, :vertical, 0, rows(2, 50))
+  hand.turn(-120)
+  expect hand.play().last() == 4380
+}
