@@ -366,7 +366,7 @@ type Return = let_go | bounce | toss_back | trim | trim_while_marked
 
 // Makes a track that's stretched past one edge, and on its way back.
 fn returning_track(items: [Item], cause: Return, outward: Int, pull: Int) -> Track {
-  var track = track_at(outward * 99_999, rows(1, pull) + items + rows(3) + rows(1, pull))
+  var track = track_at(outward * Int.max_value(), rows(1, pull) + items + rows(3) + rows(1, pull))
   match cause {
     :bounce => track.bounce(throw_of(outward * 3 * pull), 50_000)
     :let_go | :toss_back => {
