@@ -12,7 +12,7 @@
 6. **A bad call does no harm.** It's refused, it changes nothing, and it doesn't crash the toolkit. But passing one of an enum's constants is the caller's duty, as passing a good pointer is, and any other number aborts the process.
 7. **I can read all of it with my finger lifted.** Every pixel of an item that snaps, and of any list whose snapping items all snap at their starts, shows at some place where the area can rest, given a viewport above 0.
 8. **Resizing many items at once keeps my place.** The one I'm reading stays on exactly the same pixel, unless it shrinks out of view.
-9. **The wheel loses nothing.** Where nothing snaps, the areas that are offered my turns take exactly what I turn until they reach their ends, however fast I turn and at any frame rate.
+9. **The wheel loses nothing.** Where nothing snaps, the areas that are offered my turns take exactly what I turn until they reach their ends, however fast I turn and at any frame rate. But once an edit has sent an area on to its new end, a turn back counts from what it last showed.
 10. **The wheel never stretches or bounces an area.** What it moves rests within bounds, and on a snap point if there are any.
 11. **I can read all of it with the wheel.** Wheeling through a list by at most a viewport at a time, resting after each turn, skips no pixel that shows at any snap point.
 12. **A chat stays at its end.** A marked area that's at its end, and that I leave alone, rests at its end whatever changes.
@@ -20,7 +20,7 @@
 14. **Following never goes past the end,** and never moves another area.
 15. **Nothing is skipped.** An area that's only easing or bouncing back never scrolls on past content because what it showed was removed.
 16. **A fling never passes on more than my finger threw,** whatever is edited or marked meanwhile.
-17. **A chat that's following keeps to its end** until I scroll back, jump short of its end or take the mark off.
+17. **A chat that's following keeps to its end** until I scroll back, jump short of its end or take the mark off. A turn back that it takes never leaves it going forward.
 
 ## Other rules
 Distances and speeds here are in points, which are pixels at a scale of 100%.
@@ -75,5 +75,6 @@ Distances and speeds here are in points, which are pixels at a scale of 100%.
 - An edit to a marked area that's at its end holds the reader's place as usual, and the frames then take it to the new end. That takes 0.2 seconds from the next frame if it was at rest, and otherwise from the last frame, so it keeps up with a stream.
 - A fling or a glide that's bound for the end goes on to the new one in the time that it had left, and if it came from further back, a finger or the wheel stops it as usual. If it has under 0.1 seconds left, or is already past the new end, following takes over. A fling that can reach the new end by itself is unchanged, and passes on what's left.
 - Under a finger, an area waits, and follows when the finger lifts. A touch that lands while it's following only pauses it, and may be a tap.
-- Following stops when the area is dragged, flung or wheeled back, or jumped anywhere short of its end. A turn back counts from the offset that it last showed, and an inner area's fling is taken and doesn't bounce.
+- Following stops when the area is dragged, flung or wheeled back, or jumped anywhere short of its end. An inner area's fling is taken and doesn't bounce, unless the area has a fling of its own.
+- Once an edit has sent an area on to a new end, whether that's further or nearer, a turn back counts from the offset that it last showed, whatever was carrying it there. That lasts until it rests or goes back, even if the mark comes off. An edit that's wholly above the view sends it nowhere new, so turns still add up.
 - No number of touches or forward drags, flings or turns stops it. A marked area that's flung forward while it's following, or from its very end, is still following. A touch stops that fling, so it isn't a tap, but the area follows when the finger lifts. A forward turn goes to the areas around it, as it would at the end.

@@ -1300,14 +1300,15 @@ test "a turn back stops the following, and counts from what was last shown" {
   expect hand.play().last() == shown - 1
 }
 
-test "turns still add up when a row arrives between them" {
+test "a turn back counts from what was last shown when a row arrives between two turns" {
   var hand = chat()
   hand.scroller.jump_to(list, :vertical, 4300)
   hand.turn(120)
   hand.append(rows(1, 80))
   for _ in 0..each(0, 3) { hand.wait(16) }
+  shown = hand.offset()
   hand.turn(-120)
-  expect hand.play().last() == 4360
+  expect hand.play().last() == shown - 120
 }
 
 // Flings the list from `offset`, at a speed that's worth 333 pixels in a second.
@@ -1827,11 +1828,13 @@ test "once an edit has sent a chat on, a turn back counts from what it last show
   for _ in 0..frames % 16 { hand.wait(16) }
   hand.append(rows(1, 1 + Int(row)))
   for step in steps.first_items(6) {
+    // A forward turn takes over from anything but following, and later turns add up with it.
+    starts_own_glide = carrier == :fling or not hand.scroller.vertical.tracks[list].follows_end
     match step {
       :wait => hand.wait(16)
       :append => hand.append(rows(1, 500))
       :insert_above => hand.scroller.insert_items(list, :vertical, 0, rows(1, 37))
-      :turn_forward => { hand.turn(120) }
+      :turn_forward => if not starts_own_glide { hand.turn(120) }
       :unmark => hand.scroller.set_follows_end(list, :vertical, false)
     }
   }
@@ -1841,6 +1844,30 @@ test "once an edit has sent a chat on, a turn back counts from what it last show
   hand.turn(-1 - Int(distance))
   offsets = hand.play()
   expect offsets.all(offset => offset <= shown) and offsets.last() == from - 1 - distance
+}
+
+test "a turn back counts from what was shown, though the mark is off and a turn has added more" {
+  var hand = chat()
+  hand.scroller.jump_to(list, :vertical, 4300)
+  hand.turn(120)
+  hand.append(rows(1, 2000))
+  hand.scroller.set_follows_end(list, :vertical, false)
+  hand.append(rows(1, 2000))
+  hand.turn(120)
+  var onward = copy hand
+  expect onward.play().last() == 6520
+  hand.turn(-120)
+  hand.turn(-120)
+  expect hand.play().last() == 4060
+}
+
+test "a turn takes over from a fling that a row has sent on, and the next adds up with it" {
+  var hand = chat()
+  hand.fling_from(4200)
+  hand.append(rows(1, 2000))
+  hand.turn(240)
+  hand.turn(-120)
+  expect hand.play().last() == 4320
 }
 
 test "quick turns still add up after an edit that leaves the end where it was" {

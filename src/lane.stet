@@ -457,7 +457,9 @@ pub fn Lane.release(edit self, path: [AreaId], throw: Throw) {
 // The innermost and the outermost of the areas whose goals a turn of the wheel moved.
 pub data Takers { innermost: AreaId, outermost: AreaId }
 
-spec fn Lane.total_goal(self) -> Int { @tracks.values().sum(track => track.goal()) }
+spec fn Lane.total_origin(self, direction: Int) -> Int {
+  @tracks.values().sum(track => track.origin(direction))
+}
 
 spec fn Lane.can_turn(self, area: AreaId, direction: Int) -> Bool {
   @tracks.get(area) is some(track) and track.can_turn(direction)
@@ -505,7 +507,7 @@ spec fn Lane.is_first_taker(
     and if taker is some(area) {
       @tracks.get(area) is some(track)
         and before.tracks.get(area) is some(earlier)
-        and track.goal() != earlier.goal()
+        and track.origin(distance) != earlier.origin(distance)
         and track.has_used(earlier, distance)
     } else {
       @has_tracks_of(before)
@@ -522,7 +524,7 @@ pub spec fn Lane.has_shared_turn(
   time: Int,
   taker: AreaId?,
 ) -> Bool {
-  taken = @total_goal() - before.total_goal()
+  taken = @total_origin(distance) - before.total_origin(distance)
   @is_turned_from(before, path, distance, time)
     and @is_turned_in_order(before, path, distance)
     and @is_first_taker(before, path, distance, taker)
@@ -545,14 +547,16 @@ pub fn Lane.turn(edit self, path: [AreaId], distance: Int, time: Time) -> Takers
     invariant @is_turned_in_order(before, path[..at], distance)
     invariant @is_first_taker(before, path[..at], distance, takers?.innermost)
     invariant left == 0 or every done in path[..at] { not @can_turn(done, distance) }
-    invariant if before.is_free(path) { @total_goal() + left == before.total_goal() + distance }
+    invariant if before.is_free(path) {
+      @total_origin(distance) + left == before.total_origin(distance) + distance
+    }
 
     edit track = @tracks.get(area) else continue
-    goal = track.goal()
+    from = track.origin(distance)
 
     // What's left over from a list's last turn mustn't turn the page before its end has been read.
     left = track.turn(left, time, may_leap: takers is none)
-    if track.goal() != goal {
+    if track.origin(distance) != from {
       takers = Takers { innermost: takers?.innermost else area, outermost: area }
     }
   }

@@ -28,6 +28,8 @@ pub data Flight {
   unspent: Distance = 0,
   // Whether it's a fling that only hurries a track that was following its end anyway.
   is_following: Bool = false,
+  // Whether it's the wheel's glide, and an edit has sent it on to a new end.
+  is_sent_on: Bool = false,
 }
 
 // A track under a finger. Unless it's been disturbed, it was at rest, and letting go leaves it so.
@@ -95,6 +97,8 @@ pub fn Motion.is_following(self, layout: Layout) -> Bool {
     :still | :displaced | :wheeling(_) => false
   }
 }
+
+pub fn Motion.is_sent_on(self) -> Bool { self is :wheeling(flight) and flight.is_sent_on }
 
 // Says whether the mark has set the track going, or will once a finger lifts.
 pub spec fn Motion.is_set_to_follow(self) -> Bool {
@@ -330,7 +334,9 @@ pub fn Motion.wheeled_to(self, goal: Length, offset: Offset, time: Time) -> Moti
     offset
   }
 
-  :wheeling(Flight { glide: Glide.wheeled(time, goal - reached), stop: goal, drive: :idle })
+  glide = Glide.wheeled(time, goal - reached)
+  is_sent_on = @is_sent_on() and goal > offset
+  :wheeling(Flight { glide, stop: goal, drive: :idle, is_sent_on })
 }
 
 // Returns the same motion, unless it's a glide that's waiting for a later time than `time`. That
@@ -424,7 +430,9 @@ pub fn Motion.after_edit(self, layout: Layout, upset: Upset) -> Motion {
       wanted = upset.carry(flight.stop)
       goal = layout.nearest_resting_point(wanted)
       if goal == wanted { return :wheeling(Flight { ..flight, stop: goal }) }
-      Motion.still.wheeled_to(goal, upset.offset, flight.glide.now)
+      if goal == upset.offset { return :still }
+      glide = Glide.wheeled(flight.glide.now, goal - upset.offset)
+      :wheeling(Flight { ..flight, glide, stop: goal })
     }
     :behind(stop) => chase_later(layout.nearest_resting_point(upset.aim(stop)), upset.offset)
     :following(flight) => {
@@ -467,7 +475,7 @@ fn Motion.redirected(self, glide: Glide, layout: Layout, upset: Upset) -> Motion
   (offset, end) = (upset.offset, layout.max_offset())
   if offset < end and glide.end() - glide.now >= shortest_stretch {
     flight = Flight { glide: glide.stretched(end - offset), stop: end, drive: @drive() }
-    if self is :wheeling(_) { return :wheeling(flight) }
+    if self is :wheeling(_) { return :wheeling(Flight { ..flight, is_sent_on: true }) }
     if @drive() == :throw {
       is_following = upset.keeps_following()
       return :settling(Flight { ..flight, unspent: @unspent(), is_following })

@@ -509,10 +509,16 @@ pub fn Track.goal(self) -> Length {
   if @motion is :wheeling(flight) { flight.stop } else { @layout.nearest_in_bounds(@offset) }
 }
 
-// Says whether its goal is short of the end that `direction`'s sign points to. One that's following
-// its end counts as being there.
+// Returns where a turn the way of `direction`'s sign counts from. The reader never asked for a goal
+// that an edit has sent on, so going back doesn't have to undo that first.
+pub fn Track.origin(self, direction: Int) -> Length {
+  if direction < 0 and @motion.is_sent_on() { @layout.nearest_in_bounds(@offset) } else { @goal() }
+}
+
+// Says whether its origin is short of the end that `direction`'s sign points to. One that's
+// following its end counts as being there.
 pub spec fn Track.can_turn(self, direction: Int) -> Bool {
-  is_beyond(if direction > 0 { @layout.max_offset() } else { 0 }, @goal(), direction)
+  is_beyond(if direction > 0 { @layout.max_offset() } else { 0 }, @origin(direction), direction)
     and not (direction > 0 and @is_following())
 }
 
@@ -526,19 +532,18 @@ pub spec fn Track.is_turned_from(self, earlier: Track, distance: Int, time: Int)
     or (identical(@layout, earlier.layout)
       and @offset == earlier.offset
       and @is_gliding_or_still()
+      and @origin(distance) == @goal()
       and @motion.ends_by(time + 200_000)
       and @layout.is_resting_point(@goal())
-      and is_beyond(@goal(), earlier.goal(), distance)
-      and (is_between(@goal(), earlier.goal(), earlier.goal() + distance)
-        or @is_next_after(earlier)))
+      and is_beyond(@goal(), earlier.origin(distance), distance)
+      and (is_between(@goal(), earlier.origin(distance), earlier.origin(distance) + distance)
+        or @is_next_after(earlier.origin(distance))))
 }
 
-// Says whether there's no resting point between `earlier`'s goal and this one.
-spec fn Track.is_next_after(self, earlier: Track) -> Bool {
+// Says whether there's no resting point between `from` and its goal.
+spec fn Track.is_next_after(self, from: Int) -> Bool {
   every point: Length {
-    if @layout.is_resting_point(point) {
-      not min(earlier.goal(), @goal()) < point < max(earlier.goal(), @goal())
-    }
+    if @layout.is_resting_point(point) { not min(from, @goal()) < point < max(from, @goal()) }
   }
 }
 
@@ -546,8 +551,8 @@ spec fn Track.is_next_after(self, earlier: Track) -> Bool {
 pub spec fn Track.has_used(self, earlier: Track, distance: Int) -> Bool {
   every point: Length {
     if @layout.is_resting_point(point)
-        and is_between(point, earlier.goal(), earlier.goal() + distance) {
-      is_between(point, earlier.goal(), @goal())
+        and is_between(point, earlier.origin(distance), earlier.origin(distance) + distance) {
+      is_between(point, earlier.origin(distance), @origin(distance))
     }
   }
 }
@@ -578,7 +583,7 @@ pub spec fn Track.keeps_glide_of(self, earlier: Track) -> Bool {
 // no resting point within `distance`, it goes to the next one only if it `may_leap`.
 pub fn Track.turn(edit self, distance: Int, time: Time, may_leap: Bool) -> Int {
   spec earlier = old self
-  spec target = earlier.goal() + distance
+  spec target = earlier.origin(distance) + distance
 
   claim result
     == if earlier.can_turn(distance) {
@@ -590,18 +595,18 @@ pub fn Track.turn(edit self, distance: Int, time: Time, may_leap: Bool) -> Int {
   claim @is_turned_from(earlier, distance, time)
   claim if earlier.can_turn(distance) { @has_used(earlier, distance) }
   claim if may_leap {
-    (@goal() != earlier.goal()) == earlier.can_turn(distance)
+    (@origin(distance) != earlier.origin(distance)) == earlier.can_turn(distance)
   } else {
-    is_between(@goal(), earlier.goal(), target)
+    is_between(@origin(distance), earlier.origin(distance), target)
   }
 
   claim result == 0 or not @can_turn(distance)
-  claim if @layout.is_free() { @goal() + result == target }
+  claim if @layout.is_free() { @origin(distance) + result == target }
 
   // A goal that's short of the end would stop the following, which only going back should do.
   if distance > 0 and @is_following() { return distance }
 
-  from = @goal()
+  from = @origin(distance)
   share = distance.clamp(-from, @layout.max_offset() - from)
   if share == 0 { return distance }
 
@@ -641,7 +646,8 @@ pub fn Track.bring_forward(edit self, time: Time) {
 // A turn of at most a viewport skips no pixel that shows at any resting point.
 pub proof fn turn_skips_nothing(before: Track, after: Track, distance: Int, time: Int, pixel: Int) {
   spec layout = before.layout
-  spec (first, last) = (min(before.goal(), after.goal()), max(before.goal(), after.goal()))
+  spec (from, to) = (before.origin(distance), after.origin(distance))
+  spec (first, last) = (min(from, to), max(from, to))
 
   require after.is_turned_from(before, distance, time), distance.abs() <= layout.viewport
   require first + layout.viewport <= pixel < last
