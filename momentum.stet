@@ -68,7 +68,8 @@ pub type Scroller {
     @horizontal.is_barely_later_than(old @horizontal)
       and @vertical.is_barely_later_than(old @vertical)
   }
-  // Only a release starts a fling. No edit makes one out of an area that's just easing back.
+  // Only a release starts a fling. No edit makes one out of an area that's just easing back, or
+  // adds to what one could pass on.
   claim every pub method except [touch_up, frame] {
     @horizontal.is_no_livelier_than(old @horizontal)
       and @vertical.is_no_livelier_than(old @vertical)
@@ -680,6 +681,13 @@ export fn Scroller.frame(edit self, time: Int) -> Frame fails Problem {
   // or following goes straight there.
   claim every axis: Axis {
     before.lane(axis).has_throw() or @lane(axis).is_unprompted_since(before.lane(axis))
+  }
+
+  // No area is passed more than a fling had left of the finger's throw.
+  claim every axis: Axis {
+    every limit: Int {
+      if before.lane(axis).has_unspent_within(limit) { @lane(axis).has_unspent_within(limit) }
+    }
   }
 
   // It asks for another frame exactly when something is moving.

@@ -60,6 +60,8 @@ pub type Glide {
 
 // Follows a throw, but stops after `distance`, which goes the same way.
 pub fn Glide.along(throw: Throw, distance: Distance) -> Glide {
+  claim if distance == throw.distance { result.remaining() == distance or result.remaining() == 0 }
+
   Throw { start, duration, distance: natural, flick_duration } = throw
   if distance.abs() > natural.abs() {
     // The more of the way that it has to be pulled, the brisker that is, or a page would crawl
@@ -78,7 +80,17 @@ pub fn Glide.along(throw: Throw, distance: Distance) -> Glide {
 
   // Braking harder keeps the first speed, so there's no jolt when the finger lifts.
   braking_time = if natural == 0 { 0 } else { duration * distance.abs() / natural.abs() }
-  Glide { start, now: start, duration: braking_time, distance, kick: 3 * distance, flick_duration }
+  glide = Glide {
+    start,
+    now: start,
+    duration: braking_time,
+    distance,
+    kick: 3 * distance,
+    flick_duration,
+  }
+
+  proof free_glide_starts_whole(glide)
+  glide
 }
 
 // Sets off at a throw's speed, and is pulled back to stop at `distance`. It swings out by no more
@@ -114,8 +126,7 @@ pub fn Glide.stretched(self, distance: Distance) -> Glide {
 
   duration = @end() - @now
   glide = Glide { ..self, start: @now, duration, distance, kick: 3 * distance }
-  prove glide.remaining() == cubic(distance, duration, duration)
-  proof cubic_starts_whole(distance, duration)
+  proof free_glide_starts_whole(glide)
   glide
 }
 
@@ -157,6 +168,16 @@ pub fn Glide.remaining(self) -> Int {
   prove -bound * @duration <= line <= bound * @duration
 
   Int(scaled / @duration)
+}
+
+proof fn free_glide_starts_whole(glide: Glide) {
+  require glide.is_free(), glide.now == glide.start
+  claim glide.duration == 0 or glide.remaining() == glide.distance
+
+  if glide.duration > 0 {
+    prove glide.remaining() == cubic(glide.distance, glide.duration, glide.duration)
+    cubic_starts_whole(glide.distance, glide.duration)
+  }
 }
 
 // A free glide never turns back, or goes past its end.
@@ -213,7 +234,7 @@ pub fn Glide.rest(self, distance: Distance) -> Throw {
 // Returns the glide as it was when `has_passed` first held, which it has to by `time`.
 pub fn Glide.first_where(self, time: Time, has_passed: pure fn(Glide) -> Bool) -> Glide {
   claim result.start == @start and result.duration == @duration and result.now <= @at(time).now
-  claim result.is_free() == @is_free()
+  claim result == @at(result.now)
 
   var low = @now, high = @at(time).now
   while low < high {

@@ -123,6 +123,11 @@ pub spec fn Lane.has_throw(self) -> Bool {
   any _, track in @tracks { track.motion.drive() == :throw }
 }
 
+// Says whether no track has more than `limit` left of a finger's throw.
+pub spec fn Lane.has_unspent_within(self, limit: Int) -> Bool {
+  every _, track in @tracks { track.motion.unspent().abs() <= limit }
+}
+
 // Says whether each track has only carried on with its own motion, and taken none from another.
 pub spec fn Lane.is_unprompted_since(self, before: Lane) -> Bool {
   @is_no_livelier_than(before) and every area, track in @tracks {
@@ -159,6 +164,10 @@ pub fn Lane.advance(edit self, paths: Paths, now: Time) {
     if before.is_due_by(limit, now) { @ends_by(limit) }
   }
 
+  claim every limit: Int {
+    if before.has_unspent_within(limit) { @has_unspent_within(limit) }
+  }
+
   // Children go first, so that a parent that's springing back takes over a fling from wherever it
   // was at that moment.
   areas = @tracks.keys()
@@ -167,6 +176,10 @@ pub fn Lane.advance(edit self, paths: Paths, now: Time) {
     invariant before.has_throw() or @is_unprompted_since(before)
     invariant every limit: Int {
       if before.is_due_by(limit, now) { @is_due_by(limit, now) }
+    }
+
+    invariant every limit: Int {
+      if before.has_unspent_within(limit) { @has_unspent_within(limit) }
     }
 
     invariant every done in areas[at..] {
@@ -192,12 +205,25 @@ fn Lane.pass_on(edit self, source: AreaId, path: [AreaId], spill: Throw, now: Ti
     if before.is_due_by(limit, now) and spill.ends_by(limit) { @is_due_by(limit, now) }
   }
 
+  claim every limit: Int {
+    if before.has_unspent_within(limit) and spill.distance.abs() <= limit {
+      @has_unspent_within(limit)
+    }
+  }
+
   var unused = spill, last = source
   for area in path {
     invariant @is_partway_after(before, now) and @is_loose(last)
     invariant every limit: Int {
       if before.is_due_by(limit, now) and spill.ends_by(limit) {
         @is_due_by(limit, now) and unused.ends_by(limit)
+      }
+    }
+
+    invariant is_between(unused.distance, 0, spill.distance)
+    invariant every limit: Int {
+      if before.has_unspent_within(limit) and spill.distance.abs() <= limit {
+        @has_unspent_within(limit)
       }
     }
 
@@ -435,7 +461,9 @@ pub spec fn Lane.has_thrown(self, before: Lane, path: [AreaId], throw: Throw) ->
   every area, track in @tracks {
     before.tracks.get(area) is some(earlier)
       and if throw.distance != 0 and path.first_where(inner => before.can_scroll(inner)) == area {
-        track.offset == earlier.offset and track.has_taken(throw, earlier.is_following())
+        track.offset == earlier.offset
+          and track.has_taken(throw, earlier.is_following())
+          and is_between(track.motion.unspent(), 0, throw.distance)
       } else {
         track.is_let_go_from(earlier, throw.start)
       }

@@ -130,7 +130,7 @@ pub fn Motion.unspent(self) -> Int {
 }
 
 pub spec fn Motion.is_no_livelier_than(self, earlier: Motion) -> Bool {
-  Int(@drive()) <= Int(earlier.drive())
+  Int(@drive()) <= Int(earlier.drive()) and is_between(@unspent(), 0, earlier.unspent())
 }
 
 // Says whether a finger, the wheel or a fling has the track at `time`, so that it can't take a
@@ -230,7 +230,7 @@ pub fn thrown(layout: Layout, offset: Offset, throw: Throw) -> Motion {
   claim result.is_sound(layout, offset) and result is not :held(_)
   claim if result is :still { layout.is_resting_point(offset) }
   claim result.ends_by(throw.start + throw.duration + spring_time)
-  claim result.carries(layout, offset, throw)
+  claim result.carries(layout, offset, throw) and is_between(result.unspent(), 0, throw.distance)
 
   if throw.distance == 0 { return sprung(layout, offset, throw) }
   if edge_passed(layout, offset, throw.distance) is some(edge) {

@@ -263,6 +263,7 @@ pub fn Track.fling(edit self, throw: Throw) {
   claim @is_on_course() and @motion.ends_by(throw.start + throw.duration + spring_time)
   claim @offset == old @offset and identical(@layout, old @layout)
   claim @has_taken(throw, (old self).is_following())
+  claim is_between(@motion.unspent(), 0, throw.distance)
   claim (old self).is_following() or not @motion.is_set_to_follow()
 
   @motion = if @is_following() and throw.distance >= 0 {
@@ -275,7 +276,7 @@ pub fn Track.fling(edit self, throw: Throw) {
 // Says whether it's carrying a throw. One that was following its end does so still, if the throw
 // would have left it on the way there.
 pub spec fn Track.has_taken(self, throw: Throw, was_following: Bool) -> Bool {
-  if was_following and 0 <= throw.distance and @offset + throw.distance <= @layout.max_offset() {
+  if was_following and 0 <= throw.distance <= max(@layout.max_offset() - @offset, 0) {
     @is_at_end() and @motion.drive() == :idle
   } else {
     @motion.carries(@layout, @offset, throw)
@@ -285,7 +286,7 @@ pub spec fn Track.has_taken(self, throw: Throw, was_following: Bool) -> Bool {
 // Spends a throw that has nowhere to go on a stretch and a spring back, and moves on to `now`.
 pub fn Track.bounce(edit self, throw: Throw, now: Time) {
   claim @is_on_course() and @is_current(now) and @motion.ends_by(throw.start + spring_time)
-  claim identical(@layout, old @layout)
+  claim identical(@layout, old @layout) and @motion.unspent() == 0
 
   @motion = sprung(@layout, @offset, throw)
   if @motion is :settling(flight) { @settle(flight, now) }
@@ -304,6 +305,10 @@ pub fn Track.advance(edit self, now: Time) -> Throw? {
   }
 
   claim @is_current(now) and (result is none or before.motion is :coasting(_))
+  claim if result is some(unused) {
+    is_between(unused.distance, 0, before.motion.unspent()) and @motion.unspent() == 0
+  }
+
   claim every limit: Int {
     if before.motion.is_due_by(limit, now) {
       @motion.ends_by(limit) and if result is some(unused) { unused.ends_by(limit) }
@@ -355,6 +360,7 @@ fn Track.coast(edit self, flight: Flight, now: Time) -> Throw? {
   direction = flight.glide.remaining()
   landing = @offset + direction
   glide = flight.glide.at(now)
+  proof free_glide_closes_in(flight.glide, now)
   if glide.now < glide.end() and is_beyond(flight.stop, landing - glide.remaining(), direction) {
     @offset = @layout.nearest_in_reach(landing - glide.remaining())
     @motion = :coasting(Flight { ..flight, glide })
@@ -367,6 +373,7 @@ fn Track.coast(edit self, flight: Flight, now: Time) -> Throw? {
     not is_beyond(stop, landing - then.remaining(), direction)
   })
 
+  proof free_glide_closes_in(flight.glide, arrival.now)
   if is_beyond(stop, @offset, direction) { @offset = stop }
   @bounce(Throw.none_at(arrival.now), now)
   arrival.rest(arrival.remaining())
