@@ -91,7 +91,8 @@ pub type Scroller {
   claim every pub method except [jump_to, touch_down, touch_move, touch_up, turn_wheel, frame] {
     @horizontal.keeps_glides_of(old @horizontal) and @vertical.keeps_glides_of(old @vertical)
   }
-  // No edit takes a marked area from its end. `frame` has its own claim for that.
+  // No edit takes a marked area from its end, or stops it following. `frame` has its own claim for
+  // that. Once an edit has moved that end, a turn back counts from what the area shows.
   claim every pub method except [jump_to, touch_down, touch_move, touch_up, turn_wheel, frame] {
     @horizontal.keeps_ends_of(old @horizontal) and @vertical.keeps_ends_of(old @vertical)
   }

@@ -1879,3 +1879,13 @@ test "quick turns still add up after an edit that leaves the end where it was" {
   hand.turn(-120)
   expect hand.play().last() == 4380
 }
+
+test "a chat that's gliding back from a bounce follows a new row, even through a touch" {
+  var hand = chat()
+  hand.fling_at_top_speed(1)
+  hand.wait(50)
+  for distance in [-120, 120] { hand.turn(distance) }
+  hand.append(rows(1, 2000))
+  hand.rest_finger()
+  expect hand.play().last() == 6400
+}

@@ -62,7 +62,9 @@ pub spec fn Lane.keeps_glides_of(self, before: Lane) -> Bool {
 
 pub spec fn Lane.keeps_ends_of(self, before: Lane) -> Bool {
   every area, track in @tracks {
-    if before.tracks.get(area) is some(earlier) { track.keeps_end_of(earlier) }
+    if before.tracks.get(area) is some(earlier) {
+      track.keeps_end_of(earlier) and track.keeps_following_of(earlier)
+    }
   }
 }
 

@@ -155,6 +155,7 @@ pub spec fn Motion.is_sound(self, layout: Layout, offset: Int) -> Bool {
     :displaced => true
     :coasting(flight) => layout.is_resting_point(flight.stop) and flight.glide.is_free()
     :settling(flight) => layout.is_resting_point(flight.stop)
+      and if flight.is_following { flight.drive == :throw and flight.glide.is_free() }
     :wheeling(flight) | :following(flight) =>
       layout.is_resting_point(flight.stop) and flight.is_direct_from(offset)
     :behind(stop) => layout.is_resting_point(stop)
@@ -383,6 +384,10 @@ fn Hold.after_edit(self, layout: Layout, upset: Upset) -> Hold {
 // edit doesn't show in later frames either.
 pub fn Motion.after_edit(self, layout: Layout, upset: Upset) -> Motion {
   proved require if self is :coasting(flight) { flight.glide.is_free() }
+  proved require if self is :settling(flight) and flight.is_following {
+    flight.drive == :throw and flight.glide.is_free()
+  }
+
   proved require if self is :wheeling(flight) | :following(flight) {
     flight.is_direct_from(upset.old_offset)
   }
@@ -399,7 +404,6 @@ pub fn Motion.after_edit(self, layout: Layout, upset: Upset) -> Motion {
   claim if result.is_set_to_follow() { upset.seeks_end or @is_set_to_follow() }
 
   if upset.seeks_end and @sent_to_end(layout, upset) is some(motion) { return motion }
-  is_following = @drive() == :throw and upset.keeps_following()
   match self {
     :still => if upset.needs_settling(layout) { :displaced } else { :still }
     :held(hold) => :held(hold.after_edit(layout, upset))
@@ -407,16 +411,18 @@ pub fn Motion.after_edit(self, layout: Layout, upset: Upset) -> Motion {
     :coasting(Flight { glide, .. }) => {
       fresh = thrown(layout, upset.offset, glide.rest(glide.remaining()))
       if fresh is :coasting(flight) {
-        :coasting(Flight { ..flight, glide, is_following })
+        :coasting(Flight { ..flight, glide, is_following: upset.keeps_following() })
       } else {
         fresh
       }
     }
-    :settling(Flight { glide, stop, drive, unspent, .. }) => {
+    :settling(flight) => {
+      Flight { glide, stop, drive, unspent, .. } = flight
       nearest = layout.nearest_resting_point(upset.aim(stop))
       may_keep_curve = layout.can_scroll() or glide.is_direct()
       if nearest == upset.carry(stop) and may_keep_curve {
-        return :settling(Flight { glide, stop: nearest, drive, unspent, is_following })
+        is_following = flight.is_following and upset.seeks_end
+        return :settling(Flight { ..flight, stop: nearest, is_following })
       }
 
       rest = glide.rest(upset.aim(stop) - upset.offset)
@@ -424,7 +430,7 @@ pub fn Motion.after_edit(self, layout: Layout, upset: Upset) -> Motion {
 
       // The way back to a resting point isn't a finger's motion, so none of it may go to a parent.
       fresh = head_for(nearest, layout, upset.offset, rest, unspent: 0)
-      if fresh is :settling(flight) { :settling(Flight { ..flight, drive }) } else { fresh }
+      if fresh is :settling(back) { :settling(Flight { ..back, drive }) } else { fresh }
     }
     :wheeling(flight) => {
       wanted = upset.carry(flight.stop)
@@ -475,9 +481,12 @@ fn Motion.redirected(self, glide: Glide, layout: Layout, upset: Upset) -> Motion
   (offset, end) = (upset.offset, layout.max_offset())
   if offset < end and glide.end() - glide.now >= shortest_stretch {
     flight = Flight { glide: glide.stretched(end - offset), stop: end, drive: @drive() }
-    if self is :wheeling(_) { return :wheeling(Flight { ..flight, is_sent_on: true }) }
+    is_following = upset.keeps_following()
+    if self is :wheeling(_) and not is_following {
+      return :wheeling(Flight { ..flight, is_sent_on: true })
+    }
+
     if @drive() == :throw {
-      is_following = upset.keeps_following()
       return :settling(Flight { ..flight, unspent: @unspent(), is_following })
     }
   }

@@ -87,6 +87,21 @@ pub spec fn Track.keeps_end_of(self, earlier: Track) -> Bool {
   }
 }
 
+// Says whether a marked track is still following, or at its very end, if `earlier` was. If its end
+// has moved, a turn back will count from what it shows.
+pub spec fn Track.keeps_following_of(self, earlier: Track) -> Bool {
+  if earlier.is_marked_at_end() {
+    (if earlier.has_joined_end() { @has_joined_end() })
+      and if @destination() - @offset != earlier.destination() - earlier.offset {
+        @turns_back_from_view()
+      }
+  }
+}
+
+spec fn Track.turns_back_from_view(self) -> Bool {
+  @origin(-1) == @layout.nearest_in_bounds(@offset)
+}
+
 // Says whether the track is bound for the same edge, if `earlier` was on its way back from a
 // stretch past one. The wheel, or a fling that has more to pass on, has its own rules.
 pub spec fn Track.keeps_edge_of(self, earlier: Track) -> Bool {
@@ -119,6 +134,7 @@ fn Track.start_edit(self) -> Upset {
 
 pub fn Track.set_viewport(edit self, viewport: Viewport) {
   claim if (old @motion).is_moving() { @is_on_course() }
+  claim @keeps_following_of(old self)
 
   if viewport == @layout.viewport { return }
   var upset = @start_edit()
@@ -146,6 +162,8 @@ pub fn Track.splice(edit self, from: Int, to: Int, items: [Item]) fails Problem 
 
   // No edit stops a fling from coming to a proper rest.
   claim if before.motion.is_moving() { @is_on_course() }
+
+  claim @keeps_following_of(before)
 
   // No removal keeps it from the edge that it's returning to.
   claim if items.is_empty() { @keeps_edge_of(before) }
@@ -186,7 +204,7 @@ pub fn Track.resize(edit self, from: Int, items: [Item]) fails Problem {
   claim if fails or items.is_empty() { identical(self, before) }
   claim succeeds == before.layout.content.can_splice(from, from + items.size, items)
   claim if succeeds { @is_resized(before, from, items) }
-  claim @keeps_glide_of(before) and @keeps_end_of(before)
+  claim @keeps_glide_of(before) and @keeps_end_of(before) and @keeps_following_of(before)
   claim if before.motion.is_moving() { @is_on_course() }
 
   if items.is_empty() and 0 <= from <= @count() { return }
@@ -273,14 +291,17 @@ pub fn Track.fling(edit self, throw: Throw) {
   }
 }
 
-// Says whether it's carrying a throw. One that was following its end does so still, if the throw
-// would have left it on the way there.
+// Says whether it's carrying a throw. One that was following its end does so still if it's thrown
+// forward, and keeps the throw only if that would take it further.
 pub spec fn Track.has_taken(self, throw: Throw, was_following: Bool) -> Bool {
-  if was_following and 0 <= throw.distance <= max(@layout.max_offset() - @offset, 0) {
-    @is_at_end() and @motion.drive() == :idle
-  } else {
-    @motion.carries(@layout, @offset, throw)
-  }
+  if not was_following or throw.distance < 0 { return @motion.carries(@layout, @offset, throw) }
+  @is_at_end()
+    and @has_joined_end()
+    and if throw.distance <= max(@layout.max_offset() - @offset, 0) {
+      @motion.drive() == :idle
+    } else {
+      @motion.carries(@layout, @offset, throw)
+    }
 }
 
 // Spends a throw that has nowhere to go on a stretch and a spring back, and moves on to `now`.
@@ -536,7 +557,8 @@ spec fn Track.is_gliding_or_still(self) -> Bool { @motion is :wheeling(_) | :sti
 // within `distance`, or else it's the very next.
 pub spec fn Track.is_turned_from(self, earlier: Track, distance: Int, time: Int) -> Bool {
   identical(self, earlier)
-    or (identical(@layout, earlier.layout)
+    or (earlier.can_turn(distance)
+      and identical(@layout, earlier.layout)
       and @offset == earlier.offset
       and @is_gliding_or_still()
       and @origin(distance) == @goal()
@@ -570,6 +592,7 @@ pub spec fn Track.has_glided_from(self, earlier: Track) -> Bool {
   match earlier.motion {
     :wheeling(_) => @is_gliding_or_still()
       and @goal() == earlier.goal()
+      and (if earlier.motion.is_sent_on() { @turns_back_from_view() })
       and is_between(@offset, earlier.offset, @goal())
     :behind(stop) | :following(Flight { stop, .. }) =>
       @motion is :behind(_) | :following(_) | :still and is_between(@offset, earlier.offset, stop)
