@@ -206,6 +206,12 @@ pub fn Track.resize(edit self, from: Int, items: [Item]) fails Problem {
   claim if succeeds { @is_resized(before, from, items) }
   claim @keeps_glide_of(before) and @keeps_end_of(before) and @keeps_following_of(before)
   claim if before.motion.is_moving() { @is_on_course() }
+  claim @motion.is_no_livelier_than(before.motion) and @motion.is_barely_later_than(before.motion)
+  claim @keeps_course_from(before) and @hides_no_pull_since(before)
+  claim (@motion is :held(_)) == (before.motion is :held(_))
+  claim if @motion.is_set_to_follow() {
+    before.motion.is_set_to_follow() or before.is_marked_at_end()
+  }
 
   if items.is_empty() and 0 <= from <= @count() { return }
   var upset = @start_edit()
@@ -561,6 +567,7 @@ pub spec fn Track.is_turned_from(self, earlier: Track, distance: Int, time: Int)
       and identical(@layout, earlier.layout)
       and @offset == earlier.offset
       and @is_gliding_or_still()
+      and @is_on_course()
       and @origin(distance) == @goal()
       and @motion.ends_by(time + 200_000)
       and @layout.is_resting_point(@goal())
