@@ -176,7 +176,6 @@ proof fn free_glide_starts_whole(glide: Glide) {
 
   if glide.duration > 0 {
     prove glide.remaining() == cubic(glide.distance, glide.duration, glide.duration)
-    cubic_starts_whole(glide.distance, glide.duration)
   }
 }
 
@@ -199,11 +198,6 @@ spec fn cubic(distance: Int, left: Int, duration: Int) -> Int {
   require duration > 0
 
   distance * left * (left * left) / (duration * duration) / duration
-}
-
-proof fn cubic_starts_whole(distance: Int, duration: Int) {
-  require duration > 0
-  claim cubic(distance, duration, duration) == distance
 }
 
 proof fn cubic_shrinks(distance: Int, left: Int, less: Int, duration: Int) {

@@ -180,10 +180,6 @@ pub fn Lane.advance(edit self, paths: Paths, now: Time) {
       if before.is_due_by(limit, now) { @is_due_by(limit, now) }
     }
 
-    invariant every limit: Int {
-      if before.has_unspent_within(limit) { @has_unspent_within(limit) }
-    }
-
     invariant every done in areas[at..] {
       @tracks.get(done) is some(track) and track.is_current(now)
     }
