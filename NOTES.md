@@ -1,7 +1,7 @@
 # Notes
 
 ## Open questions about the spec
-- Should a fling that's still in an inner area count toward where a marked area around it would rest? Only an area's own motion counts now, so the fling counts from when it's passed on. If a row arrives before then, a fling that would just have reached the old end falls short of the new one. Counting it would mean playing every fling ahead at each edit, and the answer can depend on the frame rate.
+- Should a finger stop a chat that the wheel is taking to its end from further back, once a row has sent it on? The owner has said so of a fling. A glide is treated alike, so that touch isn't a tap, and the chat no longer follows.
 
 ## Rules that must always hold
 1. **I keep my place.** Content that's inserted above the item I'm reading leaves that item on exactly the same pixel.
@@ -48,7 +48,7 @@ Distances and speeds here are in points, which are pixels at a scale of 100%.
 - If holding that item leaves the area out of bounds, the edit still leaves it on its pixel, and the next frames ease the area back.
 - If the first visible item is resized, its start stays put. If it's removed or shrinks out of view, the next visible item stays put. If none is left, what followed them is shown.
 - An area that's easing or bouncing back to an edge still rests at that edge if content is removed or shrinks, even all that it shows. One that's easing to a snap point goes no further than the content that it was bound for, or what followed that. A fling that's too weak to undo a stretch counts as easing back.
-- A change of viewport, even to 0, leaves such an area bound for the same content. So at the start it rests at 0, and at the end it rests there once the viewport is back.
+- A change of viewport, even to 0, leaves such an area bound for the same content, unless it's following its end. One that was returning to its start rests there, and one that was returning to its end does if the viewport is then put back.
 - `set_items` leaves the content and the offset as `set_item` would, called on each from first to last, and a drag or a fling carries on. Rule 8 wins in the one case where they differ: the area is stretched at its start, and several empty items before the one being read grow.
 - `set_items` is one edit. Only the length that the content ends up with can be too long, and an empty list at any index from 0 to the count changes nothing.
 - An area at rest, unless it's following its end, snaps again when its viewport or something in view changes size, but not for a change out of view, a tap or `jump_to`.
@@ -77,4 +77,4 @@ Distances and speeds here are in points, which are pixels at a scale of 100%.
 - Under a finger, an area waits, and follows when the finger lifts. A touch that lands while it's following only pauses it, and may be a tap.
 - Following stops when the area is dragged, flung or wheeled back, or jumped anywhere short of its end. An inner area's fling is taken and doesn't bounce, unless the area has a fling of its own.
 - Once an edit has sent an area on to a new end, whether that's further or nearer, a turn back counts from the offset that it last showed, whatever was carrying it there. That lasts until it rests or goes back, even if the mark comes off. An edit that's wholly above the view sends it nowhere new, so turns still add up.
-- No number of touches or forward drags, flings or turns stops it. A marked area that's flung forward while it's following, or from its very end, is still following. A touch stops that fling, so it isn't a tap, but the area follows when the finger lifts. A forward turn goes to the areas around it, as it would at the end.
+- No number of touches or forward drags, flings or turns stops the following. A marked area that's flung forward while it's following, or from its very end, is still following. A touch stops that fling, so it isn't a tap, but the area follows when the finger lifts. A forward turn goes to the areas around it, as it would at the end.

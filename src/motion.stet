@@ -73,7 +73,7 @@ pub fn Motion.destination(self, layout: Layout, offset: Offset) -> Int {
 }
 
 // Returns how far a track has to go, if neither a fling nor the wheel is taking it there. A fling
-// that's too weak to undo a stretch doesn't count.
+// that's too weak to undo a stretch doesn't count as one.
 pub fn Motion.way_back(self, layout: Layout, offset: Offset) -> Distance? {
   match self {
     :settling(Flight { stop, drive, .. }) => if drive != :throw
