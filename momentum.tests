@@ -1889,3 +1889,93 @@ test "a chat that's gliding back from a bounce follows a new row, even through a
   hand.rest_finger()
   expect hand.play().last() == 6400
 }
+
+test "a finger stops a chat that the wheel was taking to its end from further back" {
+  var hand = chat()
+  hand.scroller.jump_to(list, :vertical, 4300)
+  hand.turn(120)
+  hand.wait(16)
+  hand.append(rows(1, 2000))
+  hand.wait(16)
+  expect hand.offset() == 4820 and not hand.press(list).may_be_tap
+  hand.time += 100_000
+  hand.lift()
+  expect hand.play().last() == 4820
+  hand.append(rows(1, 50))
+  expect hand.play().last() == 4820
+}
+
+test "two fingers that swipe together fling when the last lifts, whichever that is" {
+  var hand = long_list()
+  hand.press(list)
+  expect not hand.scroller.touch_down(2, list, hand.time, hand.point).may_be_tap
+  for _ in 0..10 {
+    hand.slide(0, -10)
+    _ = hand.scroller.touch_move(2, hand.time, hand.point)
+  }
+
+  (first, last) = each((1, 2), (2, 1))
+  _ = hand.scroller.touch_up(first, hand.time)
+  expect not hand.scroller.frame(hand.time).needs_another and hand.offset() == 92
+  _ = hand.scroller.touch_up(last, hand.time)
+  expect hand.play().last() == 425
+}
+
+test "neither a jump nor a touch ends a run of the wheel" {
+  var hand = list_in_page(outer: rows(200, 50))
+  hand.turn(120, over: page)
+  hand.time += 100_000
+  hand.scroller.jump_to(page, :vertical, 1000)
+  hand.press(list)
+  hand.lift()
+  (pause, taker, view) = each((500, page, (1120, 0, 0)), (501, list, (1000, 120, 0)))
+  expect hand.turn(120, ms: pause - 100) == taker
+  hand.play()
+  expect hand.view() == view
+}
+
+test "an inner area's fling takes a chat to its end, unless a row comes before it's passed on" {
+  var hand = list_in_page()
+  hand.scroller.jump_to(page, :vertical, 4200)
+  hand.scroller.set_follows_end(page, :vertical, true)
+  hand.scroller.jump_to(list, :vertical, 100)
+  hand.flick(10, 10)
+  (has_early_row, rest, later_rest) = each((false, 4400, 4450), (true, 4525, 4525))
+  if has_early_row { hand.append(rows(1, 500), page) }
+  hand.play()
+  expect hand.view() == (rest, 200, 0)
+  hand.append(rows(1, 50), page)
+  hand.play()
+  expect hand.view() == (later_rest, 200, 0)
+}
+
+test "a chat that's emptied and filled again goes to its end, but not one that's resized at once" {
+  var emptied = chat()
+  emptied.scroller.jump_to(list, :vertical, 1000)
+  var resized = copy emptied
+  emptied.scroller.remove_items(list, :vertical, 0, 100)
+  emptied.append(rows(100, 50))
+  resized.scroller.set_items(list, :vertical, 0, rows(100, 50))
+  expect emptied.play().last() == 4400 and resized.play().last() == 1000
+}
+
+test "a marked pager turns to its last page if a new viewport puts it at its end for a moment" {
+  var hand = marked_pager()
+  hand.scroller.jump_to(carousel, :horizontal, 3200)
+  (stays_marked, rest) = each((true, 7200), (false, 6400))
+  hand.scroller.set_follows_end(carousel, :horizontal, stays_marked)
+  hand.scroller.set_viewport(carousel, :horizontal, 800)
+  hand.scroller.set_items(carousel, :horizontal, 0, rows(10, 800, :start))
+  hand.scroller.set_follows_end(carousel, :horizontal, true)
+  hand.play()
+  expect hand.view() == (0, 0, rest)
+}
+
+test "a turn back goes to the page if the chat is still at 0, and doesn't stop the following" {
+  var hand = in_long_page(rows(5, 50), 0, follows_end: true)
+  hand.scroller.jump_to(page, :vertical, 1000)
+  hand.append(rows(1, 2000))
+  expect hand.turn(-120) == page
+  hand.play()
+  expect hand.view() == (880, 1650, 0)
+}
