@@ -4,7 +4,7 @@
 
 import ./src/content { Item }
 import ./src/gesture { Gesture, Lock, Touch, allows }
-import ./src/glide { Time, max_time }
+import ./src/curve { Time, max_time }
 import ./src/lane { AreaId, Axis, Lane, Paths }
 import ./src/layout { Viewport, max_viewport }
 import ./src/problem { Problem }

@@ -1,6 +1,6 @@
 // Follows the fingers, and decides which way their gesture goes and which area owns it.
 
-import ./glide { Distance, Throw, Time }
+import ./curve { Distance, Throw, Time }
 import ./lane { AreaId, Axis, Lane, Paths }
 import ./problem { Problem }
 import ./trail { Point, Scale, Trail, Velocity }

@@ -1,7 +1,7 @@
 // Decides where a track goes when it's thrown, let go, wheeled or edited.
 
 import ./content { Length }
-import ./glide { Distance, Glide, Throw, Time, no_further, spring_time, wheel_time }
+import ./curve { Distance, Curve, Throw, Time, no_further, spring_time, brisk_time }
 import ./layout { Layout, Offset, Viewport, is_nearer }
 import ./stretch { Position, offset_at, position_near }
 import ./upset { Upset }
@@ -18,9 +18,9 @@ pub type Drive =
   // The track is still going the way that it was thrown.
   | throw
 
-// A glide, and the offset at which the track will rest.
+// A curve, and the offset at which the track will rest.
 pub data Flight {
-  glide: Glide,
+  curve: Curve,
   stop: Length,
   drive: Drive = :throw,
   // What a settling fling has left of the finger's throw. Snapping or following may have put its
@@ -47,15 +47,15 @@ pub type Motion =
   | held(Hold)
   // An edit has left the track where it can't stay. Edits have no time, so it waits for a frame.
   | displaced
-  // The glide would go past its stop, and what's left of it there will be passed on.
+  // The curve would go past its stop, and what's left of it there will be passed on.
   | coasting(Flight)
-  // The glide ends at its stop.
+  // The curve ends at its stop.
   | settling(Flight)
-  // The glide goes straight to its stop, which is the wheel's goal. It's no fling.
+  // The curve goes straight to its stop, which is the wheel's goal. It's no fling.
   | wheeling(Flight)
   // An edit has moved the end to this offset, and the next frame will set the track off after it.
   | behind(Length)
-  // The glide goes straight to its stop, which is the end unless the mark has since come off.
+  // The curve goes straight to its stop, which is the end unless the mark has since come off.
   | following(Flight)
 
 pub fn Motion.is_moving(self) -> Bool { self is not :still | :held(_) }
@@ -123,7 +123,7 @@ pub fn Motion.drive(self) -> Drive {
 // Returns how much is left of what the finger threw, which is the most that could be passed on.
 pub fn Motion.unspent(self) -> Int {
   match self {
-    :coasting(flight) => flight.glide.remaining()
+    :coasting(flight) => flight.curve.remaining()
     :settling(flight) if flight.drive == :throw => flight.unspent
     else => 0
   }
@@ -134,13 +134,13 @@ pub spec fn Motion.is_no_livelier_than(self, earlier: Motion) -> Bool {
 }
 
 // Says whether a finger, the wheel or a fling has the track at `time`, so that it can't take a
-// fling from a child. Its own glide may have ended since the last frame.
+// fling from a child. Its own curve may have ended since the last frame.
 pub fn Motion.is_busy_at(self, time: Time) -> Bool {
-  if self is :wheeling(Flight { glide, .. }) {
-    return time < glide.start or glide.at(time).remaining() != 0
+  if self is :wheeling(Flight { curve, .. }) {
+    return time < curve.start or curve.at(time).remaining() != 0
   }
 
-  if self is :settling(flight) and flight.glide.at(time).has_arrived() { return false }
+  if self is :settling(flight) and flight.curve.at(time).has_arrived() { return false }
   self is :held(_) or @drive() != :idle
 }
 
@@ -153,9 +153,9 @@ pub spec fn Motion.is_sound(self, layout: Layout, offset: Int) -> Bool {
       and offset == offset_at(layout, hold.position, hold.slack)
       and (hold.is_disturbed or (layout.is_in_bounds(offset) and not hold.is_following))
     :displaced => true
-    :coasting(flight) => layout.is_resting_point(flight.stop) and flight.glide.is_free()
+    :coasting(flight) => layout.is_resting_point(flight.stop) and flight.curve.is_free()
     :settling(flight) => layout.is_resting_point(flight.stop)
-      and if flight.is_following { flight.drive == :throw and flight.glide.is_free() }
+      and if flight.is_following { flight.drive == :throw and flight.curve.is_free() }
     :wheeling(flight) | :following(flight) =>
       layout.is_resting_point(flight.stop) and flight.is_direct_from(offset)
     :behind(stop) => layout.is_resting_point(stop)
@@ -164,7 +164,7 @@ pub spec fn Motion.is_sound(self, layout: Layout, offset: Int) -> Bool {
 
 // Says whether all that's left of the flight lies between `offset` and its stop.
 pub spec fn Flight.is_direct_from(self, offset: Int) -> Bool {
-  @glide.is_free() and is_between(@stop - @glide.remaining(), offset, @stop)
+  @curve.is_free() and is_between(@stop - @curve.remaining(), offset, @stop)
 }
 
 pub spec fn is_between(position: Int, from: Int, to: Int) -> Bool {
@@ -176,8 +176,8 @@ pub spec fn Motion.ends_by(self, limit: Int) -> Bool {
   match self {
     :still | :held(_) => true
     :displaced | :behind(_) => false
-    :coasting(flight) => flight.glide.end() + spring_time <= limit
-    :settling(flight) | :wheeling(flight) | :following(flight) => flight.glide.end() <= limit
+    :coasting(flight) => flight.curve.end() + spring_time <= limit
+    :settling(flight) | :wheeling(flight) | :following(flight) => flight.curve.end() <= limit
   }
 }
 
@@ -187,11 +187,11 @@ pub spec fn Motion.is_due_by(self, limit: Int, now: Int) -> Bool {
   if self is :displaced | :behind(_) { now + spring_time <= limit } else { @ends_by(limit) }
 }
 
-// Says whether the motion ends at most one spring later than a glide that `earlier` had.
+// Says whether the motion ends at most one spring later than a curve that `earlier` had.
 pub spec fn Motion.is_barely_later_than(self, earlier: Motion) -> Bool {
   match earlier {
     :coasting(flight) | :settling(flight) | :wheeling(flight) | :following(flight) =>
-      @ends_by(flight.glide.end() + spring_time)
+      @ends_by(flight.curve.end() + spring_time)
     else => true
   }
 }
@@ -203,10 +203,10 @@ pub spec fn Motion.carries(self, layout: Layout, offset: Int, throw: Throw) -> B
   match self {
     :still => is_best_stop(offset, layout, offset, throw)
     :held(_) | :displaced | :wheeling(_) | :behind(_) | :following(_) => false
-    :settling(Flight { glide, stop, .. }) =>
-      glide.now == throw.start and is_best_stop(stop, layout, offset, throw)
+    :settling(Flight { curve, stop, .. }) =>
+      curve.now == throw.start and is_best_stop(stop, layout, offset, throw)
     // It has all of the throw to pass on, and it does so at the last place where it could rest.
-    :coasting(Flight { glide, stop, .. }) => glide.is_whole(throw)
+    :coasting(Flight { curve, stop, .. }) => curve.is_whole(throw)
       and is_beyond(landing, stop, throw.distance)
       and every other: Length {
         if layout.is_resting_point(other) { not is_beyond(other, stop, throw.distance) }
@@ -235,7 +235,7 @@ pub fn thrown(layout: Layout, offset: Offset, throw: Throw) -> Motion {
 
   if throw.distance == 0 { return sprung(layout, offset, throw) }
   if edge_passed(layout, offset, throw.distance) is some(edge) {
-    return :coasting(Flight { glide: Glide.along(throw, throw.distance), stop: edge })
+    return :coasting(Flight { curve: Curve.along(throw, throw.distance), stop: edge })
   }
 
   head_for(choose_stop(layout, offset, throw), layout, offset, throw, throw.distance)
@@ -245,7 +245,7 @@ pub fn thrown(layout: Layout, offset: Offset, throw: Throw) -> Motion {
 pub fn hurried(layout: Layout, offset: Offset, throw: Throw) -> Motion {
   end = layout.max_offset()
   if edge_passed(layout, offset, throw.distance) is none { return chase(end, offset, throw.start) }
-  :coasting(Flight { glide: Glide.along(throw, throw.distance), stop: end, is_following: true })
+  :coasting(Flight { curve: Curve.along(throw, throw.distance), stop: end, is_following: true })
 }
 
 // Throws a track by the `rest` of a fling that an edit has kept from its stop. Only what the finger
@@ -274,7 +274,7 @@ fn head_for(
   unspent: Distance,
 ) -> Motion {
   if not is_beyond(stop, offset, throw.distance) { return spring_to(stop, layout, offset, throw) }
-  :settling(Flight { glide: Glide.along(throw, stop - offset), stop, unspent })
+  :settling(Flight { curve: Curve.along(throw, stop - offset), stop, unspent })
 }
 
 // Returns the motion of a track that bounces off the nearest resting point.
@@ -289,9 +289,9 @@ pub fn sprung(layout: Layout, offset: Offset, throw: Throw) -> Motion {
 
 fn spring_to(stop: Length, layout: Layout, offset: Offset, throw: Throw) -> Motion {
   room = if layout.can_scroll() { layout.viewport } else { 0 }
-  glide = Glide.spring(throw, stop - offset, room)
-  if stop == offset and not glide.is_thrown() { return :still }
-  :settling(Flight { glide, stop, drive: if glide.is_thrown() { :bounce } else { :idle } })
+  curve = Curve.spring(throw, stop - offset, room)
+  if stop == offset and not curve.is_thrown() { return :still }
+  :settling(Flight { curve, stop, drive: if curve.is_thrown() { :bounce } else { :idle } })
 }
 
 // A fling stops as near as it can to where it would have. But a flick always reaches a snap point
@@ -323,32 +323,32 @@ pub fn Motion.wheeled_to(self, goal: Length, offset: Offset, time: Time) -> Moti
     result is :still and goal == offset
   }
 
-  claim result.ends_by(time + wheel_time)
+  claim result.ends_by(time + brisk_time)
 
   if goal == offset { return :still }
 
   // A glide carries on from where it has got to since the last frame, or else turns that come
   // between frames would hold it back. But none of that may show if the wheel has turned back.
-  reached = if self is :wheeling(Flight { glide, stop, .. }) {
-    (stop - glide.at(time).remaining()).clamp(min(offset, goal), max(offset, goal))
+  reached = if self is :wheeling(Flight { curve, stop, .. }) {
+    (stop - curve.at(time).remaining()).clamp(min(offset, goal), max(offset, goal))
   } else {
     offset
   }
 
-  glide = Glide.wheeled(time, goal - reached)
+  curve = Curve.brisk(time, goal - reached)
   is_sent_on = @is_sent_on() and goal > offset
-  :wheeling(Flight { glide, stop: goal, drive: :idle, is_sent_on })
+  :wheeling(Flight { curve, stop: goal, drive: :idle, is_sent_on })
 }
 
 // Returns the same motion, unless it's a glide that's waiting for a later time than `time`. That
 // sets off at `time` instead.
 pub fn Motion.brought_forward(self, offset: Offset, time: Time) -> Motion {
   match self {
-    :wheeling(flight) if flight.glide.start > time =>
-      :wheeling(Flight { ..flight, glide: Glide.wheeled(time, flight.stop - offset) })
+    :wheeling(flight) if flight.curve.start > time =>
+      :wheeling(Flight { ..flight, curve: Curve.brisk(time, flight.stop - offset) })
     // It may have got its time from a glide that it took over.
-    :following(flight) if flight.glide.start > time =>
-      :following(Flight { ..flight, glide: Glide.wheeled(time, flight.stop - offset) })
+    :following(flight) if flight.curve.start > time =>
+      :following(Flight { ..flight, curve: Curve.brisk(time, flight.stop - offset) })
     else => self
   }
 }
@@ -356,7 +356,7 @@ pub fn Motion.brought_forward(self, offset: Offset, time: Time) -> Motion {
 // Returns the motion of a track that sets off at `time` to follow its end.
 pub fn chase(stop: Length, offset: Offset, time: Time) -> Motion {
   if stop == offset { return :still }
-  :following(Flight { glide: Glide.wheeled(time, stop - offset), stop, drive: :idle })
+  :following(Flight { curve: Curve.brisk(time, stop - offset), stop, drive: :idle })
 }
 
 // The same, for one that has to wait for a frame to learn the time.
@@ -383,9 +383,9 @@ fn Hold.after_edit(self, layout: Layout, upset: Upset) -> Hold {
 // Returns the motion that carries on after an edit. A flight keeps its curve where it can, so the
 // edit doesn't show in later frames either.
 pub fn Motion.after_edit(self, layout: Layout, upset: Upset) -> Motion {
-  proved require if self is :coasting(flight) { flight.glide.is_free() }
+  proved require if self is :coasting(flight) { flight.curve.is_free() }
   proved require if self is :settling(flight) and flight.is_following {
-    flight.drive == :throw and flight.glide.is_free()
+    flight.drive == :throw and flight.curve.is_free()
   }
 
   proved require if self is :wheeling(flight) | :following(flight) {
@@ -408,24 +408,24 @@ pub fn Motion.after_edit(self, layout: Layout, upset: Upset) -> Motion {
     :still => if upset.needs_settling(layout) { :displaced } else { :still }
     :held(hold) => :held(hold.after_edit(layout, upset))
     :displaced => :displaced
-    :coasting(Flight { glide, .. }) => {
-      fresh = thrown(layout, upset.offset, glide.rest(glide.remaining()))
+    :coasting(Flight { curve, .. }) => {
+      fresh = thrown(layout, upset.offset, curve.rest(curve.remaining()))
       if fresh is :coasting(flight) {
-        :coasting(Flight { ..flight, glide, is_following: upset.keeps_following() })
+        :coasting(Flight { ..flight, curve, is_following: upset.keeps_following() })
       } else {
         fresh
       }
     }
     :settling(flight) => {
-      Flight { glide, stop, drive, unspent, .. } = flight
+      Flight { curve, stop, drive, unspent, .. } = flight
       nearest = layout.nearest_resting_point(upset.aim(stop))
-      may_keep_curve = layout.can_scroll() or glide.is_direct()
+      may_keep_curve = layout.can_scroll() or curve.is_direct()
       if nearest == upset.carry(stop) and may_keep_curve {
         is_following = flight.is_following and upset.seeks_end
         return :settling(Flight { ..flight, stop: nearest, is_following })
       }
 
-      rest = glide.rest(upset.aim(stop) - upset.offset)
+      rest = curve.rest(upset.aim(stop) - upset.offset)
       if drive == :throw { return rethrown(layout, upset.offset, rest, unspent) }
 
       // The way back to a resting point isn't a finger's motion, so none of it may go to a parent.
@@ -437,14 +437,14 @@ pub fn Motion.after_edit(self, layout: Layout, upset: Upset) -> Motion {
       goal = layout.nearest_resting_point(wanted)
       if goal == wanted { return :wheeling(Flight { ..flight, stop: goal }) }
       if goal == upset.offset { return :still }
-      glide = Glide.wheeled(flight.glide.now, goal - upset.offset)
-      :wheeling(Flight { ..flight, glide, stop: goal })
+      curve = Curve.brisk(flight.curve.now, goal - upset.offset)
+      :wheeling(Flight { ..flight, curve, stop: goal })
     }
     :behind(stop) => chase_later(layout.nearest_resting_point(upset.aim(stop)), upset.offset)
     :following(flight) => {
       stop = layout.nearest_resting_point(upset.aim(flight.stop))
       if stop == upset.carry(flight.stop) { return :following(Flight { ..flight, stop }) }
-      chase(stop, upset.offset, flight.glide.now)
+      chase(stop, upset.offset, flight.curve.now)
     }
   }
 }
@@ -452,35 +452,35 @@ pub fn Motion.after_edit(self, layout: Layout, upset: Upset) -> Motion {
 // Returns the motion that takes a track to the end that an edit has left. It's none if the track is
 // held, or will get there as it is.
 fn Motion.sent_to_end(self, layout: Layout, upset: Upset) -> Motion? {
-  proved require if self is :coasting(flight) { flight.glide.is_free() }
+  proved require if self is :coasting(flight) { flight.curve.is_free() }
   proved require upset.offset == layout.nearest_in_reach(upset.offset)
 
   end = layout.max_offset()
   match self {
     :held(_) => none
     :still | :displaced | :behind(_) => chase_later(end, upset.offset)
-    :coasting(Flight { glide, .. }) => {
-      runs_out = edge_passed(layout, upset.offset, glide.remaining()) == end
-      if runs_out { none } else { @redirected(glide, layout, upset) }
+    :coasting(Flight { curve, .. }) => {
+      runs_out = edge_passed(layout, upset.offset, curve.remaining()) == end
+      if runs_out { none } else { @redirected(curve, layout, upset) }
     }
     :settling(flight) | :wheeling(flight) | :following(flight) => if upset.carry(flight.stop)
         == end {
       none
     } else {
-      @redirected(flight.glide, layout, upset)
+      @redirected(flight.curve, layout, upset)
     }
   }
 }
 
-// Takes a track that's on `glide` straight to a new end. A fling or the wheel keeps it for as long
+// Takes a track that's on `curve` straight to a new end. A fling or the wheel keeps it for as long
 // as it would have, so that a finger still stops it, unless it was following already.
-fn Motion.redirected(self, glide: Glide, layout: Layout, upset: Upset) -> Motion {
-  proved require if self is :coasting(flight) { flight.glide.is_free() }
+fn Motion.redirected(self, curve: Curve, layout: Layout, upset: Upset) -> Motion {
+  proved require if self is :coasting(flight) { flight.curve.is_free() }
   proved require upset.offset == layout.nearest_in_reach(upset.offset)
 
   (offset, end) = (upset.offset, layout.max_offset())
-  if offset < end and glide.end() - glide.now >= shortest_stretch {
-    flight = Flight { glide: glide.stretched(end - offset), stop: end, drive: @drive() }
+  if offset < end and curve.end() - curve.now >= shortest_stretch {
+    flight = Flight { curve: curve.stretched(end - offset), stop: end, drive: @drive() }
     is_following = upset.keeps_following()
     if self is :wheeling(_) and not is_following {
       return :wheeling(Flight { ..flight, is_sent_on: true })
@@ -492,5 +492,5 @@ fn Motion.redirected(self, glide: Glide, layout: Layout, upset: Upset) -> Motion
   }
 
   // Waiting for the next frame would stall a track whose content grows before each one.
-  chase(end, offset, glide.now)
+  chase(end, offset, curve.now)
 }

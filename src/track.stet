@@ -1,8 +1,8 @@
 // One area's scrolling along one axis.
 
 import ./content { Content, Item, Length }
-import ./glide {
-  Distance, Throw, Time, free_glide_closes_in, longest_fling, no_further, spring_time,
+import ./curve {
+  Distance, Throw, Time, free_curve_closes_in, longest_fling, no_further, spring_time,
 }
 import ./layout { Layout, Neighbors, Offset, Viewport }
 import ./motion { Flight, Hold, Motion, chase, hurried, is_between, is_beyond, sprung, thrown }
@@ -269,7 +269,7 @@ pub spec fn Track.is_current(self, now: Time) -> Bool {
   match @motion {
     :displaced | :behind(_) => false
     :coasting(flight) | :settling(flight) | :wheeling(flight) | :following(flight) =>
-      now < flight.glide.end()
+      now < flight.curve.end()
     else => true
   }
 }
@@ -357,23 +357,23 @@ pub fn Track.advance(edit self, now: Time) -> Throw? {
 fn Track.settle(edit self, flight: Flight, now: Time) {
   proved require @motion == :settling(flight)
 
-  glide = flight.glide.at(now)
-  offset = @layout.nearest_in_reach(flight.stop - glide.remaining())
+  curve = flight.curve.at(now)
+  offset = @layout.nearest_in_reach(flight.stop - curve.remaining())
   unspent = no_further(flight.unspent - (offset - @offset), flight.unspent)
   @offset = offset
-  @motion = if glide.has_arrived() {
+  @motion = if curve.has_arrived() {
     :still
   } else {
-    :settling(Flight { ..flight, glide, unspent })
+    :settling(Flight { ..flight, curve, unspent })
   }
 }
 
 fn Track.roll(edit self, flight: Flight, now: Time) {
   proved require @motion == :wheeling(flight) or @motion == :following(flight)
 
-  proof free_glide_closes_in(flight.glide, now)
-  later = Flight { ..flight, glide: flight.glide.at(now) }
-  @offset = flight.stop - later.glide.remaining()
+  proof free_curve_closes_in(flight.curve, now)
+  later = Flight { ..flight, curve: flight.curve.at(now) }
+  @offset = flight.stop - later.curve.remaining()
   @motion = match @motion {
     _ if @offset == flight.stop => :still
     :wheeling(_) => :wheeling(later)
@@ -384,23 +384,23 @@ fn Track.roll(edit self, flight: Flight, now: Time) {
 fn Track.coast(edit self, flight: Flight, now: Time) -> Throw? {
   proved require @motion == :coasting(flight)
 
-  direction = flight.glide.remaining()
+  direction = flight.curve.remaining()
   landing = @offset + direction
-  glide = flight.glide.at(now)
-  proof free_glide_closes_in(flight.glide, now)
-  if glide.now < glide.end() and is_beyond(flight.stop, landing - glide.remaining(), direction) {
-    @offset = @layout.nearest_in_reach(landing - glide.remaining())
-    @motion = :coasting(Flight { ..flight, glide })
+  curve = flight.curve.at(now)
+  proof free_curve_closes_in(flight.curve, now)
+  if curve.now < curve.end() and is_beyond(flight.stop, landing - curve.remaining(), direction) {
+    @offset = @layout.nearest_in_reach(landing - curve.remaining())
+    @motion = :coasting(Flight { ..flight, curve })
     return none
   }
 
   // The next area takes over from the very moment of arrival, which is usually between two frames.
   stop = flight.stop
-  arrival = flight.glide.first_where(now, then => {
+  arrival = flight.curve.first_where(now, then => {
     not is_beyond(stop, landing - then.remaining(), direction)
   })
 
-  proof free_glide_closes_in(flight.glide, arrival.now)
+  proof free_curve_closes_in(flight.curve, arrival.now)
   if is_beyond(stop, @offset, direction) { @offset = stop }
   @bounce(Throw.none_at(arrival.now), now)
   arrival.rest(arrival.remaining())
@@ -662,7 +662,7 @@ pub fn Track.turn(edit self, distance: Int, time: Time, may_leap: Bool) -> Int {
 // Says whether a glide that was waiting for a later time will now rest within 0.2 seconds of
 // `time`, at the same goal. Any other track is left alone.
 pub spec fn Track.is_brought_forward_from(self, earlier: Track, time: Int) -> Bool {
-  if earlier.motion is :wheeling(flight) | :following(flight) and flight.glide.start > time {
+  if earlier.motion is :wheeling(flight) | :following(flight) and flight.curve.start > time {
     @motion is :wheeling(_) | :following(_)
       and (@motion is :wheeling(_)) == (earlier.motion is :wheeling(_))
       and @motion.ends_by(time + 200_000)

@@ -1,6 +1,6 @@
 // Estimates how fast a finger was moving when it lifted.
 
-import ./glide { Span, Throw, Time, longest_throw, straight_flick_duration }
+import ./curve { Span, Throw, Time, longest_throw, straight_flick_duration }
 
 // A place in the window, in pixels. It mustn't be relative to content that scrolls.
 pub data Point { x: i32, y: i32 }

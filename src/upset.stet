@@ -2,7 +2,7 @@
 // follow many that were made at once.
 
 import ./content { Change, Length, max_length }
-import ./glide { Distance, no_further }
+import ./curve { Distance, no_further }
 import ./layout { Layout, Offset, Viewport, max_viewport }
 
 pub type InterimOffset = Int where -max_viewport <= it <= 2 * max_length

@@ -1,7 +1,7 @@
 // Keeps a run of the wheel's turns with one area, so that a list that slides under the pointer
 // doesn't steal them.
 
-import ./glide { Time }
+import ./curve { Time }
 import ./lane { AreaId, Axis, Lane, Paths }
 
 // A longer pause between two turns, in microseconds, ends a run.

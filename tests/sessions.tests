@@ -4,7 +4,7 @@ import random
 import ../momentum { Axes, Scroller }
 import ../src/content { Item, Snap }
 import ../src/gesture { Lock, Touch }
-import ../src/glide { longest_fling }
+import ../src/curve { longest_fling }
 import ../src/lane { AreaId, Axis }
 import ../src/trail { Point }
 import ./plain { Finger, Grip, Run, Strip, find_strip, fling_distances, share }

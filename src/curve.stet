@@ -1,12 +1,14 @@
-// How an area moves by itself. Each position is worked out from the time alone, so the frame rate
-// has no effect on where a fling goes.
+// The curves on which an area moves by itself. Each position is worked out from the time alone, so
+// the frame rate has no effect on where a fling goes.
 
 // Times are in microseconds. This one is 146,000 years.
 export const max_time = 1 << 62
 
 pub const longest_throw = 3_000_000
 pub const spring_time = 400_000
-pub const wheel_time = 200_000
+
+// How long the wheel takes to reach its goal, and following to reach the end.
+pub const brisk_time = 200_000
 
 // A throw along one axis that lasts this long is going at 300 points a second or more.
 pub const straight_flick_duration = 550_000
@@ -47,7 +49,7 @@ pub spec fn Throw.ends_by(self, limit: Int) -> Bool { @start + @duration + sprin
 
 // A cubic curve that covers `distance` and ends at rest. Its kick is how far it would go in its
 // duration if it kept its first speed.
-pub type Glide {
+pub type Curve {
   pub readonly start: Time,
   pub readonly duration: Span,
   // The latest time that has been shown.
@@ -59,7 +61,7 @@ pub type Glide {
   claim @start <= @now <= @end()
 
 // Follows a throw, but stops after `distance`, which goes the same way.
-pub fn Glide.along(throw: Throw, distance: Distance) -> Glide {
+pub fn Curve.along(throw: Throw, distance: Distance) -> Curve {
   claim if distance == throw.distance { result.remaining() == distance or result.remaining() == 0 }
 
   Throw { start, duration, distance: natural, flick_duration } = throw
@@ -68,7 +70,7 @@ pub fn Glide.along(throw: Throw, distance: Distance) -> Glide {
     // over.
     pulling_time = max(duration * natural.abs() / distance.abs(), spring_time)
     reach = min(natural.abs() * pulling_time / max(duration, 1), distance.abs())
-    return Glide {
+    return Curve {
       start,
       now: start,
       duration: pulling_time,
@@ -80,7 +82,7 @@ pub fn Glide.along(throw: Throw, distance: Distance) -> Glide {
 
   // Braking harder keeps the first speed, so there's no jolt when the finger lifts.
   braking_time = if natural == 0 { 0 } else { duration * distance.abs() / natural.abs() }
-  glide = Glide {
+  curve = Curve {
     start,
     now: start,
     duration: braking_time,
@@ -89,68 +91,69 @@ pub fn Glide.along(throw: Throw, distance: Distance) -> Glide {
     flick_duration,
   }
 
-  proof free_glide_starts_whole(glide)
-  glide
+  proof free_curve_starts_whole(curve)
+  curve
 }
 
 // Sets off at a throw's speed, and is pulled back to stop at `distance`. It swings out by no more
 // than a quarter of `room`.
-pub fn Glide.spring(throw: Throw, distance: Distance, room: Distance) -> Glide {
+pub fn Curve.spring(throw: Throw, distance: Distance, room: Distance) -> Curve {
   require room >= 0
 
   // A curve's swing is 4/27 of its kick.
   limit = room * 27 / 16
   kick = (3 * throw.distance * spring_time / max(throw.duration, 1)).clamp(-limit, limit)
   Throw { start, flick_duration, .. } = throw
-  Glide { start, now: start, duration: spring_time, distance, kick, flick_duration }
+  Curve { start, now: start, duration: spring_time, distance, kick, flick_duration }
 }
 
-// Covers what the wheel has asked for. It sets off at full speed, so the next turn never stalls it.
-pub fn Glide.wheeled(start: Time, distance: Distance) -> Glide {
+// Goes straight to a goal, for the wheel or for following the end. It sets off at full speed, so
+// the next turn or row never stalls it.
+pub fn Curve.brisk(start: Time, distance: Distance) -> Curve {
   claim result.remaining() == distance
 
-  Glide {
+  Curve {
     start,
     now: start,
-    duration: wheel_time,
+    duration: brisk_time,
     distance,
     kick: 3 * distance,
     flick_duration: straight_flick_duration,
   }
 }
 
-// Returns a glide that covers `distance` in the time that this one has left.
-pub fn Glide.stretched(self, distance: Distance) -> Glide {
+// Returns a curve that covers `distance` in the time that this one has left.
+pub fn Curve.stretched(self, distance: Distance) -> Curve {
   require @now < @end()
   claim result.remaining() == distance
 
   duration = @end() - @now
-  glide = Glide { ..self, start: @now, duration, distance, kick: 3 * distance }
-  proof free_glide_starts_whole(glide)
-  glide
+  curve = Curve { ..self, start: @now, duration, distance, kick: 3 * distance }
+  proof free_curve_starts_whole(curve)
+  curve
 }
 
-pub fn Glide.end(self) -> Int { @start + @duration }
+pub fn Curve.end(self) -> Int { @start + @duration }
 
 // Says whether it slows as a throw does when it's left alone.
-pub spec fn Glide.is_free(self) -> Bool { @kick == 3 * @distance }
+pub spec fn Curve.is_free(self) -> Bool { @kick == 3 * @distance }
 
 // Says whether it's the start of `throw`, with nothing added or taken away.
-pub spec fn Glide.is_whole(self, throw: Throw) -> Bool {
+pub spec fn Curve.is_whole(self, throw: Throw) -> Bool {
   @is_free() and @now == @start and throw == @rest(@distance)
 }
 
 // Says whether it carries a finger's speed, and isn't just returning from a standstill.
-pub fn Glide.is_thrown(self) -> Bool { @kick != 0 }
+pub fn Curve.is_thrown(self) -> Bool { @kick != 0 }
 
 // Says whether it goes straight to its end, with no swing away from it or past it.
-pub fn Glide.is_direct(self) -> Bool { min(3 * @distance, 0) <= @kick <= max(3 * @distance, 0) }
+pub fn Curve.is_direct(self) -> Bool { min(3 * @distance, 0) <= @kick <= max(3 * @distance, 0) }
 
-// Moves on to `time`. A glide never goes back, or past its end.
-pub fn Glide.at(self, time: Time) -> Glide { Glide { ..self, now: time.clamp(@now, @end()) } }
+// Moves on to `time`. A curve never goes back, or past its end.
+pub fn Curve.at(self, time: Time) -> Curve { Curve { ..self, now: time.clamp(@now, @end()) } }
 
 // Returns how far there is still to go.
-pub fn Glide.remaining(self) -> Int {
+pub fn Curve.remaining(self) -> Int {
   claim if @now == @end() { result == 0 }
   claim result.abs() <= if @is_free() { max_distance } else { 6 * max_distance }
 
@@ -170,30 +173,30 @@ pub fn Glide.remaining(self) -> Int {
   Int(scaled / @duration)
 }
 
-proof fn free_glide_starts_whole(glide: Glide) {
-  require glide.is_free(), glide.now == glide.start
-  claim glide.duration == 0 or glide.remaining() == glide.distance
+proof fn free_curve_starts_whole(curve: Curve) {
+  require curve.is_free(), curve.now == curve.start
+  claim curve.duration == 0 or curve.remaining() == curve.distance
 
-  if glide.duration > 0 {
-    prove glide.remaining() == cubic(glide.distance, glide.duration, glide.duration)
+  if curve.duration > 0 {
+    prove curve.remaining() == cubic(curve.distance, curve.duration, curve.duration)
   }
 }
 
-// A free glide never turns back, or goes past its end.
-pub proof fn free_glide_closes_in(glide: Glide, time: Time) {
-  require glide.is_free()
-  claim min(glide.remaining(), 0) <= glide.at(time).remaining() <= max(glide.remaining(), 0)
+// A free curve never turns back, or goes past its end.
+pub proof fn free_curve_closes_in(curve: Curve, time: Time) {
+  require curve.is_free()
+  claim min(curve.remaining(), 0) <= curve.at(time).remaining() <= max(curve.remaining(), 0)
 
-  later = glide.at(time)
+  later = curve.at(time)
   if later.now < later.end() {
-    (left, less) = (glide.end() - glide.now, later.end() - later.now)
-    prove glide.remaining() == cubic(glide.distance, left, glide.duration)
-    prove later.remaining() == cubic(glide.distance, less, glide.duration)
-    cubic_shrinks(glide.distance, left, less, glide.duration)
+    (left, less) = (curve.end() - curve.now, later.end() - later.now)
+    prove curve.remaining() == cubic(curve.distance, left, curve.duration)
+    prove later.remaining() == cubic(curve.distance, less, curve.duration)
+    cubic_shrinks(curve.distance, left, less, curve.duration)
   }
 }
 
-// Returns how much of a free glide's distance remains when it has `left` to run.
+// Returns how much of a free curve's distance remains when it has `left` to run.
 spec fn cubic(distance: Int, left: Int, duration: Int) -> Int {
   require duration > 0
 
@@ -218,15 +221,15 @@ fn fraction_of(amount: i128, part: Int, whole: Int) -> i128 {
 }
 
 // The curve spends its last moments within a pixel of its end, and those need no frames.
-pub fn Glide.has_arrived(self) -> Bool { @remaining() == 0 and 2 * (@now - @start) >= @duration }
+pub fn Curve.has_arrived(self) -> Bool { @remaining() == 0 and 2 * (@now - @start) >= @duration }
 
-// Returns the rest of the glide's time, as a throw that has `distance` to cover.
-pub fn Glide.rest(self, distance: Distance) -> Throw {
+// Returns the rest of the curve's time, as a throw that has `distance` to cover.
+pub fn Curve.rest(self, distance: Distance) -> Throw {
   Throw { start: @now, duration: @end() - @now, distance, flick_duration: @flick_duration }
 }
 
-// Returns the glide as it was when `has_passed` first held, which it has to by `time`.
-pub fn Glide.first_where(self, time: Time, has_passed: pure fn(Glide) -> Bool) -> Glide {
+// Returns the curve as it was when `has_passed` first held, which it has to by `time`.
+pub fn Curve.first_where(self, time: Time, has_passed: pure fn(Curve) -> Bool) -> Curve {
   claim result.start == @start and result.duration == @duration and result.now <= @at(time).now
   claim result == @at(result.now)
 
