@@ -1,6 +1,8 @@
 // The curves on which an area moves by itself. Each position is worked out from the time alone, so
 // the frame rate has no effect on where a fling goes.
 
+import ./signed { Distance, max_distance }
+
 // Times are in microseconds. This one is 146,000 years.
 export const max_time = 1 << 62
 
@@ -16,18 +18,9 @@ pub const straight_flick_duration = 550_000
 // A fling is at rest within this many microseconds, with its bounce.
 export const longest_fling = 3_400_000
 
-// This spans any content, with its stretch at both ends.
-const max_distance = 1 << 41
-
 pub type Time = Int where 0 <= it <= max_time
 pub type Span = Int where 0 <= it <= longest_throw
-pub type Distance = Int where -max_distance <= it <= max_distance
 type Kick = Int where -3 * max_distance <= it <= 3 * max_distance
-
-// Returns as much of `distance` as goes the way of `limit`, and no further.
-pub fn no_further(distance: Int, limit: Distance) -> Distance {
-  distance.clamp(min(limit, 0), max(limit, 0))
-}
 
 // Motion that no area has used yet. Left alone, it slows to a stop along a cubic curve, so it
 // starts at three times its mean speed. What's left of a throw at any time is another throw.

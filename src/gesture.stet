@@ -1,8 +1,9 @@
 // Follows the fingers, and decides which way their gesture goes and which area owns it.
 
-import ./curve { Distance, Throw, Time }
+import ./curve { Throw, Time }
 import ./lane { AreaId, Axis, Lane, Paths }
 import ./problem { Problem }
+import ./signed { Distance }
 import ./trail { Point, Scale, Trail, Velocity }
 
 // Which way a gesture scrolls. It's undecided until the finger has moved far enough to tell, and

@@ -1,8 +1,8 @@
 // All the scrolling along one axis. The two axes share no state, so code that's given one lane
 // can't move an area along the other.
 
-import ./curve { Distance, Throw, Time }
-import ./motion { is_between, is_beyond }
+import ./curve { Throw, Time }
+import ./signed { Distance, is_between, is_beyond }
 import ./stretch { max_pull }
 import ./track { Room, Track }
 

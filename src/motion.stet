@@ -1,8 +1,9 @@
 // Decides where a track goes when it's thrown, let go, wheeled or edited.
 
 import ./content { Length }
-import ./curve { Distance, Curve, Throw, Time, no_further, spring_time, brisk_time }
+import ./curve { Curve, Throw, Time, brisk_time, spring_time }
 import ./layout { Layout, Offset, Viewport, is_nearer }
+import ./signed { Distance, is_between, is_beyond, no_further }
 import ./stretch { Position, offset_at, position_near }
 import ./upset { Upset }
 
@@ -167,10 +168,6 @@ pub spec fn Flight.is_direct_from(self, offset: Int) -> Bool {
   @curve.is_free() and is_between(@stop - @curve.remaining(), offset, @stop)
 }
 
-pub spec fn is_between(position: Int, from: Int, to: Int) -> Bool {
-  min(from, to) <= position <= max(from, to)
-}
-
 // Says whether the motion is over by `limit`, along with any that it passes on.
 pub spec fn Motion.ends_by(self, limit: Int) -> Bool {
   match self {
@@ -307,11 +304,6 @@ fn choose_stop(layout: Layout, offset: Offset, throw: Throw) -> Length {
 
   ahead = if throw.distance > 0 { neighbors.after } else { neighbors.before }
   if (ahead - landing).abs() <= layout.viewport { ahead } else { nearest }
-}
-
-// Says whether `position` is past `mark`, for something that's going the way of `direction`'s sign.
-pub fn is_beyond(position: Int, mark: Int, direction: Int) -> Bool {
-  (direction > 0 and position > mark) or (direction < 0 and position < mark)
 }
 
 // Returns the motion that takes a track from `offset`, where it was last shown, to the wheel's

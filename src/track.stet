@@ -1,12 +1,11 @@
 // One area's scrolling along one axis.
 
 import ./content { Content, Item, Length }
-import ./curve {
-  Distance, Throw, Time, free_curve_closes_in, longest_fling, no_further, spring_time,
-}
+import ./curve { Throw, Time, free_curve_closes_in, longest_fling, spring_time }
 import ./layout { Layout, Neighbors, Offset, Viewport }
-import ./motion { Flight, Hold, Motion, chase, hurried, is_between, is_beyond, sprung, thrown }
+import ./motion { Flight, Hold, Motion, chase, hurried, sprung, thrown }
 import ./problem { Problem }
+import ./signed { Distance, is_between, is_beyond, no_further }
 import ./stretch { max_position, max_pull, offset_at }
 import ./upset { Upset }
 
@@ -139,7 +138,7 @@ pub fn Track.set_viewport(edit self, viewport: Viewport) {
   if viewport == @layout.viewport { return }
   var upset = @start_edit()
   @layout.viewport = viewport
-  upset.fit(@layout)
+  upset.add_viewport(@layout)
   (@offset, @motion) = (upset.offset, @motion.after_edit(@layout, upset))
 }
 
@@ -177,7 +176,7 @@ pub fn Track.splice(edit self, from: Int, to: Int, items: [Item]) fails Problem 
 
   var upset = @start_edit()
   change = @layout.content.splice(from, to, items)
-  upset.follow(change, @layout.viewport)
+  upset.add_change(change, @layout.viewport)
   (@offset, @motion) = (upset.offset, @motion.after_edit(@layout, upset))
 }
 
@@ -220,7 +219,7 @@ pub fn Track.resize(edit self, from: Int, items: [Item]) fails Problem {
   for change in changes {
     invariant upset.offset >= -@layout.viewport
 
-    upset.follow(change, @layout.viewport)
+    upset.add_change(change, @layout.viewport)
   }
 
   // In a stretch at the start, an empty item that grew would take the place from the one being

@@ -1,9 +1,10 @@
-// Holds the reader's place through changes to the content. It goes by the changes alone, so it can
-// follow many that were made at once.
+// Works out what an edit does to a track: which offset holds the reader's place, whether the view
+// has changed, and where any motion should now aim. It goes by the changes alone, so it can take
+// many that were made at once.
 
 import ./content { Change, Length, max_length }
-import ./curve { Distance, no_further }
 import ./layout { Layout, Offset, Viewport, max_viewport }
+import ./signed { Distance, no_further }
 
 pub type InterimOffset = Int where -max_viewport <= it <= 2 * max_length
 
@@ -26,7 +27,7 @@ pub data Upset {
 pub fn Upset.keeps_following(self) -> Bool { @seeks_end and @had_joined_end }
 
 // Adds one change to the edit.
-pub fn Upset.follow(edit self, change: Change, viewport: Viewport) {
+pub fn Upset.add_change(edit self, change: Change, viewport: Viewport) {
   if @shows(change, viewport) { @is_in_view = true }
   offset = @offset_after(change, viewport)
 
@@ -41,7 +42,7 @@ pub fn Upset.follow(edit self, change: Change, viewport: Viewport) {
 }
 
 // Adds a change of viewport, which may cut a stretch short but moves no content.
-pub fn Upset.fit(edit self, layout: Layout) {
+pub fn Upset.add_viewport(edit self, layout: Layout) {
   offset = layout.nearest_in_reach(@offset)
   if @way_back is some(way) { @way_back = no_further(@offset + way - offset, way) }
   @offset = offset
