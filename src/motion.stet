@@ -1,5 +1,7 @@
 // Decides where a track goes when it's thrown, let go, wheeled or edited.
 
+part motion/hold
+
 import ./content { Length }
 import ./curve { Curve, Throw, Time, brisk_time, spring_time }
 import ./layout { Layout, Offset, Viewport, is_nearer }
@@ -33,16 +35,6 @@ pub data Flight {
   is_sent_on: Bool = false,
 }
 
-// A track under a finger. Unless it's been disturbed, it was at rest, and letting go leaves it so.
-pub data Hold {
-  position: Position,
-  // How much of the stretch a finger landed on or an edit left, which is undone pixel for pixel.
-  slack: Viewport = 0,
-  is_disturbed: Bool,
-  // Whether it will go to its end when it's let go.
-  is_following: Bool = false,
-}
-
 pub type Motion =
   | still
   | held(Hold)
@@ -65,8 +57,11 @@ pub fn Motion.is_moving(self) -> Bool { self is not :still | :held(_) }
 pub fn Motion.destination(self, layout: Layout, offset: Offset) -> Int {
   match self {
     :still => offset
-    :held(hold) if hold.is_following => layout.max_offset()
-    :held(hold) => if hold.is_disturbed { layout.nearest_resting_point(offset) } else { offset }
+    :held(hold) => match hold.release {
+      :stay => offset
+      :settle => layout.nearest_resting_point(offset)
+      :follow => layout.max_offset()
+    }
     :displaced => layout.nearest_resting_point(offset)
     :behind(stop) => stop
     :coasting(flight) | :settling(flight) | :wheeling(flight) | :following(flight) => flight.stop
@@ -91,7 +86,7 @@ pub fn Motion.way_back(self, layout: Layout, offset: Offset) -> Distance? {
 // Says whether the track is on its way to its end after an edit, or will be once a finger lifts.
 pub fn Motion.is_following(self, layout: Layout) -> Bool {
   match self {
-    :held(hold) => hold.is_following
+    :held(hold) => hold.release == :follow
     :behind(stop) | :following(Flight { stop, .. }) => stop == layout.max_offset()
     :coasting(flight) | :settling(flight) =>
       flight.is_following and flight.stop == layout.max_offset()
@@ -105,13 +100,13 @@ pub fn Motion.is_sent_on(self) -> Bool { self is :wheeling(flight) and flight.is
 pub spec fn Motion.is_set_to_follow(self) -> Bool {
   match self {
     :behind(_) | :following(_) => true
-    :held(hold) => hold.is_following
+    :held(hold) => hold.release == :follow
     :coasting(flight) | :settling(flight) => flight.is_following
     :still | :displaced | :wheeling(_) => false
   }
 }
 
-pub spec fn Motion.is_disturbed(self) -> Bool { self is :held(hold) and hold.is_disturbed }
+pub spec fn Motion.is_disturbed(self) -> Bool { self is :held(hold) and hold.release != :stay }
 
 pub fn Motion.drive(self) -> Drive {
   match self {
@@ -152,7 +147,7 @@ pub spec fn Motion.is_sound(self, layout: Layout, offset: Int) -> Bool {
     :still => layout.is_in_bounds(offset)
     :held(hold) => hold.slack <= min(layout.viewport, layout.stretch_at(hold.position).abs())
       and offset == offset_at(layout, hold.position, hold.slack)
-      and (hold.is_disturbed or (layout.is_in_bounds(offset) and not hold.is_following))
+      and (hold.release != :stay or layout.is_in_bounds(offset))
     :displaced => true
     :coasting(flight) => layout.is_resting_point(flight.stop) and flight.curve.is_free()
     :settling(flight) => layout.is_resting_point(flight.stop)
@@ -356,22 +351,6 @@ fn chase_later(stop: Length, offset: Offset) -> Motion {
   if stop == offset { :still } else { :behind(stop) }
 }
 
-// If an edit adds to the stretch, or cuts into its slack, all that then shows is slack.
-fn Hold.after_edit(self, layout: Layout, upset: Upset) -> Hold {
-  proved require upset.offset == layout.nearest_in_reach(upset.offset)
-
-  is_following = upset.seeks_end and upset.offset < layout.max_offset()
-  is_disturbed = @is_disturbed or is_following or upset.needs_settling(layout)
-  stretch = layout.stretch_at(upset.offset)
-  if is_beyond(stretch, upset.old_stretch, stretch) or stretch.abs() < @slack {
-    return Hold { position: upset.offset, slack: stretch.abs(), is_disturbed, is_following }
-  }
-
-  wanted = @position + upset.offset - upset.old_offset
-  position = position_near(layout, upset.offset, @slack, wanted)
-  Hold { ..self, position, is_disturbed, is_following }
-}
-
 // Returns the motion that carries on after an edit. A flight keeps its curve where it can, so the
 // edit doesn't show in later frames either.
 pub fn Motion.after_edit(self, layout: Layout, upset: Upset) -> Motion {
@@ -398,7 +377,7 @@ pub fn Motion.after_edit(self, layout: Layout, upset: Upset) -> Motion {
   if upset.seeks_end and @sent_to_end(layout, upset) is some(motion) { return motion }
   match self {
     :still => if upset.needs_settling(layout) { :displaced } else { :still }
-    :held(hold) => :held(hold.after_edit(layout, upset))
+    :held(hold) => :held(hold.carried_on(layout, upset))
     :displaced => :displaced
     :coasting(Flight { curve, .. }) => {
       fresh = thrown(layout, upset.offset, curve.rest(curve.remaining()))
@@ -441,15 +420,19 @@ pub fn Motion.after_edit(self, layout: Layout, upset: Upset) -> Motion {
   }
 }
 
-// Returns the motion that takes a track to the end that an edit has left. It's none if the track is
-// held, or will get there as it is.
+// Returns the motion that takes a track to the end that an edit has left. It's none if the track
+// will get there as it is.
 fn Motion.sent_to_end(self, layout: Layout, upset: Upset) -> Motion? {
   proved require if self is :coasting(flight) { flight.curve.is_free() }
   proved require upset.offset == layout.nearest_in_reach(upset.offset)
 
   end = layout.max_offset()
   match self {
-    :held(_) => none
+    :held(hold) => if upset.offset < end {
+      :held(Hold { ..hold.carried_on(layout, upset), release: :follow })
+    } else {
+      none
+    }
     :still | :displaced | :behind(_) => chase_later(end, upset.offset)
     :coasting(Flight { curve, .. }) => {
       runs_out = edge_passed(layout, upset.offset, curve.remaining()) == end

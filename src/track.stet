@@ -6,7 +6,7 @@ part track/drags, track/edits, track/flings, track/turns
 import ./content { Content, Item, Length }
 import ./curve { Throw, Time, free_curve_closes_in, longest_fling, spring_time }
 import ./layout { Layout, Neighbors, Offset, Viewport }
-import ./motion { Flight, Hold, Motion, chase, hurried, sprung, thrown }
+import ./motion { Flight, Hold, Motion, Release, chase, hurried, sprung, thrown }
 import ./problem { Problem }
 import ./signed { Distance, is_between, is_beyond, no_further }
 import ./stretch { max_position, max_pull, offset_at }
@@ -56,7 +56,7 @@ fn Track.has_joined_end(self) -> Bool { @offset >= @layout.max_offset() or @is_f
 pub fn Track.jump_to(edit self, offset: Int) {
   @offset = @layout.nearest_in_bounds(offset)
   @motion = if @motion is :held(hold) {
-    :held(Hold { position: @offset, is_disturbed: hold.is_disturbed })
+    :held(Hold { position: @offset, release: if hold.release == :stay { :stay } else { :settle } })
   } else {
     :still
   }

@@ -24,8 +24,13 @@ pub fn Track.hold(edit self) {
 }
 
 fn Track.fresh_hold(self) -> Hold {
-  is_disturbed = if @motion is :held(hold) { hold.is_disturbed } else { @motion.is_moving() }
-  Hold { position: @offset, slack: @stretch().abs(), is_disturbed, is_following: @is_following() }
+  release: Release = match @motion {
+    :held(hold) => hold.release
+    :still => :stay
+    else => if @is_following() { :follow } else { :settle }
+  }
+
+  Hold { position: @offset, slack: @stretch().abs(), release }
 }
 
 fn Track.as_held(self) -> Hold {
@@ -58,8 +63,8 @@ pub fn Track.drag(edit self, amount: Distance, room: Room) -> Distance {
     // Slack that has been undone is gone, so going out again resists.
     pull_left = if from > edge { position - edge } else { edge - position }
     slack = pull_left.clamp(0, @as_held().slack)
-    is_following = @is_following() and position > from
-    hold = Hold { position, slack, is_disturbed: true, is_following }
+    release: Release = if @is_following() and position > from { :follow } else { :settle }
+    hold = Hold { position, slack, release }
     (@offset, @motion) = (offset_at(@layout, position, slack), :held(hold))
   }
 
@@ -71,12 +76,10 @@ pub fn Track.let_go(edit self, time: Time) {
   claim @is_let_go_from(old self, time)
 
   :held(hold) = @motion else return
-  @motion = if hold.is_following {
-    chase(@layout.max_offset(), @offset, time)
-  } else if hold.is_disturbed {
-    sprung(@layout, @offset, Throw.none_at(time))
-  } else {
-    :still
+  @motion = match hold.release {
+    :stay => :still
+    :settle => sprung(@layout, @offset, Throw.none_at(time))
+    :follow => chase(@layout.max_offset(), @offset, time)
   }
 }
 
@@ -86,8 +89,8 @@ pub fn Track.let_go(edit self, time: Time) {
 // following its end, it only pauses.
 pub spec fn Track.is_caught_from(self, earlier: Track) -> Bool {
   @motion is :held(hold)
-    and hold.is_disturbed == earlier.owes_rest()
-    and hold.is_following == earlier.is_following()
+    and (hold.release != :stay) == earlier.owes_rest()
+    and (hold.release == :follow) == earlier.is_following()
     and hold.position == @offset
     and @offset == earlier.offset
     and identical(@layout, earlier.layout)
@@ -133,6 +136,6 @@ pub spec fn Track.is_let_go_from(self, earlier: Track, time: Time) -> Bool {
     and @motion.ends_by(time + spring_time)
     and @motion.drive() == :idle
     and @destination() == earlier.destination()
-    and @motion.is_set_to_follow() == (hold.is_following and @offset != @layout.max_offset())
-    and if hold.is_disturbed { @is_on_course() } else { @motion is :still }
+    and @motion.is_set_to_follow() == (hold.release == :follow and @offset != @layout.max_offset())
+    and if hold.release == :stay { @motion is :still } else { @is_on_course() }
 }
