@@ -454,7 +454,7 @@ spec fn Scroller.has_motion_to_stop(self, area: AreaId) -> Bool {
     any axis: Axis {
       @track(outer, axis) is some(track)
         and track.motion.is_moving()
-        and not (track.motion is :behind(_) | :following(_) and track.is_at_end())
+        and not (track.motion is :chasing(_) and track.is_at_end())
     }
   }
 }

@@ -1,6 +1,6 @@
 // Decides where a track goes when it's thrown, let go, wheeled or edited.
 
-part motion/hold
+part motion/following, motion/hold
 
 import ./content { Length }
 import ./curve { Curve, Throw, Time, brisk_time, spring_time }
@@ -46,10 +46,7 @@ pub type Motion =
   | settling(Flight)
   // The curve goes straight to its stop, which is the wheel's goal. It's no fling.
   | wheeling(Flight)
-  // An edit has moved the end to this offset, and the next frame will set the track off after it.
-  | behind(Length)
-  // The curve goes straight to its stop, which is the end unless the mark has since come off.
-  | following(Flight)
+  | chasing(Chase)
 
 pub fn Motion.is_moving(self) -> Bool { self is not :still | :held(_) }
 
@@ -63,10 +60,22 @@ pub fn Motion.destination(self, layout: Layout, offset: Offset) -> Int {
       :follow => layout.max_offset()
     }
     :displaced => layout.nearest_resting_point(offset)
-    :behind(stop) => stop
-    :coasting(flight) | :settling(flight) | :wheeling(flight) | :following(flight) => flight.stop
+    :chasing(chase) => chase.stop
+    :coasting(flight) | :settling(flight) | :wheeling(flight) => flight.stop
   }
 }
+
+// Returns the curve that the frames are taking the track along.
+pub fn Motion.curve(self) -> Curve? {
+  match self {
+    :still | :held(_) | :displaced => none
+    :chasing(chase) => chase.curve
+    :coasting(flight) | :settling(flight) | :wheeling(flight) => flight.curve
+  }
+}
+
+// Says whether an edit has set the track moving, and no frame has yet given it a time to start.
+pub spec fn Motion.awaits_frame(self) -> Bool { @is_moving() and @curve() is none }
 
 // Returns how far a track has to go, if neither a fling nor the wheel is taking it there. A fling
 // that's too weak to undo a stretch doesn't count as one.
@@ -78,39 +87,18 @@ pub fn Motion.way_back(self, layout: Layout, offset: Offset) -> Distance? {
     } else {
       none
     }
-    :behind(stop) | :following(Flight { stop, .. }) => stop - offset
+    :chasing(chase) => chase.stop - offset
     :still | :held(_) | :displaced | :coasting(_) | :wheeling(_) => none
-  }
-}
-
-// Says whether the track is on its way to its end after an edit, or will be once a finger lifts.
-pub fn Motion.is_following(self, layout: Layout) -> Bool {
-  match self {
-    :held(hold) => hold.release == :follow
-    :behind(stop) | :following(Flight { stop, .. }) => stop == layout.max_offset()
-    :coasting(flight) | :settling(flight) =>
-      flight.is_following and flight.stop == layout.max_offset()
-    :still | :displaced | :wheeling(_) => false
   }
 }
 
 pub fn Motion.is_sent_on(self) -> Bool { self is :wheeling(flight) and flight.is_sent_on }
 
-// Says whether the mark has set the track going, or will once a finger lifts.
-pub spec fn Motion.is_set_to_follow(self) -> Bool {
-  match self {
-    :behind(_) | :following(_) => true
-    :held(hold) => hold.release == :follow
-    :coasting(flight) | :settling(flight) => flight.is_following
-    :still | :displaced | :wheeling(_) => false
-  }
-}
-
 pub spec fn Motion.is_disturbed(self) -> Bool { self is :held(hold) and hold.release != :stay }
 
 pub fn Motion.drive(self) -> Drive {
   match self {
-    :still | :held(_) | :displaced | :wheeling(_) | :behind(_) | :following(_) => :idle
+    :still | :held(_) | :displaced | :wheeling(_) | :chasing(_) => :idle
     :coasting(_) => :throw
     :settling(flight) => flight.drive
   }
@@ -152,40 +140,32 @@ pub spec fn Motion.is_sound(self, layout: Layout, offset: Int) -> Bool {
     :coasting(flight) => layout.is_resting_point(flight.stop) and flight.curve.is_free()
     :settling(flight) => layout.is_resting_point(flight.stop)
       and if flight.is_following { flight.drive == :throw and flight.curve.is_free() }
-    :wheeling(flight) | :following(flight) =>
-      layout.is_resting_point(flight.stop) and flight.is_direct_from(offset)
-    :behind(stop) => layout.is_resting_point(stop)
+    :wheeling(flight) =>
+      layout.is_resting_point(flight.stop) and goes_straight(flight.curve, offset, flight.stop)
+    :chasing(chase) => layout.is_resting_point(chase.stop)
+      and if chase.curve is some(curve) { goes_straight(curve, offset, chase.stop) }
   }
 }
 
-// Says whether all that's left of the flight lies between `offset` and its stop.
-pub spec fn Flight.is_direct_from(self, offset: Int) -> Bool {
-  @curve.is_free() and is_between(@stop - @curve.remaining(), offset, @stop)
+// Says whether all that's left of a curve lies between `offset` and its stop.
+pub spec fn goes_straight(curve: Curve, offset: Int, stop: Int) -> Bool {
+  curve.is_free() and is_between(stop - curve.remaining(), offset, stop)
 }
 
 // Says whether the motion is over by `limit`, along with any that it passes on.
 pub spec fn Motion.ends_by(self, limit: Int) -> Bool {
-  match self {
-    :still | :held(_) => true
-    :displaced | :behind(_) => false
-    :coasting(flight) => flight.curve.end() + spring_time <= limit
-    :settling(flight) | :wheeling(flight) | :following(flight) => flight.curve.end() <= limit
-  }
+  curve = @curve() else return not @is_moving()
+  curve.end() + (if self is :coasting(_) { spring_time } else { 0 }) <= limit
 }
 
-// The same, given a frame at `now`, which sets off a track that an edit has displaced or left
-// behind.
+// The same, given a frame at `now`, which sets off a track that's waiting for one.
 pub spec fn Motion.is_due_by(self, limit: Int, now: Int) -> Bool {
-  if self is :displaced | :behind(_) { now + spring_time <= limit } else { @ends_by(limit) }
+  if @awaits_frame() { now + spring_time <= limit } else { @ends_by(limit) }
 }
 
 // Says whether the motion ends at most one spring later than a curve that `earlier` had.
 pub spec fn Motion.is_barely_later_than(self, earlier: Motion) -> Bool {
-  match earlier {
-    :coasting(flight) | :settling(flight) | :wheeling(flight) | :following(flight) =>
-      @ends_by(flight.curve.end() + spring_time)
-    else => true
-  }
+  if earlier.curve() is some(curve) { @ends_by(curve.end() + spring_time) }
 }
 
 // Says whether the motion takes a track from `offset` as near as it can get to where `throw` would
@@ -194,7 +174,7 @@ pub spec fn Motion.carries(self, layout: Layout, offset: Int, throw: Throw) -> B
   landing = offset + throw.distance
   match self {
     :still => is_best_stop(offset, layout, offset, throw)
-    :held(_) | :displaced | :wheeling(_) | :behind(_) | :following(_) => false
+    :held(_) | :displaced | :wheeling(_) | :chasing(_) => false
     :settling(Flight { curve, stop, .. }) =>
       curve.now == throw.start and is_best_stop(stop, layout, offset, throw)
     // It has all of the throw to pass on, and it does so at the last place where it could rest.
@@ -236,7 +216,10 @@ pub fn thrown(layout: Layout, offset: Offset, throw: Throw) -> Motion {
 // The same, for a track that's following its end and is thrown forward. It goes on following.
 pub fn hurried(layout: Layout, offset: Offset, throw: Throw) -> Motion {
   end = layout.max_offset()
-  if edge_passed(layout, offset, throw.distance) is none { return chase(end, offset, throw.start) }
+  if edge_passed(layout, offset, throw.distance) is none {
+    return chase_to(end, offset, throw.start)
+  }
+
   :coasting(Flight { curve: Curve.along(throw, throw.distance), stop: end, is_following: true })
 }
 
@@ -305,7 +288,7 @@ fn choose_stop(layout: Layout, offset: Offset, throw: Throw) -> Length {
 // goal.
 pub fn Motion.wheeled_to(self, goal: Length, offset: Offset, time: Time) -> Motion {
   claim if result is :wheeling(flight) {
-    flight.stop == goal and flight.is_direct_from(offset)
+    flight.stop == goal and goes_straight(flight.curve, offset, goal)
   } else {
     result is :still and goal == offset
   }
@@ -334,21 +317,10 @@ pub fn Motion.brought_forward(self, offset: Offset, time: Time) -> Motion {
     :wheeling(flight) if flight.curve.start > time =>
       :wheeling(Flight { ..flight, curve: Curve.brisk(time, flight.stop - offset) })
     // It may have got its time from a glide that it took over.
-    :following(flight) if flight.curve.start > time =>
-      :following(Flight { ..flight, curve: Curve.brisk(time, flight.stop - offset) })
+    :chasing(Chase { curve: some(curve), stop }) if curve.start > time =>
+      :chasing(Chase { curve: Curve.brisk(time, stop - offset), stop })
     else => self
   }
-}
-
-// Returns the motion of a track that sets off at `time` to follow its end.
-pub fn chase(stop: Length, offset: Offset, time: Time) -> Motion {
-  if stop == offset { return :still }
-  :following(Flight { curve: Curve.brisk(time, stop - offset), stop, drive: :idle })
-}
-
-// The same, for one that has to wait for a frame to learn the time.
-fn chase_later(stop: Length, offset: Offset) -> Motion {
-  if stop == offset { :still } else { :behind(stop) }
 }
 
 // Returns the motion that carries on after an edit. A flight keeps its curve where it can, so the
@@ -359,8 +331,8 @@ pub fn Motion.after_edit(self, layout: Layout, upset: Upset) -> Motion {
     flight.drive == :throw and flight.curve.is_free()
   }
 
-  proved require if self is :wheeling(flight) | :following(flight) {
-    flight.is_direct_from(upset.old_offset)
+  proved require if self is :wheeling(Flight { stop, .. }) | :chasing(Chase { stop, .. }) {
+    if @curve() is some(curve) { goes_straight(curve, upset.old_offset, stop) }
   }
 
   proved require upset.offset == layout.nearest_in_reach(upset.offset)
@@ -368,13 +340,13 @@ pub fn Motion.after_edit(self, layout: Layout, upset: Upset) -> Motion {
   claim (result is :held(_)) == (self is :held(_)) and if @is_disturbed() { result.is_disturbed() }
   claim result.is_barely_later_than(self) and result.is_no_livelier_than(self)
   claim if @is_moving() { result.is_moving() or layout.is_resting_point(upset.offset) }
-  claim if upset.seeks_end {
+  claim if upset.seeks_end() {
     result.destination(layout, upset.offset) == layout.max_offset()
   }
 
-  claim if result.is_set_to_follow() { upset.seeks_end or @is_set_to_follow() }
+  claim if result.is_set_to_follow() { upset.seeks_end() or @is_set_to_follow() }
 
-  if upset.seeks_end and @sent_to_end(layout, upset) is some(motion) { return motion }
+  if upset.seeks_end() and @sent_to_end(layout, upset) is some(motion) { return motion }
   match self {
     :still => if upset.needs_settling(layout) { :displaced } else { :still }
     :held(hold) => :held(hold.carried_on(layout, upset))
@@ -382,7 +354,7 @@ pub fn Motion.after_edit(self, layout: Layout, upset: Upset) -> Motion {
     :coasting(Flight { curve, .. }) => {
       fresh = thrown(layout, upset.offset, curve.rest(curve.remaining()))
       if fresh is :coasting(flight) {
-        :coasting(Flight { ..flight, curve, is_following: upset.keeps_following() })
+        :coasting(Flight { ..flight, curve, is_following: upset.standing == :joined })
       } else {
         fresh
       }
@@ -392,7 +364,7 @@ pub fn Motion.after_edit(self, layout: Layout, upset: Upset) -> Motion {
       nearest = layout.nearest_resting_point(upset.aim(stop))
       may_keep_curve = layout.can_scroll() or curve.is_direct()
       if nearest == upset.carry(stop) and may_keep_curve {
-        is_following = flight.is_following and upset.seeks_end
+        is_following = flight.is_following and upset.seeks_end()
         return :settling(Flight { ..flight, stop: nearest, is_following })
       }
 
@@ -411,12 +383,7 @@ pub fn Motion.after_edit(self, layout: Layout, upset: Upset) -> Motion {
       curve = Curve.brisk(flight.curve.now, goal - upset.offset)
       :wheeling(Flight { ..flight, curve, stop: goal })
     }
-    :behind(stop) => chase_later(layout.nearest_resting_point(upset.aim(stop)), upset.offset)
-    :following(flight) => {
-      stop = layout.nearest_resting_point(upset.aim(flight.stop))
-      if stop == upset.carry(flight.stop) { return :following(Flight { ..flight, stop }) }
-      chase(stop, upset.offset, flight.curve.now)
-    }
+    :chasing(chase) => chase.moved_to(layout.nearest_resting_point(upset.aim(chase.stop)), upset)
   }
 }
 
@@ -433,13 +400,13 @@ fn Motion.sent_to_end(self, layout: Layout, upset: Upset) -> Motion? {
     } else {
       none
     }
-    :still | :displaced | :behind(_) => chase_later(end, upset.offset)
+    :still | :displaced => chase_to(end, upset.offset, none)
+    :chasing(chase) => chase.moved_to(end, upset)
     :coasting(Flight { curve, .. }) => {
       runs_out = edge_passed(layout, upset.offset, curve.remaining()) == end
       if runs_out { none } else { @redirected(curve, layout, upset) }
     }
-    :settling(flight) | :wheeling(flight) | :following(flight) => if upset.carry(flight.stop)
-        == end {
+    :settling(flight) | :wheeling(flight) => if upset.carry(flight.stop) == end {
       none
     } else {
       @redirected(flight.curve, layout, upset)
@@ -456,7 +423,7 @@ fn Motion.redirected(self, curve: Curve, layout: Layout, upset: Upset) -> Motion
   (offset, end) = (upset.offset, layout.max_offset())
   if offset < end and curve.end() - curve.now >= shortest_stretch {
     flight = Flight { curve: curve.stretched(end - offset), stop: end, drive: @drive() }
-    is_following = upset.keeps_following()
+    is_following = upset.standing == :joined
     if self is :wheeling(_) and not is_following {
       return :wheeling(Flight { ..flight, is_sent_on: true })
     }
@@ -466,6 +433,5 @@ fn Motion.redirected(self, curve: Curve, layout: Layout, upset: Upset) -> Motion
     }
   }
 
-  // Waiting for the next frame would stall a track whose content grows before each one.
-  chase(end, offset, curve.now)
+  chase_to(end, offset, curve.now)
 }

@@ -4,9 +4,11 @@
 part track/drags, track/edits, track/flings, track/turns
 
 import ./content { Content, Item, Length }
-import ./curve { Throw, Time, free_curve_closes_in, longest_fling, spring_time }
+import ./curve { Curve, Throw, Time, free_curve_closes_in, longest_fling, spring_time }
 import ./layout { Layout, Neighbors, Offset, Viewport }
-import ./motion { Flight, Hold, Motion, Release, chase, hurried, sprung, thrown }
+import ./motion {
+  Chase, Flight, Hold, Motion, Release, Standing, chase_to, hurried, sprung, thrown,
+}
 import ./problem { Problem }
 import ./signed { Distance, is_between, is_beyond, no_further }
 import ./stretch { max_position, max_pull, offset_at }
@@ -46,12 +48,9 @@ pub fn Track.pixel_of(self, index: Int) -> Int {
 // Returns where it would rest if it were left alone.
 pub fn Track.destination(self) -> Int { @motion.destination(@layout, @offset) }
 
-pub fn Track.is_at_end(self) -> Bool { @destination() == @layout.max_offset() }
+fn Track.standing(self) -> Standing { @motion.standing(@layout, @offset) }
 
 pub fn Track.is_following(self) -> Bool { @motion.is_following(@layout) }
-
-// Says whether it has got to its end, or is following it. Being bound there isn't enough.
-fn Track.has_joined_end(self) -> Bool { @offset >= @layout.max_offset() or @is_following() }
 
 pub fn Track.jump_to(edit self, offset: Int) {
   @offset = @layout.nearest_in_bounds(offset)
@@ -88,8 +87,9 @@ pub fn Track.advance(edit self, now: Time) -> Throw? {
   match @motion {
     :coasting(flight) => return @coast(flight, now)
     :settling(flight) => @settle(flight, now)
-    :wheeling(flight) | :following(flight) => @roll(flight, now)
-    :behind(stop) => @motion = chase(stop, @offset, now)
+    :wheeling(Flight { curve, stop, .. }) | :chasing(Chase { curve: some(curve), stop }) =>
+      @roll(curve, stop, now)
+    :chasing(Chase { curve: none, stop }) => @motion = chase_to(stop, @offset, now)
     :displaced => @bounce(Throw.none_at(now), now)
     :still | :held(_) => {}
   }
@@ -97,20 +97,24 @@ pub fn Track.advance(edit self, now: Time) -> Throw? {
   none
 }
 
-fn Track.roll(edit self, flight: Flight, now: Time) {
-  proved require @motion == :wheeling(flight) or @motion == :following(flight)
+// Moves a glide or a chase on, straight toward its stop.
+fn Track.roll(edit self, curve: Curve, stop: Length, now: Time) {
+  proved require @motion is :wheeling(_) | :chasing(_)
+  proved require @motion.curve() == curve and @destination() == stop
 
-  proof free_curve_closes_in(flight.curve, now)
-  later = Flight { ..flight, curve: flight.curve.at(now) }
-  @offset = flight.stop - later.curve.remaining()
+  proof free_curve_closes_in(curve, now)
+  later = curve.at(now)
+  @offset = stop - later.remaining()
   @motion = match @motion {
-    _ if @offset == flight.stop => :still
-    :wheeling(_) => :wheeling(later)
-    else => :following(later)
+    _ if @offset == stop => :still
+    :wheeling(flight) => :wheeling(Flight { ..flight, curve: later })
+    else => :chasing(Chase { curve: later, stop })
   }
 }
 
 // ---- What the claims say. Nothing below this line is ever run.
+
+pub spec fn Track.is_at_end(self) -> Bool { @destination() == @layout.max_offset() }
 
 // Says whether the track has come to a proper rest, or is on its way to one.
 pub spec fn Track.is_on_course(self) -> Bool {
@@ -131,12 +135,7 @@ pub spec fn Track.keeps_course_from(self, earlier: Track) -> Bool {
 
 // Says whether a frame at `now` has nothing more to do for the track.
 pub spec fn Track.is_current(self, now: Time) -> Bool {
-  match @motion {
-    :displaced | :behind(_) => false
-    :coasting(flight) | :settling(flight) | :wheeling(flight) | :following(flight) =>
-      now < flight.curve.end()
-    else => true
-  }
+  if @motion.curve() is some(curve) { now < curve.end() } else { not @motion.is_moving() }
 }
 
 // Says whether a frame at `now` could have made this track from `earlier`. If it has changed, it
@@ -148,16 +147,16 @@ pub spec fn Track.is_frame_after(self, earlier: Track, now: Time) -> Bool {
     and (identical(self, earlier) or (earlier.motion is not :held(_) and @is_on_course()))
 }
 
-// Says whether any glide that `earlier` had has kept its goal, and gone only toward it. So has one
-// that was following.
+// Says whether any glide that `earlier` had has kept its goal, and gone only toward it. So has any
+// chase.
 pub spec fn Track.has_glided_from(self, earlier: Track) -> Bool {
   match earlier.motion {
     :wheeling(_) => @is_gliding_or_still()
       and @goal() == earlier.goal()
       and (if earlier.motion.is_sent_on() { @turns_back_from_view() })
       and is_between(@offset, earlier.offset, @goal())
-    :behind(stop) | :following(Flight { stop, .. }) =>
-      @motion is :behind(_) | :following(_) | :still and is_between(@offset, earlier.offset, stop)
+    :chasing(chase) =>
+      @motion is :chasing(_) | :still and is_between(@offset, earlier.offset, chase.stop)
     else => true
   }
 }

@@ -4,6 +4,7 @@
 
 import ./content { Change, Length, max_length }
 import ./layout { Layout, Offset, Viewport, max_viewport }
+import ./motion { Standing }
 import ./signed { Distance, no_further }
 
 pub type InterimOffset = Int where -max_viewport <= it <= 2 * max_length
@@ -15,16 +16,14 @@ pub data Upset {
   offset: InterimOffset,
   // Whether it moved anything that showed.
   is_in_view: Bool = false,
-  // Whether the track is marked, and was at its end.
-  seeks_end: Bool,
-  // Whether it had got there or was following, and wasn't just bound there from further back.
-  had_joined_end: Bool,
+  // Where the track stood toward its end. One that isn't marked counts as away from it.
+  standing: Standing,
   // How far the track still has to go, if it's only easing back to where it can rest.
   way_back: Distance?,
 }
 
-// Says whether the track goes on following, even if a fling has it.
-pub fn Upset.keeps_following(self) -> Bool { @seeks_end and @had_joined_end }
+// Says whether the mark sends the track on to its new end.
+pub fn Upset.seeks_end(self) -> Bool { @standing != :away }
 
 // Adds one change to the edit.
 pub fn Upset.add_change(edit self, change: Change, viewport: Viewport) {
@@ -82,7 +81,7 @@ pub fn Upset.carry(self, stop: Length) -> Int { @offset + stop - @old_offset }
 
 // The same, but for a track that's easing back, it leaves out what the edit took from its way.
 pub fn Upset.aim(self, stop: Length) -> Int {
-  if @way_back is some(way) and not @seeks_end { @offset + way } else { @carry(stop) }
+  if @way_back is some(way) and not @seeks_end() { @offset + way } else { @carry(stop) }
 }
 
 // An area at rest goes to a snap point only if its view has changed, so that nothing moves for an

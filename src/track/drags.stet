@@ -13,7 +13,7 @@ pub fn Track.has_room(self, direction: Int) -> Bool {
 
 // Says whether a landing finger would stop anything. Following only pauses.
 pub fn Track.has_motion_to_stop(self) -> Bool {
-  @motion.is_moving() and not (@motion is :behind(_) | :following(_) and @is_following())
+  @motion.is_moving() and not (@motion is :chasing(_) and @is_following())
 }
 
 // Stops the track under a finger, exactly where it was last shown.
@@ -79,7 +79,7 @@ pub fn Track.let_go(edit self, time: Time) {
   @motion = match hold.release {
     :stay => :still
     :settle => sprung(@layout, @offset, Throw.none_at(time))
-    :follow => chase(@layout.max_offset(), @offset, time)
+    :follow => chase_to(@layout.max_offset(), @offset, time)
   }
 }
 

@@ -83,8 +83,7 @@ fn Track.start_edit(self) -> Upset {
     old_offset: @offset,
     old_stretch: @stretch(),
     offset: @offset,
-    seeks_end: @follows_end and @is_at_end(),
-    had_joined_end: @has_joined_end(),
+    standing: if @follows_end { @standing() } else { :away },
     way_back: @motion.way_back(@layout, @offset),
   }
 }
@@ -146,8 +145,9 @@ pub spec fn Track.is_marked_at_end(self) -> Bool {
 pub spec fn Track.keeps_end_of(self, earlier: Track) -> Bool {
   if earlier.is_marked_at_end() {
     @destination() == max(@layout.content.length() - @layout.viewport, 0) and match earlier.motion {
-      :still | :behind(_) => @motion is :still | :behind(_)
-      :following(_) => @motion is :still | :following(_)
+      :still | :chasing(Chase { curve: none, .. }) =>
+        @motion is :still | :chasing(Chase { curve: none, .. })
+      :chasing(_) => @motion is :still | :chasing(Chase { curve: some(_), .. })
       else => true
     }
   }
@@ -157,7 +157,7 @@ pub spec fn Track.keeps_end_of(self, earlier: Track) -> Bool {
 // has moved, a turn back will count from what it shows.
 pub spec fn Track.keeps_following_of(self, earlier: Track) -> Bool {
   if earlier.is_marked_at_end() {
-    (if earlier.has_joined_end() { @has_joined_end() })
+    (if earlier.standing() == :joined { @standing() == :joined })
       and if @destination() - @offset != earlier.destination() - earlier.offset {
         @turns_back_from_view()
       }
@@ -171,7 +171,7 @@ spec fn Track.turns_back_from_view(self) -> Bool {
 // Says whether the track is bound for the same edge, if `earlier` was on its way back from a
 // stretch past one. The wheel, or a fling that has more to pass on, has its own rules.
 pub spec fn Track.keeps_edge_of(self, earlier: Track) -> Bool {
-  if earlier.motion is :displaced | :settling(_) | :behind(_) | :following(_) {
+  if earlier.motion is :displaced | :settling(_) | :chasing(_) {
     (if earlier.offset < 0 and earlier.destination() == 0 { @destination() == 0 })
       and if earlier.offset > earlier.layout.max_offset() and earlier.is_at_end() { @is_at_end() }
   }

@@ -70,8 +70,7 @@ fn Track.coast(edit self, flight: Flight, now: Time) -> Throw? {
 // forward, and keeps the throw only if that would take it further.
 pub spec fn Track.has_taken(self, throw: Throw, was_following: Bool) -> Bool {
   if not was_following or throw.distance < 0 { return @motion.carries(@layout, @offset, throw) }
-  @is_at_end()
-    and @has_joined_end()
+  @standing() == :joined
     and if throw.distance <= max(@layout.max_offset() - @offset, 0) {
       @motion.drive() == :idle
     } else {

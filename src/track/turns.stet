@@ -113,11 +113,13 @@ pub spec fn Track.has_used(self, earlier: Track, distance: Int) -> Bool {
 // Says whether a glide that was waiting for a later time will now rest within 0.2 seconds of
 // `time`, at the same goal. Any other track is left alone.
 pub spec fn Track.is_brought_forward_from(self, earlier: Track, time: Int) -> Bool {
-  if earlier.motion is :wheeling(flight) | :following(flight) and flight.curve.start > time {
-    @motion is :wheeling(_) | :following(_)
+  if earlier.motion is :wheeling(_) | :chasing(_)
+      and earlier.motion.curve() is some(curve)
+      and curve.start > time {
+    @motion is :wheeling(_) | :chasing(_)
       and (@motion is :wheeling(_)) == (earlier.motion is :wheeling(_))
       and @motion.ends_by(time + 200_000)
-      and @destination() == flight.stop
+      and @destination() == earlier.destination()
       and @offset == earlier.offset
   } else {
     identical(self, earlier)

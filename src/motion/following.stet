@@ -1,0 +1,75 @@
+// Keeps a marked track at its end. This is the one account of following.
+//
+// The toolkit's mark, `Track.follows_end`, moves nothing by itself. When a marked track is edited,
+// its `Standing` just before the edit decides what happens. If it was away from its end, the mark
+// makes no difference. Otherwise `Motion.sent_to_end` takes it to the new one.
+//
+// A track is *following* while that takes it there and only going back would stop it. A finger just
+// pauses it, and a forward turn passes it by. It can follow in three ways:
+// - By itself, in a `Chase`.
+// - Under a finger, in a `Hold` whose release is `:follow`.
+// - Thrown forward, in a fling that has `is_following`.
+//
+// A fling or a glide that's bound for the end from further back is sent on too, but isn't
+// following, so a finger still stops it.
+
+part of motion
+
+// Where a track stands toward its end, whether or not it's marked.
+pub type Standing =
+  // Left alone, it would rest short of its end.
+  | away
+  // It would rest at its end, but it's still coming from further back and isn't following.
+  | bound
+  // It would rest at its end, and it has got there or is following.
+  | joined
+
+pub fn Motion.standing(self, layout: Layout, offset: Offset) -> Standing {
+  end = layout.max_offset()
+  if @destination(layout, offset) != end { return :away }
+  if offset >= end or @is_following(layout) { :joined } else { :bound }
+}
+
+// Says whether the track is following, in any of the three ways.
+pub fn Motion.is_following(self, layout: Layout) -> Bool {
+  match self {
+    :held(hold) => hold.release == :follow
+    :coasting(flight) | :settling(flight) =>
+      flight.is_following and flight.stop == layout.max_offset()
+    :chasing(chase) => chase.stop == layout.max_offset()
+    :still | :displaced | :wheeling(_) => false
+  }
+}
+
+// The same, but it also counts a chase that's only finishing its trip. A later edit could put the
+// end at that one's stop, so the claims about who may start to follow have to cover it.
+pub spec fn Motion.is_set_to_follow(self) -> Bool {
+  match self {
+    :held(hold) => hold.release == :follow
+    :coasting(flight) | :settling(flight) => flight.is_following
+    :chasing(_) => true
+    :still | :displaced | :wheeling(_) => false
+  }
+}
+
+// A track that goes straight to its end, with nothing else moving it.
+pub data Chase {
+  // Edits have no time, so if the track was at rest, this is none until the next frame.
+  curve: Curve?,
+  // This is the end, unless the mark has come off and the end has then moved. Such a chase finishes
+  // its trip, but isn't following.
+  stop: Length,
+}
+
+// Returns the motion of a track that sets off after `stop` at `start`, or else at the next frame.
+pub fn chase_to(stop: Length, offset: Offset, start: Time?) -> Motion {
+  if stop == offset { return :still }
+  :chasing(Chase { curve: start.map(time => Curve.brisk(time, stop - offset)), stop })
+}
+
+// One that's under way sets off again from the last frame. Waiting for the next would stall a track
+// whose content grows before each one.
+fn Chase.moved_to(self, stop: Length, upset: Upset) -> Motion {
+  if stop == upset.carry(@stop) { return :chasing(Chase { ..self, stop }) }
+  chase_to(stop, upset.offset, @curve?.now)
+}
