@@ -1,6 +1,6 @@
 // Decides where a track goes when it's thrown, let go, wheeled or edited.
 
-part motion/following, motion/hold
+part motion/following, motion/glide, motion/hold
 
 import ./content { Length }
 import ./curve { Curve, Throw, Time, brisk_time, spring_time }
@@ -8,9 +8,6 @@ import ./layout { Layout, Offset, Viewport, is_nearer }
 import ./signed { Distance, is_between, is_beyond, no_further }
 import ./stretch { Position, offset_at, position_near }
 import ./upset { Upset }
-
-// With fewer microseconds left than this, a fling or a glide would jump to a new end.
-const shortest_stretch = 100_000
 
 // How much of a fling is left in a motion, from least to most.
 pub type Drive =
@@ -31,8 +28,6 @@ pub data Flight {
   unspent: Distance = 0,
   // Whether it's a fling that only hurries a track that was following its end anyway.
   is_following: Bool = false,
-  // Whether it's the wheel's glide, and an edit has sent it on to a new end.
-  is_sent_on: Bool = false,
 }
 
 pub type Motion =
@@ -44,8 +39,7 @@ pub type Motion =
   | coasting(Flight)
   // The curve ends at its stop.
   | settling(Flight)
-  // The curve goes straight to its stop, which is the wheel's goal. It's no fling.
-  | wheeling(Flight)
+  | gliding(Glide)
   | chasing(Chase)
 
 pub fn Motion.is_moving(self) -> Bool { self is not :still | :held(_) }
@@ -61,7 +55,8 @@ pub fn Motion.destination(self, layout: Layout, offset: Offset) -> Int {
     }
     :displaced => layout.nearest_resting_point(offset)
     :chasing(chase) => chase.stop
-    :coasting(flight) | :settling(flight) | :wheeling(flight) => flight.stop
+    :gliding(glide) => glide.stop
+    :coasting(flight) | :settling(flight) => flight.stop
   }
 }
 
@@ -70,7 +65,8 @@ pub fn Motion.curve(self) -> Curve? {
   match self {
     :still | :held(_) | :displaced => none
     :chasing(chase) => chase.curve
-    :coasting(flight) | :settling(flight) | :wheeling(flight) => flight.curve
+    :gliding(glide) => glide.curve
+    :coasting(flight) | :settling(flight) => flight.curve
   }
 }
 
@@ -88,17 +84,15 @@ pub fn Motion.way_back(self, layout: Layout, offset: Offset) -> Distance? {
       none
     }
     :chasing(chase) => chase.stop - offset
-    :still | :held(_) | :displaced | :coasting(_) | :wheeling(_) => none
+    :still | :held(_) | :displaced | :coasting(_) | :gliding(_) => none
   }
 }
-
-pub fn Motion.is_sent_on(self) -> Bool { self is :wheeling(flight) and flight.is_sent_on }
 
 pub spec fn Motion.is_disturbed(self) -> Bool { self is :held(hold) and hold.release != :stay }
 
 pub fn Motion.drive(self) -> Drive {
   match self {
-    :still | :held(_) | :displaced | :wheeling(_) | :chasing(_) => :idle
+    :still | :held(_) | :displaced | :gliding(_) | :chasing(_) => :idle
     :coasting(_) => :throw
     :settling(flight) => flight.drive
   }
@@ -120,7 +114,7 @@ pub spec fn Motion.is_no_livelier_than(self, earlier: Motion) -> Bool {
 // Says whether a finger, the wheel or a fling has the track at `time`, so that it can't take a
 // fling from a child. Its own curve may have ended since the last frame.
 pub fn Motion.is_busy_at(self, time: Time) -> Bool {
-  if self is :wheeling(Flight { curve, .. }) {
+  if self is :gliding(Glide { curve, .. }) {
     return time < curve.start or curve.at(time).remaining() != 0
   }
 
@@ -140,8 +134,8 @@ pub spec fn Motion.is_sound(self, layout: Layout, offset: Int) -> Bool {
     :coasting(flight) => layout.is_resting_point(flight.stop) and flight.curve.is_free()
     :settling(flight) => layout.is_resting_point(flight.stop)
       and if flight.is_following { flight.drive == :throw and flight.curve.is_free() }
-    :wheeling(flight) =>
-      layout.is_resting_point(flight.stop) and goes_straight(flight.curve, offset, flight.stop)
+    :gliding(glide) =>
+      layout.is_resting_point(glide.stop) and goes_straight(glide.curve, offset, glide.stop)
     :chasing(chase) => layout.is_resting_point(chase.stop)
       and if chase.curve is some(curve) { goes_straight(curve, offset, chase.stop) }
   }
@@ -174,7 +168,7 @@ pub spec fn Motion.carries(self, layout: Layout, offset: Int, throw: Throw) -> B
   landing = offset + throw.distance
   match self {
     :still => is_best_stop(offset, layout, offset, throw)
-    :held(_) | :displaced | :wheeling(_) | :chasing(_) => false
+    :held(_) | :displaced | :gliding(_) | :chasing(_) => false
     :settling(Flight { curve, stop, .. }) =>
       curve.now == throw.start and is_best_stop(stop, layout, offset, throw)
     // It has all of the throw to pass on, and it does so at the last place where it could rest.
@@ -284,45 +278,6 @@ fn choose_stop(layout: Layout, offset: Offset, throw: Throw) -> Length {
   if (ahead - landing).abs() <= layout.viewport { ahead } else { nearest }
 }
 
-// Returns the motion that takes a track from `offset`, where it was last shown, to the wheel's
-// goal.
-pub fn Motion.wheeled_to(self, goal: Length, offset: Offset, time: Time) -> Motion {
-  claim if result is :wheeling(flight) {
-    flight.stop == goal and goes_straight(flight.curve, offset, goal)
-  } else {
-    result is :still and goal == offset
-  }
-
-  claim result.ends_by(time + brisk_time)
-
-  if goal == offset { return :still }
-
-  // A glide carries on from where it has got to since the last frame, or else turns that come
-  // between frames would hold it back. But none of that may show if the wheel has turned back.
-  reached = if self is :wheeling(Flight { curve, stop, .. }) {
-    (stop - curve.at(time).remaining()).clamp(min(offset, goal), max(offset, goal))
-  } else {
-    offset
-  }
-
-  curve = Curve.brisk(time, goal - reached)
-  is_sent_on = @is_sent_on() and goal > offset
-  :wheeling(Flight { curve, stop: goal, drive: :idle, is_sent_on })
-}
-
-// Returns the same motion, unless it's a glide that's waiting for a later time than `time`. That
-// sets off at `time` instead.
-pub fn Motion.brought_forward(self, offset: Offset, time: Time) -> Motion {
-  match self {
-    :wheeling(flight) if flight.curve.start > time =>
-      :wheeling(Flight { ..flight, curve: Curve.brisk(time, flight.stop - offset) })
-    // It may have got its time from a glide that it took over.
-    :chasing(Chase { curve: some(curve), stop }) if curve.start > time =>
-      :chasing(Chase { curve: Curve.brisk(time, stop - offset), stop })
-    else => self
-  }
-}
-
 // Returns the motion that carries on after an edit. A flight keeps its curve where it can, so the
 // edit doesn't show in later frames either.
 pub fn Motion.after_edit(self, layout: Layout, upset: Upset) -> Motion {
@@ -331,7 +286,7 @@ pub fn Motion.after_edit(self, layout: Layout, upset: Upset) -> Motion {
     flight.drive == :throw and flight.curve.is_free()
   }
 
-  proved require if self is :wheeling(Flight { stop, .. }) | :chasing(Chase { stop, .. }) {
+  proved require if self is :gliding(Glide { stop, .. }) | :chasing(Chase { stop, .. }) {
     if @curve() is some(curve) { goes_straight(curve, upset.old_offset, stop) }
   }
 
@@ -363,7 +318,7 @@ pub fn Motion.after_edit(self, layout: Layout, upset: Upset) -> Motion {
       Flight { curve, stop, drive, unspent, .. } = flight
       nearest = layout.nearest_resting_point(upset.aim(stop))
       may_keep_curve = layout.can_scroll() or curve.is_direct()
-      if nearest == upset.carry(stop) and may_keep_curve {
+      if upset.is_as_far(nearest, stop) and may_keep_curve {
         is_following = flight.is_following and upset.seeks_end()
         return :settling(Flight { ..flight, stop: nearest, is_following })
       }
@@ -375,14 +330,7 @@ pub fn Motion.after_edit(self, layout: Layout, upset: Upset) -> Motion {
       fresh = head_for(nearest, layout, upset.offset, rest, unspent: 0)
       if fresh is :settling(back) { :settling(Flight { ..back, drive }) } else { fresh }
     }
-    :wheeling(flight) => {
-      wanted = upset.carry(flight.stop)
-      goal = layout.nearest_resting_point(wanted)
-      if goal == wanted { return :wheeling(Flight { ..flight, stop: goal }) }
-      if goal == upset.offset { return :still }
-      curve = Curve.brisk(flight.curve.now, goal - upset.offset)
-      :wheeling(Flight { ..flight, curve, stop: goal })
-    }
+    :gliding(glide) => glide.carried_on(layout, upset)
     :chasing(chase) => chase.moved_to(layout.nearest_resting_point(upset.aim(chase.stop)), upset)
   }
 }
@@ -406,7 +354,8 @@ fn Motion.sent_to_end(self, layout: Layout, upset: Upset) -> Motion? {
       runs_out = edge_passed(layout, upset.offset, curve.remaining()) == end
       if runs_out { none } else { @redirected(curve, layout, upset) }
     }
-    :settling(flight) | :wheeling(flight) => if upset.carry(flight.stop) == end {
+    :gliding(glide) => glide.sent_to_end(end, upset)
+    :settling(flight) => if upset.is_as_far(end, flight.stop) {
       none
     } else {
       @redirected(flight.curve, layout, upset)
@@ -414,24 +363,17 @@ fn Motion.sent_to_end(self, layout: Layout, upset: Upset) -> Motion? {
   }
 }
 
-// Takes a track that's on `curve` straight to a new end. A fling or the wheel keeps it for as long
+// Takes a track that's on `curve` straight to a new end. A fling keeps it for as long
 // as it would have, so that a finger still stops it, unless it was following already.
 fn Motion.redirected(self, curve: Curve, layout: Layout, upset: Upset) -> Motion {
   proved require if self is :coasting(flight) { flight.curve.is_free() }
   proved require upset.offset == layout.nearest_in_reach(upset.offset)
 
-  (offset, end) = (upset.offset, layout.max_offset())
-  if offset < end and curve.end() - curve.now >= shortest_stretch {
-    flight = Flight { curve: curve.stretched(end - offset), stop: end, drive: @drive() }
+  end = layout.max_offset()
+  if @drive() == :throw and stretched_to(end, upset.offset, curve) is some(stretched) {
     is_following = upset.standing == :joined
-    if self is :wheeling(_) and not is_following {
-      return :wheeling(Flight { ..flight, is_sent_on: true })
-    }
-
-    if @drive() == :throw {
-      return :settling(Flight { ..flight, unspent: @unspent(), is_following })
-    }
+    return :settling(Flight { curve: stretched, stop: end, unspent: @unspent(), is_following })
   }
 
-  chase_to(end, offset, curve.now)
+  chase_to(end, upset.offset, curve.now)
 }

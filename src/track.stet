@@ -7,7 +7,7 @@ import ./content { Content, Item, Length }
 import ./curve { Curve, Throw, Time, free_curve_closes_in, longest_fling, spring_time }
 import ./layout { Layout, Neighbors, Offset, Viewport }
 import ./motion {
-  Chase, Flight, Hold, Motion, Release, Standing, chase_to, hurried, sprung, thrown,
+  Chase, Flight, Glide, Hold, Motion, Release, Standing, chase_to, hurried, sprung, thrown,
 }
 import ./problem { Problem }
 import ./signed { Distance, is_between, is_beyond, no_further }
@@ -87,7 +87,7 @@ pub fn Track.advance(edit self, now: Time) -> Throw? {
   match @motion {
     :coasting(flight) => return @coast(flight, now)
     :settling(flight) => @settle(flight, now)
-    :wheeling(Flight { curve, stop, .. }) | :chasing(Chase { curve: some(curve), stop }) =>
+    :gliding(Glide { curve, stop, .. }) | :chasing(Chase { curve: some(curve), stop }) =>
       @roll(curve, stop, now)
     :chasing(Chase { curve: none, stop }) => @motion = chase_to(stop, @offset, now)
     :displaced => @bounce(Throw.none_at(now), now)
@@ -99,7 +99,7 @@ pub fn Track.advance(edit self, now: Time) -> Throw? {
 
 // Moves a glide or a chase on, straight toward its stop.
 fn Track.roll(edit self, curve: Curve, stop: Length, now: Time) {
-  proved require @motion is :wheeling(_) | :chasing(_)
+  proved require @motion is :gliding(_) | :chasing(_)
   proved require @motion.curve() == curve and @destination() == stop
 
   proof free_curve_closes_in(curve, now)
@@ -107,7 +107,7 @@ fn Track.roll(edit self, curve: Curve, stop: Length, now: Time) {
   @offset = stop - later.remaining()
   @motion = match @motion {
     _ if @offset == stop => :still
-    :wheeling(flight) => :wheeling(Flight { ..flight, curve: later })
+    :gliding(glide) => :gliding(Glide { ..glide, curve: later })
     else => :chasing(Chase { curve: later, stop })
   }
 }
@@ -151,7 +151,7 @@ pub spec fn Track.is_frame_after(self, earlier: Track, now: Time) -> Bool {
 // chase.
 pub spec fn Track.has_glided_from(self, earlier: Track) -> Bool {
   match earlier.motion {
-    :wheeling(_) => @is_gliding_or_still()
+    :gliding(_) => @is_gliding_or_still()
       and @goal() == earlier.goal()
       and (if earlier.motion.is_sent_on() { @turns_back_from_view() })
       and is_between(@offset, earlier.offset, @goal())

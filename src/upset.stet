@@ -18,7 +18,8 @@ pub data Upset {
   is_in_view: Bool = false,
   // Where the track stood toward its end. One that isn't marked counts as away from it.
   standing: Standing,
-  // How far the track still has to go, if it's only easing back to where it can rest.
+  // How far the track still has to go, if it's only easing back to where it can rest, and the mark
+  // doesn't send it on.
   way_back: Distance?,
 }
 
@@ -76,12 +77,14 @@ fn Upset.offset_after(self, change: Change, viewport: Viewport) -> InterimOffset
   min(change.new_end, max_offset)
 }
 
-// Returns the offset that's as far from the track now as `stop` was before the edit.
-pub fn Upset.carry(self, stop: Length) -> Int { @offset + stop - @old_offset }
+// Returns where a motion that was bound for `stop` should go now. That's as far as it had left,
+// less any content that the edit took from its way back.
+pub fn Upset.aim(self, stop: Length) -> Int { @offset + (@way_back else (stop - @old_offset)) }
 
-// The same, but for a track that's easing back, it leaves out what the edit took from its way.
-pub fn Upset.aim(self, stop: Length) -> Int {
-  if @way_back is some(way) and not @seeks_end() { @offset + way } else { @carry(stop) }
+// Says whether `stop` is as far from the track now as `old_stop` was before the edit. If so, a
+// motion can keep its curve, and the edit doesn't show in later frames either.
+pub fn Upset.is_as_far(self, stop: Length, old_stop: Length) -> Bool {
+  stop - @offset == old_stop - @old_offset
 }
 
 // An area at rest goes to a snap point only if its view has changed, so that nothing moves for an

@@ -37,7 +37,7 @@ pub fn Motion.is_following(self, layout: Layout) -> Bool {
     :coasting(flight) | :settling(flight) =>
       flight.is_following and flight.stop == layout.max_offset()
     :chasing(chase) => chase.stop == layout.max_offset()
-    :still | :displaced | :wheeling(_) => false
+    :still | :displaced | :gliding(_) => false
   }
 }
 
@@ -48,7 +48,7 @@ pub spec fn Motion.is_set_to_follow(self) -> Bool {
     :held(hold) => hold.release == :follow
     :coasting(flight) | :settling(flight) => flight.is_following
     :chasing(_) => true
-    :still | :displaced | :wheeling(_) => false
+    :still | :displaced | :gliding(_) => false
   }
 }
 
@@ -70,6 +70,26 @@ pub fn chase_to(stop: Length, offset: Offset, start: Time?) -> Motion {
 // One that's under way sets off again from the last frame. Waiting for the next would stall a track
 // whose content grows before each one.
 fn Chase.moved_to(self, stop: Length, upset: Upset) -> Motion {
-  if stop == upset.carry(@stop) { return :chasing(Chase { ..self, stop }) }
+  if upset.is_as_far(stop, @stop) { return :chasing(Chase { ..self, stop }) }
   chase_to(stop, upset.offset, @curve?.now)
+}
+
+// The wheel keeps a track that it was bringing from further back, so a finger still stops it.
+fn Glide.sent_to_end(self, end: Length, upset: Upset) -> Motion {
+  if upset.is_as_far(end, @stop) { return :gliding(Glide { ..self, stop: end }) }
+  if upset.standing == :bound and stretched_to(end, upset.offset, @curve) is some(curve) {
+    return :gliding(Glide { curve, stop: end, is_sent_on: true })
+  }
+
+  chase_to(end, upset.offset, @curve.now)
+}
+
+// With fewer microseconds left than this, a fling or a glide would jump to a new end.
+const shortest_stretch = 100_000
+
+// Returns a curve that goes on to a new end in the time that `curve` has left. It's none if that's
+// too short, or the track is already there or past it, and a chase then takes over.
+fn stretched_to(end: Length, offset: Offset, curve: Curve) -> Curve? {
+  if offset >= end or curve.end() - curve.now < shortest_stretch { return none }
+  curve.stretched(end - offset)
 }

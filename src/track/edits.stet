@@ -79,12 +79,13 @@ pub fn Track.resize(edit self, from: Int, items: [Item]) fails Problem {
 }
 
 fn Track.start_edit(self) -> Upset {
+  standing: Standing = if @follows_end { @standing() } else { :away }
   Upset {
     old_offset: @offset,
     old_stretch: @stretch(),
     offset: @offset,
-    standing: if @follows_end { @standing() } else { :away },
-    way_back: @motion.way_back(@layout, @offset),
+    standing,
+    way_back: if standing == :away { @motion.way_back(@layout, @offset) } else { none },
   }
 }
 
@@ -180,7 +181,7 @@ pub spec fn Track.keeps_edge_of(self, earlier: Track) -> Bool {
 // Says whether any glide that `earlier` had is bound for the resting point that's nearest to the
 // distance that it had left, unless it's taking a marked track to its end.
 pub spec fn Track.keeps_glide_of(self, earlier: Track) -> Bool {
-  if earlier.motion is :wheeling(_) and not earlier.is_marked_at_end() {
+  if earlier.motion is :gliding(_) and not earlier.is_marked_at_end() {
     @is_gliding_or_still()
       and @goal() == @layout.nearest_resting_point(@offset + earlier.goal() - earlier.offset)
   }

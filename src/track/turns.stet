@@ -5,7 +5,7 @@ part of track
 // Returns where the wheel is still taking the track, or else where it was last shown, within
 // bounds.
 pub fn Track.goal(self) -> Length {
-  if @motion is :wheeling(flight) { flight.stop } else { @layout.nearest_in_bounds(@offset) }
+  if @motion is :gliding(glide) { glide.stop } else { @layout.nearest_in_bounds(@offset) }
 }
 
 // Returns where a turn the way of `direction`'s sign counts from. The reader never asked for a goal
@@ -74,7 +74,7 @@ pub spec fn Track.can_turn(self, direction: Int) -> Bool {
 }
 
 // Says whether the wheel has the track, or else it's at rest. Either way, it can't bounce.
-spec fn Track.is_gliding_or_still(self) -> Bool { @motion is :wheeling(_) | :still }
+spec fn Track.is_gliding_or_still(self) -> Bool { @motion is :gliding(_) | :still }
 
 // Says whether a turn has left the track alone, or else sent it to a resting point ahead. That's
 // within `distance`, or else it's the very next.
@@ -113,11 +113,11 @@ pub spec fn Track.has_used(self, earlier: Track, distance: Int) -> Bool {
 // Says whether a glide that was waiting for a later time will now rest within 0.2 seconds of
 // `time`, at the same goal. Any other track is left alone.
 pub spec fn Track.is_brought_forward_from(self, earlier: Track, time: Int) -> Bool {
-  if earlier.motion is :wheeling(_) | :chasing(_)
+  if earlier.motion is :gliding(_) | :chasing(_)
       and earlier.motion.curve() is some(curve)
       and curve.start > time {
-    @motion is :wheeling(_) | :chasing(_)
-      and (@motion is :wheeling(_)) == (earlier.motion is :wheeling(_))
+    @motion is :gliding(_) | :chasing(_)
+      and (@motion is :gliding(_)) == (earlier.motion is :gliding(_))
       and @motion.ends_by(time + 200_000)
       and @destination() == earlier.destination()
       and @offset == earlier.offset
