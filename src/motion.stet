@@ -1,6 +1,6 @@
 // Decides where a track goes when it's thrown, let go, wheeled or edited.
 
-part motion/following, motion/glide, motion/hold
+part motion/easing, motion/following, motion/glide, motion/hold
 
 import ./content { Length }
 import ./curve { Curve, Throw, Time, brisk_time, spring_time }
@@ -22,7 +22,6 @@ pub type Drive =
 pub data Flight {
   curve: Curve,
   stop: Length,
-  drive: Drive = :throw,
   // What a settling fling has left of the finger's throw. Snapping or following may have put its
   // stop beyond that.
   unspent: Distance = 0,
@@ -35,6 +34,7 @@ pub type Motion =
   | held(Hold)
   // An edit has left the track where it can't stay. Edits have no time, so it waits for a frame.
   | displaced
+  | easing(Easing)
   // The curve would go past its stop, and what's left of it there will be passed on.
   | coasting(Flight)
   // The curve ends at its stop.
@@ -54,6 +54,7 @@ pub fn Motion.destination(self, layout: Layout, offset: Offset) -> Int {
       :follow => layout.max_offset()
     }
     :displaced => layout.nearest_resting_point(offset)
+    :easing(easing) => easing.stop
     :chasing(chase) => chase.stop
     :gliding(glide) => glide.stop
     :coasting(flight) | :settling(flight) => flight.stop
@@ -64,6 +65,7 @@ pub fn Motion.destination(self, layout: Layout, offset: Offset) -> Int {
 pub fn Motion.curve(self) -> Curve? {
   match self {
     :still | :held(_) | :displaced => none
+    :easing(easing) => easing.curve
     :chasing(chase) => chase.curve
     :gliding(glide) => glide.curve
     :coasting(flight) | :settling(flight) => flight.curve
@@ -77,24 +79,19 @@ pub spec fn Motion.awaits_frame(self) -> Bool { @is_moving() and @curve() is non
 // that's too weak to undo a stretch doesn't count as one.
 pub fn Motion.way_back(self, layout: Layout, offset: Offset) -> Distance? {
   match self {
-    :settling(Flight { stop, drive, .. }) => if drive != :throw
-        or stop == layout.nearest_in_bounds(offset) {
-      stop - offset
-    } else {
-      none
-    }
-    :chasing(chase) => chase.stop - offset
-    :still | :held(_) | :displaced | :coasting(_) | :gliding(_) => none
+    :easing(Easing { stop, .. }) | :chasing(Chase { stop, .. }) => stop - offset
+    :settling(Flight { stop, .. }) if stop == layout.nearest_in_bounds(offset) => stop - offset
+    :still | :held(_) | :displaced | :coasting(_) | :settling(_) | :gliding(_) => none
   }
 }
 
 pub spec fn Motion.is_disturbed(self) -> Bool { self is :held(hold) and hold.release != :stay }
 
-pub fn Motion.drive(self) -> Drive {
+pub spec fn Motion.drive(self) -> Drive {
   match self {
     :still | :held(_) | :displaced | :gliding(_) | :chasing(_) => :idle
-    :coasting(_) => :throw
-    :settling(flight) => flight.drive
+    :easing(easing) => if easing.is_bounce { :bounce } else { :idle }
+    :coasting(_) | :settling(_) => :throw
   }
 }
 
@@ -102,7 +99,7 @@ pub fn Motion.drive(self) -> Drive {
 pub fn Motion.unspent(self) -> Int {
   match self {
     :coasting(flight) => flight.curve.remaining()
-    :settling(flight) if flight.drive == :throw => flight.unspent
+    :settling(flight) => flight.unspent
     else => 0
   }
 }
@@ -114,12 +111,13 @@ pub spec fn Motion.is_no_livelier_than(self, earlier: Motion) -> Bool {
 // Says whether a finger, the wheel or a fling has the track at `time`, so that it can't take a
 // fling from a child. Its own curve may have ended since the last frame.
 pub fn Motion.is_busy_at(self, time: Time) -> Bool {
-  if self is :gliding(Glide { curve, .. }) {
-    return time < curve.start or curve.at(time).remaining() != 0
+  match self {
+    :still | :displaced | :chasing(_) => false
+    :held(_) | :coasting(_) => true
+    :easing(easing) => easing.is_bounce and not easing.curve.at(time).has_arrived()
+    :settling(flight) => not flight.curve.at(time).has_arrived()
+    :gliding(Glide { curve, .. }) => time < curve.start or curve.at(time).remaining() != 0
   }
-
-  if self is :settling(flight) and flight.curve.at(time).has_arrived() { return false }
-  self is :held(_) or @drive() != :idle
 }
 
 // Says whether the motion leaves the track somewhere that it may rest, and whether a held track
@@ -131,9 +129,10 @@ pub spec fn Motion.is_sound(self, layout: Layout, offset: Int) -> Bool {
       and offset == offset_at(layout, hold.position, hold.slack)
       and (hold.release != :stay or layout.is_in_bounds(offset))
     :displaced => true
+    :easing(easing) => layout.is_resting_point(easing.stop)
     :coasting(flight) => layout.is_resting_point(flight.stop) and flight.curve.is_free()
     :settling(flight) => layout.is_resting_point(flight.stop)
-      and if flight.is_following { flight.drive == :throw and flight.curve.is_free() }
+      and if flight.is_following { flight.curve.is_free() }
     :gliding(glide) =>
       layout.is_resting_point(glide.stop) and goes_straight(glide.curve, offset, glide.stop)
     :chasing(chase) => layout.is_resting_point(chase.stop)
@@ -169,7 +168,7 @@ pub spec fn Motion.carries(self, layout: Layout, offset: Int, throw: Throw) -> B
   match self {
     :still => is_best_stop(offset, layout, offset, throw)
     :held(_) | :displaced | :gliding(_) | :chasing(_) => false
-    :settling(Flight { curve, stop, .. }) =>
+    :easing(Easing { curve, stop, .. }) | :settling(Flight { curve, stop, .. }) =>
       curve.now == throw.start and is_best_stop(stop, layout, offset, throw)
     // It has all of the throw to pass on, and it does so at the last place where it could rest.
     :coasting(Flight { curve, stop, .. }) => curve.is_whole(throw)
@@ -246,23 +245,6 @@ fn head_for(
   :settling(Flight { curve: Curve.along(throw, stop - offset), stop, unspent })
 }
 
-// Returns the motion of a track that bounces off the nearest resting point.
-pub fn sprung(layout: Layout, offset: Offset, throw: Throw) -> Motion {
-  claim result.is_sound(layout, offset) and result is :still | :settling(_)
-  claim if result is :still { layout.is_resting_point(offset) }
-  claim result.ends_by(throw.start + spring_time)
-  claim result.drive() != :throw and if throw.distance == 0 { result.drive() == :idle }
-
-  spring_to(layout.nearest_resting_point(offset), layout, offset, throw)
-}
-
-fn spring_to(stop: Length, layout: Layout, offset: Offset, throw: Throw) -> Motion {
-  room = if layout.can_scroll() { layout.viewport } else { 0 }
-  curve = Curve.spring(throw, stop - offset, room)
-  if stop == offset and not curve.is_thrown() { return :still }
-  :settling(Flight { curve, stop, drive: if curve.is_thrown() { :bounce } else { :idle } })
-}
-
 // A fling stops as near as it can to where it would have. But a flick always reaches a snap point
 // ahead, unless that's more than a viewport too far, so that a short one turns a page.
 fn choose_stop(layout: Layout, offset: Offset, throw: Throw) -> Length {
@@ -282,9 +264,7 @@ fn choose_stop(layout: Layout, offset: Offset, throw: Throw) -> Length {
 // edit doesn't show in later frames either.
 pub fn Motion.after_edit(self, layout: Layout, upset: Upset) -> Motion {
   proved require if self is :coasting(flight) { flight.curve.is_free() }
-  proved require if self is :settling(flight) and flight.is_following {
-    flight.drive == :throw and flight.curve.is_free()
-  }
+  proved require if self is :settling(flight) and flight.is_following { flight.curve.is_free() }
 
   proved require if self is :gliding(Glide { stop, .. }) | :chasing(Chase { stop, .. }) {
     if @curve() is some(curve) { goes_straight(curve, upset.old_offset, stop) }
@@ -306,6 +286,7 @@ pub fn Motion.after_edit(self, layout: Layout, upset: Upset) -> Motion {
     :still => if upset.needs_settling(layout) { :displaced } else { :still }
     :held(hold) => :held(hold.carried_on(layout, upset))
     :displaced => :displaced
+    :easing(easing) => easing.carried_on(layout, upset)
     :coasting(Flight { curve, .. }) => {
       fresh = thrown(layout, upset.offset, curve.rest(curve.remaining()))
       if fresh is :coasting(flight) {
@@ -315,20 +296,14 @@ pub fn Motion.after_edit(self, layout: Layout, upset: Upset) -> Motion {
       }
     }
     :settling(flight) => {
-      Flight { curve, stop, drive, unspent, .. } = flight
+      Flight { curve, stop, unspent, .. } = flight
       nearest = layout.nearest_resting_point(upset.aim(stop))
-      may_keep_curve = layout.can_scroll() or curve.is_direct()
-      if upset.is_as_far(nearest, stop) and may_keep_curve {
+      if upset.is_as_far(nearest, stop) {
         is_following = flight.is_following and upset.seeks_end()
         return :settling(Flight { ..flight, stop: nearest, is_following })
       }
 
-      rest = curve.rest(upset.aim(stop) - upset.offset)
-      if drive == :throw { return rethrown(layout, upset.offset, rest, unspent) }
-
-      // The way back to a resting point isn't a finger's motion, so none of it may go to a parent.
-      fresh = head_for(nearest, layout, upset.offset, rest, unspent: 0)
-      if fresh is :settling(back) { :settling(Flight { ..back, drive }) } else { fresh }
+      rethrown(layout, upset.offset, curve.rest(upset.aim(stop) - upset.offset), unspent)
     }
     :gliding(glide) => glide.carried_on(layout, upset)
     :chasing(chase) => chase.moved_to(layout.nearest_resting_point(upset.aim(chase.stop)), upset)
@@ -349,6 +324,11 @@ fn Motion.sent_to_end(self, layout: Layout, upset: Upset) -> Motion? {
       none
     }
     :still | :displaced => chase_to(end, upset.offset, none)
+    :easing(easing) => if upset.is_as_far(end, easing.stop) {
+      easing.carried_on(layout, upset)
+    } else {
+      chase_to(end, upset.offset, easing.curve.now)
+    }
     :chasing(chase) => chase.moved_to(end, upset)
     :coasting(Flight { curve, .. }) => {
       runs_out = edge_passed(layout, upset.offset, curve.remaining()) == end
@@ -370,7 +350,7 @@ fn Motion.redirected(self, curve: Curve, layout: Layout, upset: Upset) -> Motion
   proved require upset.offset == layout.nearest_in_reach(upset.offset)
 
   end = layout.max_offset()
-  if @drive() == :throw and stretched_to(end, upset.offset, curve) is some(stretched) {
+  if stretched_to(end, upset.offset, curve) is some(stretched) {
     is_following = upset.standing == :joined
     return :settling(Flight { curve: stretched, stop: end, unspent: @unspent(), is_following })
   }

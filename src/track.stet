@@ -7,7 +7,7 @@ import ./content { Content, Item, Length }
 import ./curve { Curve, Throw, Time, free_curve_closes_in, longest_fling, spring_time }
 import ./layout { Layout, Neighbors, Offset, Viewport }
 import ./motion {
-  Chase, Flight, Glide, Hold, Motion, Release, Standing, chase_to, hurried, sprung, thrown,
+  Chase, Easing, Flight, Glide, Hold, Motion, Release, Standing, chase_to, hurried, sprung, thrown,
 }
 import ./problem { Problem }
 import ./signed { Distance, is_between, is_beyond, no_further }
@@ -69,8 +69,8 @@ pub fn Track.advance(edit self, now: Time) -> Throw? {
   claim if before.motion.is_moving() { @is_on_course() } else { identical(self, before) }
   claim @motion.is_no_livelier_than(before.motion) and @has_glided_from(before)
   claim before.motion is :coasting(_) or @destination() == before.destination()
-  claim if before.motion is :settling(flight) {
-    flight.stop == if @motion is :settling(later) { later.stop } else { @offset }
+  claim if before.motion is :easing(_) | :settling(_) {
+    @motion is :easing(_) | :settling(_) or @offset == before.destination()
   }
 
   claim @is_current(now) and (result is none or before.motion is :coasting(_))
@@ -87,6 +87,7 @@ pub fn Track.advance(edit self, now: Time) -> Throw? {
   match @motion {
     :coasting(flight) => return @coast(flight, now)
     :settling(flight) => @settle(flight, now)
+    :easing(easing) => @ease(easing, now)
     :gliding(Glide { curve, stop, .. }) | :chasing(Chase { curve: some(curve), stop }) =>
       @roll(curve, stop, now)
     :chasing(Chase { curve: none, stop }) => @motion = chase_to(stop, @offset, now)
@@ -95,6 +96,14 @@ pub fn Track.advance(edit self, now: Time) -> Throw? {
   }
 
   none
+}
+
+fn Track.ease(edit self, easing: Easing, now: Time) {
+  proved require @motion == :easing(easing)
+
+  curve = easing.curve.at(now)
+  @offset = @layout.nearest_in_reach(easing.stop - curve.remaining())
+  @motion = if curve.has_arrived() { :still } else { :easing(Easing { ..easing, curve }) }
 }
 
 // Moves a glide or a chase on, straight toward its stop.

@@ -37,7 +37,7 @@ pub fn Motion.is_following(self, layout: Layout) -> Bool {
     :coasting(flight) | :settling(flight) =>
       flight.is_following and flight.stop == layout.max_offset()
     :chasing(chase) => chase.stop == layout.max_offset()
-    :still | :displaced | :gliding(_) => false
+    :still | :displaced | :easing(_) | :gliding(_) => false
   }
 }
 
@@ -48,7 +48,7 @@ pub spec fn Motion.is_set_to_follow(self) -> Bool {
     :held(hold) => hold.release == :follow
     :coasting(flight) | :settling(flight) => flight.is_following
     :chasing(_) => true
-    :still | :displaced | :gliding(_) => false
+    :still | :displaced | :easing(_) | :gliding(_) => false
   }
 }
 

@@ -22,7 +22,7 @@ pub fn Track.bounce(edit self, throw: Throw, now: Time) {
   claim identical(@layout, old @layout) and @motion.unspent() == 0
 
   @motion = sprung(@layout, @offset, throw)
-  if @motion is :settling(flight) { @settle(flight, now) }
+  if @motion is :easing(easing) { @ease(easing, now) }
 }
 
 fn Track.settle(edit self, flight: Flight, now: Time) {
