@@ -229,7 +229,7 @@ fn Lane.pass_on(edit self, source: AreaId, path: [AreaId], spill: Throw, now: Ti
     if area == source or not track.can_scroll() { continue }
     if track.motion.is_busy_at(unused.start) { break }
 
-    // It isn't coasting, so it has nothing of its own to pass on.
+    // It isn't busy with a fling, so it has nothing of its own to pass on.
     _ = track.advance(unused.start)
     track.fling(unused)
     unused = track.advance(now) else return

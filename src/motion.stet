@@ -1,6 +1,6 @@
 // Decides where a track goes when it's thrown, let go, wheeled or edited.
 
-part motion/easing, motion/following, motion/glide, motion/hold
+part motion/easing, motion/fling, motion/following, motion/glide, motion/hold
 
 import ./content { Length }
 import ./curve { Curve, Throw, Time, brisk_time, spring_time }
@@ -18,27 +18,13 @@ pub type Drive =
   // The track is still going the way that it was thrown.
   | throw
 
-// A curve, and the offset at which the track will rest.
-pub data Flight {
-  curve: Curve,
-  stop: Length,
-  // What a settling fling has left of the finger's throw. Snapping or following may have put its
-  // stop beyond that.
-  unspent: Distance = 0,
-  // Whether it's a fling that only hurries a track that was following its end anyway.
-  is_following: Bool = false,
-}
-
 pub type Motion =
   | still
   | held(Hold)
   // An edit has left the track where it can't stay. Edits have no time, so it waits for a frame.
   | displaced
   | easing(Easing)
-  // The curve would go past its stop, and what's left of it there will be passed on.
-  | coasting(Flight)
-  // The curve ends at its stop.
-  | settling(Flight)
+  | flung(Fling)
   | gliding(Glide)
   | chasing(Chase)
 
@@ -57,7 +43,7 @@ pub fn Motion.destination(self, layout: Layout, offset: Offset) -> Int {
     :easing(easing) => easing.stop
     :chasing(chase) => chase.stop
     :gliding(glide) => glide.stop
-    :coasting(flight) | :settling(flight) => flight.stop
+    :flung(fling) => fling.stop
   }
 }
 
@@ -68,7 +54,7 @@ pub fn Motion.curve(self) -> Curve? {
     :easing(easing) => easing.curve
     :chasing(chase) => chase.curve
     :gliding(glide) => glide.curve
-    :coasting(flight) | :settling(flight) => flight.curve
+    :flung(fling) => fling.curve
   }
 }
 
@@ -80,8 +66,9 @@ pub spec fn Motion.awaits_frame(self) -> Bool { @is_moving() and @curve() is non
 pub fn Motion.way_back(self, layout: Layout, offset: Offset) -> Distance? {
   match self {
     :easing(Easing { stop, .. }) | :chasing(Chase { stop, .. }) => stop - offset
-    :settling(Flight { stop, .. }) if stop == layout.nearest_in_bounds(offset) => stop - offset
-    :still | :held(_) | :displaced | :coasting(_) | :settling(_) | :gliding(_) => none
+    :flung(Fling { stop, finish: :land(_), .. }) if stop == layout.nearest_in_bounds(offset) =>
+      stop - offset
+    :still | :held(_) | :displaced | :flung(_) | :gliding(_) => none
   }
 }
 
@@ -91,18 +78,19 @@ pub spec fn Motion.drive(self) -> Drive {
   match self {
     :still | :held(_) | :displaced | :gliding(_) | :chasing(_) => :idle
     :easing(easing) => if easing.is_bounce { :bounce } else { :idle }
-    :coasting(_) | :settling(_) => :throw
+    :flung(_) => :throw
   }
 }
 
 // Returns how much is left of what the finger threw, which is the most that could be passed on.
-pub fn Motion.unspent(self) -> Int {
-  match self {
-    :coasting(flight) => flight.curve.remaining()
-    :settling(flight) => flight.unspent
-    else => 0
-  }
+pub spec fn Motion.unspent(self) -> Int {
+  if self is :flung(fling) { fling.unspent() } else { 0 }
 }
+
+pub spec fn Motion.overruns(self) -> Bool { self is :flung(fling) and fling.finish is :overrun }
+
+// Says whether it's easing back, or is a fling whose curve ends at its stop.
+pub spec fn Motion.is_settling(self) -> Bool { self is :easing(_) | :flung(_) and not @overruns() }
 
 pub spec fn Motion.is_no_livelier_than(self, earlier: Motion) -> Bool {
   Int(@drive()) <= Int(earlier.drive()) and is_between(@unspent(), 0, earlier.unspent())
@@ -113,9 +101,9 @@ pub spec fn Motion.is_no_livelier_than(self, earlier: Motion) -> Bool {
 pub fn Motion.is_busy_at(self, time: Time) -> Bool {
   match self {
     :still | :displaced | :chasing(_) => false
-    :held(_) | :coasting(_) => true
+    :held(_) => true
     :easing(easing) => easing.is_bounce and not easing.curve.at(time).has_arrived()
-    :settling(flight) => not flight.curve.at(time).has_arrived()
+    :flung(fling) => fling.finish is :overrun or not fling.curve.at(time).has_arrived()
     :gliding(Glide { curve, .. }) => time < curve.start or curve.at(time).remaining() != 0
   }
 }
@@ -130,9 +118,9 @@ pub spec fn Motion.is_sound(self, layout: Layout, offset: Int) -> Bool {
       and (hold.release != :stay or layout.is_in_bounds(offset))
     :displaced => true
     :easing(easing) => layout.is_resting_point(easing.stop)
-    :coasting(flight) => layout.is_resting_point(flight.stop) and flight.curve.is_free()
-    :settling(flight) => layout.is_resting_point(flight.stop)
-      and if flight.is_following { flight.curve.is_free() }
+    :flung(fling) => layout.is_resting_point(fling.stop)
+      and fling.has_sound_curve()
+      and if fling.is_following { fling.stop == layout.max_offset() }
     :gliding(glide) =>
       layout.is_resting_point(glide.stop) and goes_straight(glide.curve, offset, glide.stop)
     :chasing(chase) => layout.is_resting_point(chase.stop)
@@ -148,7 +136,7 @@ pub spec fn goes_straight(curve: Curve, offset: Int, stop: Int) -> Bool {
 // Says whether the motion is over by `limit`, along with any that it passes on.
 pub spec fn Motion.ends_by(self, limit: Int) -> Bool {
   curve = @curve() else return not @is_moving()
-  curve.end() + (if self is :coasting(_) { spring_time } else { 0 }) <= limit
+  curve.end() + (if @overruns() { spring_time } else { 0 }) <= limit
 }
 
 // The same, given a frame at `now`, which sets off a track that's waiting for one.
@@ -161,111 +149,10 @@ pub spec fn Motion.is_barely_later_than(self, earlier: Motion) -> Bool {
   if earlier.curve() is some(curve) { @ends_by(curve.end() + spring_time) }
 }
 
-// Says whether the motion takes a track from `offset` as near as it can get to where `throw` would
-// land.
-pub spec fn Motion.carries(self, layout: Layout, offset: Int, throw: Throw) -> Bool {
-  landing = offset + throw.distance
-  match self {
-    :still => is_best_stop(offset, layout, offset, throw)
-    :held(_) | :displaced | :gliding(_) | :chasing(_) => false
-    :easing(Easing { curve, stop, .. }) | :settling(Flight { curve, stop, .. }) =>
-      curve.now == throw.start and is_best_stop(stop, layout, offset, throw)
-    // It has all of the throw to pass on, and it does so at the last place where it could rest.
-    :coasting(Flight { curve, stop, .. }) => curve.is_whole(throw)
-      and is_beyond(landing, stop, throw.distance)
-      and every other: Length {
-        if layout.is_resting_point(other) { not is_beyond(other, stop, throw.distance) }
-      }
-  }
-}
-
-// It's a resting point, and no other is nearer to where the throw would land, unless taking that
-// would keep a flick from going ahead.
-spec fn is_best_stop(stop: Int, layout: Layout, offset: Int, throw: Throw) -> Bool {
-  landing = offset + throw.distance
-  is_flicked_ahead = throw.is_flick() and is_beyond(stop, offset, throw.distance)
-  layout.is_resting_point(stop) and every other: Length {
-    if layout.is_resting_point(other) and is_nearer(other, stop, landing) {
-      is_flicked_ahead and not is_beyond(other, offset, throw.distance)
-    }
-  }
-}
-
-// Returns a track's motion once it has been thrown.
-pub fn thrown(layout: Layout, offset: Offset, throw: Throw) -> Motion {
-  claim result.is_sound(layout, offset) and result is not :held(_)
-  claim if result is :still { layout.is_resting_point(offset) }
-  claim result.ends_by(throw.start + throw.duration + spring_time)
-  claim result.carries(layout, offset, throw) and is_between(result.unspent(), 0, throw.distance)
-
-  if throw.distance == 0 { return sprung(layout, offset, throw) }
-  if edge_passed(layout, offset, throw.distance) is some(edge) {
-    return :coasting(Flight { curve: Curve.along(throw, throw.distance), stop: edge })
-  }
-
-  head_for(choose_stop(layout, offset, throw), layout, offset, throw, throw.distance)
-}
-
-// The same, for a track that's following its end and is thrown forward. It goes on following.
-pub fn hurried(layout: Layout, offset: Offset, throw: Throw) -> Motion {
-  end = layout.max_offset()
-  if edge_passed(layout, offset, throw.distance) is none {
-    return chase_to(end, offset, throw.start)
-  }
-
-  :coasting(Flight { curve: Curve.along(throw, throw.distance), stop: end, is_following: true })
-}
-
-// Throws a track by the `rest` of a fling that an edit has kept from its stop. Only what the finger
-// threw may run past an edge, since that's what a parent gets.
-fn rethrown(layout: Layout, offset: Offset, rest: Throw, unspent: Distance) -> Motion {
-  own = Throw { ..rest, distance: no_further(rest.distance, unspent) }
-  if rest.distance == 0 or edge_passed(layout, offset, own.distance) is not none {
-    return thrown(layout, offset, own)
-  }
-
-  head_for(choose_stop(layout, offset, rest), layout, offset, rest, unspent)
-}
-
-// Returns the edge at which a track would run out of room to go `distance`, if it would.
-fn edge_passed(layout: Layout, offset: Offset, distance: Distance) -> Length? {
-  edge = if distance > 0 { layout.max_offset() } else { 0 }
-  if is_beyond(offset + distance, edge, distance) { edge } else { none }
-}
-
-// Follows a throw to a stop that's ahead, or springs back to one that isn't.
-fn head_for(
-  stop: Length,
-  layout: Layout,
-  offset: Offset,
-  throw: Throw,
-  unspent: Distance,
-) -> Motion {
-  if not is_beyond(stop, offset, throw.distance) { return spring_to(stop, layout, offset, throw) }
-  :settling(Flight { curve: Curve.along(throw, stop - offset), stop, unspent })
-}
-
-// A fling stops as near as it can to where it would have. But a flick always reaches a snap point
-// ahead, unless that's more than a viewport too far, so that a short one turns a page.
-fn choose_stop(layout: Layout, offset: Offset, throw: Throw) -> Length {
-  proved require throw.distance != 0
-  claim is_best_stop(result, layout, offset, throw)
-
-  landing = offset + throw.distance
-  neighbors = layout.neighbors_of(landing)
-  nearest = neighbors.nearest()
-  if not throw.is_flick() or is_beyond(nearest, offset, throw.distance) { return nearest }
-
-  ahead = if throw.distance > 0 { neighbors.after } else { neighbors.before }
-  if (ahead - landing).abs() <= layout.viewport { ahead } else { nearest }
-}
-
-// Returns the motion that carries on after an edit. A flight keeps its curve where it can, so the
+// Returns the motion that carries on after an edit. It keeps its curve where it can, so the
 // edit doesn't show in later frames either.
 pub fn Motion.after_edit(self, layout: Layout, upset: Upset) -> Motion {
-  proved require if self is :coasting(flight) { flight.curve.is_free() }
-  proved require if self is :settling(flight) and flight.is_following { flight.curve.is_free() }
-
+  proved require if self is :flung(fling) { fling.has_sound_curve() }
   proved require if self is :gliding(Glide { stop, .. }) | :chasing(Chase { stop, .. }) {
     if @curve() is some(curve) { goes_straight(curve, upset.old_offset, stop) }
   }
@@ -287,24 +174,7 @@ pub fn Motion.after_edit(self, layout: Layout, upset: Upset) -> Motion {
     :held(hold) => :held(hold.carried_on(layout, upset))
     :displaced => :displaced
     :easing(easing) => easing.carried_on(layout, upset)
-    :coasting(Flight { curve, .. }) => {
-      fresh = thrown(layout, upset.offset, curve.rest(curve.remaining()))
-      if fresh is :coasting(flight) {
-        :coasting(Flight { ..flight, curve, is_following: upset.standing == :joined })
-      } else {
-        fresh
-      }
-    }
-    :settling(flight) => {
-      Flight { curve, stop, unspent, .. } = flight
-      nearest = layout.nearest_resting_point(upset.aim(stop))
-      if upset.is_as_far(nearest, stop) {
-        is_following = flight.is_following and upset.seeks_end()
-        return :settling(Flight { ..flight, stop: nearest, is_following })
-      }
-
-      rethrown(layout, upset.offset, curve.rest(upset.aim(stop) - upset.offset), unspent)
-    }
+    :flung(fling) => fling.carried_on(layout, upset)
     :gliding(glide) => glide.carried_on(layout, upset)
     :chasing(chase) => chase.moved_to(layout.nearest_resting_point(upset.aim(chase.stop)), upset)
   }
@@ -313,7 +183,7 @@ pub fn Motion.after_edit(self, layout: Layout, upset: Upset) -> Motion {
 // Returns the motion that takes a track to the end that an edit has left. It's none if the track
 // will get there as it is.
 fn Motion.sent_to_end(self, layout: Layout, upset: Upset) -> Motion? {
-  proved require if self is :coasting(flight) { flight.curve.is_free() }
+  proved require if self is :flung(fling) { fling.has_sound_curve() }
   proved require upset.offset == layout.nearest_in_reach(upset.offset)
 
   end = layout.max_offset()
@@ -330,30 +200,7 @@ fn Motion.sent_to_end(self, layout: Layout, upset: Upset) -> Motion? {
       chase_to(end, upset.offset, easing.curve.now)
     }
     :chasing(chase) => chase.moved_to(end, upset)
-    :coasting(Flight { curve, .. }) => {
-      runs_out = edge_passed(layout, upset.offset, curve.remaining()) == end
-      if runs_out { none } else { @redirected(curve, layout, upset) }
-    }
+    :flung(fling) => fling.sent_to_end(layout, upset)
     :gliding(glide) => glide.sent_to_end(end, upset)
-    :settling(flight) => if upset.is_as_far(end, flight.stop) {
-      none
-    } else {
-      @redirected(flight.curve, layout, upset)
-    }
   }
-}
-
-// Takes a track that's on `curve` straight to a new end. A fling keeps it for as long
-// as it would have, so that a finger still stops it, unless it was following already.
-fn Motion.redirected(self, curve: Curve, layout: Layout, upset: Upset) -> Motion {
-  proved require if self is :coasting(flight) { flight.curve.is_free() }
-  proved require upset.offset == layout.nearest_in_reach(upset.offset)
-
-  end = layout.max_offset()
-  if stretched_to(end, upset.offset, curve) is some(stretched) {
-    is_following = upset.standing == :joined
-    return :settling(Flight { curve: stretched, stop: end, unspent: @unspent(), is_following })
-  }
-
-  chase_to(end, upset.offset, curve.now)
 }

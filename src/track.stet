@@ -7,7 +7,8 @@ import ./content { Content, Item, Length }
 import ./curve { Curve, Throw, Time, free_curve_closes_in, longest_fling, spring_time }
 import ./layout { Layout, Neighbors, Offset, Viewport }
 import ./motion {
-  Chase, Easing, Flight, Glide, Hold, Motion, Release, Standing, chase_to, hurried, sprung, thrown,
+  Chase, Easing, Fling, Glide, Hold, Motion, Release, Standing, chase_to, sprung, thrown,
+  thrown_while_following,
 }
 import ./problem { Problem }
 import ./signed { Distance, is_between, is_beyond, no_further }
@@ -68,12 +69,10 @@ pub fn Track.advance(edit self, now: Time) -> Throw? {
   claim identical(@layout, before.layout)
   claim if before.motion.is_moving() { @is_on_course() } else { identical(self, before) }
   claim @motion.is_no_livelier_than(before.motion) and @has_glided_from(before)
-  claim before.motion is :coasting(_) or @destination() == before.destination()
-  claim if before.motion is :easing(_) | :settling(_) {
-    @motion is :easing(_) | :settling(_) or @offset == before.destination()
-  }
+  claim before.motion.overruns() or @destination() == before.destination()
+  claim if before.motion.is_settling() { @motion.is_settling() or @offset == before.destination() }
 
-  claim @is_current(now) and (result is none or before.motion is :coasting(_))
+  claim @is_current(now) and (result is none or before.motion.overruns())
   claim if result is some(unused) {
     is_between(unused.distance, 0, before.motion.unspent()) and @motion.unspent() == 0
   }
@@ -85,8 +84,10 @@ pub fn Track.advance(edit self, now: Time) -> Throw? {
   }
 
   match @motion {
-    :coasting(flight) => return @coast(flight, now)
-    :settling(flight) => @settle(flight, now)
+    :flung(fling) => match fling.finish {
+      :overrun => return @coast(fling, now)
+      :land(unspent) => @land(fling, unspent, now)
+    }
     :easing(easing) => @ease(easing, now)
     :gliding(Glide { curve, stop, .. }) | :chasing(Chase { curve: some(curve), stop }) =>
       @roll(curve, stop, now)

@@ -8,7 +8,7 @@
 // pauses it, and a forward turn passes it by. It can follow in three ways:
 // - By itself, in a `Chase`.
 // - Under a finger, in a `Hold` whose release is `:follow`.
-// - Thrown forward, in a fling that has `is_following`.
+// - Thrown forward, in a `Fling` that has `is_following`.
 //
 // A fling or a glide that's bound for the end from further back is sent on too, but isn't
 // following, so a finger still stops it.
@@ -34,8 +34,7 @@ pub fn Motion.standing(self, layout: Layout, offset: Offset) -> Standing {
 pub fn Motion.is_following(self, layout: Layout) -> Bool {
   match self {
     :held(hold) => hold.release == :follow
-    :coasting(flight) | :settling(flight) =>
-      flight.is_following and flight.stop == layout.max_offset()
+    :flung(fling) => fling.is_following
     :chasing(chase) => chase.stop == layout.max_offset()
     :still | :displaced | :easing(_) | :gliding(_) => false
   }
@@ -46,7 +45,7 @@ pub fn Motion.is_following(self, layout: Layout) -> Bool {
 pub spec fn Motion.is_set_to_follow(self) -> Bool {
   match self {
     :held(hold) => hold.release == :follow
-    :coasting(flight) | :settling(flight) => flight.is_following
+    :flung(fling) => fling.is_following
     :chasing(_) => true
     :still | :displaced | :easing(_) | :gliding(_) => false
   }
@@ -72,6 +71,37 @@ pub fn chase_to(stop: Length, offset: Offset, start: Time?) -> Motion {
 fn Chase.moved_to(self, stop: Length, upset: Upset) -> Motion {
   if upset.is_as_far(stop, @stop) { return :chasing(Chase { ..self, stop }) }
   chase_to(stop, upset.offset, @curve?.now)
+}
+
+// Returns the motion of a track that's thrown forward while it's following, which it goes on doing.
+// It keeps the throw only if that would overrun the end.
+pub fn thrown_while_following(layout: Layout, offset: Offset, throw: Throw) -> Motion {
+  end = layout.max_offset()
+  if edge_passed(layout, offset, throw.distance) is none {
+    return chase_to(end, offset, throw.start)
+  }
+
+  curve = Curve.along(throw, throw.distance)
+  :flung(Fling { curve, stop: end, finish: :overrun, is_following: true })
+}
+
+// A fling keeps its curve if that still gets it there. Stretching it adds nothing to what it could
+// pass on.
+fn Fling.sent_to_end(self, layout: Layout, upset: Upset) -> Motion {
+  proved require @has_sound_curve()
+
+  end = layout.max_offset()
+  is_following = upset.standing == :joined
+  match @finish {
+    :overrun if edge_passed(layout, upset.offset, @curve.remaining()) == end =>
+      :flung(Fling { ..self, stop: end, is_following })
+    :land(_) if upset.is_as_far(end, @stop) => :flung(Fling { ..self, stop: end })
+    else => if stretched_to(end, upset.offset, @curve) is some(curve) {
+      :flung(Fling { curve, stop: end, finish: :land(@unspent()), is_following })
+    } else {
+      chase_to(end, upset.offset, @curve.now)
+    }
+  }
 }
 
 // The wheel keeps a track that it was bringing from further back, so a finger still stops it.

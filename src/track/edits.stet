@@ -172,7 +172,7 @@ spec fn Track.turns_back_from_view(self) -> Bool {
 // Says whether the track is bound for the same edge, if `earlier` was on its way back from a
 // stretch past one. The wheel, or a fling that has more to pass on, has its own rules.
 pub spec fn Track.keeps_edge_of(self, earlier: Track) -> Bool {
-  if earlier.motion is :displaced | :easing(_) | :settling(_) | :chasing(_) {
+  if earlier.motion is :displaced | :chasing(_) or earlier.motion.is_settling() {
     (if earlier.offset < 0 and earlier.destination() == 0 { @destination() == 0 })
       and if earlier.offset > earlier.layout.max_offset() and earlier.is_at_end() { @is_at_end() }
   }

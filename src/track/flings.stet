@@ -10,9 +10,9 @@ pub fn Track.fling(edit self, throw: Throw) {
   claim (old self).is_following() or not @motion.is_set_to_follow()
 
   @motion = if @is_following() and throw.distance >= 0 {
-    hurried(@layout, @offset, throw)
+    thrown_while_following(@layout, @offset, throw)
   } else {
-    thrown(@layout, @offset, throw)
+    thrown(@layout, @offset, throw, unspent: throw.distance)
   }
 }
 
@@ -25,40 +25,41 @@ pub fn Track.bounce(edit self, throw: Throw, now: Time) {
   if @motion is :easing(easing) { @ease(easing, now) }
 }
 
-fn Track.settle(edit self, flight: Flight, now: Time) {
-  proved require @motion == :settling(flight)
+fn Track.land(edit self, fling: Fling, unspent: Distance, now: Time) {
+  proved require @motion == :flung(fling) and fling.finish == :land(unspent)
 
-  curve = flight.curve.at(now)
-  offset = @layout.nearest_in_reach(flight.stop - curve.remaining())
-  unspent = no_further(flight.unspent - (offset - @offset), flight.unspent)
+  curve = fling.curve.at(now)
+  offset = @layout.nearest_in_reach(fling.stop - curve.remaining())
+  left = no_further(unspent - (offset - @offset), unspent)
   @offset = offset
   @motion = if curve.has_arrived() {
     :still
   } else {
-    :settling(Flight { ..flight, curve, unspent })
+    :flung(Fling { ..fling, curve, finish: :land(left) })
   }
 }
 
-fn Track.coast(edit self, flight: Flight, now: Time) -> Throw? {
-  proved require @motion == :coasting(flight)
+// Moves on a fling that will overrun an edge. Once it's there, this returns what's left.
+fn Track.coast(edit self, fling: Fling, now: Time) -> Throw? {
+  proved require @motion == :flung(fling) and fling.finish is :overrun
 
-  direction = flight.curve.remaining()
+  direction = fling.curve.remaining()
   landing = @offset + direction
-  curve = flight.curve.at(now)
-  proof free_curve_closes_in(flight.curve, now)
-  if curve.now < curve.end() and is_beyond(flight.stop, landing - curve.remaining(), direction) {
+  curve = fling.curve.at(now)
+  proof free_curve_closes_in(fling.curve, now)
+  if curve.now < curve.end() and is_beyond(fling.stop, landing - curve.remaining(), direction) {
     @offset = @layout.nearest_in_reach(landing - curve.remaining())
-    @motion = :coasting(Flight { ..flight, curve })
+    @motion = :flung(Fling { ..fling, curve })
     return none
   }
 
   // The next area takes over from the very moment of arrival, which is usually between two frames.
-  stop = flight.stop
-  arrival = flight.curve.first_where(now, then => {
+  stop = fling.stop
+  arrival = fling.curve.first_where(now, then => {
     not is_beyond(stop, landing - then.remaining(), direction)
   })
 
-  proof free_curve_closes_in(flight.curve, arrival.now)
+  proof free_curve_closes_in(fling.curve, arrival.now)
   if is_beyond(stop, @offset, direction) { @offset = stop }
   @bounce(Throw.none_at(arrival.now), now)
   arrival.rest(arrival.remaining())
