@@ -1,4 +1,5 @@
-// Decides where a track goes when it's thrown, let go, wheeled or edited.
+// What a track is doing. Each kind of motion has a part of its own, which says what it holds, how
+// it starts and how it takes an edit. motion/following.stet has all that the mark does to them.
 
 part motion/easing, motion/fling, motion/following, motion/glide, motion/hold
 
@@ -9,23 +10,17 @@ import ./signed { Distance, is_between, is_beyond, no_further }
 import ./stretch { Position, offset_at, position_near }
 import ./upset { Upset }
 
-// How much of a fling is left in a motion, from least to most.
-pub type Drive =
-  // There's none. The track is at most easing back to where it can rest.
-  | idle
-  // The fling has run out of room, and the track is swinging back.
-  | bounce
-  // The track is still going the way that it was thrown.
-  | throw
-
 pub type Motion =
   | still
   | held(Hold)
   // An edit has left the track where it can't stay. Edits have no time, so it waits for a frame.
   | displaced
+  // It's easing or bouncing back to where it can rest.
   | easing(Easing)
   | flung(Fling)
+  // The wheel is taking it to a goal.
   | gliding(Glide)
+  // It's going after an end that an edit has moved.
   | chasing(Chase)
 
 pub fn Motion.is_moving(self) -> Bool { self is not :still | :held(_) }
@@ -41,25 +36,11 @@ pub fn Motion.destination(self, layout: Layout, offset: Offset) -> Int {
     }
     :displaced => layout.nearest_resting_point(offset)
     :easing(easing) => easing.stop
-    :chasing(chase) => chase.stop
-    :gliding(glide) => glide.stop
     :flung(fling) => fling.stop
+    :gliding(glide) => glide.stop
+    :chasing(chase) => chase.stop
   }
 }
-
-// Returns the curve that the frames are taking the track along.
-pub fn Motion.curve(self) -> Curve? {
-  match self {
-    :still | :held(_) | :displaced => none
-    :easing(easing) => easing.curve
-    :chasing(chase) => chase.curve
-    :gliding(glide) => glide.curve
-    :flung(fling) => fling.curve
-  }
-}
-
-// Says whether an edit has set the track moving, and no frame has yet given it a time to start.
-pub spec fn Motion.awaits_frame(self) -> Bool { @is_moving() and @curve() is none }
 
 // Returns how far a track has to go, if neither a fling nor the wheel is taking it there. A fling
 // that's too weak to undo a stretch doesn't count as one.
@@ -70,30 +51,6 @@ pub fn Motion.way_back(self, layout: Layout, offset: Offset) -> Distance? {
       stop - offset
     :still | :held(_) | :displaced | :flung(_) | :gliding(_) => none
   }
-}
-
-pub spec fn Motion.is_disturbed(self) -> Bool { self is :held(hold) and hold.release != :stay }
-
-pub spec fn Motion.drive(self) -> Drive {
-  match self {
-    :still | :held(_) | :displaced | :gliding(_) | :chasing(_) => :idle
-    :easing(easing) => if easing.is_bounce { :bounce } else { :idle }
-    :flung(_) => :throw
-  }
-}
-
-// Returns how much is left of what the finger threw, which is the most that could be passed on.
-pub spec fn Motion.unspent(self) -> Int {
-  if self is :flung(fling) { fling.unspent() } else { 0 }
-}
-
-pub spec fn Motion.overruns(self) -> Bool { self is :flung(fling) and fling.finish is :overrun }
-
-// Says whether it's easing back, or is a fling whose curve ends at its stop.
-pub spec fn Motion.is_settling(self) -> Bool { self is :easing(_) | :flung(_) and not @overruns() }
-
-pub spec fn Motion.is_no_livelier_than(self, earlier: Motion) -> Bool {
-  Int(@drive()) <= Int(earlier.drive()) and is_between(@unspent(), 0, earlier.unspent())
 }
 
 // Says whether a finger, the wheel or a fling has the track at `time`, so that it can't take a
@@ -108,10 +65,46 @@ pub fn Motion.is_busy_at(self, time: Time) -> Bool {
   }
 }
 
+// Returns the track's motion after an edit. Either way it keeps its curve where it can, so the edit
+// doesn't show in later frames.
+pub fn Motion.after_edit(self, layout: Layout, upset: Upset) -> Motion {
+  proved require @has_sound_curve(upset.old_offset)
+  proved require upset.offset == layout.nearest_in_reach(upset.offset)
+  claim result.is_sound(layout, upset.offset)
+  claim (result is :held(_)) == (self is :held(_)) and if @is_disturbed() { result.is_disturbed() }
+  claim result.is_barely_later_than(self) and result.is_no_livelier_than(self)
+  claim if @is_moving() { result.is_moving() or layout.is_resting_point(upset.offset) }
+  claim if upset.seeks_end() {
+    result.destination(layout, upset.offset) == layout.max_offset()
+  }
+
+  claim if result.is_set_to_follow() { upset.seeks_end() or @is_set_to_follow() }
+
+  if upset.seeks_end() { @sent_to_end(layout, upset) } else { @carried_on(layout, upset) }
+}
+
+// Goes on with what the track was doing, as near as the new layout allows.
+fn Motion.carried_on(self, layout: Layout, upset: Upset) -> Motion {
+  proved require @has_sound_curve(upset.old_offset)
+  proved require upset.offset == layout.nearest_in_reach(upset.offset)
+
+  match self {
+    :still => if upset.needs_settling(layout) { :displaced } else { :still }
+    :held(hold) => :held(hold.carried_on(layout, upset))
+    :displaced => :displaced
+    :easing(easing) => easing.carried_on(layout, upset)
+    :flung(fling) => fling.carried_on(layout, upset)
+    :gliding(glide) => glide.carried_on(layout, upset)
+    :chasing(chase) => chase.moved_to(layout.nearest_resting_point(upset.aim(chase.stop)), upset)
+  }
+}
+
+// ---- What the claims say. Nothing below this line is ever run.
+
 // Says whether the motion leaves the track somewhere that it may rest, and whether a held track
 // shows where the finger has put it.
 pub spec fn Motion.is_sound(self, layout: Layout, offset: Int) -> Bool {
-  match self {
+  @has_sound_curve(offset) and match self {
     :still => layout.is_in_bounds(offset)
     :held(hold) => hold.slack <= min(layout.viewport, layout.stretch_at(hold.position).abs())
       and offset == offset_at(layout, hold.position, hold.slack)
@@ -119,12 +112,19 @@ pub spec fn Motion.is_sound(self, layout: Layout, offset: Int) -> Bool {
     :displaced => true
     :easing(easing) => layout.is_resting_point(easing.stop)
     :flung(fling) => layout.is_resting_point(fling.stop)
-      and fling.has_sound_curve()
       and if fling.is_following { fling.stop == layout.max_offset() }
-    :gliding(glide) =>
-      layout.is_resting_point(glide.stop) and goes_straight(glide.curve, offset, glide.stop)
+    :gliding(glide) => layout.is_resting_point(glide.stop)
     :chasing(chase) => layout.is_resting_point(chase.stop)
-      and if chase.curve is some(curve) { goes_straight(curve, offset, chase.stop) }
+  }
+}
+
+// The part of that which doesn't depend on the layout, and so still holds partway through an edit.
+pub spec fn Motion.has_sound_curve(self, offset: Int) -> Bool {
+  match self {
+    :still | :held(_) | :displaced | :easing(_) => true
+    :flung(fling) => fling.has_sound_curve()
+    :gliding(glide) => goes_straight(glide.curve, offset, glide.stop)
+    :chasing(chase) => if chase.curve is some(curve) { goes_straight(curve, offset, chase.stop) }
   }
 }
 
@@ -132,6 +132,53 @@ pub spec fn Motion.is_sound(self, layout: Layout, offset: Int) -> Bool {
 pub spec fn goes_straight(curve: Curve, offset: Int, stop: Int) -> Bool {
   curve.is_free() and is_between(stop - curve.remaining(), offset, stop)
 }
+
+pub spec fn Motion.is_disturbed(self) -> Bool { self is :held(hold) and hold.release != :stay }
+
+pub spec fn Motion.overruns(self) -> Bool { self is :flung(fling) and fling.finish is :overrun }
+
+// Says whether it's easing back, or is a fling whose curve ends at its stop.
+pub spec fn Motion.is_settling(self) -> Bool { self is :easing(_) | :flung(_) and not @overruns() }
+
+// How much of a fling is left in a motion, from least to most.
+pub type Drive =
+  // There's none. The track is at most easing back to where it can rest.
+  | idle
+  // The fling has run out of room, and the track is swinging back.
+  | bounce
+  // The track is still going the way that it was thrown.
+  | throw
+
+pub spec fn Motion.drive(self) -> Drive {
+  match self {
+    :still | :held(_) | :displaced | :gliding(_) | :chasing(_) => :idle
+    :easing(easing) => if easing.is_bounce { :bounce } else { :idle }
+    :flung(_) => :throw
+  }
+}
+
+// Returns how much is left of what the finger threw, which is the most that could be passed on.
+pub spec fn Motion.unspent(self) -> Int {
+  if self is :flung(fling) { fling.unspent() } else { 0 }
+}
+
+pub spec fn Motion.is_no_livelier_than(self, earlier: Motion) -> Bool {
+  Int(@drive()) <= Int(earlier.drive()) and is_between(@unspent(), 0, earlier.unspent())
+}
+
+// Returns the curve that the frames are taking the track along.
+pub spec fn Motion.curve(self) -> Curve? {
+  match self {
+    :still | :held(_) | :displaced => none
+    :easing(easing) => easing.curve
+    :flung(fling) => fling.curve
+    :gliding(glide) => glide.curve
+    :chasing(chase) => chase.curve
+  }
+}
+
+// Says whether an edit has set the track moving, and no frame has yet given it a time to start.
+pub spec fn Motion.awaits_frame(self) -> Bool { @is_moving() and @curve() is none }
 
 // Says whether the motion is over by `limit`, along with any that it passes on.
 pub spec fn Motion.ends_by(self, limit: Int) -> Bool {
@@ -147,60 +194,4 @@ pub spec fn Motion.is_due_by(self, limit: Int, now: Int) -> Bool {
 // Says whether the motion ends at most one spring later than a curve that `earlier` had.
 pub spec fn Motion.is_barely_later_than(self, earlier: Motion) -> Bool {
   if earlier.curve() is some(curve) { @ends_by(curve.end() + spring_time) }
-}
-
-// Returns the motion that carries on after an edit. It keeps its curve where it can, so the
-// edit doesn't show in later frames either.
-pub fn Motion.after_edit(self, layout: Layout, upset: Upset) -> Motion {
-  proved require if self is :flung(fling) { fling.has_sound_curve() }
-  proved require if self is :gliding(Glide { stop, .. }) | :chasing(Chase { stop, .. }) {
-    if @curve() is some(curve) { goes_straight(curve, upset.old_offset, stop) }
-  }
-
-  proved require upset.offset == layout.nearest_in_reach(upset.offset)
-  claim result.is_sound(layout, upset.offset)
-  claim (result is :held(_)) == (self is :held(_)) and if @is_disturbed() { result.is_disturbed() }
-  claim result.is_barely_later_than(self) and result.is_no_livelier_than(self)
-  claim if @is_moving() { result.is_moving() or layout.is_resting_point(upset.offset) }
-  claim if upset.seeks_end() {
-    result.destination(layout, upset.offset) == layout.max_offset()
-  }
-
-  claim if result.is_set_to_follow() { upset.seeks_end() or @is_set_to_follow() }
-
-  if upset.seeks_end() and @sent_to_end(layout, upset) is some(motion) { return motion }
-  match self {
-    :still => if upset.needs_settling(layout) { :displaced } else { :still }
-    :held(hold) => :held(hold.carried_on(layout, upset))
-    :displaced => :displaced
-    :easing(easing) => easing.carried_on(layout, upset)
-    :flung(fling) => fling.carried_on(layout, upset)
-    :gliding(glide) => glide.carried_on(layout, upset)
-    :chasing(chase) => chase.moved_to(layout.nearest_resting_point(upset.aim(chase.stop)), upset)
-  }
-}
-
-// Returns the motion that takes a track to the end that an edit has left. It's none if the track
-// will get there as it is.
-fn Motion.sent_to_end(self, layout: Layout, upset: Upset) -> Motion? {
-  proved require if self is :flung(fling) { fling.has_sound_curve() }
-  proved require upset.offset == layout.nearest_in_reach(upset.offset)
-
-  end = layout.max_offset()
-  match self {
-    :held(hold) => if upset.offset < end {
-      :held(Hold { ..hold.carried_on(layout, upset), release: :follow })
-    } else {
-      none
-    }
-    :still | :displaced => chase_to(end, upset.offset, none)
-    :easing(easing) => if upset.is_as_far(end, easing.stop) {
-      easing.carried_on(layout, upset)
-    } else {
-      chase_to(end, upset.offset, easing.curve.now)
-    }
-    :chasing(chase) => chase.moved_to(end, upset)
-    :flung(fling) => fling.sent_to_end(layout, upset)
-    :gliding(glide) => glide.sent_to_end(end, upset)
-  }
 }

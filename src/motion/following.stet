@@ -40,17 +40,6 @@ pub fn Motion.is_following(self, layout: Layout) -> Bool {
   }
 }
 
-// The same, but it also counts a chase that's only finishing its trip. A later edit could put the
-// end at that one's stop, so the claims about who may start to follow have to cover it.
-pub spec fn Motion.is_set_to_follow(self) -> Bool {
-  match self {
-    :held(hold) => hold.release == :follow
-    :flung(fling) => fling.is_following
-    :chasing(_) => true
-    :still | :displaced | :easing(_) | :gliding(_) => false
-  }
-}
-
 // A track that goes straight to its end, with nothing else moving it.
 pub data Chase {
   // Edits have no time, so if the track was at rest, this is none until the next frame.
@@ -66,13 +55,6 @@ pub fn chase_to(stop: Length, offset: Offset, start: Time?) -> Motion {
   :chasing(Chase { curve: start.map(time => Curve.brisk(time, stop - offset)), stop })
 }
 
-// One that's under way sets off again from the last frame. Waiting for the next would stall a track
-// whose content grows before each one.
-fn Chase.moved_to(self, stop: Length, upset: Upset) -> Motion {
-  if upset.is_as_far(stop, @stop) { return :chasing(Chase { ..self, stop }) }
-  chase_to(stop, upset.offset, @curve?.now)
-}
-
 // Returns the motion of a track that's thrown forward while it's following, which it goes on doing.
 // It keeps the throw only if that would overrun the end.
 pub fn thrown_while_following(layout: Layout, offset: Offset, throw: Throw) -> Motion {
@@ -83,6 +65,33 @@ pub fn thrown_while_following(layout: Layout, offset: Offset, throw: Throw) -> M
 
   curve = Curve.along(throw, throw.distance)
   :flung(Fling { curve, stop: end, finish: :overrun, is_following: true })
+}
+
+// Returns the motion that takes a marked track to the end that an edit has left.
+fn Motion.sent_to_end(self, layout: Layout, upset: Upset) -> Motion {
+  proved require @has_sound_curve(upset.old_offset)
+  proved require upset.offset == layout.nearest_in_reach(upset.offset)
+
+  end = layout.max_offset()
+  match self {
+    :still | :displaced => chase_to(end, upset.offset, none)
+    :held(hold) => {
+      kept = hold.carried_on(layout, upset)
+      :held(if upset.offset < end { Hold { ..kept, release: :follow } } else { kept })
+    }
+    :easing(easing) if upset.is_as_far(end, easing.stop) => easing.carried_on(layout, upset)
+    :easing(easing) => chase_to(end, upset.offset, easing.curve.now)
+    :flung(fling) => fling.sent_to_end(layout, upset)
+    :gliding(glide) => glide.sent_to_end(end, upset)
+    :chasing(chase) => chase.moved_to(end, upset)
+  }
+}
+
+// A chase that's under way sets off again from the last frame. Waiting for the next would stall a
+// track whose content grows before each one.
+fn Chase.moved_to(self, stop: Length, upset: Upset) -> Motion {
+  if upset.is_as_far(stop, @stop) { return :chasing(Chase { ..self, stop }) }
+  chase_to(stop, upset.offset, @curve?.now)
 }
 
 // A fling keeps its curve if that still gets it there. Stretching it adds nothing to what it could
@@ -122,4 +131,18 @@ const shortest_stretch = 100_000
 fn stretched_to(end: Length, offset: Offset, curve: Curve) -> Curve? {
   if offset >= end or curve.end() - curve.now < shortest_stretch { return none }
   curve.stretched(end - offset)
+}
+
+// ---- What the claims say. Nothing below this line is ever run.
+
+// Says whether the track is following, or is in a chase that's only finishing its trip. A later
+// edit could put the end at that one's stop, so the claims about who may start to follow count it
+// too.
+pub spec fn Motion.is_set_to_follow(self) -> Bool {
+  match self {
+    :held(hold) => hold.release == :follow
+    :flung(fling) => fling.is_following
+    :chasing(_) => true
+    :still | :displaced | :easing(_) | :gliding(_) => false
+  }
 }
