@@ -91,10 +91,19 @@ pub type Scroller {
   claim every pub method except [jump_to, touch_down, touch_move, touch_up, turn_wheel, frame] {
     @horizontal.keeps_glides_of(old @horizontal) and @vertical.keeps_glides_of(old @vertical)
   }
-  // No edit takes a marked area from its end, or stops it following. `frame` has its own claim for
-  // that. Once an edit has moved that end, a turn back counts from what the area shows.
+  // No edit takes a marked area from its end. `frame` has its own claim for that.
   claim every pub method except [jump_to, touch_down, touch_move, touch_up, turn_wheel, frame] {
     @horizontal.keeps_ends_of(old @horizontal) and @vertical.keeps_ends_of(old @vertical)
+  }
+  // No edit stops a marked area from following.
+  claim every pub method except [jump_to, touch_down, touch_move, touch_up, turn_wheel, frame] {
+    @horizontal.keeps_following_of(old @horizontal) and @vertical.keeps_following_of(old @vertical)
+  }
+  // Once an edit has moved the end that a marked area is bound for, a turn back counts from what
+  // the area shows.
+  claim every pub method except [jump_to, touch_down, touch_move, touch_up, turn_wheel, frame] {
+    @horizontal.turns_back_from_view_since(old @horizontal)
+      and @vertical.turns_back_from_view_since(old @vertical)
   }
   // Only a marked area that's at its end ever starts to follow.
   claim every pub method {
@@ -414,13 +423,9 @@ export fn Scroller.touch_down(
     result.may_be_tap == (old @gesture is none and not (old self).has_motion_to_stop(area))
   }
 
-  // A first finger holds the areas under it along both axes, so no frame can move them.
-  claim if succeeds and old @gesture is none {
-    @paths.get(area) is some(path) and @horizontal.is_holding(path) and @vertical.is_holding(path)
-  }
-
-  // It moves nothing, and stops nothing else. A later finger doesn't stop anything. Either way, any
-  // stretch that's now held will be undone pixel for pixel.
+  // A first finger holds the areas under it along both axes, so no frame can move them. It moves
+  // nothing, and stops nothing else. A later finger doesn't stop anything. Either way, any stretch
+  // that's now held will be undone pixel for pixel.
   claim if succeeds {
     every axis: Axis {
       if old @gesture is none {
@@ -611,6 +616,7 @@ export fn Scroller.turn_wheel(
   time: Int,
   distance: Int,
 ) -> AreaId? fails Problem {
+  // The claims spell out the 500 ms, so that a slip in src/wheel.stet's constants can't pass.
   spec lead = (old @wheel).time - time
 
   claim if fails { identical(self, old self) }

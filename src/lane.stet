@@ -62,9 +62,19 @@ pub spec fn Lane.keeps_glides_of(self, before: Lane) -> Bool {
 
 pub spec fn Lane.keeps_ends_of(self, before: Lane) -> Bool {
   every area, track in @tracks {
-    if before.tracks.get(area) is some(earlier) {
-      track.keeps_end_of(earlier) and track.keeps_following_of(earlier)
-    }
+    if before.tracks.get(area) is some(earlier) { track.keeps_end_of(earlier) }
+  }
+}
+
+pub spec fn Lane.keeps_following_of(self, before: Lane) -> Bool {
+  every area, track in @tracks {
+    if before.tracks.get(area) is some(earlier) { track.keeps_following_of(earlier) }
+  }
+}
+
+pub spec fn Lane.turns_back_from_view_since(self, before: Lane) -> Bool {
+  every area, track in @tracks {
+    if before.tracks.get(area) is some(earlier) { track.turns_back_from_view_since(earlier) }
   }
 }
 
@@ -261,12 +271,6 @@ pub fn Lane.has_motion_to_stop(self, path: [AreaId]) -> Bool {
   path.any(area => @tracks.get(area)?.has_motion_to_stop() else false)
 }
 
-pub spec fn Lane.is_holding(self, path: [AreaId]) -> Bool {
-  every area in path {
-    if @tracks.get(area) is some(track) { track.motion is :held(_) }
-  }
-}
-
 // Says whether a finger has stopped the tracks of `path`, and left all the others alone.
 pub spec fn Lane.is_caught_from(self, before: Lane, path: [AreaId]) -> Bool {
   every area, track in @tracks {
@@ -276,7 +280,7 @@ pub spec fn Lane.is_caught_from(self, before: Lane, path: [AreaId]) -> Bool {
 }
 
 pub fn Lane.hold(edit self, path: [AreaId]) {
-  claim @is_holding(path) and @is_caught_from(old self, path)
+  claim @is_caught_from(old self, path)
 
   for at, area in path {
     invariant @is_caught_from(old self, path[..at])

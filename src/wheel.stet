@@ -4,6 +4,9 @@
 import ./curve { Time }
 import ./lane { AreaId, Axis, Lane, Paths }
 
+// The claims spell out these two times, which are promised to users, so that a slip in a constant
+// fails a proof and doesn't change the promise with it.
+
 // A longer pause between two turns, in microseconds, ends a run.
 const longest_pause = 500_000
 

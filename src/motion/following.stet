@@ -12,6 +12,11 @@
 //
 // A fling or a glide that's bound for the end from further back is sent on too, but isn't
 // following, so a finger still stops it.
+//
+// There are three questions to ask:
+// - `is_following` is for touches, throws and turns, which treat such a track as at its end.
+// - `standing` is for edits. It also says whether any other track is at its end or bound there.
+// - `is_set_to_follow` is only for claims. It also counts a chase that the end has moved away from.
 
 part of motion
 

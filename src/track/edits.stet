@@ -3,8 +3,7 @@
 part of track
 
 pub fn Track.set_viewport(edit self, viewport: Viewport) {
-  claim if (old @motion).is_moving() { @is_on_course() }
-  claim @keeps_following_of(old self)
+  claim @is_edit_of(old self)
 
   if viewport == @layout.viewport { return }
   var upset = @start_edit()
@@ -20,11 +19,7 @@ pub fn Track.splice(edit self, from: Int, to: Int, items: [Item]) fails Problem 
   claim if fails { identical(self, before) }
   claim succeeds == before.layout.content.can_splice(from, to, items)
   claim if succeeds { @is_spliced(before, from, to, items) }
-
-  // No edit stops a fling from coming to a proper rest.
-  claim if before.motion.is_moving() { @is_on_course() }
-
-  claim @keeps_following_of(before)
+  claim @is_edit_of(before)
 
   // No removal keeps it from the edge that it's returning to.
   claim if items.is_empty() { @keeps_edge_of(before) }
@@ -50,14 +45,7 @@ pub fn Track.resize(edit self, from: Int, items: [Item]) fails Problem {
   claim if fails or items.is_empty() { identical(self, before) }
   claim succeeds == before.layout.content.can_splice(from, from + items.size, items)
   claim if succeeds { @is_resized(before, from, items) }
-  claim @keeps_glide_of(before) and @keeps_end_of(before) and @keeps_following_of(before)
-  claim if before.motion.is_moving() { @is_on_course() }
-  claim @motion.is_no_livelier_than(before.motion) and @motion.is_barely_later_than(before.motion)
-  claim @keeps_course_from(before) and @hides_no_pull_since(before)
-  claim (@motion is :held(_)) == (before.motion is :held(_))
-  claim if @motion.is_set_to_follow() {
-    before.motion.is_set_to_follow() or before.is_marked_at_end()
-  }
+  claim @is_edit_of(before)
 
   if items.is_empty() and 0 <= from <= @count() { return }
   var upset = @start_edit()
@@ -98,6 +86,24 @@ fn Track.reading(self) -> (Size, Int)? {
 }
 
 // ---- What the claims say. Nothing below this line is ever run.
+
+// Says whether the track keeps the rules that hold for every kind of edit. Scroller claims these of
+// all its methods, and each edit claims them here so that those proofs needn't look inside it.
+spec fn Track.is_edit_of(self, earlier: Track) -> Bool {
+  (if earlier.motion.is_moving() { @is_on_course() })
+    and @keeps_course_from(earlier)
+    and @motion.is_no_livelier_than(earlier.motion)
+    and @motion.is_barely_later_than(earlier.motion)
+    and (@motion is :held(_)) == (earlier.motion is :held(_))
+    and @hides_no_pull_since(earlier)
+    and @keeps_glide_of(earlier)
+    and @keeps_end_of(earlier)
+    and @keeps_following_of(earlier)
+    and @turns_back_from_view_since(earlier)
+    and if @motion.is_set_to_follow() {
+      earlier.motion.is_set_to_follow() or earlier.is_marked_at_end()
+    }
+}
 
 // Says whether the item is the first one that shows.
 pub spec fn Track.is_reading(self, index: Int) -> Bool {
@@ -154,15 +160,16 @@ pub spec fn Track.keeps_end_of(self, earlier: Track) -> Bool {
   }
 }
 
-// Says whether a marked track is still following, or at its very end, if `earlier` was. If its end
-// has moved, a turn back will count from what it shows.
+// Says whether a marked track is still following, or at its very end, if `earlier` was.
 pub spec fn Track.keeps_following_of(self, earlier: Track) -> Bool {
-  if earlier.is_marked_at_end() {
-    (if earlier.standing() == :joined { @standing() == :joined })
-      and if @destination() - @offset != earlier.destination() - earlier.offset {
-        @turns_back_from_view()
-      }
-  }
+  if earlier.is_marked_at_end() and earlier.standing() == :joined { @standing() == :joined }
+}
+
+// Says whether a turn back will count from what the track shows, if `earlier` was marked and at its
+// end, and that end has moved.
+pub spec fn Track.turns_back_from_view_since(self, earlier: Track) -> Bool {
+  has_end_moved = @destination() - @offset != earlier.destination() - earlier.offset
+  if earlier.is_marked_at_end() and has_end_moved { @turns_back_from_view() }
 }
 
 spec fn Track.turns_back_from_view(self) -> Bool {

@@ -66,6 +66,9 @@ pub fn Track.bring_forward(edit self, time: Time) {
 
 // ---- What the claims say. Nothing below this line is ever run.
 
+// The 200_000 here is the 0.2 seconds that's promised to users. It's spelled out so that a slip in
+// `brisk_time` fails a proof, and doesn't change the promise with it.
+
 // Says whether its origin is short of the end that `direction`'s sign points to. One that's
 // following its end counts as being there.
 pub spec fn Track.can_turn(self, direction: Int) -> Bool {
