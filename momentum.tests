@@ -1,29 +1,10 @@
 import ./src/content { Snap, max_length }
-
-const page: AreaId = 1
-const list: AreaId = 2
-const carousel: AreaId = 3
-
-fn Scroller.add_filled(edit self, area: AreaId, parent: AreaId?, axes: Axes, snap: Snap = :free) {
-  @add_area(area, parent, axes)
-  for axis in Axis.all {
-    if not axes.has(axis) { continue }
-    @set_viewport(area, axis, 300)
-    @insert_items(area, axis, 0, List.filled(10, Item { size: 100, snap }))
-  }
-}
-
-// Makes a page that holds a list, which holds a carousel. Each has 700 pixels to scroll.
-fn nested() -> Scroller {
-  var scroller = Scroller.new()
-  scroller.add_filled(page, none, :vertical)
-  scroller.add_filled(list, page, :vertical)
-  scroller.add_filled(carousel, list, :horizontal, :start)
-  scroller
+import ./tests/hand {
+  Hand, carousel, chat, hour_ms, list, long_page, nested, page, pager, rows, short_list, window,
 }
 
 test "each kind of edit above the visible item holds its place" {
-  var scroller = nested()
+  var scroller = nested().scroller
   scroller.jump_to(list, :vertical, 250)
   scroller.insert_items(list, :vertical, 0, [Item { size: 33 }])
   expect scroller.offset(list).y == 283
@@ -35,7 +16,7 @@ test "each kind of edit above the visible item holds its place" {
 }
 
 test "removing an area removes those inside it, and frees their ids" {
-  var scroller = nested()
+  var scroller = nested().scroller
   scroller.remove_area(list)
   expect scroller.offset(each(list, carousel)) fails :no_such_area
   expect scroller.offset(page) succeeds
@@ -44,7 +25,7 @@ test "removing an area removes those inside it, and frees their ids" {
 }
 
 test "bad areas and edits are refused" {
-  var scroller = nested()
+  var scroller = nested().scroller
   expect scroller.add_area(list, none, :both) fails :area_exists
   expect scroller.add_area(9, 9, :both) fails :no_such_area
   expect scroller.remove_area(9) fails :no_such_area
@@ -65,7 +46,7 @@ test "bad areas and edits are refused" {
 }
 
 test "frames run until an area that an edit left out of bounds is back" {
-  var scroller = nested()
+  var scroller = nested().scroller
   expect not scroller.frame(0).needs_another
   scroller.jump_to(list, :vertical, 700)
   scroller.remove_items(list, :vertical, 9, 1)
@@ -77,34 +58,8 @@ test "frames run until an area that an edit left out of bounds is back" {
   expect scroller.frame(each(-1, Int.max_value())) fails :bad_time
 }
 
-// A hand and a clock to drive a Scroller with. Each move takes 10 ms.
-type Hand { scroller: Scroller = nested(), time: Int = 0, point: Point = Point { x: 0, y: 0 } }
-
-fn Hand.press(edit self, area: AreaId) -> ignorable Touch {
-  @scroller.touch_down(1, area, @time, @point)
-}
-
-fn Hand.slide(edit self, x: Int, y: Int, steps: Int = 1) -> ignorable Touch {
-  @time += 10_000
-  @point = Point { x: i32(@point.x + x), y: i32(@point.y + y) }
-  touch = @scroller.touch_move(1, @time, @point)
-  if steps > 1 { @slide(x, y, steps - 1) } else { touch }
-}
-
-fn Hand.lift(edit self) -> ignorable Touch { @scroller.touch_up(1, @time) }
-
-fn Hand.wait(edit self, ms: Int = 3400) {
-  @time += ms * 1000
-  _ = @scroller.frame(@time)
-}
-
-// Returns the offsets of the page, the list and the carousel.
-fn Hand.view(self) -> (Int, Int, Int) {
-  (@scroller.offset_of(page).y, @scroller.offset_of(list).y, @scroller.offset_of(carousel).x)
-}
-
 test "a touch that stays within the slop is a tap" {
-  var hand = Hand {}
+  var hand = nested()
   hand.press(carousel)
   hand.slide(-4, -4, 2)
   expect hand.lift() == Touch { lock: :undecided, owner: none, may_be_tap: true }
@@ -113,7 +68,7 @@ test "a touch that stays within the slop is a tap" {
 }
 
 test "a vertical drag on the carousel scrolls the list, however far it then strays" {
-  var hand = Hand {}
+  var hand = nested()
   hand.press(carousel)
   expect hand.slide(-2, -10) == Touch { lock: :vertical, owner: list, may_be_tap: false }
   hand.slide(-50, -10, 9)
@@ -124,7 +79,7 @@ test "a vertical drag on the carousel scrolls the list, however far it then stra
 }
 
 test "a sideways fling snaps the carousel, and leaves the list alone" {
-  var hand = Hand {}
+  var hand = nested()
   hand.press(carousel)
   expect hand.slide(-10, -4, 10).owner == carousel
   hand.lift()
@@ -133,7 +88,7 @@ test "a sideways fling snaps the carousel, and leaves the list alone" {
 }
 
 test "the page keeps a gesture that began where the list had no room" {
-  var hand = Hand {}
+  var hand = nested()
   hand.scroller.jump_to(page, :vertical, 100)
   hand.press(list)
   expect hand.slide(0, 58).owner == page
@@ -142,7 +97,7 @@ test "the page keeps a gesture that began where the list had no room" {
 }
 
 test "a carousel that's caught stays put through a vertical gesture, and then snaps" {
-  var hand = Hand {}
+  var hand = nested()
   hand.press(carousel)
   hand.slide(-10, 0, 10)
   hand.lift()
@@ -157,8 +112,8 @@ test "a carousel that's caught stays put through a vertical gesture, and then sn
 }
 
 test "a diagonal fling moves both ways in an area that can" {
-  var hand = Hand {}
-  hand.scroller.add_filled(9, none, :both)
+  var hand = nested()
+  hand.add(9, none, :both)
   hand.press(9)
   expect hand.slide(-6, -8, 10).lock == :both
   hand.lift()
@@ -167,7 +122,7 @@ test "a diagonal fling moves both ways in an area that can" {
 }
 
 test "the newest finger leads, and the first takes over again without a jump" {
-  var hand = Hand {}
+  var hand = nested()
   hand.press(list)
   hand.slide(0, -28)
   _ = hand.scroller.touch_down(2, page, hand.time, Point { x: 500, y: 500 })
@@ -179,7 +134,7 @@ test "the newest finger leads, and the first takes over again without a jump" {
 }
 
 test "a second finger can't turn a vertical gesture sideways" {
-  var hand = Hand {}
+  var hand = nested()
   hand.press(carousel)
   hand.slide(0, -28)
   expect hand.scroller.touch_down(2, carousel, hand.time, hand.point).lock == :vertical
@@ -189,9 +144,9 @@ test "a second finger can't turn a vertical gesture sideways" {
 }
 
 test "removing an area doesn't unlock a gesture" {
-  var hand = Hand {}
-  hand.scroller.add_filled(8, none, :both)
-  hand.scroller.add_filled(9, 8, :both)
+  var hand = nested()
+  hand.add(8, none, :both)
+  hand.add(9, 8, :both)
   hand.press(9)
   hand.slide(0, -28)
   hand.scroller.remove_area(each(9, carousel))
@@ -200,7 +155,7 @@ test "removing an area doesn't unlock a gesture" {
 }
 
 test "a canceled gesture doesn't fling" {
-  var hand = Hand {}
+  var hand = nested()
   hand.press(list)
   hand.slide(0, -10, 10)
   hand.scroller.touch_cancel(hand.time)
@@ -210,16 +165,16 @@ test "a canceled gesture doesn't fling" {
 }
 
 test "the page carries on when the list under the finger is removed" {
-  var hand = Hand {}
+  var hand = nested()
   hand.press(list)
   hand.slide(0, -28)
   hand.scroller.remove_area(list)
-  hand.scroller.add_filled(list, page, :vertical)
+  hand.add(list, page)
   expect hand.slide(0, -5).owner == page and hand.view() == (5, 0, 0)
 }
 
 test "the slop grows with the screen's scale" {
-  var hand = Hand {}
+  var hand = nested()
   hand.scroller.set_scale(200)
   hand.press(list)
   expect hand.slide(0, -16).lock == :undecided and hand.slide(0, -1).lock == :vertical
@@ -227,7 +182,7 @@ test "the slop grows with the screen's scale" {
 }
 
 test "the content doesn't jump when the slop shrinks under a finger" {
-  var hand = Hand {}
+  var hand = nested()
   hand.scroller.set_scale(300)
   hand.press(list)
   hand.slide(0, -24)
@@ -237,7 +192,7 @@ test "the content doesn't jump when the slop shrinks under a finger" {
 }
 
 test "a fling on a dense screen is the same in points, and as long" {
-  var plain = Hand {}, dense = Hand {}
+  var plain = nested(), dense = nested()
   dense.scroller.set_scale(200)
   plain.press(list)
   dense.press(list)
@@ -255,7 +210,7 @@ test "a fling on a dense screen is the same in points, and as long" {
 }
 
 test "a touch is a tap unless it stops something, along either axis" {
-  var hand = Hand {}
+  var hand = nested()
   hand.press(list)
   hand.slide(0, -10, 10)
   hand.lift()
@@ -264,7 +219,7 @@ test "a touch is a tap unless it stops something, along either axis" {
 }
 
 test "a flick's speed counts from where its finger landed, whether it's the first or not" {
-  var hand = Hand { time: 5_000_000 }
+  var hand = Hand { ..nested(), time: 5_000_000 }
   has_other = each(false, true)
   if has_other { _ = hand.scroller.touch_down(2, list, 0, hand.point) }
   hand.press(list)
@@ -277,7 +232,7 @@ test "a flick's speed counts from where its finger landed, whether it's the firs
 
 // Otherwise one move with a wild time would keep the frames going until then.
 test "a fling starts at the time of its lift, even if a move had a later one" {
-  var hand = Hand { time: 9_000_000_000 }
+  var hand = Hand { ..nested(), time: 9_000_000_000 }
   hand.press(list)
   hand.slide(0, -10, 10)
   hand.time = 0
@@ -286,7 +241,7 @@ test "a fling starts at the time of its lift, even if a move had a later one" {
 }
 
 test "bad touches are refused" {
-  var hand = Hand {}
+  var hand = nested()
   expect hand.slide(1, 1) fails :no_such_finger
   expect hand.press(9) fails :no_such_area
   hand.press(list)
@@ -300,7 +255,7 @@ test "bad touches are refused" {
 }
 
 test "a slow pull stretches as far when the content is edited after every move" {
-  var plain = Hand {}
+  var plain = nested()
   plain.press(page)
   plain.slide(0, 108)
   var edited = copy plain
@@ -314,7 +269,7 @@ test "a slow pull stretches as far when the content is edited after every move" 
 }
 
 test "editing a list while it eases back doesn't scroll the page" {
-  var hand = Hand {}
+  var hand = nested()
   hand.scroller.remove_items(list, :vertical, 2, 8)
   hand.scroller.remove_items(list, :vertical, 0, 1)
   hand.wait(16)
@@ -326,8 +281,8 @@ test "editing a list while it eases back doesn't scroll the page" {
 }
 
 test "emptying a list while it snaps from a standstill doesn't scroll the page" {
-  var hand = Hand {}
-  hand.scroller.add_filled(9, page, :vertical, :start)
+  var hand = nested()
+  hand.add(9, page, :vertical, rows(10, 100, :start))
   hand.press(9)
   hand.slide(0, -68)
   hand.wait(100)
@@ -338,7 +293,7 @@ test "emptying a list while it snaps from a standstill doesn't scroll the page" 
 }
 
 test "a parent that's edited while it eases back still takes over a fling" {
-  var hand = Hand {}
+  var hand = nested()
   hand.scroller.jump_to(page, :vertical, 700)
   hand.scroller.jump_to(list, :vertical, 150)
   hand.press(list)
@@ -351,8 +306,8 @@ test "a parent that's edited while it eases back still takes over a fling" {
 }
 
 test "a flick down a grid of pages doesn't turn one sideways for a slight drift" {
-  var hand = Hand {}
-  hand.scroller.add_filled(9, none, :both, :start)
+  var hand = nested()
+  hand.add(9, none, :both, rows(10, 100, :start))
   hand.scroller.jump_to(9, :horizontal, 300)
   hand.press(9)
   expect hand.slide(-9, -9).lock == :both
@@ -384,10 +339,10 @@ test "a flick turns a page along just those axes where it's fast enough" (
   // The pages are so large that no throw gets halfway to the next.
   size = 100_000
   pixels = 1 + Int(zoom) % 3
-  var hand = Hand {}
+  var hand = nested()
   hand.scroller.set_scale(100 * pixels)
   hand.scroller.add_area(8, none, :both)
-  hand.scroller.add_filled(9, 8, :both)
+  hand.add(9, 8, :both)
   for (axis, pace) in [(Axis.horizontal, across), (Axis.vertical, down)] {
     hand.scroller.set_viewport(8, axis, size)
     hand.scroller.insert_items(8, axis, 0, List.filled(3, Item { size, snap: :start }))
@@ -407,7 +362,7 @@ test "a flick turns a page along just those axes where it's fast enough" (
 }
 
 test "a finger that has stopped doesn't fling, though it slips by a pixel as it lifts" {
-  var hand = Hand {}
+  var hand = nested()
   hand.press(list)
   hand.slide(0, -40, 5)
   hand.wait(45)
@@ -418,8 +373,8 @@ test "a finger that has stopped doesn't fling, though it slips by a pixel as it 
 }
 
 test "a list that shrinks to fit during a fling doesn't bounce" {
-  var hand = Hand {}
-  hand.scroller.add_filled(9, none, :vertical)
+  var hand = nested()
+  hand.add(9, none)
   hand.press(9)
   hand.slide(0, each(-20, 20), 2)
   hand.lift()
@@ -435,46 +390,6 @@ test "a list that shrinks to fit during a fling doesn't bounce" {
   expect last == 0
 }
 
-fn rows(count: Size, size: Int, snap: Snap = :free) -> List<Item> {
-  List.filled(count, Item { size, snap })
-}
-
-// Makes a window with just a list, or with the list inside a long page.
-fn Hand.over(items: [Item], viewport: Int = 600, is_in_page: Bool = false) -> Hand {
-  var scroller = Scroller.new()
-  if is_in_page {
-    scroller.add_filled(page, none, :vertical)
-    scroller.insert_items(page, :vertical, 10, rows(100, 100))
-  }
-
-  scroller.add_area(list, if is_in_page { page } else { none }, :vertical)
-  scroller.set_viewport(list, :vertical, viewport)
-  scroller.insert_items(list, :vertical, 0, items)
-  Hand { scroller }
-}
-
-fn Hand.offset(self) -> Int { @scroller.offset_of(list).y }
-
-// Puts a finger on the list, and drags it to an offset that's within bounds.
-fn Hand.drag_to(edit self, offset: Int) {
-  distance = offset - @offset()
-  @press(list)
-  @slide(0, -9)
-  @slide(0, 1 - distance)
-  expect @offset() == offset
-}
-
-// Returns where the list rests if it's released at `offset`, at a speed in pixels a second.
-fn Hand.rest_from(self, offset: Int, speed: Int = 0) -> Int {
-  var hand = copy self
-  hand.drag_to(offset - 2 * speed / 100)
-  hand.wait(100)
-  hand.slide(0, -speed / 100, 2)
-  hand.lift()
-  hand.wait()
-  hand.offset()
-}
-
 fn Hand.fling_at_top_speed(edit self, way: Int) {
   @press(list)
   @slide(0, -80 * way)
@@ -486,7 +401,7 @@ fn rows_with_header_and_footer() -> List<Item> {
 }
 
 test "a list that snaps opens on its free header, and can rest on that or its footer" {
-  var hand = Hand.over(rows_with_header_and_footer())
+  var hand = window(rows_with_header_and_footer())
   expect not hand.scroller.frame(0).needs_another and hand.offset() == 0
   expect [50, 60, 70, 2200].map(offset => hand.rest_from(offset)) == [0, 0, 120, 2200]
   for (way, rest) in [(1, 2420), (-1, 0)] {
@@ -497,7 +412,7 @@ test "a list that snaps opens on its free header, and can rest on that or its fo
 }
 
 test "a list can rest anywhere within a tall item that snaps" {
-  var hand = Hand.over(rows(5, 2000, each(:start, :center, :end)))
+  var hand = window(rows(5, 2000, each(:start, :center, :end)))
   expect not hand.scroller.frame(0).needs_another and hand.offset() == 0
   expect [500, 1600, 1700, 1800].map(offset => hand.rest_from(offset)) == [500, 1400, 1400, 2000]
 }
@@ -505,18 +420,15 @@ test "a list can rest anywhere within a tall item that snaps" {
 test "a list scrolls freely within a long section, and snaps between sections" {
   section = rows(1, 40, :start) + rows(30, 50)
   items = section + section + section
-  hand = Hand.over(items)
-  free = Hand.over(items.map(item => Item { size: item.size }))
+  hand = window(items)
+  free = window(items.map(item => Item { size: item.size }))
   expect hand.rest_from(100, speed: 1000) == 433 and free.rest_from(100, speed: 1000) == 433
   expect hand.rest_from(1200) == 940 and hand.rest_from(1300) == 1540
   expect hand.rest_from(970, speed: 400) == 1540
 }
 
 test "a pager rests only on whole pages" {
-  var hand = Hand { scroller: Scroller.new() }
-  hand.scroller.add_area(carousel, none, :horizontal)
-  hand.scroller.set_viewport(carousel, :horizontal, 400)
-  hand.scroller.insert_items(carousel, :horizontal, 0, rows(10, 400, :start))
+  var hand = pager()
   (offset, rest) = each((150, 0), (250, 400))
   hand.press(carousel)
   hand.slide(-8 - offset, 0)
@@ -527,7 +439,7 @@ test "a pager rests only on whole pages" {
 }
 
 test "a fling passes to the page only once the list has shown its footer" {
-  var hand = Hand.over(rows_with_header_and_footer(), is_in_page: true)
+  var hand = window(rows_with_header_and_footer(), outer: long_page)
   hand.fling_at_top_speed(1)
   for _ in 0..220 {
     hand.wait(16)
@@ -548,7 +460,7 @@ test "all that snaps, and all of a list that snaps at starts, can be read at res
     snap: if has_only_starts and snap != :free { :start } else { snap },
   })
 
-  hand = Hand.over(items, viewport)
+  hand = window(items, viewport)
   limit = items.sum(item => item.size) - viewport
   if limit <= 0 { return }
 
@@ -565,7 +477,7 @@ test "all that snaps, and all of a list that snaps at starts, can be read at res
 }
 
 test "a list that shrinks under a finger follows it back, pixel for pixel" {
-  var hand = Hand.over(rows(100, 50), viewport: 300)
+  var hand = window(viewport: 300)
   hand.drag_to(990)
   hand.scroller.remove_items(list, :vertical, 20, 80)
   expect hand.offset() == 990
@@ -576,8 +488,7 @@ test "a list that shrinks under a finger follows it back, pixel for pixel" {
 }
 
 test "a list that shrinks to fit under a finger that hasn't moved yet follows it back too" {
-  var hand = Hand.over(rows(100, 50), viewport: 300, is_in_page: each(false, true))
-  hand.scroller.jump_to(list, :vertical, 200)
+  var hand = window(viewport: 300, at: 200, outer: rows(each(0, 200), 50))
   hand.press(list)
   hand.scroller.remove_items(list, :vertical, 5, 95)
   hand.slide(each(0, 100), 8 + 120)
@@ -594,7 +505,7 @@ test "whatever edit stretches a held list further, a drag undoes all of it at th
   pull: u8,
   steps: List<u8>,
 ) {
-  var hand = Hand.over(rows(20, 50), viewport: 300)
+  var hand = window(rows(20, 50), viewport: 300)
   (edge, row, outward) = if is_at_top { (0, 0, -1) } else { (700, 19, 1) }
   hand.drag_to(edge)
   hand.slide(0, -outward * pull)
@@ -622,8 +533,7 @@ test "whatever edit stretches a held list further, a drag undoes all of it at th
 }
 
 test "a list that's caught easing back from an edit follows the finger, pixel for pixel" {
-  var hand = Hand.over(rows(100, 50), viewport: 300)
-  hand.scroller.jump_to(list, :vertical, 990)
+  var hand = window(viewport: 300, at: 990)
   hand.scroller.remove_items(list, :vertical, 20, 80)
   for _ in 0..3 { hand.wait(16) }
   caught = hand.offset()
@@ -634,8 +544,7 @@ test "a list that's caught easing back from an edit follows the finger, pixel fo
 }
 
 test "so does one that has shrunk to fit" {
-  var hand = Hand.over(rows(100, 50), viewport: 300, is_in_page: each(false, true))
-  hand.scroller.jump_to(list, :vertical, 200)
+  var hand = window(viewport: 300, at: 200, outer: rows(each(0, 200), 50))
   hand.scroller.remove_items(list, :vertical, 5, 95)
   for _ in 0..3 { hand.wait(16) }
   caught = hand.offset()
@@ -647,7 +556,7 @@ test "so does one that has shrunk to fit" {
 type Stretcher = bounce | lifted_finger | other_finger
 
 test "whatever made the stretch that a finger lands on, only dragging further out resists" {
-  var hand = Hand.over(rows(20, 50), viewport: 300)
+  var hand = window(rows(20, 50), viewport: 300)
   (edge, outward) = each((0, -1), (700, 1))
   hand.scroller.jump_to(list, :vertical, edge)
   stretcher = each(Stretcher.all)
@@ -673,7 +582,7 @@ test "whatever made the stretch that a finger lands on, only dragging further ou
 }
 
 test "a caught stretch is still undone pixel for pixel after the viewport changes" {
-  var hand = Hand.over(rows(20, 50), viewport: 150)
+  var hand = window(rows(20, 50), viewport: 150)
   _ = hand.scroller.touch_down(2, list, 0, hand.point)
   _ = hand.scroller.touch_move(2, 0, Point { x: 0, y: 38 })
   hand.press(list)
@@ -685,15 +594,14 @@ test "a caught stretch is still undone pixel for pixel after the viewport change
 }
 
 test "resizing many rows holds the one being read, or the next if that shrinks out of view" {
-  var hand = Hand.over(rows(100, 50))
-  hand.scroller.jump_to(list, :vertical, 1020)
+  var hand = window(at: 1020)
   (size, offset) = each((60, 1220), (10, 180))
   hand.scroller.set_items(list, :vertical, 0, rows(100, size))
   expect hand.offset() == offset and not hand.scroller.frame(0).needs_another
 }
 
 test "a bad batch of sizes is refused whole, and an empty one changes nothing" {
-  var scroller = Hand.over(rows(100, 50)).scroller
+  var scroller = window().scroller
   scroller.jump_to(list, :vertical, 1020)
   before = copy scroller
   two = rows(2, 60)
@@ -715,14 +623,14 @@ test "a bad batch of sizes is refused whole, and an empty one changes nothing" {
 
 test "only the length that a batch ends up with can be too long" {
   huge = max_length - 1000
-  var hand = Hand.over(rows(1, 0) + rows(1, huge) + rows(10, 100))
+  var hand = window(rows(1, 0) + rows(1, huge) + rows(10, 100))
   hand.scroller.jump_to(list, :vertical, huge - 30)
   hand.scroller.set_items(list, :vertical, 0, rows(1, huge) + rows(1, 0))
   expect hand.offset() == huge - 30
 }
 
 test "a drag and a fling carry on through a batch of sizes" {
-  var hand = Hand.over(rows(100, 50))
+  var hand = window()
   hand.drag_to(1020)
   hand.scroller.set_items(list, :vertical, 0, rows(100, 60))
   hand.wait(100)
@@ -734,69 +642,15 @@ test "a drag and a fling carry on through a batch of sizes" {
   expect hand.offset() == 1440 + 333
 }
 
-// Turns the wheel, `ms` after whatever the hand last did, and with no frame in between.
-fn Hand.turn(
-  edit self,
-  distance: Int,
-  ms: Int = 0,
-  over: AreaId = list,
-  axis: Axis = :vertical,
-) -> ignorable AreaId? {
-  @time += ms * 1000
-  @scroller.turn_wheel(over, axis, @time, distance)
-}
-
-// Returns the list's offset at each frame, until no other is needed.
-fn Hand.play(edit self) -> ignorable List<Int> {
-  var offsets = List<Int>()
-  loop {
-    @time += 10_000
-    frame = @scroller.frame(@time)
-    offsets.push(@offset())
-    if not frame.needs_another { return offsets }
-  }
-}
-
-fn Hand.rest_after_turn(edit self, distance: Int) -> Int {
-  @turn(distance)
-  @wait(200)
-  expect not @scroller.frame(@time).needs_another
-  @offset()
-}
-
-fn long_list(offset: Int = 0) -> Hand {
-  var hand = Hand.over(rows(100, 50))
-  hand.scroller.jump_to(list, :vertical, offset)
-  hand
-}
-
-fn Scroller.add_list(edit self, area: AreaId, parent: AreaId?, items: [Item], viewport: Int) {
-  @add_area(area, parent, :vertical)
-  @set_viewport(area, :vertical, viewport)
-  @insert_items(area, :vertical, 0, items)
-}
-
-// Makes a list inside a page. By default, the list has 200 pixels to scroll, and the page 4400.
-fn list_in_page(
-  outer: [Item] = rows(100, 50),
-  inner: [Item] = rows(10, 50),
-  viewport: Int = 300,
-) -> Hand {
-  var scroller = Scroller.new()
-  scroller.add_list(page, none, outer, 600)
-  scroller.add_list(list, page, inner, viewport)
-  Hand { scroller }
-}
-
 test "a turn of the wheel glides, and rests within 0.2 seconds" {
-  var hand = long_list()
+  var hand = window()
   expect hand.turn(120) == list and hand.offset() == 0
   expect hand.scroller.frame(50_000).needs_another and 0 < hand.offset() < 120
   expect not hand.scroller.frame(200_000).needs_another and hand.offset() == 120
 }
 
 test "quick turns add up, with or without frames between them" {
-  var hand = long_list()
+  var hand = window()
   frame_after = each(none, some(0), some(8000))
   for _ in 0..10 {
     hand.turn(120, ms: 16)
@@ -807,7 +661,7 @@ test "quick turns add up, with or without frames between them" {
 }
 
 test "a list keeps moving while the wheel keeps turning" {
-  var hand = long_list()
+  var hand = window()
   distance = each(1, 120)
   for turn in 0..10 {
     before = hand.offset()
@@ -818,13 +672,13 @@ test "a list keeps moving while the wheel keeps turning" {
 }
 
 test "a glide is over as soon as it shows its goal, so the next touch is a tap" {
-  var hand = long_list()
+  var hand = window()
   hand.turn(1)
   expect hand.play() == [1] and hand.press(list).may_be_tap
 }
 
 test "turning back as far rests where it began" {
-  var hand = long_list(1000)
+  var hand = window(at: 1000)
   has_frames = each(false, true)
   for distance in [120, 120, 120, -120, -120, -120] {
     hand.turn(distance, ms: 10)
@@ -835,7 +689,7 @@ test "turning back as far rests where it began" {
 }
 
 test "the largest turns stop at the ends, and one with nowhere to go needs no frame" {
-  var hand = long_list()
+  var hand = window()
   expect hand.turn(-120) is none and not hand.scroller.frame(0).needs_another
   hand.turn(Int.max_value())
   down = hand.play()
@@ -846,22 +700,23 @@ test "the largest turns stop at the ends, and one with nowhere to go needs no fr
 }
 
 test "the largest turn fills every area, however long they are" {
-  var scroller = Scroller.new()
+  var hand = Hand {}
   for area in 0..5 {
-    scroller.add_list(
+    hand.add(
       u64(area),
       if area == 0 { none } else { u64(area - 1) },
+      :vertical,
       rows(1, max_length),
       0,
     )
   }
 
-  expect scroller.turn_wheel(4, :vertical, 0, Int.max_value()) == 4
-  expect scroller.frame(200_000).offsets.all(offset => offset.y == max_length)
+  expect hand.scroller.turn_wheel(4, :vertical, 0, Int.max_value()) == 4
+  expect hand.scroller.frame(200_000).offsets.all(offset => offset.y == max_length)
 }
 
 test "a turn goes to the furthest snap point within its distance, or else to the next" {
-  var hand = Hand.over(rows(100, 70, :start))
+  var hand = window(rows(100, 70, :start))
   (from, distance, rest) =
     each((0, 10, 70), (0, 120, 70), (0, 600, 560), (100, 10, 140), (100, -10, 70))
   hand.scroller.jump_to(list, :vertical, from)
@@ -869,18 +724,14 @@ test "a turn goes to the furthest snap point within its distance, or else to the
 }
 
 test "each quick notch turns a page" {
-  var hand = Hand { scroller: Scroller.new() }
-  hand.scroller.add_area(carousel, none, :horizontal)
-  hand.scroller.set_viewport(carousel, :horizontal, 400)
-  hand.scroller.insert_items(carousel, :horizontal, 0, rows(10, 400, :start))
+  var hand = pager()
   for _ in 0..3 { hand.turn(120, ms: 10, over: carousel, axis: :horizontal) }
   hand.wait(200)
   expect hand.view() == (0, 0, 1200)
 }
 
 test "the wheel stops at the end of a tall item, and scrolls freely within one" {
-  var hand = Hand.over(rows(5, 2000, :start))
-  hand.scroller.jump_to(list, :vertical, 1350)
+  var hand = window(rows(5, 2000, :start), at: 1350)
   for rest in [1400, 2000, 2120] {
     expect hand.rest_after_turn(120) == rest
     hand.wait(800)
@@ -888,7 +739,7 @@ test "the wheel stops at the end of a tall item, and scrolls freely within one" 
 }
 
 test "the page gets what goes beyond the list's end, and keeps the wheel for 500 ms" {
-  var hand = list_in_page()
+  var hand = short_list()
   for taker in [list, list, page] { expect hand.turn(120, ms: 100) == taker }
   hand.wait(200)
   expect hand.view() == (160, 200, 0)
@@ -899,7 +750,7 @@ test "the page gets what goes beyond the list's end, and keeps the wheel for 500
 }
 
 test "a list that slides under the pointer doesn't steal the wheel" {
-  var hand = list_in_page()
+  var hand = short_list()
   hand.turn(120, over: page)
   expect hand.turn(120, ms: 100) == page
   hand.wait(200)
@@ -907,8 +758,8 @@ test "a list that slides under the pointer doesn't steal the wheel" {
 }
 
 test "a turn that's outside the owner starts afresh" {
-  var hand = list_in_page()
-  hand.scroller.add_list(9, page, rows(10, 50), 300)
+  var hand = short_list()
+  hand.add(9, page, :vertical, rows(10, 50), 300)
   hand.turn(120)
   expect hand.turn(120, ms: 100, over: 9) == 9
   hand.wait(200)
@@ -916,21 +767,21 @@ test "a turn that's outside the owner starts afresh" {
 }
 
 test "a run goes on through turns that no area takes" {
-  var hand = list_in_page()
+  var hand = short_list()
   hand.turn(9000, over: page)
   for _ in 0..3 { expect hand.turn(120, ms: 400) is none }
   expect hand.turn(120, ms: 501) == list
 }
 
 test "a turn along the other axis ends a run, even if no area takes it" {
-  var hand = list_in_page()
+  var hand = short_list()
   hand.turn(120, over: page)
   expect hand.turn(120, ms: 10, axis: :horizontal) is none
   expect hand.turn(120, ms: 10) == list
 }
 
 test "a time up to 500 ms before the last turn's counts as the same time" {
-  var plain = list_in_page()
+  var plain = short_list()
   plain.turn(120, ms: 9000, over: page)
   var early = copy plain
   plain.turn(120)
@@ -939,17 +790,15 @@ test "a time up to 500 ms before the last turn's counts as the same time" {
 }
 
 test "a turn that's any earlier starts afresh, and the next run counts from it" {
-  var hand = list_in_page()
+  var hand = short_list()
   hand.turn(120, ms: 9000, over: page)
   hand.time = each(0, 8_499_999)
   expect hand.turn(120) == list
   expect hand.turn(120, over: page) == page and hand.turn(120, ms: 501) == list
 }
 
-const hour_ms = 3_600_000
-
 test "the wheel recovers from a turn that's stamped an hour ahead" {
-  var hand = long_list()
+  var hand = window()
   hand.turn(120, ms: hour_ms)
   hand.time = 0
   hand.turn(120, ms: 1000)
@@ -957,7 +806,7 @@ test "the wheel recovers from a turn that's stamped an hour ahead" {
 }
 
 test "a turn that's just 500 ms early glides from the last turn's time" {
-  var hand = long_list()
+  var hand = window()
   hand.turn(120, ms: 1000)
   hand.turn(120, ms: -500)
   expect hand.scroller.frame(1_000_000).needs_another and hand.offset() == 0
@@ -965,7 +814,7 @@ test "a turn that's just 500 ms early glides from the last turn's time" {
 }
 
 test "a glide with a wild time recovers too, though its area takes none of the next turn" {
-  var hand = Hand {}
+  var hand = nested()
   hand.turn(700, ms: hour_ms)
   hand.turn(100, over: carousel, axis: :horizontal)
   hand.time = 0
@@ -975,17 +824,17 @@ test "a glide with a wild time recovers too, though its area takes none of the n
 }
 
 test "a new area doesn't inherit the wheel from a removed one with its id" {
-  var hand = list_in_page()
+  var hand = short_list()
   hand.turn(120, over: page)
   hand.scroller.remove_area(page)
-  hand.scroller.add_list(page, none, rows(100, 50), 600)
-  hand.scroller.add_list(list, page, rows(10, 50), 300)
+  hand.add(page, none, :vertical, rows(100, 50), 600)
+  hand.add(list, page, :vertical, rows(10, 50), 300)
   expect hand.turn(120) == list
 }
 
 test "a turn passes over areas that don't scroll along its axis" {
-  var hand = list_in_page()
-  hand.scroller.add_filled(carousel, page, :horizontal)
+  var hand = short_list()
+  hand.add(carousel, page, :horizontal)
   expect hand.turn(120, axis: :horizontal) is none
   expect hand.turn(120, over: carousel) == page
   hand.wait(200)
@@ -993,8 +842,7 @@ test "a turn passes over areas that don't scroll along its axis" {
 }
 
 test "a list's end can be read before its page turns" {
-  var hand = list_in_page(outer: rows(5, 600, :start))
-  hand.scroller.jump_to(list, :vertical, 150)
+  var hand = short_list(at: 150, outer: rows(5, 600, :start))
   expect hand.turn(120) == list
   hand.wait(300)
   expect hand.view() == (0, 200, 0)
@@ -1004,8 +852,7 @@ test "a list's end can be read before its page turns" {
 }
 
 test "a glide keeps my place through an insertion, and goes on for what it had left" {
-  var hand = list_in_page(inner: rows(100, 50), viewport: 600)
-  hand.scroller.jump_to(list, :vertical, 1000)
+  var hand = window(at: 1000, outer: rows(100, 50))
   hand.turn(600)
   hand.wait(50)
   before = hand.offset()
@@ -1016,15 +863,14 @@ test "a glide keeps my place through an insertion, and goes on for what it had l
 }
 
 test "a glide that an edit cuts short passes nothing on" {
-  var hand = list_in_page(inner: rows(100, 50), viewport: 600)
-  hand.scroller.jump_to(list, :vertical, 1000)
+  var hand = window(at: 1000, outer: rows(100, 50))
   hand.turn(600)
   hand.scroller.remove_items(list, :vertical, 36, 64)
   expect hand.play().is_sorted() and hand.view() == (0, 1200, 0)
 }
 
 test "a turn drops a fling, and counts from where it was last shown" {
-  var hand = long_list()
+  var hand = window()
   hand.fling_at_top_speed(1)
   hand.wait(160)
   shown = hand.offset()
@@ -1034,8 +880,7 @@ test "a turn drops a fling, and counts from where it was last shown" {
 }
 
 test "an area that takes none of a turn carries on with its fling" {
-  var plain = list_in_page(outer: rows(20, 600, :start))
-  plain.scroller.jump_to(list, :vertical, 150)
+  var plain = short_list(at: 150, outer: rows(20, 600, :start))
   plain.press(page)
   plain.slide(0, -40, 2)
   plain.lift()
@@ -1051,7 +896,7 @@ test "an area that takes none of a turn carries on with its fling" {
 }
 
 test "a fling bounces off a parent that's gliding, but not one that has arrived" {
-  var hand = list_in_page(inner: rows(100, 50))
+  var hand = window(viewport: 300, outer: rows(100, 50))
   (from, has_bounced) = each((4500, true), (0, false))
   hand.scroller.jump_to(list, :vertical, from)
   hand.fling_at_top_speed(1)
@@ -1064,8 +909,8 @@ test "a fling bounces off a parent that's gliding, but not one that has arrived"
 }
 
 test "a finger stops a glide where it was last shown, and the wheel does nothing under it" {
-  var hand = long_list()
-  hand.scroller.add_filled(9, none, :vertical)
+  var hand = window()
+  hand.add(9, none)
   hand.turn(120)
   hand.wait(50)
   shown = hand.offset()
@@ -1078,7 +923,7 @@ test "a finger stops a glide where it was last shown, and the wheel does nothing
 }
 
 test "a list that's caught in a glide snaps when the finger lifts" {
-  var hand = Hand.over(rows(100, 70, :start))
+  var hand = window(rows(100, 70, :start))
   hand.turn(600)
   hand.wait(50)
   hand.press(list)
@@ -1088,14 +933,14 @@ test "a list that's caught in a glide snaps when the finger lifts" {
 }
 
 test "a jump stops a glide, and the next turn counts from there" {
-  var hand = long_list()
+  var hand = window()
   hand.turn(120)
   hand.scroller.jump_to(list, :vertical, 2000)
   expect hand.play() == [2000] and hand.rest_after_turn(120) == 2120
 }
 
 test "a bad turn is refused, and neither that nor a turn of 0 changes anything" {
-  var hand = long_list()
+  var hand = window()
   hand.turn(120)
   if each(false, true) { hand.press(list) }
   before = copy hand.scroller
@@ -1116,7 +961,7 @@ test "wheeling by at most a viewport at a time shows every pixel that any snap p
 ) {
   viewport = 1 + Int(height) % 12
   items = drawn.first_items(8).map(((size, snap)) => Item { size: size % 20, snap })
-  var hand = Hand.over(items, viewport)
+  var hand = window(items, viewport)
   limit = items.sum(item => item.size) - viewport
   if limit <= 0 { return }
 
@@ -1132,19 +977,6 @@ test "wheeling by at most a viewport at a time shows every pixel that any snap p
       expect rests.any(rest => rest <= pixel < rest + viewport)
     }
   }
-}
-
-// Makes a list of 100 rows of 50 that's marked, and at rest at its end, 4400.
-fn chat(is_in_page: Bool = false) -> Hand {
-  var hand = Hand.over(rows(100, 50), is_in_page: is_in_page)
-  hand.scroller.jump_to(list, :vertical, 4400)
-  hand.scroller.set_follows_end(list, :vertical, true)
-  hand
-}
-
-fn Hand.append(edit self, items: [Item], area: AreaId = list, axis: Axis = :vertical) {
-  track = @scroller.track(area, axis) else panic("the area has that axis")
-  @scroller.insert_items(area, axis, track.count(), items)
 }
 
 test "a chat at its end follows a new row, and never goes past it" {
@@ -1174,8 +1006,7 @@ test "taking the mark off lets a chat finish its trip, but follow no further" {
 }
 
 test "scrolling back by a pixel stops the following, and returning to the end resumes it" {
-  var hand = chat()
-  hand.scroller.jump_to(list, :vertical, 4399)
+  var hand = chat(at: 4399)
   hand.append(rows(1, 80))
   expect hand.play() == [4399]
   hand.scroller.jump_to(list, :vertical, 4480)
@@ -1228,8 +1059,7 @@ test "older messages that load above don't show in any frame of a chat" {
 }
 
 test "a chat that's empty or fits is at its end, and the page around it never moves" {
-  var hand = list_in_page(inner: [], viewport: 600)
-  hand.scroller.set_follows_end(list, :vertical, true)
+  var hand = window([], is_marked: true, outer: rows(100, 50))
   hand.append(rows(5, 50))
   expect hand.play() == [0]
   hand.append(rows(10, 50))
@@ -1241,26 +1071,16 @@ test "a chat that's empty or fits is at its end, and the page around it never mo
   expect hand.play() == [150]
 }
 
-fn marked_pager() -> Hand {
-  var hand = Hand { scroller: Scroller.new() }
-  hand.scroller.add_area(carousel, none, :horizontal)
-  hand.scroller.set_viewport(carousel, :horizontal, 400)
-  hand.append(rows(10, 400, :start), carousel, :horizontal)
-  hand.scroller.jump_to(carousel, :horizontal, 3600)
-  hand.scroller.set_follows_end(carousel, :horizontal, true)
-  hand
-}
-
 test "a marked pager turns to a new last page" {
-  var hand = marked_pager()
+  var hand = pager(at: 3600, is_marked: true)
   hand.append(rows(1, 400, :start), carousel, :horizontal)
   hand.play()
   expect hand.view() == (0, 0, 4000)
 }
 
 test "a mark is for one axis" {
-  var hand = Hand {}
-  hand.scroller.add_filled(9, none, :both)
+  var hand = nested()
+  hand.add(9, none, :both)
   hand.scroller.set_follows_end(9, :vertical, true)
   for axis in Axis.all {
     hand.scroller.jump_to(9, axis, 700)
@@ -1272,7 +1092,7 @@ test "a mark is for one axis" {
 }
 
 test "a bad mark is refused, and a good one moves nothing" {
-  var hand = long_list(1000)
+  var hand = window(at: 1000)
   before = copy hand.scroller
   expect hand.scroller.set_follows_end(9, :vertical, true) fails :no_such_area
   expect hand.scroller.set_follows_end(list, :horizontal, true) fails :wrong_axis
@@ -1301,8 +1121,7 @@ test "a turn back stops the following, and counts from what was last shown" {
 }
 
 test "a turn back counts from what was last shown when a row arrives between two turns" {
-  var hand = chat()
-  hand.scroller.jump_to(list, :vertical, 4300)
+  var hand = chat(at: 4300)
   hand.turn(120)
   hand.append(rows(1, 80))
   for _ in 0..each(0, 3) { hand.wait(16) }
@@ -1320,7 +1139,7 @@ fn Hand.fling_from(edit self, offset: Int, way: Int = 1) {
 }
 
 test "a fling that's bound for the end goes on to the new one, and one that falls short doesn't" {
-  var hand = chat(is_in_page: true)
+  var hand = chat(outer: long_page)
   (from, rest) = each((4066, 4399), (4067, 6400), (4200, 6400))
   hand.fling_from(from)
   for _ in 0..each(0, 10) { hand.wait(16) }
@@ -1329,7 +1148,7 @@ test "a fling that's bound for the end goes on to the new one, and one that fall
 }
 
 test "a fling that reaches the new end by itself is the same with the mark as without" {
-  var marked = chat(is_in_page: true)
+  var marked = chat(outer: long_page)
   marked.fling_from(4300)
   var plain = copy marked
   plain.scroller.set_follows_end(list, :vertical, false)
@@ -1339,7 +1158,7 @@ test "a fling that reaches the new end by itself is the same with the mark as wi
 }
 
 test "what following added to a fling never goes to the page" {
-  var hand = chat(is_in_page: true)
+  var hand = chat(outer: long_page)
   hand.fling_from(4067)
   hand.append(rows(1, 2000))
   hand.wait(16)
@@ -1413,7 +1232,7 @@ test "a chat waits under a finger, and follows when it lifts" {
 
 test "a tap or a sideways swipe only pauses the following" {
   var hand = chat()
-  hand.scroller.add_filled(carousel, list, :horizontal)
+  hand.add(carousel, list, :horizontal)
   hand.append(rows(1, 2000))
   for _ in 0..each(0, 3) { hand.wait(16) }
   held = hand.offset()
@@ -1446,7 +1265,7 @@ test "a drag forward doesn't stop the following, and one back to the end resumes
   hand.append(rows(1, 80))
   hand.wait(100)
   hand.lift()
-  expect hand.play().last() == hand.scroller.vertical.tracks[list].layout.max_offset()
+  expect hand.play().last() == hand.end()
 }
 
 test "a jump stops the following, even under a finger" {
@@ -1459,7 +1278,7 @@ test "a jump stops the following, even under a finger" {
 }
 
 test "a held pager is at its end if it would snap back there" {
-  var hand = marked_pager()
+  var hand = pager(at: 3600, is_marked: true)
   (pull, rest) = each((199, 4000), (200, 3200))
   hand.press(carousel)
   hand.slide(8 + pull, 0)
@@ -1471,7 +1290,7 @@ test "a held pager is at its end if it would snap back there" {
 }
 
 test "a forward turn doesn't stop the following, and goes to the page as it would at the end" {
-  var hand = chat(is_in_page: true)
+  var hand = chat(outer: long_page)
   hand.append(rows(1, 2000))
   for _ in 0..each(0, 3, 30) { hand.wait(16) }
   expect hand.turn(120) == page
@@ -1479,7 +1298,7 @@ test "a forward turn doesn't stop the following, and goes to the page as it woul
 }
 
 test "a fling forward doesn't stop the following, and one back does" {
-  var hand = chat(is_in_page: true)
+  var hand = chat(outer: long_page)
   (size, way, view) = each((2000, 1, (0, 6400, 0)), (80, 1, (265, 4480, 0)), (80, -1, (0, 4055, 0)))
   hand.append(rows(1, size))
   hand.press(list)
@@ -1490,7 +1309,7 @@ test "a fling forward doesn't stop the following, and one back does" {
 }
 
 test "an inner area's fling scrolls a chat back, and doesn't stop it short going forward" {
-  var hand = list_in_page()
+  var hand = short_list()
   hand.scroller.jump_to(page, :vertical, 4400)
   hand.scroller.set_follows_end(page, :vertical, true)
   (from, way, view) = each((200, 1, (6400, 200, 0)), (0, -1, (4067, 0, 0)))
@@ -1504,8 +1323,7 @@ test "an inner area's fling scrolls a chat back, and doesn't stop it short going
 }
 
 test "a chat recovers from a wild turn, though following has taken over its glide" {
-  var hand = chat()
-  hand.scroller.jump_to(list, :vertical, 4390)
+  var hand = chat(at: 4390)
   hand.turn(120, ms: hour_ms)
   hand.scroller.remove_items(list, :vertical, 99, 1)
   hand.append(rows(1, 80))
@@ -1515,10 +1333,7 @@ test "a chat recovers from a wild turn, though following has taken over its glid
 }
 
 test "dismissing two cards in a row doesn't skip the third" {
-  var hand = Hand { scroller: Scroller.new() }
-  hand.scroller.add_area(carousel, none, :horizontal)
-  hand.scroller.set_viewport(carousel, :horizontal, 400)
-  hand.append(rows(10, 300, :start), carousel, :horizontal)
+  var hand = pager(size: 300)
   hand.scroller.remove_items(carousel, :horizontal, 0, 1)
   for _ in 0..each(1, 10) { hand.wait(16) }
   hand.scroller.remove_items(carousel, :horizontal, 0, 1)
@@ -1531,7 +1346,7 @@ test "dismissing two cards in a row doesn't skip the third" {
 }
 
 test "a pull to refresh rests at the top, though all that it showed is taken away" {
-  var hand = long_list()
+  var hand = window()
   hand.press(list)
   hand.slide(0, 400)
   hand.wait(100)
@@ -1547,26 +1362,11 @@ test "a pull to refresh rests at the top, though all that it showed is taken awa
 }
 
 test "a list whose end is trimmed twice rests at its end" {
-  var hand = long_list(4400)
+  var hand = window(at: 4400)
   hand.scroller.remove_items(list, :vertical, 92, 8)
   hand.wait(16)
   hand.scroller.remove_items(list, :vertical, 84, 8)
   expect hand.play().last() == 3600
-}
-
-// Lands a finger, moves it up by `step` every 10 ms, and lifts it at once.
-fn Hand.flick(edit self, step: Int, times: Int, area: AreaId = list) {
-  @press(area)
-  @slide(0, -step, times)
-  @lift()
-}
-
-// Makes a list at `offset`, inside a page of 200 rows of 50.
-fn in_long_page(items: [Item], offset: Int, follows_end: Bool) -> Hand {
-  var hand = list_in_page(rows(200, 50), items, viewport: 600)
-  hand.scroller.jump_to(list, :vertical, offset)
-  hand.scroller.set_follows_end(list, :vertical, follows_end)
-  hand
 }
 
 test "a touch on a chat that's following may be a tap, and only pauses it" {
@@ -1583,7 +1383,7 @@ test "a touch on a chat that's following may be a tap, and only pauses it" {
 
 test "every touch during a stream may be a tap, even on an area inside the chat" {
   var hand = chat()
-  hand.scroller.add_filled(carousel, list, :horizontal)
+  hand.add(carousel, list, :horizontal)
   area = each(list, carousel)
   for line in 0..200 {
     hand.append(rows(1, 20))
@@ -1595,7 +1395,7 @@ test "every touch during a stream may be a tap, even on an area inside the chat"
 }
 
 test "a touch on a chat that's following isn't a tap if it stops the page" {
-  var hand = in_long_page(rows(100, 50), 4400, follows_end: true)
+  var hand = chat(outer: long_page)
   hand.flick(10, 5, page)
   hand.append(rows(1, 200))
   hand.wait(16)
@@ -1603,8 +1403,7 @@ test "a touch on a chat that's following isn't a tap if it stops the page" {
 }
 
 test "a touch that stops a chat's fling or glide isn't a tap, even once a row has sent it on" {
-  var hand = chat()
-  hand.scroller.jump_to(list, :vertical, each(1000, 4300))
+  var hand = chat(at: each(1000, 4300))
   if each(false, true) { hand.flick(10, 5) } else { hand.turn(120) }
   hand.append(rows(each(0, 1), 2000))
   hand.wait(16)
@@ -1620,7 +1419,7 @@ test "a touch isn't a tap if it stops a chat that's no longer bound for its end"
 }
 
 test "removing the page that a flick is bound for passes on just what's left of the flick" {
-  var hand = in_long_page(rows(2, 600, :start), 0, follows_end: false)
+  var hand = window(rows(2, 600, :start), outer: long_page)
   hand.flick(4, 5)
   for _ in 0..each(1, 0, 2, 10) { hand.wait(16) }
   used = hand.offset() - 12
@@ -1630,7 +1429,7 @@ test "removing the page that a flick is bound for passes on just what's left of 
 }
 
 test "what following added to a fling doesn't go to the page once the mark is off" {
-  var hand = in_long_page(rows(100, 50), 4000, follows_end: true)
+  var hand = chat(at: 4000, outer: long_page)
   hand.flick(12, 8)
   hand.wait(16)
   hand.append(rows(1, 5000))
@@ -1650,7 +1449,7 @@ test "what following added to a fling doesn't go to the page once the mark is of
 
 test "what the finger threw still goes to the page, though following added to it for a moment" {
   is_edited = each(false, true)
-  var hand = in_long_page(rows(100, 50), 4000, follows_end: is_edited)
+  var hand = window(at: 4000, is_marked: is_edited, outer: long_page)
   hand.flick(12, 8)
   if is_edited {
     hand.append(rows(1, 500))
@@ -1667,7 +1466,7 @@ type Meddling = wait | mark | unmark | insert | remove | resize | set_viewport
 
 // Does one thing to the list, at a place that counts back from its end.
 fn Hand.meddle(edit self, meddling: Meddling, place: u8, item: Item) {
-  count = @scroller.vertical.tracks[list].count()
+  count = @count()
   index = count - place % (count + 1)
   match meddling {
     :wait => @wait([0, 16, 16, 100][place % 4])
@@ -1688,7 +1487,8 @@ test "a list and its page never get more between them than was thrown, whatever 
   steps: List<(Meddling, u8, u8, Snap)>,
 ) {
   items = rows(2, 600, :start) + drawn.first_items(3).map(((size, snap)) => drawn_item(size, snap))
-  var hand = in_long_page(items, if pace.is_backward { 600 } else { 0 }, follows_end)
+  at = if pace.is_backward { 600 } else { 0 }
+  var hand = window(items, at: at, is_marked: follows_end, outer: long_page)
   hand.scroller.jump_to(page, :vertical, 4500)
   step = (2 + pace.speed()) * pace.way()
 
@@ -1710,7 +1510,7 @@ test "a list and its page never get more between them than was thrown, whatever 
 
   // With nothing left to scroll, the list passes on all that it can.
   hand.scroller.set_follows_end(list, :vertical, false)
-  hand.scroller.remove_items(list, :vertical, 0, hand.scroller.vertical.tracks[list].count())
+  hand.scroller.remove_items(list, :vertical, 0, hand.count())
   hand.play()
   expect 0 <= pace.way() * (hand.view().0 - 4500) <= max(unused, 0)
 }
@@ -1729,16 +1529,8 @@ test "a chat that's following goes on doing so after a forward flick and then an
   expect hand.play().last() == 5150
 }
 
-// Lands a finger on the list, and lifts it 100 ms later without having moved.
-fn Hand.rest_finger(edit self) {
-  @press(list)
-  @time += 100_000
-  @lift()
-}
-
 test "a finger still stops a chat that was only flung toward its end from further back" {
-  var hand = chat()
-  hand.scroller.jump_to(list, :vertical, 4000)
+  var hand = chat(at: 4000)
   hand.flick(12, 8)
   hand.wait(16)
   hand.append(rows(1, 500))
@@ -1756,13 +1548,14 @@ test "a chat that's following keeps to its end through all that doesn't take it 
   does_page_fit: Bool,
   steps: List<(Urge, u8)>,
 ) {
-  var hand = in_long_page(rows(100, 50, snap), 4400, follows_end: true), is_down = false
-  hand.scroller.add_list(carousel, list, rows(10, 50), 300)
+  var hand = window(rows(100, 50, snap), at: 4400, is_marked: true, outer: long_page)
+  var is_down = false
+  hand.add(carousel, list, :vertical, rows(10, 50), 300)
   if does_page_fit { hand.scroller.set_viewport(page, :vertical, 10_000) }
   hand.append(rows(1, first_row, snap))
   for (urge, drawn) in steps.first_items(30) {
     amount = [10, 4, 30, 1][drawn % 4]
-    count = hand.scroller.vertical.tracks[list].count()
+    count = hand.count()
     if is_down and urge is :press | :lift | :flick | :inner_flick {
       hand.lift()
       is_down = false
@@ -1790,13 +1583,12 @@ test "a chat that's following keeps to its end through all that doesn't take it 
     alone.append(rows(1, 3000, snap))
     alone.rest_finger()
     alone.wait()
-    expect alone.offset() == alone.scroller.vertical.tracks[list].layout.max_offset()
+    expect alone.offset() == alone.end()
   }
 }
 
 test "a turn back counts from what was last shown, once a row has sent the glide on" {
-  var hand = chat()
-  hand.scroller.jump_to(list, :vertical, 4300)
+  var hand = chat(at: 4300)
   hand.turn(120)
   hand.wait(16)
   var unedited = copy hand
@@ -1827,28 +1619,31 @@ test "once an edit has sent a chat on, a turn back counts from what it last show
   if carrier == :glide { hand.turn(240) } else if carrier != :nothing { hand.flick(10, 5) }
   for _ in 0..frames % 16 { hand.wait(16) }
   hand.append(rows(1, 1 + Int(row)))
+  var is_marked = true
   for step in steps.first_items(6) {
     // A forward turn takes over from anything but following, and later turns add up with it.
-    starts_own_glide = carrier == :fling or not hand.scroller.vertical.tracks[list].follows_end
+    starts_own_glide = carrier == :fling or not is_marked
     match step {
       :wait => hand.wait(16)
       :append => hand.append(rows(1, 500))
       :insert_above => hand.scroller.insert_items(list, :vertical, 0, rows(1, 37))
       :turn_forward => if not starts_own_glide { hand.turn(120) }
-      :unmark => hand.scroller.set_follows_end(list, :vertical, false)
+      :unmark => {
+        is_marked = false
+        hand.scroller.set_follows_end(list, :vertical, false)
+      }
     }
   }
 
   shown = hand.offset()
-  from = min(shown, hand.scroller.vertical.tracks[list].layout.max_offset())
+  from = min(shown, hand.end())
   hand.turn(-1 - Int(distance))
   offsets = hand.play()
   expect offsets.all(offset => offset <= shown) and offsets.last() == from - 1 - distance
 }
 
 test "a turn back counts from what was shown, though the mark is off and a turn has added more" {
-  var hand = chat()
-  hand.scroller.jump_to(list, :vertical, 4300)
+  var hand = chat(at: 4300)
   hand.turn(120)
   hand.append(rows(1, 2000))
   hand.scroller.set_follows_end(list, :vertical, false)
@@ -1871,8 +1666,7 @@ test "a turn takes over from a fling that a row has sent on, and the next adds u
 }
 
 test "quick turns still add up after an edit that leaves the end where it was" {
-  var hand = chat()
-  hand.scroller.jump_to(list, :vertical, 4000)
+  var hand = chat(at: 4000)
   hand.turn(400)
   hand.wait(16)
   hand.scroller.insert_items(list, :vertical, 0, rows(2, 50))
@@ -1891,8 +1685,7 @@ test "a chat that's gliding back from a bounce follows a new row, even through a
 }
 
 test "a finger stops a chat that the wheel was taking to its end from further back" {
-  var hand = chat()
-  hand.scroller.jump_to(list, :vertical, 4300)
+  var hand = chat(at: 4300)
   hand.turn(120)
   hand.wait(16)
   hand.append(rows(1, 2000))
@@ -1906,7 +1699,7 @@ test "a finger stops a chat that the wheel was taking to its end from further ba
 }
 
 test "two fingers that swipe together fling when the last lifts, whichever that is" {
-  var hand = long_list()
+  var hand = window()
   hand.press(list)
   expect not hand.scroller.touch_down(2, list, hand.time, hand.point).may_be_tap
   for _ in 0..10 {
@@ -1922,7 +1715,7 @@ test "two fingers that swipe together fling when the last lifts, whichever that 
 }
 
 test "neither a jump nor a touch ends a run of the wheel" {
-  var hand = list_in_page(outer: rows(200, 50))
+  var hand = short_list(outer: long_page)
   hand.turn(120, over: page)
   hand.time += 100_000
   hand.scroller.jump_to(page, :vertical, 1000)
@@ -1935,7 +1728,7 @@ test "neither a jump nor a touch ends a run of the wheel" {
 }
 
 test "an inner area's fling takes a chat to its end, unless a row comes before it's passed on" {
-  var hand = list_in_page()
+  var hand = short_list()
   hand.scroller.jump_to(page, :vertical, 4200)
   hand.scroller.set_follows_end(page, :vertical, true)
   hand.scroller.jump_to(list, :vertical, 100)
@@ -1950,8 +1743,7 @@ test "an inner area's fling takes a chat to its end, unless a row comes before i
 }
 
 test "a chat that's emptied and filled again goes to its end, but not one that's resized at once" {
-  var emptied = chat()
-  emptied.scroller.jump_to(list, :vertical, 1000)
+  var emptied = chat(at: 1000)
   var resized = copy emptied
   emptied.scroller.remove_items(list, :vertical, 0, 100)
   emptied.append(rows(100, 50))
@@ -1960,8 +1752,7 @@ test "a chat that's emptied and filled again goes to its end, but not one that's
 }
 
 test "a marked pager turns to its last page if a new viewport puts it at its end for a moment" {
-  var hand = marked_pager()
-  hand.scroller.jump_to(carousel, :horizontal, 3200)
+  var hand = pager(at: 3200, is_marked: true)
   (stays_marked, rest) = each((true, 7200), (false, 6400))
   hand.scroller.set_follows_end(carousel, :horizontal, stays_marked)
   hand.scroller.set_viewport(carousel, :horizontal, 800)
@@ -1972,7 +1763,7 @@ test "a marked pager turns to its last page if a new viewport puts it at its end
 }
 
 test "a turn back goes to the page if the chat is still at 0, and doesn't stop the following" {
-  var hand = in_long_page(rows(5, 50), 0, follows_end: true)
+  var hand = window(rows(5, 50), is_marked: true, outer: long_page)
   hand.scroller.jump_to(page, :vertical, 1000)
   hand.append(rows(1, 2000))
   expect hand.turn(-120) == page
