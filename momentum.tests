@@ -1,6 +1,7 @@
 import ./src/content { Snap, max_length }
 import ./tests/hand {
-  Hand, carousel, chat, hour_ms, list, long_page, nested, page, pager, rows, short_list, window,
+  Hand, carousel, chat, hour_ms, list, long_page, nested, page, pager, rows, short_list, top_speed,
+  window,
 }
 
 test "each kind of edit above the visible item holds its place" {
@@ -211,9 +212,7 @@ test "a fling on a dense screen is the same in points, and as long" {
 
 test "a touch is a tap unless it stops something, along either axis" {
   var hand = nested()
-  hand.press(list)
-  hand.slide(0, -10, 10)
-  hand.lift()
+  hand.flick(10, 10)
   (area, may_be_tap) = each((carousel, false), (page, true))
   expect hand.press(area).may_be_tap == may_be_tap
 }
@@ -375,9 +374,7 @@ test "a finger that has stopped doesn't fling, though it slips by a pixel as it 
 test "a list that shrinks to fit during a fling doesn't bounce" {
   var hand = nested()
   hand.add(9, none)
-  hand.press(9)
-  hand.slide(0, each(-20, 20), 2)
-  hand.lift()
+  hand.flick(each(20, -20), 2, 9)
   hand.wait(16)
   hand.scroller.remove_items(9, :vertical, 2, 8)
   var last = hand.scroller.offset(9).y
@@ -390,12 +387,6 @@ test "a list that shrinks to fit during a fling doesn't bounce" {
   expect last == 0
 }
 
-fn Hand.fling_at_top_speed(edit self, way: Int) {
-  @press(list)
-  @slide(0, -80 * way)
-  @lift()
-}
-
 fn rows_with_header_and_footer() -> List<Item> {
   rows(1, 120) + rows(20, 100, :start) + rows(1, 900)
 }
@@ -405,7 +396,7 @@ test "a list that snaps opens on its free header, and can rest on that or its fo
   expect not hand.scroller.frame(0).needs_another and hand.offset() == 0
   expect [50, 60, 70, 2200].map(offset => hand.rest_from(offset)) == [0, 0, 120, 2200]
   for (way, rest) in [(1, 2420), (-1, 0)] {
-    hand.fling_at_top_speed(way)
+    hand.flick(way * top_speed)
     hand.wait()
     expect hand.offset() == rest
   }
@@ -440,12 +431,8 @@ test "a pager rests only on whole pages" {
 
 test "a fling passes to the page only once the list has shown its footer" {
   var hand = window(rows_with_header_and_footer(), outer: long_page)
-  hand.fling_at_top_speed(1)
-  for _ in 0..220 {
-    hand.wait(16)
-    expect hand.view().0 == 0 or hand.offset() == 2420
-  }
-
+  hand.flick(top_speed)
+  expect hand.frames(220).all(view => view.0 == 0 or view.1 == 2420)
   expect hand.view() == (72 + 7542 - 2420, 2420, 0)
 }
 
@@ -535,7 +522,7 @@ test "whatever edit stretches a held list further, a drag undoes all of it at th
 test "a list that's caught easing back from an edit follows the finger, pixel for pixel" {
   var hand = window(viewport: 300, at: 990)
   hand.scroller.remove_items(list, :vertical, 20, 80)
-  for _ in 0..3 { hand.wait(16) }
+  hand.frames(3)
   caught = hand.offset()
   expect 700 < caught < 990
   hand.press(list)
@@ -543,10 +530,10 @@ test "a list that's caught easing back from an edit follows the finger, pixel fo
   expect hand.offset() == caught - 200
 }
 
-test "so does one that has shrunk to fit" {
+test "a list that's caught easing back after it has shrunk to fit follows the finger too" {
   var hand = window(viewport: 300, at: 200, outer: rows(each(0, 200), 50))
   hand.scroller.remove_items(list, :vertical, 5, 95)
-  for _ in 0..3 { hand.wait(16) }
+  hand.frames(3)
   caught = hand.offset()
   hand.press(list)
   hand.slide(0, 8 + 120)
@@ -562,7 +549,7 @@ test "whatever made the stretch that a finger lands on, only dragging further ou
   stretcher = each(Stretcher.all)
   if stretcher == :bounce {
     hand.scroller.jump_to(list, :vertical, edge - 100 * outward)
-    hand.fling_at_top_speed(outward)
+    hand.flick(outward * top_speed)
   } else {
     _ = hand.scroller.touch_down(2, list, 0, hand.point)
     _ = hand.scroller.touch_move(2, 0, Point { x: 0, y: i32(-900 * outward) })
@@ -871,7 +858,7 @@ test "a glide that an edit cuts short passes nothing on" {
 
 test "a turn drops a fling, and counts from where it was last shown" {
   var hand = window()
-  hand.fling_at_top_speed(1)
+  hand.flick(top_speed)
   hand.wait(160)
   shown = hand.offset()
   expect 1000 < shown < 2000
@@ -881,9 +868,7 @@ test "a turn drops a fling, and counts from where it was last shown" {
 
 test "an area that takes none of a turn carries on with its fling" {
   var plain = short_list(at: 150, outer: rows(20, 600, :start))
-  plain.press(page)
-  plain.slide(0, -40, 2)
-  plain.lift()
+  plain.flick(40, 2, page)
   var turned = copy plain
   expect turned.turn(each(20, 120)) == list
   for _ in 0..20 {
@@ -899,7 +884,7 @@ test "a fling bounces off a parent that's gliding, but not one that has arrived"
   var hand = window(viewport: 300, outer: rows(100, 50))
   (from, has_bounced) = each((4500, true), (0, false))
   hand.scroller.jump_to(list, :vertical, from)
-  hand.fling_at_top_speed(1)
+  hand.flick(top_speed)
   hand.turn(120, over: page)
   var choppy = copy hand
   expect hand.play().any(offset => offset > 4700) == has_bounced
@@ -999,7 +984,7 @@ test "a chat whose mark was taken off stays where it is" {
 test "taking the mark off lets a chat finish its trip, but follow no further" {
   var hand = chat()
   hand.append(rows(1, 80))
-  for _ in 0..each(0, 3) { hand.wait(16) }
+  hand.frames(each(0, 3))
   hand.scroller.set_follows_end(list, :vertical, false)
   hand.append(rows(1, 80))
   expect hand.play().last() == 4480
@@ -1042,7 +1027,7 @@ test "a chat keeps up with a stream of lines, or a reply that keeps growing" {
 test "a chat rests at its end after every kind of edit, even before it has caught up" {
   var hand = chat()
   hand.append(rows(1, each(0, 900)))
-  for _ in 0..each(0, 3) { hand.wait(16) }
+  hand.frames(each(0, 3))
   hand.scroller.remove_items(list, :vertical, 100, 1)
   hand.scroller.insert_items(list, :vertical, each(0, 95), rows(2, 50))
   hand.scroller.set_items(list, :vertical, 0, rows(102, 60, each(:free, :center)))
@@ -1052,7 +1037,7 @@ test "a chat rests at its end after every kind of edit, even before it has caugh
 test "older messages that load above don't show in any frame of a chat" {
   var plain = chat()
   plain.append(rows(1, each(0, 80)))
-  for _ in 0..each(0, 3) { plain.wait(16) }
+  plain.frames(each(0, 3))
   var edited = copy plain
   edited.scroller.insert_items(list, :vertical, 0, rows(2, 37))
   expect edited.play().map(offset => offset - 74) == plain.play()
@@ -1063,11 +1048,7 @@ test "a chat that's empty or fits is at its end, and the page around it never mo
   hand.append(rows(5, 50))
   expect hand.play() == [0]
   hand.append(rows(10, 50))
-  for _ in 0..30 {
-    hand.wait(16)
-    expect hand.view().0 == 0
-  }
-
+  expect hand.frames(30).all(view => view.0 == 0)
   expect hand.play() == [150]
 }
 
@@ -1113,7 +1094,7 @@ test "a chat that the wheel is taking to its end follows, and one that it's taki
 test "a turn back stops the following, and counts from what was last shown" {
   var hand = chat()
   hand.append(rows(1, 2000))
-  for _ in 0..each(0, 3) { hand.wait(16) }
+  hand.frames(each(0, 3))
   shown = hand.offset()
   hand.turn(-1)
   hand.append(rows(1, 80))
@@ -1124,32 +1105,24 @@ test "a turn back counts from what was last shown when a row arrives between two
   var hand = chat(at: 4300)
   hand.turn(120)
   hand.append(rows(1, 80))
-  for _ in 0..each(0, 3) { hand.wait(16) }
+  hand.frames(each(0, 3))
   shown = hand.offset()
   hand.turn(-120)
   expect hand.play().last() == shown - 120
 }
 
-// Flings the list from `offset`, at a speed that's worth 333 pixels in a second.
-fn Hand.fling_from(edit self, offset: Int, way: Int = 1) {
-  @scroller.jump_to(list, :vertical, offset - 12 * way)
-  @press(list)
-  @slide(0, -10 * way, 2)
-  @lift()
-}
-
 test "a fling that's bound for the end goes on to the new one, and one that falls short doesn't" {
-  var hand = chat(outer: long_page)
-  (from, rest) = each((4066, 4399), (4067, 6400), (4200, 6400))
-  hand.fling_from(from)
-  for _ in 0..each(0, 10) { hand.wait(16) }
+  (lifted_at, rest) = each((4066, 4399), (4067, 6400), (4200, 6400))
+  var hand = chat(at: lifted_at - 12, outer: long_page)
+  hand.flick(10, 2)
+  hand.frames(each(0, 10))
   hand.append(rows(1, 2000))
   expect hand.play().is_sorted() and hand.view() == (0, rest, 0)
 }
 
 test "a fling that reaches the new end by itself is the same with the mark as without" {
-  var marked = chat(outer: long_page)
-  marked.fling_from(4300)
+  var marked = chat(at: 4300 - 12, outer: long_page)
+  marked.flick(10, 2)
   var plain = copy marked
   plain.scroller.set_follows_end(list, :vertical, false)
   marked.append(rows(1, 80))
@@ -1158,8 +1131,8 @@ test "a fling that reaches the new end by itself is the same with the mark as wi
 }
 
 test "what following added to a fling never goes to the page" {
-  var hand = chat(outer: long_page)
-  hand.fling_from(4067)
+  var hand = chat(at: 4067 - 12, outer: long_page)
+  hand.flick(10, 2)
   hand.append(rows(1, 2000))
   hand.wait(16)
   hand.scroller.remove_items(list, :vertical, 100, 1)
@@ -1167,8 +1140,8 @@ test "what following added to a fling never goes to the page" {
 }
 
 test "a finger still stops a fling toward the end, though a row has arrived" {
-  var hand = chat()
-  hand.fling_from(4200)
+  var hand = chat(at: 4200 - 12)
+  hand.flick(10, 2)
   hand.append(rows(1, 2000))
   hand.wait(100)
   hand.press(list)
@@ -1180,7 +1153,8 @@ test "a finger still stops a fling toward the end, though a row has arrived" {
 test "a fling or a glide that's nearly over doesn't jump to a far end" {
   var hand = chat()
   if each(false, true) {
-    hand.fling_from(4067)
+    hand.scroller.jump_to(list, :vertical, 4067 - 12)
+    hand.flick(10, 2)
     hand.wait(850)
   } else {
     hand.scroller.jump_to(list, :vertical, 0)
@@ -1195,7 +1169,7 @@ test "a fling or a glide that's nearly over doesn't jump to a far end" {
 
 test "a chat that's bouncing off its end follows a new row" {
   var hand = chat()
-  hand.fling_at_top_speed(1)
+  hand.flick(top_speed)
   hand.wait(50)
   expect hand.offset() > 4420
   size = each(10, 2000)
@@ -1204,8 +1178,8 @@ test "a chat that's bouncing off its end follows a new row" {
 }
 
 test "a chat keeps up with a stream once a fling or the wheel has brought it there" {
-  var hand = chat()
-  hand.fling_from(4200)
+  var hand = chat(at: 4200 - 12)
+  hand.flick(10, 2)
   if each(false, true) { hand.turn(600) }
   for line in 1..=200 {
     hand.append(rows(1, 20))
@@ -1234,7 +1208,7 @@ test "a tap or a sideways swipe only pauses the following" {
   var hand = chat()
   hand.add(carousel, list, :horizontal)
   hand.append(rows(1, 2000))
-  for _ in 0..each(0, 3) { hand.wait(16) }
+  hand.frames(each(0, 3))
   held = hand.offset()
   expect hand.press(carousel).may_be_tap
   hand.slide(each(0, -50), 0)
@@ -1292,7 +1266,7 @@ test "a held pager is at its end if it would snap back there" {
 test "a forward turn doesn't stop the following, and goes to the page as it would at the end" {
   var hand = chat(outer: long_page)
   hand.append(rows(1, 2000))
-  for _ in 0..each(0, 3, 30) { hand.wait(16) }
+  hand.frames(each(0, 3, 30))
   expect hand.turn(120) == page
   expect hand.play().is_sorted() and hand.view() == (120, 6400, 0)
 }
@@ -1301,9 +1275,7 @@ test "a fling forward doesn't stop the following, and one back does" {
   var hand = chat(outer: long_page)
   (size, way, view) = each((2000, 1, (0, 6400, 0)), (80, 1, (265, 4480, 0)), (80, -1, (0, 4055, 0)))
   hand.append(rows(1, size))
-  hand.press(list)
-  hand.slide(0, -10 * way, 2)
-  hand.lift()
+  hand.flick(10 * way, 2)
   hand.play()
   expect hand.view() == view
 }
@@ -1314,9 +1286,7 @@ test "an inner area's fling scrolls a chat back, and doesn't stop it short going
   hand.scroller.set_follows_end(page, :vertical, true)
   (from, way, view) = each((200, 1, (6400, 200, 0)), (0, -1, (4067, 0, 0)))
   hand.scroller.jump_to(list, :vertical, from - 12 * way)
-  hand.press(list)
-  hand.slide(0, -10 * way, 2)
-  hand.lift()
+  hand.flick(10 * way, 2)
   hand.append(rows(1, 2000), page)
   if each(false, true) { hand.play() } else { hand.wait() }
   expect hand.view() == view
@@ -1335,13 +1305,9 @@ test "a chat recovers from a wild turn, though following has taken over its glid
 test "dismissing two cards in a row doesn't skip the third" {
   var hand = pager(size: 300)
   hand.scroller.remove_items(carousel, :horizontal, 0, 1)
-  for _ in 0..each(1, 10) { hand.wait(16) }
+  hand.frames(each(1, 10))
   hand.scroller.remove_items(carousel, :horizontal, 0, 1)
-  for _ in 0..30 {
-    hand.wait(16)
-    expect hand.view().2 <= 0
-  }
-
+  expect hand.frames(30).all(view => view.2 <= 0)
   expect hand.play() == [0] and hand.view() == (0, 0, 0)
 }
 
@@ -1372,7 +1338,7 @@ test "a list whose end is trimmed twice rests at its end" {
 test "a touch on a chat that's following may be a tap, and only pauses it" {
   var hand = chat()
   hand.append(rows(1, 200))
-  for _ in 0..each(0, 1, 3) { hand.wait(16) }
+  hand.frames(each(0, 1, 3))
   held = hand.offset()
   expect hand.press(list).may_be_tap
   hand.append(rows(1, 100))
@@ -1387,7 +1353,7 @@ test "every touch during a stream may be a tap, even on an area inside the chat"
   area = each(list, carousel)
   for line in 0..200 {
     hand.append(rows(1, 20))
-    for _ in 0..line % 7 { hand.wait(16) }
+    hand.frames(line % 7)
     expect hand.press(area).may_be_tap and hand.lift().may_be_tap
   }
 
@@ -1421,7 +1387,7 @@ test "a touch isn't a tap if it stops a chat that's no longer bound for its end"
 test "removing the page that a flick is bound for passes on just what's left of the flick" {
   var hand = window(rows(2, 600, :start), outer: long_page)
   hand.flick(4, 5)
-  for _ in 0..each(1, 0, 2, 10) { hand.wait(16) }
+  hand.frames(each(1, 0, 2, 10))
   used = hand.offset() - 12
   hand.scroller.remove_items(list, :vertical, 1, 1)
   hand.play()
@@ -1617,7 +1583,7 @@ test "once an edit has sent a chat on, a turn back counts from what it last show
   if carrier is :glide | :fling { hand.scroller.jump_to(list, :vertical, 4200) }
   if carrier == :fling_while_following { hand.append(rows(1, 200)) }
   if carrier == :glide { hand.turn(240) } else if carrier != :nothing { hand.flick(10, 5) }
-  for _ in 0..frames % 16 { hand.wait(16) }
+  hand.frames(frames % 16)
   hand.append(rows(1, 1 + Int(row)))
   var is_marked = true
   for step in steps.first_items(6) {
@@ -1657,8 +1623,8 @@ test "a turn back counts from what was shown, though the mark is off and a turn 
 }
 
 test "a turn takes over from a fling that a row has sent on, and the next adds up with it" {
-  var hand = chat()
-  hand.fling_from(4200)
+  var hand = chat(at: 4200 - 12)
+  hand.flick(10, 2)
   hand.append(rows(1, 2000))
   hand.turn(240)
   hand.turn(-120)
@@ -1676,7 +1642,7 @@ test "quick turns still add up after an edit that leaves the end where it was" {
 
 test "a chat that's gliding back from a bounce follows a new row, even through a touch" {
   var hand = chat()
-  hand.fling_at_top_speed(1)
+  hand.flick(top_speed)
   hand.wait(50)
   for distance in [-120, 120] { hand.turn(distance) }
   hand.append(rows(1, 2000))

@@ -120,6 +120,17 @@ pub fn Hand.wait(edit self, ms: Int = 3400) {
   _ = @scroller.frame(@time)
 }
 
+// Runs `count` frames, 16 ms apart, and returns the view at each.
+pub fn Hand.frames(edit self, count: Int) -> ignorable List<(Int, Int, Int)> {
+  var views = List<(Int, Int, Int)>()
+  for _ in 0..count {
+    @wait(16)
+    views.push(@view())
+  }
+
+  views
+}
+
 // Returns the list's offset at each frame, 10 ms apart, until no other is needed.
 pub fn Hand.play(edit self) -> ignorable List<Int> {
   var offsets = List<Int>()
@@ -147,8 +158,12 @@ pub fn Hand.slide(edit self, x: Int, y: Int, steps: Int = 1) -> ignorable Touch 
 
 pub fn Hand.lift(edit self) -> ignorable Touch { @scroller.touch_up(1, @time) }
 
-// Lands a finger, moves it up by `step` every 10 ms, and lifts it at once.
-pub fn Hand.flick(edit self, step: Int, times: Int, area: AreaId = list) {
+// A flick with this step is as fast as any can be. It throws 7542 pixels.
+pub const top_speed = 80
+
+// Lands a finger, moves it up by `step` every 10 ms, and lifts it at once. The first 8 pixels don't
+// scroll, so `flick(10, 2)` drags by 12. A step of 10 throws 333 pixels, in a second.
+pub fn Hand.flick(edit self, step: Int, times: Int = 1, area: AreaId = list) {
   @press(area)
   @slide(0, -step, times)
   @lift()
