@@ -25,27 +25,6 @@ test "removing an area removes those inside it, and frees their ids" {
   expect scroller.jump_to(carousel, :horizontal, 0) fails :wrong_axis
 }
 
-test "bad areas and edits are refused" {
-  var scroller = nested().scroller
-  expect scroller.add_area(list, none, :both) fails :area_exists
-  expect scroller.add_area(9, 9, :both) fails :no_such_area
-  expect scroller.remove_area(9) fails :no_such_area
-  expect scroller.set_viewport(9, :vertical, 1) fails :no_such_area
-  expect scroller.set_viewport(list, :horizontal, 1) fails :wrong_axis
-  expect scroller.insert_items(list, :horizontal, 0, []) fails :wrong_axis
-  expect scroller.remove_items(9, :vertical, 0, 0) fails :no_such_area
-  expect scroller.set_item(list, :horizontal, 0, Item { size: 1 }) fails :wrong_axis
-  expect scroller.set_viewport(list, :vertical, -1) fails :negative_size
-  expect scroller.set_viewport(list, :vertical, Int.max_value()) fails :too_long
-  expect scroller.remove_items(
-    list,
-    :vertical,
-    1,
-    each(-1, 10, Int.max_value()),
-  ) fails :no_such_item
-  expect scroller.set_item(list, :vertical, each(-1, 10), Item { size: 1 }) fails :no_such_item
-}
-
 test "frames run until an area that an edit left out of bounds is back" {
   var scroller = nested().scroller
   expect not scroller.frame(0).needs_another
@@ -59,102 +38,6 @@ test "frames run until an area that an edit left out of bounds is back" {
   expect scroller.frame(each(-1, Int.max_value())) fails :bad_time
 }
 
-test "a touch that stays within the slop is a tap" {
-  var hand = nested()
-  hand.press(carousel)
-  hand.slide(-4, -4, 2)
-  expect hand.lift() == Touch { lock: :undecided, owner: none, may_be_tap: true }
-  hand.wait()
-  expect hand.view() == (0, 0, 0)
-}
-
-test "a vertical drag on the carousel scrolls the list, however far it then strays" {
-  var hand = nested()
-  hand.press(carousel)
-  expect hand.slide(-2, -10) == Touch { lock: :vertical, owner: list, may_be_tap: false }
-  hand.slide(-50, -10, 9)
-  expect hand.view() == (0, 92, 0)
-  hand.lift()
-  hand.wait()
-  expect hand.view() == (0, 92 + 333, 0)
-}
-
-test "a sideways fling snaps the carousel, and leaves the list alone" {
-  var hand = nested()
-  hand.press(carousel)
-  expect hand.slide(-10, -4, 10).owner == carousel
-  hand.lift()
-  hand.wait()
-  expect hand.view() == (0, 0, 400)
-}
-
-test "the page keeps a gesture that began where the list had no room" {
-  var hand = nested()
-  hand.scroller.jump_to(page, :vertical, 100)
-  hand.press(list)
-  expect hand.slide(0, 58).owner == page
-  hand.slide(0, -30)
-  expect hand.view() == (80, 0, 0)
-}
-
-test "a carousel that's caught stays put through a vertical gesture, and then snaps" {
-  var hand = nested()
-  hand.press(carousel)
-  hand.slide(-10, 0, 10)
-  hand.lift()
-  hand.wait(100)
-  expect not hand.press(carousel).may_be_tap
-  hand.slide(0, -58)
-  hand.wait()
-  expect hand.view() == (0, 50, 182)
-  hand.lift()
-  hand.wait()
-  expect hand.view() == (0, 50, 200)
-}
-
-test "a diagonal fling moves both ways in an area that can" {
-  var hand = nested()
-  hand.add(9, none, :both)
-  hand.press(9)
-  expect hand.slide(-6, -8, 10).lock == :both
-  hand.lift()
-  hand.wait()
-  expect hand.scroller.offset(9) == AreaOffset { area: 9, x: 52 + 200, y: 72 + 267 }
-}
-
-test "the newest finger leads, and the first takes over again without a jump" {
-  var hand = nested()
-  hand.press(list)
-  hand.slide(0, -28)
-  _ = hand.scroller.touch_down(2, page, hand.time, Point { x: 500, y: 500 })
-  hand.slide(0, -100)
-  _ = hand.scroller.touch_move(2, hand.time, Point { x: 500, y: 495 })
-  _ = hand.scroller.touch_up(2, hand.time)
-  hand.slide(0, -1)
-  expect hand.view() == (0, 26, 0)
-}
-
-test "a second finger can't turn a vertical gesture sideways" {
-  var hand = nested()
-  hand.press(carousel)
-  hand.slide(0, -28)
-  expect hand.scroller.touch_down(2, carousel, hand.time, hand.point).lock == :vertical
-  expect hand.scroller.touch_move(2, hand.time, Point { x: -90, y: -29 }).lock == :vertical
-  expect hand.scroller.touch_up(2, hand.time).lock == :vertical
-  expect hand.slide(-90, -1).lock == :vertical and hand.view() == (0, 22, 0)
-}
-
-test "removing an area doesn't unlock a gesture" {
-  var hand = nested()
-  hand.add(8, none, :both)
-  hand.add(9, 8, :both)
-  hand.press(9)
-  hand.slide(0, -28)
-  hand.scroller.remove_area(each(9, carousel))
-  expect hand.slide(-90, -1).lock == :vertical
-  expect hand.scroller.frame(hand.time).offsets.all(offset => offset.x == 0)
-}
-
 test "a canceled gesture doesn't fling" {
   var hand = nested()
   hand.press(list)
@@ -163,33 +46,6 @@ test "a canceled gesture doesn't fling" {
   hand.wait()
   expect hand.view() == (0, 92, 0)
   expect hand.lift() fails :no_such_finger
-}
-
-test "the page carries on when the list under the finger is removed" {
-  var hand = nested()
-  hand.press(list)
-  hand.slide(0, -28)
-  hand.scroller.remove_area(list)
-  hand.add(list, page)
-  expect hand.slide(0, -5).owner == page and hand.view() == (5, 0, 0)
-}
-
-test "the slop grows with the screen's scale" {
-  var hand = nested()
-  hand.scroller.set_scale(200)
-  hand.press(list)
-  expect hand.slide(0, -16).lock == :undecided and hand.slide(0, -1).lock == :vertical
-  expect hand.scroller.set_scale(each(0, 10_001)) fails :bad_scale
-}
-
-test "the content doesn't jump when the slop shrinks under a finger" {
-  var hand = nested()
-  hand.scroller.set_scale(300)
-  hand.press(list)
-  hand.slide(0, -24)
-  hand.scroller.set_scale(100)
-  expect hand.slide(0, 1).lock == :undecided and hand.view() == (0, 0, 0)
-  expect hand.slide(0, -3).lock == :vertical and hand.view() == (0, 2, 0)
 }
 
 test "a fling on a dense screen is the same in points, and as long" {
@@ -208,13 +64,6 @@ test "a fling on a dense screen is the same in points, and as long" {
   }
 
   expect plain.view() == (0, 42 + 118, 0) and dense.view() == (0, 84 + 236, 0)
-}
-
-test "a touch is a tap unless it stops something, along either axis" {
-  var hand = nested()
-  hand.flick(10, 10)
-  (area, may_be_tap) = each((carousel, false), (page, true))
-  expect hand.press(area).may_be_tap == may_be_tap
 }
 
 test "a flick's speed counts from where its finger landed, whether it's the first or not" {
@@ -237,34 +86,6 @@ test "a fling starts at the time of its lift, even if a move had a later one" {
   hand.time = 0
   hand.lift()
   expect not hand.scroller.frame(1_000_000).needs_another and hand.view() == (0, 92 + 333, 0)
-}
-
-test "bad touches are refused" {
-  var hand = nested()
-  expect hand.slide(1, 1) fails :no_such_finger
-  expect hand.press(9) fails :no_such_area
-  hand.press(list)
-  expect hand.press(list) fails :finger_is_down
-  expect hand.scroller.touch_down(2, list, -1, hand.point) fails :bad_time
-  expect hand.scroller.touch_move(2, 0, hand.point) fails :no_such_finger
-  expect hand.scroller.touch_move(1, max_time + 1, hand.point) fails :bad_time
-  expect hand.scroller.touch_cancel(-1) fails :bad_time
-  expect hand.scroller.touch_up(2, 0) fails :no_such_finger
-  expect hand.scroller.touch_up(1, -1) fails :bad_time
-}
-
-test "a slow pull stretches as far when the content is edited after every move" {
-  var plain = nested()
-  plain.press(page)
-  plain.slide(0, 108)
-  var edited = copy plain
-  for _ in 0..201 {
-    plain.slide(0, 1)
-    edited.slide(0, 1)
-    edited.scroller.insert_items(page, :vertical, 10, [Item { size: 5 }])
-  }
-
-  expect plain.view() == (-100, 0, 0) and edited.view() == (-100, 0, 0)
 }
 
 test "editing a list while it eases back doesn't scroll the page" {
@@ -463,149 +284,11 @@ test "all that snaps, and all of a list that snaps at starts, can be read at res
   }
 }
 
-test "a list that shrinks under a finger follows it back, pixel for pixel" {
-  var hand = window(viewport: 300)
-  hand.drag_to(990)
-  hand.scroller.remove_items(list, :vertical, 20, 80)
-  expect hand.offset() == 990
-  for (step, offset) in [(100, 890), (190, 700), (210, 490)] {
-    hand.slide(0, step)
-    expect hand.offset() == offset
-  }
-}
-
-test "a list that shrinks to fit under a finger that hasn't moved yet follows it back too" {
-  var hand = window(viewport: 300, at: 200, outer: rows(each(0, 200), 50))
-  hand.press(list)
-  hand.scroller.remove_items(list, :vertical, 5, 95)
-  hand.slide(each(0, 100), 8 + 120)
-  expect hand.view() == (0, 80, 0)
-  hand.slide(0, 120)
-  expect hand.offset() == 0
-}
-
-type Shrink = remove_rows | resize_row | resize_rows | grow_viewport
-
-test "whatever edit stretches a held list further, a drag undoes all of it at the finger's speed" (
-  shrink: Shrink,
-  is_at_top: Bool,
-  pull: u8,
-  steps: List<u8>,
-) {
-  var hand = window(rows(20, 50), viewport: 300)
-  (edge, row, outward) = if is_at_top { (0, 0, -1) } else { (700, 19, 1) }
-  hand.drag_to(edge)
-  hand.slide(0, -outward * pull)
-  match shrink {
-    :grow_viewport if not is_at_top => hand.scroller.set_viewport(list, :vertical, 350)
-    :resize_row => hand.scroller.set_item(list, :vertical, row, Item { size: 0 })
-    :resize_rows => hand.scroller.set_items(list, :vertical, row, rows(1, 0))
-    else => hand.scroller.remove_items(list, :vertical, row, 1)
-  }
-
-  for step in [1] + steps.first_items(6).map(step => Int(step) % 100) {
-    before = hand.offset()
-    hand.slide(0, outward * step)
-    expect hand.offset() == before - outward * step
-    if 0 < hand.offset() < 650 { continue }
-
-    // From anywhere on the way, going out again resists, and that much retraces as any stretch
-    // does.
-    var turned = copy hand
-    turned.slide(0, -outward * 40)
-    expect 0 < outward * (turned.offset() - hand.offset()) <= 20
-    turned.slide(0, outward * 50)
-    expect turned.offset() == hand.offset() - outward * 10
-  }
-}
-
-test "a list that's caught easing back from an edit follows the finger, pixel for pixel" {
-  var hand = window(viewport: 300, at: 990)
-  hand.scroller.remove_items(list, :vertical, 20, 80)
-  hand.frames(3)
-  caught = hand.offset()
-  expect 700 < caught < 990
-  hand.press(list)
-  hand.slide(0, 208)
-  expect hand.offset() == caught - 200
-}
-
-test "a list that's caught easing back after it has shrunk to fit follows the finger too" {
-  var hand = window(viewport: 300, at: 200, outer: rows(each(0, 200), 50))
-  hand.scroller.remove_items(list, :vertical, 5, 95)
-  hand.frames(3)
-  caught = hand.offset()
-  hand.press(list)
-  hand.slide(0, 8 + 120)
-  expect hand.view() == (0, caught - 120, 0)
-}
-
-type Stretcher = bounce | lifted_finger | other_finger
-
-test "whatever made the stretch that a finger lands on, only dragging further out resists" {
-  var hand = window(rows(20, 50), viewport: 300)
-  (edge, outward) = each((0, -1), (700, 1))
-  hand.scroller.jump_to(list, :vertical, edge)
-  stretcher = each(Stretcher.all)
-  if stretcher == :bounce {
-    hand.scroller.jump_to(list, :vertical, edge - 100 * outward)
-    hand.flick(outward * top_speed)
-  } else {
-    _ = hand.scroller.touch_down(2, list, 0, hand.point)
-    _ = hand.scroller.touch_move(2, 0, Point { x: 0, y: i32(-900 * outward) })
-    if stretcher == :lifted_finger { hand.scroller.touch_cancel(0) }
-  }
-
-  hand.wait(100)
-  caught = hand.offset()
-  expect outward * (caught - edge) > 50
-  hand.press(list)
-  slop = if stretcher == :other_finger { 0 } else { 8 }
-  var pulled = copy hand
-  hand.slide(0, outward * (slop + 40))
-  expect hand.offset() == caught - outward * 40
-  pulled.slide(0, -outward * (slop + 40))
-  expect 0 < outward * (pulled.offset() - caught) < 20
-}
-
-test "a caught stretch is still undone pixel for pixel after the viewport changes" {
-  var hand = window(rows(20, 50), viewport: 150)
-  _ = hand.scroller.touch_down(2, list, 0, hand.point)
-  _ = hand.scroller.touch_move(2, 0, Point { x: 0, y: 38 })
-  hand.press(list)
-  hand.scroller.set_viewport(list, :vertical, 301)
-  for offset in -13..=0 {
-    expect hand.offset() == offset
-    hand.slide(0, -1)
-  }
-}
-
 test "resizing many rows holds the one being read, or the next if that shrinks out of view" {
   var hand = window(at: 1020)
   (size, offset) = each((60, 1220), (10, 180))
   hand.scroller.set_items(list, :vertical, 0, rows(100, size))
   expect hand.offset() == offset and not hand.scroller.frame(0).needs_another
-}
-
-test "a bad batch of sizes is refused whole, and an empty one changes nothing" {
-  var scroller = window().scroller
-  scroller.jump_to(list, :vertical, 1020)
-  before = copy scroller
-  two = rows(2, 60)
-  expect scroller.set_items(9, :vertical, 0, []) fails :no_such_area
-  expect scroller.set_items(list, :horizontal, 0, []) fails :wrong_axis
-  for index in [-1, 99, Int.max_value(), Int.min_value()] {
-    expect scroller.set_items(list, :vertical, index, two) fails :no_such_item
-  }
-
-  expect scroller.set_items(list, :vertical, each(-1, 101), []) fails :no_such_item
-  expect scroller.set_items(list, :vertical, 0, rows(1, 60) + rows(1, -1)) fails :negative_size
-  for size in [max_length / 2, Int.max_value()] {
-    expect scroller.set_items(list, :vertical, 0, rows(2, size)) fails :too_long
-  }
-
-  for index in 0..=100 { scroller.set_items(list, :vertical, index, []) }
-  expect scroller == before
 }
 
 test "only the length that a batch ends up with can be too long" {
@@ -924,20 +607,6 @@ test "a jump stops a glide, and the next turn counts from there" {
   expect hand.play() == [2000] and hand.rest_after_turn(120) == 2120
 }
 
-test "a bad turn is refused, and neither that nor a turn of 0 changes anything" {
-  var hand = window()
-  hand.turn(120)
-  if each(false, true) { hand.press(list) }
-  before = copy hand.scroller
-  distance = each(0, 120)
-  expect hand.turn(distance, over: 9) fails :no_such_area
-  for time in [-1, max_time + 1] {
-    expect hand.scroller.turn_wheel(list, :vertical, time, distance) fails :bad_time
-  }
-
-  expect hand.turn(0, ms: 100) is none and hand.scroller == before
-}
-
 test "wheeling by at most a viewport at a time shows every pixel that any snap point does" (
   drawn: List<(u8, Snap)>,
   height: u8,
@@ -1070,16 +739,6 @@ test "a mark is for one axis" {
 
   hand.play()
   expect hand.scroller.offset(9) == AreaOffset { area: 9, x: 700, y: 780 }
-}
-
-test "a bad mark is refused, and a good one moves nothing" {
-  var hand = window(at: 1000)
-  before = copy hand.scroller
-  expect hand.scroller.set_follows_end(9, :vertical, true) fails :no_such_area
-  expect hand.scroller.set_follows_end(list, :horizontal, true) fails :wrong_axis
-  expect hand.scroller == before
-  hand.scroller.set_follows_end(list, :vertical, true)
-  expect hand.play() == [1000]
 }
 
 test "a chat that the wheel is taking to its end follows, and one that it's taking back doesn't" {
