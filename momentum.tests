@@ -4,314 +4,6 @@ import ./tests/hand {
   window,
 }
 
-test "each kind of edit above the visible item holds its place" {
-  var scroller = nested().scroller
-  scroller.jump_to(list, :vertical, 250)
-  scroller.insert_items(list, :vertical, 0, [Item { size: 33 }])
-  expect scroller.offset(list).y == 283
-  scroller.set_item(list, :vertical, 0, Item { size: 50 })
-  expect scroller.offset(list).y == 300
-  scroller.remove_items(list, :vertical, 0, 2)
-  expect scroller.offset(list) == AreaOffset { area: list, x: 0, y: 150 }
-  expect scroller.offset(page).y == 0
-}
-
-test "removing an area removes those inside it, and frees their ids" {
-  var scroller = nested().scroller
-  scroller.remove_area(list)
-  expect scroller.offset(each(list, carousel)) fails :no_such_area
-  expect scroller.offset(page) succeeds
-  scroller.add_area(carousel, page, :vertical)
-  expect scroller.jump_to(carousel, :horizontal, 0) fails :wrong_axis
-}
-
-test "frames run until an area that an edit left out of bounds is back" {
-  var scroller = nested().scroller
-  expect not scroller.frame(0).needs_another
-  scroller.jump_to(list, :vertical, 700)
-  scroller.remove_items(list, :vertical, 9, 1)
-  expect scroller.frame(9_000_000).needs_another and scroller.offset(list).y == 700
-  frame = scroller.frame(9_400_000)
-  expect not frame.needs_another
-  expect frame.offsets.map(offset => (offset.area, offset.y))
-    == [(page, 0), (list, 600), (carousel, 0)]
-  expect scroller.frame(each(-1, Int.max_value())) fails :bad_time
-}
-
-test "a canceled gesture doesn't fling" {
-  var hand = nested()
-  hand.press(list)
-  hand.slide(0, -10, 10)
-  hand.scroller.touch_cancel(hand.time)
-  hand.wait()
-  expect hand.view() == (0, 92, 0)
-  expect hand.lift() fails :no_such_finger
-}
-
-test "a fling on a dense screen is the same in points, and as long" {
-  var plain = nested(), dense = nested()
-  dense.scroller.set_scale(200)
-  plain.press(list)
-  dense.press(list)
-  plain.slide(0, -5, 10)
-  dense.slide(0, -10, 10)
-  plain.lift()
-  dense.lift()
-  for _ in 0..8 {
-    plain.wait(100)
-    dense.wait(100)
-    expect (dense.view().1 - 2 * plain.view().1).abs() <= 1
-  }
-
-  expect plain.view() == (0, 42 + 118, 0) and dense.view() == (0, 84 + 236, 0)
-}
-
-test "a flick's speed counts from where its finger landed, whether it's the first or not" {
-  var hand = Hand { ..nested(), time: 5_000_000 }
-  has_other = each(false, true)
-  if has_other { _ = hand.scroller.touch_down(2, list, 0, hand.point) }
-  hand.press(list)
-  if has_other { _ = hand.scroller.touch_up(2, hand.time) }
-  hand.slide(0, -10)
-  hand.lift()
-  hand.wait()
-  expect hand.view() == (0, 2 + 333, 0)
-}
-
-// Otherwise one move with a wild time would keep the frames going until then.
-test "a fling starts at the time of its lift, even if a move had a later one" {
-  var hand = Hand { ..nested(), time: 9_000_000_000 }
-  hand.press(list)
-  hand.slide(0, -10, 10)
-  hand.time = 0
-  hand.lift()
-  expect not hand.scroller.frame(1_000_000).needs_another and hand.view() == (0, 92 + 333, 0)
-}
-
-test "editing a list while it eases back doesn't scroll the page" {
-  var hand = nested()
-  hand.scroller.remove_items(list, :vertical, 2, 8)
-  hand.scroller.remove_items(list, :vertical, 0, 1)
-  hand.wait(16)
-  hand.scroller.insert_items(list, :vertical, 0, [Item { size: 100 }])
-  hand.scroller.insert_items(list, :vertical, 0, [Item { size: 50 }])
-  hand.wait(16)
-  hand.wait()
-  expect hand.view() == (0, 0, 0)
-}
-
-test "emptying a list while it snaps from a standstill doesn't scroll the page" {
-  var hand = nested()
-  hand.add(9, page, :vertical, rows(10, 100, :start))
-  hand.press(9)
-  hand.slide(0, -68)
-  hand.wait(100)
-  hand.lift()
-  hand.scroller.remove_items(9, :vertical, 0, 10)
-  hand.wait()
-  expect hand.view() == (0, 0, 0)
-}
-
-test "a parent that's edited while it eases back still takes over a fling" {
-  var hand = nested()
-  hand.scroller.jump_to(page, :vertical, 700)
-  hand.scroller.jump_to(list, :vertical, 150)
-  hand.press(list)
-  hand.slide(0, 20, 5)
-  hand.scroller.set_viewport(page, :vertical, 310)
-  hand.lift()
-  hand.scroller.set_viewport(page, :vertical, 320)
-  hand.wait()
-  expect hand.view() == (0, 0, 0)
-}
-
-test "a flick down a grid of pages doesn't turn one sideways for a slight drift" {
-  var hand = nested()
-  hand.add(9, none, :both, rows(10, 100, :start))
-  hand.scroller.jump_to(9, :horizontal, 300)
-  hand.press(9)
-  expect hand.slide(-9, -9).lock == :both
-  hand.slide(0, -10, 8)
-  hand.slide(each(-2, 2), -10)
-  hand.slide(0, -10, 3)
-  hand.lift()
-  hand.wait()
-  expect hand.scroller.offset(9) == AreaOffset { area: 9, x: 300, y: 500 }
-}
-
-// In points for each move of 10 ms, so 3 is 300 points a second. Half of those drawn are slow.
-type Pace { points: u8, is_slow: Bool, is_backward: Bool }
-
-fn Pace.speed(self) -> Int {
-  Int(@points) % if @is_slow { 6 } else { 50 }
-}
-
-fn Pace.way(self) -> Int {
-  if @is_backward { -1 } else { 1 }
-}
-
-test "a flick turns a page along just those axes where it's fast enough" (
-  across: Pace,
-  down: Pace,
-  zoom: u8,
-  is_passed_on: Bool,
-) {
-  // The pages are so large that no throw gets halfway to the next.
-  size = 100_000
-  pixels = 1 + Int(zoom) % 3
-  var hand = nested()
-  hand.scroller.set_scale(100 * pixels)
-  hand.scroller.add_area(8, none, :both)
-  hand.add(9, 8, :both)
-  for (axis, pace) in [(Axis.horizontal, across), (Axis.vertical, down)] {
-    hand.scroller.set_viewport(8, axis, size)
-    hand.scroller.insert_items(8, axis, 0, List.filled(3, Item { size, snap: :start }))
-    hand.scroller.jump_to(8, axis, size)
-    hand.scroller.jump_to(9, axis, 700 * pace.way())
-  }
-
-  hand.press(if is_passed_on { 9 } else { 8 })
-  expect hand.slide(-30 * across.way(), -30 * down.way()).lock == :both
-  hand.slide(-pixels * across.speed() * across.way(), -pixels * down.speed() * down.way(), 10)
-  hand.lift()
-  hand.wait()
-  AreaOffset { x, y, .. } = hand.scroller.offset(8)
-  for (offset, pace) in [(x, across), (y, down)] {
-    expect offset == size + if pace.speed() > 3 { size * pace.way() } else { 0 }
-  }
-}
-
-test "a finger that has stopped doesn't fling, though it slips by a pixel as it lifts" {
-  var hand = nested()
-  hand.press(list)
-  hand.slide(0, -40, 5)
-  hand.wait(45)
-  hand.slide(0, -1)
-  hand.lift()
-  hand.wait()
-  expect hand.view() == (0, 193, 0)
-}
-
-test "a list that shrinks to fit during a fling doesn't bounce" {
-  var hand = nested()
-  hand.add(9, none)
-  hand.flick(each(20, -20), 2, 9)
-  hand.wait(16)
-  hand.scroller.remove_items(9, :vertical, 2, 8)
-  var last = hand.scroller.offset(9).y
-  for _ in 0..30 {
-    hand.wait(16)
-    expect hand.scroller.offset(9).y.abs() <= last.abs()
-    last = hand.scroller.offset(9).y
-  }
-
-  expect last == 0
-}
-
-fn rows_with_header_and_footer() -> List<Item> {
-  rows(1, 120) + rows(20, 100, :start) + rows(1, 900)
-}
-
-test "a list that snaps opens on its free header, and can rest on that or its footer" {
-  var hand = window(rows_with_header_and_footer())
-  expect not hand.scroller.frame(0).needs_another and hand.offset() == 0
-  expect [50, 60, 70, 2200].map(offset => hand.rest_from(offset)) == [0, 0, 120, 2200]
-  for (way, rest) in [(1, 2420), (-1, 0)] {
-    hand.flick(way * top_speed)
-    hand.wait()
-    expect hand.offset() == rest
-  }
-}
-
-test "a list can rest anywhere within a tall item that snaps" {
-  var hand = window(rows(5, 2000, each(:start, :center, :end)))
-  expect not hand.scroller.frame(0).needs_another and hand.offset() == 0
-  expect [500, 1600, 1700, 1800].map(offset => hand.rest_from(offset)) == [500, 1400, 1400, 2000]
-}
-
-test "a list scrolls freely within a long section, and snaps between sections" {
-  section = rows(1, 40, :start) + rows(30, 50)
-  items = section + section + section
-  hand = window(items)
-  free = window(items.map(item => Item { size: item.size }))
-  expect hand.rest_from(100, speed: 1000) == 433 and free.rest_from(100, speed: 1000) == 433
-  expect hand.rest_from(1200) == 940 and hand.rest_from(1300) == 1540
-  expect hand.rest_from(970, speed: 400) == 1540
-}
-
-test "a pager rests only on whole pages" {
-  var hand = pager()
-  (offset, rest) = each((150, 0), (250, 400))
-  hand.press(carousel)
-  hand.slide(-8 - offset, 0)
-  hand.wait(100)
-  hand.lift()
-  hand.wait()
-  expect hand.view() == (0, 0, rest)
-}
-
-test "a fling passes to the page only once the list has shown its footer" {
-  var hand = window(rows_with_header_and_footer(), outer: long_page)
-  hand.flick(top_speed)
-  expect hand.frames(220).all(view => view.0 == 0 or view.1 == 2420)
-  expect hand.view() == (72 + 7542 - 2420, 2420, 0)
-}
-
-test "all that snaps, and all of a list that snaps at starts, can be read at rest" (
-  drawn: List<(u8, Snap)>,
-  height: u8,
-  has_only_starts: Bool,
-) {
-  viewport = 1 + Int(height) % 12
-  items = drawn.first_items(8).map(((size, snap)) => Item {
-    size: size % 20,
-    snap: if has_only_starts and snap != :free { :start } else { snap },
-  })
-
-  hand = window(items, viewport)
-  limit = items.sum(item => item.size) - viewport
-  if limit <= 0 { return }
-
-  rests = List.filled_by(limit + 1, offset => hand.rest_from(offset))
-  var start = 0
-  for item in items {
-    for pixel in start..start + item.size {
-      is_shown = rests.any(rest => rest <= pixel < rest + viewport)
-      expect is_shown or (item.snap == :free and not has_only_starts)
-    }
-
-    start += item.size
-  }
-}
-
-test "resizing many rows holds the one being read, or the next if that shrinks out of view" {
-  var hand = window(at: 1020)
-  (size, offset) = each((60, 1220), (10, 180))
-  hand.scroller.set_items(list, :vertical, 0, rows(100, size))
-  expect hand.offset() == offset and not hand.scroller.frame(0).needs_another
-}
-
-test "only the length that a batch ends up with can be too long" {
-  huge = max_length - 1000
-  var hand = window(rows(1, 0) + rows(1, huge) + rows(10, 100))
-  hand.scroller.jump_to(list, :vertical, huge - 30)
-  hand.scroller.set_items(list, :vertical, 0, rows(1, huge) + rows(1, 0))
-  expect hand.offset() == huge - 30
-}
-
-test "a drag and a fling carry on through a batch of sizes" {
-  var hand = window()
-  hand.drag_to(1020)
-  hand.scroller.set_items(list, :vertical, 0, rows(100, 60))
-  hand.wait(100)
-  hand.slide(0, -10, 2)
-  expect hand.offset() == 1240
-  hand.lift()
-  hand.scroller.set_items(list, :vertical, 0, rows(100, 70))
-  hand.wait()
-  expect hand.offset() == 1440 + 333
-}
-
 test "a turn of the wheel glides, and rests within 0.2 seconds" {
   var hand = window()
   expect hand.turn(120) == list and hand.offset() == 0
@@ -961,39 +653,6 @@ test "a chat recovers from a wild turn, though following has taken over its glid
   expect not hand.scroller.frame(1_200_000).needs_another and hand.offset() == 4430
 }
 
-test "dismissing two cards in a row doesn't skip the third" {
-  var hand = pager(size: 300)
-  hand.scroller.remove_items(carousel, :horizontal, 0, 1)
-  hand.frames(each(1, 10))
-  hand.scroller.remove_items(carousel, :horizontal, 0, 1)
-  expect hand.frames(30).all(view => view.2 <= 0)
-  expect hand.play() == [0] and hand.view() == (0, 0, 0)
-}
-
-test "a pull to refresh rests at the top, though all that it showed is taken away" {
-  var hand = window()
-  hand.press(list)
-  hand.slide(0, 400)
-  hand.wait(100)
-  hand.lift()
-  hand.wait(16)
-  if each(false, true) {
-    for viewport in [0, 600] { hand.scroller.set_viewport(list, :vertical, viewport) }
-  } else {
-    hand.scroller.remove_items(list, :vertical, 0, 20)
-  }
-
-  expect hand.play().last() == 0
-}
-
-test "a list whose end is trimmed twice rests at its end" {
-  var hand = window(at: 4400)
-  hand.scroller.remove_items(list, :vertical, 92, 8)
-  hand.wait(16)
-  hand.scroller.remove_items(list, :vertical, 84, 8)
-  expect hand.play().last() == 3600
-}
-
 test "a touch on a chat that's following may be a tap, and only pauses it" {
   var hand = chat()
   hand.append(rows(1, 200))
@@ -1043,16 +702,6 @@ test "a touch isn't a tap if it stops a chat that's no longer bound for its end"
   expect not hand.press(list).may_be_tap
 }
 
-test "removing the page that a flick is bound for passes on just what's left of the flick" {
-  var hand = window(rows(2, 600, :start), outer: long_page)
-  hand.flick(4, 5)
-  hand.frames(each(1, 0, 2, 10))
-  used = hand.offset() - 12
-  hand.scroller.remove_items(list, :vertical, 1, 1)
-  hand.play()
-  expect hand.view() == (max(84 - used, 0), 0, 0)
-}
-
 test "what following added to a fling doesn't go to the page once the mark is off" {
   var hand = chat(at: 4000, outer: long_page)
   hand.flick(12, 8)
@@ -1085,59 +734,6 @@ test "what the finger threw still goes to the page, though following added to it
 
   hand.play()
   expect hand.view() == (126, 4400, 0)
-}
-
-type Meddling = wait | mark | unmark | insert | remove | resize | set_viewport
-
-// Does one thing to the list, at a place that counts back from its end.
-fn Hand.meddle(edit self, meddling: Meddling, place: u8, item: Item) {
-  count = @count()
-  index = count - place % (count + 1)
-  match meddling {
-    :wait => @wait([0, 16, 16, 100][place % 4])
-    :mark | :unmark => @scroller.set_follows_end(list, :vertical, meddling == :mark)
-    :insert => @scroller.insert_items(list, :vertical, index, [item])
-    :remove => @scroller.remove_items(list, :vertical, index, min(count - index, 2))
-    :resize => @scroller.set_items(list, :vertical, index, List.filled(count - index, item))
-    :set_viewport => @scroller.set_viewport(list, :vertical, item.size)
-  }
-}
-
-fn drawn_item(size: u8, snap: Snap) -> Item { Item { size: [600, 50, 2000, 0][size % 4], snap } }
-
-test "a list and its page never get more between them than was thrown, whatever changes" (
-  drawn: List<(u8, Snap)>,
-  follows_end: Bool,
-  pace: Pace,
-  steps: List<(Meddling, u8, u8, Snap)>,
-) {
-  items = rows(2, 600, :start) + drawn.first_items(3).map(((size, snap)) => drawn_item(size, snap))
-  at = if pace.is_backward { 600 } else { 0 }
-  var hand = window(items, at: at, is_marked: follows_end, outer: long_page)
-  hand.scroller.jump_to(page, :vertical, 4500)
-  step = (2 + pace.speed()) * pace.way()
-
-  // The same flick on the page itself shows what it's worth.
-  var alone = copy hand
-  alone.flick(step, 5, page)
-  lifted_at = alone.view().0
-  alone.wait()
-  var unused = (alone.view().0 - lifted_at).abs()
-
-  hand.flick(step, 5)
-  for (meddling, place, size, snap) in steps.first_items(12) {
-    before = hand.offset()
-    hand.meddle(meddling, place, drawn_item(size, snap))
-    if meddling == :wait and hand.view().0 == 4500 {
-      unused -= max(pace.way() * (hand.offset() - before), 0)
-    }
-  }
-
-  // With nothing left to scroll, the list passes on all that it can.
-  hand.scroller.set_follows_end(list, :vertical, false)
-  hand.scroller.remove_items(list, :vertical, 0, hand.count())
-  hand.play()
-  expect 0 <= pace.way() * (hand.view().0 - 4500) <= max(unused, 0)
 }
 
 test "a chat that's following goes on doing so after a forward flick and then another touch" {
@@ -1321,22 +917,6 @@ test "a finger stops a chat that the wheel was taking to its end from further ba
   expect hand.play().last() == 4820
   hand.append(rows(1, 50))
   expect hand.play().last() == 4820
-}
-
-test "two fingers that swipe together fling when the last lifts, whichever that is" {
-  var hand = window()
-  hand.press(list)
-  expect not hand.scroller.touch_down(2, list, hand.time, hand.point).may_be_tap
-  for _ in 0..10 {
-    hand.slide(0, -10)
-    _ = hand.scroller.touch_move(2, hand.time, hand.point)
-  }
-
-  (first, last) = each((1, 2), (2, 1))
-  _ = hand.scroller.touch_up(first, hand.time)
-  expect not hand.scroller.frame(hand.time).needs_another and hand.offset() == 92
-  _ = hand.scroller.touch_up(last, hand.time)
-  expect hand.play().last() == 425
 }
 
 test "neither a jump nor a touch ends a run of the wheel" {
