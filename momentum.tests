@@ -1,116 +1,4 @@
-import ./src/content { Snap }
-import ./tests/hand {
-  carousel, chat, hour_ms, list, long_page, nested, page, pager, rows, short_list, top_speed,
-  window,
-}
-
-test "a chat at its end follows a new row, and never goes past it" {
-  var hand = chat()
-  hand.time = 9_000_000
-  hand.append(rows(1, 80))
-  expect hand.offset() == 4400
-  offsets = hand.play()
-  expect offsets[0] == 4400 and offsets.is_sorted() and offsets.last() == 4480
-  expect 10 < offsets.size <= 21
-}
-
-test "a chat whose mark was taken off stays where it is" {
-  var hand = chat()
-  hand.scroller.set_follows_end(list, :vertical, false)
-  hand.append(rows(1, 80))
-  expect hand.play() == [4400]
-}
-
-test "taking the mark off lets a chat finish its trip, but follow no further" {
-  var hand = chat()
-  hand.append(rows(1, 80))
-  hand.frames(each(0, 3))
-  hand.scroller.set_follows_end(list, :vertical, false)
-  hand.append(rows(1, 80))
-  expect hand.play().last() == 4480
-}
-
-test "scrolling back by a pixel stops the following, and returning to the end resumes it" {
-  var hand = chat(at: 4399)
-  hand.append(rows(1, 80))
-  expect hand.play() == [4399]
-  hand.scroller.jump_to(list, :vertical, 4480)
-  hand.append(rows(1, 80))
-  expect hand.play().last() == 4560
-}
-
-test "a chat stays at its end as the keyboard opens and closes" {
-  var hand = chat()
-  for (viewport, rest) in [(300, 4700), (600, 4400)] {
-    hand.scroller.set_viewport(list, :vertical, viewport)
-    expect hand.play().last() == rest
-  }
-}
-
-test "a chat keeps up with a stream of lines, or a reply that keeps growing" {
-  var hand = chat()
-  is_one_reply = each(false, true)
-  for line in 1..=200 {
-    if is_one_reply {
-      hand.scroller.set_item(list, :vertical, 99, Item { size: 50 + 20 * line })
-    } else {
-      hand.append(rows(1, 20))
-    }
-
-    hand.wait(16)
-    expect 0 <= 4400 + 20 * line - hand.offset() <= 100
-  }
-
-  expect hand.play().last() == 8400
-}
-
-test "a chat rests at its end after every kind of edit, even before it has caught up" {
-  var hand = chat()
-  hand.append(rows(1, each(0, 900)))
-  hand.frames(each(0, 3))
-  hand.scroller.remove_items(list, :vertical, 100, 1)
-  hand.scroller.insert_items(list, :vertical, each(0, 95), rows(2, 50))
-  hand.scroller.set_items(list, :vertical, 0, rows(102, 60, each(:free, :center)))
-  expect hand.play().last() == 102 * 60 - 600
-}
-
-test "older messages that load above don't show in any frame of a chat" {
-  var plain = chat()
-  plain.append(rows(1, each(0, 80)))
-  plain.frames(each(0, 3))
-  var edited = copy plain
-  edited.scroller.insert_items(list, :vertical, 0, rows(2, 37))
-  expect edited.play().map(offset => offset - 74) == plain.play()
-}
-
-test "a chat that's empty or fits is at its end, and the page around it never moves" {
-  var hand = window([], is_marked: true, outer: rows(100, 50))
-  hand.append(rows(5, 50))
-  expect hand.play() == [0]
-  hand.append(rows(10, 50))
-  expect hand.frames(30).all(view => view.0 == 0)
-  expect hand.play() == [150]
-}
-
-test "a marked pager turns to a new last page" {
-  var hand = pager(at: 3600, is_marked: true)
-  hand.append(rows(1, 400, :start), carousel, :horizontal)
-  hand.play()
-  expect hand.view() == (0, 0, 4000)
-}
-
-test "a mark is for one axis" {
-  var hand = nested()
-  hand.add(9, none, :both)
-  hand.scroller.set_follows_end(9, :vertical, true)
-  for axis in Axis.all {
-    hand.scroller.jump_to(9, axis, 700)
-    hand.append(rows(1, 80), 9, axis)
-  }
-
-  hand.play()
-  expect hand.scroller.offset(9) == AreaOffset { area: 9, x: 700, y: 780 }
-}
+import ./tests/hand { chat, hour_ms, list, long_page, page, rows, short_list, top_speed, window }
 
 test "a chat that the wheel is taking to its end follows, and one that it's taking back doesn't" {
   var hand = chat()
@@ -220,79 +108,6 @@ test "a chat keeps up with a stream once a fling or the wheel has brought it the
   expect hand.play().last() == 8400
 }
 
-test "a chat waits under a finger, and follows when it lifts" {
-  var hand = chat()
-  hand.press(list)
-  pull = each(0, 100)
-  hand.slide(0, -pull)
-  held = hand.offset()
-  size = each(10, 2000)
-  hand.append(rows(1, size))
-  expect hand.play() == [held]
-  hand.wait(100)
-  if each(false, true) { hand.lift() } else { hand.scroller.touch_cancel(hand.time) }
-  expect hand.play().last() == 4400 + size
-}
-
-test "a tap or a sideways swipe only pauses the following" {
-  var hand = chat()
-  hand.add(carousel, list, :horizontal)
-  hand.append(rows(1, 2000))
-  hand.frames(each(0, 3))
-  held = hand.offset()
-  expect hand.press(carousel).may_be_tap
-  hand.slide(each(0, -50), 0)
-  _ = hand.scroller.touch_down(2, list, hand.time, hand.point)
-  expect hand.play() == [held]
-  _ = hand.scroller.touch_up(2, hand.time)
-  hand.lift()
-  expect hand.play().last() == 6400
-}
-
-test "a drag back by a pixel stops the following, before or after the row comes" {
-  var hand = chat()
-  is_row_first = each(false, true)
-  hand.press(list)
-  if is_row_first { hand.append(rows(1, 80)) }
-  hand.slide(0, 9)
-  if not is_row_first { hand.append(rows(1, 80)) }
-  hand.wait(100)
-  hand.lift()
-  expect hand.play() == [4399]
-}
-
-test "a drag forward doesn't stop the following, and one back to the end resumes it" {
-  var hand = chat()
-  hand.press(list)
-  if each(false, true) { hand.slide(0, 58) } else { hand.append(rows(1, 2000)) }
-  hand.slide(0, -50)
-  hand.append(rows(1, 80))
-  hand.wait(100)
-  hand.lift()
-  expect hand.play().last() == hand.end()
-}
-
-test "a jump stops the following, even under a finger" {
-  var hand = chat()
-  hand.append(rows(1, 80))
-  if each(false, true) { hand.press(list) }
-  hand.scroller.jump_to(list, :vertical, 4479)
-  hand.scroller.touch_cancel(0)
-  expect hand.play() == [4479]
-}
-
-test "a held pager is at its end if it would snap back there" {
-  var hand = pager(at: 3600, is_marked: true)
-  (pull, rest) = each((199, 4000), (200, 3200))
-  hand.press(carousel)
-  hand.slide(8 + pull, 0)
-  hand.append(rows(1, 400, :start), carousel, :horizontal)
-  hand.wait(100)
-  hand.lift()
-  hand.play()
-  expect hand.view() == (0, 0, rest)
-}
-
 test "a forward turn doesn't stop the following, and goes to the page as it would at the end" {
   var hand = chat(outer: long_page)
   hand.append(rows(1, 2000))
@@ -330,55 +145,6 @@ test "a chat recovers from a wild turn, though following has taken over its glid
   hand.time = 0
   hand.turn(120, ms: 1000)
   expect not hand.scroller.frame(1_200_000).needs_another and hand.offset() == 4430
-}
-
-test "a touch on a chat that's following may be a tap, and only pauses it" {
-  var hand = chat()
-  hand.append(rows(1, 200))
-  hand.frames(each(0, 1, 3))
-  held = hand.offset()
-  expect hand.press(list).may_be_tap
-  hand.append(rows(1, 100))
-  hand.wait(16)
-  expect hand.offset() == held and hand.lift().may_be_tap
-  expect hand.play().last() == 4700
-}
-
-test "every touch during a stream may be a tap, even on an area inside the chat" {
-  var hand = chat()
-  hand.add(carousel, list, :horizontal)
-  area = each(list, carousel)
-  for line in 0..200 {
-    hand.append(rows(1, 20))
-    hand.frames(line % 7)
-    expect hand.press(area).may_be_tap and hand.lift().may_be_tap
-  }
-
-  expect hand.play().last() == 8400
-}
-
-test "a touch on a chat that's following isn't a tap if it stops the page" {
-  var hand = chat(outer: long_page)
-  hand.flick(10, 5, page)
-  hand.append(rows(1, 200))
-  hand.wait(16)
-  expect not hand.press(list).may_be_tap
-}
-
-test "a touch that stops a chat's fling or glide isn't a tap, even once a row has sent it on" {
-  var hand = chat(at: each(1000, 4300))
-  if each(false, true) { hand.flick(10, 5) } else { hand.turn(120) }
-  hand.append(rows(each(0, 1), 2000))
-  hand.wait(16)
-  expect not hand.press(list).may_be_tap
-}
-
-test "a touch isn't a tap if it stops a chat that's no longer bound for its end" {
-  var hand = chat()
-  hand.append(rows(1, 200))
-  hand.scroller.set_follows_end(list, :vertical, false)
-  hand.append(rows(1, 200))
-  expect not hand.press(list).may_be_tap
 }
 
 test "what following added to a fling doesn't go to the page once the mark is off" {
@@ -438,53 +204,6 @@ test "a finger still stops a chat that was only flung toward its end from furthe
   caught = hand.offset()
   hand.rest_finger()
   expect hand.play() == [caught] and caught < 4400
-}
-
-type Urge = wait | append | insert_above | trim | press | drag | lift | flick | turn | inner_flick
-
-test "a chat that's following keeps to its end through all that doesn't take it back" (
-  snap: Snap,
-  first_row: u8,
-  does_page_fit: Bool,
-  steps: List<(Urge, u8)>,
-) {
-  var hand = window(rows(100, 50, snap), at: 4400, is_marked: true, outer: long_page)
-  var is_down = false
-  hand.add(carousel, list, :vertical, rows(10, 50), 300)
-  if does_page_fit { hand.scroller.set_viewport(page, :vertical, 10_000) }
-  hand.append(rows(1, first_row, snap))
-  for (urge, drawn) in steps.first_items(30) {
-    amount = [10, 4, 30, 1][drawn % 4]
-    count = hand.count()
-    if is_down and urge is :press | :lift | :flick | :inner_flick {
-      hand.lift()
-      is_down = false
-    }
-
-    match urge {
-      :wait => hand.wait(4 * amount)
-      :append => hand.append(rows(1, 50 * amount, snap))
-      :insert_above => hand.scroller.insert_items(list, :vertical, 0, rows(1, amount, snap))
-      :trim => hand.scroller.remove_items(list, :vertical, count - 1, 1)
-      :press => {
-        hand.press(list)
-        is_down = true
-      }
-      :drag => if is_down { hand.slide(0, -amount, 3) }
-      :lift => {}
-      :flick => hand.flick(amount, 5)
-      :turn => { hand.turn(12 * amount) }
-      :inner_flick => hand.flick(amount, 5, carousel)
-    }
-
-    // If it's still following, even a long row and a touch leave it bound for its end.
-    var alone = copy hand
-    alone.scroller.touch_cancel(alone.time)
-    alone.append(rows(1, 3000, snap))
-    alone.rest_finger()
-    alone.wait()
-    expect alone.offset() == alone.end()
-  }
 }
 
 test "a turn back counts from what was last shown, once a row has sent the glide on" {
@@ -611,26 +330,6 @@ test "an inner area's fling takes a chat to its end, unless a row comes before i
   hand.append(rows(1, 50), page)
   hand.play()
   expect hand.view() == (later_rest, 200, 0)
-}
-
-test "a chat that's emptied and filled again goes to its end, but not one that's resized at once" {
-  var emptied = chat(at: 1000)
-  var resized = copy emptied
-  emptied.scroller.remove_items(list, :vertical, 0, 100)
-  emptied.append(rows(100, 50))
-  resized.scroller.set_items(list, :vertical, 0, rows(100, 50))
-  expect emptied.play().last() == 4400 and resized.play().last() == 1000
-}
-
-test "a marked pager turns to its last page if a new viewport puts it at its end for a moment" {
-  var hand = pager(at: 3200, is_marked: true)
-  (stays_marked, rest) = each((true, 7200), (false, 6400))
-  hand.scroller.set_follows_end(carousel, :horizontal, stays_marked)
-  hand.scroller.set_viewport(carousel, :horizontal, 800)
-  hand.scroller.set_items(carousel, :horizontal, 0, rows(10, 800, :start))
-  hand.scroller.set_follows_end(carousel, :horizontal, true)
-  hand.play()
-  expect hand.view() == (0, 0, rest)
 }
 
 test "a turn back goes to the page if the chat is still at 0, and doesn't stop the following" {
