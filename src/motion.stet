@@ -3,10 +3,10 @@
 
 part motion/easing, motion/fling, motion/following, motion/glide, motion/hold
 
-import ./content { Length }
+import ./content { Length, max_length }
 import ./curve { Curve, Throw, Time, brisk_time, spring_time }
 import ./layout { Layout, Offset, Viewport, is_nearer }
-import ./signed { Distance, is_between, is_beyond, no_further }
+import ./signed { Distance, is_between, is_beyond, max_distance, no_further }
 import ./stretch { Position, offset_at, position_near }
 import ./upset { Upset }
 
@@ -68,8 +68,7 @@ pub fn Motion.is_busy_at(self, time: Time) -> Bool {
 // Returns the track's motion after an edit. Either way it keeps its curve where it can, so the edit
 // doesn't show in later frames.
 pub fn Motion.after_edit(self, layout: Layout, upset: Upset) -> Motion {
-  proved require @has_sound_curve(upset.old_offset)
-  proved require upset.offset == layout.nearest_in_reach(upset.offset)
+  proved require @has_sound_curve(upset.old_offset) and upset.is_complete(layout)
   claim result.is_sound(layout, upset.offset)
   claim (result is :held(_)) == (self is :held(_)) and if @is_disturbed() { result.is_disturbed() }
   claim result.is_barely_later_than(self) and result.is_no_livelier_than(self)
@@ -85,14 +84,13 @@ pub fn Motion.after_edit(self, layout: Layout, upset: Upset) -> Motion {
 
 // Goes on with what the track was doing, as near as the new layout allows.
 fn Motion.carried_on(self, layout: Layout, upset: Upset) -> Motion {
-  proved require @has_sound_curve(upset.old_offset)
-  proved require upset.offset == layout.nearest_in_reach(upset.offset)
+  proved require @has_sound_curve(upset.old_offset) and upset.is_complete(layout)
 
   match self {
     :still => if upset.needs_settling(layout) { :displaced } else { :still }
     :held(hold) => :held(hold.carried_on(layout, upset))
     :displaced => :displaced
-    :easing(easing) => easing.carried_on(layout, upset)
+    :easing(easing) => easing.moved_to(upset.aim(easing.stop), layout, upset)
     :flung(fling) => fling.carried_on(layout, upset)
     :gliding(glide) => glide.carried_on(layout, upset)
     :chasing(chase) => chase.moved_to(layout.nearest_resting_point(upset.aim(chase.stop)), upset)

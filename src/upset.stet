@@ -18,8 +18,7 @@ pub data Upset {
   is_in_view: Bool = false,
   // Where the track stood toward its end. One that isn't marked counts as away from it.
   standing: Standing,
-  // How far the track still has to go, if it's only easing back to where it can rest, and the mark
-  // doesn't send it on.
+  // How far the track still has to go, if it's only easing back to where it can rest.
   way_back: Distance?,
 }
 
@@ -77,8 +76,8 @@ fn Upset.offset_after(self, change: Change, viewport: Viewport) -> InterimOffset
   min(change.new_end, max_offset)
 }
 
-// Returns where a motion that was bound for `stop` should go now. That's as far as it had left,
-// less any content that the edit took from its way back.
+// Returns where a motion that was bound for `stop` should go now, unless the mark sends it to the
+// end. That's as far as it had left, less any content that the edit took from its way back.
 pub fn Upset.aim(self, stop: Length) -> Int { @offset + (@way_back else (stop - @old_offset)) }
 
 // Says whether `stop` is as far from the track now as `old_stop` was before the edit. If so, a
@@ -92,4 +91,9 @@ pub fn Upset.is_as_far(self, stop: Length, old_stop: Length) -> Bool {
 pub fn Upset.needs_settling(self, layout: Layout) -> Bool {
   not layout.is_in_bounds(@offset)
     or (@is_in_view and layout.nearest_resting_point(@offset) != @offset)
+}
+
+// Says whether all of the edit has been added, which leaves the offset within the layout's reach.
+pub spec fn Upset.is_complete(self, layout: Layout) -> Bool {
+  @offset == layout.nearest_in_reach(@offset)
 }

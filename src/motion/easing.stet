@@ -27,8 +27,10 @@ fn spring_to(stop: Length, layout: Layout, offset: Offset, throw: Throw) -> Moti
   :easing(Easing { curve, stop, is_bounce: curve.is_thrown() })
 }
 
-fn Easing.carried_on(self, layout: Layout, upset: Upset) -> Motion {
-  aim = upset.aim(@stop)
+// Returns the motion that goes on to the resting point that's nearest to `aim`, after an edit.
+fn Easing.moved_to(self, aim: Int, layout: Layout, upset: Upset) -> Motion {
+  proved require upset.is_complete(layout) and (aim - upset.offset).abs() <= max_distance
+
   stop = layout.nearest_resting_point(aim)
 
   // An area whose content now fits mustn't go on swinging out.

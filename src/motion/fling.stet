@@ -70,7 +70,7 @@ fn choose_stop(layout: Layout, offset: Offset, throw: Throw) -> Length {
 
 // It keeps its curve if it will finish as it would have. Otherwise the rest is thrown again.
 fn Fling.carried_on(self, layout: Layout, upset: Upset) -> Motion {
-  proved require @has_sound_curve()
+  proved require @has_sound_curve() and upset.is_complete(layout)
 
   match @finish {
     :overrun => {

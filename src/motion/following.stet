@@ -74,8 +74,7 @@ pub fn thrown_while_following(layout: Layout, offset: Offset, throw: Throw) -> M
 
 // Returns the motion that takes a marked track to the end that an edit has left.
 fn Motion.sent_to_end(self, layout: Layout, upset: Upset) -> Motion {
-  proved require @has_sound_curve(upset.old_offset)
-  proved require upset.offset == layout.nearest_in_reach(upset.offset)
+  proved require @has_sound_curve(upset.old_offset) and upset.is_complete(layout)
 
   end = layout.max_offset()
   match self {
@@ -84,10 +83,10 @@ fn Motion.sent_to_end(self, layout: Layout, upset: Upset) -> Motion {
       kept = hold.carried_on(layout, upset)
       :held(if upset.offset < end { Hold { ..kept, release: :follow } } else { kept })
     }
-    :easing(easing) if upset.is_as_far(end, easing.stop) => easing.carried_on(layout, upset)
+    :easing(easing) if upset.is_as_far(end, easing.stop) => easing.moved_to(end, layout, upset)
     :easing(easing) => chase_to(end, upset.offset, easing.curve.now)
     :flung(fling) => fling.sent_to_end(layout, upset)
-    :gliding(glide) => glide.sent_to_end(end, upset)
+    :gliding(glide) => glide.sent_to_end(layout, upset)
     :chasing(chase) => chase.moved_to(end, upset)
   }
 }
@@ -95,6 +94,8 @@ fn Motion.sent_to_end(self, layout: Layout, upset: Upset) -> Motion {
 // A chase that's under way sets off again from the last frame. Waiting for the next would stall a
 // track whose content grows before each one.
 fn Chase.moved_to(self, stop: Length, upset: Upset) -> Motion {
+  proved require upset.offset <= max_length
+
   if upset.is_as_far(stop, @stop) { return :chasing(Chase { ..self, stop }) }
   chase_to(stop, upset.offset, @curve?.now)
 }
@@ -102,7 +103,7 @@ fn Chase.moved_to(self, stop: Length, upset: Upset) -> Motion {
 // A fling keeps its curve if that still gets it there. Stretching it adds nothing to what it could
 // pass on.
 fn Fling.sent_to_end(self, layout: Layout, upset: Upset) -> Motion {
-  proved require @has_sound_curve()
+  proved require @has_sound_curve() and upset.is_complete(layout)
 
   end = layout.max_offset()
   is_following = upset.standing == :joined
@@ -119,7 +120,10 @@ fn Fling.sent_to_end(self, layout: Layout, upset: Upset) -> Motion {
 }
 
 // The wheel keeps a track that it was bringing from further back, so a finger still stops it.
-fn Glide.sent_to_end(self, end: Length, upset: Upset) -> Motion {
+fn Glide.sent_to_end(self, layout: Layout, upset: Upset) -> Motion {
+  proved require upset.is_complete(layout)
+
+  end = layout.max_offset()
   if upset.is_as_far(end, @stop) { return :gliding(Glide { ..self, stop: end }) }
   if upset.standing == :bound and stretched_to(end, upset.offset, @curve) is some(curve) {
     return :gliding(Glide { curve, stop: end, is_sent_on: true })

@@ -20,7 +20,7 @@ pub type Release =
 
 // If an edit adds to the stretch, or cuts into its slack, all that then shows is slack.
 fn Hold.carried_on(self, layout: Layout, upset: Upset) -> Hold {
-  proved require upset.offset == layout.nearest_in_reach(upset.offset)
+  proved require upset.is_complete(layout)
 
   release: Release = if @release != :stay or upset.needs_settling(layout) { :settle } else { :stay }
   stretch = layout.stretch_at(upset.offset)

@@ -53,6 +53,7 @@ pub fn Track.resize(edit self, from: Int, items: [Item]) fails Problem {
   changes = @layout.content.resize(from, items)
   for change in changes {
     invariant upset.offset >= -@layout.viewport
+    invariant if @motion is :gliding(_) { upset.way_back is none }
 
     upset.add_change(change, @layout.viewport)
   }
@@ -67,13 +68,12 @@ pub fn Track.resize(edit self, from: Int, items: [Item]) fails Problem {
 }
 
 fn Track.start_edit(self) -> Upset {
-  standing: Standing = if @follows_end { @standing() } else { :away }
   Upset {
     old_offset: @offset,
     old_stretch: @stretch(),
     offset: @offset,
-    standing,
-    way_back: if standing == :away { @motion.way_back(@layout, @offset) } else { none },
+    standing: if @follows_end { @standing() } else { :away },
+    way_back: @motion.way_back(@layout, @offset),
   }
 }
 
