@@ -1,14 +1,83 @@
 # momentum
 
-Scrolling with momentum, as a library for a toolkit that's written in C. The toolkit keeps layout and painting, and forwards touches, turns of the wheel and content sizes. The library turns those into coasting, gliding, edge stretch and snapping across nested scroll areas, and holds the reader's place when content changes, or keeps a chat at its end.
+This library does the scrolling for a desktop toolkit that's written in C. Your toolkit keeps layout and painting. It tells the library how large its scroll areas and their items are, and forwards touches and turns of the wheel. For each frame, the library says where to paint each area, and whether another frame is needed.
 
-## Build it
+An area coasts after a fling, stretches at its edges and can snap to its items. Motion that one area can't use goes to the area around it. When content changes, the library holds the reader's place, or keeps a chat at its end. It's written in Stet, whose compiler proves many of those rules.
 
-    stet release momentum.stet --lib c -o dist/c
-    cc -O2 -Idist/c hosts/c/demo.c dist/c/libmomentum.a -lm -o dist/demo
-    dist/demo
+## Fling a list
 
-The demo is a small toolkit that draws some gestures, turns of the wheel and a chat as text. Start from its code. dist/c/momentum.h describes every call, and `test/hosts.sh` runs the C tests.
+This program is hosts/c/fling.c.
+
+```c
+// Flings a list, and prints its offset at every tenth frame until it rests.
+#include <inttypes.h>
+#include <stdio.h>
+#include <stdlib.h>
+#include "momentum.h"
+
+// A result's kind is 0 unless the call was refused.
+#define CHECK(result) ((result).kind == 0 ? (void)0 : exit(1))
+
+enum { LIST = 1, FINGER = 0, ROWS = 100 };
+
+int main(void) {
+  momentum_Scroller scroller;
+  momentum_Scroller_new(&scroller);
+
+  // The list has no parent. It shows 600 pixels of 100 rows, which are each 50 pixels tall.
+  momentum_Item rows[ROWS];
+  for (int i = 0; i < ROWS; i++) rows[i] = (momentum_Item){.size = 50, .snap = momentum_Snap_free};
+  momentum_ItemSlice items = {rows, ROWS};
+  momentum_U64OrNone no_parent = {.is_some = false};
+  CHECK(momentum_Scroller_add_area(&scroller, LIST, no_parent, momentum_Axes_vertical));
+  CHECK(momentum_Scroller_set_viewport(&scroller, LIST, momentum_Axis_vertical, 600));
+  CHECK(momentum_Scroller_insert_items(&scroller, LIST, momentum_Axis_vertical, 0, items));
+
+  // A finger lands, moves up by 10 pixels every 10 ms, and lifts. Times are in microseconds.
+  int64_t now = 0;
+  momentum_Point point = {.x = 150, .y = 400};
+  CHECK(momentum_Scroller_touch_down(&scroller, FINGER, LIST, now, &point));
+  for (int i = 0; i < 10; i++) {
+    point.y -= 10;
+    CHECK(momentum_Scroller_touch_move(&scroller, FINGER, now += 10000, &point));
+  }
+  CHECK(momentum_Scroller_touch_up(&scroller, FINGER, now));
+
+  // Frames come 16 ms apart, for as long as the library asks for another.
+  bool needs_another = true;
+  for (int count = 1; needs_another; count++) {
+    momentum_FrameOrProblem frame = momentum_Scroller_frame(&scroller, now += 16000);
+    CHECK(frame);
+    needs_another = frame.ok.needs_another;
+    int64_t offset = frame.ok.offsets.data[0].y;
+    if (count % 10 == 0 || !needs_another) printf("frame %d: offset %" PRId64 "\n", count, offset);
+    momentum_drop_Frame(&frame.ok);
+  }
+
+  momentum_drop_Scroller(&scroller);
+}
+```
+
+Build the library and run the program from this folder. The first build takes a few minutes, because it checks the proofs.
+
+```sh
+stet release momentum.stet --lib c -o dist/c
+cc -O2 -Idist/c hosts/c/fling.c dist/c/libmomentum.a -lm -o dist/fling
+dist/fling
+```
+
+The program prints this. The finger drags the list by 92 pixels, and it then coasts for another 333.
+
+```text
+frame 10: offset 228
+frame 20: offset 321
+frame 30: offset 379
+frame 40: offset 410
+frame 50: offset 423
+frame 54: offset 425
+```
+
+dist/c/momentum.h describes every call. hosts/c/demo.c builds in the same way, and is a small toolkit with nested areas, the wheel and a chat.
 
 ## Use it
 
