@@ -79,7 +79,7 @@ frame 54: offset 425
 
 dist/c/momentum.h describes every call. hosts/c/demo.c builds in the same way, and is a small toolkit with nested areas, the wheel and a chat.
 
-## Use it
+## Use it in a toolkit
 
 Make one `momentum_Scroller` for each window, and use it from one thread at a time. Each name below begins with `momentum_Scroller_`.
 
@@ -99,16 +99,14 @@ Make one `momentum_Scroller` for each window, and use it from one thread at a ti
 - Ask for a frame after any call that changes something, and keep asking while `needs_another` is true. Paint each area's content at (-x, -y).
 - A touch's result says which area owns the gesture, and whether it may still be a tap. One that stops any motion can't be, but one that only pauses a chat's following can.
 - Use `turn_wheel` for arrow and page keys too, with a line's or a viewport's distance. A distance is positive toward the end. The call returns the innermost area that took any of it, or none, and you may then use the event yourself.
-- Send whole notches, since any turn moves a snapping list by a snap point. If a wheel reports parts of a notch, add them up first.
 - If you recognize a pinch, call `touch_cancel`. Otherwise the last finger to lift flings.
-- A call with a bad id, size, index or time returns a `momentum_Problem`. Content can be 2^40 pixels long, and a viewport 2^24.
+- A call with a bad id, size, index or time returns a `momentum_Problem`, and changes nothing.
 
-Along an axis where any item snaps, an area rests only on snap points: wherever such an item lines up with the viewport, the area's two ends, and every offset at which one section fills the viewport. A section is an item that snaps, of any size, with the free items that follow it. The free items before the first that snaps are a section too. That has two limits:
+A frame takes about 0.02 ms for 1,000 areas, however many items they have. With a million snapping rows, a release or a turn takes under 0.1 ms. Appending them all takes about 50 ms, and so does resizing them all by one `set_items`.
 
-- Free items in a short section that snaps at a center or an end may still be passed over.
-- A pager with gaps between its pages should count one gap in its viewport, to rest only on whole pages.
+### Snapping
 
-A frame takes about 0.02 ms for 1,000 areas, however many items they have. Choosing where to rest scans only the items within a few viewports, so with a million snapping rows, a release or a turn takes under 0.1 ms. An insertion at the top of those takes about 0.5 ms, so insert in batches. Appending or resizing them all takes about 50 ms, whether that's by one `set_items` or one by one. One by one takes up to a second if the area is flung, gliding or held, and longer if thousands of rows fit in a viewport.
+Each item is free, or snaps at its start, center or end. If any item along an axis snaps, the area rests only on *snap points*. Those are its two ends, each offset where such an item lines up with the viewport, and each offset where one section fills the viewport. A *section* is an item that snaps, with the free items that follow it. The free items before the first that snaps are a section too.
 
 ### A chat or a log
 
@@ -117,17 +115,47 @@ Add the area, set its viewport and fill it with the history. Then jump to its en
     momentum_Scroller_jump_to(&scroller, CHAT, momentum_Axis_vertical, INT64_MAX);
     momentum_Scroller_set_follows_end(&scroller, CHAT, momentum_Axis_vertical, true);
 
-The mark moves nothing by itself, so without the jump, a long history stays at its top. An empty chat needs no jump. After that, report changes as for any area, and ask for a frame after each:
+Areas start unmarked. The mark moves nothing by itself, so without the jump, a long history stays at its top. An empty chat needs no jump. After that, report changes as for any area, and ask for a frame after each:
 
 - Append a new message with `insert_items`, and grow a reply with `set_item`.
 - Call `set_viewport` as the keyboard opens and closes.
 - Insert older messages at index 0, which holds the reader's place.
 
-While the chat is at its end, or on its way there, the frames take it to each new end. Scrolling back stops that, and returning to the end resumes it, so mark it only once. For a button that shows the newest message, jump to `INT64_MAX` again.
+While the chat is at its end, or on its way there, the frames take it to each new end. That's called *following*. A touch only pauses it and may be a tap, and no forward drag, flick or turn stops it. Scrolling back does stop it, and returning to the end resumes it, so mark the chat only once. For a button that shows the newest message, jump to `INT64_MAX` again.
 
-Once it's following, a touch only pauses it and may be a tap, and no forward drag, flick or turn stops it. A finger does stop a chat that's only being flung or wheeled to its end from further back.
+## Limits
 
-There's one limit. A fling that's still in an inner area doesn't count toward where a marked area around it would rest. It counts from when it's passed on, so if a row arrives before then, a fling that would just have reached the old end falls short of the new one, and the chat doesn't follow.
+### Sizes and speed
+
+- Content can be 2^40 pixels long, and a viewport 2^24.
+- Calling `set_item` on every row is quick only in order, when a million rows take about 50 ms. Working outward from the view took 2.6 seconds for just 100,000 rows, and hiding rows one by one is as slow. Even in order, a million take up to a second if the area is flung, gliding or held, and longer if thousands of rows fit in a viewport. One call of `set_items` avoids all of these.
+- Inserting a row at the top of a million takes about 0.5 ms, and removing a long log's first row costs about as much. Insert and trim in batches.
+- Removing areas one by one is quadratic, and took 3 seconds for 10,000. Where you can, remove the area around them, which takes them all at once.
+
+### Snapping and flings
+
+- Free items in a short section that snaps at a center or an end may never show at rest. If they have to be read, make the list's items snap only at their starts.
+- A pager with gaps between its pages can rest partway into a gap. Count one gap in its viewport, and it rests only on whole pages.
+- A list that's bouncing still springs back to the old edge when rows load beyond it. Load them before it gets there, or stop the bounce by calling `jump_to` with the offset that it has once they're in.
+- A fling into a parent that an edit has just displaced may rest a few pixels apart at different frame rates. Where a fling rests may also depend on the frame rate if it reaches a parent whose own fling is bound for an edge. There's no way around either.
+
+### The wheel and keys
+
+- Any turn moves a snapping list by at least one snap point. If a wheel reports parts of a notch, add them up and send whole notches.
+- A held arrow key stays with the outer area, even once it's reversed and the inner one has room. The inner one gets it again after a pause of over 500 ms.
+
+### Chats and logs
+
+- A reader at the top of a log that's trimmed as it grows sees a gap. If a trim leaves the offset below 0, close the gap by calling `jump_to` with 0.
+- A chat whose rows are all removed and inserted again goes to its end, even if the reader had scrolled back, because it was at its end while it was empty. Give the rows again by one `set_items`, which keeps the place.
+- A marked pager can turn to its last page when the window is resized, because a wider viewport puts it at its end until its pages grow too. Take the mark off before `set_viewport` and `set_items`, and put it back after them.
+- A chat that has just outgrown its viewport is still at 0, so a turn back goes to the page around it, and the chat runs on to its end. Once the frames have moved it, a turn back stops it.
+- A fling in an inner area doesn't count toward where the chat around it would rest, until it's passed on. If a row arrives before then, a fling that would have reached the old end may fall short of the new one, and the chat doesn't follow. The reader then has to scroll the rest of the way.
+
+### Bad input
+
+- The library trusts your clock. A lift, a turn or a frame that's stamped far ahead can keep the frames going until then, so take all times from one steady clock.
+- The process aborts if memory runs out, or if you pass a number that isn't one of an enum's constants.
 
 ## What's proved
 
