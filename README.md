@@ -121,7 +121,7 @@ Areas start unmarked. The mark moves nothing by itself, so without the jump, a l
 - Call `set_viewport` as the keyboard opens and closes.
 - Insert older messages at index 0, which holds the reader's place.
 
-While the chat is at its end, or on its way there, the frames take it to each new end. That's called *following*. A touch only pauses it and may be a tap, and no forward drag, flick or turn stops it. Scrolling back does stop it, and returning to the end resumes it, so mark the chat only once. For a button that shows the newest message, jump to `INT64_MAX` again.
+While the chat is at its end, or on its way there, the frames take it to each new end. Once it has got there, it's *following*. A touch only pauses that and may be a tap, and no forward drag, flick or turn stops it. Scrolling back does, and returning to the end resumes it, so mark the chat only once. For a button that shows the newest message, jump to `INT64_MAX` again.
 
 ## Limits
 
@@ -159,54 +159,28 @@ While the chat is at its end, or on its way there, the frames take it to each ne
 
 ## What's proved
 
-These are claims on the calls that C makes, in momentum.stet, two lemmas in src/layout.stet and one in src/track.stet. Each rule says where its proof stops, and two limits are shared:
+The compiler proves these rules for every input, and none is left to a check at run time. Their exact wording is in the claims in momentum.stet and src/.
 
-- Time limits count from the times that you pass. A lift, a turn or a frame that's stamped far ahead can keep the frames going until then, and a turn that's up to 500 ms before the last one counts as at that one's time.
-- "Without a fling" means that no area in the window is being flung along that axis. While one is, those rules are only tested.
-
-A gesture's *owner* is the area that it scrolls first. A *glide* is the motion that the wheel starts, and its *goal* is where it will stop. An area is *bound for* the place where it would rest if it were left alone. *Snap points* are as above, so where nothing snaps, every offset within bounds is one.
-
-- **The reader's place.** An insertion leaves the first visible item on exactly the same pixel, even during a drag or a fling. So does removing or changing other items, or resizing that one, alone or with many others, unless it shrinks out of view. If the area was at rest and its content filled the viewport, an insertion above that item leaves it at rest, even under a finger. Otherwise, later frames may move it.
-  - Only tested: where the view goes when that item is removed or leaves the view, and that an insertion doesn't show in a fling's later frames.
-- **Easing back.** An area that's past an edge, and is easing or bouncing back to it, is still bound for that edge after any `remove_items`.
-  - Only tested: the same for items that shrink and for a viewport that goes to 0 and back, and that a removal never sends an area that's easing to a snap point past the row that it was bound for.
-- **Edits and offsets.** New items take up the sizes that were given, and all the others keep their sizes and their ways to snap. An edit changes no other area, and touches, turns and frames change no content. `offset` and `frame` return the offsets that these claims are about.
-- **Direction.** Once a gesture is locked, no call changes the lock until the last finger lifts or it's canceled. The areas under the first finger stay held until then, and no frame moves a held area. Along the other axis, moving a finger changes nothing, and lifting it throws nothing. There, a lift sets off only an area that the touch caught moving, or that an edit has since displaced or left behind its end. If nothing is moving along an axis, a frame changes nothing along it.
-  - Only tested: which lock and which owner a gesture gets.
-- **Taps.** A landing finger may be a tap exactly when no other is down, and neither its area nor one around it is moving, other than by just following its end.
-  - Only tested: that it still may be when it lifts, if it has stayed within 8 points.
-- **Sharing a drag.** Once a gesture is locked, the owner and the areas around it take exactly what the leading finger moves, unless none of them scrolls or one is pulled by 2^50 pixels. No area goes against the finger or further than it. Any stretch is undone first, then they scroll from the inside out, and only then does the outermost that scrolls stretch. If a finger lands on a stretch, or an edit leaves a held area further out of bounds, dragging straight back undoes that stretch pixel for pixel.
-  - Only tested: how much of a finger's own pull past an edge shows, the way back after pulling further, adding up the first 8 points, and which finger leads after another lifts.
-- **A release.** The owner is thrown by the last finger's speed, at the screen's scale. If the throw would pass its end, it coasts there. Otherwise it heads for the snap point that's nearest to where it would land, or the smaller of two that tie. A flick may take the nearest one ahead instead. An area that's following its end still goes there, if a forward throw would fall short.
-  - Only tested: working out the speed, the throw's length and whether it's a flick, and that the frames then take the fling to that very point, or on to the parent.
-- **What a fling passes on.** A release gives the owner at most the finger's throw to pass on, and no edit or mark adds to what's left of that. No frame leaves any area with more to pass on than the largest fling along that axis had.
-  - Only tested: that the distance that an area has itself covered is taken off first, and that all of the rest still gets to the parent.
-- **Sharing a turn.** A turn moves the goals of the areas that it's offered to, from the inside out, and changes no offset and no other goal. In a run of turns, it's offered only to the area that has the wheel and those around it. The innermost with room always moves, to the furthest snap point within the distance or else the next one ahead, and it's the one returned. Where nothing snaps, the areas take exactly its distance between them, unless they all reach their ends. One that's following counts as at its end. Once an edit has moved the end that a marked area is bound for, a turn back counts from the offset that it last showed, so one that it takes never leaves it going forward. A turn of 0, or one while a finger is down, changes nothing.
-  - Only tested: which area gets the wheel for a run, which snap point an outer area picks for what's left over, and that a turn back still counts from there after further edits, forward turns, or frames with a fling.
-- **A turn that's stamped too early.** A turn that's over 500 ms before the last one starts afresh, and every glide that was waiting for a later time rests within 0.2 seconds of it. No other turn changes an area that it isn't offered to.
-- **A glide.** Each goal that a turn sets is within bounds, and on a snap point if there are any. If nothing else is moving or steps in, the frames stop within 0.2 seconds of the last turn. Without a fling, each frame keeps the goal, and shows the area between the last frame and that goal, so it never stretches or bounces. After an edit, a glide goes as near as the snap points allow to the distance that it had left, unless it's taking a marked area to its end.
-  - Only tested: that it keeps moving while the wheel turns, and that a child's fling bounces off it.
-- **Following the end.** A marked area that's bound for its end is bound for the new one after any edit, whether it's at rest, moving or under a finger. If it was at rest and nothing else is moving or steps in, it arrives within 0.4 seconds of the next frame. Without a fling, no frame changes where an area is bound, and one that's following goes straight there and moves no other.
-  - Only tested: keeping up with a stream, and that a fling that's bound for the end rests there. That following never moves another area isn't proved for such a fling.
-- **Who follows.** Areas start unmarked, and only `set_follows_end` changes a mark, which moves nothing. Only a marked area that's bound for its end starts to follow. A touch only pauses the following, and a drag that moves the area back stops it. No edit, forward drag, forward turn or forward release stops it while the mark is on.
-  - Only tested: that an edit never takes any other area to its end in some other way, such as by lengthening its fling. So it's only tested that the mark makes no difference once you've scrolled back. It's also only tested that an area goes on following through the frames of a forward fling, whether that's its own or an inner area's.
-- **No fling from nowhere.** Only a release starts a fling, and no edit turns an area that's easing or bouncing back into one. Without a fling, no area sets another off.
-- **Rest.** An area that was flung, dragged or wheeled stops within bounds, and on a snap point if it has any, whatever touches, turns and edits come first. Only `jump_to` can stop it elsewhere. When no finger is down and no frame is needed, every area is still and within bounds.
-- **Nothing is hidden.** Given a viewport above 0, every pixel of an item that snaps shows at some place where the area can rest. So does every pixel of a list whose snapping items all snap at their starts. In other lists, some free items may never show at rest. A turn of at most a viewport skips no pixel that shows at any place where the area can rest.
-- **Frames stop.** What a release sets moving ends within 3.4 seconds, with all that it passes to parents, unless a later touch, turn or edit steps in. Each edit puts that off by at most 0.4 seconds. An area that an edit displaces is back within 0.4 seconds of the next frame, unless it takes over a fling. A frame asks for another exactly when something is moving.
-- **Bad calls.** A call is refused exactly when its id, size, index, scale or time is bad. A refused call changes nothing, no call panics, and `touch_move` and `frame` always return. The process does still abort if memory runs out, or if C passes a number that isn't one of an enum's constants.
-  - Only tested: which `Problem` a refusal gives.
-
-No rule is left to a check at run time.
+- **You keep your place.** When other items are inserted, removed or resized, the first visible item stays on exactly the same pixel. It does when it's resized too, unless it shrinks out of view. An edit changes no other area.
+- **A gesture keeps its direction.** Once it's locked to one axis, moving the finger changes nothing along the other, and lifting it throws nothing that way.
+- **The content follows the finger.** Once a gesture is locked, its areas share exactly what the finger moves, from the inside out, unless none of them scrolls or one is pulled by 2^50 pixels.
+- **A tap stops nothing.** A landing finger may be a tap exactly when no other is down, and nothing under it is moving other than by following alone.
+- **Motion ends somewhere sensible.** An area that was flung, dragged or wheeled stops within bounds, and on a snap point if it has any, unless `jump_to` stops it. One that's easing back from past an edge is still bound for that edge after items are removed.
+- **Frames stop.** A frame asks for another exactly when something is moving. If nothing else is moving or steps in, a fling ends within 3.4 seconds, and the wheel's glide within 0.2 seconds of the last turn. Each edit puts either off by at most 0.4 seconds.
+- **No fling comes from nowhere.** Only a release starts one, and no edit or mark adds to what it can pass on to a parent.
+- **The wheel loses nothing.** Where nothing snaps, the areas that are offered a turn move their goals by exactly its distance, until they reach their ends. Each frame takes an area straight toward its goal, with no stretch or bounce, though that's only tested while some area is being flung.
+- **Everything can be read.** Given a viewport above 0, every pixel of an item that snaps shows at some place where the area can rest. So does all of a list that snaps only at starts. A turn of at most a viewport skips none of those pixels.
+- **A chat keeps to its end.** A marked area that's bound for its end is bound for the new one after any edit, and no other area starts to follow. No touch, edit, or forward drag, turn or release stops the following while the mark is on. The frames take it straight there, and move no other area for it, though that too is only tested during a fling.
+- **A bad call does no harm.** A call is refused exactly when its id, size, index, scale or time is bad, and it then changes nothing. No call panics.
 
 ## What's only tested
 
-Besides what's named above:
+- How scrolling feels is only tested. That includes a finger's speed, the length of a throw, the curves, the resistance at an edge, and when a flick turns a page.
+- So is which way a gesture locks, which area owns it, which finger leads, whether a touch is still a tap when it lifts, and which area keeps the wheel through a run of turns.
+- A release is proved to aim at the snap point that's nearest to where it would land, or for a flick at one ahead. It's only tested that the frames take it to that very point, that a parent gets all that's left, and that the frame rate makes no difference.
+- It's only tested where the view goes when the item being read is removed, and that an insertion doesn't show in a fling's later frames. So is that `set_items` leaves the offset as `set_item` on each would.
+- It's only tested that an area that's easing back skips nothing when items shrink, when its viewport changes, or when it's bound for a snap point and not an edge.
+- It's only tested that a chat keeps up with a stream, and that the mark makes no difference once you've scrolled back. A turn back is proved to count from what the chat showed just after an edit has moved its end, but that's only tested after further edits and turns.
+- The C interface, and which `momentum_Problem` a refusal gives, are only tested. The times above are measurements.
 
-- How it feels: the curves, the bounce, and when a flick turns a page.
-- That a fling rests in the same place at any frame rate. It may not if it reaches a parent whose own fling is bound for an edge.
-- That an area whose content fits doesn't bounce.
-- That `set_items` leaves the offset as `set_item` on each would, that a fling keeps going through it, and how long it takes.
-- The C interface itself, by hosts/c/tests.c.
-
-tests/sessions.tests plays random touches, turns, frames and edits, with up to three fingers, several scales, and areas that come and go. It checks each lock, owner and dragged pixel, and each turn's goals when there's no fling, against the plain rules in tests/plain.tests, where an area rests when it's let go, and where a fling ends when nothing snaps. It also marks areas at random, and compares each edit with an unmarked twin's, and with where a copy rests when it's left alone. NOTES.md has the rules that must always hold, and the smaller ones.
+`stet prove --thorough` checks the proofs, and `stet test --thorough --scripts` runs the tests. Those in tests/ have a file for each subject, and tests/sessions.tests plays random sessions against the slow, plain rules in tests/plain.tests. NOTES.md has the rules that must always hold, and the smaller ones that this page leaves out. The claims cover some of those too, and the rest are only tested.
