@@ -185,6 +185,8 @@ pub fn Lane.advance(edit self, paths: Paths, now: Time) {
   areas = @tracks.keys()
   for at, area in reverse areas {
     invariant @is_partway_after(before, now)
+
+    // Only a fling can set another track off.
     invariant before.has_throw() or @is_unprompted_since(before)
     invariant every limit: Int {
       if before.is_due_by(limit, now) { @is_due_by(limit, now) }

@@ -14,7 +14,7 @@
 // following, so a finger still stops it.
 //
 // There are three questions to ask:
-// - `is_following` is for touches, throws and turns, which treat such a track as at its end.
+// - `is_following` is for touches, throws and turns, which only stop it if they go back.
 // - `standing` is for edits. It also says whether any other track is at its end or bound there.
 // - `is_set_to_follow` is only for claims. It also counts a chase that the end has moved away from.
 
