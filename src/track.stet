@@ -49,7 +49,14 @@ pub fn Track.pixel_of(self, index: Int) -> Int {
 // Returns where it would rest if it were left alone.
 pub fn Track.destination(self) -> Int { @motion.destination(@layout, @offset) }
 
-fn Track.standing(self) -> Standing { @motion.standing(@layout, @offset) }
+fn Track.standing(self) -> Standing {
+  // Edits and their claims both ask this, so it has a claim of its own.
+  claim (result != :away) == @is_at_end()
+  claim (result == :joined)
+    == (@is_at_end() and (@stretch() > 0 or @offset == @destination() or @is_following()))
+
+  @motion.standing(@layout, @offset)
+}
 
 pub fn Track.is_following(self) -> Bool { @motion.is_following(@layout) }
 
